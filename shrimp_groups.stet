@@ -1,0 +1,1 @@
+// Finds the size groups in a sample of shrimp weights, and estimates the harvest in each grade.

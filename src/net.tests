@@ -1,0 +1,34 @@
+fn points(pairs: [(u32, F64)]) -> List<NetPoint> {
+  pairs.map(((weight_mg, chance)) => NetPoint { weight_mg, chance })
+}
+
+test "the chance follows the line between points, and is level beyond them" {
+  net = Net(points([(4_000, 0.25), (8_000, 1.0), (20_000, 0.5)]))
+  weights: List<u32> = [0, 4_000, 6_000, 8_000, 14_000, 20_000, 4_000_000_000]
+  expect weights.map(weight => net.chance(weight)) == [0.25, 0.25, 0.625, 1.0, 0.75, 0.5, 0.5]
+}
+
+test "a net with one point catches every size alike" {
+  net = Net(points([(each<u32>(0, 10_000), 0.3)]))
+  expect net.chance(1) == 1.0 and net.chance(50_000) == 1.0
+
+  caught = net.caught(Bell { mean: 10_000.0, spread: 1_000.0 })
+  expect caught.mass.is_near(1.0, 1e-12)
+  expect caught.first.is_near(0.0, 1e-12) and caught.second.is_near(1.0, 1e-12)
+}
+
+test "a net that favors heavy shrimp catches a heavier curve" {
+  // The chance is 0.5 + z / 20 for ten spreads on each side of the mean.
+  net = Net(points([(10_000, 0.0), (30_000, 1.0)]))
+  caught = net.caught(Bell { mean: 20_000.0, spread: 1_000.0 })
+  expect caught.mass.is_near(0.5, 1e-12) and caught.first.is_near(0.05, 1e-12)
+}
+
+test "a net that makes no sense is refused" {
+  expect Net([]) fails :net_catches_nothing
+  expect Net(points([(1, 0.0), (2, 0.0)])) fails :net_catches_nothing
+  expect Net(points([(1, 0.5), (2, each(-0.1, 1.1, F64.nan(), F64.infinity()))])) fails :bad_chance(
+    1
+  )
+  expect Net(points([(5, 0.5), (each<u32>(4, 5), 0.6)])) fails :net_out_of_order(1)
+}

@@ -1,0 +1,18 @@
+// Why a record can't be analyzed. A position counts from 0.
+pub type Problem =
+  // The net has no points, or all of its chances are 0.
+  | net_catches_nothing
+  // The chance at this position in the net isn't a number from 0 to 1.
+  | bad_chance(Size)
+  // The point at this position in the net isn't heavier than the one before it.
+  | net_out_of_order(Size)
+
+Problem is Shown {
+  fn text(self) -> Text {
+    match self {
+      :net_catches_nothing => "the net has no chance of catching any size"
+      :bad_chance(at) => "the chance at net point {at + 1} isn't from 0 to 1"
+      :net_out_of_order(at) => "net point {at + 1} isn't heavier than the one before it"
+    }
+  }
+}

@@ -6,6 +6,10 @@ pub type Problem =
   | bad_chance(Size)
   // The point at this position in the net isn't heavier than the one before it.
   | net_out_of_order(Size)
+  // The sample has fewer than three shrimp, so that even one group would collapse.
+  | too_few_shrimp
+  // The sample has a shrimp of this many milligrams, which the net is said never to catch.
+  | uncatchable(u32)
 
 Problem is Shown {
   fn text(self) -> Text {
@@ -13,6 +17,8 @@ Problem is Shown {
       :net_catches_nothing => "the net has no chance of catching any size"
       :bad_chance(at) => "the chance at net point {at + 1} isn't from 0 to 1"
       :net_out_of_order(at) => "net point {at + 1} isn't heavier than the one before it"
+      :too_few_shrimp => "a sample needs at least three shrimp"
+      :uncatchable(mg) => "a shrimp of {mg} mg was caught, but the net's chance of that is 0"
     }
   }
 }

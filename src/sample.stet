@@ -1,0 +1,59 @@
+// A sample, with what's known of the net that caught it and the scale that weighed it.
+
+import ./bell { Bell }
+import ./net { Net }
+import ./problem { Problem }
+
+pub type Milligrams = u32 where it >= 1
+
+// A group has to be the likely group of at least this many sampled shrimp.
+pub const min_members = 3
+
+// Even shrimp that grow alike differ by more than this fraction of their weight. Without this
+// limit, a few weights that happen to be close on a fine scale would pass for a group.
+const min_relative_spread = 0.03
+
+// All the shrimp of one weight. A scale repeats its readings, so there are far fewer of these than
+// there are shrimp in a large sample.
+pub data Reading { weight: F64, count: F64, chance: F64 }
+
+pub type Sample {
+  // The lightest comes first, in both lists.
+  pub readonly weights: List<Milligrams>,
+  pub readonly readings: List<Reading>,
+  pub readonly net: Net,
+  pub readonly scale_step: Milligrams,
+} where weights.size >= min_members
+
+// The order of the weights is forgotten here, so nothing that's fitted can depend on it.
+pub fn Sample.new(weights: [Milligrams], take net: Net, scale_step: Milligrams) -> Sample
+    fails Problem {
+  sorted = weights.sorted()
+  if sorted.size < min_members { fail :too_few_shrimp }
+
+  var readings = List<Reading>()
+  for run in sorted.chunks_by(weight => weight) {
+    chance = net.chance(run[0])
+    if chance <= 0.0 { fail :uncatchable(run[0]) }
+    readings.push(Reading { weight: F64(run[0]), count: F64(run.size), chance })
+  }
+
+  Sample { weights: sorted, readings, net, scale_step }
+}
+
+pub fn Sample.lightest(self) -> F64 { F64(@weights[0]) }
+
+pub fn Sample.heaviest(self) -> F64 { F64(@weights[@weights.size - 1]) }
+
+// Returns the nearest mean that a curve may have. One beyond the sample could hide any number of
+// shrimp where the net seldom catches them.
+pub fn Sample.allowed_mean(self, mean: F64) -> F64 { mean.clamp(@lightest(), @heaviest()) }
+
+// Returns the nearest curve that this sample can be evidence for. A narrower one could collapse
+// onto one reading, where its likelihood has no limit.
+pub fn Sample.allowed_bell(self, mean: F64, spread: F64) -> Bell {
+  allowed = @allowed_mean(mean)
+  narrowest = max(F64(@scale_step), min_relative_spread * allowed)
+  widest = max(narrowest, @heaviest() - @lightest())
+  Bell { mean: allowed, spread: spread.clamp(narrowest, widest) }
+}

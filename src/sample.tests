@@ -1,0 +1,30 @@
+import ./net { NetPoint }
+
+fn ramp() -> Net {
+  Net([NetPoint { weight_mg: 4_000, chance: 0.0 }, NetPoint { weight_mg: 12_000, chance: 1.0 }])
+}
+
+test "equal weights become one reading, and the lightest comes first" {
+  expect Sample([12_000, 6_000, 12_000], ramp(), 100).readings == [
+    Reading { weight: 6_000.0, count: 1.0, chance: 0.25 },
+    Reading { weight: 12_000.0, count: 2.0, chance: 1.0 },
+  ]
+}
+
+test "a sample that's too small for a group is refused" {
+  expect Sample([], ramp(), 100) fails :too_few_shrimp
+  expect Sample([9_000, 10_000], ramp(), 100) fails :too_few_shrimp
+}
+
+test "the lightest shrimp that the net couldn't have caught is named" {
+  expect Sample([9_000, 4_000, 3_000], ramp(), 100) fails :uncatchable(3_000)
+  expect Sample([9_000, 4_000, 5_000], ramp(), 100) fails :uncatchable(4_000)
+}
+
+test "a curve stays inside the sample, and can't be too narrow" {
+  sample = Sample([5_000, 10_000, 30_000], ramp(), 500)
+  expect sample.allowed_bell(9_000.0, 2_000.0) == Bell { mean: 9_000.0, spread: 2_000.0 }
+  expect sample.allowed_bell(1_000.0, 0.0) == Bell { mean: 5_000.0, spread: 500.0 }
+  expect sample.allowed_bell(1e6, 0.0) == Bell { mean: 30_000.0, spread: 900.0 }
+  expect sample.allowed_bell(9_000.0, 1e6) == Bell { mean: 9_000.0, spread: 25_000.0 }
+}

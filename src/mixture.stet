@@ -1,0 +1,120 @@
+// Fits a mixture of bell curves to a sample, by expectation maximization.
+//
+// The curves describe the pond. Of a curve with density f, the net delivers the density
+// f(w) * chance(w) / caught, where `caught` is the integral of f * chance. It's the likelihood of
+// the sample under those densities that is maximized, and that is what corrects for the net.
+
+import ./bell { Bell, Moments }
+import ./net { Net }
+import ./sample { Reading, Sample }
+
+pub type Curve {
+  pub readonly bell: Bell,
+  // The fraction of the sample, and not of the pond, that comes from this curve.
+  pub readonly catch_share: F64,
+  caught: Moments,
+}
+
+pub type Mixture {
+  pub readonly curves: List<Curve>,
+  pub readonly log_likelihood: F64,
+  // The moments of the shrimp that each curve is responsible for.
+  credited: List<Moments>,
+}
+
+// One shrimp in this many is expected to belong to no curve, such as a survivor of the last crop,
+// or a slip of the pen. It can't have a group of its own, and would otherwise stretch a real one.
+const stray_share = 1.0 / 10_000.0
+
+// A fit has converged when a round adds less log-likelihood than this for each shrimp.
+const tolerance = 1e-9
+
+const max_halvings = 12
+
+pub fn Curve.new(bell: Bell, catch_share: F64, net: Net) -> Curve {
+  Curve { bell, catch_share, caught: net.caught(bell) }
+}
+
+// This is the expectation step. It shares out each shrimp among the curves that may have made it.
+pub fn Mixture.new(take curves: List<Curve>, sample: Sample) -> Mixture {
+  var credited = List.filled(curves.size, Moments {}), densities = List.filled(curves.size, 0.0)
+  var log_likelihood = 0.0
+  for reading in sample.readings {
+    for at, curve in curves { densities[at] = curve.density(reading) }
+    total = densities.sum() + stray_density(sample)
+    log_likelihood += reading.count * total.ln()
+    for at, curve in curves {
+      mass = reading.count * densities[at] / total
+      z = curve.bell.score(reading.weight)
+      credited[at].add(Moments { mass, first: mass * z, second: mass * z * z })
+    }
+  }
+
+  Mixture { curves, log_likelihood, credited }
+}
+
+// Maximizes and takes expectations in turn, until the fit converges or the rounds run out.
+pub fn Mixture.improved(take self, sample: Sample, rounds: Size) -> Mixture {
+  var best = self
+  for _ in 0..rounds {
+    next = Mixture(best.maximized(sample), sample)
+    gain = next.log_likelihood - best.log_likelihood
+    if gain > 0.0 { best = next }
+    if not gain > tolerance * F64(sample.weights.size) { break }
+  }
+
+  best
+}
+
+// This is the maximization step. It fits each curve to the shrimp that were credited to it.
+fn Mixture.maximized(self, sample: Sample) -> List<Curve> {
+  total = @credited.sum(moments => moments.mass)
+  List.filled_by(@curves.size, at => {
+    Curve { ..@curves[at].refitted(@credited[at], sample), catch_share: @credited[at].mass / total }
+  })
+}
+
+// At the maximum, what the net would catch of the curve has the same moments as the credited
+// shrimp. So the curve is moved by the difference. With a fair net, that's the usual weighted mean
+// and variance. With a biased one it may overshoot, so the stride is halved until the fit is
+// better.
+fn Curve.refitted(self, credited: Moments, sample: Sample) -> Curve {
+  if credited.mass == 0.0 { return self }
+
+  first_gap = credited.first / credited.mass - @caught.first / @caught.mass
+  second_gap = credited.second / credited.mass - @caught.second / @caught.mass
+  current_fit = @fit_to(credited, @bell)
+
+  var stride = 1.0
+  for _ in 0..=max_halvings {
+    mean = sample.allowed_mean(@bell.mean + stride * first_gap * @bell.spread)
+    shift = @bell.score(mean)
+    variance = 1.0 + stride * (second_gap - 2.0 * shift * first_gap) + shift * shift
+    bell = sample.allowed_bell(mean, @bell.spread * max(variance, 0.0).sqrt())
+    next = Curve(bell, @catch_share, sample.net)
+    if next.caught.mass > 0.0 and next.fit_to(credited, @bell) >= current_fit { return next }
+    stride /= 2.0
+  }
+
+  self
+}
+
+// Returns the mean log-likelihood of some shrimp under this curve, apart from a constant. Their
+// moments are in the standard scores of `unit`.
+fn Curve.fit_to(self, shrimp: Moments, unit: Bell) -> F64 {
+  shift = unit.score(@bell.mean)
+  squared_distance = (shrimp.second - 2.0 * shift * shrimp.first) / shrimp.mass + shift * shift
+  -(@bell.spread * @caught.mass).ln()
+    - squared_distance * (unit.spread / @bell.spread).powi(2) / 2.0
+}
+
+// Returns this curve's part of the sample's density at a reading.
+fn Curve.density(self, reading: Reading) -> F64 {
+  scale = (1.0 - stray_share) * @catch_share / @caught.mass
+  scale * reading.chance * @bell.density(reading.weight)
+}
+
+// A stray is equally likely to have any weight up to the heaviest reading.
+fn stray_density(sample: Sample) -> F64 {
+  stray_share / (sample.heaviest() + F64(sample.scale_step))
+}

@@ -1,0 +1,76 @@
+import ./net { NetPoint }
+import ./ponds { cast, coarse_net, even_pond, fair_net, plain_chance, split_pond }
+
+// Starts with equal, wide curves at these means.
+fn start(sample: Sample, means: [F64]) -> Mixture {
+  share = 1.0 / F64(means.size)
+  Mixture(means.map(mean => Curve(Bell { mean, spread: 4_000.0 }, share, sample.net)), sample)
+}
+
+// The likelihood as it's defined, one shrimp at a time, and with its integrals in thin slices.
+fn plain_log_likelihood(bells: [Bell], shares: [F64], sample: Sample, net: [NetPoint]) -> F64 {
+  var densities = List.filled(sample.weights.size, 0.0001 / (sample.heaviest() + 100.0))
+  for at, bell in bells {
+    caught = List.filled_by(6_000, slice => netted(bell, net, F64(slice) * 10.0 + 5.0) * 10.0).sum()
+    for shrimp, weight in sample.weights {
+      densities[shrimp] += 0.9999 * shares[at] * netted(bell, net, F64(weight)) / caught
+    }
+  }
+
+  densities.sum(density => density.ln())
+}
+
+fn netted(bell: Bell, net: [NetPoint], weight: F64) -> F64 {
+  plain_chance(net, weight) * (-((weight - bell.mean) / bell.spread).powi(2) / 2.0).exp()
+}
+
+test "with a fair net, one curve is the sample's mean and standard deviation" {
+  sample = Sample([18_000, 20_000, 20_000, 22_000], Net(fair_net), 100)
+  bell = start(sample, [19_000.0]).improved(sample, 100).curves[0].bell
+  expect bell.mean.is_near(20_000.0, 0.1) and bell.spread.is_near(1_414.2, 0.1)
+}
+
+test "a curve describes the pond, though the net's catch is heavier" {
+  sample = Sample(cast(even_pond, coarse_net, 20_000, 1), Net(coarse_net), 100)
+  expect sample.weights.sum() / 20_000 > 12_500
+
+  bell = start(sample, [15_000.0]).improved(sample, 100).curves[0].bell
+  expect bell.mean.is_near(12_000.0, 60.0) and bell.spread.is_near(2_500.0, 50.0)
+}
+
+test "a stray doesn't stretch the curve" {
+  sample = Sample(cast(even_pond, fair_net, 200, 1) + [120_000], Net(fair_net), 100)
+  bell = start(sample, [15_000.0]).improved(sample, 100).curves[0].bell
+  expect bell.mean.is_near(12_000.0, 500.0) and bell.spread.is_near(2_500.0, 400.0)
+}
+
+test "no round makes the fit worse" (seed: u64) {
+  sample = Sample(cast(split_pond, coarse_net, 60, seed), Net(coarse_net), 100)
+  var mixture = start(sample, [sample.lightest(), 14_000.0, sample.heaviest()])
+  for _ in 0..30 {
+    next = Mixture(mixture.maximized(sample), sample)
+    expect next.log_likelihood >= mixture.log_likelihood - 1e-9
+    mixture = next
+  }
+}
+
+test "a converged fit is at a peak of the plain likelihood" {
+  sample = Sample(cast(split_pond, coarse_net, 300, each<u64>(1, 2, 3)), Net(coarse_net), 100)
+  fit = start(sample, [9_000.0, 14_000.0]).improved(sample, 1_000)
+  bells = fit.curves.map(curve => curve.bell)
+  shares = fit.curves.map(curve => curve.catch_share)
+  peak = plain_log_likelihood(bells, shares, sample, coarse_net)
+  expect fit.log_likelihood.is_near(peak, 1e-3)
+
+  for nudge in [-0.002, 0.002] {
+    other_shares = [shares[0] + nudge, shares[1] - nudge]
+    expect plain_log_likelihood(bells, other_shares, sample, coarse_net) < peak
+    for at in 0..2 {
+      var moved = copy bells, widened = copy bells
+      moved[at].mean *= 1.0 + nudge
+      widened[at].spread *= 1.0 + nudge
+      expect plain_log_likelihood(moved, shares, sample, coarse_net) < peak
+      expect plain_log_likelihood(widened, shares, sample, coarse_net) < peak
+    }
+  }
+}

@@ -1,0 +1,53 @@
+// Makes up ponds and casts nets in them, for the other tests.
+
+import random
+import ./net { NetPoint }
+import ./sample { Milligrams }
+
+// One true size group, in grams.
+pub data Cohort { share: F64, mean: F64, spread: F64 }
+
+pub const fair_net: List<NetPoint> = [NetPoint { weight_mg: 0, chance: 1.0 }]
+
+pub const coarse_net: List<NetPoint> = [
+  NetPoint { weight_mg: 4_000, chance: 0.1 },
+  NetPoint { weight_mg: 16_000, chance: 0.9 },
+]
+
+pub const even_pond: List<Cohort> = [Cohort { share: 1.0, mean: 12.0, spread: 2.5 }]
+
+pub const split_pond: List<Cohort> = [
+  Cohort { share: 0.4, mean: 7.0, spread: 1.5 },
+  Cohort { share: 0.6, mean: 16.0, spread: 2.5 },
+]
+
+// Works out a net's chance from its points, with none of the library's code.
+pub fn plain_chance(net: [NetPoint], weight: F64) -> F64 {
+  after = net.find_where(point => F64(point.weight_mg) > weight) else net.size
+  if after == 0 { return net[0].chance }
+  if after == net.size { return net[after - 1].chance }
+
+  (left, right) = (net[after - 1], net[after])
+  along = (weight - F64(left.weight_mg)) / F64(right.weight_mg - left.weight_mg)
+  left.chance * (1.0 - along) + right.chance * along
+}
+
+// Draws shrimp from the pond until the net has kept `size` of them, and weighs each.
+pub fn cast(
+  pond: [Cohort],
+  net: [NetPoint],
+  size: Size,
+  seed: u64,
+  step: Int = 100,
+) -> List<Milligrams> {
+  var rng = random.new(seed), weights = List<Milligrams>()
+  shares = pond.map(cohort => cohort.share)
+  while weights.size < size {
+    cohort = pond[rng.weighted(shares) else panic("a pond has shrimp")]
+    weight = 1_000.0 * (cohort.mean + cohort.spread * rng.normal())
+    steps = (weight / F64(step)).round().to_int() else panic("a weight is finite")
+    if steps > 0 and rng.chance(plain_chance(net, weight)) { weights.push(u32(steps * step)) }
+  }
+
+  weights
+}

@@ -6,7 +6,7 @@
 
 import ./bell { Bell, Moments }
 import ./net { Net }
-import ./sample { Reading, Sample }
+import ./sample { Milligrams, Reading, Sample, min_members }
 
 pub type Curve {
   pub readonly bell: Bell,
@@ -20,6 +20,16 @@ pub type Mixture {
   pub readonly log_likelihood: F64,
   // The moments of the shrimp that each curve is responsible for.
   credited: List<Moments>,
+}
+
+// Where one sampled shrimp most likely belongs.
+pub data Membership {
+  // The position of its likely group. A stray gets the one that explains it best.
+  group: Size,
+  // The chance, from 0 to 1, that it really is in that group.
+  confidence: F64,
+  // True if it's so far from every group that the fit all but ignored it. Check its weight.
+  is_stray: Bool,
 }
 
 // One shrimp in this many is expected to belong to no curve, such as a survivor of the last crop,
@@ -64,6 +74,34 @@ pub fn Mixture.improved(take self, sample: Sample, rounds: Size) -> Mixture {
   }
 
   best
+}
+
+pub fn Mixture.lightest_first(self, sample: Sample) -> Mixture {
+  Mixture(@curves.sorted_by(curve => curve.bell.mean), sample)
+}
+
+pub fn Mixture.membership(self, weight: Milligrams, sample: Sample) -> Membership {
+  claim result.group < @curves.size
+
+  reading = Reading { weight: F64(weight), count: 1.0, chance: sample.net.chance(weight) }
+  group =
+    @curves.find_max_by(curve => curve.log_odds(reading.weight)) else panic("a mixture has a curve")
+  explained = @curves.sum(curve => curve.density(reading))
+  Membership {
+    group,
+    confidence: @curves[group].density(reading) / (explained + stray_density(sample)),
+    is_stray: explained < stray_density(sample),
+  }
+}
+
+// Returns true if some curve is the likely group of too few shrimp to be a group.
+pub fn Mixture.has_collapsed(self, sample: Sample) -> Bool {
+  shrimp = sample.weights.map(weight => @membership(weight, sample))
+  for group in 0..@curves.size {
+    if shrimp.count(each => each.group == group and not each.is_stray) < min_members { return true }
+  }
+
+  false
 }
 
 // This is the maximization step. It fits each curve to the shrimp that were credited to it.
@@ -112,6 +150,11 @@ fn Curve.fit_to(self, shrimp: Moments, unit: Bell) -> F64 {
 fn Curve.density(self, reading: Reading) -> F64 {
   scale = (1.0 - stray_share) * @catch_share / @caught.mass
   scale * reading.chance * @bell.density(reading.weight)
+}
+
+// Ranks curves as `density` does, but also at a weight where all of their densities round to 0.
+fn Curve.log_odds(self, weight: F64) -> F64 {
+  (@catch_share / @caught.mass).ln() + @bell.log_density(weight)
 }
 
 // A stray is equally likely to have any weight up to the heaviest reading.

@@ -74,3 +74,33 @@ test "a converged fit is at a peak of the plain likelihood" {
     }
   }
 }
+
+const two_clumps: List<Milligrams> = [5_000, 6_000, 7_000, 19_000, 20_000, 21_000]
+
+test "a shrimp's likely group is counted from the lightest" {
+  sample = Sample(two_clumps, Net(fair_net), 100)
+  fit = start(sample, [18_000.0, 8_000.0]).improved(sample, 100).lightest_first(sample)
+  shrimp = two_clumps.map(weight => fit.membership(weight, sample))
+  expect shrimp.map(each => each.group) == [0, 0, 0, 1, 1, 1]
+  expect shrimp.all(each => each.confidence > 0.999 and not each.is_stray)
+  expect not fit.has_collapsed(sample)
+}
+
+test "a shrimp halfway between two like groups is a toss-up" {
+  sample = Sample(two_clumps, Net(fair_net), 100)
+  expect start(sample, [20_000.0, 30_000.0])
+    .membership(25_000, sample).confidence
+    .is_near(0.5, 1e-3)
+}
+
+test "a stray is marked, and still gets the nearest group" {
+  sample = Sample(two_clumps, Net(fair_net), 100)
+  expect start(sample, [6_000.0, 20_000.0]).membership(9_000_000, sample)
+    == Membership { group: 1, confidence: 0.0, is_stray: true }
+}
+
+test "a curve on one or two shrimp has collapsed, even with a stray beside them" {
+  weights = two_clumps[..each(4, 5)] + each<List<Milligrams>>([], [900_000])
+  sample = Sample(weights, Net(fair_net), 100)
+  expect start(sample, [6_000.0, 20_000.0]).improved(sample, 100).has_collapsed(sample)
+}

@@ -1,0 +1,60 @@
+import random
+import ./net { Net }
+import ./ponds { Cohort, cast, coarse_net, even_pond, fair_net, split_pond }
+
+fn means(fit: Mixture?) -> List<F64> {
+  (fit else panic("a fit was found")).curves.map(curve => (curve.bell.mean / 1_000.0).round())
+}
+
+test "a partition has every weight once, and no empty part" (weights: List<Milligrams>) {
+  part_count = each(2, 3)
+  for parts in partitions(weights, part_count) {
+    expect parts.size == part_count and parts.all(part => not part.is_empty())
+    expect parts.flat_map(part => copy part) == weights
+  }
+}
+
+test "three groups are found, lightest first, whichever is the largest" {
+  shares = each([0.8, 0.1, 0.1], [0.1, 0.8, 0.1], [0.1, 0.1, 0.8], [0.45, 0.1, 0.45])
+  pond =
+    List.filled_by(3, at => Cohort { share: shares[at], mean: 6.0 + 8.0 * F64(at), spread: 1.0 })
+  sample = Sample(cast(pond, coarse_net, 3_000, 1), Net(coarse_net), 100)
+  expect means(best_fit(sample, 3, none)) == [6.0, 14.0, 22.0]
+}
+
+test "four giants among a thousand shrimp get a curve" {
+  weights = cast(split_pond, fair_net, 1_000, 1) + [59_000, 60_000, 60_000, 61_000]
+  sample = Sample(weights, Net(fair_net), 100)
+  expect means(best_fit(sample, 3, best_fit(sample, 2, none))) == [7.0, 16.0, 60.0]
+}
+
+test "one giant neither gets a curve nor hides the split" {
+  sample = Sample(cast(split_pond, fair_net, 300, 1) + [160_000], Net(fair_net), 100)
+  expect means(best_fit(sample, 2, best_fit(sample, 1, none))) == [7.0, 16.0]
+}
+
+test "there's no fit when every one would collapse" {
+  few = Sample([5_000, 6_000, 7_000, 20_000, 21_000], Net(fair_net), 100)
+  expect best_fit(few, 2, none) is none
+
+  alike = Sample(List.filled(50, Milligrams(9_000)), Net(fair_net), 100)
+  expect best_fit(alike, 2, none) is none and means(best_fit(alike, 1, none)) == [9.0]
+}
+
+test "a fit of the right size is as good as the best of many random starts" {
+  (pond, curve_count) = each((even_pond, 1), (split_pond, 2))
+  sample = Sample(cast(pond, coarse_net, 80, each<u64>(1, 2, 3, 4)), Net(coarse_net), 100)
+  found = best_fit(sample, curve_count, none) else panic("a fit was found")
+
+  var rng = random.new(1)
+  for _ in 0..20 {
+    var curves = List<Curve>()
+    for _ in 0..curve_count {
+      bell = sample.allowed_bell(25_000.0 * rng.float(), 5_000.0 * rng.float())
+      curves.push(Curve(bell, 1.0 / F64(curve_count), sample.net))
+    }
+
+    expect Mixture(curves, sample).improved(sample, 500).log_likelihood
+      < found.log_likelihood + 1e-3
+  }
+}

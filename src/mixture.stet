@@ -32,6 +32,15 @@ pub data Membership {
   is_stray: Bool,
 }
 
+// A size group as it is in the pond. Its bell curve is cut off at a weight of 0.
+pub data Group {
+  mean_mg: F64,
+  // The standard deviation.
+  spread_mg: F64,
+  // The fraction of the pond's shrimp that are in this group.
+  share: F64,
+}
+
 // One shrimp in this many is expected to belong to no curve, such as a survivor of the last crop,
 // or a slip of the pen. It can't have a group of its own, and would otherwise stretch a real one.
 const stray_share = 1.0 / 10_000.0
@@ -78,6 +87,20 @@ pub fn Mixture.improved(take self, sample: Sample, rounds: Size) -> Mixture {
 
 pub fn Mixture.lightest_first(self, sample: Sample) -> Mixture {
   Mixture(@curves.sorted_by(curve => curve.bell.mean), sample)
+}
+
+// Undoes the net's bias: the less of a curve that's caught, the more each catch stands for.
+pub fn Mixture.groups(self) -> List<Group> {
+  // Working relative to this keeps the sum from overflowing, however small the chances are.
+  least_caught = @curves.map(curve => curve.caught.mass).min() else panic("a mixture has a curve")
+  sizes = @curves.map(curve => {
+    curve.catch_share * curve.bell.positive_mass() * (least_caught / curve.caught.mass)
+  })
+
+  List.filled_by(@curves.size, at => {
+    bell = @curves[at].bell
+    Group { mean_mg: bell.mean, spread_mg: bell.spread, share: sizes[at] / sizes.sum() }
+  })
 }
 
 pub fn Mixture.membership(self, weight: Milligrams, sample: Sample) -> Membership {

@@ -10,6 +10,8 @@ pub type Problem =
   | too_few_shrimp
   // The sample has a shrimp of this many milligrams, which the net is said never to catch.
   | uncatchable(u32)
+  // The grade limit at this position isn't heavier than the one before it.
+  | limits_out_of_order(Size)
 
 Problem is Shown {
   fn text(self) -> Text {
@@ -19,6 +21,7 @@ Problem is Shown {
       :net_out_of_order(at) => "net point {at + 1} isn't heavier than the one before it"
       :too_few_shrimp => "a sample needs at least three shrimp"
       :uncatchable(mg) => "a shrimp of {mg} mg was caught, but the net's chance of that is 0"
+      :limits_out_of_order(at) => "grade limit {at + 1} isn't heavier than the one before it"
     }
   }
 }

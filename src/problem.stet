@@ -12,6 +12,9 @@ pub type Problem =
   | uncatchable(u32)
   // The grade limit at this position isn't heavier than the one before it.
   | limits_out_of_order(Size)
+  // Not even one curve could be fitted, because the net's chances make the sample all but
+  // impossible.
+  | no_fit
 
 Problem is Shown {
   fn text(self) -> Text {
@@ -22,6 +25,7 @@ Problem is Shown {
       :too_few_shrimp => "a sample needs at least three shrimp"
       :uncatchable(mg) => "a shrimp of {mg} mg was caught, but the net's chance of that is 0"
       :limits_out_of_order(at) => "grade limit {at + 1} isn't heavier than the one before it"
+      :no_fit => "no bell curve explains this sample with this net"
     }
   }
 }

@@ -1,0 +1,124 @@
+import random
+import ./src/ponds { Cohort, cast, coarse_net, even_pond, fair_net, split_pond }
+
+fn pond(net: [NetPoint], scale_step_mg: Milligrams = 100) -> Pond {
+  Pond { population: 100_000, net, scale_step_mg, grade_limits_mg: [7_000, 11_000, 16_000] }
+}
+
+fn means(analysis: Analysis) -> List<F64> {
+  analysis.groups.map(group => (group.mean_mg / 1_000.0).round())
+}
+
+// The rules of NOTES.md that can be read off one answer.
+fn expect_rules(weights: [Milligrams], record: Pond, analysis: Analysis) {
+  expect analysis.grades.sum(grade => grade.count) == record.population
+  expect analysis.grades.all(grade => grade.count >= 0 and grade.kilograms.is_finite())
+  expect analysis.groups.sum(group => group.share).is_near(1.0, 1e-12)
+  expect analysis.groups.map(group => group.mean_mg).is_sorted()
+  expect analysis.shrimp.size == weights.size
+  expect analysis.shrimp.all(shrimp => 0.0 <= shrimp.confidence <= 1.0)
+
+  fits = analysis.evidence.log_likelihoods
+  chosen = fits[analysis.groups.size - 1] else panic("the chosen fit is in the evidence")
+  for at, group in analysis.groups {
+    expect analysis.shrimp.count(shrimp => shrimp.group == at and not shrimp.is_stray) >= 3
+    expect group.spread_mg >= max(F64(record.scale_step_mg), 0.03 * group.mean_mg)
+    extra = analysis.groups.size - 1 - at
+    if extra > 0 and fits[at] is some(simpler) {
+      expect chosen - simpler > F64(extra) * 1.5 * F64(weights.size).ln()
+    }
+  }
+}
+
+test "an even pond has one group, through any net and on any scale" {
+  (net, step) = (each(fair_net, coarse_net), each<Milligrams>(10, 1_000))
+  weights = cast(even_pond, net, 200, each<u64>(1, 2), step)
+  analysis = analyze(weights, pond(net, step))
+  expect_rules(weights, pond(net, step), analysis)
+  expect means(analysis) == [12.0]
+}
+
+test "a split pond has two groups, and its grades are the pond's and not the net's" {
+  weights = cast(split_pond, coarse_net, 10_000, 1)
+  analysis = analyze(weights, pond(coarse_net))
+  expect_rules(weights, pond(coarse_net), analysis)
+  expect means(analysis) == [7.0, 16.0]
+
+  // These are the true pond's counts, from a table of the normal distribution.
+  for at, truth in [20_010, 21_202, 28_788, 30_000] {
+    expect (analysis.grades[at].count - truth).abs() < 1_500
+  }
+
+  // Ignoring the net's bias loses more than half of the lightest grade.
+  expect analyze(weights, pond(fair_net)).grades[0].count < 10_000
+}
+
+test "a pond with three groups has three" {
+  cohorts = [6.0, 14.0, 25.0].map(mean => Cohort { share: 1.0, mean, spread: mean / 8.0 })
+  weights = cast(cohorts, coarse_net, 1_000, 1)
+  analysis = analyze(weights, pond(coarse_net))
+  expect_rules(weights, pond(coarse_net), analysis)
+  expect means(analysis) == [6.0, 14.0, 25.0]
+}
+
+test "each shrimp's group is in the order that it was weighed" {
+  weights: List<Milligrams> = [20_000, 5_000, 5_500, 21_000, 19_000, 4_500, 5_000, 20_500]
+  expect analyze(weights, pond(fair_net)).shrimp.map(shrimp => shrimp.group)
+    == [1, 0, 0, 1, 1, 0, 0, 1]
+}
+
+test "one or two giants are strays, and three are a group" {
+  giants = each(1, 2, 3)
+  weights = cast(even_pond, fair_net, 150, 1) + List.filled(giants, Milligrams(90_000))
+  analysis = analyze(weights, pond(fair_net))
+  expect_rules(weights, pond(fair_net), analysis)
+  expect means(analysis) == if giants == 3 { [12.0, 90.0] } else { [12.0] }
+  expect analysis.shrimp.count(shrimp => shrimp.is_stray) == giants % 3
+}
+
+test "shrimp that all weigh the same are one group" {
+  weight = each<Milligrams>(1, 12_000, u32.max_value())
+  weights = List.filled(each(3, 100), weight)
+  analysis = analyze(weights, pond(coarse_net))
+  expect_rules(weights, pond(coarse_net), analysis)
+  expect analysis.groups.map(group => group.mean_mg) == [F64(weight)]
+}
+
+test "a shuffled sample gets the same answer, to the last bit" (seed: u64) {
+  weights = cast(split_pond, coarse_net, 20, seed)
+  var order = List.filled_by(weights.size, at => at), rng = random.new(seed)
+  rng.shuffle(edit order)
+
+  analysis = analyze(weights, pond(coarse_net))
+  expect analyze(order.map(at => weights[at]), pond(coarse_net))
+    == Analysis { ..analysis, shrimp: order.map(at => analysis.shrimp[at]) }
+}
+
+test "any three or more weights get an answer that keeps the rules" (
+  first: [Milligrams; 3],
+  rest: List<Milligrams>,
+  population: Population,
+  step: Milligrams,
+  limits: List<Milligrams>,
+  is_fair: Bool,
+) {
+  weights = first[..] + rest
+  record = Pond {
+    population,
+    net: if is_fair { fair_net } else { coarse_net },
+    scale_step_mg: step,
+    grade_limits_mg: Set.of(limits).keys().sorted(),
+  }
+
+  expect_rules(weights, record, analyze(weights, record))
+}
+
+test "a record that makes no sense is refused" {
+  weights: List<Milligrams> = [5_000, 6_000, 7_000]
+  expect analyze(weights[..2], pond(fair_net)) fails :too_few_shrimp
+  expect analyze(weights, pond([])) fails :net_catches_nothing
+  expect analyze(weights, Pond {
+    ..pond(fair_net),
+    grade_limits_mg: [9, 8],
+  }) fails :limits_out_of_order(1)
+}

@@ -64,6 +64,10 @@ pub fn Bell.moments(self, band: Band) -> Moments {
 // Returns the part of the curve that's above zero, since no shrimp weighs less.
 pub fn Bell.positive_mass(self) -> F64 { tail(@score(0.0)) }
 
+pub fn Band.factor(self, weight: F64) -> F64 {
+  @at_low + (@at_high - @at_low) * (weight - @low) / (@high - @low)
+}
+
 pub fn Moments.add(edit self, other: Moments) {
   @mass += other.mass
   @first += other.first

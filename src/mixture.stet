@@ -106,7 +106,8 @@ pub fn Mixture.groups(self) -> List<Group> {
 pub fn Mixture.membership(self, weight: Milligrams, sample: Sample) -> Membership {
   claim result.group < @curves.size
 
-  reading = Reading { weight: F64(weight), count: 1.0, chance: sample.net.chance(weight) }
+  chance = sample.net.chance(weight, sample.scale_step)
+  reading = Reading { weight: F64(weight), count: 1.0, chance }
   group =
     @curves.find_max_by(curve => curve.log_odds(reading.weight)) else panic("a mixture has a curve")
   explained = @curves.sum(curve => curve.density(reading))

@@ -11,17 +11,19 @@ fn start(sample: Sample, means: [F64]) -> Mixture {
 fn plain_log_likelihood(bells: [Bell], shares: [F64], sample: Sample, net: [NetPoint]) -> F64 {
   var densities = List.filled(sample.weights.size, 0.0001 / (sample.heaviest() + 100.0))
   for at, bell in bells {
-    caught = List.filled_by(6_000, slice => netted(bell, net, F64(slice) * 10.0 + 5.0) * 10.0).sum()
+    slices = List.filled_by(6_000, slice => F64(slice) * 10.0 + 5.0)
+    caught = slices.sum(weight => 10.0 * plain_chance(net, weight) * height(bell, weight))
     for shrimp, weight in sample.weights {
-      densities[shrimp] += 0.9999 * shares[at] * netted(bell, net, F64(weight)) / caught
+      chance = [-25.0, 25.0].sum(offset => plain_chance(net, F64(weight) + offset)) / 2.0
+      densities[shrimp] += 0.9999 * shares[at] * chance * height(bell, F64(weight)) / caught
     }
   }
 
   densities.sum(density => density.ln())
 }
 
-fn netted(bell: Bell, net: [NetPoint], weight: F64) -> F64 {
-  plain_chance(net, weight) * (-((weight - bell.mean) / bell.spread).powi(2) / 2.0).exp()
+fn height(bell: Bell, weight: F64) -> F64 {
+  (-((weight - bell.mean) / bell.spread).powi(2) / 2.0).exp()
 }
 
 test "with a fair net, one curve is the sample's mean and standard deviation" {

@@ -36,11 +36,22 @@ pub fn Net.new(points: [NetPoint]) -> Net fails Problem {
   Net { bands }
 }
 
-// Returns the chance of catching a weight, as a fraction of the net's best chance.
-pub fn Net.chance(self, weight_mg: u32) -> F64 {
-  weight = F64(weight_mg)
-  band = @bands[@bands.partition_point(band => band.high <= weight)]
-  band.at_low + (band.at_high - band.at_low) * (weight - band.low) / (band.high - band.low)
+// Returns the chance of catching a shrimp that a scale shows as this weight, as a fraction of the
+// net's best chance. It's the mean over all the weights that round to that reading.
+pub fn Net.chance(self, weight_mg: u32, scale_step: u32) -> F64 {
+  require scale_step >= 1
+
+  half_step = F64(scale_step) / 2.0
+  var chance = 0.0
+  for band in @bands {
+    low = max(band.low, F64(weight_mg) - half_step)
+    high = min(band.high, F64(weight_mg) + half_step)
+    if low < high {
+      chance += (high - low) / F64(scale_step) * band.factor((low + high) / 2.0)
+    }
+  }
+
+  chance
 }
 
 // Returns the moments of the part of a curve that the net catches.

@@ -33,7 +33,7 @@ pub fn Sample.new(weights: [Milligrams], take net: Net, scale_step: Milligrams) 
 
   var readings = List<Reading>()
   for run in sorted.chunks_by(weight => weight) {
-    chance = net.chance(run[0])
+    chance = net.chance(run[0], scale_step)
     if chance <= 0.0 { fail :uncatchable(run[0]) }
     readings.push(Reading { weight: F64(run[0]), count: F64(run.size), chance })
   }

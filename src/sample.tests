@@ -5,9 +5,9 @@ fn ramp() -> Net {
 }
 
 test "equal weights become one reading, and the lightest comes first" {
-  expect Sample([12_000, 6_000, 12_000], ramp(), 100).readings == [
+  expect Sample([13_000, 6_000, 13_000], ramp(), 100).readings == [
     Reading { weight: 6_000.0, count: 1.0, chance: 0.25 },
-    Reading { weight: 12_000.0, count: 2.0, chance: 1.0 },
+    Reading { weight: 13_000.0, count: 2.0, chance: 1.0 },
   ]
 }
 
@@ -18,7 +18,11 @@ test "a sample that's too small for a group is refused" {
 
 test "the lightest shrimp that the net couldn't have caught is named" {
   expect Sample([9_000, 4_000, 3_000], ramp(), 100) fails :uncatchable(3_000)
-  expect Sample([9_000, 4_000, 5_000], ramp(), 100) fails :uncatchable(4_000)
+  expect Sample([9_000, 3_900, 5_000], ramp(), 100) fails :uncatchable(3_900)
+}
+
+test "a shrimp isn't refused because the scale rounded it down to where the chance is 0" {
+  expect Sample([9_000, 4_000, 5_000], ramp(), 1_000).readings[0].chance > 0.0
 }
 
 test "a curve stays inside the sample, and can't be too narrow" {

@@ -1,5 +1,5 @@
 import random
-import ./src/ponds { Cohort, cast, coarse_net, even_pond, fair_net, split_pond }
+import ./src/ponds { Cohort, cast, coarse_net, even_pond, fair_net, plain_chance, split_pond }
 
 fn pond(net: [NetPoint], scale_step_mg: Milligrams = 100) -> Pond {
   Pond { population: 100_000, net, scale_step_mg, grade_limits_mg: [7_000, 11_000, 16_000] }
@@ -121,4 +121,48 @@ test "a record that makes no sense is refused" {
     ..pond(fair_net),
     grade_limits_mg: [9, 8],
   }) fails :limits_out_of_order(1)
+}
+
+// Nets with holes, cliffs and vanishing chances, on weights in a range where they overlap.
+test "an odd net gets an answer that keeps the rules, or a reason" (
+  first: [u8; 3],
+  rest: List<u8>,
+  points: List<(u8, u8)>,
+  step: u8,
+) {
+  set_time_limit(120s)
+  chances = [0.0, 1.0, 0.5, 0.01, 1e-12, 1e-150, 1e-308, 5e-324]
+  var net = points.map(((weight, pick)) => NetPoint {
+    weight_mg: u32(weight) * 200,
+    chance: chances[pick % 8],
+  })
+
+  net.push(NetPoint { weight_mg: 60_000, chance: 1.0 })
+  net.sort_by(point => point.weight_mg)
+  net.dedup_by(point => point.weight_mg)
+
+  weights = (first[..] + rest).map(weight => Milligrams(u32(weight) * 200 + 1))
+  record = pond(net, u32(step) + 1)
+  analysis = analyze(weights, record) catch problem {
+    expect problem is :uncatchable(_) | :no_fit
+
+    // Only a shrimp that the net could hardly have caught is a reason to refuse.
+    expect weights.any(weight => plain_chance(net, F64(weight)) < 1e-3)
+    return
+  }
+
+  expect_rules(weights, record, analysis)
+}
+
+// Returns how many of 40 samples of 100 shrimp were found to have that many groups.
+fn times_found(cohorts: [Cohort], group_count: Size) -> Int {
+  List
+    .filled_by(40, seed => cast(cohorts, coarse_net, 100, u64(seed)))
+    .count(weights => analyze(weights, pond(coarse_net)).groups.size == group_count)
+}
+
+test "a sample of 100 nearly always tells an even pond from a split one" {
+  set_time_limit(120s)
+  expect times_found(even_pond, 1) >= 38
+  expect times_found(split_pond, 2) >= 38
 }

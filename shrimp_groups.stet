@@ -2,7 +2,7 @@
 
 import ./src/evidence { Evidence, group_penalty }
 import ./src/harvest { Grade, Population }
-import ./src/mixture { Group, Membership, Mixture }
+import ./src/mixture { Group, Membership, Mixture, member_count }
 import ./src/net { Net, NetPoint }
 import ./src/problem { Problem }
 import ./src/sample { Milligrams, Sample }
@@ -35,19 +35,66 @@ pub data Analysis {
 // Fits one, two and three bell curves to the sampled weights, corrected for the net's bias, and
 // describes the pond by as many as the evidence supports.
 export fn analyze(weights_mg: [Milligrams], pond: Pond) -> Analysis fails Problem {
+  // The grades account for every shrimp in the pond, and none has fewer than no shrimp.
+  claim if succeeds { result.grades.sum(grade => grade.count) == pond.population }
+  claim if succeeds {
+    every grade in result.grades { grade.count >= 0 }
+  }
+
+  claim if succeeds { result.grades.size == pond.grade_limits_mg.size + 1 }
+
+  // There are as many groups as beat their penalties, and no more.
+  claim if succeeds { result.evidence.supports(result.groups.size) }
+  claim if succeeds {
+    every more in result.groups.size + 1..4 { not result.evidence.supports(more) }
+  }
+
+  claim if succeeds {
+    identical(result.evidence.penalty, group_penalty(weights_mg.size))
+  }
+
+  // Every shrimp has a group, and every group has at least three shrimp that aren't strays.
+  claim if succeeds { result.shrimp.size == weights_mg.size }
+  claim if succeeds {
+    every each in result.shrimp { each.group < result.groups.size }
+  }
+
+  claim if succeeds {
+    every group in 0..result.groups.size { member_count(result.shrimp, group) >= 3 }
+  }
+
   harvest.check_limits(pond.grade_limits_mg)
   sample = Sample(weights_mg, Net(pond.net), pond.scale_step_mg)
   (fit, evidence) = supported_fit(sample)
   groups = fit.groups()
+  shrimp = weights_mg.map(weight => fit.membership(weight, sample))
+
+  // The fit was judged on the sorted sample, which has the same shrimp.
+  spec in_order = sample.weights.map(weight => fit.membership(weight, sample))
+  prove every group in 0..groups.size { member_count(in_order, group) >= 3 }
+  prove is_permutation(shrimp, in_order)
+
   Analysis {
     groups,
-    shrimp: weights_mg.map(weight => fit.membership(weight, sample)),
+    shrimp,
     grades: harvest.grades(groups, pond.grade_limits_mg, pond.population),
     evidence,
   }
 }
 
 fn supported_fit(sample: Sample) -> (Mixture, Evidence) fails Problem {
+  claim if succeeds {
+    result.1.supports(result.0.curves.size) and not result.0.has_collapsed(sample)
+  }
+
+  claim if succeeds {
+    every more in result.0.curves.size + 1..4 { not result.1.supports(more) }
+  }
+
+  claim if succeeds {
+    identical(result.1.penalty, group_penalty(sample.weights.size))
+  }
+
   one = best_fit(sample, 1, none)
   two = best_fit(sample, 2, one)
   three = best_fit(sample, 3, two)

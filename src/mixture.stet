@@ -20,7 +20,7 @@ pub type Mixture {
   pub readonly log_likelihood: F64,
   // The moments of the shrimp that each curve is responsible for.
   credited: List<Moments>,
-}
+} where curves.size >= 1, credited.size == curves.size
 
 // Where one sampled shrimp most likely belongs.
 pub data Membership {
@@ -56,6 +56,8 @@ pub fn Curve.new(bell: Bell, catch_share: F64, net: Net) -> Curve {
 
 // This is the expectation step. It shares out each shrimp among the curves that may have made it.
 pub fn Mixture.new(take curves: List<Curve>, sample: Sample) -> Mixture {
+  claim result.curves.size == (old curves).size
+
   var credited = List.filled(curves.size, Moments {}), densities = List.filled(curves.size, 0.0)
   var log_likelihood = 0.0
   for reading in sample.readings {
@@ -74,8 +76,12 @@ pub fn Mixture.new(take curves: List<Curve>, sample: Sample) -> Mixture {
 
 // Maximizes and takes expectations in turn, until the fit converges or the rounds run out.
 pub fn Mixture.improved(take self, sample: Sample, rounds: Size) -> Mixture {
+  claim result.curves.size == (old self).curves.size
+
   var best = self
   for _ in 0..rounds {
+    invariant best.curves.size == (old self).curves.size
+
     next = Mixture(best.maximized(sample), sample)
     gain = next.log_likelihood - best.log_likelihood
     if gain > 0.0 { best = next }
@@ -86,11 +92,15 @@ pub fn Mixture.improved(take self, sample: Sample, rounds: Size) -> Mixture {
 }
 
 pub fn Mixture.lightest_first(self, sample: Sample) -> Mixture {
+  claim result.curves.size == @curves.size
+
   Mixture(@curves.sorted_by(curve => curve.bell.mean), sample)
 }
 
 // Undoes the net's bias: the less of a curve that's caught, the more each catch stands for.
 pub fn Mixture.groups(self) -> List<Group> {
+  claim result.size == @curves.size
+
   // Working relative to this keeps the sum from overflowing, however small the chances are.
   least_caught = @curves.map(curve => curve.caught.mass).min() else panic("a mixture has a curve")
   sizes = @curves.map(curve => {
@@ -120,16 +130,27 @@ pub fn Mixture.membership(self, weight: Milligrams, sample: Sample) -> Membershi
 
 // Returns true if some curve is the likely group of too few shrimp to be a group.
 pub fn Mixture.has_collapsed(self, sample: Sample) -> Bool {
-  shrimp = sample.weights.map(weight => @membership(weight, sample))
-  for group in 0..@curves.size {
+  has_small_group(sample.weights.map(weight => @membership(weight, sample)), @curves.size)
+}
+
+fn has_small_group(shrimp: [Membership], group_count: Size) -> Bool {
+  claim result == any group in 0..group_count { member_count(shrimp, group) < 3 }
+
+  for group in 0..group_count {
     if shrimp.count(each => each.group == group and not each.is_stray) < min_members { return true }
   }
 
   false
 }
 
+pub spec fn member_count(shrimp: [Membership], group: Int) -> Int {
+  shrimp.count(each => each.group == group and not each.is_stray)
+}
+
 // This is the maximization step. It fits each curve to the shrimp that were credited to it.
 fn Mixture.maximized(self, sample: Sample) -> List<Curve> {
+  claim result.size == @curves.size
+
   total = @credited.sum(moments => moments.mass)
   List.filled_by(@curves.size, at => {
     Curve { ..@curves[at].refitted(@credited[at], sample), catch_share: @credited[at].mass / total }

@@ -28,6 +28,8 @@ pub type Sample {
 // The order of the weights is forgotten here, so nothing that's fitted can depend on it.
 pub fn Sample.new(weights: [Milligrams], take net: Net, scale_step: Milligrams) -> Sample
     fails Problem {
+  claim if succeeds { is_permutation(result.weights, weights) }
+
   sorted = weights.sorted()
   if sorted.size < min_members { fail :too_few_shrimp }
 

@@ -21,7 +21,7 @@ const spreads_per_median_distance = 1.4826
 // Returns the best fit that was found, with its lightest curve first, or none if every one
 // collapsed. `simpler` is the best fit with a curve less, if there is one.
 pub fn best_fit(sample: Sample, curve_count: Size, simpler: Mixture?) -> Mixture? {
-  require curve_count >= 1
+  require curve_count >= 1, simpler is not some(fit) or fit.curves.size == curve_count - 1
   claim if result is some(fit) {
     fit.curves.size == curve_count and not fit.has_collapsed(sample)
   }
@@ -32,6 +32,10 @@ pub fn best_fit(sample: Sample, curve_count: Size, simpler: Mixture?) -> Mixture
 
   var best: Mixture? = none, finalists = 0
   for trial in take trials {
+    invariant if best is some(fit) {
+      fit.curves.size == curve_count and not fit.has_collapsed(sample)
+    }
+
     fit = trial.improved(sample, final_rounds).lightest_first(sample)
     if not fit.log_likelihood.is_finite() or fit.has_collapsed(sample) { continue }
 
@@ -44,6 +48,9 @@ pub fn best_fit(sample: Sample, curve_count: Size, simpler: Mixture?) -> Mixture
 }
 
 fn starts(sample: Sample, curve_count: Size, simpler: Mixture?) -> List<Mixture> {
+  require curve_count >= 1, simpler is not some(fit) or fit.curves.size == curve_count - 1
+  claim every start in result { start.curves.size == curve_count }
+
   var found = List<Mixture>()
   for parts in partitions(sample.weights, curve_count) {
     found.push(start_on(parts, sample, part => bell_by_mean(part, sample)))
@@ -56,6 +63,9 @@ fn starts(sample: Sample, curve_count: Size, simpler: Mixture?) -> List<Mixture>
 
 // Returns each way to cut the weights into that many parts, none of them empty.
 fn partitions(weights: [Milligrams], part_count: Size) -> List<List<[Milligrams]>> {
+  require part_count >= 1
+  claim every parts in result { parts.size == part_count }
+
   if part_count == 1 { return [[weights]] }
 
   var cuts = cut_percents.map(percent => weights.size * percent / 100)
@@ -71,12 +81,16 @@ fn partitions(weights: [Milligrams], part_count: Size) -> List<List<[Milligrams]
 }
 
 fn start_on(parts: [[Milligrams]], sample: Sample, bell_on: fn([Milligrams]) -> Bell) -> Mixture {
+  claim result.curves.size == parts.size
+
   size = F64(sample.weights.size)
   Mixture(parts.map(part => Curve(bell_on(part), F64(part.size) / size, sample.net)), sample)
 }
 
 // A group that's too small for any cut to find shows up as the strays of a simpler fit.
 fn start_on_strays(simpler: Mixture, sample: Sample) -> Mixture? {
+  claim if result is some(start) { start.curves.size == simpler.curves.size + 1 }
+
   strays = sample.weights.filter(weight => simpler.membership(weight, sample).is_stray)
   if strays.is_empty() { return none }
 

@@ -63,6 +63,20 @@ export fn analyze(weights_mg: [Milligrams], pond: Pond) -> Analysis fails Proble
     every group in 0..result.groups.size { member_count(result.shrimp, group) >= 3 }
   }
 
+  // A record that makes no sense never gets an answer.
+  spec limits = pond.grade_limits_mg
+  claim if succeeds {
+    every at in 1..limits.size { limits[at - 1] < limits[at] }
+  }
+
+  claim if succeeds {
+    every point in pond.net { 0.0 <= point.chance <= 1.0 }
+  }
+
+  claim if succeeds {
+    every at in 1..pond.net.size { pond.net[at - 1].weight_mg < pond.net[at].weight_mg }
+  }
+
   harvest.check_limits(pond.grade_limits_mg)
   sample = Sample(weights_mg, Net(pond.net), pond.scale_step_mg)
   (fit, evidence) = supported_fit(sample)

@@ -1,0 +1,32 @@
+// Laws that compare two calls of the library.
+
+import ./shrimp_groups { Pond, analyze }
+import ./src/sample { Milligrams }
+
+// If one order of the weights gets an answer, no other order is refused. It gets the same groups,
+// grades and evidence, to the last bit.
+pub proof fn shuffling_changes_nothing(weights: [Milligrams], shuffled: [Milligrams], pond: Pond) {
+  require is_permutation(weights, shuffled)
+
+  claim if analyze(weights, pond) returns first {
+    identical(analyze(shuffled, pond).groups, first.groups)
+      and identical(analyze(shuffled, pond).grades, first.grades)
+      and identical(analyze(shuffled, pond).evidence, first.evidence)
+  }
+}
+
+// The same is said of a shrimp, wherever it comes in the sample.
+pub proof fn shuffling_keeps_each_shrimps_group(
+  weights: [Milligrams],
+  shuffled: [Milligrams],
+  pond: Pond,
+  from: Size,
+  to: Size,
+) {
+  require is_permutation(weights, shuffled)
+  require from < weights.size, to < shuffled.size, weights[from] == shuffled[to]
+
+  claim if analyze(weights, pond) returns first {
+    identical(analyze(shuffled, pond).shrimp[to], first.shrimp[from])
+  }
+}

@@ -1,0 +1,92 @@
+//! Calls the built library, as a farm's program would.
+
+use stet_shrimp_groups::{analyze, stet, NetPoint, Pond, Problem};
+
+const WEIGHTS: [u32; 8] = [20_000, 5_000, 5_500, 21_000, 19_000, 4_500, 5_000, 20_500];
+
+/// A pond whose net catches a quarter of the runts, and all of the fast growers.
+fn pond() -> Pond {
+    Pond {
+        population: 10_000,
+        net: vec![
+            NetPoint { weight_mg: 10_000, chance: 0.25 },
+            NetPoint { weight_mg: 12_000, chance: 1.0 },
+        ],
+        scale_step_mg: 100,
+        grade_limits_mg: vec![11_000],
+    }
+}
+
+#[test]
+fn each_caught_runt_stands_for_four() {
+    let analysis = analyze(&WEIGHTS, &pond()).unwrap();
+    let groups: Vec<usize> = analysis.shrimp.iter().map(|shrimp| shrimp.group).collect();
+    let counts: Vec<i64> = analysis.grades.iter().map(|grade| grade.count).collect();
+    assert_eq!(groups, [1, 0, 0, 1, 1, 0, 0, 1]);
+    assert_eq!(counts, [8_000, 2_000]);
+}
+
+#[test]
+fn every_rotation_of_the_sample_gets_the_same_answer() {
+    let mut weights = WEIGHTS;
+    let mut expected = analyze(&weights, &pond()).unwrap();
+    for _ in 0..weights.len() {
+        weights.rotate_left(1);
+        expected.shrimp.rotate_left(1);
+        assert_eq!(analyze(&weights, &pond()).unwrap(), expected);
+    }
+}
+
+#[test]
+fn threads_that_call_at_once_get_the_same_answer() {
+    let expected = analyze(&WEIGHTS, &pond()).unwrap();
+    std::thread::scope(|scope| {
+        for _ in 0..8 {
+            scope.spawn(|| assert_eq!(analyze(&WEIGHTS, &pond()).unwrap(), expected));
+        }
+    });
+}
+
+#[test]
+fn a_bad_record_fails_with_its_problem() {
+    let mut pond = pond();
+    pond.net[1].chance = f64::NAN;
+    let error = analyze(&WEIGHTS, &pond).unwrap_err();
+    assert!(matches!(error, stet::Error::Failed(Problem::BadChance(1))));
+    assert_eq!(error.to_string(), "the chance at net point 2 isn't from 0 to 1");
+}
+
+#[test]
+fn a_number_outside_its_range_is_rejected() {
+    for result in [
+        analyze(&[5_000, 0, 6_000], &pond()),
+        analyze(&WEIGHTS, &Pond { population: -1, ..pond() }),
+        analyze(&WEIGHTS, &Pond { scale_step_mg: 0, ..pond() }),
+        analyze(&WEIGHTS, &Pond { grade_limits_mg: vec![0], ..pond() }),
+    ] {
+        let Err(stet::Error::Call(error)) = result else { panic!("{result:?}") };
+        assert_eq!(error.kind, stet::ErrorKind::InvalidArgument);
+    }
+}
+
+/// Weights to the milligram seldom repeat, which makes this the slowest kind of sample.
+#[test]
+fn a_large_sample_on_a_fine_scale_is_fitted() {
+    let mut state = 1_u64;
+    let mut uniform = || {
+        state = state.wrapping_mul(6_364_136_223_846_793_005).wrapping_add(1);
+        (state >> 11) as f64 / (1_u64 << 53) as f64
+    };
+    let weights: Vec<u32> = (0..100_000)
+        .map(|index| {
+            let radius = (-2.0 * (1.0 - uniform()).ln()).sqrt();
+            let normal = radius * (std::f64::consts::TAU * uniform()).cos();
+            let mean = if index % 2 == 0 { 5_000.0 } else { 20_000.0 };
+            (mean * (1.0 + normal / 8.0)).round() as u32
+        })
+        .collect();
+
+    let analysis = analyze(&weights, &Pond { scale_step_mg: 1, ..pond() }).unwrap();
+    assert_eq!(analysis.groups.len(), 2);
+    assert!((analysis.grades[0].count - 8_000).abs() <= 5, "{:?}", analysis.grades);
+}

@@ -1,0 +1,101 @@
+//! Reads a pond's record from text. examples/pond.txt shows the format.
+
+use stet_shrimp_groups::{NetPoint, Pond};
+
+#[derive(Debug, PartialEq)]
+pub struct Record {
+    pub pond: Pond,
+    pub weights_mg: Vec<u32>,
+}
+
+pub fn parse(text: &str) -> Result<Record, String> {
+    let (mut population, mut scale_step_mg) = (None, None);
+    let (mut net, mut grade_limits_mg, mut weights_mg) = (vec![], vec![], vec![]);
+
+    let mut read_line = |words: &[&str]| -> Result<(), String> {
+        match *words {
+            [] => {}
+            ["population", count] if population.is_none() => population = Some(shrimp(count)?),
+            ["scale_step", step] if scale_step_mg.is_none() => scale_step_mg = Some(weight(step)?),
+            ["population" | "scale_step", _] => return Err(format!("{} is repeated", words[0])),
+            ["net", size, chance] => net.push(NetPoint {
+                weight_mg: milligrams(size)?,
+                chance: chance.parse().map_err(|_| format!("{chance:?} isn't a chance"))?,
+            }),
+            ["grade_limits", ref limits @ ..] => grade_limits_mg.extend(weights(limits)?),
+            ["weights", ref sample @ ..] => weights_mg.extend(weights(sample)?),
+            _ => return Err(format!("can't read {:?}", words.join(" "))),
+        }
+        Ok(())
+    };
+
+    for (index, line) in text.lines().enumerate() {
+        let content = line.split_once('#').map_or(line, |(content, _comment)| content);
+        let words: Vec<&str> = content.split_whitespace().collect();
+        read_line(&words).map_err(|why| format!("line {}: {why}", index + 1))?;
+    }
+
+    let population = population.ok_or("the population is missing")?;
+    let scale_step_mg = scale_step_mg.ok_or("the scale_step is missing")?;
+    Ok(Record { pond: Pond { population, net, scale_step_mg, grade_limits_mg }, weights_mg })
+}
+
+fn shrimp(word: &str) -> Result<i64, String> {
+    word.parse().ok().filter(|count| *count >= 0).ok_or(format!("{word:?} isn't a count"))
+}
+
+fn weights(words: &[&str]) -> Result<Vec<u32>, String> {
+    words.iter().map(|word| weight(word)).collect()
+}
+
+fn weight(word: &str) -> Result<u32, String> {
+    match milligrams(word)? {
+        0 => Err(format!("{word:?} is less than a milligram")),
+        weight => Ok(weight),
+    }
+}
+
+/// Converts grams to the nearest milligram.
+fn milligrams(word: &str) -> Result<u32, String> {
+    match word.parse::<f64>().map(|grams| (grams * 1000.0).round()) {
+        Ok(mg) if (0.0..=f64::from(u32::MAX)).contains(&mg) => Ok(mg as u32),
+        _ => Err(format!("{word:?} isn't a weight in grams")),
+    }
+}
+
+#[cfg(test)]
+mod tests {
+    use super::*;
+
+    #[test]
+    fn a_record_is_read_in_milligrams() {
+        let text = "population 9 # stocked in May\n\nscale_step 0.1\nnet 0 0.5\ngrade_limits 8\n\
+                    weights 1.005 2\nweights 3";
+        let pond = Pond {
+            population: 9,
+            net: vec![NetPoint { weight_mg: 0, chance: 0.5 }],
+            scale_step_mg: 100,
+            grade_limits_mg: vec![8_000],
+        };
+        assert_eq!(parse(text), Ok(Record { pond, weights_mg: vec![1_005, 2_000, 3_000] }));
+    }
+
+    #[test]
+    fn a_mistake_is_named_with_its_line() {
+        for (text, why) in [
+            ("\nweights 5 x", r#"line 2: "x" isn't a weight in grams"#),
+            ("weights NaN", r#"line 1: "NaN" isn't a weight in grams"#),
+            ("weights -5", r#"line 1: "-5" isn't a weight in grams"#),
+            ("weights 1e9", r#"line 1: "1e9" isn't a weight in grams"#),
+            ("weights 0", r#"line 1: "0" is less than a milligram"#),
+            ("net 4 half", r#"line 1: "half" isn't a chance"#),
+            ("net 4", r#"line 1: can't read "net 4""#),
+            ("population -1", r#"line 1: "-1" isn't a count"#),
+            ("population 1\npopulation 2", "line 2: population is repeated"),
+            ("scale_step 1", "the population is missing"),
+            ("population 1", "the scale_step is missing"),
+        ] {
+            assert_eq!(parse(text), Err(why.to_string()));
+        }
+    }
+}

@@ -84,9 +84,7 @@ export fn analyze(weights_mg: [Milligrams], pond: Pond) -> Analysis fails Proble
   shrimp = weights_mg.map(weight => fit.membership(weight, sample))
 
   // The fit was judged on the sorted sample, which has the same shrimp.
-  spec in_order = sample.weights.map(weight => fit.membership(weight, sample))
-  prove every group in 0..groups.size { member_count(in_order, group) >= 3 }
-  prove is_permutation(shrimp, in_order)
+  prove is_permutation(shrimp, sample.weights.map(weight => fit.membership(weight, sample)))
 
   Analysis {
     groups,

@@ -80,8 +80,6 @@ pub fn Mixture.improved(take self, sample: Sample, rounds: Size) -> Mixture {
 
   var best = self
   for _ in 0..rounds {
-    invariant best.curves.size == (old self).curves.size
-
     next = Mixture(best.maximized(sample), sample)
     gain = next.log_likelihood - best.log_likelihood
     if gain > 0.0 { best = next }

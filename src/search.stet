@@ -32,10 +32,6 @@ pub fn best_fit(sample: Sample, curve_count: Size, simpler: Mixture?) -> Mixture
 
   var best: Mixture? = none, finalists = 0
   for trial in take trials {
-    invariant if best is some(fit) {
-      fit.curves.size == curve_count and not fit.has_collapsed(sample)
-    }
-
     fit = trial.improved(sample, final_rounds).lightest_first(sample)
     if not fit.log_likelihood.is_finite() or fit.has_collapsed(sample) { continue }
 

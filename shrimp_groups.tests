@@ -166,3 +166,18 @@ test "a sample of 100 nearly always tells an even pond from a split one" {
   expect times_found(even_pond, 1) >= 38
   expect times_found(split_pond, 2) >= 38
 }
+
+test "a net that could hardly have caught the sample gives no fit" {
+  net = [
+    NetPoint { weight_mg: 900_000, chance: 1e-320 },
+    NetPoint { weight_mg: 901_000, chance: 1.0 },
+  ]
+
+  expect analyze([5_000, 6_000, 7_000], pond(net)) fails :no_fit
+}
+
+test "only the ratios between a net's chances matter" {
+  weights = cast(split_pond, coarse_net, 100, 1)
+  smaller = coarse_net.map(point => NetPoint { ..point, chance: point.chance / 64.0 })
+  expect analyze(weights, pond(smaller)) == analyze(weights, pond(coarse_net))
+}

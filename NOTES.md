@@ -17,3 +17,17 @@
 4. The order in which I weighed the shrimp never changes the answer.
 5. The answer describes my pond, and not my net: sizes that slip through still get counted.
 6. A record that makes no sense is refused with a reason, and never answered with a guess.
+
+## Other rules that a user would notice
+- No curve is narrower than 3% of its mean. None is wider than the sample's range, unless that's
+  less than the narrowest allowed.
+- A curve's mean stays between the lightest and the heaviest sampled shrimp. So runts that are
+  mostly lighter than anything the net caught are undercounted.
+- Curves are cut off at a weight of 0, so a very wide group's average is above its `mean_mg`.
+- One shrimp in 10,000 is expected to be a stray. A shrimp is marked as one when that explains it
+  better than all the groups do. Strays add nothing to the harvest in their grade.
+- The chance of catching a reading is the net's mean chance over one step of the scale. A sample
+  with a reading whose chance is 0 is refused, and the error names the lightest such weight.
+- Only the ratios between the net's chances matter.
+- Grade counts are rounded by the largest remainder, and a tie goes to the lighter grade.
+- Any population from 0 up is accepted, even one that's smaller than the sample.

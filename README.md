@@ -1,3 +1,85 @@
 # shrimp_groups
 
-A library, for programs in Rust, that finds the size groups in a sample of shrimp weights.
+When a shrimp pond splits into fast growers and runts, its average weight misleads. This library,
+for programs in Rust, fits one, two and three bell curves to sampled weights by expectation
+maximization, corrects for the sizes that the net misses, and keeps as many groups as the evidence
+supports. It returns each shrimp's likely group, and the pond's expected harvest in each grade.
+
+## Try it
+Build the crate, and run the small caller in hosts/rust on [a pond's record](examples/pond.txt):
+
+    stet release --lib rust shrimp_groups.stet -o dist/rust
+    cargo run --manifest-path hosts/rust/Cargo.toml examples/pond.txt
+
+[Its report](examples/report.txt) begins:
+
+    Size groups
+      1: 7.8 g ± 1.1 g, 31.7% of the pond
+      2: 16.9 g ± 2.4 g, 68.3% of the pond
+
+    Expected harvest
+      0 to 10 g         37199 shrimp    289.1 kg
+      10 to 15 g        17823 shrimp    241.1 kg
+      15 to 20 g        57106 shrimp    988.8 kg
+      20 g and up        7872 shrimp    166.2 kg
+
+`test/hosts.sh` builds the crate and runs the Rust tests.
+
+## Call it
+Add `stet_shrimp_groups = { path = "dist/rust" }` to your dependencies. Weights are whole
+milligrams.
+
+```rust
+use stet_shrimp_groups::{analyze, NetPoint, Pond};
+
+fn main() -> Result<(), Box<dyn std::error::Error>> {
+    let pond = Pond {
+        population: 10_000,
+        // The chance runs in a straight line between points, and is level beyond the ends.
+        net: vec![
+            NetPoint { weight_mg: 10_000, chance: 0.25 },
+            NetPoint { weight_mg: 12_000, chance: 1.0 },
+        ],
+        // What the weights were really rounded to. If it's too fine, a reading can pass for a group.
+        scale_step_mg: 100,
+        // Each limit begins a heavier grade.
+        grade_limits_mg: vec![11_000],
+    };
+
+    let analysis = analyze(&[20_000, 5_000, 5_500, 21_000, 19_000, 4_500, 5_000, 20_500], &pond)?;
+    assert_eq!(analysis.groups.len(), 2);
+    assert_eq!(analysis.shrimp[0].group, 1); // Groups count from 0, lightest first.
+    assert_eq!(analysis.grades[0].count, 8_000); // Half of the sample, but most of the pond.
+    Ok(())
+}
+```
+
+A shrimp that's far from every group, such as a mistyped weight, is marked `is_stray`, and doesn't
+stretch the curves. A record that makes no sense fails with a `Problem` that says why. A weight,
+limit or scale step of 0, or a negative population, is rejected as `InvalidArgument`.
+
+Weigh 100 shrimp or more. In simulated even ponds, up to one sample of 10 shrimp in ten showed a
+split that wasn't there, and no sample of 100 did. The groups are bell curves, so in a large sample
+one lopsided group can be reported as two. A sample of 200 takes about 30 ms. A million weights take
+about 2 s in tenths of a gram, and 25 s in milligrams.
+
+## What's proved
+Whenever `analyze` gives an answer:
+- The grade counts add up exactly to the stated population, and none is negative.
+- By the log-likelihoods and the penalty that it reports, the chosen fit beats each simpler one by
+  more than a penalty for each extra group, and no fit with more groups does that. Working out those
+  numbers is only tested.
+- Every shrimp has a group, and every group is the likely group of at least three shrimp that aren't
+  strays. That's checked on every call: a fit that breaks it is thrown out, and if no fit with one
+  group is left, the call fails with `NoFit`.
+- Any other order of the same weights gets the same groups, grades and evidence, to the last bit,
+  and the same is said of each shrimp.
+- The grade limits and the net's weights were rising, and its chances were from 0 to 1.
+
+## What's only tested
+- That a sensible record gets an answer, with no panic. This is tried on generated weights and nets.
+- The fitting and the correction for the net, against a plainly computed likelihood and simulated
+  ponds. The search uses a fixed set of starts, so it can miss the very best fit.
+- That no curve is narrower than a step of the scale.
+- Which group a shrimp is put in, and how the population and its weight are divided among grades.
+- The Rust caller.

@@ -7,8 +7,11 @@
 - **What is the penalty?** The spec doesn't say. Decided: the Bayesian information criterion's,
   which is 1.5 ln n of log-likelihood for each extra group in a sample of n shrimp.
 - **When has a group collapsed?** Decided: when it's the likely group of fewer than three sampled
-  shrimp. And no curve is narrower than one step of the scale, so that it can't sit on one reading.
-  That takes an input which the spec doesn't list: the step of the scale.
+  shrimp, or of shrimp that all read the same. Strays don't count. And no curve is narrower than one
+  step of the scale, which is an input that the spec doesn't list.
+- **Does rule 3 hold even when the shrimp really do all read the same?** Decided: yes. Such a sample
+  is refused as `OneReading`, since its spread would be a guess. And runts that all read the same on
+  a coarse scale get no group of their own, however many they are, so the split can go unreported.
 
 ## Rules that must always hold
 1. The grade counts add up exactly to the population that I stated.

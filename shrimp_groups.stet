@@ -2,7 +2,7 @@
 
 import ./src/evidence { Evidence, group_penalty }
 import ./src/harvest { Grade, Population }
-import ./src/mixture { Group, Membership, Mixture, member_count }
+import ./src/mixture { Group, Membership, Mixture, has_two_readings, member_count }
 import ./src/net { Net, NetPoint }
 import ./src/problem { Problem }
 import ./src/sample { Milligrams, Sample }
@@ -63,6 +63,11 @@ export fn analyze(weights_mg: [Milligrams], pond: Pond) -> Analysis fails Proble
     every group in 0..result.groups.size { member_count(result.shrimp, group) >= 3 }
   }
 
+  // No group is just one reading of the scale.
+  claim if succeeds {
+    every group in 0..result.groups.size { has_two_readings(result.shrimp, weights_mg, group) }
+  }
+
   // A record that makes no sense never gets an answer.
   spec limits = pond.grade_limits_mg
   claim if succeeds {
@@ -115,7 +120,11 @@ fn supported_fit(sample: Sample) -> (Mixture, Evidence) fails Problem {
     penalty: group_penalty(sample.weights.size),
   }
 
-  count = evidence.group_count() else fail :no_fit
+  count = evidence.group_count() else {
+    if sample.is_mostly_one_reading() { fail :one_reading }
+    fail :no_fit
+  }
+
   fit = [one, two, three][count - 1] else panic("the evidence only supports a fit that was found")
   (fit, evidence)
 }

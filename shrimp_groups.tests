@@ -21,13 +21,36 @@ fn expect_rules(weights: [Milligrams], record: Pond, analysis: Analysis) {
   fits = analysis.evidence.log_likelihoods
   chosen = fits[analysis.groups.size - 1] else panic("the chosen fit is in the evidence")
   for at, group in analysis.groups {
-    expect analysis.shrimp.count(shrimp => shrimp.group == at and not shrimp.is_stray) >= 3
+    var members = List<Milligrams>()
+    for position, shrimp in analysis.shrimp {
+      if shrimp.group == at and not shrimp.is_stray { members.push(weights[position]) }
+    }
+
+    expect members.size >= 3 and Set.of(members).size >= 2
     expect group.spread_mg >= max(F64(record.scale_step_mg), 0.03 * group.mean_mg)
     extra = analysis.groups.size - 1 - at
     if extra > 0 and fits[at] is some(simpler) {
       expect chosen - simpler > F64(extra) * 1.5 * F64(weights.size).ln()
     }
   }
+}
+
+// This is the only excuse for `one_reading`: over half of the shrimp read the same, and none reads
+// within a step of them.
+fn has_lone_majority(weights: [Milligrams], step: Milligrams) -> Bool {
+  weights.any(common => {
+    2 * weights.count(weight => weight == common) > weights.size
+      and not weights.any(weight => 0 < (Int(weight) - Int(common)).abs() <= step)
+  })
+}
+
+fn expect_answer(weights: [Milligrams], record: Pond) {
+  analysis = analyze(weights, record) catch problem {
+    expect problem is :one_reading and has_lone_majority(weights, record.scale_step_mg)
+    return
+  }
+
+  expect_rules(weights, record, analysis)
 }
 
 test "an even pond has one group, through any net and on any scale" {
@@ -69,19 +92,46 @@ test "each shrimp's group is in the order that it was weighed" {
 
 test "one or two giants are strays, and three are a group" {
   giants = each(1, 2, 3)
-  weights = cast(even_pond, fair_net, 150, 1) + List.filled(giants, Milligrams(90_000))
+  weights = cast(even_pond, fair_net, 150, 1) + [Milligrams(90_000), 90_000, 90_100][..giants]
   analysis = analyze(weights, pond(fair_net))
   expect_rules(weights, pond(fair_net), analysis)
   expect means(analysis) == if giants == 3 { [12.0, 90.0] } else { [12.0] }
   expect analysis.shrimp.count(shrimp => shrimp.is_stray) == giants % 3
 }
 
-test "shrimp that all weigh the same are one group" {
-  weight = each<Milligrams>(1, 12_000, u32.max_value())
-  weights = List.filled(each(3, 100), weight)
+test "three shrimp that read the same aren't a group, but are if one reads a step more" {
+  (third, expected) = each((8, 2), (9, 3))
+  weights =
+    [8, 8, third, 14, 14, 15, 15, 16, 16, 29, 30, 31].map(grams => Milligrams(grams * 1_000))
+  analysis = analyze(weights, pond(fair_net, 1_000))
+  expect_rules(weights, pond(fair_net, 1_000), analysis)
+  expect analysis.groups.size == expected
+}
+
+test "runts that all read the same join the next group" {
+  weights = [8, 8, 8, 13, 13, 14, 14, 16, 16, 29, 30, 31].map(grams => Milligrams(grams * 1_000))
+  analysis = analyze(weights, pond(fair_net, 1_000))
+  expect_rules(weights, pond(fair_net, 1_000), analysis)
+  expect means(analysis) == [12.0, 30.0]
+}
+
+test "shrimp that all read the same are refused" {
+  weights = List.filled(each(3, 100), each<Milligrams>(1, 12_000, u32.max_value()))
+  expect analyze(weights, pond(coarse_net)) fails :one_reading
+}
+
+test "a stray doesn't count as a group's second reading" {
+  weights = List.filled(100, Milligrams(12_000)) + [120_000]
+  expect analyze(weights, pond(coarse_net)) fails :one_reading
+}
+
+test "shrimp that read the same but for one are one group" {
+  weight = each<Milligrams>(1, 12_000, u32.max_value() - 100)
+  weights = List.filled(each(2, 99), weight) + [weight + 100]
   analysis = analyze(weights, pond(coarse_net))
   expect_rules(weights, pond(coarse_net), analysis)
-  expect analysis.groups.map(group => group.mean_mg) == [F64(weight)]
+  expect analysis.groups.size == 1
+  expect F64(weight) <= analysis.groups[0].mean_mg < F64(weight) + 34.0
 }
 
 test "a shuffled sample gets the same answer, to the last bit" (seed: u64) {
@@ -94,7 +144,7 @@ test "a shuffled sample gets the same answer, to the last bit" (seed: u64) {
     == Analysis { ..analysis, shrimp: order.map(at => analysis.shrimp[at]) }
 }
 
-test "any three or more weights get an answer that keeps the rules" (
+test "three or more weights get an answer that keeps the rules, unless most read the same" (
   first: [Milligrams; 3],
   rest: List<Milligrams>,
   population: Population,
@@ -110,7 +160,14 @@ test "any three or more weights get an answer that keeps the rules" (
     grade_limits_mg: Set.of(limits).keys().sorted(),
   }
 
-  expect_rules(weights, record, analyze(weights, record))
+  expect_answer(weights, record)
+}
+
+// With so few readings to choose from, many of them tie.
+test "a small sample on a coarse scale keeps the rules" (first: [u8; 9], rest: List<u8>) {
+  grams = [1, 8, 9, 14, 16, 29, 30, 90]
+  weights = (first[..] + rest).map(pick => Milligrams(grams[pick % 8] * 1_000))
+  expect_answer(weights, pond(fair_net, 1_000))
 }
 
 test "a record that makes no sense is refused" {
@@ -144,9 +201,14 @@ test "an odd net gets an answer that keeps the rules, or a reason" (
   weights = (first[..] + rest).map(weight => Milligrams(u32(weight) * 200 + 1))
   record = pond(net, u32(step) + 1)
   analysis = analyze(weights, record) catch problem {
+    if problem is :one_reading {
+      expect has_lone_majority(weights, record.scale_step_mg)
+      return
+    }
+
     expect problem is :uncatchable(_) | :no_fit
 
-    // Only a shrimp that the net could hardly have caught is a reason to refuse.
+    // The only other reason to refuse is a shrimp that the net could hardly have caught.
     expect weights.any(weight => plain_chance(net, F64(weight)) < 1e-3)
     return
   }

@@ -126,23 +126,50 @@ pub fn Mixture.membership(self, weight: Milligrams, sample: Sample) -> Membershi
   }
 }
 
-// Returns true if some curve is the likely group of too few shrimp to be a group.
+// Returns true if some curve is the likely group of too few shrimp to be a group, or of shrimp that
+// all read the same.
 pub fn Mixture.has_collapsed(self, sample: Sample) -> Bool {
-  has_small_group(sample.weights.map(weight => @membership(weight, sample)), @curves.size)
+  shrimp = sample.weights.map(weight => @membership(weight, sample))
+  has_small_group(shrimp, @curves.size) or has_flat_group(shrimp, sample.weights, @curves.size)
+}
+
+// The weights are sorted, so a group's first and last shrimp are its lightest and its heaviest.
+fn has_flat_group(shrimp: [Membership], weights: [Milligrams], group_count: Size) -> Bool {
+  require shrimp.size == weights.size
+  claim result or every group in 0..group_count { has_two_readings(shrimp, weights, group) }
+
+  for group in 0..group_count {
+    first = shrimp.find_where(each => each.is_in(group)) else return true
+    last = shrimp.find_last_where(each => each.is_in(group)) else return true
+    if weights[first] == weights[last] { return true }
+  }
+
+  false
 }
 
 fn has_small_group(shrimp: [Membership], group_count: Size) -> Bool {
   claim result == any group in 0..group_count { member_count(shrimp, group) < 3 }
 
   for group in 0..group_count {
-    if shrimp.count(each => each.group == group and not each.is_stray) < min_members { return true }
+    if shrimp.count(each => each.is_in(group)) < min_members { return true }
   }
 
   false
 }
 
+fn Membership.is_in(self, group: Size) -> Bool { @group == group and not @is_stray }
+
 pub spec fn member_count(shrimp: [Membership], group: Int) -> Int {
   shrimp.count(each => each.group == group and not each.is_stray)
+}
+
+// Two of the group's shrimp, neither of them a stray, have different weights.
+pub spec fn has_two_readings(shrimp: [Membership], weights: [Milligrams], group: Int) -> Bool {
+  shrimp.size == weights.size and any a in 0..shrimp.size {
+    shrimp[a].group == group and not shrimp[a].is_stray and any b in 0..shrimp.size {
+      shrimp[b].group == group and not shrimp[b].is_stray and weights[a] != weights[b]
+    }
+  }
 }
 
 // This is the maximization step. It fits each curve to the shrimp that were credited to it.

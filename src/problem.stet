@@ -15,6 +15,9 @@ pub type Problem =
   // Not even one curve could be fitted, because the net's chances make the sample all but
   // impossible.
   | no_fit
+  // So many of the shrimp read the same that even one group would be just that reading. It takes a
+  // finer scale, or more shrimp, to show how the pond's weights spread.
+  | one_reading
 
 Problem is Shown {
   fn text(self) -> Text {
@@ -26,6 +29,7 @@ Problem is Shown {
       :uncatchable(mg) => "a shrimp of {mg} mg was caught, but the net's chance of that is 0"
       :limits_out_of_order(at) => "grade limit {at + 1} isn't heavier than the one before it"
       :no_fit => "no bell curve explains this sample with this net"
+      :one_reading => "too many of the shrimp read the same, so weigh more or use a finer scale"
     }
   }
 }

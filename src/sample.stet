@@ -47,6 +47,12 @@ pub fn Sample.lightest(self) -> F64 { F64(@weights[0]) }
 
 pub fn Sample.heaviest(self) -> F64 { F64(@weights[@weights.size - 1]) }
 
+// Returns true if over half of the shrimp read the same. That reading has to be the middle one.
+pub fn Sample.is_mostly_one_reading(self) -> Bool {
+  middle = @weights[@weights.size / 2]
+  2 * @weights.count(weight => weight == middle) > @weights.size
+}
+
 // Returns the nearest mean that a curve may have. One beyond the sample could hide any number of
 // shrimp where the net seldom catches them.
 pub fn Sample.allowed_mean(self, mean: F64) -> F64 { mean.clamp(@lightest(), @heaviest()) }

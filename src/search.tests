@@ -38,7 +38,7 @@ test "there's no fit when every one would collapse" {
   expect best_fit(few, 2, none) is none
 
   alike = Sample(List.filled(50, Milligrams(9_000)), Net(fair_net), 100)
-  expect best_fit(alike, 2, none) is none and means(best_fit(alike, 1, none)) == [9.0]
+  expect best_fit(alike, 2, none) is none and best_fit(alike, 1, none) is none
 }
 
 test "a fit of the right size is as good as the best of many random starts" {

@@ -12,6 +12,9 @@
 - **Does rule 3 hold even when the shrimp really do all read the same?** Decided: yes. Such a sample
   is refused as `OneReading`, since its spread would be a guess. And runts that all read the same on
   a coarse scale get no group of their own, however many they are, so the split can go unreported.
+- **Is a lone, very light weight a typing slip or a runt?** Nothing in a sample can tell. Decided:
+  one or two that are far below the groups are strays, and three or more are real. So a few tiny
+  runts can go uncounted, but they're marked for the farmer to check.
 
 ## Rules that must always hold
 1. The grade counts add up exactly to the population that I stated.
@@ -27,8 +30,12 @@
 - A curve's mean stays between the lightest and the heaviest sampled shrimp. So runts that are
   mostly lighter than anything the net caught are undercounted.
 - Curves are cut off at a weight of 0, so a very wide group's average is above its `mean_mg`.
-- One shrimp in 10,000 is expected to be a stray. A shrimp is marked as one when that explains it
-  better than all the groups do. Strays add nothing to the harvest in their grade.
+- One shrimp in 10,000 is expected to be a stray of any weight.
+- A weight is suspected of being typed at a tenth of its size if it's under an eighth of the
+  sample's 90th percentile plus a step of the scale, at most two are, and at least three aren't. A
+  third of a stray is expected in that range for each suspect.
+- A shrimp is marked as a stray when that explains it better than all the groups do. Strays add
+  nothing to the harvest in their grade.
 - The chance of catching a reading is the net's mean chance over one step of the scale. A sample
   with a reading whose chance is 0 is refused, and the error names the lightest such weight.
 - Only the ratios between the net's chances matter.

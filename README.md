@@ -54,9 +54,16 @@ fn main() -> Result<(), Box<dyn std::error::Error>> {
 }
 ```
 
-A shrimp that's far from every group, such as a mistyped weight, is marked `is_stray`, and doesn't
-stretch the curves. A record that makes no sense fails with a `Problem` that says why. A weight,
-limit or scale step of 0, or a negative population, is rejected as `InvalidArgument`.
+A record that makes no sense fails with a `Problem` that says why, and so does a sample that's all
+one reading, apart from strays. A weight, limit or scale step of 0, or a negative population, is
+rejected as `InvalidArgument`.
+
+A shrimp that's far from every group is marked `is_stray`, and hardly moves the curves. In 100
+simulated samples of 100 shrimp from a pond like the example's, a weight typed at ten times its size
+was marked in all, and one typed at a tenth in 97, where it typically moved the harvest's weight by
+0.3%. But a mistyped weight that lands near a group passes for one of its shrimp: with runts of 4 g
+or less, one typed at a tenth was seldom marked, and moved the harvest by about 4%. Three or more
+alike can pass for a group.
 
 Weigh 100 shrimp or more. In simulated even ponds, up to one sample of 10 shrimp in ten showed a
 split that wasn't there, and no sample of 100 did. The groups are bell curves, so in a large sample

@@ -1,5 +1,8 @@
 import random
-import ./src/ponds { Cohort, cast, coarse_net, even_pond, fair_net, plain_chance, split_pond }
+import ./src/ponds {
+  Cohort, cast, coarse_net, even_pond, example_net, example_pond, fair_net, plain_chance,
+  split_pond,
+}
 
 fn pond(net: [NetPoint], scale_step_mg: Milligrams = 100) -> Pond {
   Pond { population: 100_000, net, scale_step_mg, grade_limits_mg: [7_000, 11_000, 16_000] }
@@ -242,4 +245,48 @@ test "only the ratios between a net's chances matter" {
   weights = cast(split_pond, coarse_net, 100, 1)
   smaller = coarse_net.map(point => NetPoint { ..point, chance: point.chance / 64.0 })
   expect analyze(weights, pond(smaller)) == analyze(weights, pond(coarse_net))
+}
+
+fn kilograms(analysis: Analysis) -> F64 { analysis.grades.sum(grade => grade.kilograms) }
+
+test "a weight typed at a tenth of its size is nearly always a stray, and hardly moves the harvest" {
+  set_time_limit(120s)
+  has_giant = each(false, true)
+  var marked = 0, moves = List<F64>()
+  for seed in 0..40 {
+    var weights = cast(example_pond, example_net, 100, u64(seed))
+    if has_giant { weights[1] *= 10 }
+    before = analyze(weights, pond(example_net))
+    expect before.shrimp.count(shrimp => shrimp.is_stray) == Int(has_giant)
+    expect before.shrimp[1].is_stray == has_giant
+
+    weights[0] /= 10
+    after = analyze(weights, pond(example_net))
+    if after.shrimp[0].is_stray { marked += 1 }
+    moves.push((kilograms(after) / kilograms(before) - 1.0).abs())
+  }
+
+  expect marked >= 37
+  expect moves.sorted()[20] < 0.005
+}
+
+test "real runts at a tenth of the others' weight aren't taken for slips" {
+  cohorts = [
+    Cohort { share: 0.05, mean: 1.7, spread: 0.3 },
+    Cohort { share: 0.95, mean: 17.0, spread: 2.4 },
+  ]
+
+  weights = cast(cohorts, example_net, each(1_000, 10_000), 1)
+  analysis = analyze(weights, pond(example_net))
+  expect means(analysis) == [2.0, 17.0]
+
+  // Each shrimp that was caught stands for one over its chance.
+  stand_for = weights.sorted().map(weight => 1.0 / plain_chance(example_net, F64(weight)))
+  runts = stand_for[..weights.count(weight => weight < 4_000)].sum() / stand_for.sum()
+  expect (analysis.groups[0].share / runts).is_near(1.0, 0.01)
+}
+
+test "a light weight isn't set aside if that would leave too few for a group" {
+  weights = each<List<Milligrams>>([2, 1, 156], [1_700, 17_000, 17_500])
+  expect_rules(weights, pond(coarse_net, 1), analyze(weights, pond(coarse_net, 1)))
 }

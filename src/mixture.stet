@@ -41,10 +41,6 @@ pub data Group {
   share: F64,
 }
 
-// One shrimp in this many is expected to belong to no curve, such as a survivor of the last crop,
-// or a slip of the pen. It can't have a group of its own, and would otherwise stretch a real one.
-const stray_share = 1.0 / 10_000.0
-
 // A fit has converged when a round adds less log-likelihood than this for each shrimp.
 const tolerance = 1e-9
 
@@ -61,8 +57,8 @@ pub fn Mixture.new(take curves: List<Curve>, sample: Sample) -> Mixture {
   var credited = List.filled(curves.size, Moments {}), densities = List.filled(curves.size, 0.0)
   var log_likelihood = 0.0
   for reading in sample.readings {
-    for at, curve in curves { densities[at] = curve.density(reading) }
-    total = densities.sum() + stray_density(sample)
+    for at, curve in curves { densities[at] = curve.density(reading, sample) }
+    total = densities.sum() + sample.strays.density(reading.weight)
     log_likelihood += reading.count * total.ln()
     for at, curve in curves {
       mass = reading.count * densities[at] / total
@@ -118,11 +114,12 @@ pub fn Mixture.membership(self, weight: Milligrams, sample: Sample) -> Membershi
   reading = Reading { weight: F64(weight), count: 1.0, chance }
   group =
     @curves.find_max_by(curve => curve.log_odds(reading.weight)) else panic("a mixture has a curve")
-  explained = @curves.sum(curve => curve.density(reading))
+  explained = @curves.sum(curve => curve.density(reading, sample))
+  unexplained = sample.strays.density(reading.weight)
   Membership {
     group,
-    confidence: @curves[group].density(reading) / (explained + stray_density(sample)),
-    is_stray: explained < stray_density(sample),
+    confidence: @curves[group].density(reading, sample) / (explained + unexplained),
+    is_stray: explained < unexplained,
   }
 }
 
@@ -217,17 +214,12 @@ fn Curve.fit_to(self, shrimp: Moments, unit: Bell) -> F64 {
 }
 
 // Returns this curve's part of the sample's density at a reading.
-fn Curve.density(self, reading: Reading) -> F64 {
-  scale = (1.0 - stray_share) * @catch_share / @caught.mass
+fn Curve.density(self, reading: Reading, sample: Sample) -> F64 {
+  scale = (1.0 - sample.strays.share()) * @catch_share / @caught.mass
   scale * reading.chance * @bell.density(reading.weight)
 }
 
 // Ranks curves as `density` does, but also at a weight where all of their densities round to 0.
 fn Curve.log_odds(self, weight: F64) -> F64 {
   (@catch_share / @caught.mass).ln() + @bell.log_density(weight)
-}
-
-// A stray is equally likely to have any weight up to the heaviest reading.
-fn stray_density(sample: Sample) -> F64 {
-  stray_share / (sample.heaviest() + F64(sample.scale_step))
 }

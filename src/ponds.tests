@@ -21,6 +21,19 @@ pub const split_pond: List<Cohort> = [
   Cohort { share: 0.6, mean: 16.0, spread: 2.5 },
 ]
 
+// The net of examples/pond.txt, and a pond like its own.
+pub const example_net: List<NetPoint> = [
+  NetPoint { weight_mg: 4_000, chance: 0.15 },
+  NetPoint { weight_mg: 8_000, chance: 0.5 },
+  NetPoint { weight_mg: 12_000, chance: 0.85 },
+  NetPoint { weight_mg: 16_000, chance: 0.9 },
+]
+
+pub const example_pond: List<Cohort> = [
+  Cohort { share: 0.35, mean: 8.0, spread: 1.5 },
+  Cohort { share: 0.65, mean: 17.0, spread: 2.4 },
+]
+
 // Works out a net's chance from its points, with none of the library's code.
 pub fn plain_chance(net: [NetPoint], weight: F64) -> F64 {
   after = net.find_where(point => F64(point.weight_mg) > weight) else net.size

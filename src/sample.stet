@@ -3,6 +3,7 @@
 import ./bell { Bell }
 import ./net { Net }
 import ./problem { Problem }
+import ./strays { Strays }
 
 pub type Milligrams = u32 where it >= 1
 
@@ -23,6 +24,7 @@ pub type Sample {
   pub readonly readings: List<Reading>,
   pub readonly net: Net,
   pub readonly scale_step: Milligrams,
+  pub readonly strays: Strays,
 } where weights.size >= min_members
 
 // The order of the weights is forgotten here, so nothing that's fitted can depend on it.
@@ -40,7 +42,8 @@ pub fn Sample.new(weights: [Milligrams], take net: Net, scale_step: Milligrams) 
     readings.push(Reading { weight: F64(run[0]), count: F64(run.size), chance })
   }
 
-  Sample { weights: sorted, readings, net, scale_step }
+  strays = Strays(sorted, scale_step)
+  Sample { weights: sorted, readings, net, scale_step, strays }
 }
 
 pub fn Sample.lightest(self) -> F64 { F64(@weights[0]) }

@@ -5,7 +5,7 @@ import ./src/harvest { Grade, Population }
 import ./src/mixture { Group, Membership, Mixture, has_two_readings, member_count }
 import ./src/net { Net, NetPoint }
 import ./src/problem { Problem }
-import ./src/sample { Milligrams, Sample }
+import ./src/sample { Milligrams, Sample, is_wide_enough }
 import ./src/search { best_fit }
 
 // What the farm knows about a pond, apart from the sample.
@@ -63,9 +63,15 @@ export fn analyze(weights_mg: [Milligrams], pond: Pond) -> Analysis fails Proble
     every group in 0..result.groups.size { member_count(result.shrimp, group) >= 3 }
   }
 
-  // No group is just one reading of the scale.
+  // No group is just one reading of the scale, by its shrimp or by its curve.
   claim if succeeds {
     every group in 0..result.groups.size { has_two_readings(result.shrimp, weights_mg, group) }
+  }
+
+  claim if succeeds {
+    every group in result.groups {
+      is_wide_enough(group.mean_mg, group.spread_mg, pond.scale_step_mg)
+    }
   }
 
   // A record that makes no sense never gets an answer.
@@ -100,6 +106,7 @@ export fn analyze(weights_mg: [Milligrams], pond: Pond) -> Analysis fails Proble
 }
 
 fn supported_fit(sample: Sample) -> (Mixture, Evidence) fails Problem {
+  claim if succeeds { result.0.suits(sample) }
   claim if succeeds {
     result.1.supports(result.0.curves.size) and not result.0.has_collapsed(sample)
   }

@@ -6,7 +6,7 @@
 
 import ./bell { Bell, Moments }
 import ./net { Net }
-import ./sample { Milligrams, Reading, Sample, min_members }
+import ./sample { Milligrams, Reading, Sample, is_wide_enough, min_members }
 
 pub type Curve {
   pub readonly bell: Bell,
@@ -46,13 +46,23 @@ const tolerance = 1e-9
 
 const max_halvings = 12
 
+// This holds of every curve that's tried on a sample.
+pub spec fn Curve.suits(self, sample: Sample) -> Bool {
+  is_wide_enough(@bell.mean, @bell.spread, sample.scale_step)
+}
+
+// This holds of every mixture that's tried on a sample.
+pub spec fn Mixture.suits(self, sample: Sample) -> Bool {
+  every curve in @curves { curve.suits(sample) }
+}
+
 pub fn Curve.new(bell: Bell, catch_share: F64, net: Net) -> Curve {
   Curve { bell, catch_share, caught: net.caught(bell) }
 }
 
 // This is the expectation step. It shares out each shrimp among the curves that may have made it.
 pub fn Mixture.new(take curves: List<Curve>, sample: Sample) -> Mixture {
-  claim result.curves.size == (old curves).size
+  claim identical(result.curves, old curves)
 
   var credited = List.filled(curves.size, Moments {}), densities = List.filled(curves.size, 0.0)
   var log_likelihood = 0.0
@@ -73,6 +83,7 @@ pub fn Mixture.new(take curves: List<Curve>, sample: Sample) -> Mixture {
 // Maximizes and takes expectations in turn, until the fit converges or the rounds run out.
 pub fn Mixture.improved(take self, sample: Sample, rounds: Size) -> Mixture {
   claim result.curves.size == (old self).curves.size
+  claim if (old self).suits(sample) { result.suits(sample) }
 
   var best = self
   for _ in 0..rounds {
@@ -87,6 +98,7 @@ pub fn Mixture.improved(take self, sample: Sample, rounds: Size) -> Mixture {
 
 pub fn Mixture.lightest_first(self, sample: Sample) -> Mixture {
   claim result.curves.size == @curves.size
+  claim if @suits(sample) { result.suits(sample) }
 
   Mixture(@curves.sorted_by(curve => curve.bell.mean), sample)
 }
@@ -94,6 +106,10 @@ pub fn Mixture.lightest_first(self, sample: Sample) -> Mixture {
 // Undoes the net's bias: the less of a curve that's caught, the more each catch stands for.
 pub fn Mixture.groups(self) -> List<Group> {
   claim result.size == @curves.size
+  claim every at, group in result {
+    identical(group.mean_mg, @curves[at].bell.mean)
+      and identical(group.spread_mg, @curves[at].bell.spread)
+  }
 
   // Working relative to this keeps the sum from overflowing, however small the chances are.
   least_caught = @curves.map(curve => curve.caught.mass).min() else panic("a mixture has a curve")
@@ -172,6 +188,9 @@ pub spec fn has_two_readings(shrimp: [Membership], weights: [Milligrams], group:
 // This is the maximization step. It fits each curve to the shrimp that were credited to it.
 fn Mixture.maximized(self, sample: Sample) -> List<Curve> {
   claim result.size == @curves.size
+  claim if @suits(sample) {
+    every curve in result { curve.suits(sample) }
+  }
 
   total = @credited.sum(moments => moments.mass)
   List.filled_by(@curves.size, at => {
@@ -184,6 +203,8 @@ fn Mixture.maximized(self, sample: Sample) -> List<Curve> {
 // and variance. With a biased one it may overshoot, so the stride is halved until the fit is
 // better.
 fn Curve.refitted(self, credited: Moments, sample: Sample) -> Curve {
+  claim if @suits(sample) { result.suits(sample) }
+
   if credited.mass == 0.0 { return self }
 
   first_gap = credited.first / credited.mass - @caught.first / @caught.mass

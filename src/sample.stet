@@ -30,11 +30,20 @@ pub type Sample {
 // The order of the weights is forgotten here, so nothing that's fitted can depend on it.
 pub fn Sample.new(weights: [Milligrams], take net: Net, scale_step: Milligrams) -> Sample
     fails Problem {
-  claim if succeeds { is_permutation(result.weights, weights) }
+  claim if succeeds {
+    is_permutation(result.weights, weights) and result.scale_step == scale_step
+  }
 
   sorted = weights.sorted()
   if sorted.size < min_members { fail :too_few_shrimp }
 
+  readings = readings_of(sorted, net, scale_step)
+  strays = Strays(sorted, scale_step)
+  Sample { weights: sorted, readings, net, scale_step, strays }
+}
+
+fn readings_of(sorted: [Milligrams], net: Net, scale_step: Milligrams) -> List<Reading>
+    fails Problem {
   var readings = List<Reading>()
   for run in sorted.chunks_by(weight => weight) {
     chance = net.chance(run[0], scale_step)
@@ -42,8 +51,7 @@ pub fn Sample.new(weights: [Milligrams], take net: Net, scale_step: Milligrams) 
     readings.push(Reading { weight: F64(run[0]), count: F64(run.size), chance })
   }
 
-  strays = Strays(sorted, scale_step)
-  Sample { weights: sorted, readings, net, scale_step, strays }
+  readings
 }
 
 pub fn Sample.lightest(self) -> F64 { F64(@weights[0]) }
@@ -58,13 +66,25 @@ pub fn Sample.is_mostly_one_reading(self) -> Bool {
 
 // Returns the nearest mean that a curve may have. One beyond the sample could hide any number of
 // shrimp where the net seldom catches them.
-pub fn Sample.allowed_mean(self, mean: F64) -> F64 { mean.clamp(@lightest(), @heaviest()) }
+pub fn Sample.allowed_mean(self, mean: F64) -> F64 { limited(mean, @lightest(), @heaviest()) }
 
 // Returns the nearest curve that this sample can be evidence for. A narrower one could collapse
 // onto one reading, where its likelihood has no limit.
 pub fn Sample.allowed_bell(self, mean: F64, spread: F64) -> Bell {
+  claim is_wide_enough(result.mean, result.spread, @scale_step)
+
   allowed = @allowed_mean(mean)
   narrowest = max(F64(@scale_step), min_relative_spread * allowed)
   widest = max(narrowest, @heaviest() - @lightest())
-  Bell { mean: allowed, spread: spread.clamp(narrowest, widest) }
+  Bell { mean: allowed, spread: limited(spread, narrowest, widest) }
+}
+
+// A curve's spread is at least a step of the scale, and at least 3% of its mean.
+pub spec fn is_wide_enough(mean: F64, spread: F64, scale_step: Milligrams) -> Bool {
+  spread >= F64(scale_step) and spread >= 0.03 * mean
+}
+
+// Unlike `clamp`, this doesn't let NaN through.
+fn limited(number: F64, low: F64, high: F64) -> F64 {
+  number.max_ignoring_nan(low).min_ignoring_nan(high)
 }

@@ -26,6 +26,8 @@ pub fn best_fit(sample: Sample, curve_count: Size, simpler: Mixture?) -> Mixture
     fit.curves.size == curve_count and not fit.has_collapsed(sample)
   }
 
+  claim if suits(simpler, sample) { suits(result, sample) }
+
   var trials =
     starts(sample, curve_count, simpler).map(start => { start.improved(sample, trial_rounds) })
   trials.sort_by(trial => -trial.log_likelihood)
@@ -43,14 +45,21 @@ pub fn best_fit(sample: Sample, curve_count: Size, simpler: Mixture?) -> Mixture
   best
 }
 
+spec fn suits(found: Mixture?, sample: Sample) -> Bool {
+  found is not some(fit) or fit.suits(sample)
+}
+
 fn starts(sample: Sample, curve_count: Size, simpler: Mixture?) -> List<Mixture> {
   require curve_count >= 1, simpler is not some(fit) or fit.curves.size == curve_count - 1
   claim every start in result { start.curves.size == curve_count }
+  claim if suits(simpler, sample) {
+    every start in result { start.suits(sample) }
+  }
 
   var found = List<Mixture>()
   for parts in partitions(sample.weights, curve_count) {
-    found.push(start_on(parts, sample, part => bell_by_mean(part, sample)))
-    found.push(start_on(parts, sample, part => bell_by_median(part, sample)))
+    found.push(start_on(parts, sample, bell_by_mean))
+    found.push(start_on(parts, sample, bell_by_median))
   }
 
   if simpler is some(fit) and start_on_strays(fit, sample) is some(start) { found.push(start) }
@@ -76,16 +85,24 @@ fn partitions(weights: [Milligrams], part_count: Size) -> List<List<[Milligrams]
   found
 }
 
-fn start_on(parts: [[Milligrams]], sample: Sample, bell_on: fn([Milligrams]) -> Bell) -> Mixture {
-  claim result.curves.size == parts.size
+fn start_on(
+  parts: [[Milligrams]],
+  sample: Sample,
+  bell_on: fn([Milligrams], Sample) -> Bell,
+) -> Mixture {
+  claim result.curves.size == parts.size and result.suits(sample)
 
   size = F64(sample.weights.size)
-  Mixture(parts.map(part => Curve(bell_on(part), F64(part.size) / size, sample.net)), sample)
+  Mixture(
+    parts.map(part => Curve(bell_on(part, sample), F64(part.size) / size, sample.net)),
+    sample,
+  )
 }
 
 // A group that's too small for any cut to find shows up as the strays of a simpler fit.
 fn start_on_strays(simpler: Mixture, sample: Sample) -> Mixture? {
   claim if result is some(start) { start.curves.size == simpler.curves.size + 1 }
+  claim if simpler.suits(sample) { suits(result, sample) }
 
   strays = sample.weights.filter(weight => simpler.membership(weight, sample).is_stray)
   if strays.is_empty() { return none }

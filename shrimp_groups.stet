@@ -3,7 +3,7 @@
 import ./src/evidence { Evidence, group_penalty }
 import ./src/harvest { Grade, Population }
 import ./src/mixture { Group, Membership, Mixture, has_two_readings, member_count }
-import ./src/net { Net, NetPoint }
+import ./src/net { Net, NetPoint, can_catch }
 import ./src/problem { Problem }
 import ./src/sample { Milligrams, Sample, is_wide_enough }
 import ./src/search { best_fit }
@@ -88,8 +88,19 @@ export fn analyze(weights_mg: [Milligrams], pond: Pond) -> Analysis fails Proble
     every at in 1..pond.net.size { pond.net[at - 1].weight_mg < pond.net[at].weight_mg }
   }
 
+  claim if succeeds {
+    every weight in weights_mg { can_catch(pond.net, weight, pond.scale_step_mg) }
+  }
+
+  // A refusal's reason is true of the record.
+  claim if fails problem { is_true_of(weights_mg, pond, problem) }
+
   harvest.check_limits(pond.grade_limits_mg)
   sample = Sample(weights_mg, Net(pond.net), pond.scale_step_mg)
+  prove every weight in weights_mg { can_catch(pond.net, weight, pond.scale_step_mg) } by {
+    net.a_chance_needs_a_point(sample.net, pond.net, weight, pond.scale_step_mg)
+  }
+
   (fit, evidence) = supported_fit(sample)
   groups = fit.groups()
   shrimp = weights_mg.map(weight => fit.membership(weight, sample))
@@ -105,7 +116,26 @@ export fn analyze(weights_mg: [Milligrams], pond: Pond) -> Analysis fails Proble
   }
 }
 
+spec fn is_true_of(weights: [Milligrams], pond: Pond, problem: Problem) -> Bool {
+  limits = pond.grade_limits_mg
+  match problem {
+    :net_catches_nothing | :bad_chance(_) | :net_out_of_order(_) =>
+      net.is_fault_of(pond.net, problem)
+    :limits_out_of_order(at) => 1 <= at < limits.size and limits[at] <= limits[at - 1]
+    :too_few_shrimp => weights.size < 3
+    :one_reading => any common in weights { 2 * weights.count_of(common) > weights.size }
+    // A chance that's next to 0 can round to 0, so the rest of this reason is left to tests.
+    :uncatchable(named) => weights.any(weight => weight == named)
+    // This depends on the search, and is left to tests too.
+    :no_fit => true
+  }
+}
+
 fn supported_fit(sample: Sample) -> (Mixture, Evidence) fails Problem {
+  claim if fails problem {
+    problem is :no_fit or (problem is :one_reading and sample.is_mostly_one_reading())
+  }
+
   claim if succeeds { result.0.suits(sample) }
   claim if succeeds {
     result.1.supports(result.0.curves.size) and not result.0.has_collapsed(sample)

@@ -183,6 +183,28 @@ test "a record that makes no sense is refused" {
   }) fails :limits_out_of_order(1)
 }
 
+// This tries every net of four points that are open or shut, against readings on and between them.
+test "a weight is refused exactly when the net catches nothing that rounds to it" {
+  (open, step) = (each(1..16), each<Milligrams>(1_000, 2_000, 3_000))
+  net = List.filled_by(4, at => {
+    NetPoint { weight_mg: u32(4_000 * (at + 1)), chance: F64((open >> at) & 1) }
+  })
+
+  for grams in 1..20 {
+    weight = Milligrams(grams * 1_000)
+    is_catchable =
+      [-0.499, 0.499].any(steps => { plain_chance(net, F64(weight) + steps * F64(step)) > 0.0 })
+
+    // A catchable sample gets as far as the fit, which finds it to be all one reading.
+    _ = analyze([weight, weight, weight], pond(net, step)) catch problem {
+      expect problem == if is_catchable { Problem.one_reading } else { :uncatchable(weight) }
+      continue
+    }
+
+    panic("one reading is never a group")
+  }
+}
+
 // Nets with holes, cliffs and vanishing chances, on weights in a range where they overlap.
 test "an odd net gets an answer that keeps the rules, or a reason" (
   first: [u8; 3],

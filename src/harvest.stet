@@ -29,6 +29,9 @@ const milligrams_per_kilogram = 1e6
 
 pub fn check_limits(limits: [Milligrams]) fails Problem {
   claim succeeds == every at in 1..limits.size { limits[at - 1] < limits[at] }
+  claim if fails problem {
+    problem is :limits_out_of_order(at) and 1 <= at < limits.size and limits[at] <= limits[at - 1]
+  }
 
   for at in 1..limits.size {
     if limits[at] <= limits[at - 1] { fail :limits_out_of_order(at) }

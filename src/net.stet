@@ -1,5 +1,7 @@
 // The net's chance of catching each size, and what that does to a bell curve.
 
+part proofs/net
+
 import ./bell { Band, Bell, Moments }
 import ./problem { Problem }
 
@@ -16,6 +18,8 @@ pub fn Net.new(points: [NetPoint]) -> Net fails Problem {
     == (points.any(point => point.chance > 0.0)
       and (every point in points { 0.0 <= point.chance <= 1.0 })
       and every at in 1..points.size { points[at - 1].weight_mg < points[at].weight_mg })
+  claim if succeeds { result.follows(points) }
+  claim if fails problem { is_fault_of(points, problem) }
 
   for at, point in points {
     if not 0.0 <= point.chance <= 1.0 { fail :bad_chance(at) }
@@ -26,7 +30,11 @@ pub fn Net.new(points: [NetPoint]) -> Net fails Problem {
   if best == 0.0 { fail :net_catches_nothing }
 
   var bands = List<Band>(), low = 0.0, at_low = points[0].chance / best
-  for point in points {
+  for done, point in points {
+    invariant bands.size == done and every at, band in bands { joins(band, points, at) }
+    invariant identical(low, if done == 0 { 0.0 } else { F64(points[done - 1].weight_mg) })
+    invariant identical(at_low, points[max(done - 1, 0)].chance / best)
+
     (high, at_high) = (F64(point.weight_mg), point.chance / best)
     bands.push(Band { low, high, at_low, at_high })
     (low, at_low) = (high, at_high)
@@ -40,10 +48,13 @@ pub fn Net.new(points: [NetPoint]) -> Net fails Problem {
 // net's best chance. It's the mean over all the weights that round to that reading.
 pub fn Net.chance(self, weight_mg: u32, scale_step: u32) -> F64 {
   require scale_step >= 1
+  claim if result > 0.0 { @reaches(weight_mg, scale_step) }
 
   half_step = F64(scale_step) / 2.0
   var chance = 0.0
   for band in @bands {
+    invariant if chance > 0.0 { @reaches(weight_mg, scale_step) }
+
     low = max(band.low, F64(weight_mg) - half_step)
     high = min(band.high, F64(weight_mg) + half_step)
     if low < high {
@@ -59,4 +70,61 @@ pub fn Net.caught(self, bell: Bell) -> Moments {
   var total = Moments {}
   for band in @bands { total.add(bell.moments(band)) }
   total
+}
+
+// Some weight that rounds to this reading is on the slope of a point whose chance is above 0.
+pub spec fn can_catch(points: [NetPoint], weight_mg: u32, scale_step: u32) -> Bool {
+  half_step = F64(scale_step) / 2.0
+  any at in 0..points.size {
+    points[at].chance > 0.0
+      and slope_overlaps(points, at, F64(weight_mg) - half_step, F64(weight_mg) + half_step)
+  }
+}
+
+// A point's slope runs from the point before it to the point after it, or on without end.
+spec fn slope_overlaps(points: [NetPoint], at: Int, low: F64, high: F64) -> Bool {
+  0 <= at < points.size
+    and (at == 0 or F64(points[at - 1].weight_mg) < high)
+    and (at == points.size - 1 or low < F64(points[at + 1].weight_mg))
+}
+
+// The problem is about a net, and is true of these points.
+pub spec fn is_fault_of(points: [NetPoint], problem: Problem) -> Bool {
+  match problem {
+    :net_catches_nothing => every point in points { point.chance == 0.0 }
+    :bad_chance(at) => at < points.size and not 0.0 <= points[at].chance <= 1.0
+    :net_out_of_order(at) =>
+      1 <= at < points.size and points[at].weight_mg <= points[at - 1].weight_mg
+    else => false
+  }
+}
+
+// There's a band before each point, and one after the last.
+pub spec fn Net.follows(self, points: [NetPoint]) -> Bool {
+  @bands.size == points.size + 1 and every at, band in @bands { joins(band, points, at) }
+}
+
+// The band runs from the point before `at` to that one, and is level if either is missing.
+spec fn joins(band: Band, points: [NetPoint], at: Int) -> Bool {
+  best = points.map(point => point.chance).max() else return false
+  0 <= at <= points.size
+    and identical(band.low, if at == 0 { 0.0 } else { F64(points[at - 1].weight_mg) })
+    and identical(
+      band.high,
+      if at == points.size { F64.infinity() } else { F64(points[at].weight_mg) },
+    )
+    and identical(band.at_low, points[max(at - 1, 0)].chance / best)
+    and identical(band.at_high, points[min(at, points.size - 1)].chance / best)
+}
+
+// Some weight that rounds to this reading is in a band whose factor isn't 0 throughout.
+pub spec fn Net.reaches(self, weight_mg: u32, scale_step: u32) -> Bool {
+  any band in @bands { band_reaches(band, weight_mg, scale_step) }
+}
+
+spec fn band_reaches(band: Band, weight_mg: u32, scale_step: u32) -> Bool {
+  half_step = F64(scale_step) / 2.0
+  band.low < F64(weight_mg) + half_step
+    and F64(weight_mg) - half_step < band.high
+    and not (band.at_low == 0.0 and band.at_high == 0.0)
 }

@@ -34,6 +34,12 @@ pub fn Sample.new(weights: [Milligrams], take net: Net, scale_step: Milligrams) 
     is_permutation(result.weights, weights) and result.scale_step == scale_step
   }
 
+  claim if succeeds {
+    every weight in weights { result.net.reaches(weight, scale_step) }
+  }
+
+  claim if succeeds { identical(result.net, old net) }
+
   sorted = weights.sorted()
   if sorted.size < min_members { fail :too_few_shrimp }
 
@@ -44,10 +50,20 @@ pub fn Sample.new(weights: [Milligrams], take net: Net, scale_step: Milligrams) 
 
 fn readings_of(sorted: [Milligrams], net: Net, scale_step: Milligrams) -> List<Reading>
     fails Problem {
+  claim if succeeds {
+    every weight in sorted { net.reaches(weight, scale_step) }
+  }
+
+  claim if fails problem {
+    problem is :uncatchable(weight)
+      and sorted.any(each => each == weight)
+      and not net.chance(weight, scale_step) > 0.0
+  }
+
   var readings = List<Reading>()
   for run in sorted.chunks_by(weight => weight) {
     chance = net.chance(run[0], scale_step)
-    if chance <= 0.0 { fail :uncatchable(run[0]) }
+    if not chance > 0.0 { fail :uncatchable(run[0]) }
     readings.push(Reading { weight: F64(run[0]), count: F64(run.size), chance })
   }
 

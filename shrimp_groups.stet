@@ -50,7 +50,13 @@ export fn analyze(weights_mg: [Milligrams], pond: Pond) -> Analysis fails Proble
   }
 
   claim if succeeds {
-    identical(result.evidence.penalty, group_penalty(weights_mg.size))
+    identical(result.evidence.penalty, 1.5 * F64(weights_mg.size).ln())
+  }
+
+  // The evidence is about this sample, and the fit that it chose is the one that's returned.
+  claim if succeeds { is_scored_on(result.evidence, sample_of(weights_mg, pond)) }
+  claim if succeeds {
+    any fit: Mixture { result.reports(fit, sample_of(weights_mg, pond)) }
   }
 
   // Every shrimp has a group, and every group has at least three shrimp that aren't strays.
@@ -96,7 +102,7 @@ export fn analyze(weights_mg: [Milligrams], pond: Pond) -> Analysis fails Proble
   claim if fails problem { is_true_of(weights_mg, pond, problem) }
 
   harvest.check_limits(pond.grade_limits_mg)
-  sample = Sample(weights_mg, Net(pond.net), pond.scale_step_mg)
+  sample = sample_of(weights_mg, pond)
   prove every weight in weights_mg { can_catch(pond.net, weight, pond.scale_step_mg) } by {
     net.a_chance_needs_a_point(sample.net, pond.net, weight, pond.scale_step_mg)
   }
@@ -113,6 +119,29 @@ export fn analyze(weights_mg: [Milligrams], pond: Pond) -> Analysis fails Proble
     shrimp,
     grades: harvest.grades(groups, pond.grade_limits_mg, pond.population),
     evidence,
+  }
+}
+
+fn sample_of(weights: [Milligrams], pond: Pond) -> Sample fails Problem {
+  Sample(weights, Net(pond.net), pond.scale_step_mg)
+}
+
+// The groups and the chosen log-likelihood both come from this one fit.
+spec fn Analysis.reports(self, fit: Mixture, sample: Sample) -> Bool {
+  fit.suits(sample)
+    and 1 <= @groups.size <= 3
+    and identical(@groups, fit.groups())
+    and identical(@evidence.log_likelihoods[@groups.size - 1], some(fit.log_likelihood))
+}
+
+// One group always has a log-likelihood, and each is that of a fit with so many curves.
+spec fn is_scored_on(evidence: Evidence, sample: Sample) -> Bool {
+  evidence.log_likelihoods[0] is not none and every at in 0..3 {
+    if evidence.log_likelihoods[at] is some(score) {
+      any fit: Mixture {
+        fit.curves.size == at + 1 and fit.suits(sample) and identical(fit.log_likelihood, score)
+      }
+    }
   }
 }
 
@@ -146,7 +175,15 @@ fn supported_fit(sample: Sample) -> (Mixture, Evidence) fails Problem {
   }
 
   claim if succeeds {
-    identical(result.1.penalty, group_penalty(sample.weights.size))
+    identical(result.1.penalty, 1.5 * F64(sample.weights.size).ln())
+  }
+
+  claim if succeeds { is_scored_on(result.1, sample) }
+  claim if succeeds {
+    identical(
+      result.1.log_likelihoods.get(result.0.curves.size - 1),
+      some(some(result.0.log_likelihood)),
+    )
   }
 
   one = best_fit(sample, 1, none)

@@ -1,7 +1,8 @@
 import random
+import ./src/model
 import ./src/ponds {
-  Cohort, cast, coarse_net, even_pond, example_net, example_pond, fair_net, plain_chance,
-  split_pond,
+  Cohort, cast, coarse_net, even_pond, example_net, example_pond, fair_net, plain_chance, slow_net,
+  split_pond, three_way_pond,
 }
 
 fn pond(net: [NetPoint], scale_step_mg: Milligrams = 100) -> Pond {
@@ -311,4 +312,53 @@ test "real runts at a tenth of the others' weight aren't taken for slips" {
 test "a light weight isn't set aside if that would leave too few for a group" {
   weights = each<List<Milligrams>>([2, 1, 156], [1_700, 17_000, 17_500])
   expect_rules(weights, pond(coarse_net, 1), analyze(weights, pond(coarse_net, 1)))
+}
+
+// Returns a sample and its record, from one of several ponds, nets and scales. Some have a slip.
+fn simulated(seed: u64) -> (List<Milligrams>, Pond) {
+  var rng = random.new(seed)
+  cohorts = [even_pond, split_pond, three_way_pond][rng.below(3)]
+  net = [fair_net, coarse_net, example_net, slow_net][rng.below(4)]
+  step = [Milligrams(100), 1_000][rng.below(2)]
+  var weights = cast(cohorts, net, 50, seed, step)
+  if rng.chance(0.3) { weights[0] /= 10 }
+  (weights, pond(net, step))
+}
+
+test "the log-likelihood and each shrimp's group follow from the groups that are returned" (
+  seed: u64,
+) {
+  set_time_limit(120s)
+  (weights, record) = simulated(seed)
+  analysis = analyze(weights, record)
+  odds = model.odds(analysis.groups, weights, record.net, F64(record.scale_step_mg))
+
+  chosen = analysis.evidence.log_likelihoods[analysis.groups.size - 1]
+  expect chosen is some(reported) and reported.is_near(odds.sum(each => each.total().ln()), 1e-3)
+  for at, shrimp in analysis.shrimp {
+    expect odds[at].groups.all(density => density <= odds[at].groups[shrimp.group] * 1.00001)
+    expect shrimp.confidence.is_near(odds[at].groups[shrimp.group] / odds[at].total(), 1e-5)
+    expect shrimp.is_stray == (odds[at].stray > odds[at].groups.sum())
+  }
+}
+
+// If the fit with one group were understated, a second would get in too easily.
+test "the log-likelihood that a split has to beat is that of the best single curve" {
+  weights = cast(split_pond, fair_net, 100, each<u64>(1, 2, 3))
+  mean_mg = F64(weights.sum()) / 100.0
+  spread_mg = (weights.sum(weight => (F64(weight) - mean_mg).powi(2)) / 100.0).sqrt()
+  plain = model.odds([Group { mean_mg, spread_mg, share: 1.0 }], weights, fair_net, 100.0)
+    .sum(each => each.total().ln())
+
+  // The best curve does a little better than that one, by allowing for its cut at a weight of 0.
+  analysis = analyze(weights, pond(fair_net))
+  expect analysis.groups.size > 1
+  expect analysis.evidence.log_likelihoods[0] is some(one) and plain <= one < plain + 0.3
+}
+
+test "three groups have to beat a fit with two, and not only a fit with one" {
+  weights = cast(three_way_pond, coarse_net, 300, 1)
+  expect analyze(weights, pond(coarse_net)).evidence.log_likelihoods
+      is [some(one), some(two), some(three)]
+    and one < two < three
 }

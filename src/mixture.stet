@@ -7,6 +7,7 @@
 import ./bell { Bell, Moments }
 import ./net { Net }
 import ./sample { Milligrams, Reading, Sample, is_wide_enough, min_members }
+import ./strays { Strays }
 
 pub type Curve {
   pub readonly bell: Bell,
@@ -46,14 +47,33 @@ const tolerance = 1e-9
 
 const max_halvings = 12
 
-// This holds of every curve that's tried on a sample.
+// The curve is wide enough for the sample's scale, and `caught` is what its net catches of the
+// curve.
 pub spec fn Curve.suits(self, sample: Sample) -> Bool {
   is_wide_enough(@bell.mean, @bell.spread, sample.scale_step)
+    and identical(@caught, sample.net.caught(@bell))
 }
 
-// This holds of every mixture that's tried on a sample.
+// The curves suit the sample, and the log-likelihood is that of the sample under these very curves.
 pub spec fn Mixture.suits(self, sample: Sample) -> Bool {
-  every curve in @curves { curve.suits(sample) }
+  (every curve in @curves { curve.suits(sample) })
+    and identical(@log_likelihood, log_likelihood_of(@curves, sample.readings, sample.strays))
+}
+
+spec fn log_likelihood_of(curves: [Curve], readings: [Reading], strays: Strays) -> F64 {
+  last = readings.last() else return 0.0
+  log_likelihood_of(curves, readings[..readings.size - 1], strays) + term_of(curves, last, strays)
+}
+
+spec fn term_of(curves: [Curve], reading: Reading, strays: Strays) -> F64 {
+  explained = curves.map(curve => density_of(curve, reading, strays)).sum()
+  reading.count * (explained + strays.density(reading.weight)).ln()
+}
+
+// A curve is seen through the net, as the top of this file says.
+spec fn density_of(curve: Curve, reading: Reading, strays: Strays) -> F64 {
+  (1.0 - strays.share()) * curve.catch_share / curve.caught.mass * reading.chance
+    * curve.bell.density(reading.weight)
 }
 
 pub fn Curve.new(bell: Bell, catch_share: F64, net: Net) -> Curve {
@@ -63,13 +83,40 @@ pub fn Curve.new(bell: Bell, catch_share: F64, net: Net) -> Curve {
 // This is the expectation step. It shares out each shrimp among the curves that may have made it.
 pub fn Mixture.new(take curves: List<Curve>, sample: Sample) -> Mixture {
   claim identical(result.curves, old curves)
+  claim identical(
+    result.log_likelihood,
+    log_likelihood_of(old curves, sample.readings, sample.strays),
+  )
 
   var credited = List.filled(curves.size, Moments {}), densities = List.filled(curves.size, 0.0)
   var log_likelihood = 0.0
-  for reading in sample.readings {
-    for at, curve in curves { densities[at] = curve.density(reading, sample) }
+  for done, reading in sample.readings {
+    invariant identical(
+      log_likelihood,
+      log_likelihood_of(curves, sample.readings[..done], sample.strays),
+    )
+
+    for at, curve in curves {
+      invariant every i in 0..at {
+        identical(densities[i], density_of(curves[i], reading, sample.strays))
+      }
+
+      densities[at] = curve.density(reading, sample)
+    }
+
+    prove identical(densities, curves.map(curve => density_of(curve, reading, sample.strays)))
+    prove identical(
+      densities.sum(),
+      curves.map(curve => density_of(curve, reading, sample.strays)).sum(),
+    )
     total = densities.sum() + sample.strays.density(reading.weight)
+    prove identical(reading.count * total.ln(), term_of(curves, reading, sample.strays))
     log_likelihood += reading.count * total.ln()
+    prove identical(sample.readings[..done + 1][..done], sample.readings[..done])
+    prove identical(
+      log_likelihood,
+      log_likelihood_of(curves, sample.readings[..done + 1], sample.strays),
+    )
     for at, curve in curves {
       mass = reading.count * densities[at] / total
       z = curve.bell.score(reading.weight)

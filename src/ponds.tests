@@ -14,11 +14,24 @@ pub const coarse_net: List<NetPoint> = [
   NetPoint { weight_mg: 16_000, chance: 0.9 },
 ]
 
+// The heaviest shrimp outswim this one.
+pub const slow_net: List<NetPoint> = [
+  NetPoint { weight_mg: 5_000, chance: 0.3 },
+  NetPoint { weight_mg: 10_000, chance: 0.8 },
+  NetPoint { weight_mg: 22_000, chance: 0.2 },
+]
+
 pub const even_pond: List<Cohort> = [Cohort { share: 1.0, mean: 12.0, spread: 2.5 }]
 
 pub const split_pond: List<Cohort> = [
   Cohort { share: 0.4, mean: 7.0, spread: 1.5 },
   Cohort { share: 0.6, mean: 16.0, spread: 2.5 },
+]
+
+pub const three_way_pond: List<Cohort> = [
+  Cohort { share: 0.3, mean: 6.0, spread: 1.0 },
+  Cohort { share: 0.3, mean: 14.0, spread: 1.5 },
+  Cohort { share: 0.4, mean: 25.0, spread: 3.0 },
 ]
 
 // The net of examples/pond.txt, and a pond like its own.

@@ -39,6 +39,9 @@ pub fn Sample.new(weights: [Milligrams], take net: Net, scale_step: Milligrams) 
   }
 
   claim if succeeds { identical(result.net, old net) }
+  claim if succeeds {
+    identical(result.readings, readings_of(weights.sorted(), old net, scale_step))
+  }
 
   sorted = weights.sorted()
   if sorted.size < min_members { fail :too_few_shrimp }
@@ -52,6 +55,18 @@ fn readings_of(sorted: [Milligrams], net: Net, scale_step: Milligrams) -> List<R
     fails Problem {
   claim if succeeds {
     every weight in sorted { net.reaches(weight, scale_step) }
+  }
+
+  // Each run of equal weights is one reading, with the net's chance of it.
+  spec runs = sorted.chunks_by(weight => weight)
+  claim if succeeds {
+    result.size == runs.size and every at, run in runs {
+      identical(result[at], Reading {
+        weight: F64(run[0]),
+        count: F64(run.size),
+        chance: net.chance(run[0], scale_step),
+      })
+    }
   }
 
   claim if fails problem {

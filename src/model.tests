@@ -1,0 +1,60 @@
+// Works out again what follows from the groups of an answer, in thin slices and with none of the
+// library's code. It starts from the pond and passes it through the net, where the library goes the
+// other way.
+
+import ./mixture { Group }
+import ./net { NetPoint }
+import ./ponds { plain_chance }
+import ./sample { Milligrams }
+
+// No group of the tests' ponds reaches this weight.
+pub const top_mg = 80_000.0
+
+fn integral(low: F64, high: F64, f: fn(F64) -> F64, slices: Int = 8_000) -> F64 {
+  width = (high - low) / F64(slices)
+  var total = 0.0
+  for slice in 0..slices { total += width * f(low + width * (F64(slice) + 0.5)) }
+  total
+}
+
+fn height(group: Group, weight: F64) -> F64 {
+  (-((weight - group.mean_mg) / group.spread_mg).powi(2) / 2.0).exp()
+}
+
+// Returns what turns a group's height into its part of the pond's density.
+fn scale(group: Group) -> F64 { group.share / integral(0.0, top_mg, mg => height(group, mg)) }
+
+// Returns the mean of `f` over the pond's shrimp, counting those outside the range as 0.
+pub fn over_pond(groups: [Group], low: F64, high: F64, f: fn(F64) -> F64) -> F64 {
+  groups.sum(group => scale(group) * integral(low, high, mg => height(group, mg) * f(mg)))
+}
+
+// The density of one sampled weight as a shrimp of each group, and as a stray.
+pub data Odds { groups: List<F64>, stray: F64 }
+
+pub fn Odds.total(self) -> F64 { @groups.sum() + @stray }
+
+pub fn odds(groups: [Group], weights: [Milligrams], net: [NetPoint], step: F64) -> List<Odds> {
+  // NOTES.md has the rules for strays.
+  sorted = weights.sorted().map(weight => F64(weight))
+  slip_limit = sorted[(sorted.size - 1) * 90 / 100] / 8.0 + step
+  light = sorted.count(weight => weight < slip_limit)
+  slips = if light <= 2 and sorted.size - light >= 3 {
+    F64(light) / F64(3 * sorted.size)
+  } else {
+    0.0
+  }
+
+  anywhere = 0.0001 / (sorted[sorted.size - 1] + step)
+
+  caught = over_pond(groups, 0.0, top_mg, mg => plain_chance(net, mg))
+  scales = groups.map(group => (0.9999 - slips) * scale(group) / caught)
+  weights.map(reading => {
+    weight = F64(reading)
+    chance = integral(-0.5, 0.5, steps => plain_chance(net, weight + steps * step), slices: 20)
+    Odds {
+      groups: List.filled_by(groups.size, at => scales[at] * height(groups[at], weight) * chance),
+      stray: if weight < slip_limit { anywhere + slips / slip_limit } else { anywhere },
+    }
+  })
+}

@@ -59,6 +59,9 @@ export fn analyze(weights_mg: [Milligrams], pond: Pond) -> Analysis fails Proble
     any fit: Mixture { result.reports(fit, sample_of(weights_mg, pond)) }
   }
 
+  // The net that the fit allows for, and that its shares are corrected for, is the pond's own.
+  claim if succeeds { sample_of(weights_mg, pond).net.follows(pond.net) }
+
   // Every shrimp has a group, and every group has at least three shrimp that aren't strays.
   claim if succeeds { result.shrimp.size == weights_mg.size }
   claim if succeeds {
@@ -123,14 +126,19 @@ export fn analyze(weights_mg: [Milligrams], pond: Pond) -> Analysis fails Proble
 }
 
 fn sample_of(weights: [Milligrams], pond: Pond) -> Sample fails Problem {
+  claim if succeeds {
+    is_permutation(result.weights, weights) and result.scale_step == pond.scale_step_mg
+  }
+
   Sample(weights, Net(pond.net), pond.scale_step_mg)
 }
 
-// The groups and the chosen log-likelihood both come from this one fit.
+// The chosen log-likelihood is this fit's, and the groups are its curves with the net's bias
+// undone.
 spec fn Analysis.reports(self, fit: Mixture, sample: Sample) -> Bool {
   fit.suits(sample)
     and 1 <= @groups.size <= 3
-    and identical(@groups, fit.groups())
+    and fit.stands_for(@groups)
     and identical(@evidence.log_likelihoods[@groups.size - 1], some(fit.log_likelihood))
 }
 

@@ -362,3 +362,38 @@ test "three groups have to beat a fit with two, and not only a fit with one" {
       is [some(one), some(two), some(three)]
     and one < two < three
 }
+
+// The net is level across each clump, so the pond's counts can be worked out by hand.
+test "each caught shrimp stands for as many as slipped through" (
+  runts: u8,
+  growers: u8,
+  runt_chance: u8,
+  grower_chance: u8,
+) {
+  counts = [runts, growers].map(count => Int(count % 20) + 3)
+  chances = [runt_chance, grower_chance].map(chance => (F64(chance) + 1.0) / 256.0)
+  weights = List.filled_by(counts[0], at => Milligrams(4_000 + at % 3 * 100))
+    + List.filled_by(counts[1], at => Milligrams(25_000 + at % 3 * 100))
+  net = [
+    NetPoint { weight_mg: 10_000, chance: chances[0] },
+    NetPoint { weight_mg: 12_000, chance: chances[1] },
+  ]
+
+  // The fit leaves up to 6.2 parts in 100,000 of a clump to the strays. That moves a count by up to
+  // 1.6 shrimp, and rounding moves it by 0.5.
+  (light, heavy) = (F64(counts[0]) / chances[0], F64(counts[1]) / chances[1])
+  expect F64(analyze(weights, pond(net)).grades[0].count)
+    .is_near(1e5 * light / (light + heavy), 2.1)
+}
+
+test "nets with opposite biases tell of the same pond" {
+  net = each(fair_net, coarse_net, slow_net)
+  analysis = analyze(cast(three_way_pond, net, 20_000, 1), pond(net))
+  expect analysis.groups.size == 3
+  for at, group in analysis.groups {
+    truth = three_way_pond[at]
+    expect group.share.is_near(truth.share, 0.015)
+    expect group.mean_mg.is_near(1_000.0 * truth.mean, 100.0)
+    expect group.spread_mg.is_near(1_000.0 * truth.spread, 100.0)
+  }
+}

@@ -51,7 +51,7 @@ const max_halvings = 12
 // curve.
 pub spec fn Curve.suits(self, sample: Sample) -> Bool {
   is_wide_enough(@bell.mean, @bell.spread, sample.scale_step)
-    and identical(@caught, sample.net.caught(@bell))
+    and identical(@caught.mass, sample.net.caught_mass(@bell))
 }
 
 // The curves suit the sample, and the log-likelihood is that of the sample under these very curves.
@@ -152,11 +152,7 @@ pub fn Mixture.lightest_first(self, sample: Sample) -> Mixture {
 
 // Undoes the net's bias: the less of a curve that's caught, the more each catch stands for.
 pub fn Mixture.groups(self) -> List<Group> {
-  claim result.size == @curves.size
-  claim every at, group in result {
-    identical(group.mean_mg, @curves[at].bell.mean)
-      and identical(group.spread_mg, @curves[at].bell.spread)
-  }
+  claim @stands_for(result)
 
   // Working relative to this keeps the sum from overflowing, however small the chances are.
   least_caught = @curves.map(curve => curve.caught.mass).min() else panic("a mixture has a curve")
@@ -164,10 +160,29 @@ pub fn Mixture.groups(self) -> List<Group> {
     curve.catch_share * curve.bell.positive_mass() * (least_caught / curve.caught.mass)
   })
 
+  prove identical(sizes, pond_sizes(@curves))
+  prove identical(sizes.sum(), pond_sizes(@curves).sum())
   List.filled_by(@curves.size, at => {
     bell = @curves[at].bell
     Group { mean_mg: bell.mean, spread_mg: bell.spread, share: sizes[at] / sizes.sum() }
   })
+}
+
+// Each group has its curve's mean and spread, and its share of the pond goes by `pond_sizes`.
+pub spec fn Mixture.stands_for(self, groups: [Group]) -> Bool {
+  sizes = pond_sizes(@curves)
+  groups.size == @curves.size and every at, group in groups {
+    identical(group.mean_mg, @curves[at].bell.mean)
+      and identical(group.spread_mg, @curves[at].bell.spread)
+      and identical(group.share, sizes[at] / sizes.sum())
+  }
+}
+
+// Each is a curve's share of the catch, divided by the fraction of its shrimp that the net catches,
+// which is `caught.mass / positive_mass`. The unit is the same for all, so it cancels in a share.
+spec fn pond_sizes(curves: [Curve]) -> [F64] {
+  unit = curves.map(curve => curve.caught.mass).min() else 1.0
+  curves.map(curve => curve.catch_share * curve.bell.positive_mass() * (unit / curve.caught.mass))
 }
 
 pub fn Mixture.membership(self, weight: Milligrams, sample: Sample) -> Membership {

@@ -67,9 +67,24 @@ pub fn Net.chance(self, weight_mg: u32, scale_step: u32) -> F64 {
 
 // Returns the moments of the part of a curve that the net catches.
 pub fn Net.caught(self, bell: Bell) -> Moments {
+  claim identical(result.mass, @caught_mass(bell))
+
   var total = Moments {}
-  for band in @bands { total.add(bell.moments(band)) }
+  for done, band in @bands {
+    invariant identical(total.mass, mass_in(@bands[..done], bell))
+
+    total.add(bell.moments(band))
+  }
+
   total
+}
+
+// What the net catches of a curve is the sum of what each of its bands does.
+pub spec fn Net.caught_mass(self, bell: Bell) -> F64 { mass_in(@bands, bell) }
+
+spec fn mass_in(bands: [Band], bell: Bell) -> F64 {
+  last = bands.last() else return 0.0
+  mass_in(bands[..bands.size - 1], bell) + bell.moments(last).mass
 }
 
 // Some weight that rounds to this reading is on the slope of a point whose chance is above 0.

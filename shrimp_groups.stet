@@ -41,7 +41,11 @@ export fn analyze(weights_mg: [Milligrams], pond: Pond) -> Analysis fails Proble
     every grade in result.grades { grade.count >= 0 }
   }
 
-  claim if succeeds { result.grades.size == pond.grade_limits_mg.size + 1 }
+  // The grades are the buyer's, and each has its part of the groups that are returned.
+  claim if succeeds { harvest.has_limits(result.grades, pond.grade_limits_mg) }
+  claim if succeeds {
+    harvest.is_divided_fairly(result.grades, result.groups, pond.population)
+  }
 
   // There are as many groups as beat their penalties, and no more.
   claim if succeeds { result.evidence.supports(result.groups.size) }

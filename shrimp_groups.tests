@@ -397,3 +397,23 @@ test "nets with opposite biases tell of the same pond" {
     expect group.spread_mg.is_near(1_000.0 * truth.spread, 100.0)
   }
 }
+
+test "each grade's count and weight follow from the groups that are returned" (
+  seed: u64,
+  limits: [u8; 3],
+) {
+  set_time_limit(120s)
+  (weights, usual) = simulated(seed)
+  rising = Set.of(limits).keys().sorted().map(limit => Milligrams(u32(limit) * 120 + 1))
+  analysis = analyze(weights, Pond { ..usual, grade_limits_mg: rising })
+
+  edges = [0.0] + rising.map(limit => F64(limit)) + [model.top_mg]
+  for at, grade in analysis.grades {
+    share = model.over_pond(analysis.groups, edges[at], edges[at + 1], _ => 1.0)
+    expect F64(grade.count).is_near(share * F64(usual.population), 1.0)
+
+    weight = model.over_pond(analysis.groups, edges[at], edges[at + 1], mg => mg / 1e6)
+    expected = if grade.count == 0 { 0.0 } else { F64(grade.count) * weight / share }
+    expect grade.kilograms.is_near(expected, 1e-4 * expected)
+  }
+}

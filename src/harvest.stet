@@ -40,7 +40,8 @@ pub fn check_limits(limits: [Milligrams]) fails Problem {
 
 // Returns a grade below the first limit, and one from each limit up, lightest first.
 pub fn grades(groups: [Group], limits: [Milligrams], population: Population) -> List<Grade> {
-  claim result.size == limits.size + 1
+  claim has_limits(result, limits)
+  claim is_divided_fairly(result, groups, population)
   claim result.sum(grade => grade.count) == population
   claim every grade in result { grade.count >= 0 }
 
@@ -48,13 +49,55 @@ pub fn grades(groups: [Group], limits: [Milligrams], population: Population) -> 
     portion(groups, lower_limit(limits, at), limits.get(at))
   })
 
-  counts = apportion(population, portions.map(each => each.share))
-  List.filled_by(counts.size, at => Grade {
+  shares = portions.map(each => each.share)
+  counts = apportion(population, shares)
+  found = List.filled_by(counts.size, at => Grade {
     from_mg: lower_limit(limits, at),
     below_mg: limits.get(at),
     count: counts[at],
     kilograms: portions[at].kilograms(counts[at]),
   })
+
+  prove identical(shares, shares_of(found, groups))
+  found
+}
+
+// The grades run from 0 to the first limit, from each limit to the next, and from the last one up.
+pub spec fn has_limits(grades: [Grade], limits: [Milligrams]) -> Bool {
+  grades.size == limits.size + 1
+    and grades[0].from_mg == 0
+    and grades[limits.size].below_mg is none
+    and every at, limit in limits {
+      grades[at].below_mg is some(below) and below == limit and grades[at + 1].from_mg == limit
+    }
+}
+
+// The counts go by how much of the groups lies between each grade's own limits.
+pub spec fn is_divided_fairly(grades: [Grade], groups: [Group], population: Int) -> Bool {
+  shares = shares_of(grades, groups)
+  every at, grade in grades { is_fair(grade.count, population, shares[at], shares) }
+}
+
+// The count is less than one shrimp from this share's part of the population. So a share of 0 gets
+// no shrimp. Shares are taken to 18 places.
+spec fn is_fair(count: Int, population: Int, share: F64, shares: [F64]) -> Bool {
+  whole = shares.map(each => parts_of(each)).sum()
+  -whole < count * whole - population * parts_of(share) < whole
+}
+
+spec fn parts_of(share: F64) -> Int { (share * 1e18).round().to_int() else 0 }
+
+spec fn shares_of(grades: [Grade], groups: [Group]) -> [F64] {
+  grades.map(grade => share_between(groups, grade.from_mg, grade.below_mg))
+}
+
+// Each group adds its share, times the fraction of its curve above 0 that's in the range.
+spec fn share_between(groups: [Group], from_mg: u32, below_mg: u32?) -> F64 {
+  last = groups.last() else return 0.0
+  bell = Bell { mean: last.mean_mg, spread: last.spread_mg }
+  high = if below_mg is some(mg) { F64(mg) } else { F64.infinity() }
+  share_between(groups[..groups.size - 1], from_mg, below_mg)
+    + last.share / bell.positive_mass() * bell.moments(Band { low: F64(from_mg), high }).mass
 }
 
 fn lower_limit(limits: [Milligrams], grade: Size) -> u32 {
@@ -62,9 +105,13 @@ fn lower_limit(limits: [Milligrams], grade: Size) -> u32 {
 }
 
 fn portion(groups: [Group], from_mg: u32, below_mg: u32?) -> Portion {
+  claim identical(result.share, share_between(groups, from_mg, below_mg))
+
   band = Band { low: F64(from_mg), high: below_mg.map(mg => F64(mg)) else F64.infinity() }
   var share = 0.0, weight = 0.0
-  for group in groups {
+  for done, group in groups {
+    invariant identical(share, share_between(groups[..done], from_mg, below_mg))
+
     bell = Bell { mean: group.mean_mg, spread: group.spread_mg }
     moments = bell.moments(band)
     scale = group.share / bell.positive_mass()
@@ -86,8 +133,10 @@ fn Portion.kilograms(self, count: Int) -> F64 {
 fn apportion(population: Population, shares: [F64]) -> List<Int> {
   claim result.size == shares.size and result.sum() == population
   claim every count in result { count >= 0 }
+  claim every at, count in result { is_fair(count, population, shares[at], shares) }
 
   parts =
     shares.map(share => (share * parts_in_pond).round().to_int() else panic("a share is at most 1"))
+  prove parts == shares.map(each => parts_of(each))
   decimal.split_by_weights(population, parts) else panic("the shares add up to 1")
 }

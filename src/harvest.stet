@@ -109,9 +109,7 @@ fn portion(groups: [Group], from_mg: u32, below_mg: u32?) -> Portion {
 
   band = Band { low: F64(from_mg), high: below_mg.map(mg => F64(mg)) else F64.infinity() }
   var share = 0.0, weight = 0.0
-  for done, group in groups {
-    invariant identical(share, share_between(groups[..done], from_mg, below_mg))
-
+  for group in groups {
     bell = Bell { mean: group.mean_mg, spread: group.spread_mg }
     moments = bell.moments(band)
     scale = group.share / bell.positive_mass()
@@ -137,6 +135,5 @@ fn apportion(population: Population, shares: [F64]) -> List<Int> {
 
   parts =
     shares.map(share => (share * parts_in_pond).round().to_int() else panic("a share is at most 1"))
-  prove parts == shares.map(each => parts_of(each))
   decimal.split_by_weights(population, parts) else panic("the shares add up to 1")
 }

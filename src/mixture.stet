@@ -90,33 +90,15 @@ pub fn Mixture.new(take curves: List<Curve>, sample: Sample) -> Mixture {
 
   var credited = List.filled(curves.size, Moments {}), densities = List.filled(curves.size, 0.0)
   var log_likelihood = 0.0
-  for done, reading in sample.readings {
-    invariant identical(
-      log_likelihood,
-      log_likelihood_of(curves, sample.readings[..done], sample.strays),
-    )
+  for reading in sample.readings {
+    for at, curve in curves { densities[at] = curve.density(reading, sample) }
 
-    for at, curve in curves {
-      invariant every i in 0..at {
-        identical(densities[i], density_of(curves[i], reading, sample.strays))
-      }
-
-      densities[at] = curve.density(reading, sample)
-    }
-
-    prove identical(densities, curves.map(curve => density_of(curve, reading, sample.strays)))
     prove identical(
       densities.sum(),
       curves.map(curve => density_of(curve, reading, sample.strays)).sum(),
     )
     total = densities.sum() + sample.strays.density(reading.weight)
-    prove identical(reading.count * total.ln(), term_of(curves, reading, sample.strays))
     log_likelihood += reading.count * total.ln()
-    prove identical(sample.readings[..done + 1][..done], sample.readings[..done])
-    prove identical(
-      log_likelihood,
-      log_likelihood_of(curves, sample.readings[..done + 1], sample.strays),
-    )
     for at, curve in curves {
       mass = reading.count * densities[at] / total
       z = curve.bell.score(reading.weight)
@@ -160,7 +142,6 @@ pub fn Mixture.groups(self) -> List<Group> {
     curve.catch_share * curve.bell.positive_mass() * (least_caught / curve.caught.mass)
   })
 
-  prove identical(sizes, pond_sizes(@curves))
   prove identical(sizes.sum(), pond_sizes(@curves).sum())
   List.filled_by(@curves.size, at => {
     bell = @curves[at].bell

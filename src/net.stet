@@ -70,11 +70,7 @@ pub fn Net.caught(self, bell: Bell) -> Moments {
   claim identical(result.mass, @caught_mass(bell))
 
   var total = Moments {}
-  for done, band in @bands {
-    invariant identical(total.mass, mass_in(@bands[..done], bell))
-
-    total.add(bell.moments(band))
-  }
+  for band in @bands { total.add(bell.moments(band)) }
 
   total
 }

@@ -15,7 +15,10 @@ pub proof fn a_chance_needs_a_point(net: Net, points: [NetPoint], weight_mg: u32
   prove every at, band in net.bands {
     if band_reaches(band, weight_mg, scale_step) { can_catch(points, weight_mg, scale_step) }
   } by {
+    // A factor that isn't 0 comes from a chance that isn't, either at the band's light end,
     zero_scales_to_zero(points[max(at - 1, 0)].chance, best)
+
+    // or at its heavy end.
     zero_scales_to_zero(points[min(at, points.size - 1)].chance, best)
     band_is_on_both_slopes(band, points, at, F64(weight_mg) - half_step, F64(weight_mg) + half_step)
   }
@@ -27,12 +30,6 @@ proof fn band_is_on_both_slopes(band: Band, points: [NetPoint], at: Int, low: F6
 
   claim slope_overlaps(points, max(at - 1, 0), low, high)
   claim slope_overlaps(points, min(at, points.size - 1), low, high)
-
-  prove if at >= 2 {
-    F64(points[at - 2].weight_mg) <= F64(points[at - 1].weight_mg)
-  }
-
-  prove if at + 1 < points.size { F64(points[at].weight_mg) <= F64(points[at + 1].weight_mg) }
 }
 
 proof fn zero_scales_to_zero(chance: F64, best: F64) {

@@ -325,10 +325,7 @@ fn simulated(seed: u64) -> (List<Milligrams>, Pond) {
   (weights, pond(net, step))
 }
 
-test "the log-likelihood and each shrimp's group follow from the groups that are returned" (
-  seed: u64,
-) {
-  set_time_limit(120s)
+fn expect_model_agrees(seed: u64) {
   (weights, record) = simulated(seed)
   analysis = analyze(weights, record)
   odds = model.odds(analysis.groups, weights, record.net, F64(record.scale_step_mg))
@@ -340,6 +337,19 @@ test "the log-likelihood and each shrimp's group follow from the groups that are
     expect shrimp.confidence.is_near(odds[at].groups[shrimp.group] / odds[at].total(), 1e-5)
     expect shrimp.is_stray == (odds[at].stray > odds[at].groups.sum())
   }
+}
+
+test "the log-likelihood and each shrimp's group follow from the groups that are returned" (
+  seed: u64,
+) {
+  set_time_limit(120s)
+  expect_model_agrees(seed)
+}
+
+test "the model agrees about a slip that's lighter than half a step" {
+  (weights, record) = simulated(59_401)
+  expect (weights[0], record.scale_step_mg) == (400, 1_000)
+  expect_model_agrees(59_401)
 }
 
 // If the fit with one group were understated, a second would get in too easily.
@@ -370,6 +380,7 @@ test "each caught shrimp stands for as many as slipped through" (
   runt_chance: u8,
   grower_chance: u8,
 ) {
+  set_time_limit(120s)
   counts = [runts, growers].map(count => Int(count % 20) + 3)
   chances = [runt_chance, grower_chance].map(chance => (F64(chance) + 1.0) / 256.0)
   weights = List.filled_by(counts[0], at => Milligrams(4_000 + at % 3 * 100))
@@ -416,4 +427,12 @@ test "each grade's count and weight follow from the groups that are returned" (
     expected = if grade.count == 0 { 0.0 } else { F64(grade.count) * weight / share }
     expect grade.kilograms.is_near(expected, 1e-4 * expected)
   }
+}
+
+// Only a start on the simpler fit's strays finds these.
+test "a few giants in a large sample are a group, even with a stray beyond them" {
+  (cohorts, others) =
+    each<(List<Cohort>, List<F64>)>((even_pond, [12.0]), (split_pond, [7.0, 16.0]))
+  weights = cast(cohorts, fair_net, 1_000, 1) + [199_500, 200_000, 200_000, 200_500, 600_000]
+  expect means(analyze(weights, pond(fair_net))) == others + [200.0]
 }

@@ -51,7 +51,8 @@ pub fn odds(groups: [Group], weights: [Milligrams], net: [NetPoint], step: F64) 
   scales = groups.map(group => (0.9999 - slips) * scale(group) / caught)
   weights.map(reading => {
     weight = F64(reading)
-    chance = integral(-0.5, 0.5, steps => plain_chance(net, weight + steps * step), slices: 20)
+    lightest = max(weight - step / 2.0, 0.0)
+    chance = integral(lightest, weight + step / 2.0, mg => plain_chance(net, mg), slices: 20) / step
     Odds {
       groups: List.filled_by(groups.size, at => scales[at] * height(groups[at], weight) * chance),
       stray: if weight < slip_limit { anywhere + slips / slip_limit } else { anywhere },

@@ -58,3 +58,11 @@ test "a fit of the right size is as good as the best of many random starts" {
       < found.log_likelihood + 1e-3
   }
 }
+
+// Curves that overlap this much are still moving when their trial ends.
+test "the best fit has converged" {
+  pond = [10.0, 14.0].map(mean => Cohort { share: mean, mean, spread: 1.8 })
+  sample = Sample(cast(pond, coarse_net, 2_000, 1), Net(coarse_net), 100)
+  found = best_fit(sample, 2, none) else panic("a fit was found")
+  expect found.improved(sample, 1_000).log_likelihood < found.log_likelihood + 1e-4
+}

@@ -264,6 +264,11 @@ test "a net that could hardly have caught the sample gives no fit" {
   expect analyze([5_000, 6_000, 7_000], pond(net)) fails :no_fit
 }
 
+test "the scale isn't blamed when it shows a spread, and it's the net that leaves no fit" {
+  net = [NetPoint { weight_mg: 200, chance: 1e-12 }, NetPoint { weight_mg: 60_000, chance: 1.0 }]
+  expect analyze([1, 1, 201], pond(net, 200)) fails :no_fit
+}
+
 test "only the ratios between a net's chances matter" {
   weights = cast(split_pond, coarse_net, 100, 1)
   smaller = coarse_net.map(point => NetPoint { ..point, chance: point.chance / 64.0 })

@@ -89,10 +89,12 @@ pub fn Sample.lightest(self) -> F64 { F64(@weights[0]) }
 
 pub fn Sample.heaviest(self) -> F64 { F64(@weights[@weights.size - 1]) }
 
-// Returns true if over half of the shrimp read the same. That reading has to be the middle one.
+// Returns true if over half of the shrimp read the same, and no other reads within a step of them.
+// That reading has to be the middle one.
 pub fn Sample.is_mostly_one_reading(self) -> Bool {
   middle = @weights[@weights.size / 2]
   2 * @weights.count(weight => weight == middle) > @weights.size
+    and @weights.all(weight => weight == middle or (Int(weight) - Int(middle)).abs() > @scale_step)
 }
 
 // Returns the nearest mean that a curve may have. One beyond the sample could hide any number of

@@ -38,6 +38,9 @@
   nothing to the harvest in their grade.
 - The chance of catching a reading is the net's mean chance over one step of the scale. A sample
   with a reading whose chance is 0 is refused, and the error names the lightest such weight.
+- Two shrimp read the same only if their weights are equal. Weights aren't rounded to the step.
+- A sample with no fit for one group is refused as `OneReading` if over half of it reads the same
+  and no other weight is within a step of that, and otherwise as `NoFit`.
 - Only the ratios between the net's chances matter.
 - Grade counts are rounded by the largest remainder, and a tie goes to the lighter grade.
 - Any population from 0 up is accepted, even one that's smaller than the sample.

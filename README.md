@@ -54,16 +54,19 @@ fn main() -> Result<(), Box<dyn std::error::Error>> {
 }
 ```
 
-A record that makes no sense fails with a `Problem` that says why, and so does a sample that's all
-one reading, apart from strays. A weight, limit or scale step of 0, or a negative population, is
-rejected as `InvalidArgument`.
+A record that makes no sense fails with a `Problem` that says why, and so does a sample whose only
+group would be one reading of the scale. A weight, limit or scale step of 0, or a negative
+population, is rejected as `InvalidArgument`.
 
 A shrimp that's far from every group is marked `is_stray`, and hardly moves the curves. In 100
 simulated samples of 100 shrimp from a pond like the example's, a weight typed at ten times its size
 was marked in all, and one typed at a tenth in 97, where it typically moved the harvest's weight by
 0.3%. But a mistyped weight that lands near a group passes for one of its shrimp: with runts of 4 g
 or less, one typed at a tenth was seldom marked, and moved the harvest by about 4%. Three or more
-alike can pass for a group.
+similar mistakes can be taken for real shrimp.
+
+Use a scale that's fine enough to tell the runts apart, since shrimp that all read the same can't be
+a group.
 
 Weigh 100 shrimp or more. In simulated even ponds, up to one sample of 10 shrimp in ten showed a
 split that wasn't there, and no sample of 100 did. The groups are bell curves, so in a large sample
@@ -71,22 +74,44 @@ one lopsided group can be reported as two. A sample of 200 takes about 30 ms. A 
 about 2 s in tenths of a gram, and 25 s in milligrams.
 
 ## What's proved
-Whenever `analyze` gives an answer:
-- The grade counts add up exactly to the stated population, and none is negative.
-- By the log-likelihoods and the penalty that it reports, the chosen fit beats each simpler one by
-  more than a penalty for each extra group, and no fit with more groups does that. Working out those
-  numbers is only tested.
-- Every shrimp has a group, and every group is the likely group of at least three shrimp that aren't
-  strays. That's checked on every call: a fit that breaks it is thrown out, and if no fit with one
-  group is left, the call fails with `NoFit`.
-- Any other order of the same weights gets the same groups, grades and evidence, to the last bit,
-  and the same is said of each shrimp.
-- The grade limits and the net's weights were rising, and its chances were from 0 to 1.
+These hold whenever `analyze` gives an answer. They're numbered as the rules in NOTES.md are. Where
+one gives a formula, the proof is that the number is that formula's, as floating point works it out.
+It doesn't bound the rounding.
+
+1. **Grades.** The counts add up exactly to the stated population, and none is negative. The grades
+   have the buyer's limits. Each count is less than one shrimp from its part of the population,
+   going by the returned groups' areas between its limits. A curve's area, and a grade's kilograms,
+   are only tested.
+2. **Penalties.** The penalty is 1.5 ln n. The chosen fit beats each simpler one that was found by
+   more than a penalty for each extra group, and no reported fit with more groups does that. Each
+   log-likelihood is this sample's, under a fit with that many curves, and the chosen one's fit is
+   the one whose groups are returned. A curve's height and the allowance for strays are only tested,
+   and so is the search: nothing proves that a simpler fit was found, or was a good one, except that
+   there's always one with a single group.
+3. **Collapse.** No curve is narrower than a step of the scale, or than 3% of its mean. Every shrimp
+   has a group. Every group has at least three shrimp that aren't strays, and they don't all read
+   the same. That last is checked on every call: a fit that breaks it is thrown out, and if no fit
+   with one group is left, the call fails. Which group a shrimp gets, and whether it's a stray, are
+   only tested.
+4. **Order.** Any other order of the same weights gets the same groups, grades and evidence, to the
+   last bit, and the same is said of each shrimp.
+5. **The net.** Fits are scored through a net that joins the pond's own points. Each group's share
+   is in proportion to its share of the catch, divided by the fraction of it that this net catches.
+   The chance of one reading, and the integral between two of the net's points, are only tested. So
+   is how near the answer comes to the real pond.
+6. **Bad records.** The grade limits and the net's weights were rising, and its chances were from 0
+   to 1. For every sampled weight, the net had a chance of catching something that rounds to it.
+
+When `analyze` refuses, the limit, net point or chance that it names really is wrong, and
+`NetCatchesNothing` and `TooFewShrimp` are true. `OneReading` is only given if over half of the
+shrimp read the same, and `Uncatchable` names a weight from the sample.
 
 ## What's only tested
-- That a sensible record gets an answer, with no panic. This is tried on generated weights and nets.
-- The fitting and the correction for the net, against a plainly computed likelihood and simulated
-  ponds. The search uses a fixed set of starts, so it can miss the very best fit.
-- That no curve is narrower than a step of the scale.
-- Which group a shrimp is put in, and how the population and its weight are divided among grades.
+- That a sensible record gets an answer, with no panic. The proofs would allow `NoFit` or
+  `Uncatchable` for a good record. This is tried on generated weights and nets.
+- The likelihood, each shrimp's group and each grade's count and kilograms, against a slow model
+  that works them out from the returned groups, with none of the library's code.
+- The fitting and the correction for the net, against simulated ponds and counts worked out by hand.
+  The search uses a fixed set of starts, so it can miss the very best fit.
+- How often a mistyped weight is marked.
 - The Rust caller.

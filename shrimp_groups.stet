@@ -120,6 +120,9 @@ export fn analyze(weights_mg: [Milligrams], pond: Pond) -> Analysis fails Proble
 
   // The fit was judged on the sorted sample, which has the same shrimp.
   prove is_permutation(shrimp, sample.weights.map(weight => fit.membership(weight, sample)))
+  prove every group in 0..groups.size { has_two_readings(shrimp, weights_mg, group) } by {
+    two_readings_in_any_order(fit, sample, weights_mg, shrimp, group)
+  }
 
   Analysis {
     groups,
@@ -213,4 +216,22 @@ fn supported_fit(sample: Sample) -> (Mixture, Evidence) fails Problem {
 
   fit = [one, two, three][count - 1] else panic("the evidence only supports a fit that was found")
   (fit, evidence)
+}
+
+proof fn two_readings_in_any_order(
+  fit: Mixture,
+  sample: Sample,
+  weights: [Milligrams],
+  shrimp: [Membership],
+  group: Int,
+) {
+  require is_permutation(sample.weights, weights), shrimp.size == weights.size
+  require every at, weight in weights { identical(shrimp[at], fit.membership(weight, sample)) }
+  require 0 <= group < fit.curves.size, not fit.has_collapsed(sample)
+
+  claim has_two_readings(shrimp, weights, group)
+
+  prove every weight in sample.weights {
+    any at in 0..weights.size { weights[at] == weight }
+  }
 }

@@ -231,6 +231,7 @@ proof fn two_readings_in_any_order(
 
   claim has_two_readings(shrimp, weights, group)
 
+  // The two weights that differ in the sorted sample are both somewhere in this order too.
   prove every weight in sample.weights {
     any at in 0..weights.size { weights[at] == weight }
   }

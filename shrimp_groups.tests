@@ -2,7 +2,7 @@ import random
 import ./src/model
 import ./src/ponds {
   Cohort, cast, coarse_net, even_pond, example_net, example_pond, fair_net, plain_chance, slow_net,
-  split_pond, three_way_pond,
+  split_pond, three_way_pond, typical_cast,
 }
 
 fn pond(net: [NetPoint], scale_step_mg: Milligrams = 100) -> Pond {
@@ -78,6 +78,14 @@ test "a split pond has two groups, and its grades are the pond's and not the net
 
   // Ignoring the net's bias loses more than half of the lightest grade.
   expect analyze(weights, pond(fair_net)).grades[0].count < 10_000
+}
+
+test "runts at the edge of the mesh aren't overcounted on a scale that shows whole grams" {
+  mesh = [NetPoint { weight_mg: 6_000, chance: 0.0 }, NetPoint { weight_mg: 8_000, chance: 1.0 }]
+  analysis = analyze(typical_cast(split_pond, mesh, 2_000, 1_000), pond(mesh, 1_000))
+  for at, truth in [20_010, 21_202, 28_788, 30_000] {
+    expect (analysis.grades[at].count - truth).abs() < 500
+  }
 }
 
 test "a pond with three groups has three" {

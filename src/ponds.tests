@@ -77,3 +77,23 @@ pub fn cast(
 
   weights
 }
+
+// Returns a sample with no luck in it: each reading up to 40 g comes as often as it's expected to.
+pub fn typical_cast(pond: [Cohort], net: [NetPoint], size: Size, step: Int) -> List<Milligrams> {
+  odds = List.filled_by(40_000 / step, below => {
+    slices = List.filled_by(50, slice => (F64(below) + 0.51 + F64(slice) / 50.0) * F64(step))
+    slices.sum(weight => plain_chance(net, weight) * pond.sum(cohort => cohort.height(weight)))
+  })
+
+  var weights = List<Milligrams>(), expected = 0.0
+  for below, reading_odds in odds {
+    expected += F64(size) * reading_odds / odds.sum()
+    while F64(weights.size) < expected.round() { weights.push(u32((below + 1) * step)) }
+  }
+
+  weights
+}
+
+fn Cohort.height(self, weight_mg: F64) -> F64 {
+  @share / @spread * (-((weight_mg / 1_000.0 - @mean) / @spread).powi(2) / 2.0).exp()
+}

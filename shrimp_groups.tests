@@ -1,3 +1,4 @@
+import arrays
 import random
 import ./src/model
 import ./src/ponds {
@@ -420,6 +421,27 @@ test "nets with opposite biases tell of the same pond" {
     expect group.mean_mg.is_near(1_000.0 * truth.mean, 100.0)
     expect group.spread_mg.is_near(1_000.0 * truth.spread, 100.0)
   }
+}
+
+// The mesh begins to hold shrimp somewhere in the two spreads below their mean.
+test "a sample with no luck in it gives the true pond, whatever the mesh and the scale" (
+  picks: [u8; 4],
+) {
+  set_time_limit(120s)
+  [size, coarseness, opening, slope] = arrays.map(picks, pick => F64(pick) / 255.0)
+  truth = Cohort { share: 1.0, mean: 8.0 + 8.0 * size, spread: 2.0 }
+  step = 100 + (1_800.0 * coarseness).to_int_clamped(0, 1_800)
+  slips_mg = (1_000.0 * truth.mean - 1_000.0 - 3_000.0 * opening).to_int_clamped(0, 16_000)
+  holds_mg = slips_mg + 1 + (3_000.0 * slope).to_int_clamped(0, 3_000)
+  mesh = [
+    NetPoint { weight_mg: u32(slips_mg), chance: 0.0 },
+    NetPoint { weight_mg: u32(holds_mg), chance: 1.0 },
+  ]
+
+  [group] = analyze(typical_cast([truth], mesh, 2_000, step), pond(mesh, u32(step))).groups
+    else panic("an even pond has one group")
+  expect group.mean_mg.is_near(1_000.0 * truth.mean, 50.0)
+  expect group.spread_mg.is_near(1_000.0 * truth.spread, 25.0)
 }
 
 test "each grade's count and weight follow from the groups that are returned" (

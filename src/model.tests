@@ -52,9 +52,17 @@ pub fn odds(groups: [Group], weights: [Milligrams], net: [NetPoint], step: F64) 
   weights.map(reading => {
     weight = F64(reading)
     lightest = max(weight - step / 2.0, 0.0)
-    chance = integral(lightest, weight + step / 2.0, mg => plain_chance(net, mg), slices: 20) / step
     Odds {
-      groups: List.filled_by(groups.size, at => scales[at] * height(groups[at], weight) * chance),
+      // The shrimp may really have had any weight that rounds to its reading.
+      groups: List.filled_by(groups.size, at => {
+        scales[at] / step
+          * integral(
+            lightest,
+            weight + step / 2.0,
+            mg => height(groups[at], mg) * plain_chance(net, mg),
+            slices: 400,
+          )
+      }),
       stray: if weight < slip_limit { anywhere + slips / slip_limit } else { anywhere },
     }
   })

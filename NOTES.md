@@ -36,8 +36,9 @@
   third of a stray is expected in that range for each suspect.
 - A shrimp is marked as a stray when that explains it better than all the groups do. Strays add
   nothing to the harvest in their grade.
-- The chance of catching a reading is the net's mean chance over one step of the scale. A sample
-  with a reading whose chance is 0 is refused, and the error names the lightest such weight.
+- A reading stands for every weight that rounds to it, each at the net's own chance. So a spread is
+  the pond's, without what the rounding adds. A sample with a reading that the net can't give is
+  refused, and the error names the lightest such weight.
 - Two shrimp read the same only if their weights are equal. Weights aren't rounded to the step.
 - A sample with no fit for one group is refused as `OneReading` if over half of it reads the same
   and no other weight is within a step of that, and otherwise as `NoFit`.

@@ -19,9 +19,9 @@ Build the crate, and run the small caller in hosts/rust on [a pond's record](exa
 
     Expected harvest
       0 to 10 g         37199 shrimp    289.1 kg
-      10 to 15 g        17823 shrimp    241.1 kg
-      15 to 20 g        57106 shrimp    988.8 kg
-      20 g and up        7872 shrimp    166.2 kg
+      10 to 15 g        17820 shrimp    241.1 kg
+      15 to 20 g        57110 shrimp    988.9 kg
+      20 g and up        7871 shrimp    166.1 kg
 
 `test/hosts.sh` builds the crate and runs the Rust tests.
 
@@ -70,8 +70,8 @@ a group.
 
 Weigh 100 shrimp or more. In simulated even ponds, up to one sample of 10 shrimp in ten showed a
 split that wasn't there, and no sample of 100 did. The groups are bell curves, so in a large sample
-one lopsided group can be reported as two. A sample of 200 takes about 30 ms. A million weights take
-about 2 s in tenths of a gram, and 25 s in milligrams.
+one lopsided group can be reported as two. A sample of 200 takes 30 to 150 ms. A million weights take
+about 4 s in tenths of a gram, and 10 to 60 s in milligrams.
 
 ## What's proved
 These hold whenever `analyze` gives an answer. They're numbered as the rules in NOTES.md are. Where
@@ -97,8 +97,8 @@ It doesn't bound the rounding.
    last bit, and the same is said of each shrimp.
 5. **The net.** Fits are scored through a net that joins the pond's own points. Each group's share
    is in proportion to its share of the catch, divided by the fraction of it that this net catches.
-   The chance of one reading, and the integral between two of the net's points, are only tested. So
-   is how near the answer comes to the real pond.
+   Cutting the net down to one reading, and the integral between two of its points, are only tested.
+   So is how near the answer comes to the real pond.
 6. **Bad records.** The grade limits and the net's weights were rising, and its chances were from 0
    to 1. For every sampled weight, the net had a chance of catching something that rounds to it.
 

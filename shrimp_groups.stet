@@ -168,7 +168,7 @@ spec fn is_true_of(weights: [Milligrams], pond: Pond, problem: Problem) -> Bool 
     :limits_out_of_order(at) => 1 <= at < limits.size and limits[at] <= limits[at - 1]
     :too_few_shrimp => weights.size < 3
     :one_reading => any common in weights { 2 * weights.count_of(common) > weights.size }
-    // A chance that's next to 0 can round to 0, so the rest of this reason is left to tests.
+    // That the net really can't catch it is left to tests.
     :uncatchable(named) => weights.any(weight => weight == named)
     // This depends on the search, and is left to tests too.
     :no_fit => true

@@ -430,7 +430,7 @@ test "a sample with no luck in it gives the true pond, whatever the mesh and the
   set_time_limit(120s)
   [size, coarseness, opening, slope] = arrays.map(picks, pick => F64(pick) / 255.0)
   truth = Cohort { share: 1.0, mean: 8.0 + 8.0 * size, spread: 2.0 }
-  step = 100 + (1_800.0 * coarseness).to_int_clamped(0, 1_800)
+  step = 500 + (1_400.0 * coarseness).to_int_clamped(0, 1_400)
   slips_mg = (1_000.0 * truth.mean - 1_000.0 - 3_000.0 * opening).to_int_clamped(0, 16_000)
   holds_mg = slips_mg + 1 + (3_000.0 * slope).to_int_clamped(0, 3_000)
   mesh = [

@@ -4,9 +4,9 @@ Size groups
 
 Expected harvest
   0 to 10 g         37199 shrimp    289.1 kg
-  10 to 15 g        17823 shrimp    241.1 kg
-  15 to 20 g        57106 shrimp    988.8 kg
-  20 g and up        7872 shrimp    166.2 kg
+  10 to 15 g        17820 shrimp    241.1 kg
+  15 to 20 g        57110 shrimp    988.9 kg
+  20 g and up        7871 shrimp    166.1 kg
 
 Log-likelihood (an extra group has to add over 6.6)
   one group        -794.4

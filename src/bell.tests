@@ -48,7 +48,24 @@ test "a steep sliver of a wide curve keeps its digits" {
   expect (wide.moments(band).mass / sliced(wide, band).mass).is_near(1.0, 1e-8)
 }
 
+test "a narrow band agrees with thin slices, on both sides of where the series takes over" {
+  (low, width) = (each(2_000.0, 9_990.0, 13_000.0), each(1.0, 19.9, 20.1))
+  band = Band { low, high: low + width, at_low: each(0.0, 0.5, 1.0), at_high: 0.5 }
+  (exact, slow) = (curve.moments(band), sliced(curve, band))
+  expect exact.mass.is_near(slow.mass, 1e-6 * slow.mass)
+  expect exact.first.is_near(slow.first, 1e-5 * slow.mass)
+  expect exact.second.is_near(slow.second, 1e-5 * slow.mass)
+}
+
+test "a sloping band's area isn't negative where the curve fades out" {
+  (at_low, at_high) = each((0.0, 1.0), (1.0, 0.0))
+  for start in 80_000..92_000 by 10 {
+    expect curve.moments(Band { low: F64(start), high: F64(start) + 100.0, at_low, at_high }).mass
+      >= 0.0
+  }
+}
+
 test "the log of the density goes on where the density is 0" {
-  expect curve.log_density(13_000.0).is_near(curve.density(13_000.0).ln(), 1e-12)
-  expect curve.density(1e6) == 0.0 and curve.log_density(1e6) > curve.log_density(2e6)
+  expect curve.log_density(13_000.0).is_near((height(1.5) / 2_000.0).ln(), 1e-12)
+  expect height(curve.score(1e6)) == 0.0 and curve.log_density(1e6) > curve.log_density(2e6)
 }

@@ -1,13 +1,13 @@
 // Fits a mixture of bell curves to a sample, by expectation maximization.
 //
 // The curves describe the pond. Of a curve with density f, the net delivers the density
-// f(w) * chance(w) / caught, where `caught` is the integral of f * chance. It's the likelihood of
-// the sample under those densities that is maximized, and that is what corrects for the net.
+// f(w) * chance(w) / caught, where `caught` is the integral of f * chance. A reading's density is
+// the mean of that over all the weights that round to it. It's the likelihood of the sample under
+// those densities that is maximized, and that is what corrects for the net and for the scale.
 
-import ./bell { Bell, Moments }
+import ./bell { Band, Bell, Moments }
 import ./net { Net }
 import ./sample { Milligrams, Reading, Sample, is_wide_enough, min_members }
-import ./strays { Strays }
 
 pub type Curve {
   pub readonly bell: Bell,
@@ -57,23 +57,23 @@ pub spec fn Curve.suits(self, sample: Sample) -> Bool {
 // The curves suit the sample, and the log-likelihood is that of the sample under these very curves.
 pub spec fn Mixture.suits(self, sample: Sample) -> Bool {
   (every curve in @curves { curve.suits(sample) })
-    and identical(@log_likelihood, log_likelihood_of(@curves, sample.readings, sample.strays))
+    and identical(@log_likelihood, log_likelihood_of(@curves, sample.readings, sample))
 }
 
-spec fn log_likelihood_of(curves: [Curve], readings: [Reading], strays: Strays) -> F64 {
+spec fn log_likelihood_of(curves: [Curve], readings: [Reading], sample: Sample) -> F64 {
   last = readings.last() else return 0.0
-  log_likelihood_of(curves, readings[..readings.size - 1], strays) + term_of(curves, last, strays)
+  log_likelihood_of(curves, readings[..readings.size - 1], sample) + term_of(curves, last, sample)
 }
 
-spec fn term_of(curves: [Curve], reading: Reading, strays: Strays) -> F64 {
-  explained = curves.map(curve => density_of(curve, reading, strays)).sum()
-  reading.count * (explained + strays.density(reading.weight)).ln()
+spec fn term_of(curves: [Curve], reading: Reading, sample: Sample) -> F64 {
+  explained = curves.map(curve => density_of(curve, reading.bands, sample)).sum()
+  reading.count * (explained + sample.strays.density(reading.weight)).ln()
 }
 
-// A curve is seen through the net, as the top of this file says.
-spec fn density_of(curve: Curve, reading: Reading, strays: Strays) -> F64 {
-  (1.0 - strays.share()) * curve.catch_share / curve.caught.mass * reading.chance
-    * curve.bell.density(reading.weight)
+// A curve is seen through the net and the scale, as the top of this file says.
+spec fn density_of(curve: Curve, reading: [Band], sample: Sample) -> F64 {
+  (1.0 - sample.strays.share()) * curve.catch_share / curve.caught.mass / F64(sample.scale_step)
+    * curve.bell.mass_over(reading)
 }
 
 pub fn Curve.new(bell: Bell, catch_share: F64, net: Net) -> Curve {
@@ -83,27 +83,21 @@ pub fn Curve.new(bell: Bell, catch_share: F64, net: Net) -> Curve {
 // This is the expectation step. It shares out each shrimp among the curves that may have made it.
 pub fn Mixture.new(take curves: List<Curve>, sample: Sample) -> Mixture {
   claim identical(result.curves, old curves)
-  claim identical(
-    result.log_likelihood,
-    log_likelihood_of(old curves, sample.readings, sample.strays),
-  )
+  claim identical(result.log_likelihood, log_likelihood_of(old curves, sample.readings, sample))
 
-  var credited = List.filled(curves.size, Moments {}), densities = List.filled(curves.size, 0.0)
-  var log_likelihood = 0.0
+  var credited = List.filled(curves.size, Moments {}), parts = List.filled(curves.size, Moments {})
+  var densities = List.filled(curves.size, 0.0), log_likelihood = 0.0
   for reading in sample.readings {
-    for at, curve in curves { densities[at] = curve.density(reading, sample) }
-
-    prove identical(
-      densities.sum(),
-      curves.map(curve => density_of(curve, reading, sample.strays)).sum(),
-    )
-    total = densities.sum() + sample.strays.density(reading.weight)
-    log_likelihood += reading.count * total.ln()
     for at, curve in curves {
-      mass = reading.count * densities[at] / total
-      z = curve.bell.score(reading.weight)
-      credited[at].add(Moments { mass, first: mass * z, second: mass * z * z })
+      parts[at] = curve.part_of(reading.bands, sample)
+      densities[at] = parts[at].mass
     }
+
+    explained = densities.sum()
+    prove identical(explained, curves.map(curve => density_of(curve, reading.bands, sample)).sum())
+    total = explained + sample.strays.density(reading.weight)
+    log_likelihood += reading.count * total.ln()
+    for at, each in parts { credited[at].add(each.times(reading.count / total)) }
   }
 
   Mixture { curves, log_likelihood, credited }
@@ -169,15 +163,20 @@ spec fn pond_sizes(curves: [Curve]) -> [F64] {
 pub fn Mixture.membership(self, weight: Milligrams, sample: Sample) -> Membership {
   claim result.group < @curves.size
 
-  chance = sample.net.chance(weight, sample.scale_step)
-  reading = Reading { weight: F64(weight), count: 1.0, chance }
-  group =
-    @curves.find_max_by(curve => curve.log_odds(reading.weight)) else panic("a mixture has a curve")
-  explained = @curves.sum(curve => curve.density(reading, sample))
-  unexplained = sample.strays.density(reading.weight)
+  bands = sample.net.around(weight, sample.scale_step)
+  densities = @curves.map(curve => curve.part_of(bands, sample).mass)
+  (explained, unexplained) = (densities.sum(), sample.strays.density(F64(weight)))
+
+  likeliest = if explained > 0.0 {
+    densities.find_max_by(density => density)
+  } else {
+    @curves.find_max_by(curve => curve.log_odds(F64(weight)))
+  }
+
+  group = likeliest else panic("a mixture has a curve")
   Membership {
     group,
-    confidence: @curves[group].density(reading, sample) / (explained + unexplained),
+    confidence: densities[group] / (explained + unexplained),
     is_stray: explained < unexplained,
   }
 }
@@ -277,13 +276,16 @@ fn Curve.fit_to(self, shrimp: Moments, unit: Bell) -> F64 {
     - squared_distance * (unit.spread / @bell.spread).powi(2) / 2.0
 }
 
-// Returns this curve's part of the sample's density at a reading.
-fn Curve.density(self, reading: Reading, sample: Sample) -> F64 {
-  scale = (1.0 - sample.strays.share()) * @catch_share / @caught.mass
-  scale * reading.chance * @bell.density(reading.weight)
+// Returns the moments of this curve's shrimp among those that give one reading. Their mass is the
+// curve's part of the sample's density there.
+fn Curve.part_of(self, reading: [Band], sample: Sample) -> Moments {
+  claim identical(result.mass, density_of(self, reading, sample))
+
+  scale = (1.0 - sample.strays.share()) * @catch_share / @caught.mass / F64(sample.scale_step)
+  @bell.moments_over(reading).times(scale)
 }
 
-// Ranks curves as `density` does, but also at a weight where all of their densities round to 0.
+// Ranks curves at a weight where all of their densities round to 0.
 fn Curve.log_odds(self, weight: F64) -> F64 {
   (@catch_share / @caught.mass).ln() + @bell.log_density(weight)
 }

@@ -14,8 +14,9 @@ fn plain_log_likelihood(bells: [Bell], shares: [F64], sample: Sample, net: [NetP
     slices = List.filled_by(6_000, slice => F64(slice) * 10.0 + 5.0)
     caught = slices.sum(weight => 10.0 * plain_chance(net, weight) * height(bell, weight))
     for shrimp, weight in sample.weights {
-      chance = [-25.0, 25.0].sum(offset => plain_chance(net, F64(weight) + offset)) / 2.0
-      densities[shrimp] += 0.9999 * shares[at] * chance * height(bell, F64(weight)) / caught
+      near = List.filled_by(20, slice => F64(weight) - 47.5 + 5.0 * F64(slice))
+      seen = near.sum(mg => plain_chance(net, mg) * height(bell, mg)) / 20.0
+      densities[shrimp] += 0.9999 * shares[at] * seen / caught
     }
   }
 
@@ -27,9 +28,10 @@ fn height(bell: Bell, weight: F64) -> F64 {
 }
 
 test "with a fair net, one curve is the sample's mean and standard deviation" {
+  // Rounding adds a twelfth of a squared step to the readings' variance (Sheppard's correction).
   sample = Sample([18_000, 20_000, 20_000, 22_000], Net(fair_net), 100)
   bell = start(sample, [19_000.0]).improved(sample, 100).curves[0].bell
-  expect bell.mean.is_near(20_000.0, 0.1) and bell.spread.is_near(1_414.2, 0.1)
+  expect bell.mean.is_near(20_000.0, 0.1) and bell.spread.is_near((2e6 - 1e4 / 12.0).sqrt(), 0.1)
 }
 
 test "a curve describes the pond, though the net's catch is heavier" {

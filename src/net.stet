@@ -44,44 +44,35 @@ pub fn Net.new(points: [NetPoint]) -> Net fails Problem {
   Net { bands }
 }
 
-// Returns the chance of catching a shrimp that a scale shows as this weight, as a fraction of the
-// net's best chance. It's the mean over all the weights that round to that reading.
-pub fn Net.chance(self, weight_mg: u32, scale_step: u32) -> F64 {
-  require scale_step >= 1
-  claim if result > 0.0 { @reaches(weight_mg, scale_step) }
+// Returns the parts of the net's bands that hold the weights which a scale shows as this one. There
+// are none if the net catches no such weight.
+pub fn Net.around(self, weight_mg: u32, scale_step: u32) -> List<Band> {
+  claim if result.size > 0 { @reaches(weight_mg, scale_step) }
 
   half_step = F64(scale_step) / 2.0
-  var chance = 0.0
+  var parts = List<Band>()
   for band in @bands {
-    invariant if chance > 0.0 { @reaches(weight_mg, scale_step) }
+    invariant if parts.size > 0 { @reaches(weight_mg, scale_step) }
 
     low = max(band.low, F64(weight_mg) - half_step)
     high = min(band.high, F64(weight_mg) + half_step)
-    if low < high {
-      chance += (high - low) / F64(scale_step) * band.factor((low + high) / 2.0)
+    if low < high and not (band.at_low == 0.0 and band.at_high == 0.0) {
+      parts.push(Band { low, high, at_low: band.factor(low), at_high: band.factor(high) })
     }
   }
 
-  chance
+  parts
 }
 
 // Returns the moments of the part of a curve that the net catches.
 pub fn Net.caught(self, bell: Bell) -> Moments {
   claim identical(result.mass, @caught_mass(bell))
 
-  var total = Moments {}
-  for band in @bands { total.add(bell.moments(band)) }
-
-  total
+  bell.moments_over(@bands)
 }
 
 // What the net catches of a curve is the sum of what each of its bands does.
-pub spec fn Net.caught_mass(self, bell: Bell) -> F64 { mass_in(@bands, bell) }
-
-spec fn mass_in(bands: [Band], bell: Bell) -> F64 {
-  last = bands.last() else return 0.0
-  mass_in(bands[..bands.size - 1], bell) + bell.moments(last).mass
-}
+pub spec fn Net.caught_mass(self, bell: Bell) -> F64 { bell.mass_over(@bands) }
 
 // Some weight that rounds to this reading is on the slope of a point whose chance is above 0.
 pub spec fn can_catch(points: [NetPoint], weight_mg: u32, scale_step: u32) -> Bool {

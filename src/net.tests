@@ -2,22 +2,27 @@ fn points(pairs: [(u32, F64)]) -> List<NetPoint> {
   pairs.map(((weight_mg, chance)) => NetPoint { weight_mg, chance })
 }
 
+fn Net.mean_chance(self, weight_mg: u32, scale_step: u32) -> F64 {
+  @around(weight_mg, scale_step)
+    .sum(band => (band.high - band.low) / F64(scale_step) * (band.at_low + band.at_high) / 2.0)
+}
+
 test "the chance follows the line between points, and is level beyond them" {
   net = Net(points([(4_000, 0.25), (8_000, 1.0), (20_000, 0.5)]))
   weights: List<u32> = [1, 4_000, 6_000, 8_000, 14_000, 20_000, 4_000_000_000]
-  expect weights.map(weight => net.chance(weight, 1).round_to(4))
+  expect weights.map(weight => net.mean_chance(weight, 1).round_to(4))
     == [0.25, 0.25, 0.625, 1.0, 0.75, 0.5, 0.5]
 }
 
 test "a reading's chance is the mean over the scale's step" {
   net = Net(points([(4_000, 0.0), (8_000, 1.0)]))
-  expect [3_000, 4_000, 6_000, 8_000].map(weight => net.chance(u32(weight), 2_000))
+  expect [3_000, 4_000, 6_000, 8_000].map(weight => net.mean_chance(u32(weight), 2_000))
     == [0.0, 0.0625, 0.5, 0.9375]
 }
 
 test "a net with one point catches every size alike" {
   net = Net(points([(each<u32>(0, 10_000), 0.3)]))
-  expect net.chance(1, 1) == 1.0 and net.chance(50_000, 100) == 1.0
+  expect net.mean_chance(1, 1) == 1.0 and net.mean_chance(50_000, 100) == 1.0
 
   caught = net.caught(Bell { mean: 10_000.0, spread: 1_000.0 })
   expect caught.mass.is_near(1.0, 1e-12)

@@ -1,6 +1,6 @@
 // A sample, with what's known of the net that caught it and the scale that weighed it.
 
-import ./bell { Bell }
+import ./bell { Band, Bell }
 import ./net { Net }
 import ./problem { Problem }
 import ./strays { Strays }
@@ -16,7 +16,12 @@ const min_relative_spread = 0.03
 
 // All the shrimp of one weight. A scale repeats its readings, so there are far fewer of these than
 // there are shrimp in a large sample.
-pub data Reading { weight: F64, count: F64, chance: F64 }
+pub data Reading {
+  weight: F64,
+  count: F64,
+  // The true weights that round to this one, with the net's chance of catching each.
+  bands: List<Band>,
+}
 
 pub type Sample {
   // The lightest comes first, in both lists.
@@ -57,14 +62,14 @@ fn readings_of(sorted: [Milligrams], net: Net, scale_step: Milligrams) -> List<R
     every weight in sorted { net.reaches(weight, scale_step) }
   }
 
-  // Each run of equal weights is one reading, with the net's chance of it.
+  // Each run of equal weights is one reading, with the part of the net that's around it.
   spec runs = sorted.chunks_by(weight => weight)
   claim if succeeds {
     result.size == runs.size and every at, run in runs {
       identical(result[at], Reading {
         weight: F64(run[0]),
         count: F64(run.size),
-        chance: net.chance(run[0], scale_step),
+        bands: net.around(run[0], scale_step),
       })
     }
   }
@@ -72,14 +77,14 @@ fn readings_of(sorted: [Milligrams], net: Net, scale_step: Milligrams) -> List<R
   claim if fails problem {
     problem is :uncatchable(weight)
       and sorted.any(each => each == weight)
-      and not net.chance(weight, scale_step) > 0.0
+      and net.around(weight, scale_step).size == 0
   }
 
   var readings = List<Reading>()
   for run in sorted.chunks_by(weight => weight) {
-    chance = net.chance(run[0], scale_step)
-    if not chance > 0.0 { fail :uncatchable(run[0]) }
-    readings.push(Reading { weight: F64(run[0]), count: F64(run.size), chance })
+    bands = net.around(run[0], scale_step)
+    if bands.is_empty() { fail :uncatchable(run[0]) }
+    readings.push(Reading { weight: F64(run[0]), count: F64(run.size), bands })
   }
 
   readings

@@ -6,8 +6,12 @@ fn ramp() -> Net {
 
 test "equal weights become one reading, and the lightest comes first" {
   expect Sample([13_000, 6_000, 13_000], ramp(), 100).readings == [
-    Reading { weight: 6_000.0, count: 1.0, chance: 0.25 },
-    Reading { weight: 13_000.0, count: 2.0, chance: 1.0 },
+    Reading {
+      weight: 6_000.0,
+      count: 1.0,
+      bands: [Band { low: 5_950.0, high: 6_050.0, at_low: 0.24375, at_high: 0.25625 }],
+    },
+    Reading { weight: 13_000.0, count: 2.0, bands: [Band { low: 12_950.0, high: 13_050.0 }] },
   ]
 }
 
@@ -22,7 +26,8 @@ test "the lightest shrimp that the net couldn't have caught is named" {
 }
 
 test "a shrimp isn't refused because the scale rounded it down to where the chance is 0" {
-  expect Sample([9_000, 4_000, 5_000], ramp(), 1_000).readings[0].chance > 0.0
+  expect Sample([9_000, 4_000, 5_000], ramp(), 1_000).readings[0].bands
+    == [Band { low: 4_000.0, high: 4_500.0, at_low: 0.0, at_high: 0.0625 }]
 }
 
 test "a curve stays inside the sample, and can't be too narrow" {

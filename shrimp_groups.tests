@@ -128,6 +128,15 @@ test "runts that all read the same join the next group" {
   expect means(analysis) == [12.0, 30.0]
 }
 
+test "many runts that all read the same aren't left out of the harvest" {
+  weights = List.filled(31, Milligrams(4_000))
+    + cast([Cohort { share: 1.0, mean: 26.0, spread: 1.7 }], fair_net, 269, 1, 1_000)
+  analysis = analyze(weights, pond(coarse_net, 1_000)) catch _ { return }
+
+  // Each runt stands for nine times as many as a grower does.
+  expect analysis.grades[0].count > 45_000
+}
+
 test "shrimp that all read the same are refused" {
   weights = List.filled(each(3, 100), each<Milligrams>(1, 12_000, u32.max_value()))
   expect analyze(weights, pond(coarse_net)) fails :one_reading

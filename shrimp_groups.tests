@@ -137,6 +137,31 @@ test "many runts that all read the same aren't left out of the harvest" {
   expect analysis.grades[0].count > 45_000
 }
 
+// The runts are far below the growers, and the net is level across each, so they can be counted by
+// hand.
+test "an answer counts the runts, however many there are and however they tie" (
+  picks: [u8; 5],
+  seed: u64,
+) {
+  set_time_limit(120s)
+  (count, grams) = (3 + Int(picks[0] % 60), 1 + u32(picks[1] % 3))
+  heavier = Int(picks[2] % 3)
+  runts = List.filled_by(count, at => Milligrams(1_000 * (grams + u32(at < heavier))))
+  growers = [Cohort { share: 1.0, mean: 26.0, spread: 2.0 }]
+  weights = runts + cast(growers, fair_net, 40 + Int(picks[3] % 100), seed, 1_000)
+
+  chance = (F64(picks[4]) + 1.0) / 256.0
+  net = [NetPoint { weight_mg: 10_000, chance }, NetPoint { weight_mg: 12_000, chance: 1.0 }]
+  analysis = analyze(weights, pond(net, 1_000)) catch _ {
+    expect heavier == 0
+    return
+  }
+
+  stand_for = F64(count) / chance
+  expect F64(analysis.grades[0].count)
+    .is_near(1e5 * stand_for / (stand_for + F64(weights.size - count)), 1_000.0)
+}
+
 test "shrimp that all read the same are refused" {
   weights = List.filled(each(3, 100), each<Milligrams>(1, 12_000, u32.max_value()))
   expect analyze(weights, pond(coarse_net)) fails :one_reading

@@ -10,8 +10,9 @@
   shrimp, or of shrimp that all read the same. Strays don't count. And no curve is narrower than one
   step of the scale, which is an input that the spec doesn't list.
 - **Does rule 3 hold even when the shrimp really do all read the same?** Decided: yes. Such a sample
-  is refused as `OneReading`, since its spread would be a guess. And runts that all read the same on
-  a coarse scale get no group of their own, however many they are, so the split can go unreported.
+  is refused as `OneReading`, since its spread would be a guess. So is one whose runts are plainly a
+  group but all read the same, as `FlatGroup`. The spec only forbids a group of one shrimp, so the
+  alternative is to report them as a group, with a spread of one step.
 - **Is a lone, very light weight a typing slip or a runt?** Nothing in a sample can tell. Decided:
   one or two that are far below the groups are strays, and three or more are real. So a few tiny
   runts can go uncounted, but they're marked for the farmer to check.
@@ -42,6 +43,9 @@
 - Two shrimp read the same only if their weights are equal. Weights aren't rounded to the step.
 - A sample with no fit for one group is refused as `OneReading` if over half of it reads the same
   and no other weight is within a step of that, and otherwise as `NoFit`.
+- A sample is refused as `FlatGroup` if a fit was thrown out only because a group's shrimp all read
+  the same, and it beats the fit that would be returned by more than a penalty, once each has paid
+  for its groups. If it's closer than that, those shrimp join another group or are strays.
 - Only the ratios between the net's chances matter.
 - Grade counts are rounded by the largest remainder, and a tie goes to the lighter grade.
 - Any population from 0 up is accepted, even one that's smaller than the sample.

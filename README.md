@@ -54,8 +54,8 @@ fn main() -> Result<(), Box<dyn std::error::Error>> {
 }
 ```
 
-A record that makes no sense fails with a `Problem` that says why, and so does a sample whose only
-group would be one reading of the scale. A weight, limit or scale step of 0, or a negative
+A record that makes no sense fails with a `Problem` that says why, and so does a sample with a
+group that would be just one reading of the scale. A weight, limit or scale step of 0, or a negative
 population, is rejected as `InvalidArgument`.
 
 A shrimp that's far from every group is marked `is_stray`, and hardly moves the curves. In 100
@@ -66,7 +66,7 @@ or less, one typed at a tenth was seldom marked, and moved the harvest by about 
 similar mistakes can be taken for real shrimp.
 
 Use a scale that's fine enough to tell the runts apart, since shrimp that all read the same can't be
-a group.
+a group, and the sample is then refused as `FlatGroup`.
 
 Weigh 100 shrimp or more. In simulated even ponds, up to one sample of 10 shrimp in ten showed a
 split that wasn't there, and no sample of 100 did. The groups are bell curves, so in a large sample
@@ -104,11 +104,14 @@ It doesn't bound the rounding.
 
 When `analyze` refuses, the limit, net point or chance that it names really is wrong, and
 `NetCatchesNothing` and `TooFewShrimp` are true. `OneReading` is only given if over half of the
-shrimp read the same, and `Uncatchable` names a weight from the sample.
+shrimp read the same, `FlatGroup` names a reading that three or more have, and `Uncatchable` names a
+weight from the sample.
 
 ## What's only tested
 - That a sensible record gets an answer, with no panic. The proofs would allow `NoFit` or
-  `Uncatchable` for a good record. This is tried on generated weights and nets.
+  `Uncatchable` for a good record, and `FlatGroup` for any with three equal weights. This is tried on
+  generated weights and nets.
+- That runts which all read the same are refused, and not left out of the harvest.
 - The likelihood, each shrimp's group and each grade's count and kilograms, against a slow model
   that works them out from the returned groups, with none of the library's code.
 - The fitting and the correction for the net, against simulated ponds and counts worked out by hand.

@@ -6,7 +6,7 @@ import ./src/mixture { Group, Membership, Mixture, has_two_readings, member_coun
 import ./src/net { Net, NetPoint, can_catch }
 import ./src/problem { Problem }
 import ./src/sample { Milligrams, Sample, is_wide_enough }
-import ./src/search { best_fit }
+import ./src/search { best_fits }
 
 // What the farm knows about a pond, apart from the sample.
 pub data Pond {
@@ -168,6 +168,10 @@ spec fn is_true_of(weights: [Milligrams], pond: Pond, problem: Problem) -> Bool 
     :limits_out_of_order(at) => 1 <= at < limits.size and limits[at] <= limits[at - 1]
     :too_few_shrimp => weights.size < 3
     :one_reading => any common in weights { 2 * weights.count_of(common) > weights.size }
+    // That they're a group of their own depends on the search, and is left to tests.
+    :flat_group(named) => any common in weights {
+      common == named and weights.count_of(common) >= 3
+    }
     // That the net really can't catch it is left to tests.
     :uncatchable(named) => weights.any(weight => weight == named)
     // This depends on the search, and is left to tests too.
@@ -177,7 +181,11 @@ spec fn is_true_of(weights: [Milligrams], pond: Pond, problem: Problem) -> Bool 
 
 fn supported_fit(sample: Sample) -> (Mixture, Evidence) fails Problem {
   claim if fails problem {
-    problem is :no_fit or (problem is :one_reading and sample.is_mostly_one_reading())
+    problem is :no_fit
+      or (problem is :one_reading and sample.is_mostly_one_reading())
+      or (problem is :flat_group(named) and any common in sample.weights {
+        common == named and sample.weights.count_of(common) >= 3
+      })
   }
 
   claim if succeeds { result.0.suits(sample) }
@@ -201,11 +209,15 @@ fn supported_fit(sample: Sample) -> (Mixture, Evidence) fails Problem {
     )
   }
 
-  one = best_fit(sample, 1, none)
-  two = best_fit(sample, 2, one)
-  three = best_fit(sample, 3, two)
+  one = best_fits(sample, 1, none)
+  two = best_fits(sample, 2, one.best)
+  three = best_fits(sample, 3, two.best)
   evidence = Evidence {
-    log_likelihoods: [one?.log_likelihood, two?.log_likelihood, three?.log_likelihood],
+    log_likelihoods: [
+      one.best?.log_likelihood,
+      two.best?.log_likelihood,
+      three.best?.log_likelihood,
+    ],
     penalty: group_penalty(sample.weights.size),
   }
 
@@ -214,7 +226,15 @@ fn supported_fit(sample: Sample) -> (Mixture, Evidence) fails Problem {
     fail :no_fit
   }
 
-  fit = [one, two, three][count - 1] else panic("the evidence only supports a fit that was found")
+  // A group can't be one reading, but the next best fit may lose those shrimp or smear them.
+  for at, found in [one.flat, two.flat, three.flat] {
+    if found is some(flat) and evidence.is_outdone(count, at + 1, flat.log_likelihood) {
+      fail :flat_group(flat.reading)
+    }
+  }
+
+  fit = [one.best, two.best, three.best][count - 1]
+    else panic("the evidence only supports a fit that was found")
   (fit, evidence)
 }
 

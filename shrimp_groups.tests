@@ -49,9 +49,24 @@ fn has_lone_majority(weights: [Milligrams], step: Milligrams) -> Bool {
   })
 }
 
+// This is the only excuse for `flat_group`: enough shrimp for a group read that, and none reads
+// within a step of them.
+fn has_lone_tie(weights: [Milligrams], reading: u32, step: Milligrams) -> Bool {
+  weights.count(weight => weight == reading) >= 3
+    and not weights.any(weight => 0 < (Int(weight) - Int(reading)).abs() <= step)
+}
+
+fn is_excused(problem: Problem, weights: [Milligrams], step: Milligrams) -> Bool {
+  match problem {
+    :one_reading => has_lone_majority(weights, step)
+    :flat_group(reading) => has_lone_tie(weights, reading, step)
+    else => false
+  }
+}
+
 fn expect_answer(weights: [Milligrams], record: Pond) {
   analysis = analyze(weights, record) catch problem {
-    expect problem is :one_reading and has_lone_majority(weights, record.scale_step_mg)
+    expect is_excused(problem, weights, record.scale_step_mg)
     return
   }
 
@@ -113,28 +128,27 @@ test "one or two giants are strays, and three are a group" {
 }
 
 test "three shrimp that read the same aren't a group, but are if one reads a step more" {
-  (third, expected) = each((8, 2), (9, 3))
-  weights =
-    [8, 8, third, 14, 14, 15, 15, 16, 16, 29, 30, 31].map(grams => Milligrams(grams * 1_000))
+  var weights =
+    [8, 8, 8, 14, 14, 15, 15, 16, 16, 29, 30, 31].map(grams => Milligrams(grams * 1_000))
+  expect analyze(weights, pond(fair_net, 1_000)) fails :flat_group(8_000)
+
+  weights[2] = 9_000
   analysis = analyze(weights, pond(fair_net, 1_000))
   expect_rules(weights, pond(fair_net, 1_000), analysis)
-  expect analysis.groups.size == expected
+  expect analysis.groups.size == 3
 }
 
-test "runts that all read the same join the next group" {
+test "runts that all read the same join the next group, if that fits nearly as well" {
   weights = [8, 8, 8, 13, 13, 14, 14, 16, 16, 29, 30, 31].map(grams => Milligrams(grams * 1_000))
   analysis = analyze(weights, pond(fair_net, 1_000))
   expect_rules(weights, pond(fair_net, 1_000), analysis)
   expect means(analysis) == [12.0, 30.0]
 }
 
-test "many runts that all read the same aren't left out of the harvest" {
+test "many runts that all read the same are refused, and not left out of the harvest" {
   weights = List.filled(31, Milligrams(4_000))
     + cast([Cohort { share: 1.0, mean: 26.0, spread: 1.7 }], fair_net, 269, 1, 1_000)
-  analysis = analyze(weights, pond(coarse_net, 1_000)) catch _ { return }
-
-  // Each runt stands for nine times as many as a grower does.
-  expect analysis.grades[0].count > 45_000
+  expect analyze(weights, pond(coarse_net, 1_000)) fails :flat_group(4_000)
 }
 
 // The runts are far below the growers, and the net is level across each, so they can be counted by
@@ -152,8 +166,8 @@ test "an answer counts the runts, however many there are and however they tie" (
 
   chance = (F64(picks[4]) + 1.0) / 256.0
   net = [NetPoint { weight_mg: 10_000, chance }, NetPoint { weight_mg: 12_000, chance: 1.0 }]
-  analysis = analyze(weights, pond(net, 1_000)) catch _ {
-    expect heavier == 0
+  analysis = analyze(weights, pond(net, 1_000)) catch problem {
+    expect heavier == 0 and problem == :flat_group(runts[0])
     return
   }
 
@@ -191,7 +205,7 @@ test "a shuffled sample gets the same answer, to the last bit" (seed: u64) {
     == Analysis { ..analysis, shrimp: order.map(at => analysis.shrimp[at]) }
 }
 
-test "three or more weights get an answer that keeps the rules, unless most read the same" (
+test "three or more weights get an answer that keeps the rules, unless they tie" (
   first: [Milligrams; 3],
   rest: List<Milligrams>,
   population: Population,
@@ -270,8 +284,8 @@ test "an odd net gets an answer that keeps the rules, or a reason" (
   weights = (first[..] + rest).map(weight => Milligrams(u32(weight) * 200 + 1))
   record = pond(net, u32(step) + 1)
   analysis = analyze(weights, record) catch problem {
-    if problem is :one_reading {
-      expect has_lone_majority(weights, record.scale_step_mg)
+    if problem is :one_reading | :flat_group(_) {
+      expect is_excused(problem, weights, record.scale_step_mg)
       return
     }
 

@@ -21,4 +21,22 @@ test chosen {
   none, -50.0, -10.0   => none
 }
 
+// The fit with two groups is compared with another.
+fn is_outdone_by(other_count: Size, other: F64) -> Bool {
+  Evidence { log_likelihoods: [-100.0, -50.0, none], penalty: 10.0 }.is_outdone(
+    2,
+    other_count,
+    other,
+  )
+}
+
+test is_outdone_by {
+  1, -50.0 => false
+  1, -49.0 => true
+  2, -40.0 => false
+  2, -39.0 => true
+  3, -30.0 => false
+  3, -29.0 => true
+}
+
 expect group_penalty(100).is_near(6.907755, 1e-6)

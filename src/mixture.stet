@@ -188,6 +188,29 @@ pub fn Mixture.has_collapsed(self, sample: Sample) -> Bool {
   has_small_group(shrimp, @curves.size) or has_flat_group(shrimp, sample.weights, @curves.size)
 }
 
+// Returns the reading of the first group whose shrimp all read the same, unless a group is too
+// small.
+pub fn Mixture.flat_reading(self, sample: Sample) -> Milligrams? {
+  claim if result is some(reading) { sample.weights.count_of(reading) >= 3 }
+
+  shrimp = sample.weights.map(weight => @membership(weight, sample))
+  if has_small_group(shrimp, @curves.size) { return none }
+
+  for group in 0..@curves.size {
+    first = shrimp.find_where(each => each.is_in(group)) else panic("no group is small")
+    reading = sample.weights[first]
+
+    // Shrimp that read the same are in the same group, so these may be all that it has.
+    members = shrimp.count(each => each.is_in(group))
+    prove members == member_count(shrimp, group)
+    ties = sample.weights.count(weight => weight == reading)
+    prove ties == sample.weights.count_of(reading)
+    if ties == members { return reading }
+  }
+
+  none
+}
+
 // The weights are sorted, so a group's first and last shrimp are its lightest and its heaviest.
 fn has_flat_group(shrimp: [Membership], weights: [Milligrams], group_count: Size) -> Bool {
   require shrimp.size == weights.size

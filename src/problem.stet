@@ -18,6 +18,9 @@ pub type Problem =
   // So many of the shrimp read the same that even one group would be just that reading. It takes a
   // finer scale, or more shrimp, to show how the pond's weights spread.
   | one_reading
+  // The shrimp that read this many milligrams are plainly a group of their own. But a group can't
+  // be just one reading, and an answer without it would be wrong. The cure is the same.
+  | flat_group(u32)
 
 Problem is Shown {
   fn text(self) -> Text {
@@ -30,6 +33,7 @@ Problem is Shown {
       :limits_out_of_order(at) => "grade limit {at + 1} isn't heavier than the one before it"
       :no_fit => "no bell curve explains this sample with this net"
       :one_reading => "too many of the shrimp read the same, so weigh more or use a finer scale"
+      :flat_group(mg) => "a whole group of shrimp reads {mg} mg, so weigh more or use a finer scale"
     }
   }
 }

@@ -18,31 +18,48 @@ const finalist_count = 3
 // A bell curve's spread is this many times its median distance from its middle.
 const spreads_per_median_distance = 1.4826
 
-// Returns the best fit that was found, with its lightest curve first, or none if every one
-// collapsed. `simpler` is the best fit with a curve less, if there is one.
-pub fn best_fit(sample: Sample, curve_count: Size, simpler: Mixture?) -> Mixture? {
+pub data Fits {
+  // The best fit that was found, with its lightest curve first, or none if every one collapsed.
+  best: Mixture?,
+  // The best one that was thrown out only because a group's shrimp all read the same.
+  flat: FlatFit?,
+}
+
+pub data FlatFit { reading: Milligrams, log_likelihood: F64 }
+
+// `simpler` is the best fit with a curve less, if there is one.
+pub fn best_fits(sample: Sample, curve_count: Size, simpler: Mixture?) -> Fits {
   require curve_count >= 1, simpler is not some(fit) or fit.curves.size == curve_count - 1
-  claim if result is some(fit) {
+  claim if result.best is some(fit) {
     fit.curves.size == curve_count and not fit.has_collapsed(sample)
   }
 
-  claim if suits(simpler, sample) { suits(result, sample) }
+  claim if suits(simpler, sample) { suits(result.best, sample) }
+  claim if result.flat is some(fit) { sample.weights.count_of(fit.reading) >= 3 }
 
   var trials =
     starts(sample, curve_count, simpler).map(start => { start.improved(sample, trial_rounds) })
   trials.sort_by(trial => -trial.log_likelihood)
 
-  var best: Mixture? = none, finalists = 0
+  var best: Mixture? = none, flat: FlatFit? = none, finalists = 0
   for trial in take trials {
     fit = trial.improved(sample, final_rounds).lightest_first(sample)
-    if not fit.log_likelihood.is_finite() or fit.has_collapsed(sample) { continue }
+    if not fit.log_likelihood.is_finite() { continue }
+    if fit.has_collapsed(sample) {
+      is_ahead = flat is not some(leader) or fit.log_likelihood > leader.log_likelihood
+      if is_ahead and fit.flat_reading(sample) is some(reading) {
+        flat = FlatFit { reading, log_likelihood: fit.log_likelihood }
+      }
+
+      continue
+    }
 
     if best is not some(leader) or fit.log_likelihood > leader.log_likelihood { best = fit }
     finalists += 1
     if finalists == finalist_count { break }
   }
 
-  best
+  Fits { best, flat }
 }
 
 spec fn suits(found: Mixture?, sample: Sample) -> Bool {

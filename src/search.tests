@@ -2,6 +2,10 @@ import random
 import ./net { Net }
 import ./ponds { Cohort, cast, coarse_net, even_pond, fair_net, split_pond }
 
+fn best_fit(sample: Sample, curve_count: Size, simpler: Mixture?) -> Mixture? {
+  best_fits(sample, curve_count, simpler).best
+}
+
 fn means(fit: Mixture?) -> List<F64> {
   (fit else panic("a fit was found")).curves.map(curve => (curve.bell.mean / 1_000.0).round())
 }

@@ -127,6 +127,13 @@ test "one or two giants are strays, and three are a group" {
   expect analysis.shrimp.count(shrimp => shrimp.is_stray) == giants % 3
 }
 
+test "a weight that was typed in milligrams doesn't make a group with two runts" {
+  growers = cast([Cohort { share: 1.0, mean: 15.0, spread: 0.8 }], example_net, 97, 1)
+  analysis = analyze([Milligrams(14_600_000), 2_600, 3_300] + growers, pond(example_net))
+  expect kilograms(analysis) < 1_600.0
+  expect analysis.shrimp[0].is_stray
+}
+
 test "three shrimp that read the same aren't a group, but are if one reads a step more" {
   var weights =
     [8, 8, 8, 14, 14, 15, 15, 16, 16, 29, 30, 31].map(grams => Milligrams(grams * 1_000))

@@ -134,6 +134,28 @@ test "a weight that was typed in milligrams doesn't make a group with two runts"
   expect analysis.shrimp[0].is_stray
 }
 
+// The sample may also have a runt or two, which a wide curve could make into a group with the
+// giants.
+test "one or two weights that have lost their decimal point are strays, and add no harvest" (
+  picks: [u8; 6],
+  seed: u64,
+) {
+  set_time_limit(120s)
+  cohorts = [even_pond, example_pond][picks[0] % 2]
+  runts = [Milligrams(2_600), 3_300][..picks[1] % 3]
+  real = cast(cohorts, example_net, 7 + Int(picks[2] % 50), seed) + runts
+  heaviest = real.max() else panic("there are shrimp")
+  giants = [picks[3], picks[4]][..1 + picks[5] % 2].map(
+    pick => Milligrams(heaviest * [u32(6), 10, 100, 1_000][pick % 4])
+  )
+
+  analysis = analyze(giants + real, pond(example_net))
+  expect analysis.shrimp[..giants.size].all(shrimp => shrimp.is_stray)
+
+  // On average, the pond's 100,000 shrimp are no heavier than the heaviest that was really caught.
+  expect kilograms(analysis) * 1e6 / 1e5 <= F64(heaviest)
+}
+
 test "three shrimp that read the same aren't a group, but are if one reads a step more" {
   var weights =
     [8, 8, 8, 14, 14, 15, 15, 16, 16, 29, 30, 31].map(grams => Milligrams(grams * 1_000))

@@ -156,6 +156,19 @@ test "one or two weights that have lost their decimal point are strays, and add 
   expect kilograms(analysis) * 1e6 / 1e5 <= F64(heaviest)
 }
 
+// The sample may be tiny, and may have a stray of its own that a giant mustn't hide.
+test "how heavy a giant is changes nothing that's said of the others" (picks: [u8; 2], seed: u64) {
+  set_time_limit(120s)
+  real = cast(even_pond, example_net, 3 + Int(picks[0] % 30), seed)
+    + [Milligrams(27_000)][..picks[1] % 2]
+  near = analyze([Milligrams(300_000)] + real, pond(example_net))
+  far = analyze([Milligrams(300_000_000)] + real, pond(example_net))
+
+  expect near.shrimp[0].is_stray
+  expect far.shrimp.map(shrimp => shrimp.is_stray) == near.shrimp.map(shrimp => shrimp.is_stray)
+  expect far.grades.map(grade => grade.count) == near.grades.map(grade => grade.count)
+}
+
 test "three shrimp that read the same aren't a group, but are if one reads a step more" {
   var weights =
     [8, 8, 8, 14, 14, 15, 15, 16, 16, 29, 30, 31].map(grams => Milligrams(grams * 1_000))

@@ -31,7 +31,10 @@
 - A curve's mean stays between the lightest and the heaviest sampled shrimp. So runts that are
   mostly lighter than anything the net caught are undercounted.
 - Curves are cut off at a weight of 0, so a very wide group's average is above its `mean_mg`.
-- One shrimp in 10,000 is expected to be a stray of any weight.
+- A giant is a weight that's over three times the third heaviest, and isn't one of the three
+  lightest. A third of a stray is expected above that limit for each giant, thinning out with the
+  square of the weight. Giants don't count in the sample's range, its heaviest or its percentiles.
+- One shrimp in 10,000 is expected to be a stray of any weight up to the heaviest.
 - A weight is suspected of being typed at a tenth of its size if it's under an eighth of the
   sample's 90th percentile plus a step of the scale, at most two are, and at least three aren't. A
   third of a stray is expected in that range for each suspect.

@@ -18,9 +18,9 @@ Build the crate, and run the small caller in hosts/rust on [a pond's record](exa
       2: 16.9 g ± 2.4 g, 68.3% of the pond
 
     Expected harvest
-      0 to 10 g         37199 shrimp    289.1 kg
-      10 to 15 g        17820 shrimp    241.1 kg
-      15 to 20 g        57110 shrimp    988.9 kg
+      0 to 10 g         37198 shrimp    289.1 kg
+      10 to 15 g        17819 shrimp    241.1 kg
+      15 to 20 g        57112 shrimp    988.9 kg
       20 g and up        7871 shrimp    166.1 kg
 
 `test/hosts.sh` builds the crate and runs the Rust tests.

@@ -418,7 +418,8 @@ test "a light weight isn't set aside if that would leave too few for a group" {
   expect_rules(weights, pond(coarse_net, 1), analyze(weights, pond(coarse_net, 1)))
 }
 
-// Returns a sample and its record, from one of several ponds, nets and scales. Some have a slip.
+// Returns a sample and its record, from one of several ponds, nets and scales. Some have a slip
+// or a giant.
 fn simulated(seed: u64) -> (List<Milligrams>, Pond) {
   var rng = random.new(seed)
   cohorts = [even_pond, split_pond, three_way_pond][rng.below(3)]
@@ -426,6 +427,7 @@ fn simulated(seed: u64) -> (List<Milligrams>, Pond) {
   step = [Milligrams(100), 1_000][rng.below(2)]
   var weights = cast(cohorts, net, 50, seed, step)
   if rng.chance(0.3) { weights[0] /= 10 }
+  if rng.chance(0.3) { weights[1] *= 100 }
   (weights, pond(net, step))
 }
 

@@ -3,15 +3,15 @@ Size groups
   2: 16.9 g ± 2.4 g, 68.3% of the pond
 
 Expected harvest
-  0 to 10 g         37199 shrimp    289.1 kg
-  10 to 15 g        17820 shrimp    241.1 kg
-  15 to 20 g        57110 shrimp    988.9 kg
+  0 to 10 g         37198 shrimp    289.1 kg
+  10 to 15 g        17819 shrimp    241.1 kg
+  15 to 20 g        57112 shrimp    988.9 kg
   20 g and up        7871 shrimp    166.1 kg
 
 Log-likelihood (an extra group has to add over 6.6)
-  one group        -794.4
-  two groups       -772.8
-  three groups     -771.8
+  one group        -792.0
+  two groups       -770.3
+  three groups     -768.9
 
 Sampled shrimp
      8.6 g  group 1, 100% sure
@@ -69,7 +69,7 @@ Sampled shrimp
     16.9 g  group 2, 100% sure
     16.1 g  group 2, 100% sure
     16.2 g  group 2, 100% sure
-     8.9 g  group 1, 100% sure
+     8.9 g  group 1, 99% sure
     13.5 g  group 2, 100% sure
      164 g  group 2, a stray, so check its weight
     18.5 g  group 2, 100% sure

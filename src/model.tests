@@ -37,18 +37,22 @@ pub fn Odds.total(self) -> F64 { @groups.sum() + @stray }
 pub fn odds(groups: [Group], weights: [Milligrams], net: [NetPoint], step: F64) -> List<Odds> {
   // NOTES.md has the rules for strays.
   sorted = weights.sorted().map(weight => F64(weight))
-  slip_limit = sorted[(sorted.size - 1) * 90 / 100] / 8.0 + step
-  light = sorted.count(weight => weight < slip_limit)
-  slips = if light <= 2 and sorted.size - light >= 3 {
+  giant_limit = 3.0 * max(sorted[2], sorted[sorted.size - 3])
+  others = sorted.filter(weight => weight <= giant_limit)
+  giants = F64(sorted.size - others.size) / F64(3 * sorted.size)
+
+  slip_limit = others[(others.size - 1) * 90 / 100] / 8.0 + step
+  light = others.count(weight => weight < slip_limit)
+  slips = if light <= 2 and others.size - light >= 3 {
     F64(light) / F64(3 * sorted.size)
   } else {
     0.0
   }
 
-  anywhere = 0.0001 / (sorted[sorted.size - 1] + step)
+  anywhere = 0.0001 / (others[others.size - 1] + step)
 
   caught = over_pond(groups, 0.0, top_mg, mg => plain_chance(net, mg))
-  scales = groups.map(group => (0.9999 - slips) * scale(group) / caught)
+  scales = groups.map(group => (0.9999 - slips - giants) * scale(group) / caught)
   weights.map(reading => {
     weight = F64(reading)
     lightest = max(weight - step / 2.0, 0.0)
@@ -63,7 +67,13 @@ pub fn odds(groups: [Group], weights: [Milligrams], net: [NetPoint], step: F64) 
             slices: 400,
           )
       }),
-      stray: if weight < slip_limit { anywhere + slips / slip_limit } else { anywhere },
+      stray: if weight > giant_limit {
+        giants * giant_limit / weight / weight
+      } else if weight < slip_limit {
+        anywhere + slips / slip_limit
+      } else {
+        anywhere
+      },
     }
   })
 }

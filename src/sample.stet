@@ -90,9 +90,17 @@ fn readings_of(sorted: [Milligrams], net: Net, scale_step: Milligrams) -> List<R
   readings
 }
 
+pub fn Sample.without_giants(self) -> [Milligrams] {
+  @weights[..@weights.size - @strays.giant_count]
+}
+
 pub fn Sample.lightest(self) -> F64 { F64(@weights[0]) }
 
-pub fn Sample.heaviest(self) -> F64 { F64(@weights[@weights.size - 1]) }
+// Returns the heaviest weight that isn't a giant. A curve that could stretch to a giant would take
+// in a few odd shrimp on the way, and so pass for a group.
+pub fn Sample.heaviest(self) -> F64 {
+  F64(@without_giants().last() else panic("the three lightest are never giants"))
+}
 
 // Returns true if over half of the shrimp read the same, and no other reads within a step of them.
 // That reading has to be the middle one.

@@ -30,6 +30,15 @@ test "a shrimp isn't refused because the scale rounded it down to where the chan
     == [Band { low: 4_000.0, high: 4_500.0, at_low: 0.0, at_high: 0.0625 }]
 }
 
+test "one or two giants don't widen the sample's range, unless a group needs them" {
+  usual: List<Milligrams> = [5_000, 6_000, 10_000]
+  expect Sample(usual + [30_000, 30_001], ramp(), 100).heaviest() == 30_000.0
+  expect Sample(usual + [30_001, 900_000], ramp(), 100).heaviest() == 10_000.0
+  expect Sample(usual + [90_000], ramp(), 100).heaviest() == 10_000.0
+  expect Sample(usual + [90_000, 90_000, 99_000], ramp(), 100).heaviest() == 99_000.0
+  expect Sample(usual[..2] + [90_000], ramp(), 100).heaviest() == 90_000.0
+}
+
 test "a curve stays inside the sample, and can't be too narrow" {
   sample = Sample([5_000, 10_000, 30_000], ramp(), 500)
   expect sample.allowed_bell(9_000.0, 2_000.0) == Bell { mean: 9_000.0, spread: 2_000.0 }

@@ -74,7 +74,7 @@ fn starts(sample: Sample, curve_count: Size, simpler: Mixture?) -> List<Mixture>
   }
 
   var found = List<Mixture>()
-  for parts in partitions(sample.weights, curve_count) {
+  for parts in partitions(sample.without_giants(), curve_count) {
     found.push(start_on(parts, sample, bell_by_mean))
     found.push(start_on(parts, sample, bell_by_median))
   }
@@ -109,7 +109,7 @@ fn start_on(
 ) -> Mixture {
   claim result.curves.size == parts.size and result.suits(sample)
 
-  size = F64(sample.weights.size)
+  size = F64(parts.sum(part => part.size))
   Mixture(
     parts.map(part => Curve(bell_on(part, sample), F64(part.size) / size, sample.net)),
     sample,

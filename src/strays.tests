@@ -14,3 +14,14 @@ test "the strays' density adds up to their share" {
   total = List.filled_by(16_100, mg => strays.density(F64(mg) + 0.5)).sum()
   expect total.is_near(strays.share(), 1e-12)
 }
+
+test "the giants' density adds up to a third of a stray for each" {
+  giants = each(1, 2)
+  sorted = List.filled(100 - giants, Milligrams(16_000)) + List.filled(giants, Milligrams(160_000))
+  strays = Strays(sorted, 100)
+  expect strays.share().is_near(0.0001 + F64(giants) / 300.0, 1e-15)
+
+  // Each slice is a thousandth of its weight wide.
+  slices = List.filled_by(20_000, slice => 48_000.0 * ((F64(slice) + 0.5) / 1_000.0).exp())
+  expect slices.sum(mg => strays.density(mg) * mg / 1_000.0).is_near(F64(giants) / 300.0, 1e-9)
+}

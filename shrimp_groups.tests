@@ -479,6 +479,15 @@ test "three groups have to beat a fit with two, and not only a fit with one" {
     and one < two < three
 }
 
+test "a third group doesn't get in because the best fit with two was missed" {
+  tenths = [
+    74, 74, 90, 102, 173, 200, 212, 235, 253, 255, 262, 271, 271, 274, 277, 278, 279, 292, 294, 311,
+  ]
+
+  weights = tenths.map(weight => Milligrams(weight * 100))
+  expect means(analyze(weights, pond(example_net))) == [8.0, 26.0]
+}
+
 // The net is level across each clump, so the pond's counts can be worked out by hand.
 test "each caught shrimp stands for as many as slipped through" (
   runts: u8,

@@ -458,13 +458,19 @@ test "the model agrees about a slip that's lighter than half a step" {
   expect_model_agrees(59_401)
 }
 
+// Returns the group that has the mean and standard deviation of part of a fair sample.
+fn plain_group(part: [Milligrams], sample_size: Size) -> Group {
+  size = F64(part.size)
+  mean_mg = F64(part.sum()) / size
+  spread_mg = (part.sum(weight => (F64(weight) - mean_mg).powi(2)) / size).sqrt()
+  Group { mean_mg, spread_mg: max(spread_mg, 0.03 * mean_mg), share: size / F64(sample_size) }
+}
+
 // If the fit with one group were understated, a second would get in too easily.
 test "the log-likelihood that a split has to beat is that of the best single curve" {
   weights = cast(split_pond, fair_net, 100, each<u64>(1, 2, 3))
-  mean_mg = F64(weights.sum()) / 100.0
-  spread_mg = (weights.sum(weight => (F64(weight) - mean_mg).powi(2)) / 100.0).sqrt()
-  plain = model.odds([Group { mean_mg, spread_mg, share: 1.0 }], weights, fair_net, 100.0)
-    .sum(each => each.total().ln())
+  plain =
+    model.odds([plain_group(weights, 100)], weights, fair_net, 100.0).sum(each => each.total().ln())
 
   // The best curve does a little better than that one, by allowing for its cut at a weight of 0.
   analysis = analyze(weights, pond(fair_net))
@@ -477,6 +483,33 @@ test "three groups have to beat a fit with two, and not only a fit with one" {
   expect analyze(weights, pond(coarse_net)).evidence.log_likelihoods
       is [some(one), some(two), some(three)]
     and one < two < three
+}
+
+test "the log-likelihood that a third group has to beat is no worse than with two of them joined" (
+  picks: [u8; 3],
+  seed: u64,
+) {
+  set_time_limit(120s)
+  var weights = List<Milligrams>()
+  for at, (mean, spread, least) in [(8.0, 1.2, 3), (20.0, 1.5, 3), (27.0, 1.2, 10)] {
+    size = least + Int(picks[at] % 5)
+    weights += cast([Cohort { share: 1.0, mean, spread }], fair_net, size, seed +% u64(at))
+  }
+
+  analysis = analyze(weights, pond(fair_net)) catch problem {
+    expect is_excused(problem, weights, 100)
+    return
+  }
+
+  if analysis.groups.size < 3 { return }
+  for alone in [0, 2] {
+    var parts = [List<Milligrams>(), List<Milligrams>()]
+    for at, shrimp in analysis.shrimp { parts[Int(shrimp.group == alone)].push(weights[at]) }
+
+    plain = model.odds(parts.map(part => plain_group(part, weights.size)), weights, fair_net, 100.0)
+      .sum(each => each.total().ln())
+    expect analysis.evidence.log_likelihoods[1] is some(two) and two >= plain - 1e-3
+  }
 }
 
 test "a third group doesn't get in because the best fit with two was missed" {

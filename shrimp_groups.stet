@@ -209,9 +209,12 @@ fn supported_fit(sample: Sample) -> (Mixture, Evidence) fails Problem {
     )
   }
 
-  one = best_fits(sample, 1, none)
-  two = best_fits(sample, 2, one.best)
+  var one = best_fits(sample, 1, none)
+  var two = best_fits(sample, 2, one.best)
   three = best_fits(sample, 3, two.best)
+  two.try_joining(three.best, sample)
+  one.try_joining(two.best, sample)
+
   evidence = Evidence {
     log_likelihoods: [
       one.best?.log_likelihood,

@@ -27,39 +27,71 @@ pub data Fits {
 
 pub data FlatFit { reading: Milligrams, log_likelihood: F64 }
 
+// The best fit has that many curves and hasn't collapsed, and a flat one names a real tie.
+pub spec fn Fits.are_sound(self, sample: Sample, curve_count: Int) -> Bool {
+  (@best is not some(fit) or (fit.curves.size == curve_count and not fit.has_collapsed(sample)))
+    and (@flat is not some(tied) or sample.weights.count_of(tied.reading) >= 3)
+}
+
 // `simpler` is the best fit with a curve less, if there is one.
 pub fn best_fits(sample: Sample, curve_count: Size, simpler: Mixture?) -> Fits {
   require curve_count >= 1, simpler is not some(fit) or fit.curves.size == curve_count - 1
-  claim if result.best is some(fit) {
-    fit.curves.size == curve_count and not fit.has_collapsed(sample)
+  claim result.are_sound(sample, curve_count)
+  claim if suits(simpler, sample) { suits(result.best, sample) }
+
+  var found = Fits { best: none, flat: none }
+  found.try_starts(starts(sample, curve_count, simpler), sample)
+  found
+}
+
+// `richer` is the best fit with a curve more, if there is one. This starts from each way to join
+// two of its curves, so that it can't win just because a fit that's next to it was missed.
+pub fn Fits.try_joining(edit self, richer: Mixture?, sample: Sample) {
+  claim every count in 1..3 {
+    if (old self).are_sound(sample, count)
+        and (richer is not some(fit) or fit.curves.size == count + 1) {
+      @are_sound(sample, count)
+    }
   }
 
-  claim if suits(simpler, sample) { suits(result.best, sample) }
-  claim if result.flat is some(fit) { sample.weights.count_of(fit.reading) >= 3 }
+  claim if suits(old @best, sample) and suits(richer, sample) { suits(@best, sample) }
 
-  var trials =
-    starts(sample, curve_count, simpler).map(start => { start.improved(sample, trial_rounds) })
+  if richer is some(fit) { @try_starts(joined_starts(fit, sample), sample) }
+}
+
+// Climbs from each start, and keeps any fit that's better than those found so far.
+fn Fits.try_starts(edit self, starts: [Mixture], sample: Sample) {
+  claim every count: Int {
+    if (old self).are_sound(sample, count)
+        and every start in starts { start.curves.size == count } {
+      @are_sound(sample, count)
+    }
+  }
+
+  claim if suits(old @best, sample) and every start in starts { start.suits(sample) } {
+    suits(@best, sample)
+  }
+
+  var trials = starts.map(start => start.improved(sample, trial_rounds))
   trials.sort_by(trial => -trial.log_likelihood)
 
-  var best: Mixture? = none, flat: FlatFit? = none, finalists = 0
+  var finalists = 0
   for trial in take trials {
     fit = trial.improved(sample, final_rounds).lightest_first(sample)
     if not fit.log_likelihood.is_finite() { continue }
     if fit.has_collapsed(sample) {
-      is_ahead = flat is not some(leader) or fit.log_likelihood > leader.log_likelihood
+      is_ahead = @flat is not some(leader) or fit.log_likelihood > leader.log_likelihood
       if is_ahead and fit.flat_reading(sample) is some(reading) {
-        flat = FlatFit { reading, log_likelihood: fit.log_likelihood }
+        @flat = FlatFit { reading, log_likelihood: fit.log_likelihood }
       }
 
       continue
     }
 
-    if best is not some(leader) or fit.log_likelihood > leader.log_likelihood { best = fit }
+    if @best is not some(leader) or fit.log_likelihood > leader.log_likelihood { @best = fit }
     finalists += 1
     if finalists == finalist_count { break }
   }
-
-  Fits { best, flat }
 }
 
 spec fn suits(found: Mixture?, sample: Sample) -> Bool {
@@ -131,6 +163,38 @@ fn start_on_strays(simpler: Mixture, sample: Sample) -> Mixture? {
 
   curves.push(Curve(bell_by_median(strays, sample), share, sample.net))
   Mixture(curves, sample)
+}
+
+fn joined_starts(richer: Mixture, sample: Sample) -> List<Mixture> {
+  claim every start in result { start.curves.size == richer.curves.size - 1 }
+  claim if richer.suits(sample) {
+    every start in result { start.suits(sample) }
+  }
+
+  var found = List<Mixture>()
+  for heavy in 1..richer.curves.size {
+    for light in 0..heavy {
+      var curves = richer.curves
+      removed = curves.remove(heavy)
+      curves[light] = joined(curves[light], removed, sample)
+      found.push(Mixture(curves, sample))
+    }
+  }
+
+  found
+}
+
+// Returns one curve with the mean and the spread of the two together.
+fn joined(a: Curve, b: Curve, sample: Sample) -> Curve {
+  claim result.suits(sample)
+
+  share = a.catch_share + b.catch_share
+  (of_a, of_b) = (a.catch_share / share, b.catch_share / share)
+  variance = of_a * a.bell.spread.powi(2)
+    + of_b * b.bell.spread.powi(2)
+    + of_a * of_b * (a.bell.mean - b.bell.mean).powi(2)
+  bell = sample.allowed_bell(of_a * a.bell.mean + of_b * b.bell.mean, variance.sqrt())
+  Curve(bell, share, sample.net)
 }
 
 // Returns a curve that's wide enough to take in all of the part.

@@ -228,6 +228,11 @@ test "a stray doesn't count as a group's second reading" {
   expect analyze(weights, pond(coarse_net)) fails :one_reading
 }
 
+test "a fair net isn't blamed when all but the strays read the same" {
+  weights: List<Milligrams> = [1_000, 1_000, 9_000, 9_000, 9_000, 45_000]
+  expect analyze(weights, pond(fair_net, 1_000)) fails :flat_group(9_000)
+}
+
 test "shrimp that read the same but for one are one group" {
   weight = each<Milligrams>(1, 12_000, u32.max_value() - 100)
   weights = List.filled(each(2, 99), weight) + [weight + 100]

@@ -278,6 +278,17 @@ test "a small sample on a coarse scale keeps the rules" (first: [u8; 9], rest: L
   expect_answer(weights, pond(fair_net, 1_000))
 }
 
+// There may be more strays than shrimp that tie, on either side of them.
+test "a sound net is never blamed, whatever is sampled with a few shrimp that tie" (
+  ties: u8,
+  picks: [u8; 4],
+) {
+  grams = [1, 2, 8, 10, 16, 45, 90, 900]
+  others = picks[..each(2, 3, 4)].map(pick => Milligrams(grams[pick % 8] * 1_000))
+  weights = List.filled(3 + ties % 2, Milligrams(9_000)) + others
+  expect_answer(weights, pond(each(fair_net, example_net), 1_000))
+}
+
 test "a record that makes no sense is refused" {
   weights: List<Milligrams> = [5_000, 6_000, 7_000]
   expect analyze(weights[..2], pond(fair_net)) fails :too_few_shrimp

@@ -45,7 +45,8 @@
   refused, and the error names the lightest such weight.
 - Two shrimp read the same only if their weights are equal. Weights aren't rounded to the step.
 - A sample with no fit for one group is refused as `OneReading` if over half of it reads the same
-  and no other weight is within a step of that, and otherwise as `NoFit`.
+  and no other weight is within a step of that. It's `FlatGroup` if there are fewer such shrimp, but
+  the rest are strays, and otherwise `NoFit`.
 - A sample is refused as `FlatGroup` if a fit was thrown out only because a group's shrimp all read
   the same, and it beats the fit that would be returned by more than a penalty, once each has paid
   for its groups. If it's closer than that, those shrimp join another group or are strays.

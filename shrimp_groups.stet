@@ -226,6 +226,10 @@ fn supported_fit(sample: Sample) -> (Mixture, Evidence) fails Problem {
 
   count = evidence.group_count() else {
     if sample.is_mostly_one_reading() { fail :one_reading }
+    if one.flat is some(flat) and sample.stands_alone(flat.reading) {
+      fail :flat_group(flat.reading)
+    }
+
     fail :no_fit
   }
 

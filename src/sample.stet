@@ -106,8 +106,12 @@ pub fn Sample.heaviest(self) -> F64 {
 // That reading has to be the middle one.
 pub fn Sample.is_mostly_one_reading(self) -> Bool {
   middle = @weights[@weights.size / 2]
-  2 * @weights.count(weight => weight == middle) > @weights.size
-    and @weights.all(weight => weight == middle or (Int(weight) - Int(middle)).abs() > @scale_step)
+  2 * @weights.count(weight => weight == middle) > @weights.size and @stands_alone(middle)
+}
+
+// Returns true if no other reading is within a step of this one.
+pub fn Sample.stands_alone(self, reading: Milligrams) -> Bool {
+  @weights.all(weight => weight == reading or (Int(weight) - Int(reading)).abs() > @scale_step)
 }
 
 // Returns the nearest mean that a curve may have. One beyond the sample could hide any number of

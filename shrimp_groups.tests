@@ -104,6 +104,16 @@ test "runts at the edge of the mesh aren't overcounted on a scale that shows who
   }
 }
 
+test "runts that differ by less than a step of the scale aren't overcounted" {
+  cohorts = [
+    Cohort { share: 0.4, mean: 4.0, spread: 0.5 },
+    Cohort { share: 0.6, mean: 16.0, spread: 2.5 },
+  ]
+  mesh = [NetPoint { weight_mg: 3_000, chance: 0.0 }, NetPoint { weight_mg: 8_000, chance: 1.0 }]
+  analysis = analyze(typical_cast(cohorts, mesh, 5_000, 1_000), pond(mesh, 1_000))
+  expect analysis.groups[0].share.is_near(0.4, 0.01)
+}
+
 test "a pond with three groups has three" {
   cohorts = [6.0, 14.0, 25.0].map(mean => Cohort { share: 1.0, mean, spread: mean / 8.0 })
   weights = cast(cohorts, coarse_net, 1_000, 1)

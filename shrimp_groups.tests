@@ -604,6 +604,24 @@ test "a sample with no luck in it gives the true pond, whatever the mesh and the
   expect group.spread_mg.is_near(1_000.0 * truth.spread, 25.0)
 }
 
+test "a group that spans only a few readings is the true one, whichever way the net slopes" (
+  picks: [u8; 3],
+  is_rising: Bool,
+) {
+  mean_mg = 5_000 + 30 * u32(picks[0])
+  truth = Cohort { share: 1.0, mean: F64(mean_mg) / 1_000.0, spread: 0.5 + F64(picks[1]) / 510.0 }
+  reach = 1_000 + 10 * u32(picks[2])
+  net = [
+    NetPoint { weight_mg: mean_mg - reach, chance: F64(Int(not is_rising)) },
+    NetPoint { weight_mg: mean_mg + reach, chance: F64(Int(is_rising)) },
+  ]
+
+  [group] = analyze(typical_cast([truth], net, 2_000, 1_000), pond(net, 1_000)).groups
+    else panic("an even pond has one group")
+  expect group.mean_mg.is_near(1_000.0 * truth.mean, 50.0)
+  expect group.spread_mg.is_near(1_000.0 * truth.spread, 25.0)
+}
+
 test "each grade's count and weight follow from the groups that are returned" (
   seed: u64,
   limits: [u8; 3],

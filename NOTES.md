@@ -7,12 +7,13 @@
 - **What is the penalty?** The spec doesn't say. Decided: the Bayesian information criterion's,
   which is 1.5 ln n of log-likelihood for each extra group in a sample of n shrimp.
 - **When has a group collapsed?** Decided: when it's the likely group of fewer than three sampled
-  shrimp, or of shrimp that all read the same. Strays don't count. And no curve is narrower than one
-  step of the scale, which is an input that the spec doesn't list.
+  shrimp, or of shrimp that all read the same. Strays don't count. And no curve is narrower than
+  half a step of the scale, which is an input that the spec doesn't list. A group that's really
+  narrower is widened, and overcounted where the net is steep. The alternative is to refuse it.
 - **Does rule 3 hold even when the shrimp really do all read the same?** Decided: yes. Such a sample
   is refused as `OneReading`, since its spread would be a guess. So is one whose runts are plainly a
   group but all read the same, as `FlatGroup`. The spec only forbids a group of one shrimp, so the
-  alternative is to report them as a group, with a spread of one step.
+  alternative is to report them as a group, with a spread of half a step.
 - **Is a lone, very light weight a typing slip or a runt?** Nothing in a sample can tell. Decided:
   one or two that are far below the groups are strays, and three or more are real. So a few tiny
   runts can go uncounted, but they're marked for the farmer to check.

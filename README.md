@@ -88,11 +88,11 @@ It doesn't bound the rounding.
    the one whose groups are returned. A curve's height and the allowance for strays are only tested,
    and so is the search: nothing proves that a simpler fit was found, or was a good one, except that
    there's always one with a single group.
-3. **Collapse.** No curve is narrower than a step of the scale, or than 3% of its mean. Every shrimp
-   has a group. Every group has at least three shrimp that aren't strays, and they don't all read
-   the same. That last is checked on every call: a fit that breaks it is thrown out, and if no fit
-   with one group is left, the call fails. Which group a shrimp gets, and whether it's a stray, are
-   only tested.
+3. **Collapse.** No curve is narrower than half a step of the scale, or than 3% of its mean. Every
+   shrimp has a group. Every group has at least three shrimp that aren't strays, and they don't all
+   read the same. That last is checked on every call: a fit that breaks it is thrown out, and if no
+   fit with one group is left, the call fails. Which group a shrimp gets, and whether it's a stray,
+   are only tested.
 4. **Order.** Any other order of the same weights gets the same groups, grades and evidence, to the
    last bit, and the same is said of each shrimp.
 5. **The net.** Fits are scored through a net that joins the pond's own points. Each group's share

@@ -32,7 +32,7 @@ fn expect_rules(weights: [Milligrams], record: Pond, analysis: Analysis) {
     }
 
     expect members.size >= 3 and Set.of(members).size >= 2
-    expect group.spread_mg >= max(F64(record.scale_step_mg), 0.03 * group.mean_mg)
+    expect group.spread_mg >= max(0.5 * F64(record.scale_step_mg), 0.03 * group.mean_mg)
     extra = analysis.groups.size - 1 - at
     if extra > 0 and fits[at] is some(simpler) {
       expect chosen - simpler > F64(extra) * 1.5 * F64(weights.size).ln()

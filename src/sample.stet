@@ -14,6 +14,10 @@ pub const min_members = 3
 // limit, a few weights that happen to be close on a fine scale would pass for a group.
 const min_relative_spread = 0.03
 
+// A curve that's narrower than this many steps of the scale is little more than one reading. A
+// higher limit would widen real groups, and the net's correction would then make up shrimp.
+const min_spread_in_steps = 0.5
+
 // All the shrimp of one weight. A scale repeats its readings, so there are far fewer of these than
 // there are shrimp in a large sample.
 pub data Reading {
@@ -119,19 +123,19 @@ pub fn Sample.stands_alone(self, reading: Milligrams) -> Bool {
 pub fn Sample.allowed_mean(self, mean: F64) -> F64 { limited(mean, @lightest(), @heaviest()) }
 
 // Returns the nearest curve that this sample can be evidence for. A narrower one could collapse
-// onto one reading, where its likelihood has no limit.
+// onto one reading.
 pub fn Sample.allowed_bell(self, mean: F64, spread: F64) -> Bell {
   claim is_wide_enough(result.mean, result.spread, @scale_step)
 
   allowed = @allowed_mean(mean)
-  narrowest = max(F64(@scale_step), min_relative_spread * allowed)
+  narrowest = max(min_spread_in_steps * F64(@scale_step), min_relative_spread * allowed)
   widest = max(narrowest, @heaviest() - @lightest())
   Bell { mean: allowed, spread: limited(spread, narrowest, widest) }
 }
 
-// A curve's spread is at least a step of the scale, and at least 3% of its mean.
+// A curve's spread is at least half a step of the scale, and at least 3% of its mean.
 pub spec fn is_wide_enough(mean: F64, spread: F64, scale_step: Milligrams) -> Bool {
-  spread >= F64(scale_step) and spread >= 0.03 * mean
+  spread >= 0.5 * F64(scale_step) and spread >= 0.03 * mean
 }
 
 // Unlike `clamp`, this doesn't let NaN through.

@@ -42,7 +42,7 @@ test "one or two giants don't widen the sample's range, unless a group needs the
 test "a curve stays inside the sample, and can't be too narrow" {
   sample = Sample([5_000, 10_000, 30_000], ramp(), 500)
   expect sample.allowed_bell(9_000.0, 2_000.0) == Bell { mean: 9_000.0, spread: 2_000.0 }
-  expect sample.allowed_bell(1_000.0, 0.0) == Bell { mean: 5_000.0, spread: 500.0 }
+  expect sample.allowed_bell(1_000.0, 0.0) == Bell { mean: 5_000.0, spread: 250.0 }
   expect sample.allowed_bell(1e6, 0.0) == Bell { mean: 30_000.0, spread: 900.0 }
   expect sample.allowed_bell(9_000.0, 1e6) == Bell { mean: 9_000.0, spread: 25_000.0 }
 }

@@ -1,4 +1,3 @@
-import arrays
 import random
 import ./src/model
 import ./src/ponds {
@@ -588,7 +587,8 @@ test "a sample with no luck in it gives the true pond, whatever the mesh and the
   picks: [u8; 4],
 ) {
   set_time_limit(120s)
-  [size, coarseness, opening, slope] = arrays.map(picks, pick => F64(pick) / 255.0)
+  [size, coarseness, opening, slope] =
+    picks.map(pick => F64(pick) / 255.0) else panic("there are four picks")
   truth = Cohort { share: 1.0, mean: 8.0 + 8.0 * size, spread: 2.0 }
   step = 500 + (1_400.0 * coarseness).to_int_clamped(0, 1_400)
   slips_mg = (1_000.0 * truth.mean - 1_000.0 - 3_000.0 * opening).to_int_clamped(0, 16_000)

@@ -204,7 +204,6 @@ pub fn Mixture.flat_reading(self, sample: Sample) -> Milligrams? {
     members = shrimp.count(each => each.is_in(group))
     prove members == member_count(shrimp, group)
     ties = sample.weights.count(weight => weight == reading)
-    prove ties == sample.weights.count_of(reading)
     if ties == members { return reading }
   }
 

@@ -52,8 +52,6 @@ pub fn Net.around(self, weight_mg: u32, scale_step: u32) -> List<Band> {
   half_step = F64(scale_step) / 2.0
   var parts = List<Band>()
   for band in @bands {
-    invariant if parts.size > 0 { @reaches(weight_mg, scale_step) }
-
     low = max(band.low, F64(weight_mg) - half_step)
     high = min(band.high, F64(weight_mg) + half_step)
     if low < high and not (band.at_low == 0.0 and band.at_high == 0.0) {

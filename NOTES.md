@@ -17,6 +17,12 @@
 - **Is a lone, very light weight a typing slip or a runt?** Nothing in a sample can tell. Decided:
   one or two that are far below the groups are strays, and three or more are real. So a few tiny
   runts can go uncounted, but they're marked for the farmer to check.
+- **Are very heavy weights mistakes or fast growers?** Decided the same way. So two real fast growers
+  in a small sample can be marked and go uncounted, and three lost decimal points pass for real
+  shrimp. The alternative is for the farm to pass in the heaviest weight that it believes.
+- **Should a group that the net mostly misses be refused?** Decided: no. Its mean is held at the
+  lightest sampled weight, so it's undercounted, with no warning. The alternatives are to refuse the
+  sample, or to flag the group.
 
 ## Rules that must always hold
 1. The grade counts add up exactly to the population that I stated.
@@ -29,8 +35,7 @@
 ## Other rules that a user would notice
 - No curve is narrower than 3% of its mean. None is wider than the sample's range, unless that's
   less than the narrowest allowed.
-- A curve's mean stays between the lightest and the heaviest sampled shrimp. So runts that are
-  mostly lighter than anything the net caught are undercounted.
+- A curve's mean stays between the lightest and the heaviest sampled shrimp.
 - Curves are cut off at a weight of 0, so a very wide group's average is above its `mean_mg`.
 - A giant is a weight that's over three times the third heaviest, and isn't one of the three
   lightest. A third of a stray is expected above that limit for each giant, thinning out with the
@@ -40,7 +45,8 @@
   sample's 90th percentile plus a step of the scale, at most two are, and at least three aren't. A
   third of a stray is expected in that range for each suspect.
 - A shrimp is marked as a stray when that explains it better than all the groups do. Strays add
-  nothing to the harvest in their grade.
+  nothing to the harvest in their grade. There's no limit on their number: a fourth group can be
+  strays, and so can many shrimp that the net's chances make all but impossible.
 - A reading stands for every weight that rounds to it, each at the net's own chance. So a spread is
   the pond's, without what the rounding adds. A sample with a reading that the net can't give is
   refused, and the error names the lightest such weight.

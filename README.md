@@ -63,15 +63,24 @@ simulated samples of 100 shrimp from a pond like the example's, a weight typed a
 was marked in all, and one typed at a tenth in 97, where it typically moved the harvest's weight by
 0.3%. But a mistyped weight that lands near a group passes for one of its shrimp: with runts of 4 g
 or less, one typed at a tenth was seldom marked, and moved the harvest by about 4%. Three or more
-similar mistakes can be taken for real shrimp.
+similar mistakes are usually taken for real shrimp: three lost decimal points in 100 weights added
+about 25% to the harvest, and were seldom marked.
 
 Use a scale that's fine enough to tell the runts apart, since shrimp that all read the same can't be
-a group, and the sample is then refused as `FlatGroup`.
+a group, and the sample is then refused as `FlatGroup`. If a group's spread is exactly half a step,
+it may really be narrower, and overcounted: runts of 4 g ± 0.3 g, on a gram scale and at the edge of
+the mesh, came out as 47% of a pond that had 40%.
 
-Weigh 100 shrimp or more. In simulated even ponds, up to one sample of 10 shrimp in ten showed a
-split that wasn't there, and no sample of 100 did. The groups are bell curves, so in a large sample
-one lopsided group can be reported as two. A sample of 200 takes 30 to 150 ms. A million weights take
-about 4 s in tenths of a gram, and 10 to 60 s in milligrams.
+Use a net that can catch the average runt. Runts of 5 g ± 1.5 g, through a mesh that lets 6 g slip,
+came out as 24% of a pond that had 40%. The sign is a group whose mean is the lightest sampled weight.
+
+Weigh 100 shrimp or more. In a simulated even pond, 13% of samples of 10 shrimp showed a split that
+wasn't there, and 1% of samples of 100 did. The groups are bell curves, so one lopsided group can be
+reported as two: a log-normal one with a spread of 25% was, in 23% of samples of 100 and 82% of
+samples of 300.
+
+A sample of 200 takes up to about 300 ms. A million weights take about 5 s in tenths of a gram, and
+10 to 60 s in milligrams.
 
 ## What's proved
 These hold whenever `analyze` gives an answer. They're numbered as the rules in NOTES.md are. Where
@@ -116,5 +125,6 @@ weight from the sample.
   that works them out from the returned groups, with none of the library's code.
 - The fitting and the correction for the net, against simulated ponds and counts worked out by hand.
   The search uses a fixed set of starts, so it can miss the very best fit.
-- How often a mistyped weight is marked.
+- That a third group is compared with a fit that's no worse than two of its groups joined.
+- How often a mistyped weight is marked, and that one or two giants add nothing to the harvest.
 - The Rust caller.

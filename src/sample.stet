@@ -88,6 +88,9 @@ fn readings_of(sorted: [Milligrams], net: Net, scale_step: Milligrams) -> List<R
   for run in sorted.chunks_by(weight => weight) {
     bands = net.around(run[0], scale_step)
     if bands.is_empty() { fail :uncatchable(run[0]) }
+
+    // The rest of the run has the same weight.
+    prove every weight in run { net.reaches(weight, scale_step) }
     readings.push(Reading { weight: F64(run[0]), count: F64(run.size), bands })
   }
 

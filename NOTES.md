@@ -1,29 +1,5 @@
 # Notes
 
-## Open questions about the spec
-- **May a third group be accepted when a second wasn't?** Decided: yes, if three groups beat two by
-  more than one penalty and beat one by more than two. Otherwise three evenly spaced groups, which
-  two curves fit little better than one, would be reported as one.
-- **What is the penalty?** The spec doesn't say. Decided: the Bayesian information criterion's,
-  which is 1.5 ln n of log-likelihood for each extra group in a sample of n shrimp.
-- **When has a group collapsed?** Decided: when it's the likely group of fewer than three sampled
-  shrimp, or of shrimp that all read the same. Strays don't count. And no curve is narrower than
-  half a step of the scale, which is an input that the spec doesn't list. A group that's really
-  narrower is widened, and overcounted where the net is steep. The alternative is to refuse it.
-- **Does rule 3 hold even when the shrimp really do all read the same?** Decided: yes. Such a sample
-  is refused as `OneReading`, since its spread would be a guess. So is one whose runts are plainly a
-  group but all read the same, as `FlatGroup`. The spec only forbids a group of one shrimp, so the
-  alternative is to report them as a group, with a spread of half a step.
-- **Is a lone, very light weight a typing slip or a runt?** Nothing in a sample can tell. Decided:
-  one or two that are far below the groups are strays, and three or more are real. So a few tiny
-  runts can go uncounted, but they're marked for the farmer to check.
-- **Are very heavy weights mistakes or fast growers?** Decided the same way. So two real fast growers
-  in a small sample can be marked and go uncounted, and three lost decimal points pass for real
-  shrimp. The alternative is for the farm to pass in the heaviest weight that it believes.
-- **Should a group that the net mostly misses be refused?** Decided: no. Its mean is held at the
-  lightest sampled weight, so it's undercounted, with no warning. The alternatives are to refuse the
-  sample, or to flag the group.
-
 ## Rules that must always hold
 1. The grade counts add up exactly to the population that I stated.
 2. I'm only told of an extra group if it improves the fit by more than its penalty.
@@ -33,9 +9,22 @@
 6. A record that makes no sense is refused with a reason, and never answered with a guess.
 
 ## Other rules that a user would notice
-- No curve is narrower than 3% of its mean. None is wider than the sample's range, unless that's
-  less than the narrowest allowed.
-- A curve's mean stays between the lightest and the heaviest sampled shrimp.
+- The penalty is the Bayesian information criterion's: 1.5 ln n of log-likelihood for each extra
+  group in a sample of n shrimp.
+- Three groups are accepted if they beat two by more than one penalty and one by more than two, even
+  when two didn't beat one. Otherwise three evenly spaced groups would be reported as one.
+- A group is the likely group of at least three sampled shrimp, with at least two readings among
+  them. Strays don't count.
+- Rule 3 holds even when the shrimp really do all read the same, since their spread would be a
+  guess. The sample is refused as `OneReading` or `FlatGroup`.
+- Every group is a bell curve, even if the pond's is lopsided.
+- No curve is narrower than half a step of the scale, or than 3% of its mean. A group that's really
+  narrower is widened. None is wider than the sample's range, unless that's less than the narrowest
+  allowed.
+- A curve's mean stays between the lightest and the heaviest sampled shrimp. So a group that the net
+  mostly misses is undercounted. It isn't refused.
+- One or two weights that are far below or above the groups are strays, and three or more are real.
+  So a few tiny runts or fast growers can go uncounted, but they're marked for the farmer to check.
 - Curves are cut off at a weight of 0, so a very wide group's average is above its `mean_mg`.
 - A giant is a weight that's over three times the third heaviest, and isn't one of the three
   lightest. A third of a stray is expected above that limit for each giant, thinning out with the

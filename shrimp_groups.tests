@@ -9,6 +9,20 @@ fn pond(net: [NetPoint], scale_step_mg: Milligrams = 100) -> Pond {
   Pond { population: 100_000, net, scale_step_mg, grade_limits_mg: [7_000, 11_000, 16_000] }
 }
 
+fn gram_pond(net: [NetPoint] = fair_net) -> Pond {
+  Pond { ..pond(net, 1_000), grade_limits_mg: [10_000, 20_000] }
+}
+
+// Returns a net whose chance rises from `least` to 1 between two weights.
+fn ramp(from_grams: u32, least: F64, to_grams: u32) -> List<NetPoint> {
+  [
+    NetPoint { weight_mg: 1_000 * from_grams, chance: least },
+    NetPoint { weight_mg: 1_000 * to_grams, chance: 1.0 },
+  ]
+}
+
+fn in_grams(weights: [Int]) -> List<Milligrams> { weights.map(grams => Milligrams(grams * 1_000)) }
+
 fn means(analysis: Analysis) -> List<F64> {
   analysis.groups.map(group => (group.mean_mg / 1_000.0).round())
 }
@@ -501,6 +515,41 @@ test "the log-likelihood that a split has to beat is that of the best single cur
   analysis = analyze(weights, pond(fair_net))
   expect analysis.groups.size > 1
   expect analysis.evidence.log_likelihoods[0] is some(one) and plain <= one < plain + 0.3
+}
+
+const runts_and_a_near_split: List<Milligrams> =
+  in_grams([4, 6, 21, 21, 21, 21, 22, 22, 22, 23, 25, 25, 26, 26, 27, 28])
+
+// Only the start that joins the two groups finds this fit. The other starts reach -161.99.
+test "a second group has to beat the one curve that leaves two runts as strays" {
+  analysis = analyze(runts_and_a_near_split, gram_pond(ramp(2, 0.0, 9)))
+  expect analysis.evidence.log_likelihoods[0] is some(one) and one >= -160.91
+}
+
+// Each shrimp may read a gram more or less. The net is level across the growers.
+test "the log-likelihood that a second group has to beat is no worse than with the two joined" (
+  seed: u64,
+) {
+  set_time_limit(120s)
+  var rng = random.new(seed), weights = List<Milligrams>()
+  for weight in runts_and_a_near_split { weights.push(weight + 1_000 * u32(rng.below(3)) - 1_000) }
+
+  record = gram_pond(ramp(2, 0.0, 9))
+  analysis = analyze(weights, record) catch problem {
+    expect is_excused(problem, weights, 1_000)
+    return
+  }
+
+  if analysis.groups.size != 2 { return }
+
+  var members = List<Milligrams>()
+  for at, shrimp in analysis.shrimp {
+    if not shrimp.is_stray { members.push(weights[at]) }
+  }
+
+  plain = model.odds([plain_group(members, members.size)], weights, record.net, 1_000.0)
+    .sum(each => each.total().ln())
+  expect analysis.evidence.log_likelihoods[0] is some(one) and one >= plain - 1e-3
 }
 
 test "three groups have to beat a fit with two, and not only a fit with one" {

@@ -176,7 +176,13 @@ spec fn is_true_of(weights: [Milligrams], pond: Pond, problem: Problem) -> Bool 
     :uncatchable(named) => weights.any(weight => weight == named)
     // This depends on the search, and is left to tests too.
     :no_fit => true
+    :too_many_strays(count) => is_too_many(count, weights.size) and count <= weights.size
   }
+}
+
+// There are more than four strays, and they're more than a tenth of all that were weighed.
+spec fn is_too_many(stray_count: Int, weighed: Int) -> Bool {
+  stray_count > 4 and 10 * stray_count > weighed
 }
 
 fn supported_fit(sample: Sample) -> (Mixture, Evidence) fails Problem {

@@ -23,6 +23,15 @@ fn ramp(from_grams: u32, least: F64, to_grams: u32) -> List<NetPoint> {
 
 fn in_grams(weights: [Int]) -> List<Milligrams> { weights.map(grams => Milligrams(grams * 1_000)) }
 
+// Returns so many shrimp of each weight, from pairs of a count and grams.
+fn tally(pairs: [(Size, Int)]) -> List<Milligrams> {
+  in_grams(pairs.flat_map(((count, grams)) => List.filled(count, grams)))
+}
+
+// These 97 are one group of 15 g.
+const even_sample: List<Milligrams> =
+  tally([(4, 12), (10, 13), (20, 14), (29, 15), (20, 16), (10, 17), (4, 18)])
+
 fn means(analysis: Analysis) -> List<F64> {
   analysis.groups.map(group => (group.mean_mg / 1_000.0).round())
 }
@@ -697,4 +706,9 @@ test "a few giants in a large sample are a group, even with a stray beyond them"
     each<(List<Cohort>, List<F64>)>((even_pond, [12.0]), (split_pond, [7.0, 16.0]))
   weights = cast(cohorts, fair_net, 1_000, 1) + [199_500, 200_000, 200_000, 200_500, 600_000]
   expect means(analyze(weights, pond(fair_net))) == others + [200.0]
+}
+
+test "runts that the net's chances make all but impossible are refused, and not dropped" {
+  weights = even_sample + tally([(10, 5), (10, 6), (10, 7)])
+  expect analyze(weights, gram_pond(ramp(9, 1e-30, 10))) fails :too_many_strays(30)
 }

@@ -21,6 +21,9 @@ pub type Problem =
   // The shrimp that read this many milligrams are plainly a group of their own. But a group can't
   // be just one reading, and an answer without it would be wrong. The cure is the same.
   | flat_group(u32)
+  // This many shrimp would be strays, which is over four and over a tenth of the sample. A harvest
+  // that left them out could be far from the pond's.
+  | too_many_strays(Size)
 
 Problem is Shown {
   fn text(self) -> Text {
@@ -34,6 +37,7 @@ Problem is Shown {
       :no_fit => "no bell curve explains this sample with this net"
       :one_reading => "too many of the shrimp read the same, so weigh more or use a finer scale"
       :flat_group(mg) => "a whole group of shrimp reads {mg} mg, so weigh more or use a finer scale"
+      :too_many_strays(count) => "{count} shrimp would be strays, so check the weights and the net"
     }
   }
 }

@@ -87,6 +87,11 @@ export fn analyze(weights_mg: [Milligrams], pond: Pond) -> Analysis fails Proble
     }
   }
 
+  // No answer leaves out much of the sample.
+  claim if succeeds {
+    not is_too_many(result.shrimp.count(each => each.is_stray), weights_mg.size)
+  }
+
   // A record that makes no sense never gets an answer.
   spec limits = pond.grade_limits_mg
   claim if succeeds {

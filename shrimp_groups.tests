@@ -712,3 +712,21 @@ test "runts that the net's chances make all but impossible are refused, and not 
   weights = even_sample + tally([(10, 5), (10, 6), (10, 7)])
   expect analyze(weights, gram_pond(ramp(9, 1e-30, 10))) fails :too_many_strays(30)
 }
+
+// A curve on these runts would be caught by its tail beyond 9 g, and not where they are. So they
+// are all strays, and can be counted by hand.
+test "a sample is refused exactly when over four shrimp, and over a tenth, would be strays" (
+  picks: [u8; 2],
+) {
+  set_time_limit(120s)
+  (runts, growers) = (Int(picks[0] % 12), 18 + 9 * Int(picks[1] % 10) + each(-1, 0))
+  weights = List.filled_by(runts, at => Milligrams(6_000 + at % 3 * 1_000))
+    + typical_cast([Cohort { share: 1.0, mean: 20.0, spread: 1.5 }], fair_net, growers, 1_000)
+  record = gram_pond(ramp(9, 1e-30, 10))
+
+  if runts >= 5 and 9 * runts > growers {
+    expect analyze(weights, record) fails :too_many_strays(runts)
+  } else {
+    expect analyze(weights, record).shrimp.count(shrimp => shrimp.is_stray) == runts
+  }
+}

@@ -7,6 +7,8 @@
 4. The order in which I weighed the shrimp never changes the answer.
 5. The answer describes my pond, and not my net: sizes that slip through still get counted.
 6. A record that makes no sense is refused with a reason, and never answered with a guess.
+7. I never get an answer in which more than four shrimp, and more than a tenth of my sample, are
+   strays.
 
 ## Other rules that a user would notice
 - The penalty is the Bayesian information criterion's: 1.5 ln n of log-likelihood for each extra
@@ -34,8 +36,10 @@
   sample's 90th percentile plus a step of the scale, at most two are, and at least three aren't. A
   third of a stray is expected in that range for each suspect.
 - A shrimp is marked as a stray when that explains it better than all the groups do. Strays add
-  nothing to the harvest in their grade. There's no limit on their number: a fourth group can be
-  strays, and so can many shrimp that the net's chances make all but impossible.
+  nothing to the harvest in their grade. Up to rule 7's limit, a fourth group can be strays, and so
+  can shrimp that the net's chances make all but impossible.
+- The strays that count for rule 7 are those of the fit that the evidence chose. No other fit is
+  tried, and a sample that's refused as `OneReading`, `FlatGroup` or `NoFit` keeps that reason.
 - A reading stands for every weight that rounds to it, each at the net's own chance. So a spread is
   the pond's, without what the rounding adds. A sample with a reading that the net can't give is
   refused, and the error names the lightest such weight.

@@ -55,8 +55,9 @@ fn main() -> Result<(), Box<dyn std::error::Error>> {
 ```
 
 A record that makes no sense fails with a `Problem` that says why, and so does a sample with a
-group that would be just one reading of the scale. A weight, limit or scale step of 0, or a negative
-population, is rejected as `InvalidArgument`.
+group that would be just one reading of the scale. So does one in which more than four shrimp, and
+more than a tenth, would be strays: `TooManyStrays` has their number. A weight, limit or scale step
+of 0, or a negative population, is rejected as `InvalidArgument`.
 
 A shrimp that's far from every group is marked `is_stray`, and hardly moves the curves. In 100
 simulated samples of 100 shrimp from a pond like the example's, a weight typed at ten times its size
@@ -110,6 +111,8 @@ It doesn't bound the rounding.
    So is how near the answer comes to the real pond.
 6. **Bad records.** The grade limits and the net's weights were rising, and its chances were from 0
    to 1. For every sampled weight, the net had a chance of catching something that rounds to it.
+7. **Strays.** At most four shrimp, or at most a tenth of the sample, are marked as strays. This is
+   checked on every call.
 
 When `analyze` refuses, the limit, net point or chance that it names really is wrong, and
 `NetCatchesNothing` and `TooFewShrimp` are true. `OneReading` is only given if over half of the

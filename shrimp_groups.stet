@@ -7,6 +7,7 @@ import ./src/net { Net, NetPoint, can_catch }
 import ./src/problem { Problem }
 import ./src/sample { Milligrams, Sample, is_wide_enough }
 import ./src/search { best_fits }
+import ./src/strays
 
 // What the farm knows about a pond, apart from the sample.
 pub data Pond {
@@ -122,6 +123,7 @@ export fn analyze(weights_mg: [Milligrams], pond: Pond) -> Analysis fails Proble
   (fit, evidence) = supported_fit(sample)
   groups = fit.groups()
   shrimp = weights_mg.map(weight => fit.membership(weight, sample))
+  strays.check_count(shrimp.count(each => each.is_stray), shrimp.size)
 
   // The fit was judged on the sorted sample, which has the same shrimp.
   prove is_permutation(shrimp, sample.weights.map(weight => fit.membership(weight, sample)))

@@ -44,6 +44,7 @@ fn expect_rules(weights: [Milligrams], record: Pond, analysis: Analysis) {
   expect analysis.groups.map(group => group.mean_mg).is_sorted()
   expect analysis.shrimp.size == weights.size
   expect analysis.shrimp.all(shrimp => 0.0 <= shrimp.confidence <= 1.0)
+  expect analysis.shrimp.count(shrimp => shrimp.is_stray) <= max(4, weights.size / 10)
 
   fits = analysis.evidence.log_likelihoods
   chosen = fits[analysis.groups.size - 1] else panic("the chosen fit is in the evidence")
@@ -78,17 +79,26 @@ fn has_lone_tie(weights: [Milligrams], reading: u32, step: Milligrams) -> Bool {
     and not weights.any(weight => 0 < (Int(weight) - Int(reading)).abs() <= step)
 }
 
-fn is_excused(problem: Problem, weights: [Milligrams], step: Milligrams) -> Bool {
+// Returns how many shrimp the chosen fit marks, whether or not that's too many for an answer.
+fn strays_in_fit(weights: [Milligrams], record: Pond) -> Int {
+  sample = sample_of(weights, record)
+  (fit, _) = supported_fit(sample)
+  sample.weights.count(weight => fit.membership(weight, sample).is_stray)
+}
+
+fn is_excused(problem: Problem, weights: [Milligrams], record: Pond) -> Bool {
   match problem {
-    :one_reading => has_lone_majority(weights, step)
-    :flat_group(reading) => has_lone_tie(weights, reading, step)
+    :one_reading => has_lone_majority(weights, record.scale_step_mg)
+    :flat_group(reading) => has_lone_tie(weights, reading, record.scale_step_mg)
+    :too_many_strays(count) =>
+      count > max(4, weights.size / 10) and count == strays_in_fit(weights, record)
     else => false
   }
 }
 
 fn expect_answer(weights: [Milligrams], record: Pond) {
   analysis = analyze(weights, record) catch problem {
-    expect is_excused(problem, weights, record.scale_step_mg)
+    expect is_excused(problem, weights, record)
     return
   }
 
@@ -284,7 +294,7 @@ test "a shuffled sample gets the same answer, to the last bit" (seed: u64) {
     == Analysis { ..analysis, shrimp: order.map(at => analysis.shrimp[at]) }
 }
 
-test "three or more weights get an answer that keeps the rules, unless they tie" (
+test "three or more weights get an answer that keeps the rules, unless they tie or scatter" (
   first: [Milligrams; 3],
   rest: List<Milligrams>,
   population: Population,
@@ -375,11 +385,15 @@ test "an odd net gets an answer that keeps the rules, or a reason" (
   record = pond(net, u32(step) + 1)
   analysis = analyze(weights, record) catch problem {
     if problem is :one_reading | :flat_group(_) {
-      expect is_excused(problem, weights, record.scale_step_mg)
+      expect is_excused(problem, weights, record)
       return
     }
 
-    expect problem is :uncatchable(_) | :no_fit
+    if problem is :too_many_strays(_) {
+      expect is_excused(problem, weights, record)
+    } else {
+      expect problem is :uncatchable(_) | :no_fit
+    }
 
     // The only other reason to refuse is a shrimp that the net could hardly have caught.
     expect weights.any(weight => plain_chance(net, F64(weight)) < 1e-3)
@@ -545,7 +559,7 @@ test "the log-likelihood that a second group has to beat is no worse than with t
 
   record = gram_pond(ramp(2, 0.0, 9))
   analysis = analyze(weights, record) catch problem {
-    expect is_excused(problem, weights, 1_000)
+    expect is_excused(problem, weights, record)
     return
   }
 
@@ -580,7 +594,7 @@ test "the log-likelihood that a third group has to beat is no worse than with tw
   }
 
   analysis = analyze(weights, pond(fair_net)) catch problem {
-    expect is_excused(problem, weights, 100)
+    expect is_excused(problem, weights, pond(fair_net))
     return
   }
 
@@ -716,10 +730,10 @@ test "runts that the net's chances make all but impossible are refused, and not 
 // A curve on these runts would be caught by its tail beyond 9 g, and not where they are. So they
 // are all strays, and can be counted by hand.
 test "a sample is refused exactly when over four shrimp, and over a tenth, would be strays" (
-  picks: [u8; 2],
+  picks: [u8; 3],
 ) {
   set_time_limit(120s)
-  (runts, growers) = (Int(picks[0] % 12), 18 + 9 * Int(picks[1] % 10) + each(-1, 0))
+  (runts, growers) = (Int(picks[0] % 12), 18 + 9 * Int(picks[1] % 10) - Int(picks[2] % 2))
   weights = List.filled_by(runts, at => Milligrams(6_000 + at % 3 * 1_000))
     + typical_cast([Cohort { share: 1.0, mean: 20.0, spread: 1.5 }], fair_net, growers, 1_000)
   record = gram_pond(ramp(9, 1e-30, 10))
@@ -729,4 +743,9 @@ test "a sample is refused exactly when over four shrimp, and over a tenth, would
   } else {
     expect analyze(weights, record).shrimp.count(shrimp => shrimp.is_stray) == runts
   }
+}
+
+test "five scattered shrimp in a small sample are too many strays, even through a fair net" {
+  weights = tally([(2, 1), (9, 8), (1, 9), (1, 14), (2, 90)])
+  expect analyze(weights, gram_pond()) fails :too_many_strays(5)
 }

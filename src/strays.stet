@@ -1,6 +1,7 @@
 // How often a sampled weight belongs to no group. Such a weight can't have a group of its own, and
 // would stretch a real one if the fit didn't allow for it.
 
+import ./problem { Problem }
 import ./sample { Milligrams, min_members }
 
 // This fraction of a sample may have any weight up to the heaviest that isn't a giant, such as a
@@ -15,6 +16,10 @@ const giant_ratio = 3.0
 // stretch to reach them unless they were expected far more often than other strays. This many are
 // expected for each suspect. More would take real runts for slips.
 const strays_per_suspect = 1.0 / 3.0
+
+// A sample may always have this many strays. A large one may have one in this many.
+const always_allowed = 4
+const shrimp_per_stray = 10
 
 pub type Strays {
   pub readonly giant_count: Size,
@@ -64,4 +69,10 @@ pub fn Strays.density(self, weight: F64) -> F64 {
   }
 
   @anywhere_density
+}
+
+pub fn check_count(stray_count: Size, weighed: Size) fails Problem {
+  if stray_count > always_allowed and shrimp_per_stray * stray_count > weighed {
+    fail :too_many_strays(stray_count)
+  }
 }

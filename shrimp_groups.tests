@@ -73,11 +73,18 @@ fn has_lone_majority(weights: [Milligrams], step: Milligrams) -> Bool {
 }
 
 // This is the only excuse for `flat_group`: enough shrimp for a group read that, and none reads
-// within a step of them.
+// within a step of them, unless it's also within a step of another tie that it may belong with.
 fn has_lone_tie(weights: [Milligrams], reading: u32, step: Milligrams) -> Bool {
+  other_ties = Set.of(weights)
+    .keys()
+    .filter(other => other != reading and weights.count(weight => weight == other) >= 3)
   weights.count(weight => weight == reading) >= 3
-    and not weights.any(weight => 0 < (Int(weight) - Int(reading)).abs() <= step)
+    and weights
+      .filter(weight => are_neighbors(weight, reading, step))
+      .all(weight => other_ties.any(tie => are_neighbors(weight, tie, step)))
 }
+
+fn are_neighbors(a: u32, b: u32, step: Milligrams) -> Bool { 0 < (Int(a) - Int(b)).abs() <= step }
 
 // Returns how many shrimp the chosen fit marks, whether or not that's too many for an answer.
 fn strays_in_fit(weights: [Milligrams], record: Pond) -> Int {
@@ -258,6 +265,11 @@ test "an answer counts the runts, however many there are and however they tie" (
   stand_for = F64(count) / chance
   expect F64(analysis.grades[0].count)
     .is_near(1e5 * stand_for / (stand_for + F64(weights.size - count)), 1_000.0)
+}
+
+test "a tie is refused when its only neighbor belongs with another tie" {
+  weights = tally([(11, 1), (1, 2), (7, 3), (1, 11), (1, 15), (1, 36)])
+  expect analyze(weights, gram_pond()) fails :flat_group(3_000)
 }
 
 test "shrimp that all read the same are refused" {

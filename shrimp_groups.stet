@@ -20,6 +20,8 @@ pub data Pond {
   scale_step_mg: Milligrams,
   // The weights at which one sale grade ends and the next begins, lightest first.
   grade_limits_mg: List<Milligrams>,
+  // Any weight above this is set aside: it's marked as a stray, and left out of everything else.
+  heaviest_believed_mg: Milligrams? = none,
 }
 
 pub data Analysis {

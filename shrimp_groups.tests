@@ -761,3 +761,24 @@ test "five scattered shrimp in a small sample are too many strays, even through 
   weights = tally([(2, 1), (9, 8), (1, 9), (1, 14), (2, 90)])
   expect analyze(weights, gram_pond()) fails :too_many_strays(5)
 }
+
+fn believing(grams: Int) -> Pond {
+  Pond { ..gram_pond(), heaviest_believed_mg: Milligrams(grams * 1_000) }
+}
+
+// Returns the answer with so many more shrimp after its own, which were set aside.
+fn with_set_aside(analysis: Analysis, count: Size) -> Analysis {
+  stray = Membership { group: analysis.groups.size - 1, confidence: 0.0, is_stray: true }
+  Analysis { ..analysis, shrimp: analysis.shrimp + List.filled(count, stray) }
+}
+
+test "three lost decimal points add nothing to the harvest, if the farm doesn't believe them" {
+  weights = even_sample + in_grams([140, 150, 160])
+  analysis = analyze(weights, believing(60))
+  expect kilograms(analysis).round() == 1_500.0
+  expect analysis.grades.map(grade => grade.count) == [14, 99_972, 14]
+  expect analysis.evidence.penalty == 1.5 * F64(97).ln()
+  expect analysis == with_set_aside(analyze(even_sample, gram_pond()), 3)
+
+  expect kilograms(analyze(weights, gram_pond())).round() == 1_905.0
+}

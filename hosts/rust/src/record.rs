@@ -37,7 +37,8 @@ pub fn parse(text: &str) -> Result<Record, String> {
 
     let population = population.ok_or("the population is missing")?;
     let scale_step_mg = scale_step_mg.ok_or("the scale_step is missing")?;
-    Ok(Record { pond: Pond { population, net, scale_step_mg, grade_limits_mg }, weights_mg })
+    let pond = Pond { population, net, scale_step_mg, grade_limits_mg, heaviest_believed_mg: None };
+    Ok(Record { pond, weights_mg })
 }
 
 fn shrimp(word: &str) -> Result<i64, String> {
@@ -76,6 +77,7 @@ mod tests {
             net: vec![NetPoint { weight_mg: 0, chance: 0.5 }],
             scale_step_mg: 100,
             grade_limits_mg: vec![8_000],
+            heaviest_believed_mg: None,
         };
         assert_eq!(parse(text), Ok(Record { pond, weights_mg: vec![1_005, 2_000, 3_000] }));
     }

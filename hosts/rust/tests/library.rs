@@ -14,6 +14,7 @@ fn pond() -> Pond {
         ],
         scale_step_mg: 100,
         grade_limits_mg: vec![11_000],
+        heaviest_believed_mg: None,
     }
 }
 

@@ -1,6 +1,6 @@
 // Laws that compare two calls of the library.
 
-import ./shrimp_groups { Pond, analyze }
+import ./shrimp_groups { Pond, analyze, believed, is_too_many }
 import ./src/net { Net }
 import ./src/sample { Milligrams, Sample }
 
@@ -45,4 +45,46 @@ proof fn shuffling_keeps_the_sample(weights: [Milligrams], shuffled: [Milligrams
   }
 
   prove weights.sorted() == shuffled.sorted()
+}
+
+// An answer has the groups, grades and evidence that the believed weights would get with no limit,
+// to the last bit. If they would get one, so does the whole sample, unless it has too many strays.
+pub proof fn setting_aside_changes_nothing(
+  weights: [Milligrams],
+  others: [Milligrams],
+  pond: Pond,
+) {
+  require others == believed(weights, pond)
+
+  spec unlimited = Pond { ..pond, heaviest_believed_mg: none }
+  claim if analyze(weights, pond) returns first {
+    identical(analyze(others, unlimited).groups, first.groups)
+      and identical(analyze(others, unlimited).grades, first.grades)
+      and identical(analyze(others, unlimited).evidence, first.evidence)
+  }
+
+  claim if analyze(others, unlimited) returns plain
+      and not is_too_many(
+        plain.shrimp.count(each => each.is_stray) + weights.size - others.size,
+        weights.size,
+      ) {
+    analyze(weights, pond) succeeds
+  }
+}
+
+// The same is said of a believed shrimp, with the others or without them.
+pub proof fn setting_aside_keeps_each_shrimps_group(
+  weights: [Milligrams],
+  others: [Milligrams],
+  pond: Pond,
+  from: Size,
+  to: Size,
+) {
+  require others == believed(weights, pond)
+  require from < weights.size, to < others.size, weights[from] == others[to]
+
+  spec unlimited = Pond { ..pond, heaviest_believed_mg: none }
+  claim if analyze(weights, pond) returns first {
+    identical(analyze(others, unlimited).shrimp[to], first.shrimp[from])
+  }
 }

@@ -189,8 +189,17 @@ spec fn is_true_of(weights: [Milligrams], pond: Pond, problem: Problem) -> Bool 
   }
 }
 
+// The weight is above the farm's limit, if there is one.
+pub spec fn is_set_aside(weight: Milligrams, pond: Pond) -> Bool {
+  pond.heaviest_believed_mg is some(limit) and weight > limit
+}
+
+pub spec fn believed(weights: [Milligrams], pond: Pond) -> [Milligrams] {
+  weights.filter(weight => not is_set_aside(weight, pond))
+}
+
 // There are more than four strays, and they're more than a tenth of all that were weighed.
-spec fn is_too_many(stray_count: Int, weighed: Int) -> Bool {
+pub spec fn is_too_many(stray_count: Int, weighed: Int) -> Bool {
   stray_count > 4 and 10 * stray_count > weighed
 }
 

@@ -782,3 +782,34 @@ test "three lost decimal points add nothing to the harvest, if the farm doesn't 
 
   expect kilograms(analyze(weights, gram_pond())).round() == 1_905.0
 }
+
+// The limit is at or just above the heaviest real weight. The others come anywhere in the sample,
+// and the net can't catch the heaviest of them.
+test "weights above the farm's limit change nothing, unless there are too many strays" (
+  picks: [u8; 2],
+  seed: u64,
+) {
+  set_time_limit(120s)
+  (simulated_weights, usual) = simulated(seed)
+  real = simulated_weights.filter(weight => weight < 100_000)
+  limit = Milligrams((real.max() else panic("there are shrimp")) + picks[0] % 3)
+  unlimited = Pond { ..usual, net: usual.net + [NetPoint { weight_mg: 900_000, chance: 0.0 }] }
+
+  var weights = copy real, expected = analyze(real, unlimited), rng = random.new(seed)
+  stray = Membership { group: expected.groups.size - 1, confidence: 0.0, is_stray: true }
+  set_aside = Int(picks[1] % 8)
+  for _ in 0..set_aside {
+    at = rng.below(weights.size + 1)
+    weights.insert(at, limit + [u32(1), 100, 150_000, 15_000_000][rng.below(4)])
+    expected.shrimp.insert(at, stray)
+  }
+
+  record = Pond { ..unlimited, heaviest_believed_mg: limit }
+  (marked, allowed) = (expected.shrimp.count(shrimp => shrimp.is_stray), weights.size / 10)
+  if marked <= allowed {
+    expect analyze(weights, record) == expected
+  } else {
+    named = if set_aside > allowed { set_aside } else { marked }
+    expect analyze(weights, record) fails :too_many_strays(named)
+  }
+}

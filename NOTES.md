@@ -9,8 +9,14 @@
 6. A record that makes no sense is refused with a reason, and never answered with a guess.
 7. I never get an answer in which more than four shrimp, and more than a tenth of my sample, are
    strays.
+8. Unless there are too many of them, weights above my limit change nothing: the groups, grades and
+   evidence, and what's said of the other shrimp, are exactly what I'd get without them.
 
 ## Other rules that a user would notice
+- A weight that's set aside counts as a stray and as weighed for rule 7, so a few of them can refuse
+  a sample that already has strays. Every other rule below goes by the believed weights alone.
+- Faults in the grade limits come first, and then those in the net. Next, if those set aside are too
+  many by themselves, the sample is refused with just their number, and nothing is fitted.
 - The penalty is the Bayesian information criterion's: 1.5 ln n of log-likelihood for each extra
   group in a sample of n shrimp.
 - Three groups are accepted if they beat two by more than one penalty and one by more than two, even

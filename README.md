@@ -44,6 +44,8 @@ fn main() -> Result<(), Box<dyn std::error::Error>> {
         scale_step_mg: 100,
         // Each limit begins a heavier grade.
         grade_limits_mg: vec![11_000],
+        // Any weight above this is set aside as a mistake. With `None`, no weight is.
+        heaviest_believed_mg: Some(60_000),
     };
 
     let analysis = analyze(&[20_000, 5_000, 5_500, 21_000, 19_000, 4_500, 5_000, 20_500], &pond)?;
@@ -66,6 +68,10 @@ was marked in all, and one typed at a tenth in 97, where it typically moved the 
 or less, one typed at a tenth was seldom marked, and moved the harvest by about 4%. Three or more
 similar mistakes are usually taken for real shrimp: three lost decimal points in 100 weights added
 about 25% to the harvest, and were seldom marked.
+
+So give the heaviest weight that you believe. A weight above it is marked as a stray, in the
+heaviest group with a confidence of 0, and everything else goes by the other weights alone. Mistakes
+under that limit can still pass for shrimp.
 
 Use a scale that's fine enough to tell the runts apart, since shrimp that all read the same can't be
 a group, and the sample is then refused as `FlatGroup`. If a group's spread is exactly half a step,
@@ -92,12 +98,12 @@ It doesn't bound the rounding.
    have the buyer's limits. Each count is less than one shrimp from its part of the population,
    going by the returned groups' areas between its limits. A curve's area, and a grade's kilograms,
    are only tested.
-2. **Penalties.** The penalty is 1.5 ln n. The chosen fit beats each simpler one that was found by
-   more than a penalty for each extra group, and no reported fit with more groups does that. Each
-   log-likelihood is this sample's, under a fit with that many curves, and the chosen one's fit is
-   the one whose groups are returned. A curve's height and the allowance for strays are only tested,
-   and so is the search: nothing proves that a simpler fit was found, or was a good one, except that
-   there's always one with a single group.
+2. **Penalties.** The penalty is 1.5 ln n, for n believed weights. The chosen fit beats each simpler
+   one that was found by more than a penalty for each extra group, and no reported fit with more
+   groups does that. Each log-likelihood is that of those weights, under a fit with that many
+   curves, and the chosen one's fit is the one whose groups are returned. A curve's height and the
+   allowance for strays are only tested, and so is the search: nothing proves that a simpler fit was
+   found, or was a good one, except that there's always one with a single group.
 3. **Collapse.** No curve is narrower than half a step of the scale, or than 3% of its mean. Every
    shrimp has a group. Every group has at least three shrimp that aren't strays, and they don't all
    read the same. That last is checked on every call: a fit that breaks it is thrown out, and if no
@@ -110,14 +116,20 @@ It doesn't bound the rounding.
    Cutting the net down to one reading, and the integral between two of its points, are only tested.
    So is how near the answer comes to the real pond.
 6. **Bad records.** The grade limits and the net's weights were rising, and its chances were from 0
-   to 1. For every sampled weight, the net had a chance of catching something that rounds to it.
+   to 1. For every believed weight, the net had a chance of catching something that rounds to it.
 7. **Strays.** At most four shrimp, or at most a tenth of the sample, are marked as strays. This is
    checked on every call.
+8. **The farm's limit.** A weight above it is a stray in the last group, with a confidence of 0. The
+   believed weights alone, with no limit, get the same groups, grades and evidence, to the last bit,
+   and the same is said of each of those shrimp. If they get an answer, so does the whole sample,
+   unless it has too many strays. That the last group is the heaviest is only tested.
 
 When `analyze` refuses, the limit, net point or chance that it names really is wrong, and
-`NetCatchesNothing` and `TooFewShrimp` are true. `OneReading` is only given if over half of the
-shrimp read the same, `FlatGroup` names a reading that three or more have, and `Uncatchable` names a
-weight from the sample.
+`NetCatchesNothing` is true. Of the believed weights, `TooFewShrimp` is true, `OneReading` is only
+given if over half read the same, `FlatGroup` names a reading that three or more have, and
+`Uncatchable` names one of them. `TooManyStrays` has a number that's over rule 7's limit. It's the
+number set aside if they alone are too many, and then only a fault in the net or the grade limits
+comes first. Otherwise it adds the strays of the chosen fit.
 
 ## What's only tested
 - That a sensible record gets an answer, with no panic. The proofs would allow `NoFit` or
@@ -128,6 +140,6 @@ weight from the sample.
   that works them out from the returned groups, with none of the library's code.
 - The fitting and the correction for the net, against simulated ponds and counts worked out by hand.
   The search uses a fixed set of starts, so it can miss the very best fit.
-- That a third group is compared with a fit that's no worse than two of its groups joined.
+- That a second or third group is compared with a fit that's no worse than two groups joined.
 - How often a mistyped weight is marked, and that one or two giants add nothing to the harvest.
 - The Rust caller.

@@ -1,8 +1,7 @@
 // Laws that compare two calls of the library.
 
-import ./shrimp_groups { Pond, analyze, believed, is_too_many }
-import ./src/net { Net }
-import ./src/sample { Milligrams, Sample }
+import ./shrimp_groups { Pond, analyze, believed, is_too_many, sample_of }
+import ./src/sample { Milligrams }
 
 // If one order of the weights gets an answer, no other order is refused. It gets the same groups,
 // grades and evidence, to the last bit.
@@ -40,11 +39,10 @@ pub proof fn shuffling_keeps_each_shrimps_group(
 proof fn shuffling_keeps_the_sample(weights: [Milligrams], shuffled: [Milligrams], pond: Pond) {
   require is_permutation(weights, shuffled)
 
-  claim if Net(pond.net) returns net and Sample(weights, net, pond.scale_step_mg) returns sample {
-    identical(Sample(shuffled, net, pond.scale_step_mg), sample)
-  }
+  claim if sample_of(weights, pond) returns sample { identical(sample_of(shuffled, pond), sample) }
 
-  prove weights.sorted() == shuffled.sorted()
+  prove is_permutation(believed(weights, pond), believed(shuffled, pond))
+  prove believed(weights, pond).sorted() == believed(shuffled, pond).sorted()
 }
 
 // An answer has the groups, grades and evidence that the believed weights would get with no limit,
@@ -70,6 +68,9 @@ pub proof fn setting_aside_changes_nothing(
       ) {
     analyze(weights, pond) succeeds
   }
+
+  prove believed(others, unlimited) == others
+  setting_aside_keeps_the_sample(weights, others, pond)
 }
 
 // The same is said of a believed shrimp, with the others or without them.
@@ -87,4 +88,23 @@ pub proof fn setting_aside_keeps_each_shrimps_group(
   claim if analyze(weights, pond) returns first {
     identical(analyze(others, unlimited).shrimp[to], first.shrimp[from])
   }
+
+  setting_aside_keeps_the_sample(weights, others, pond)
+  setting_aside_changes_nothing(weights, others, pond)
+}
+
+proof fn setting_aside_keeps_the_sample(weights: [Milligrams], others: [Milligrams], pond: Pond) {
+  require others == believed(weights, pond)
+
+  spec unlimited = Pond { ..pond, heaviest_believed_mg: none }
+  claim if sample_of(weights, pond) returns sample {
+    identical(sample_of(others, unlimited), sample)
+  }
+
+  claim if sample_of(others, unlimited) returns sample
+      and not is_too_many(weights.size - others.size, weights.size) {
+    identical(sample_of(weights, pond), sample)
+  }
+
+  prove believed(others, unlimited) == others
 }

@@ -57,10 +57,11 @@ export fn analyze(weights_mg: [Milligrams], pond: Pond) -> Analysis fails Proble
   }
 
   claim if succeeds {
-    identical(result.evidence.penalty, 1.5 * F64(weights_mg.size).ln())
+    identical(result.evidence.penalty, 1.5 * F64(believed(weights_mg, pond).size).ln())
   }
 
-  // The evidence is about this sample, and the fit that it chose is the one that's returned.
+  // The evidence is about the believed weights, and the fit that it chose is the one that's
+  // returned.
   claim if succeeds { is_scored_on(result.evidence, sample_of(weights_mg, pond)) }
   claim if succeeds {
     any fit: Mixture { result.reports(fit, sample_of(weights_mg, pond)) }
@@ -90,6 +91,17 @@ export fn analyze(weights_mg: [Milligrams], pond: Pond) -> Analysis fails Proble
     }
   }
 
+  // A weight above the farm's limit is marked as a stray, in the heaviest group.
+  claim if succeeds {
+    every at, weight in weights_mg {
+      if is_set_aside(weight, pond) {
+        result.shrimp[at].is_stray
+          and result.shrimp[at].group == result.groups.size - 1
+          and result.shrimp[at].confidence == 0.0
+      }
+    }
+  }
+
   // No answer leaves out much of the sample.
   claim if succeeds {
     not is_too_many(result.shrimp.count(each => each.is_stray), weights_mg.size)
@@ -110,27 +122,56 @@ export fn analyze(weights_mg: [Milligrams], pond: Pond) -> Analysis fails Proble
   }
 
   claim if succeeds {
-    every weight in weights_mg { can_catch(pond.net, weight, pond.scale_step_mg) }
+    every weight in believed(weights_mg, pond) { can_catch(pond.net, weight, pond.scale_step_mg) }
   }
 
   // A refusal's reason is true of the record.
   claim if fails problem { is_true_of(weights_mg, pond, problem) }
 
+  // If too many weights are set aside, only a fault in the net or the grade limits comes first.
+  spec set_aside = weights_mg.size - believed(weights_mg, pond).size
+  claim if is_too_many(set_aside, weights_mg.size) { fails }
+  claim if fails problem and is_too_many(set_aside, weights_mg.size) {
+    if harvest.check_limits(limits) succeeds and Net(pond.net) succeeds {
+      problem is :too_many_strays(count) and count == set_aside
+    } else {
+      problem is :limits_out_of_order(_) or net.is_fault_of(pond.net, problem)
+    }
+  }
+
+  // Otherwise the strays are those and the fit's own, and only their number can refuse a fit.
+  claim if harvest.check_limits(limits) succeeds
+      and sample_of(weights_mg, pond) returns judged
+      and supported_fit(judged) returns (chosen, _) {
+    marked = set_aside + strays_of(chosen, judged, believed(weights_mg, pond))
+    if is_too_many(marked, weights_mg.size) {
+      fails problem and problem is :too_many_strays(count) and count == marked
+    } else {
+      succeeds and result.shrimp.count(each => each.is_stray) == marked
+    }
+  }
+
   harvest.check_limits(pond.grade_limits_mg)
   sample = sample_of(weights_mg, pond)
-  prove every weight in weights_mg { can_catch(pond.net, weight, pond.scale_step_mg) } by {
+  prove every weight in believed(weights_mg, pond) {
+    can_catch(pond.net, weight, pond.scale_step_mg)
+  } by {
     net.a_chance_needs_a_point(sample.net, pond.net, weight, pond.scale_step_mg)
   }
 
   (fit, evidence) = supported_fit(sample)
   groups = fit.groups()
-  shrimp = weights_mg.map(weight => fit.membership(weight, sample))
+  shrimp = weights_mg.map(weight => membership(weight, fit, sample, pond))
+  proof set_aside_are_strays(fit, sample, weights_mg, pond, 0)
   strays.check_count(shrimp.count(each => each.is_stray), shrimp.size)
 
   // The fit was judged on the sorted sample, which has the same shrimp.
-  prove is_permutation(shrimp, sample.weights.map(weight => fit.membership(weight, sample)))
+  prove every group in 0..groups.size { member_count(shrimp, group) >= 3 } by {
+    members_in_any_order(fit, sample, weights_mg, pond, group)
+  }
+
   prove every group in 0..groups.size { has_two_readings(shrimp, weights_mg, group) } by {
-    two_readings_in_any_order(fit, sample, weights_mg, shrimp, group)
+    two_readings_in_any_order(fit, sample, weights_mg, pond, shrimp, group)
   }
 
   Analysis {
@@ -141,12 +182,29 @@ export fn analyze(weights_mg: [Milligrams], pond: Pond) -> Analysis fails Proble
   }
 }
 
-fn sample_of(weights: [Milligrams], pond: Pond) -> Sample fails Problem {
+// Returns the sample without the weights that are set aside, so that nothing can depend on them.
+pub fn sample_of(weights: [Milligrams], pond: Pond) -> Sample fails Problem {
   claim if succeeds {
-    is_permutation(result.weights, weights) and result.scale_step == pond.scale_step_mg
+    is_permutation(result.weights, believed(weights, pond))
+      and result.scale_step == pond.scale_step_mg
   }
 
-  Sample(weights, Net(pond.net), pond.scale_step_mg)
+  // A fault in the net comes before any in the sample.
+  checked_net = Net(pond.net)
+  kept = weights.filter(weight => pond.believes(weight))
+  prove kept == believed(weights, pond)
+  strays.check_count(weights.size - kept.size, weights.size)
+  Sample(kept, checked_net, pond.scale_step_mg)
+}
+
+fn Pond.believes(self, weight: Milligrams) -> Bool {
+  limit = @heaviest_believed_mg else return true
+  weight <= limit
+}
+
+fn membership(weight: Milligrams, fit: Mixture, sample: Sample, pond: Pond) -> Membership {
+  if pond.believes(weight) { return fit.membership(weight, sample) }
+  Membership { group: fit.curves.size - 1, confidence: 0.0, is_stray: true }
 }
 
 // The chosen log-likelihood is this fit's, and the groups are its curves with the net's bias
@@ -169,8 +227,8 @@ spec fn is_scored_on(evidence: Evidence, sample: Sample) -> Bool {
   }
 }
 
-spec fn is_true_of(weights: [Milligrams], pond: Pond, problem: Problem) -> Bool {
-  limits = pond.grade_limits_mg
+spec fn is_true_of(weighed: [Milligrams], pond: Pond, problem: Problem) -> Bool {
+  (weights, limits) = (believed(weighed, pond), pond.grade_limits_mg)
   match problem {
     :net_catches_nothing | :bad_chance(_) | :net_out_of_order(_) =>
       net.is_fault_of(pond.net, problem)
@@ -185,7 +243,8 @@ spec fn is_true_of(weights: [Milligrams], pond: Pond, problem: Problem) -> Bool 
     :uncatchable(named) => weights.any(weight => weight == named)
     // This depends on the search, and is left to tests too.
     :no_fit => true
-    :too_many_strays(count) => is_too_many(count, weights.size) and count <= weights.size
+    :too_many_strays(count) =>
+      is_too_many(count, weighed.size) and weighed.size - weights.size <= count <= weighed.size
   }
 }
 
@@ -196,6 +255,10 @@ pub spec fn is_set_aside(weight: Milligrams, pond: Pond) -> Bool {
 
 pub spec fn believed(weights: [Milligrams], pond: Pond) -> [Milligrams] {
   weights.filter(weight => not is_set_aside(weight, pond))
+}
+
+spec fn strays_of(fit: Mixture, sample: Sample, weights: [Milligrams]) -> Int {
+  weights.map(weight => fit.membership(weight, sample)).count(each => each.is_stray)
 }
 
 // There are more than four strays, and they're more than a tenth of all that were weighed.
@@ -269,15 +332,58 @@ fn supported_fit(sample: Sample) -> (Mixture, Evidence) fails Problem {
   (fit, evidence)
 }
 
+proof fn members_in_any_order(
+  fit: Mixture,
+  sample: Sample,
+  weights: [Milligrams],
+  pond: Pond,
+  group: Int,
+) {
+  require is_permutation(sample.weights, believed(weights, pond))
+  require 0 <= group < fit.curves.size, not fit.has_collapsed(sample)
+
+  claim member_count(weights.map(weight => membership(weight, fit, sample, pond)), group) >= 3
+
+  set_aside_are_strays(fit, sample, weights, pond, group)
+  spec kept = believed(weights, pond).map(weight => fit.membership(weight, sample))
+  spec sorted = sample.weights.map(weight => fit.membership(weight, sample))
+  prove is_permutation(kept, sorted)
+  prove member_count(sorted, group) >= 3
+  prove member_count(kept, group) == member_count(sorted, group)
+}
+
+// Each weight that's set aside adds one stray, and adds no member to a group.
+proof fn set_aside_are_strays(
+  fit: Mixture,
+  sample: Sample,
+  weights: [Milligrams],
+  pond: Pond,
+  group: Int,
+) {
+  spec all = weights.map(weight => membership(weight, fit, sample, pond))
+  spec kept = believed(weights, pond).map(weight => fit.membership(weight, sample))
+  claim member_count(all, group) == member_count(kept, group)
+  claim all.count(each => each.is_stray)
+    == all.size - kept.size + strays_of(fit, sample, believed(weights, pond))
+
+  if weights.size > 0 {
+    set_aside_are_strays(fit, sample, weights[..weights.size - 1], pond, group)
+  }
+}
+
 proof fn two_readings_in_any_order(
   fit: Mixture,
   sample: Sample,
   weights: [Milligrams],
+  pond: Pond,
   shrimp: [Membership],
   group: Int,
 ) {
-  require is_permutation(sample.weights, weights), shrimp.size == weights.size
-  require every at, weight in weights { identical(shrimp[at], fit.membership(weight, sample)) }
+  require is_permutation(sample.weights, believed(weights, pond)), shrimp.size == weights.size
+  require every at, weight in weights {
+    identical(shrimp[at], membership(weight, fit, sample, pond))
+  }
+
   require 0 <= group < fit.curves.size, not fit.has_collapsed(sample)
 
   claim has_two_readings(shrimp, weights, group)

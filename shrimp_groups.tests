@@ -813,3 +813,44 @@ test "weights above the farm's limit change nothing, unless there are too many s
     expect analyze(weights, record) fails :too_many_strays(named)
   }
 }
+
+test "a weight at the farm's limit is believed, and one above it isn't" {
+  expect analyze(even_sample, believing(18)) == analyze(even_sample, gram_pond())
+  expect not analyze(even_sample, believing(18)).shrimp.any(shrimp => shrimp.is_stray)
+  expect analyze(even_sample, believing(17))
+    == with_set_aside(analyze(even_sample[..93], gram_pond()), 4)
+  expect analyze(even_sample, believing(16)) fails :too_many_strays(14)
+  expect analyze(even_sample, believing(5)) fails :too_many_strays(97)
+}
+
+test "up to a tenth of all that were weighed may be set aside" {
+  expect analyze(even_sample + tally([(10, 150)]), believing(60))
+    == with_set_aside(analyze(even_sample, gram_pond()), 10)
+  expect analyze(even_sample + tally([(11, 150)]), believing(60)) fails :too_many_strays(11)
+}
+
+test "the fit's strays count with those set aside, unless those alone are too many" {
+  record = Pond { ..believing(60), net: ramp(9, 1e-30, 10) }
+  weights = even_sample + in_grams([6, 7, 8])
+  expect analyze(weights + tally([(7, 150)]), record).shrimp.count(each => each.is_stray) == 10
+  expect analyze(weights + tally([(8, 150)]), record) fails :too_many_strays(11)
+  expect analyze(weights + tally([(11, 150)]), record) fails :too_many_strays(14)
+  expect analyze(weights + tally([(12, 150)]), record) fails :too_many_strays(12)
+}
+
+test "too many set aside comes after faults in the net and the limits, and before the sample's" {
+  record = Pond { ..believing(60), net: ramp(6, 0.0, 7) }
+  (others, reason) = each<(List<Int>, Problem)>(
+    ([], :too_few_shrimp),
+    ([14, 15], :too_few_shrimp),
+    ([3, 14, 15], :uncatchable(3_000)),
+    ([15, 15, 15], :one_reading),
+  )
+
+  expect analyze(in_grams(others) + tally([(4, 150)]), record) fails reason
+
+  weights = in_grams(others) + tally([(5, 150)])
+  expect analyze(weights, record) fails :too_many_strays(5)
+  expect analyze(weights, Pond { ..record, net: [] }) fails :net_catches_nothing
+  expect analyze(weights, Pond { ..record, grade_limits_mg: [9, 8] }) fails :limits_out_of_order(1)
+}

@@ -25,11 +25,13 @@ pub type Mixture {
 
 // Where one sampled shrimp most likely belongs.
 pub data Membership {
-  // The position of its likely group. A stray gets the one that explains it best.
+  // The position of its likely group. A stray gets the one that explains it best, and a weight
+  // that was set aside gets the heaviest.
   group: Size,
   // The chance, from 0 to 1, that it really is in that group.
   confidence: F64,
-  // True if it's so far from every group that the fit all but ignored it. Check its weight.
+  // True if it was set aside, or is so far from every group that the fit all but ignored it. Check
+  // its weight.
   is_stray: Bool,
 }
 
@@ -184,6 +186,10 @@ pub fn Mixture.membership(self, weight: Milligrams, sample: Sample) -> Membershi
 // Returns true if some curve is the likely group of too few shrimp to be a group, or of shrimp that
 // all read the same.
 pub fn Mixture.has_collapsed(self, sample: Sample) -> Bool {
+  claim result or every group in 0..@curves.size {
+    member_count(sample.weights.map(weight => @membership(weight, sample)), group) >= 3
+  }
+
   shrimp = sample.weights.map(weight => @membership(weight, sample))
   has_small_group(shrimp, @curves.size) or has_flat_group(shrimp, sample.weights, @curves.size)
 }

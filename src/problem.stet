@@ -6,7 +6,8 @@ pub type Problem =
   | bad_chance(Size)
   // The point at this position in the net isn't heavier than the one before it.
   | net_out_of_order(Size)
-  // The sample has fewer than three shrimp, so that even one group would collapse.
+  // The sample has fewer than three shrimp that aren't set aside, so that even one group would
+  // collapse.
   | too_few_shrimp
   // The sample has a shrimp of this many milligrams, which the net is said never to catch.
   | uncatchable(u32)
@@ -22,7 +23,8 @@ pub type Problem =
   // be just one reading, and an answer without it would be wrong. The cure is the same.
   | flat_group(u32)
   // This many shrimp would be strays, which is over four and over a tenth of the sample. A harvest
-  // that left them out could be far from the pond's.
+  // that left them out could be far from the pond's. If those that are set aside are too many by
+  // themselves, it's just their number.
   | too_many_strays(Size)
 
 Problem is Shown {

@@ -64,6 +64,7 @@ fn a_number_outside_its_range_is_rejected() {
         analyze(&WEIGHTS, &Pond { population: -1, ..pond() }),
         analyze(&WEIGHTS, &Pond { scale_step_mg: 0, ..pond() }),
         analyze(&WEIGHTS, &Pond { grade_limits_mg: vec![0], ..pond() }),
+        analyze(&WEIGHTS, &Pond { heaviest_believed_mg: Some(0), ..pond() }),
     ] {
         let Err(stet::Error::Call(error)) = result else { panic!("{result:?}") };
         assert_eq!(error.kind, stet::ErrorKind::InvalidArgument);

@@ -71,7 +71,8 @@ about 25% to the harvest, and were seldom marked.
 
 So give the heaviest weight that you believe. A weight above it is marked as a stray, in the
 heaviest group with a confidence of 0, and everything else goes by the other weights alone. Mistakes
-under that limit can still pass for shrimp.
+under that limit can still pass for shrimp. In the small caller's record, the limit is an optional
+line such as `heaviest_believed 60`.
 
 Use a scale that's fine enough to tell the runts apart, since shrimp that all read the same can't be
 a group, and the sample is then refused as `FlatGroup`. If a group's spread is exactly half a step,

@@ -10,6 +10,9 @@ net 16 0.9
 
 grade_limits 10 15 20
 
+# To set aside every weight above a limit, add a line like this one:
+# heaviest_believed 60
+
 # One of these has lost its decimal point.
 weights 8.6 8.3 18.2 13.4 17.9 17.7 18.8 19.6 18.6 21.3
 weights 19.7 12.9 15.0 15.8 17.5 15.7 17.8 19.1 15.1 9.9

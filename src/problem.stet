@@ -39,7 +39,8 @@ Problem is Shown {
       :no_fit => "no bell curve explains this sample with this net"
       :one_reading => "too many of the shrimp read the same, so weigh more or use a finer scale"
       :flat_group(mg) => "a whole group of shrimp reads {mg} mg, so weigh more or use a finer scale"
-      :too_many_strays(count) => "{count} shrimp would be strays, so check the weights and the net"
+      :too_many_strays(count) =>
+        "{count} shrimp would be strays, so check the weights, the heaviest believed and the net"
     }
   }
 }

@@ -9,7 +9,7 @@ pub struct Record {
 }
 
 pub fn parse(text: &str) -> Result<Record, String> {
-    let (mut population, mut scale_step_mg) = (None, None);
+    let (mut population, mut scale_step_mg, mut heaviest_believed_mg) = (None, None, None);
     let (mut net, mut grade_limits_mg, mut weights_mg) = (vec![], vec![], vec![]);
 
     let mut read_line = |words: &[&str]| -> Result<(), String> {
@@ -17,7 +17,12 @@ pub fn parse(text: &str) -> Result<Record, String> {
             [] => {}
             ["population", count] if population.is_none() => population = Some(shrimp(count)?),
             ["scale_step", step] if scale_step_mg.is_none() => scale_step_mg = Some(weight(step)?),
-            ["population" | "scale_step", _] => return Err(format!("{} is repeated", words[0])),
+            ["heaviest_believed", limit] if heaviest_believed_mg.is_none() => {
+                heaviest_believed_mg = Some(weight(limit)?)
+            }
+            ["population" | "scale_step" | "heaviest_believed", _] => {
+                return Err(format!("{} is repeated", words[0]))
+            }
             ["net", size, chance] => net.push(NetPoint {
                 weight_mg: milligrams(size)?,
                 chance: chance.parse().map_err(|_| format!("{chance:?} isn't a chance"))?,
@@ -37,7 +42,7 @@ pub fn parse(text: &str) -> Result<Record, String> {
 
     let population = population.ok_or("the population is missing")?;
     let scale_step_mg = scale_step_mg.ok_or("the scale_step is missing")?;
-    let pond = Pond { population, net, scale_step_mg, grade_limits_mg, heaviest_believed_mg: None };
+    let pond = Pond { population, net, scale_step_mg, grade_limits_mg, heaviest_believed_mg };
     Ok(Record { pond, weights_mg })
 }
 
@@ -83,6 +88,12 @@ mod tests {
     }
 
     #[test]
+    fn the_heaviest_believed_weight_may_be_given() {
+        let record = parse("population 9\nscale_step 1\nheaviest_believed 60.5").unwrap();
+        assert_eq!(record.pond.heaviest_believed_mg, Some(60_500));
+    }
+
+    #[test]
     fn a_mistake_is_named_with_its_line() {
         for (text, why) in [
             ("\nweights 5 x", r#"line 2: "x" isn't a weight in grams"#),
@@ -94,6 +105,8 @@ mod tests {
             ("net 4", r#"line 1: can't read "net 4""#),
             ("population -1", r#"line 1: "-1" isn't a count"#),
             ("population 1\npopulation 2", "line 2: population is repeated"),
+            ("heaviest_believed 0", r#"line 1: "0" is less than a milligram"#),
+            ("heaviest_believed 5\nheaviest_believed 6", "line 2: heaviest_believed is repeated"),
             ("scale_step 1", "the population is missing"),
             ("population 1", "the scale_step is missing"),
         ] {

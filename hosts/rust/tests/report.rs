@@ -7,6 +7,18 @@ fn run(record: &Path) -> Output {
     Command::new(env!("CARGO_BIN_EXE_pond_report")).arg(record).output().unwrap()
 }
 
+/// Runs the caller on 97 shrimp of about 15 g, with more lines for their record.
+fn run_on_even_sample(name: &str, lines: &str) -> Output {
+    let mut record = "population 100000\nscale_step 1\ngrade_limits 10 20\nweights".to_string();
+    for (count, grams) in [(4, 12), (10, 13), (20, 14), (29, 15), (20, 16), (10, 17), (4, 18)] {
+        record += &format!(" {grams}").repeat(count);
+    }
+
+    let path = Path::new(env!("CARGO_TARGET_TMPDIR")).join(name);
+    fs::write(&path, format!("{record}\n{lines}\n")).unwrap();
+    run(&path)
+}
+
 #[test]
 fn the_example_gets_its_report() {
     let examples = Path::new(env!("CARGO_MANIFEST_DIR")).join("../../examples");
@@ -25,4 +37,26 @@ fn a_refused_record_gets_a_reason_and_no_report() {
     assert!(output.stdout.is_empty());
     let expected = format!("{}: a sample needs at least three shrimp\n", path.display());
     assert_eq!(String::from_utf8(output.stderr).unwrap(), expected);
+}
+
+#[test]
+fn weights_above_the_limit_only_add_their_own_lines() {
+    let plain = run_on_even_sample("plain.txt", "net 0 1");
+    let typos =
+        run_on_even_sample("typos.txt", "net 0 1\nheaviest_believed 60\nweights 140 150 160");
+    let mut expected = String::from_utf8(plain.stdout).unwrap();
+    for grams in [140, 150, 160] {
+        expected += &format!("     {grams} g  group 1, a stray, so check its weight\n");
+    }
+    assert_eq!(String::from_utf8(typos.stdout).unwrap(), expected);
+}
+
+#[test]
+fn too_many_strays_are_refused_with_their_number() {
+    let output = run_on_even_sample("low_limit.txt", "net 0 1\nheaviest_believed 16");
+    assert_eq!(output.status.code(), Some(1));
+    assert!(output.stdout.is_empty());
+    let reason =
+        ": 14 shrimp would be strays, so check the weights, the heaviest believed and the net\n";
+    assert!(String::from_utf8(output.stderr).unwrap().ends_with(reason));
 }

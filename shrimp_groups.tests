@@ -854,3 +854,42 @@ test "too many set aside comes after faults in the net and the limits, and befor
   expect analyze(weights, Pond { ..record, net: [] }) fails :net_catches_nothing
   expect analyze(weights, Pond { ..record, grade_limits_mg: [9, 8] }) fails :limits_out_of_order(1)
 }
+
+// Returns each group as the small caller rounds it.
+fn summaries(analysis: Analysis) -> List<Text> {
+  analysis.groups.map(group => {
+    (mean, spread) = (group.mean_mg / 1_000.0, group.spread_mg / 1_000.0)
+    "{mean.to_fixed(1)} ± {spread.to_fixed(1)} g, {(100.0 * group.share).to_fixed(1)}%"
+  })
+}
+
+// Returns whether each group is hard to catch, and whether it's too narrow.
+fn warnings(analysis: Analysis) -> List<(Bool, Bool)> {
+  analysis.groups.map(group => (group.is_hard_to_catch, group.is_too_narrow))
+}
+
+const few_runts: List<Milligrams> = tally([(1, 6), (6, 7), (2, 8), (1, 9)])
+
+test "an even pond gets no warning" {
+  analysis = analyze(even_sample, gram_pond())
+  expect summaries(analysis) == ["15.0 ± 1.4 g, 100.0%"]
+  expect warnings(analysis) == [(false, false)]
+}
+
+test "runts that the net mostly misses are hard to catch" {
+  analysis = analyze(even_sample + few_runts, gram_pond(ramp(6, 0.0, 7)))
+  expect summaries(analysis) == ["6.0 ± 1.3 g, 22.7%", "15.0 ± 1.4 g, 77.3%"]
+  expect warnings(analysis) == [(true, false), (false, false)]
+}
+
+test "a chance of a tenth gets no warning, and one under it does" {
+  (chance, is_hard) = each((0.1, false), (0.09, true))
+  expect warnings(analyze(even_sample + few_runts, gram_pond(ramp(9, chance, 10))))
+    == [(is_hard, false), (false, false)]
+}
+
+test "runts that nearly all read the same are too narrow for the scale" {
+  analysis = analyze(even_sample + tally([(28, 3), (2, 4)]), gram_pond())
+  expect summaries(analysis) == ["3.1 ± 0.5 g, 23.6%", "15.0 ± 1.4 g, 76.4%"]
+  expect warnings(analysis) == [(false, true), (false, false)]
+}

@@ -42,6 +42,12 @@ pub data Group {
   spread_mg: F64,
   // The fraction of the pond's shrimp that are in this group.
   share: F64,
+  // Somewhere within two spreads of the mean, the net's chance is under a tenth of its best. The
+  // group may be miscounted, so use another net.
+  is_hard_to_catch: Bool = false,
+  // The spread is half a step of the scale, which is the least allowed. The group may really be
+  // narrower, and overcounted, so use a finer scale.
+  is_too_narrow: Bool = false,
 }
 
 // A fit has converged when a round adds less log-likelihood than this for each shrimp.

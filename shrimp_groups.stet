@@ -91,6 +91,13 @@ export fn analyze(weights_mg: [Milligrams], pond: Pond) -> Analysis fails Proble
     }
   }
 
+  // A group has a warning exactly when its rule says so.
+  claim if succeeds {
+    every group in result.groups {
+      group.is_too_narrow == (group.spread_mg == 0.5 * F64(pond.scale_step_mg))
+    }
+  }
+
   // A weight above the farm's limit is marked as a stray, in the heaviest group.
   claim if succeeds {
     every at, weight in weights_mg {

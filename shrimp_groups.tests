@@ -56,6 +56,8 @@ fn expect_rules(weights: [Milligrams], record: Pond, analysis: Analysis) {
 
     expect members.size >= 3 and Set.of(members).size >= 2
     expect group.spread_mg >= max(0.5 * F64(record.scale_step_mg), 0.03 * group.mean_mg)
+    expect group.is_hard_to_catch == model.is_hard_to_catch(group, record.net)
+    expect group.is_too_narrow == (2.0 * group.spread_mg == F64(record.scale_step_mg))
     extra = analysis.groups.size - 1 - at
     if extra > 0 and fits[at] is some(simpler) {
       expect chosen - simpler > F64(extra) * 1.5 * F64(weights.size).ln()
@@ -892,4 +894,23 @@ test "runts that nearly all read the same are too narrow for the scale" {
   analysis = analyze(even_sample + tally([(28, 3), (2, 4)]), gram_pond())
   expect summaries(analysis) == ["3.1 ± 0.5 g, 23.6%", "15.0 ± 1.4 g, 76.4%"]
   expect warnings(analysis) == [(false, true), (false, false)]
+}
+
+// The net may rise, fall or dip anywhere across the groups, and the runts may span a step or
+// several.
+test "each group has just the warnings that its rules give" (picks: [u8; 2], seed: u64) {
+  set_time_limit(120s)
+  var rng = random.new(seed), net = List<NetPoint>()
+  for at in 0..6 {
+    chance = [0.0, 0.02, 0.3, 0.5, 0.8, 0.9][rng.below(6)]
+    net.push(NetPoint { weight_mg: u32(4_000 * at + rng.below(4_000)), chance })
+  }
+
+  net[picks[0] % 6].chance = 0.7
+  cohorts = [
+    Cohort { share: 0.4, mean: 4.0, spread: 0.3 + F64(picks[1] % 16) / 10.0 },
+    Cohort { share: 0.6, mean: 16.0, spread: 2.5 },
+  ]
+
+  expect_answer(typical_cast(cohorts, net, 60, 1_000), gram_pond(net))
 }

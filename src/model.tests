@@ -77,3 +77,13 @@ pub fn odds(groups: [Group], weights: [Milligrams], net: [NetPoint], step: F64) 
     }
   })
 }
+
+// The chance runs in straight lines, so it's least at one of the net's points or at an end.
+pub fn is_hard_to_catch(group: Group, net: [NetPoint]) -> Bool {
+  low = max(group.mean_mg - 2.0 * group.spread_mg, 0.0)
+  high = group.mean_mg + 2.0 * group.spread_mg
+  inside = net.map(point => F64(point.weight_mg)).filter(weight => low <= weight <= high)
+  (inside + [low, high]).any(weight => {
+    net.any(point => 10.0 * plain_chance(net, weight) < point.chance)
+  })
+}

@@ -11,6 +11,9 @@
    strays.
 8. Unless there are too many of them, weights above my limit change nothing: the groups, grades and
    evidence, and what's said of the other shrimp, are exactly what I'd get without them.
+9. A group has a warning exactly when its rule says so, and a warning changes no number. It's hard
+   to catch if, at any weight from 0 up that's within two spreads of its mean, the net's chance is
+   under a tenth of its best. It's too narrow for the scale if its spread is half a step.
 
 ## Other rules that a user would notice
 - A weight that's set aside counts as a stray and as weighed for rule 7, so a few of them can refuse
@@ -31,6 +34,9 @@
   allowed.
 - A curve's mean stays between the lightest and the heaviest sampled shrimp. So a group that the net
   mostly misses is undercounted. It isn't refused.
+- A chance that's a tenth of the best but for rounding, such as 0.09 beside 0.9, isn't under it.
+- A group that's held at 3% of its mean, where that's over half a step, isn't too narrow for the
+  scale.
 - One or two weights that are far below or above the groups are strays, and three or more are real.
   So a few tiny runts or fast growers can go uncounted, but they're marked for the farmer to check.
 - Curves are cut off at a weight of 0, so a very wide group's average is above its `mean_mg`.

@@ -75,12 +75,14 @@ under that limit can still pass for shrimp. In the small caller's record, the li
 line such as `heaviest_believed 60`.
 
 Use a scale that's fine enough to tell the runts apart, since shrimp that all read the same can't be
-a group, and the sample is then refused as `FlatGroup`. If a group's spread is exactly half a step,
-it may really be narrower, and overcounted: runts of 4 g ± 0.3 g, on a gram scale and at the edge of
-the mesh, came out as 47% of a pond that had 40%.
+a group, and the sample is then refused as `FlatGroup`. A group whose spread is half a step is
+marked `is_too_narrow`. It may really be narrower, and overcounted: runts of 4 g ± 0.3 g, on a gram
+scale and at the edge of the mesh, came out as 47% of a pond that had 40%.
 
 Use a net that can catch the average runt. Runts of 5 g ± 1.5 g, through a mesh that lets 6 g slip,
-came out as 24% of a pond that had 40%. The sign is a group whose mean is the lightest sampled weight.
+came out as 24% of a pond that had 40%. A group is marked `is_hard_to_catch` if, anywhere within two
+spreads of its mean, the net's chance is under a tenth of its best. Neither warning changes a
+number, and a group that the net misses altogether gets no warning.
 
 Weigh 100 shrimp or more. In a simulated even pond, 13% of samples of 10 shrimp showed a split that
 wasn't there, and 1% of samples of 100 did. The groups are bell curves, so one lopsided group can be
@@ -124,6 +126,10 @@ It doesn't bound the rounding.
    believed weights alone, with no limit, get the same groups, grades and evidence, to the last bit,
    and the same is said of each of those shrimp. If they get an answer, so does the whole sample,
    unless it has too many strays. That the last group is the heaviest is only tested.
+9. **Warnings.** A group is too narrow exactly when its spread is half a step. Whether it's hard to
+   catch is asked of the pond's own net, over two spreads on each side of its mean. Finding a chance
+   under a tenth in that range is only tested. The shares and counts follow the formulas of 1 and 5,
+   which don't read the warnings.
 
 When `analyze` refuses, the limit, net point or chance that it names really is wrong, and
 `NetCatchesNothing` is true. Of the believed weights, `TooFewShrimp` is true, `OneReading` is only
@@ -137,8 +143,9 @@ comes first. Otherwise it adds the strays of the chosen fit.
   `Uncatchable` for a good record, and `FlatGroup` for any with three equal weights. This is tried on
   generated weights and nets.
 - That runts which all read the same are refused, and not left out of the harvest.
-- The likelihood, each shrimp's group and each grade's count and kilograms, against a slow model
-  that works them out from the returned groups, with none of the library's code.
+- The likelihood, each shrimp's group, each grade's count and kilograms, and which groups are hard
+  to catch, against a slow model that works them out from the returned groups, with none of the
+  library's code.
 - The fitting and the correction for the net, against simulated ponds and counts worked out by hand.
   The search uses a fixed set of starts, so it can miss the very best fit.
 - That a second or third group is compared with a fit that's no worse than two groups joined.

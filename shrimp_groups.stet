@@ -98,6 +98,13 @@ export fn analyze(weights_mg: [Milligrams], pond: Pond) -> Analysis fails Proble
     }
   }
 
+  claim if succeeds {
+    every group in result.groups {
+      (mean, reach) = (group.mean_mg, 2.0 * group.spread_mg)
+      group.is_hard_to_catch == Net(pond.net).is_poor_between(mean - reach, mean + reach)
+    }
+  }
+
   // A weight above the farm's limit is marked as a stray, in the heaviest group.
   claim if succeeds {
     every at, weight in weights_mg {
@@ -167,7 +174,7 @@ export fn analyze(weights_mg: [Milligrams], pond: Pond) -> Analysis fails Proble
   }
 
   (fit, evidence) = supported_fit(sample)
-  groups = fit.groups()
+  groups = fit.groups(sample)
   shrimp = weights_mg.map(weight => membership(weight, fit, sample, pond))
   proof set_aside_are_strays(fit, sample, weights_mg, pond, 0)
   strays.check_count(shrimp.count(each => each.is_stray), shrimp.size)

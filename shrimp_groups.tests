@@ -914,3 +914,8 @@ test "each group has just the warnings that its rules give" (picks: [u8; 2], see
 
   expect_answer(typical_cast(cohorts, net, 60, 1_000), gram_pond(net))
 }
+
+test "a group can have both warnings" {
+  analysis = analyze(even_sample + tally([(28, 3), (2, 4)]), gram_pond(ramp(9, 0.05, 10)))
+  expect warnings(analysis) == [(true, true), (false, false)]
+}

@@ -55,6 +55,9 @@ const tolerance = 1e-9
 
 const max_halvings = 12
 
+// The net should catch a group well for this many spreads on each side of its mean.
+const spreads_to_catch = 2.0
+
 // The curve is wide enough for the sample's scale, and `caught` is what its net catches of the
 // curve.
 pub spec fn Curve.suits(self, sample: Sample) -> Bool {
@@ -135,8 +138,13 @@ pub fn Mixture.lightest_first(self, sample: Sample) -> Mixture {
 }
 
 // Undoes the net's bias: the less of a curve that's caught, the more each catch stands for.
-pub fn Mixture.groups(self) -> List<Group> {
+pub fn Mixture.groups(self, sample: Sample) -> List<Group> {
   claim @stands_for(result)
+  claim every group in result {
+    (mean, reach) = (group.mean_mg, 2.0 * group.spread_mg)
+    group.is_hard_to_catch == sample.net.is_poor_between(mean - reach, mean + reach)
+      and group.is_too_narrow == (group.spread_mg == 0.5 * F64(sample.scale_step))
+  }
 
   // Working relative to this keeps the sum from overflowing, however small the chances are.
   least_caught = @curves.map(curve => curve.caught.mass).min() else panic("a mixture has a curve")
@@ -147,7 +155,14 @@ pub fn Mixture.groups(self) -> List<Group> {
   prove identical(sizes.sum(), pond_sizes(@curves).sum())
   List.filled_by(@curves.size, at => {
     bell = @curves[at].bell
-    Group { mean_mg: bell.mean, spread_mg: bell.spread, share: sizes[at] / sizes.sum() }
+    reach = spreads_to_catch * bell.spread
+    Group {
+      mean_mg: bell.mean,
+      spread_mg: bell.spread,
+      share: sizes[at] / sizes.sum(),
+      is_hard_to_catch: sample.net.is_poor_between(bell.mean - reach, bell.mean + reach),
+      is_too_narrow: bell.spread == sample.finest_spread(),
+    }
   })
 }
 

@@ -113,5 +113,6 @@ test "a group that the net seldom catches is a larger share of the pond than of 
   sample = Sample(cast(split_pond, coarse_net, 20_000, 1), Net(coarse_net), 100)
   fit = start(sample, [9_000.0, 14_000.0]).improved(sample, 1_000)
   expect fit.curves[0].catch_share.is_near(0.2, 0.01)
-  expect fit.groups()[0].share.is_near(0.4, 0.01) and fit.groups()[1].share.is_near(0.6, 0.01)
+  groups = fit.groups(sample)
+  expect groups[0].share.is_near(0.4, 0.01) and groups[1].share.is_near(0.6, 0.01)
 }

@@ -12,6 +12,10 @@ pub data NetPoint { weight_mg: u32, chance: F64 }
 // sample, so the bands' factors are scaled to make the best one 1.
 pub type Net { bands: List<Band> }
 
+// A factor under this is poor. Rounding takes a ratio such as 0.09 / 0.9 just under 0.1, so this
+// leaves room for it, and a chance of exactly a tenth of the best isn't poor.
+const poor_factor = 0.1 - 1e-15
+
 // The chance runs in a straight line from each point to the next, and is level beyond the ends.
 pub fn Net.new(points: [NetPoint]) -> Net fails Problem {
   claim succeeds
@@ -60,6 +64,15 @@ pub fn Net.around(self, weight_mg: u32, scale_step: u32) -> List<Band> {
   }
 
   parts
+}
+
+// Returns true if the chance is under a tenth of the net's best at any weight in the range, from 0
+// up. A band's factor is a straight line, so it's least at one end of the band's part of the range.
+pub fn Net.is_poor_between(self, lightest: F64, heaviest: F64) -> Bool {
+  @bands.any(band => {
+    (low, high) = (max(band.low, lightest), min(band.high, heaviest))
+    low < high and min(band.factor(low), band.factor(high)) < poor_factor
+  })
 }
 
 // Returns the moments of the part of a curve that the net catches.

@@ -44,3 +44,36 @@ test "a net that makes no sense is refused" {
   )
   expect Net(points([(5, 0.5), (each<u32>(4, 5), 0.6)])) fails :net_out_of_order(1)
 }
+
+test "a chance of exactly a tenth of the best isn't poor, however it's rounded" {
+  best = F64(each(1..=100))
+  for (tenth, is_poor) in [(best / 1_000.0, false), (best / 1_000.0 * (1.0 - 1e-12), true)] {
+    net = Net(points([(4_000, tenth), (8_000, best / 100.0), (20_000, tenth)]))
+    expect net.is_poor_between(-1_000.0, 5_000.0) == is_poor
+    expect net.is_poor_between(9_000.0, 30_000.0) == is_poor
+  }
+}
+
+// The chances are whole percents, so each milligram can be tried with no rounding.
+test "a net is poor in a range exactly when it is at some weight in it, from 0 up" (
+  picks: [u8; 4],
+  first: u8,
+  width: u8,
+) {
+  percents = picks.map(pick => [0, 1, 5, 7, 9, 10, 50, 70, 90, 100][pick % 10])
+  best = percents.max() else panic("there are four points")
+  if best == 0 { return }
+
+  net = Net(points(List.filled_by(4, at => (u32(10 * at), F64(percents[at]) / 100.0))))
+  low = Int(first % 45) - 5
+  high = max(low, 0) + 1 + Int(width % 25)
+
+  var is_poor = false
+  for weight in max(low, 0)..=high {
+    (before, along) = (min(weight / 10, 3), weight % 10)
+    thousandths = percents[before] * (10 - along) + percents[min(before + 1, 3)] * along
+    if thousandths < best { is_poor = true }
+  }
+
+  expect net.is_poor_between(F64(low), F64(high)) == is_poor
+}

@@ -125,13 +125,16 @@ pub fn Sample.stands_alone(self, reading: Milligrams) -> Bool {
 // shrimp where the net seldom catches them.
 pub fn Sample.allowed_mean(self, mean: F64) -> F64 { limited(mean, @lightest(), @heaviest()) }
 
+// Returns the least spread that the scale can show.
+pub fn Sample.finest_spread(self) -> F64 { min_spread_in_steps * F64(@scale_step) }
+
 // Returns the nearest curve that this sample can be evidence for. A narrower one could collapse
 // onto one reading.
 pub fn Sample.allowed_bell(self, mean: F64, spread: F64) -> Bell {
   claim is_wide_enough(result.mean, result.spread, @scale_step)
 
   allowed = @allowed_mean(mean)
-  narrowest = max(min_spread_in_steps * F64(@scale_step), min_relative_spread * allowed)
+  narrowest = max(@finest_spread(), min_relative_spread * allowed)
   widest = max(narrowest, @heaviest() - @lightest())
   Bell { mean: allowed, spread: limited(spread, narrowest, widest) }
 }

@@ -82,7 +82,8 @@ scale and at the edge of the mesh, came out as 47% of a pond that had 40%.
 Use a net that can catch the average runt. Runts of 5 g ± 1.5 g, through a mesh that lets 6 g slip,
 came out as 24% of a pond that had 40%. A group is marked `is_hard_to_catch` if, anywhere within two
 spreads of its mean, the net's chance is under a tenth of its best. Neither warning changes a
-number, and a group that the net misses altogether gets no warning.
+number, and a group that the net misses altogether gets no warning. The small caller prints each
+warning beside its group.
 
 Weigh 100 shrimp or more. In a simulated even pond, 13% of samples of 10 shrimp showed a split that
 wasn't there, and 1% of samples of 100 did. The groups are bell curves, so one lopsided group can be

@@ -40,7 +40,14 @@ fn write_groups(out: &mut impl Write, analysis: &Analysis) -> io::Result<()> {
     for (number, group) in (1..).zip(&analysis.groups) {
         let (mean, spread) = (grams(group.mean_mg), grams(group.spread_mg));
         let percent = 100.0 * group.share;
-        writeln!(out, "  {number}: {mean:.1} g ± {spread:.1} g, {percent:.1}% of the pond")?;
+        write!(out, "  {number}: {mean:.1} g ± {spread:.1} g, {percent:.1}% of the pond")?;
+        if group.is_hard_to_catch {
+            write!(out, "; hard to catch, so use another net")?;
+        }
+        if group.is_too_narrow {
+            write!(out, "; too narrow for the scale, so use a finer scale")?;
+        }
+        writeln!(out)?;
     }
     Ok(())
 }

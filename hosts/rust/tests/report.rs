@@ -60,3 +60,20 @@ fn too_many_strays_are_refused_with_their_number() {
         ": 14 shrimp would be strays, so check the weights, the heaviest believed and the net\n";
     assert!(String::from_utf8(output.stderr).unwrap().ends_with(reason));
 }
+
+#[test]
+fn each_warning_is_beside_its_group_and_says_what_to_do() {
+    let hard = "; hard to catch, so use another net";
+    let narrow = "; too narrow for the scale, so use a finer scale";
+    let even_runts = format!("weights 4 4{}", " 3".repeat(28));
+    for (lines, expected) in [
+        ("net 6 0\nnet 7 1\nweights 6 7 7 7 7 7 7 8 8 9".to_string(), hard.to_string()),
+        (format!("net 0 1\n{even_runts}"), narrow.to_string()),
+        (format!("net 9 0.05\nnet 10 1\n{even_runts}"), format!("{hard}{narrow}")),
+    ] {
+        let report = String::from_utf8(run_on_even_sample("runts.txt", &lines).stdout).unwrap();
+        let warnings: Vec<&str> =
+            report.lines().filter_map(|line| Some(line.split_once("% of the pond")?.1)).collect();
+        assert_eq!(warnings, [expected.as_str(), ""]);
+    }
+}

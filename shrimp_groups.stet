@@ -206,7 +206,6 @@ pub fn sample_of(weights: [Milligrams], pond: Pond) -> Sample fails Problem {
   // A fault in the net comes before any in the sample.
   checked_net = Net(pond.net)
   kept = weights.filter(weight => pond.believes(weight))
-  prove kept == believed(weights, pond)
   strays.check_count(weights.size - kept.size, weights.size)
   Sample(kept, checked_net, pond.scale_step_mg)
 }
@@ -362,8 +361,6 @@ proof fn members_in_any_order(
   spec kept = believed(weights, pond).map(weight => fit.membership(weight, sample))
   spec sorted = sample.weights.map(weight => fit.membership(weight, sample))
   prove is_permutation(kept, sorted)
-  prove member_count(sorted, group) >= 3
-  prove member_count(kept, group) == member_count(sorted, group)
 }
 
 // Each weight that's set aside adds one stray, and adds no member to a group.

@@ -787,33 +787,55 @@ test "three lost decimal points add nothing to the harvest, if the farm doesn't 
 
 // The limit is at or just above the heaviest real weight. The others come anywhere in the sample,
 // and the net can't catch the heaviest of them.
+fn expect_set_aside_changes_nothing(set_aside: Size, margin_mg: u32, seed: u64) {
+  (simulated_weights, usual) = simulated(seed)
+  real = simulated_weights.filter(weight => weight < 100_000)
+  limit = Milligrams((real.max() else panic("there are shrimp")) + margin_mg)
+  unlimited = Pond { ..usual, net: usual.net + [NetPoint { weight_mg: 900_000, chance: 0.0 }] }
+  record = Pond { ..unlimited, heaviest_believed_mg: limit }
+
+  var weights = copy real, rng = random.new(seed)
+  for _ in 0..set_aside {
+    excess = [u32(1), 100, 150_000, 15_000_000][rng.below(4)]
+    weights.insert(rng.below(weights.size + 1), limit + excess)
+  }
+
+  if set_aside > weights.size / 10 {
+    expect analyze(weights, record) fails :too_many_strays(set_aside)
+    return
+  }
+
+  var expected = analyze(real, unlimited) catch problem {
+    expect analyze(weights, record) fails problem
+    return
+  }
+
+  stray = Membership { group: expected.groups.size - 1, confidence: 0.0, is_stray: true }
+  for at, weight in weights {
+    if weight > limit { expected.shrimp.insert(at, stray) }
+  }
+
+  marked = expected.shrimp.count(shrimp => shrimp.is_stray)
+  if marked > weights.size / 10 {
+    expect analyze(weights, record) fails :too_many_strays(marked)
+  } else {
+    expect analyze(weights, record) == expected
+  }
+}
+
 test "weights above the farm's limit change nothing, unless there are too many strays" (
   picks: [u8; 2],
   seed: u64,
 ) {
   set_time_limit(120s)
-  (simulated_weights, usual) = simulated(seed)
-  real = simulated_weights.filter(weight => weight < 100_000)
-  limit = Milligrams((real.max() else panic("there are shrimp")) + picks[0] % 3)
-  unlimited = Pond { ..usual, net: usual.net + [NetPoint { weight_mg: 900_000, chance: 0.0 }] }
+  expect_set_aside_changes_nothing(picks[0] % 8, picks[1] % 3, seed)
+}
 
-  var weights = copy real, expected = analyze(real, unlimited), rng = random.new(seed)
-  stray = Membership { group: expected.groups.size - 1, confidence: 0.0, is_stray: true }
-  set_aside = Int(picks[1] % 8)
-  for _ in 0..set_aside {
-    at = rng.below(weights.size + 1)
-    weights.insert(at, limit + [u32(1), 100, 150_000, 15_000_000][rng.below(4)])
-    expected.shrimp.insert(at, stray)
-  }
-
-  record = Pond { ..unlimited, heaviest_believed_mg: limit }
-  (marked, allowed) = (expected.shrimp.count(shrimp => shrimp.is_stray), weights.size / 10)
-  if marked <= allowed {
-    expect analyze(weights, record) == expected
-  } else {
-    named = if set_aside > allowed { set_aside } else { marked }
-    expect analyze(weights, record) fails :too_many_strays(named)
-  }
+test "weights above the farm's limit don't change a refusal for runts that tie" {
+  seed: u64 = 6_018_422_980_550_535_596
+  (weights, record) = simulated(seed)
+  expect analyze(weights, record) fails :flat_group(6_000)
+  expect_set_aside_changes_nothing(each(0, 3), 0, seed)
 }
 
 test "a weight at the farm's limit is believed, and one above it isn't" {

@@ -37,8 +37,9 @@
 - A chance that's a tenth of the best but for rounding, such as 0.09 beside 0.9, isn't under it.
 - A group that's held at 3% of its mean, where that's over half a step, isn't too narrow for the
   scale.
-- One or two weights that are far below or above the groups are strays, and three or more are real.
-  So a few tiny runts or fast growers can go uncounted, but they're marked for the farmer to check.
+- One or two weights that are far below or above the groups are strays, and three or more that can
+  be a group are real. So a few tiny runts or fast growers can go uncounted, but they're marked for
+  the farmer to check.
 - Curves are cut off at a weight of 0, so a very wide group's average is above its `mean_mg`.
 - A giant is a weight that's over three times the third heaviest, and isn't one of the three
   lightest. A third of a stray is expected above that limit for each giant, thinning out with the

@@ -154,6 +154,10 @@ export fn analyze(weights_mg: [Milligrams], pond: Pond) -> Analysis fails Proble
   }
 
   // Otherwise the strays are those and the fit's own, and only their number can refuse a fit.
+  claim if fails :too_many_strays(_) and not is_too_many(set_aside, weights_mg.size) {
+    harvest.check_limits(limits) succeeds and supported_fit(sample_of(weights_mg, pond)) succeeds
+  }
+
   claim if harvest.check_limits(limits) succeeds
       and sample_of(weights_mg, pond) returns judged
       and supported_fit(judged) returns (chosen, _) {

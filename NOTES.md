@@ -1,10 +1,19 @@
 # Notes
 
+## Open questions
+- Should a link take more than it does? One believed weight is enough, even a stray's, and even if
+  the other net caught nothing like it. So a tray with only runts, whose chance for big shrimp is a
+  quarter, is linked to a coarse net's big ones, and the likeliest pond then has almost none of
+  them. That's answered, with no warning.
+- "A group held at 3% of its mean still gets no warning" is taken as the rule, and not as a fault to
+  mend, since one catch has to keep its answer. Was a warning wanted?
+
 ## Rules that must always hold
 1. The grade counts add up exactly to the population that I stated.
 2. I'm only told of an extra group if it improves the fit by more than its penalty.
 3. No group is just one shrimp, or just one reading of my scale.
-4. The order in which I weighed the shrimp never changes the answer.
+4. Reordering my catches or their shrimp, or splitting a catch into several with the same net,
+   changes nothing in the groups, grades, evidence or what's said of any shrimp.
 5. The answer describes my pond, and not my net: sizes that slip through still get counted.
 6. A record that makes no sense is refused with a reason, and never answered with a guess.
 7. I never get an answer in which more than four shrimp, and more than a tenth of my sample, are
@@ -12,14 +21,26 @@
 8. Unless there are too many of them, weights above my limit change nothing: the groups, grades and
    evidence, and what's said of the other shrimp, are exactly what I'd get without them.
 9. A group has a warning exactly when its rule says so, and a warning changes no number. It's hard
-   to catch if, at any weight from 0 up that's within two spreads of its mean, the net's chance is
-   under a tenth of its best. It's too narrow for the scale if its spread is half a step.
+   to catch if there's a weight, from 0 up and within two spreads of its mean, at which each net
+   that caught one of its shrimp, strays apart, has under a tenth of its own best chance. It's too
+   narrow for the scale if its spread is half a step.
+10. I never get an answer from catches that aren't all linked, directly or through others. Two are
+    linked if their nets have the same points, or if either has a believed weight at which both nets
+    have at least a tenth of their own best chance.
+11. One catch gets the same answer from either call, and every rule above holds for several.
 
 ## Other rules that a user would notice
+- A fit's log-likelihood is the sum of each catch's, with the same pond seen through that catch's
+  net. A catch's size says nothing about the pond. Each shrimp is judged through its own net.
+- The sample is all the catches together, in every rule that counts or ranks shrimp. A catch with no
+  believed weight has its net checked and its strays counted, and plays no other part.
 - A weight that's set aside counts as a stray and as weighed for rule 7, so a few of them can refuse
   a sample that already has strays. Every other rule below goes by the believed weights alone.
-- Faults in the grade limits come first, and then those in the net. Next, if those set aside are too
-  many by themselves, the sample is refused with just their number, and nothing is fitted.
+- Refusals come in this order: grade limits, a faulty net, too many set aside (with just their
+  number), too few shrimp (also for no catches), an uncatchable weight, unlinked catches, and then
+  those of the fit. A faulty net is named by the first catch that has one.
+- A link goes by the chances at the weight as it's written, and not at others that round to it. Nets
+  whose chances are only in proportion don't have the same points.
 - The penalty is the Bayesian information criterion's: 1.5 ln n of log-likelihood for each extra
   group in a sample of n shrimp.
 - Three groups are accepted if they beat two by more than one penalty and one by more than two, even
@@ -54,8 +75,8 @@
 - The strays that count for rule 7 are those of the fit that the evidence chose. No other fit is
   tried, and a sample that's refused as `OneReading`, `FlatGroup` or `NoFit` keeps that reason.
 - A reading stands for every weight that rounds to it, each at the net's own chance. So a spread is
-  the pond's, without what the rounding adds. A sample with a reading that the net can't give is
-  refused, and the error names the lightest such weight.
+  the pond's, without what the rounding adds. A sample with a reading that its own net can't give is
+  refused, and the error names the lightest such weight, and the first catch where it's uncatchable.
 - Two shrimp read the same only if their weights are equal. Weights aren't rounded to the step.
 - A sample with no fit for one group is refused as `OneReading` if over half of it reads the same
   and no other weight is within a step of that. It's `FlatGroup` if there are fewer such shrimp, but
@@ -63,6 +84,6 @@
 - A sample is refused as `FlatGroup` if a fit was thrown out only because a group's shrimp all read
   the same, and it beats the fit that would be returned by more than a penalty, once each has paid
   for its groups. If it's closer than that, those shrimp join another group or are strays.
-- Only the ratios between the net's chances matter.
+- Only the ratios between each net's own chances matter.
 - Grade counts are rounded by the largest remainder, and a tie goes to the lighter grade.
 - Any population from 0 up is accepted, even one that's smaller than the sample.

@@ -339,7 +339,7 @@ fn supported_fit(sample: Sample) -> (Mixture, Evidence) fails Problem {
 
   // A group can't be one reading, but the next best fit may lose those shrimp or smear them.
   for at, found in [one.flat, two.flat, three.flat] {
-    if found is some(flat) and evidence.is_outdone(count, at + 1, flat.log_likelihood) {
+    if found is some(flat) and evidence.is_outdone(count, at + 1, flat.fit.log_likelihood) {
       fail :flat_group(flat.reading)
     }
   }

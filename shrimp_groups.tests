@@ -74,19 +74,47 @@ fn has_lone_majority(weights: [Milligrams], step: Milligrams) -> Bool {
   })
 }
 
-// This is the only excuse for `flat_group`: enough shrimp for a group read that, and none reads
-// within a step of them, unless it's also within a step of another tie that it may belong with.
+// This is one excuse for `flat_group`: enough shrimp for a group read that, and none reads within a
+// step of them.
 fn has_lone_tie(weights: [Milligrams], reading: u32, step: Milligrams) -> Bool {
-  other_ties = Set.of(weights)
-    .keys()
-    .filter(other => other != reading and weights.count(weight => weight == other) >= 3)
   weights.count(weight => weight == reading) >= 3
-    and weights
-      .filter(weight => are_neighbors(weight, reading, step))
-      .all(weight => other_ties.any(tie => are_neighbors(weight, tie, step)))
+    and not weights.any(weight => 0 < (Int(weight) - Int(reading)).abs() <= step)
 }
 
-fn are_neighbors(a: u32, b: u32, step: Milligrams) -> Bool { 0 < (Int(a) - Int(b)).abs() <= step }
+// The only other is the rule itself. A fit's only fault is a group that all reads this, and it
+// beats the fit that would be returned by more than a penalty, once each has paid for its groups.
+fn meets_flat_rule(sample: Sample, reading: u32) -> Bool {
+  var one = best_fits(sample, 1, none)
+  var two = best_fits(sample, 2, one.best)
+  three = best_fits(sample, 3, two.best)
+  two.try_joining(three.best, sample)
+  one.try_joining(two.best, sample)
+
+  penalty = 1.5 * F64(sample.weights.size).ln()
+  sound = [one, two, three].filter_map(found => found.best)
+  returned = sound.map(fit => after_paying(fit, penalty)).max() else return false
+  [one, two, three].any(found => {
+    found.flat is some(flat)
+      and is_only_flat(flat.fit, sample, reading)
+      and after_paying(flat.fit, penalty) > returned + penalty
+  })
+}
+
+fn after_paying(fit: Mixture, penalty: F64) -> F64 {
+  fit.log_likelihood - F64(fit.curves.size) * penalty
+}
+
+// Every group has enough shrimp, and one has no reading but this.
+fn is_only_flat(fit: Mixture, sample: Sample, reading: u32) -> Bool {
+  var members = List.filled(fit.curves.size, List<Milligrams>())
+  for weight in sample.weights {
+    said = fit.membership(weight, sample)
+    if not said.is_stray { members[said.group].push(weight) }
+  }
+
+  members.all(group => group.size >= 3)
+    and members.any(group => group.all(weight => weight == reading))
+}
 
 // Returns how many shrimp the chosen fit marks, whether or not that's too many for an answer.
 fn strays_in_fit(weights: [Milligrams], record: Pond) -> Int {
@@ -99,6 +127,7 @@ fn is_excused(problem: Problem, weights: [Milligrams], record: Pond) -> Bool {
   match problem {
     :one_reading => has_lone_majority(weights, record.scale_step_mg)
     :flat_group(reading) => has_lone_tie(weights, reading, record.scale_step_mg)
+      or meets_flat_rule(sample_of(weights, record), reading)
     :too_many_strays(count) =>
       count > max(4, weights.size / 10) and count == strays_in_fit(weights, record)
     else => false
@@ -272,6 +301,11 @@ test "an answer counts the runts, however many there are and however they tie" (
 test "a tie is refused when its only neighbor belongs with another tie" {
   weights = tally([(11, 1), (1, 2), (7, 3), (1, 11), (1, 15), (1, 36)])
   expect analyze(weights, gram_pond()) fails :flat_group(3_000)
+  expect is_excused(:flat_group(3_000), weights, gram_pond())
+}
+
+test "the ties of an ordinary sample are no excuse for refusing it" {
+  expect not is_excused(:flat_group(1_000 * u32(each(12..=18))), even_sample, gram_pond())
 }
 
 test "shrimp that all read the same are refused" {

@@ -25,7 +25,7 @@ pub data Fits {
   flat: FlatFit?,
 }
 
-pub data FlatFit { reading: Milligrams, log_likelihood: F64 }
+pub data FlatFit { reading: Milligrams, fit: Mixture }
 
 // The best fit has that many curves and hasn't collapsed, and a flat one names a real tie.
 pub spec fn Fits.are_sound(self, sample: Sample, curve_count: Int) -> Bool {
@@ -80,10 +80,8 @@ fn Fits.try_starts(edit self, starts: [Mixture], sample: Sample) {
     fit = trial.improved(sample, final_rounds).lightest_first(sample)
     if not fit.log_likelihood.is_finite() { continue }
     if fit.has_collapsed(sample) {
-      is_ahead = @flat is not some(leader) or fit.log_likelihood > leader.log_likelihood
-      if is_ahead and fit.flat_reading(sample) is some(reading) {
-        @flat = FlatFit { reading, log_likelihood: fit.log_likelihood }
-      }
+      is_ahead = @flat is not some(leader) or fit.log_likelihood > leader.fit.log_likelihood
+      if is_ahead and fit.flat_reading(sample) is some(reading) { @flat = FlatFit { reading, fit } }
 
       continue
     }

@@ -101,7 +101,7 @@ export fn analyze(weights_mg: [Milligrams], pond: Pond) -> Analysis fails Proble
   claim if succeeds {
     every group in result.groups {
       (mean, reach) = (group.mean_mg, 2.0 * group.spread_mg)
-      group.is_hard_to_catch == Net(pond.net).is_poor_between(mean - reach, mean + reach)
+      group.is_hard_to_catch == net.are_poor_between([Net(pond.net)], mean - reach, mean + reach)
     }
   }
 

@@ -975,3 +975,9 @@ test "a group can have both warnings" {
   analysis = analyze(even_sample + tally([(28, 3), (2, 4)]), gram_pond(ramp(9, 0.05, 10)))
   expect warnings(analysis) == [(true, true), (false, false)]
 }
+
+test "a group that's held at 3% of its mean gets no warning" {
+  analysis = analyze(tally([(28, 30), (2, 31)]), gram_pond())
+  expect analysis.groups[0].spread_mg == 0.03 * analysis.groups[0].mean_mg
+  expect warnings(analysis) == [(false, false)]
+}

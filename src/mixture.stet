@@ -6,7 +6,7 @@
 // those densities that is maximized, and that is what corrects for the net and for the scale.
 
 import ./bell { Band, Bell, Moments }
-import ./net { Net }
+import ./net { Net, are_poor_between }
 import ./sample { Milligrams, Reading, Sample, is_wide_enough, min_members }
 
 pub type Curve {
@@ -142,7 +142,7 @@ pub fn Mixture.groups(self, sample: Sample) -> List<Group> {
   claim @stands_for(result)
   claim every group in result {
     (mean, reach) = (group.mean_mg, 2.0 * group.spread_mg)
-    group.is_hard_to_catch == sample.net.is_poor_between(mean - reach, mean + reach)
+    group.is_hard_to_catch == are_poor_between([sample.net], mean - reach, mean + reach)
       and group.is_too_narrow == (group.spread_mg == 0.5 * F64(sample.scale_step))
   }
 
@@ -160,7 +160,7 @@ pub fn Mixture.groups(self, sample: Sample) -> List<Group> {
       mean_mg: bell.mean,
       spread_mg: bell.spread,
       share: sizes[at] / sizes.sum(),
-      is_hard_to_catch: sample.net.is_poor_between(bell.mean - reach, bell.mean + reach),
+      is_hard_to_catch: are_poor_between([copy sample.net], bell.mean - reach, bell.mean + reach),
       is_too_narrow: bell.spread == sample.finest_spread(),
     }
   })

@@ -12,6 +12,9 @@ pub data NetPoint { weight_mg: u32, chance: F64 }
 // sample, so the bands' factors are scaled to make the best one 1.
 pub type Net { bands: List<Band> }
 
+// The weights between these two.
+data Span { low: F64, high: F64 }
+
 // A factor under this is poor. Rounding takes a ratio such as 0.09 / 0.9 just under 0.1, so this
 // leaves room for it, and a chance of exactly a tenth of the best isn't poor.
 const poor_factor = 0.1 - 1e-15
@@ -66,13 +69,31 @@ pub fn Net.around(self, weight_mg: u32, scale_step: u32) -> List<Band> {
   parts
 }
 
-// Returns true if the chance is under a tenth of the net's best at any weight in the range, from 0
-// up. A band's factor is a straight line, so it's least at one end of the band's part of the range.
-pub fn Net.is_poor_between(self, lightest: F64, heaviest: F64) -> Bool {
-  @bands.any(band => {
-    (low, high) = (max(band.low, lightest), min(band.high, heaviest))
-    low < high and min(band.factor(low), band.factor(high)) < poor_factor
-  })
+// Returns true if there's a weight in the range, from 0 up, at which each of the nets has under a
+// tenth of its own best chance.
+pub fn are_poor_between(nets: [Net], lightest: F64, heaviest: F64) -> Bool {
+  var spans: List<Span> = [Span { low: lightest, high: heaviest }]
+  for net in nets { spans = spans.flat_map(span => net.poor_parts(span)) }
+
+  not spans.is_empty()
+}
+
+fn Net.poor_parts(self, span: Span) -> List<Span> {
+  @bands.filter_map(poor_span)
+    .map(poor => Span { low: max(poor.low, span.low), high: min(poor.high, span.high) })
+    .filter(both => both.low < both.high)
+}
+
+// A band's factor is a straight line, so it crosses the limit at most once.
+fn poor_span(band: Band) -> Span? {
+  crossing =
+    band.low + (band.high - band.low) * ((poor_factor - band.at_low) / (band.at_high - band.at_low))
+  match (band.at_low < poor_factor, band.at_high < poor_factor) {
+    (true, true) => Span { low: band.low, high: band.high }
+    (true, false) => Span { low: band.low, high: crossing }
+    (false, true) => Span { low: crossing, high: band.high }
+    (false, false) => none
+  }
 }
 
 // Returns the moments of the part of a curve that the net catches.

@@ -49,8 +49,8 @@ test "a chance of exactly a tenth of the best isn't poor, however it's rounded" 
   best = F64(each(1..=100))
   for (tenth, is_poor) in [(best / 1_000.0, false), (best / 1_000.0 * (1.0 - 1e-12), true)] {
     net = Net(points([(4_000, tenth), (8_000, best / 100.0), (20_000, tenth)]))
-    expect net.is_poor_between(-1_000.0, 5_000.0) == is_poor
-    expect net.is_poor_between(9_000.0, 30_000.0) == is_poor
+    expect are_poor_between([net], -1_000.0, 5_000.0) == is_poor
+    expect are_poor_between([net], 9_000.0, 30_000.0) == is_poor
   }
 }
 
@@ -75,5 +75,33 @@ test "a net is poor in a range exactly when it is at some weight in it, from 0 u
     if thousandths < best { is_poor = true }
   }
 
-  expect net.is_poor_between(F64(low), F64(high)) == is_poor
+  expect are_poor_between([net], F64(low), F64(high)) == is_poor
+}
+
+test "nets that are each poor in a range needn't be poor at one weight" {
+  falling = Net(points([(1_000, 1.0), (2_000, 0.0)]))
+  (opening, is_poor) = each<(u32, Bool)>((1_000, false), (1_800, false), (1_801, true))
+  rising = Net(points([(opening, 0.0), (opening + 1_000, 0.5)]))
+  expect are_poor_between([falling, rising], 0.0, 5_000.0) == is_poor
+  expect are_poor_between([rising, falling], 0.0, 5_000.0) == is_poor
+}
+
+// A chance changes by 10, 20, 30, 70, 80, 90 or 100% between points, so it can only cross a
+// tenth at a whole 504th of the way. Every 1,008th is tried, with no rounding.
+test "nets are poor together exactly when they all are at some weight" (picks: [[u8; 3]; 3]) {
+  percents = picks.map(net => net.map(pick => [0, 10, 20, 30, 100][pick % 5]) + [100])
+  nets = percents.map(net => {
+    Net(points(List.filled_by(4, at => (u32(10 * at), F64(net[at]) / 100.0))))
+  })
+
+  var is_poor = false
+  for before in 0..3 {
+    for along in 0..1_008 {
+      if percents.all(net => net[before] * (1_008 - along) + net[before + 1] * along < 10_080) {
+        is_poor = true
+      }
+    }
+  }
+
+  expect are_poor_between(nets, 0.0, 30.0) == is_poor
 }

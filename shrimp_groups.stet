@@ -5,7 +5,7 @@ import ./src/harvest { Grade, Population }
 import ./src/mixture { Group, Membership, Mixture, has_two_readings, member_count }
 import ./src/net { Net, NetPoint, can_catch }
 import ./src/problem { Problem }
-import ./src/sample { Milligrams, Sample, is_wide_enough }
+import ./src/sample { Milligrams, Sample, Shrimp, is_wide_enough }
 import ./src/search { best_fits }
 import ./src/strays
 
@@ -68,7 +68,7 @@ export fn analyze(weights_mg: [Milligrams], pond: Pond) -> Analysis fails Proble
   }
 
   // The net that the fit allows for, and that its shares are corrected for, is the pond's own.
-  claim if succeeds { sample_of(weights_mg, pond).net.follows(pond.net) }
+  claim if succeeds { sample_of(weights_mg, pond).nets[0].follows(pond.net) }
 
   // Every shrimp has a group, and every group has at least three shrimp that aren't strays.
   claim if succeeds { result.shrimp.size == weights_mg.size }
@@ -174,7 +174,7 @@ export fn analyze(weights_mg: [Milligrams], pond: Pond) -> Analysis fails Proble
   prove every weight in believed(weights_mg, pond) {
     can_catch(pond.net, weight, pond.scale_step_mg)
   } by {
-    net.a_chance_needs_a_point(sample.net, pond.net, weight, pond.scale_step_mg)
+    net.a_chance_needs_a_point(sample.nets[0], pond.net, weight, pond.scale_step_mg)
   }
 
   (fit, evidence) = supported_fit(sample)
@@ -211,7 +211,7 @@ pub fn sample_of(weights: [Milligrams], pond: Pond) -> Sample fails Problem {
   checked_net = Net(pond.net)
   kept = weights.filter(weight => pond.believes(weight))
   strays.check_count(weights.size - kept.size, weights.size)
-  Sample(kept, checked_net, pond.scale_step_mg)
+  Sample(kept.map(weight => Shrimp { weight, net: 0 }), [checked_net], pond.scale_step_mg)
 }
 
 fn Pond.believes(self, weight: Milligrams) -> Bool {
@@ -220,7 +220,7 @@ fn Pond.believes(self, weight: Milligrams) -> Bool {
 }
 
 fn membership(weight: Milligrams, fit: Mixture, sample: Sample, pond: Pond) -> Membership {
-  if pond.believes(weight) { return fit.membership(weight, sample) }
+  if pond.believes(weight) { return fit.membership(Shrimp { weight, net: 0 }, sample) }
   Membership { group: fit.curves.size - 1, confidence: 0.0, is_stray: true }
 }
 
@@ -275,7 +275,9 @@ pub spec fn believed(weights: [Milligrams], pond: Pond) -> [Milligrams] {
 }
 
 spec fn strays_of(fit: Mixture, sample: Sample, weights: [Milligrams]) -> Int {
-  weights.map(weight => fit.membership(weight, sample)).count(each => each.is_stray)
+  weights
+    .map(weight => fit.membership(Shrimp { weight, net: 0 }, sample))
+    .count(each => each.is_stray)
 }
 
 // There are more than four strays, and they're more than a tenth of all that were weighed.
@@ -362,8 +364,9 @@ proof fn members_in_any_order(
   claim member_count(weights.map(weight => membership(weight, fit, sample, pond)), group) >= 3
 
   set_aside_are_strays(fit, sample, weights, pond, group)
-  spec kept = believed(weights, pond).map(weight => fit.membership(weight, sample))
-  spec sorted = sample.weights.map(weight => fit.membership(weight, sample))
+  spec kept =
+    believed(weights, pond).map(weight => fit.membership(Shrimp { weight, net: 0 }, sample))
+  spec sorted = sample.weights.map(weight => fit.membership(Shrimp { weight, net: 0 }, sample))
   prove is_permutation(kept, sorted)
 }
 
@@ -376,7 +379,8 @@ proof fn set_aside_are_strays(
   group: Int,
 ) {
   spec all = weights.map(weight => membership(weight, fit, sample, pond))
-  spec kept = believed(weights, pond).map(weight => fit.membership(weight, sample))
+  spec kept =
+    believed(weights, pond).map(weight => fit.membership(Shrimp { weight, net: 0 }, sample))
   claim member_count(all, group) == member_count(kept, group)
   claim all.count(each => each.is_stray)
     == all.size - kept.size + strays_of(fit, sample, believed(weights, pond))

@@ -107,9 +107,9 @@ fn after_paying(fit: Mixture, penalty: F64) -> F64 {
 // Every group has enough shrimp, and one has no reading but this.
 fn is_only_flat(fit: Mixture, sample: Sample, reading: u32) -> Bool {
   var members = List.filled(fit.curves.size, List<Milligrams>())
-  for weight in sample.weights {
-    said = fit.membership(weight, sample)
-    if not said.is_stray { members[said.group].push(weight) }
+  for shrimp in sample.shrimp {
+    said = fit.membership(shrimp, sample)
+    if not said.is_stray { members[said.group].push(shrimp.weight) }
   }
 
   members.all(group => group.size >= 3)
@@ -120,7 +120,7 @@ fn is_only_flat(fit: Mixture, sample: Sample, reading: u32) -> Bool {
 fn strays_in_fit(weights: [Milligrams], record: Pond) -> Int {
   sample = sample_of(weights, record)
   (fit, _) = supported_fit(sample)
-  sample.weights.count(weight => fit.membership(weight, sample).is_stray)
+  sample.shrimp.count(shrimp => fit.membership(shrimp, sample).is_stray)
 }
 
 fn is_excused(problem: Problem, weights: [Milligrams], record: Pond) -> Bool {

@@ -4,16 +4,23 @@
 // f(w) * chance(w) / caught, where `caught` is the integral of f * chance. A reading's density is
 // the mean of that over all the weights that round to it. It's the likelihood of the sample under
 // those densities that is maximized, and that is what corrects for the net and for the scale.
+//
+// With several nets, `caught` is what a blend of them catches, so `catch_share / caught` is still a
+// curve's size in the pond. Each reading goes by its own net's chance, and its density is divided
+// by that net's yield, which is what it catches of all the curves together.
 
 import ./bell { Band, Bell, Moments }
+import ./effort { Stock, least_yield }
 import ./net { Net, are_poor_between }
-import ./sample { Milligrams, Reading, Sample, is_wide_enough, min_members }
+import ./sample { Milligrams, Reading, Sample, Shrimp, is_wide_enough, min_members }
 
 pub type Curve {
   pub readonly bell: Bell,
   // The fraction of the sample, and not of the pond, that comes from this curve.
   pub readonly catch_share: F64,
+  // What the blend of the nets catches of it, and what each of them does.
   caught: Moments,
+  by_net: List<Moments>,
 }
 
 pub type Mixture {
@@ -21,6 +28,9 @@ pub type Mixture {
   pub readonly log_likelihood: F64,
   // The moments of the shrimp that each curve is responsible for.
   credited: List<Moments>,
+  // For each net, its yield, and how many of its shrimp the curves are responsible for.
+  yields: List<F64>,
+  explained_counts: List<F64>,
 } where curves.size >= 1, credited.size == curves.size
 
 // Where one sampled shrimp most likely belongs.
@@ -42,8 +52,8 @@ pub data Group {
   spread_mg: F64,
   // The fraction of the pond's shrimp that are in this group.
   share: F64,
-  // Somewhere within two spreads of the mean, the net's chance is under a tenth of its best. The
-  // group may be miscounted, so use another net.
+  // Somewhere within two spreads of the mean, each net that caught one of its shrimp has under a
+  // tenth of its best chance. The group may be miscounted, so use another net.
   is_hard_to_catch: Bool = false,
   // The spread is half a step of the scale, which is the least allowed. The group may really be
   // narrower, and overcounted, so use a finer scale.
@@ -58,11 +68,13 @@ const max_halvings = 12
 // The net should catch a group well for this many spreads on each side of its mean.
 const spreads_to_catch = 2.0
 
-// The curve is wide enough for the sample's scale, and `caught` is what its net catches of the
-// curve.
+// The curve is wide enough for the sample's scale, and `by_net` is what its nets catch of the
+// curve. A blend of one net is that net.
 pub spec fn Curve.suits(self, sample: Sample) -> Bool {
   is_wide_enough(@bell.mean, @bell.spread, sample.scale_step)
-    and identical(@caught.mass, sample.net.caught_mass(@bell))
+    and @by_net.size == sample.nets.size
+    and (every at, net in sample.nets { identical(@by_net[at].mass, net.caught_mass(@bell)) })
+    and (@by_net.size != 1 or identical(@caught, @by_net[0]))
 }
 
 // The curves suit the sample, and the log-likelihood is that of the sample under these very curves.
@@ -78,6 +90,7 @@ spec fn log_likelihood_of(curves: [Curve], readings: [Reading], sample: Sample) 
 
 spec fn term_of(curves: [Curve], reading: Reading, sample: Sample) -> F64 {
   explained = curves.map(curve => density_of(curve, reading.bands, sample)).sum()
+    / yield_of(curves, reading.net, sample)
   reading.count * (explained + sample.strays.density(reading.weight)).ln()
 }
 
@@ -87,8 +100,28 @@ spec fn density_of(curve: Curve, reading: [Band], sample: Sample) -> F64 {
     * curve.bell.mass_over(reading)
 }
 
-pub fn Curve.new(bell: Bell, catch_share: F64, net: Net) -> Curve {
-  Curve { bell, catch_share, caught: net.caught(bell) }
+spec fn yield_of(curves: [Curve], net: Size, sample: Sample) -> F64 {
+  if sample.nets.size == 1 { return 1.0 }
+  parts = curves.map(curve => {
+    curve.catch_share / curve.caught.mass * (curve.by_net.get(net)?.mass else 0.0)
+  })
+
+  max(parts.sum(), least_yield)
+}
+
+// `efforts` has each net's weight in the blend.
+pub fn Curve.new(bell: Bell, catch_share: F64, nets: [Net], efforts: [F64]) -> Curve {
+  by_net = nets.map(net => net.caught(bell))
+  Curve { bell, catch_share, caught: blend(by_net, efforts), by_net }
+}
+
+fn blend(by_net: [Moments], efforts: [F64]) -> Moments {
+  if by_net is [only] { return only }
+
+  var total = Moments {}
+  for net, moments in by_net { total.add(moments.times(efforts[net])) }
+
+  total
 }
 
 // This is the expectation step. It shares out each shrimp among the curves that may have made it.
@@ -96,22 +129,55 @@ pub fn Mixture.new(take curves: List<Curve>, sample: Sample) -> Mixture {
   claim identical(result.curves, old curves)
   claim identical(result.log_likelihood, log_likelihood_of(old curves, sample.readings, sample))
 
+  scales = curves.map(curve => curve.scale(sample))
+  yields = List.filled_by(sample.nets.size, net => net_yield(curves, net, sample))
   var credited = List.filled(curves.size, Moments {}), parts = List.filled(curves.size, Moments {})
   var densities = List.filled(curves.size, 0.0), log_likelihood = 0.0
+  var explained_counts = List.filled(sample.nets.size, 0.0)
   for reading in sample.readings {
     for at, curve in curves {
-      parts[at] = curve.part_of(reading.bands, sample)
+      parts[at] = curve.bell.moments_over(reading.bands).times(scales[at])
       densities[at] = parts[at].mass
     }
 
-    explained = densities.sum()
-    prove identical(explained, curves.map(curve => density_of(curve, reading.bands, sample)).sum())
+    prove identical(
+      densities.sum(),
+      curves.map(curve => density_of(curve, reading.bands, sample)).sum(),
+    )
+
+    explained = densities.sum() / yields[reading.net]
     total = explained + sample.strays.density(reading.weight)
     log_likelihood += reading.count * total.ln()
-    for at, each in parts { credited[at].add(each.times(reading.count / total)) }
+    explained_counts[reading.net] += reading.count / total * explained
+
+    credit = reading.count / total / yields[reading.net]
+    for at, each in parts { credited[at].add(each.times(credit)) }
   }
 
-  Mixture { curves, log_likelihood, credited }
+  Mixture { curves, log_likelihood, credited, yields, explained_counts }
+}
+
+fn net_yield(curves: [Curve], net: Size, sample: Sample) -> F64 {
+  claim identical(result, yield_of(curves, net, sample))
+
+  // One net's yield is the sum of the catch shares, which only rounding keeps from being 1.
+  if sample.nets.size == 1 { return 1.0 }
+  max(curves.map(curve => curve.size() * curve.by_net[net].mass).sum(), least_yield)
+}
+
+fn Curve.size(self) -> F64 { @catch_share / @caught.mass }
+
+// Returns each net's weight in the blend that this fit's curves should be refitted through.
+pub fn Mixture.efforts(self) -> List<F64> {
+  if @yields.size == 1 { return [1.0] }
+
+  stocks = List.filled_by(@curves.size, at => Stock {
+    size: @curves[at].size(),
+    caught: @curves[at].by_net.map(moments => moments.mass),
+    credited: @credited[at].mass,
+  })
+
+  effort.efforts(stocks, @explained_counts)
 }
 
 // Maximizes and takes expectations in turn, until the fit converges or the rounds run out.
@@ -140,9 +206,9 @@ pub fn Mixture.lightest_first(self, sample: Sample) -> Mixture {
 // Undoes the net's bias: the less of a curve that's caught, the more each catch stands for.
 pub fn Mixture.groups(self, sample: Sample) -> List<Group> {
   claim @stands_for(result)
-  claim every group in result {
+  claim every at, group in result {
     (mean, reach) = (group.mean_mg, 2.0 * group.spread_mg)
-    group.is_hard_to_catch == are_poor_between([sample.net], mean - reach, mean + reach)
+    group.is_hard_to_catch == are_poor_between(@catchers(at, sample), mean - reach, mean + reach)
       and group.is_too_narrow == (group.spread_mg == 0.5 * F64(sample.scale_step))
   }
 
@@ -152,18 +218,43 @@ pub fn Mixture.groups(self, sample: Sample) -> List<Group> {
     curve.catch_share * curve.bell.positive_mass() * (least_caught / curve.caught.mass)
   })
 
+  shrimp = @memberships(sample)
   prove identical(sizes.sum(), pond_sizes(@curves).sum())
   List.filled_by(@curves.size, at => {
     bell = @curves[at].bell
     reach = spreads_to_catch * bell.spread
+    nets = nets_that_caught(at, shrimp, sample)
     Group {
       mean_mg: bell.mean,
       spread_mg: bell.spread,
       share: sizes[at] / sizes.sum(),
-      is_hard_to_catch: are_poor_between([copy sample.net], bell.mean - reach, bell.mean + reach),
+      is_hard_to_catch: are_poor_between(nets, bell.mean - reach, bell.mean + reach),
       is_too_narrow: bell.spread == sample.finest_spread(),
     }
   })
+}
+
+// These are the nets that caught one of the group's shrimp, strays apart.
+pub spec fn Mixture.catchers(self, group: Int, sample: Sample) -> [Net] {
+  range_list(0, sample.nets.size)
+    .filter(net => sample.shrimp.any(each => {
+      each.net == net
+        and @membership(each, sample).group == group
+        and not @membership(each, sample).is_stray
+    }))
+    .map(net => sample.nets[net])
+}
+
+fn nets_that_caught(group: Size, shrimp: [Membership], sample: Sample) -> List<Net> {
+  var has_caught = List.filled(sample.nets.size, false)
+  for at, each in shrimp {
+    if each.is_in(group) { has_caught[sample.shrimp[at].net] = true }
+  }
+
+  List
+    .filled_by(sample.nets.size, net => net)
+    .filter(net => has_caught[net])
+    .map(net => sample.nets[net])
 }
 
 // Each group has its curve's mean and spread, and its share of the pond goes by `pond_sizes`.
@@ -183,11 +274,13 @@ spec fn pond_sizes(curves: [Curve]) -> [F64] {
   curves.map(curve => curve.catch_share * curve.bell.positive_mass() * (unit / curve.caught.mass))
 }
 
-pub fn Mixture.membership(self, weight: Milligrams, sample: Sample) -> Membership {
+pub fn Mixture.membership(self, shrimp: Shrimp, sample: Sample) -> Membership {
   claim result.group < @curves.size
 
-  bands = sample.net.around(weight, sample.scale_step)
-  densities = @curves.map(curve => curve.part_of(bands, sample).mass)
+  Shrimp { weight, net } = shrimp
+  bands = sample.nets[net].around(weight, sample.scale_step)
+  densities =
+    @curves.map(curve => curve.scale(sample) * curve.bell.moments_over(bands).mass / @yields[net])
   (explained, unexplained) = (densities.sum(), sample.strays.density(F64(weight)))
 
   likeliest = if explained > 0.0 {
@@ -204,14 +297,27 @@ pub fn Mixture.membership(self, weight: Milligrams, sample: Sample) -> Membershi
   }
 }
 
+// Judges each of the sample's shrimp, and a run of equal ones only once.
+fn Mixture.memberships(self, sample: Sample) -> List<Membership> {
+  claim identical(result, sample.shrimp.map(each => @membership(each, sample)))
+
+  var found = List<Membership>()
+  for at, each in sample.shrimp {
+    is_repeat = at > 0 and each == sample.shrimp[at - 1]
+    found.push(if is_repeat { found[at - 1] } else { @membership(each, sample) })
+  }
+
+  found
+}
+
 // Returns true if some curve is the likely group of too few shrimp to be a group, or of shrimp that
 // all read the same.
 pub fn Mixture.has_collapsed(self, sample: Sample) -> Bool {
   claim result or every group in 0..@curves.size {
-    member_count(sample.weights.map(weight => @membership(weight, sample)), group) >= 3
+    member_count(sample.shrimp.map(each => @membership(each, sample)), group) >= 3
   }
 
-  shrimp = sample.weights.map(weight => @membership(weight, sample))
+  shrimp = @memberships(sample)
   has_small_group(shrimp, @curves.size) or has_flat_group(shrimp, sample.weights, @curves.size)
 }
 
@@ -220,18 +326,13 @@ pub fn Mixture.has_collapsed(self, sample: Sample) -> Bool {
 pub fn Mixture.flat_reading(self, sample: Sample) -> Milligrams? {
   claim if result is some(reading) { sample.weights.count_of(reading) >= 3 }
 
-  shrimp = sample.weights.map(weight => @membership(weight, sample))
+  shrimp = @memberships(sample)
   if has_small_group(shrimp, @curves.size) { return none }
 
   for group in 0..@curves.size {
     first = shrimp.find_where(each => each.is_in(group)) else panic("no group is small")
-    reading = sample.weights[first]
-
-    // Shrimp that read the same are in the same group, so these may be all that it has.
-    members = shrimp.count(each => each.is_in(group))
-    prove members == member_count(shrimp, group)
-    ties = sample.weights.count(weight => weight == reading)
-    if ties == members { return reading }
+    last = shrimp.find_last_where(each => each.is_in(group)) else panic("no group is small")
+    if sample.weights[first] == sample.weights[last] { return sample.weights[first] }
   }
 
   none
@@ -284,8 +385,9 @@ fn Mixture.maximized(self, sample: Sample) -> List<Curve> {
   }
 
   total = @credited.sum(moments => moments.mass)
+  efforts = @efforts()
   List.filled_by(@curves.size, at => {
-    Curve { ..@curves[at].refitted(@credited[at], sample), catch_share: @credited[at].mass / total }
+    @curves[at].refitted(@credited[at], @credited[at].mass / total, sample, efforts)
   })
 }
 
@@ -293,14 +395,21 @@ fn Mixture.maximized(self, sample: Sample) -> List<Curve> {
 // shrimp. So the curve is moved by the difference. With a fair net, that's the usual weighted mean
 // and variance. With a biased one it may overshoot, so the stride is halved until the fit is
 // better.
-fn Curve.refitted(self, credited: Moments, sample: Sample) -> Curve {
+fn Curve.refitted(
+  self,
+  credited: Moments,
+  catch_share: F64,
+  sample: Sample,
+  efforts: [F64],
+) -> Curve {
   claim if @suits(sample) { result.suits(sample) }
 
-  if credited.mass == 0.0 { return self }
+  caught = blend(@by_net, efforts)
+  if credited.mass == 0.0 { return Curve { ..self, catch_share, caught } }
 
-  first_gap = credited.first / credited.mass - @caught.first / @caught.mass
-  second_gap = credited.second / credited.mass - @caught.second / @caught.mass
-  current_fit = @fit_to(credited, @bell)
+  first_gap = credited.first / credited.mass - caught.first / caught.mass
+  second_gap = credited.second / credited.mass - caught.second / caught.mass
+  current_fit = fit_to(@bell, caught.mass, credited, @bell)
 
   var stride = 1.0
   for _ in 0..=max_halvings {
@@ -308,30 +417,28 @@ fn Curve.refitted(self, credited: Moments, sample: Sample) -> Curve {
     shift = @bell.score(mean)
     variance = 1.0 + stride * (second_gap - 2.0 * shift * first_gap) + shift * shift
     bell = sample.allowed_bell(mean, @bell.spread * max(variance, 0.0).sqrt())
-    next = Curve(bell, @catch_share, sample.net)
-    if next.caught.mass > 0.0 and next.fit_to(credited, @bell) >= current_fit { return next }
+    next = Curve(bell, catch_share, sample.nets, efforts)
+    if next.caught.mass > 0.0 and fit_to(bell, next.caught.mass, credited, @bell) >= current_fit {
+      return next
+    }
+
     stride /= 2.0
   }
 
-  self
+  Curve { ..self, catch_share, caught }
 }
 
-// Returns the mean log-likelihood of some shrimp under this curve, apart from a constant. Their
+// Returns the mean log-likelihood of some shrimp under a curve, apart from a constant. Their
 // moments are in the standard scores of `unit`.
-fn Curve.fit_to(self, shrimp: Moments, unit: Bell) -> F64 {
-  shift = unit.score(@bell.mean)
+fn fit_to(bell: Bell, caught: F64, shrimp: Moments, unit: Bell) -> F64 {
+  shift = unit.score(bell.mean)
   squared_distance = (shrimp.second - 2.0 * shift * shrimp.first) / shrimp.mass + shift * shift
-  -(@bell.spread * @caught.mass).ln()
-    - squared_distance * (unit.spread / @bell.spread).powi(2) / 2.0
+  -(bell.spread * caught).ln() - squared_distance * (unit.spread / bell.spread).powi(2) / 2.0
 }
 
-// Returns the moments of this curve's shrimp among those that give one reading. Their mass is the
-// curve's part of the sample's density there.
-fn Curve.part_of(self, reading: [Band], sample: Sample) -> Moments {
-  claim identical(result.mass, density_of(self, reading, sample))
-
-  scale = (1.0 - sample.strays.share()) * @catch_share / @caught.mass / F64(sample.scale_step)
-  @bell.moments_over(reading).times(scale)
+// Returns what turns the curve's mass over a reading into its part of the sample's density there.
+fn Curve.scale(self, sample: Sample) -> F64 {
+  (1.0 - sample.strays.share()) * @catch_share / @caught.mass / F64(sample.scale_step)
 }
 
 // Ranks curves at a weight where all of their densities round to 0.

@@ -1,10 +1,15 @@
 import ./net { NetPoint }
-import ./ponds { cast, coarse_net, even_pond, fair_net, plain_chance, split_pond }
+import ./ponds {
+  cast, caught_by, coarse_net, even_pond, fair_net, plain_chance, sample_by, slow_net, split_pond,
+}
 
 // Starts with equal, wide curves at these means.
 fn start(sample: Sample, means: [F64]) -> Mixture {
   share = 1.0 / F64(means.size)
-  Mixture(means.map(mean => Curve(Bell { mean, spread: 4_000.0 }, share, sample.net)), sample)
+  Mixture(
+    means.map(mean => Curve(Bell { mean, spread: 4_000.0 }, share, sample.nets, sample.net_shares)),
+    sample,
+  )
 }
 
 // The likelihood as it's defined, one shrimp at a time, and with its integrals in thin slices.
@@ -29,13 +34,13 @@ fn height(bell: Bell, weight: F64) -> F64 {
 
 test "with a fair net, one curve is the sample's mean and standard deviation" {
   // Rounding adds a twelfth of a squared step to the readings' variance (Sheppard's correction).
-  sample = Sample([18_000, 20_000, 20_000, 22_000], Net(fair_net), 100)
+  sample = sample_by([18_000, 20_000, 20_000, 22_000], fair_net)
   bell = start(sample, [19_000.0]).improved(sample, 100).curves[0].bell
   expect bell.mean.is_near(20_000.0, 0.1) and bell.spread.is_near((2e6 - 1e4 / 12.0).sqrt(), 0.1)
 }
 
 test "a curve describes the pond, though the net's catch is heavier" {
-  sample = Sample(cast(even_pond, coarse_net, 20_000, 1), Net(coarse_net), 100)
+  sample = sample_by(cast(even_pond, coarse_net, 20_000, 1), coarse_net)
   expect sample.weights.sum() / 20_000 > 12_500
 
   bell = start(sample, [15_000.0]).improved(sample, 100).curves[0].bell
@@ -43,13 +48,13 @@ test "a curve describes the pond, though the net's catch is heavier" {
 }
 
 test "a stray doesn't stretch the curve" {
-  sample = Sample(cast(even_pond, fair_net, 200, 1) + [120_000], Net(fair_net), 100)
+  sample = sample_by(cast(even_pond, fair_net, 200, 1) + [120_000], fair_net)
   bell = start(sample, [15_000.0]).improved(sample, 100).curves[0].bell
   expect bell.mean.is_near(12_000.0, 500.0) and bell.spread.is_near(2_500.0, 400.0)
 }
 
 test "no round makes the fit worse" (seed: u64) {
-  sample = Sample(cast(split_pond, coarse_net, 60, seed), Net(coarse_net), 100)
+  sample = sample_by(cast(split_pond, coarse_net, 60, seed), coarse_net)
   var mixture = start(sample, [sample.lightest(), 14_000.0, sample.heaviest()])
   for _ in 0..30 {
     next = Mixture(mixture.maximized(sample), sample)
@@ -58,8 +63,25 @@ test "no round makes the fit worse" (seed: u64) {
   }
 }
 
+test "no round makes the fit to several nets worse" (sizes: [u8; 3], seed: u64) {
+  mesh = [NetPoint { weight_mg: 11_000, chance: 0.0 }, NetPoint { weight_mg: 12_000, chance: 1.0 }]
+  nets: List<List<NetPoint>> = [coarse_net, slow_net, mesh]
+  var shrimp = List<Shrimp>()
+  for at, net in nets {
+    shrimp += caught_by(at, cast(split_pond, net, 1 + Int(sizes[at] % 40), seed +% u64(at)))
+  }
+
+  sample = Sample(shrimp, nets.map(net => Net(net)), 100)
+  var mixture = start(sample, [sample.lightest(), sample.heaviest()])
+  for _ in 0..30 {
+    next = Mixture(mixture.maximized(sample), sample)
+    expect next.log_likelihood >= mixture.log_likelihood - 1e-9
+    mixture = next
+  }
+}
+
 test "a converged fit is at a peak of the plain likelihood" {
-  sample = Sample(cast(split_pond, coarse_net, 300, each<u64>(1, 2, 3)), Net(coarse_net), 100)
+  sample = sample_by(cast(split_pond, coarse_net, 300, each<u64>(1, 2, 3)), coarse_net)
   fit = start(sample, [9_000.0, 14_000.0]).improved(sample, 1_000)
   bells = fit.curves.map(curve => curve.bell)
   shares = fit.curves.map(curve => curve.catch_share)
@@ -82,35 +104,35 @@ test "a converged fit is at a peak of the plain likelihood" {
 const two_clumps: List<Milligrams> = [5_000, 6_000, 7_000, 19_000, 20_000, 21_000]
 
 test "a shrimp's likely group is counted from the lightest" {
-  sample = Sample(two_clumps, Net(fair_net), 100)
+  sample = sample_by(two_clumps, fair_net)
   fit = start(sample, [18_000.0, 8_000.0]).improved(sample, 100).lightest_first(sample)
-  shrimp = two_clumps.map(weight => fit.membership(weight, sample))
+  shrimp = two_clumps.map(weight => fit.membership(Shrimp { weight, net: 0 }, sample))
   expect shrimp.map(each => each.group) == [0, 0, 0, 1, 1, 1]
   expect shrimp.all(each => each.confidence > 0.999 and not each.is_stray)
   expect not fit.has_collapsed(sample)
 }
 
 test "a shrimp halfway between two like groups is a toss-up" {
-  sample = Sample(two_clumps, Net(fair_net), 100)
+  sample = sample_by(two_clumps, fair_net)
   expect start(sample, [20_000.0, 30_000.0])
-    .membership(25_000, sample).confidence
+    .membership(Shrimp { weight: 25_000, net: 0 }, sample).confidence
     .is_near(0.5, 1e-3)
 }
 
 test "a stray is marked, and still gets the nearest group" {
-  sample = Sample(two_clumps, Net(fair_net), 100)
-  expect start(sample, [6_000.0, 20_000.0]).membership(9_000_000, sample)
+  sample = sample_by(two_clumps, fair_net)
+  expect start(sample, [6_000.0, 20_000.0]).membership(Shrimp { weight: 9_000_000, net: 0 }, sample)
     == Membership { group: 1, confidence: 0.0, is_stray: true }
 }
 
 test "a curve on one or two shrimp has collapsed, even with a stray beside them" {
   weights = two_clumps[..each(4, 5)] + each<List<Milligrams>>([], [900_000])
-  sample = Sample(weights, Net(fair_net), 100)
+  sample = sample_by(weights, fair_net)
   expect start(sample, [6_000.0, 20_000.0]).improved(sample, 100).has_collapsed(sample)
 }
 
 test "a group that the net seldom catches is a larger share of the pond than of the sample" {
-  sample = Sample(cast(split_pond, coarse_net, 20_000, 1), Net(coarse_net), 100)
+  sample = sample_by(cast(split_pond, coarse_net, 20_000, 1), coarse_net)
   fit = start(sample, [9_000.0, 14_000.0]).improved(sample, 1_000)
   expect fit.curves[0].catch_share.is_near(0.2, 0.01)
   groups = fit.groups(sample)

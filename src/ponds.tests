@@ -1,8 +1,8 @@
 // Makes up ponds and casts nets in them, for the other tests.
 
 import random
-import ./net { NetPoint }
-import ./sample { Milligrams }
+import ./net { Net, NetPoint }
+import ./sample { Milligrams, Sample, Shrimp }
 
 // One true size group, in grams.
 pub data Cohort { share: F64, mean: F64, spread: F64 }
@@ -56,6 +56,15 @@ pub fn plain_chance(net: [NetPoint], weight: F64) -> F64 {
   (left, right) = (net[after - 1], net[after])
   along = (weight - F64(left.weight_mg)) / F64(right.weight_mg - left.weight_mg)
   left.chance * (1.0 - along) + right.chance * along
+}
+
+// Returns the sample of one catch, weighed in tenths of a gram.
+pub fn sample_by(weights: [Milligrams], net: [NetPoint]) -> Sample {
+  Sample(caught_by(0, weights), [Net(net)], 100)
+}
+
+pub fn caught_by(net: Size, weights: [Milligrams]) -> List<Shrimp> {
+  weights.map(weight => Shrimp { weight, net })
 }
 
 // Draws shrimp from the pond until the net has kept `size` of them, and weighs each.

@@ -1,4 +1,4 @@
-// A sample, with what's known of the net that caught it and the scale that weighed it.
+// A sample, with what's known of the nets that caught it and the scale that weighed it.
 
 import ./bell { Band, Bell }
 import ./net { Net }
@@ -18,83 +18,108 @@ const min_relative_spread = 0.03
 // higher limit would widen real groups, and the net's correction would then make up shrimp.
 const min_spread_in_steps = 0.5
 
-// All the shrimp of one weight. A scale repeats its readings, so there are far fewer of these than
-// there are shrimp in a large sample.
+// `net` is the position, among the sample's nets, of the one that caught it.
+pub data Shrimp { weight: Milligrams, net: Size }
+
+pub Shrimp is Ordered
+
+// All the shrimp of one weight from one net. A scale repeats its readings, so there are far fewer
+// of these than there are shrimp in a large sample.
 pub data Reading {
   weight: F64,
+  net: Size,
   count: F64,
   // The true weights that round to this one, with the net's chance of catching each.
   bands: List<Band>,
 }
 
 pub type Sample {
-  // The lightest comes first, in both lists.
+  // The lightest comes first, in these three lists.
+  pub readonly shrimp: List<Shrimp>,
   pub readonly weights: List<Milligrams>,
   pub readonly readings: List<Reading>,
-  pub readonly net: Net,
+  pub readonly nets: List<Net>,
+  // The fraction of the shrimp that each net caught.
+  pub readonly net_shares: List<F64>,
   pub readonly scale_step: Milligrams,
   pub readonly strays: Strays,
 } where weights.size >= min_members
+  claim @weights == @shrimp.map(each => each.weight)
+  claim every each in @shrimp { each.net < @nets.size }
+  claim every reading in @readings { reading.net < @nets.size }
 
-// The order of the weights is forgotten here, so nothing that's fitted can depend on it.
-pub fn Sample.new(weights: [Milligrams], take net: Net, scale_step: Milligrams) -> Sample
+// The order of the shrimp is forgotten here, so nothing that's fitted can depend on it.
+pub fn Sample.new(shrimp: [Shrimp], take nets: List<Net>, scale_step: Milligrams) -> Sample
     fails Problem {
+  require every each in shrimp { each.net < nets.size }
   claim if succeeds {
-    is_permutation(result.weights, weights) and result.scale_step == scale_step
+    is_permutation(result.shrimp, shrimp) and result.scale_step == scale_step
   }
 
   claim if succeeds {
-    every weight in weights { result.net.reaches(weight, scale_step) }
+    every each in shrimp { result.nets[each.net].reaches(each.weight, scale_step) }
   }
 
-  claim if succeeds { identical(result.net, old net) }
+  claim if succeeds { identical(result.nets, old nets) }
   claim if succeeds {
-    identical(result.readings, readings_of(weights.sorted(), old net, scale_step))
+    identical(result.readings, readings_of(shrimp.sorted(), old nets, scale_step))
   }
 
-  sorted = weights.sorted()
+  sorted = shrimp.sorted()
   if sorted.size < min_members { fail :too_few_shrimp }
 
-  readings = readings_of(sorted, net, scale_step)
-  strays = Strays(sorted, scale_step)
-  Sample { weights: sorted, readings, net, scale_step, strays }
+  readings = readings_of(sorted, nets, scale_step)
+  weights = sorted.map(each => each.weight)
+  net_shares = net_counts(readings, nets.size).map(count => count / F64(sorted.size))
+  strays = Strays(weights, scale_step)
+  Sample { shrimp: sorted, weights, readings, nets, net_shares, scale_step, strays }
 }
 
-fn readings_of(sorted: [Milligrams], net: Net, scale_step: Milligrams) -> List<Reading>
+fn readings_of(sorted: [Shrimp], nets: [Net], scale_step: Milligrams) -> List<Reading>
     fails Problem {
+  require every each in sorted { each.net < nets.size }
   claim if succeeds {
-    every weight in sorted { net.reaches(weight, scale_step) }
+    every each in sorted { nets[each.net].reaches(each.weight, scale_step) }
   }
 
-  // Each run of equal weights is one reading, with the part of the net that's around it.
-  spec runs = sorted.chunks_by(weight => weight)
+  // Each run of equal shrimp is one reading, with the part of its net that's around it.
+  spec runs = sorted.chunks_by(each => each)
   claim if succeeds {
     result.size == runs.size and every at, run in runs {
       identical(result[at], Reading {
-        weight: F64(run[0]),
+        weight: F64(run[0].weight),
+        net: run[0].net,
         count: F64(run.size),
-        bands: net.around(run[0], scale_step),
+        bands: nets[run[0].net].around(run[0].weight, scale_step),
       })
     }
   }
 
   claim if fails problem {
-    problem is :uncatchable(weight)
-      and sorted.any(each => each == weight)
-      and net.around(weight, scale_step).size == 0
+    problem is :uncatchable(weight) and any each in sorted {
+      each.weight == weight and nets[each.net].around(weight, scale_step).size == 0
+    }
   }
 
   var readings = List<Reading>()
-  for run in sorted.chunks_by(weight => weight) {
-    bands = net.around(run[0], scale_step)
-    if bands.is_empty() { fail :uncatchable(run[0]) }
+  for run in sorted.chunks_by(each => each) {
+    Shrimp { weight, net } = run[0]
+    bands = nets[net].around(weight, scale_step)
+    if bands.is_empty() { fail :uncatchable(weight) }
 
-    // The rest of the run has the same weight.
-    prove every weight in run { net.reaches(weight, scale_step) }
-    readings.push(Reading { weight: F64(run[0]), count: F64(run.size), bands })
+    // The rest of the run has the same weight and net.
+    prove every each in run { nets[each.net].reaches(each.weight, scale_step) }
+    readings.push(Reading { weight: F64(weight), net, count: F64(run.size), bands })
   }
 
   readings
+}
+
+fn net_counts(readings: [Reading], net_count: Size) -> List<F64> {
+  var counts = List.filled(net_count, 0.0)
+  for reading in readings { counts[reading.net] += reading.count }
+
+  counts
 }
 
 pub fn Sample.without_giants(self) -> [Milligrams] {

@@ -141,7 +141,9 @@ fn start_on(
 
   size = F64(parts.sum(part => part.size))
   Mixture(
-    parts.map(part => Curve(bell_on(part, sample), F64(part.size) / size, sample.net)),
+    parts.map(
+      part => Curve(bell_on(part, sample), F64(part.size) / size, sample.nets, sample.net_shares)
+    ),
     sample,
   )
 }
@@ -151,15 +153,16 @@ fn start_on_strays(simpler: Mixture, sample: Sample) -> Mixture? {
   claim if result is some(start) { start.curves.size == simpler.curves.size + 1 }
   claim if simpler.suits(sample) { suits(result, sample) }
 
-  strays = sample.weights.filter(weight => simpler.membership(weight, sample).is_stray)
+  strays =
+    sample.shrimp.filter(each => simpler.membership(each, sample).is_stray).map(each => each.weight)
   if strays.is_empty() { return none }
 
   share = F64(strays.size) / F64(sample.weights.size)
   var curves = simpler.curves.map(curve => {
-    Curve(curve.bell, curve.catch_share * (1.0 - share), sample.net)
+    Curve(curve.bell, curve.catch_share * (1.0 - share), sample.nets, sample.net_shares)
   })
 
-  curves.push(Curve(bell_by_median(strays, sample), share, sample.net))
+  curves.push(Curve(bell_by_median(strays, sample), share, sample.nets, sample.net_shares))
   Mixture(curves, sample)
 }
 
@@ -174,7 +177,7 @@ fn joined_starts(richer: Mixture, sample: Sample) -> List<Mixture> {
     for light in 0..heavy {
       var curves = richer.curves
       removed = curves.remove(heavy)
-      curves[light] = joined(curves[light], removed, sample)
+      curves[light] = joined(curves[light], removed, sample, richer.efforts())
       found.push(Mixture(curves, sample))
     }
   }
@@ -183,7 +186,7 @@ fn joined_starts(richer: Mixture, sample: Sample) -> List<Mixture> {
 }
 
 // Returns one curve with the mean and the spread of the two together.
-fn joined(a: Curve, b: Curve, sample: Sample) -> Curve {
+fn joined(a: Curve, b: Curve, sample: Sample, efforts: [F64]) -> Curve {
   claim result.suits(sample)
 
   share = a.catch_share + b.catch_share
@@ -192,7 +195,7 @@ fn joined(a: Curve, b: Curve, sample: Sample) -> Curve {
     + of_b * b.bell.spread.powi(2)
     + of_a * of_b * (a.bell.mean - b.bell.mean).powi(2)
   bell = sample.allowed_bell(of_a * a.bell.mean + of_b * b.bell.mean, variance.sqrt())
-  Curve(bell, share, sample.net)
+  Curve(bell, share, sample.nets, efforts)
 }
 
 // Returns a curve that's wide enough to take in all of the part.

@@ -69,6 +69,12 @@ pub fn Net.around(self, weight_mg: u32, scale_step: u32) -> List<Band> {
   parts
 }
 
+// Returns true if the chance at this very weight is at least a tenth of the net's best.
+pub fn Net.is_good_at(self, weight_mg: u32) -> Bool {
+  weight = F64(weight_mg)
+  @bands.any(band => band.low <= weight < band.high and band.factor(weight) >= poor_factor)
+}
+
 // Returns true if there's a weight in the range, from 0 up, at which each of the nets has under a
 // tenth of its own best chance.
 pub fn are_poor_between(nets: [Net], lightest: F64, heaviest: F64) -> Bool {

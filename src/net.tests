@@ -51,6 +51,7 @@ test "a chance of exactly a tenth of the best isn't poor, however it's rounded" 
     net = Net(points([(4_000, tenth), (8_000, best / 100.0), (20_000, tenth)]))
     expect are_poor_between([net], -1_000.0, 5_000.0) == is_poor
     expect are_poor_between([net], 9_000.0, 30_000.0) == is_poor
+    expect [u32(1), 4_000, 20_000, 30_000].all(weight => net.is_good_at(weight) != is_poor)
   }
 }
 
@@ -72,6 +73,7 @@ test "a net is poor in a range exactly when it is at some weight in it, from 0 u
   for weight in max(low, 0)..=high {
     (before, along) = (min(weight / 10, 3), weight % 10)
     thousandths = percents[before] * (10 - along) + percents[min(before + 1, 3)] * along
+    expect net.is_good_at(u32(weight)) == (thousandths >= best)
     if thousandths < best { is_poor = true }
   }
 

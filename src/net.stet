@@ -10,7 +10,12 @@ pub data NetPoint { weight_mg: u32, chance: F64 }
 
 // The bands cover every weight from 0 up, in order. Only the ratios between chances affect a
 // sample, so the bands' factors are scaled to make the best one 1.
-pub type Net { bands: List<Band> }
+pub type Net { pub readonly points: List<NetPoint>, bands: List<Band> }
+  claim is_sound(@points)
+  claim @follows(@points)
+
+// A net's shape, and then its points.
+pub type NetKey = (List<(u64, u64)>, List<(u32, u64)>)
 
 // The weights between these two.
 data Span { low: F64, high: F64 }
@@ -21,11 +26,8 @@ const poor_factor = 0.1 - 1e-15
 
 // The chance runs in a straight line from each point to the next, and is level beyond the ends.
 pub fn Net.new(points: [NetPoint]) -> Net fails Problem {
-  claim succeeds
-    == (points.any(point => point.chance > 0.0)
-      and (every point in points { 0.0 <= point.chance <= 1.0 })
-      and every at in 1..points.size { points[at - 1].weight_mg < points[at].weight_mg })
-  claim if succeeds { result.follows(points) }
+  claim succeeds == is_sound(points)
+  claim if succeeds { result.points == points }
   claim if fails problem { is_fault_of(points, problem) }
 
   for at, point in points {
@@ -33,9 +35,17 @@ pub fn Net.new(points: [NetPoint]) -> Net fails Problem {
     if at > 0 and point.weight_mg <= points[at - 1].weight_mg { fail :net_out_of_order(at) }
   }
 
-  best = points.map(point => point.chance).max() else fail :net_catches_nothing
-  if best == 0.0 { fail :net_catches_nothing }
+  if not points.any(point => point.chance > 0.0) { fail :net_catches_nothing }
 
+  // This turns a chance of -0 into 0, so that equal nets have equal keys.
+  unsigned = points.map(point => NetPoint { ..point, chance: point.chance.abs() })
+  Net { bands: bands_of(unsigned), points: unsigned }
+}
+
+fn bands_of(points: [NetPoint]) -> List<Band> {
+  claim result.size == points.size + 1 and every at, band in result { joins(band, points, at) }
+
+  best = points.map(point => point.chance).max() else panic("a net has a point")
   var bands = List<Band>(), low = 0.0, at_low = points[0].chance / best
   for done, point in points {
     invariant bands.size == done and every at, band in bands { joins(band, points, at) }
@@ -48,7 +58,15 @@ pub fn Net.new(points: [NetPoint]) -> Net fails Problem {
   }
 
   bands.push(Band { low, high: F64.infinity(), at_low, at_high: at_low })
-  Net { bands }
+  bands
+}
+
+// Puts nets in a fixed order. Their shapes come first, so scaling a net's chances doesn't move it.
+pub fn Net.key(self) -> NetKey {
+  (
+    @bands.map(band => (band.high.bits(), band.at_high.bits())),
+    @points.map(point => (point.weight_mg, point.chance.bits())),
+  )
 }
 
 // Returns the parts of the net's bands that hold the weights which a scale shows as this one. There
@@ -126,6 +144,13 @@ spec fn slope_overlaps(points: [NetPoint], at: Int, low: F64, high: F64) -> Bool
   0 <= at < points.size
     and (at == 0 or F64(points[at - 1].weight_mg) < high)
     and (at == points.size - 1 or low < F64(points[at + 1].weight_mg))
+}
+
+// The weights are rising, the chances are from 0 to 1, and one of them is above 0.
+pub spec fn is_sound(points: [NetPoint]) -> Bool {
+  points.any(point => point.chance > 0.0)
+    and (every point in points { 0.0 <= point.chance <= 1.0 })
+    and every at in 1..points.size { points[at - 1].weight_mg < points[at].weight_mg }
 }
 
 // The problem is about a net, and is true of these points.

@@ -44,3 +44,23 @@ Problem is Shown {
     }
   }
 }
+
+// Why some catches can't be analyzed together.
+pub type Refusal =
+  // The catch at this position is the first whose net has this fault, or the first in which this
+  // weight is uncatchable.
+  | in_catch(Size, Problem)
+  // The nets don't overlap where shrimp were caught, so the groups' shares would be a guess.
+  | unlinked
+  // Any other problem is with the grade limits, or with all the catches together.
+  | overall(Problem)
+
+Refusal is Shown {
+  fn text(self) -> Text {
+    match self {
+      :in_catch(at, problem) => "catch {at + 1}: {problem}"
+      :unlinked => "the catches can't be compared, so add a catch from a net that overlaps them"
+      :overall(problem) => "{problem}"
+    }
+  }
+}

@@ -1,0 +1,98 @@
+// Pools catches by their nets. How they were ordered or split is forgotten here, and so are the
+// weights that are set aside, so nothing that's fitted can depend on any of that.
+
+import ./net { Net, NetPoint, is_fault_of, is_sound }
+import ./problem { Refusal }
+import ./sample { Milligrams, Shrimp }
+
+// The shrimp that one net caught.
+pub data Catch {
+  weights_mg: List<Milligrams>,
+  // The net's chance of catching each size, as in a `Pond`.
+  net: List<NetPoint>,
+}
+
+// One shrimp of a catch, as claims speak of it.
+pub data Weighed { weight: Milligrams, net: List<NetPoint> }
+
+pub spec fn weighed(catches: [Catch]) -> [Weighed] {
+  catches.flat_map(haul => haul.weights_mg.map(weight => Weighed { weight, net: haul.net }))
+}
+
+// The weight is above the farm's limit, if there is one.
+pub spec fn is_set_aside(weight: Milligrams, limit: Milligrams?) -> Bool {
+  limit is some(heaviest) and weight > heaviest
+}
+
+pub spec fn believed(catches: [Catch], limit: Milligrams?) -> [Weighed] {
+  weighed(catches).filter(each => not is_set_aside(each.weight, limit))
+}
+
+// This is the shrimp as a sample with these nets has it, if one of them is its own.
+pub spec fn Weighed.among(self, nets: [Net]) -> Shrimp {
+  Shrimp { weight: @weight, net: nets.find_where(net => net.points == @net) else 0 }
+}
+
+// The nets are just those that caught these shrimp.
+pub spec fn are_nets_of(nets: [Net], shrimp: [Weighed]) -> Bool {
+  (every each in shrimp { nets.any(net => net.points == each.net) })
+    and every net in nets { shrimp.any(each => net.points == each.net) }
+}
+
+pub fn is_believed(weight: Milligrams, limit: Milligrams?) -> Bool {
+  heaviest = limit else return true
+  weight <= heaviest
+}
+
+// Checks every net, and returns one of each that caught a believed weight, in a fixed order.
+pub fn nets_of(catches: [Catch], limit: Milligrams?) -> List<Net> fails Refusal {
+  claim succeeds == every haul in catches { is_sound(haul.net) }
+  claim if succeeds { are_nets_of(result, believed(catches, limit)) }
+  claim if fails refusal {
+    refusal is :in_catch(at, problem)
+      and at < catches.size
+      and is_fault_of(catches[at].net, problem)
+      and every earlier in 0..at { is_sound(catches[earlier].net) }
+  }
+
+  var nets = List<Net>()
+  for at, haul in catches {
+    net = Net(haul.net) catch problem { fail :in_catch(at, problem) }
+    is_used = haul.weights_mg.any(weight => is_believed(weight, limit))
+    if is_used and haul.net_among(nets) is none { nets.push(net) }
+  }
+
+  nets.sorted_by(net => net.key())
+}
+
+pub fn Catch.net_among(self, nets: [Net]) -> Size? { nets.find_where(net => net.points == @net) }
+
+// Returns the believed shrimp. `nets` has each net that caught one.
+pub fn shrimp_of(catches: [Catch], nets: [Net], limit: Milligrams?) -> List<Shrimp> {
+  claim result == believed(catches, limit).map(each => each.among(nets))
+
+  var found = List<Shrimp>()
+  for haul in catches {
+    kept = haul.weights_mg.filter(weight => is_believed(weight, limit))
+    if kept.is_empty() { continue }
+
+    net = haul.net_among(nets) else panic("a believed weight's net is among the nets")
+    found += kept.map(weight => Shrimp { weight, net })
+  }
+
+  found
+}
+
+// Returns the position of the first catch that has this weight, though its net can't catch it.
+pub fn first_to_miss(catches: [Catch], weight: u32, scale_step: Milligrams) -> Size {
+  claim result < catches.size and catches[result].weights_mg.any(each => each == weight)
+
+  for at, haul in catches {
+    net = Net(haul.net) catch _ { panic("the nets were checked") }
+    if haul.weights_mg.any(each => each == weight) and net.around(weight, scale_step).is_empty() {
+      return at
+    }
+  }
+
+  panic("an uncatchable weight is from one of the catches")
+}

@@ -2,9 +2,11 @@
 
 import ./src/evidence { Evidence, group_penalty }
 import ./src/harvest { Grade, Population }
+import ./src/links
 import ./src/mixture { Group, Membership, Mixture, has_two_readings, member_count }
-import ./src/net { Net, NetPoint, can_catch }
-import ./src/problem { Problem }
+import ./src/net { NetPoint, are_poor_between, can_catch, is_sound }
+import ./src/pool { Catch, Weighed, believed, is_set_aside, weighed }
+import ./src/problem { Problem, Refusal }
 import ./src/sample { Milligrams, Sample, Shrimp, is_wide_enough }
 import ./src/search { best_fits }
 import ./src/strays
@@ -35,9 +37,65 @@ pub data Analysis {
   evidence: Evidence,
 }
 
-// Fits one, two and three bell curves to the sampled weights, corrected for the net's bias, and
-// describes the pond by as many as the evidence supports.
+// What all the catches from a pond share. These are as in a `Pond`.
+pub data PondFacts {
+  population: Population,
+  scale_step_mg: Milligrams,
+  grade_limits_mg: List<Milligrams>,
+  heaviest_believed_mg: Milligrams? = none,
+}
+
+// One answer from several catches. Apart from `shrimp`, it's as an `Analysis` is.
+pub data JointAnalysis {
+  groups: List<Group>,
+  // A list for each catch, with the likely group of each of its shrimp, all in the order given.
+  shrimp: List<List<Membership>>,
+  grades: List<Grade>,
+  evidence: Evidence,
+}
+
+// Gives what `analyze_catches` does for a single catch, by the pond's net.
 export fn analyze(weights_mg: [Milligrams], pond: Pond) -> Analysis fails Problem {
+  spec only = [Catch { weights_mg, net: pond.net }]
+  claim if succeeds {
+    joint = analyze_catches(only, pond.facts())
+    identical(joint.groups, result.groups)
+      and identical(joint.shrimp, [result.shrimp])
+      and identical(joint.grades, result.grades)
+      and identical(joint.evidence, result.evidence)
+  }
+
+  claim if fails problem {
+    analyze_catches(only, pond.facts()) fails refusal
+      and (refusal == :in_catch(0, problem) or refusal == :overall(problem))
+  }
+
+  found = analyze_catches([Catch { weights_mg, net: pond.net }], pond.facts()) catch refusal {
+    match refusal {
+      :in_catch(_, problem) | :overall(problem) => fail problem
+      :unlinked => panic("one catch needs no link")
+    }
+  }
+
+  JointAnalysis { groups, shrimp, grades, evidence } = take found
+  Analysis { groups, shrimp: shrimp[0], grades, evidence }
+}
+
+fn Pond.facts(self) -> PondFacts {
+  PondFacts {
+    population: @population,
+    scale_step_mg: @scale_step_mg,
+    grade_limits_mg: @grade_limits_mg,
+    heaviest_believed_mg: @heaviest_believed_mg,
+  }
+}
+
+// Fits one, two and three bell curves to all the catches, each corrected for its own net's bias,
+// and describes the pond by as many as the evidence supports.
+export fn analyze_catches(catches: [Catch], pond: PondFacts) -> JointAnalysis fails Refusal {
+  spec all = weighed(catches)
+  spec kept = believed(catches, pond.heaviest_believed_mg)
+
   // The grades account for every shrimp in the pond, and none has fewer than no shrimp.
   claim if succeeds { result.grades.sum(grade => grade.count) == pond.population }
   claim if succeeds {
@@ -57,32 +115,38 @@ export fn analyze(weights_mg: [Milligrams], pond: Pond) -> Analysis fails Proble
   }
 
   claim if succeeds {
-    identical(result.evidence.penalty, 1.5 * F64(believed(weights_mg, pond).size).ln())
+    identical(result.evidence.penalty, 1.5 * F64(kept.size).ln())
   }
 
   // The evidence is about the believed weights, and the fit that it chose is the one that's
   // returned.
-  claim if succeeds { is_scored_on(result.evidence, sample_of(weights_mg, pond)) }
+  claim if succeeds { is_scored_on(result.evidence, sample_of(catches, pond)) }
   claim if succeeds {
-    any fit: Mixture { result.reports(fit, sample_of(weights_mg, pond)) }
+    any fit: Mixture { result.reports(fit, sample_of(catches, pond)) }
   }
 
-  // The net that the fit allows for, and that its shares are corrected for, is the pond's own.
-  claim if succeeds { sample_of(weights_mg, pond).nets[0].follows(pond.net) }
+  // The fit is to the believed shrimp, each seen through its own catch's net.
+  claim if succeeds { is_sample_of(sample_of(catches, pond), kept) }
 
   // Every shrimp has a group, and every group has at least three shrimp that aren't strays.
-  claim if succeeds { result.shrimp.size == weights_mg.size }
   claim if succeeds {
-    every each in result.shrimp { each.group < result.groups.size }
+    result.shrimp.size == catches.size
+      and every at, haul in catches { result.shrimp[at].size == haul.weights_mg.size }
   }
 
   claim if succeeds {
-    every group in 0..result.groups.size { member_count(result.shrimp, group) >= 3 }
+    every each in result.shrimp.flatten() { each.group < result.groups.size }
+  }
+
+  claim if succeeds {
+    every group in 0..result.groups.size { member_count(result.shrimp.flatten(), group) >= 3 }
   }
 
   // No group is just one reading of the scale, by its shrimp or by its curve.
   claim if succeeds {
-    every group in 0..result.groups.size { has_two_readings(result.shrimp, weights_mg, group) }
+    every group in 0..result.groups.size {
+      has_two_readings(result.shrimp.flatten(), all.map(each => each.weight), group)
+    }
   }
 
   claim if succeeds {
@@ -91,34 +155,26 @@ export fn analyze(weights_mg: [Milligrams], pond: Pond) -> Analysis fails Proble
     }
   }
 
-  // A group has a warning exactly when its rule says so.
+  // A group is too narrow exactly when its rule says so. `reports` has the other warning.
   claim if succeeds {
     every group in result.groups {
       group.is_too_narrow == (group.spread_mg == 0.5 * F64(pond.scale_step_mg))
     }
   }
 
-  claim if succeeds {
-    every group in result.groups {
-      (mean, reach) = (group.mean_mg, 2.0 * group.spread_mg)
-      group.is_hard_to_catch == net.are_poor_between([Net(pond.net)], mean - reach, mean + reach)
-    }
-  }
-
   // A weight above the farm's limit is marked as a stray, in the heaviest group.
   claim if succeeds {
-    every at, weight in weights_mg {
-      if is_set_aside(weight, pond) {
-        result.shrimp[at].is_stray
-          and result.shrimp[at].group == result.groups.size - 1
-          and result.shrimp[at].confidence == 0.0
+    every at, each in all {
+      if is_set_aside(each.weight, pond.heaviest_believed_mg) {
+        said = result.shrimp.flatten()[at]
+        said.is_stray and said.group == result.groups.size - 1 and said.confidence == 0.0
       }
     }
   }
 
   // No answer leaves out much of the sample.
   claim if succeeds {
-    not is_too_many(result.shrimp.count(each => each.is_stray), weights_mg.size)
+    not is_too_many(result.shrimp.flatten().count(each => each.is_stray), all.size)
   }
 
   // A record that makes no sense never gets an answer.
@@ -128,71 +184,67 @@ export fn analyze(weights_mg: [Milligrams], pond: Pond) -> Analysis fails Proble
   }
 
   claim if succeeds {
-    every point in pond.net { 0.0 <= point.chance <= 1.0 }
+    every haul in catches { is_sound(haul.net) }
   }
 
   claim if succeeds {
-    every at in 1..pond.net.size { pond.net[at - 1].weight_mg < pond.net[at].weight_mg }
-  }
-
-  claim if succeeds {
-    every weight in believed(weights_mg, pond) { can_catch(pond.net, weight, pond.scale_step_mg) }
+    every each in kept { can_catch(each.net, each.weight, pond.scale_step_mg) }
   }
 
   // A refusal's reason is true of the record.
-  claim if fails problem { is_true_of(weights_mg, pond, problem) }
+  claim if fails refusal { is_true_of(catches, pond, refusal) }
 
-  // If too many weights are set aside, only a fault in the net or the grade limits comes first.
-  spec set_aside = weights_mg.size - believed(weights_mg, pond).size
-  claim if is_too_many(set_aside, weights_mg.size) { fails }
-  claim if fails problem and is_too_many(set_aside, weights_mg.size) {
-    if harvest.check_limits(limits) succeeds and Net(pond.net) succeeds {
-      problem is :too_many_strays(count) and count == set_aside
+  // If too many weights are set aside, only a fault in a net or the grade limits comes first.
+  spec set_aside = all.size - kept.size
+  claim if is_too_many(set_aside, all.size) { fails }
+  claim if fails refusal and is_too_many(set_aside, all.size) {
+    if harvest.check_limits(limits) succeeds and every haul in catches { is_sound(haul.net) } {
+      refusal is :overall(:too_many_strays(count)) and count == set_aside
     } else {
-      problem is :limits_out_of_order(_) or net.is_fault_of(pond.net, problem)
+      refusal is :overall(:limits_out_of_order(_))
+        or (refusal is :in_catch(at, problem) and net.is_fault_of(catches[at].net, problem))
     }
   }
 
   // Otherwise the strays are those and the fit's own, and only their number can refuse a fit.
-  claim if fails :too_many_strays(_) and not is_too_many(set_aside, weights_mg.size) {
-    harvest.check_limits(limits) succeeds and supported_fit(sample_of(weights_mg, pond)) succeeds
+  claim if fails :overall(:too_many_strays(_)) and not is_too_many(set_aside, all.size) {
+    harvest.check_limits(limits) succeeds and supported_fit(sample_of(catches, pond)) succeeds
   }
 
   claim if harvest.check_limits(limits) succeeds
-      and sample_of(weights_mg, pond) returns judged
+      and sample_of(catches, pond) returns judged
       and supported_fit(judged) returns (chosen, _) {
-    marked = set_aside + strays_of(chosen, judged, believed(weights_mg, pond))
-    if is_too_many(marked, weights_mg.size) {
-      fails problem and problem is :too_many_strays(count) and count == marked
+    marked = set_aside + strays_of(chosen, judged, judged.shrimp)
+    if is_too_many(marked, all.size) {
+      fails refusal and refusal is :overall(:too_many_strays(count)) and count == marked
     } else {
-      succeeds and result.shrimp.count(each => each.is_stray) == marked
+      succeeds and result.shrimp.flatten().count(each => each.is_stray) == marked
     }
   }
 
-  harvest.check_limits(pond.grade_limits_mg)
-  sample = sample_of(weights_mg, pond)
-  prove every weight in believed(weights_mg, pond) {
-    can_catch(pond.net, weight, pond.scale_step_mg)
-  } by {
-    net.a_chance_needs_a_point(sample.nets[0], pond.net, weight, pond.scale_step_mg)
-  }
-
-  (fit, evidence) = supported_fit(sample)
+  harvest.check_limits(pond.grade_limits_mg) catch problem { fail :overall(problem) }
+  sample = sample_of(catches, pond)
+  (fit, evidence) = supported_fit(sample) catch problem { fail :overall(problem) }
   groups = fit.groups(sample)
-  shrimp = weights_mg.map(weight => membership(weight, fit, sample, pond))
-  proof set_aside_are_strays(fit, sample, weights_mg, pond, 0)
-  strays.check_count(shrimp.count(each => each.is_stray), shrimp.size)
+  shrimp = catches.map(haul => memberships(haul, fit, sample, pond.heaviest_believed_mg))
+
+  together = shrimp.flatten()
+  strays.check_count(together.count(each => each.is_stray), together.size) catch problem {
+    fail :overall(problem)
+  }
 
   // The fit was judged on the sorted sample, which has the same shrimp.
-  prove every group in 0..groups.size { member_count(shrimp, group) >= 3 } by {
-    members_in_any_order(fit, sample, weights_mg, pond, group)
+  prove every group in 0..groups.size { member_count(together, group) >= 3 } by {
+    members_in_any_order(fit, sample, all, pond.heaviest_believed_mg, group)
   }
 
-  prove every group in 0..groups.size { has_two_readings(shrimp, weights_mg, group) } by {
-    two_readings_in_any_order(fit, sample, weights_mg, pond, shrimp, group)
+  prove every group in 0..groups.size {
+    has_two_readings(together, all.map(each => each.weight), group)
+  } by {
+    two_readings_in_any_order(fit, sample, all, pond.heaviest_believed_mg, group)
   }
 
-  Analysis {
+  JointAnalysis {
     groups,
     shrimp,
     grades: harvest.grades(groups, pond.grade_limits_mg, pond.population),
@@ -201,36 +253,56 @@ export fn analyze(weights_mg: [Milligrams], pond: Pond) -> Analysis fails Proble
 }
 
 // Returns the sample without the weights that are set aside, so that nothing can depend on them.
-pub fn sample_of(weights: [Milligrams], pond: Pond) -> Sample fails Problem {
+pub fn sample_of(catches: [Catch], pond: PondFacts) -> Sample fails Refusal {
   claim if succeeds {
-    is_permutation(result.weights, believed(weights, pond))
+    is_sample_of(result, believed(catches, pond.heaviest_believed_mg))
       and result.scale_step == pond.scale_step_mg
   }
 
-  // A fault in the net comes before any in the sample.
-  checked_net = Net(pond.net)
-  kept = weights.filter(weight => pond.believes(weight))
-  strays.check_count(weights.size - kept.size, weights.size)
-  Sample(kept.map(weight => Shrimp { weight, net: 0 }), [checked_net], pond.scale_step_mg)
+  // A fault in a net comes before any in the sample.
+  nets = pool.nets_of(catches, pond.heaviest_believed_mg)
+  kept = pool.shrimp_of(catches, nets, pond.heaviest_believed_mg)
+  total = catches.sum(haul => haul.weights_mg.size)
+  strays.check_count(total - kept.size, total) catch problem { fail :overall(problem) }
+
+  sample = Sample(kept, nets, pond.scale_step_mg) catch problem {
+    :uncatchable(weight) = problem else fail :overall(problem)
+    fail :in_catch(pool.first_to_miss(catches, weight, pond.scale_step_mg), problem)
+  }
+
+  if not links.are_all_linked(sample) { fail :unlinked }
+  sample
 }
 
-fn Pond.believes(self, weight: Milligrams) -> Bool {
-  limit = @heaviest_believed_mg else return true
-  weight <= limit
+spec fn is_sample_of(sample: Sample, kept: [Weighed]) -> Bool {
+  pool.are_nets_of(sample.nets, kept)
+    and is_permutation(sample.shrimp, kept.map(each => each.among(sample.nets)))
 }
 
-fn membership(weight: Milligrams, fit: Mixture, sample: Sample, pond: Pond) -> Membership {
-  if pond.believes(weight) { return fit.membership(Shrimp { weight, net: 0 }, sample) }
-  Membership { group: fit.curves.size - 1, confidence: 0.0, is_stray: true }
+fn memberships(haul: Catch, fit: Mixture, sample: Sample, limit: Milligrams?) -> List<Membership> {
+  position = haul.net_among(sample.nets)
+  haul.weights_mg.map(weight => {
+    if not pool.is_believed(weight, limit) {
+      return Membership { group: fit.curves.size - 1, confidence: 0.0, is_stray: true }
+    }
+
+    net = position else panic("the sample has each net that caught a believed weight")
+    fit.membership(Shrimp { weight, net }, sample)
+  })
 }
 
-// The chosen log-likelihood is this fit's, and the groups are its curves with the net's bias
-// undone.
-spec fn Analysis.reports(self, fit: Mixture, sample: Sample) -> Bool {
+// The chosen log-likelihood is this fit's, and the groups are its curves with the nets' bias
+// undone. Whether one is hard to catch is asked of the nets that caught it.
+spec fn JointAnalysis.reports(self, fit: Mixture, sample: Sample) -> Bool {
   fit.suits(sample)
     and 1 <= @groups.size <= 3
     and fit.stands_for(@groups)
     and identical(@evidence.log_likelihoods[@groups.size - 1], some(fit.log_likelihood))
+    and every at, group in @groups {
+      (mean, reach) = (group.mean_mg, 2.0 * group.spread_mg)
+      group.is_hard_to_catch
+        == are_poor_between(fit.catchers(at, sample), mean - reach, mean + reach)
+    }
 }
 
 // One group always has a log-likelihood, and each is that of a fit with so many curves.
@@ -244,40 +316,36 @@ spec fn is_scored_on(evidence: Evidence, sample: Sample) -> Bool {
   }
 }
 
-spec fn is_true_of(weighed: [Milligrams], pond: Pond, problem: Problem) -> Bool {
-  (weights, limits) = (believed(weighed, pond), pond.grade_limits_mg)
-  match problem {
-    :net_catches_nothing | :bad_chance(_) | :net_out_of_order(_) =>
-      net.is_fault_of(pond.net, problem)
-    :limits_out_of_order(at) => 1 <= at < limits.size and limits[at] <= limits[at - 1]
-    :too_few_shrimp => weights.size < 3
-    :one_reading => any common in weights { 2 * weights.count_of(common) > weights.size }
+spec fn is_true_of(catches: [Catch], pond: PondFacts, refusal: Refusal) -> Bool {
+  weights = believed(catches, pond.heaviest_believed_mg).map(each => each.weight)
+  (total, limits) = (weighed(catches).size, pond.grade_limits_mg)
+  match refusal {
+    // That the net really can't catch it is left to tests.
+    :in_catch(at, :uncatchable(named)) => at < catches.size
+      and catches[at].weights_mg.any(weight => {
+        weight == named and not is_set_aside(weight, pond.heaviest_believed_mg)
+      })
+    :in_catch(at, problem) => at < catches.size
+      and net.is_fault_of(catches[at].net, problem)
+      and every earlier in 0..at { is_sound(catches[earlier].net) }
+    :unlinked => true
+    :overall(:limits_out_of_order(at)) => 1 <= at < limits.size and limits[at] <= limits[at - 1]
+    :overall(:too_few_shrimp) => weights.size < 3
+    :overall(:one_reading) => any common in weights { 2 * weights.count_of(common) > weights.size }
     // That they're a group of their own depends on the search, and is left to tests.
-    :flat_group(named) => any common in weights {
+    :overall(:flat_group(named)) => any common in weights {
       common == named and weights.count_of(common) >= 3
     }
-    // That the net really can't catch it is left to tests.
-    :uncatchable(named) => weights.any(weight => weight == named)
     // This depends on the search, and is left to tests too.
-    :no_fit => true
-    :too_many_strays(count) =>
-      is_too_many(count, weighed.size) and weighed.size - weights.size <= count <= weighed.size
+    :overall(:no_fit) => true
+    :overall(:too_many_strays(count)) =>
+      is_too_many(count, total) and total - weights.size <= count <= total
+    :overall(_) => false
   }
 }
 
-// The weight is above the farm's limit, if there is one.
-pub spec fn is_set_aside(weight: Milligrams, pond: Pond) -> Bool {
-  pond.heaviest_believed_mg is some(limit) and weight > limit
-}
-
-pub spec fn believed(weights: [Milligrams], pond: Pond) -> [Milligrams] {
-  weights.filter(weight => not is_set_aside(weight, pond))
-}
-
-spec fn strays_of(fit: Mixture, sample: Sample, weights: [Milligrams]) -> Int {
-  weights
-    .map(weight => fit.membership(Shrimp { weight, net: 0 }, sample))
-    .count(each => each.is_stray)
+spec fn strays_of(fit: Mixture, sample: Sample, shrimp: [Shrimp]) -> Int {
+  shrimp.map(each => fit.membership(each, sample)).count(each => each.is_stray)
 }
 
 // There are more than four strays, and they're more than a tenth of all that were weighed.
@@ -351,64 +419,57 @@ fn supported_fit(sample: Sample) -> (Mixture, Evidence) fails Problem {
   (fit, evidence)
 }
 
+// This is what's said of one shrimp.
+spec fn verdict(each: Weighed, fit: Mixture, sample: Sample, limit: Milligrams?) -> Membership {
+  if not is_set_aside(each.weight, limit) { return fit.membership(each.among(sample.nets), sample) }
+  Membership { group: fit.curves.size - 1, confidence: 0.0, is_stray: true }
+}
+
 proof fn members_in_any_order(
   fit: Mixture,
   sample: Sample,
-  weights: [Milligrams],
-  pond: Pond,
+  all: [Weighed],
+  limit: Milligrams?,
   group: Int,
 ) {
-  require is_permutation(sample.weights, believed(weights, pond))
+  require is_sample_of(sample, all.filter(each => not is_set_aside(each.weight, limit)))
   require 0 <= group < fit.curves.size, not fit.has_collapsed(sample)
 
-  claim member_count(weights.map(weight => membership(weight, fit, sample, pond)), group) >= 3
+  claim member_count(all.map(each => verdict(each, fit, sample, limit)), group) >= 3
 
-  set_aside_are_strays(fit, sample, weights, pond, group)
-  spec kept =
-    believed(weights, pond).map(weight => fit.membership(Shrimp { weight, net: 0 }, sample))
-  spec sorted = sample.weights.map(weight => fit.membership(Shrimp { weight, net: 0 }, sample))
-  prove is_permutation(kept, sorted)
+  set_aside_are_strays(fit, sample, all, limit, group)
 }
 
 // Each weight that's set aside adds one stray, and adds no member to a group.
 proof fn set_aside_are_strays(
   fit: Mixture,
   sample: Sample,
-  weights: [Milligrams],
-  pond: Pond,
+  all: [Weighed],
+  limit: Milligrams?,
   group: Int,
 ) {
-  spec all = weights.map(weight => membership(weight, fit, sample, pond))
+  spec said = all.map(each => verdict(each, fit, sample, limit))
   spec kept =
-    believed(weights, pond).map(weight => fit.membership(Shrimp { weight, net: 0 }, sample))
-  claim member_count(all, group) == member_count(kept, group)
-  claim all.count(each => each.is_stray)
-    == all.size - kept.size + strays_of(fit, sample, believed(weights, pond))
+    all.filter(each => not is_set_aside(each.weight, limit)).map(each => each.among(sample.nets))
+  claim member_count(said, group)
+    == member_count(kept.map(each => fit.membership(each, sample)), group)
+  claim said.count(each => each.is_stray) == all.size - kept.size + strays_of(fit, sample, kept)
 
-  if weights.size > 0 {
-    set_aside_are_strays(fit, sample, weights[..weights.size - 1], pond, group)
+  if all.size > 0 {
+    set_aside_are_strays(fit, sample, all[..all.size - 1], limit, group)
   }
 }
 
 proof fn two_readings_in_any_order(
   fit: Mixture,
   sample: Sample,
-  weights: [Milligrams],
-  pond: Pond,
-  shrimp: [Membership],
+  all: [Weighed],
+  limit: Milligrams?,
   group: Int,
 ) {
-  require is_permutation(sample.weights, believed(weights, pond)), shrimp.size == weights.size
-  require every at, weight in weights {
-    identical(shrimp[at], membership(weight, fit, sample, pond))
-  }
-
+  require is_sample_of(sample, all.filter(each => not is_set_aside(each.weight, limit)))
   require 0 <= group < fit.curves.size, not fit.has_collapsed(sample)
 
-  claim has_two_readings(shrimp, weights, group)
-
-  // The two weights that differ in the sorted sample are both somewhere in this order too.
-  prove every weight in sample.weights {
-    any at in 0..weights.size { weights[at] == weight }
-  }
+  spec said = all.map(each => verdict(each, fit, sample, limit))
+  claim has_two_readings(said, all.map(each => each.weight), group)
 }

@@ -1,8 +1,8 @@
 import random
 import ./src/model
 import ./src/ponds {
-  Cohort, cast, coarse_net, even_pond, example_net, example_pond, fair_net, plain_chance, slow_net,
-  split_pond, three_way_pond, typical_cast,
+  Cohort, cast, coarse_net, even_pond, even_sample, example_net, example_pond, fair_net, few_runts,
+  in_grams, plain_chance, ramp, slow_net, split_pond, tally, three_way_pond, typical_cast,
 }
 
 fn pond(net: [NetPoint], scale_step_mg: Milligrams = 100) -> Pond {
@@ -12,25 +12,6 @@ fn pond(net: [NetPoint], scale_step_mg: Milligrams = 100) -> Pond {
 fn gram_pond(net: [NetPoint] = fair_net) -> Pond {
   Pond { ..pond(net, 1_000), grade_limits_mg: [10_000, 20_000] }
 }
-
-// Returns a net whose chance rises from `least` to 1 between two weights.
-fn ramp(from_grams: u32, least: F64, to_grams: u32) -> List<NetPoint> {
-  [
-    NetPoint { weight_mg: 1_000 * from_grams, chance: least },
-    NetPoint { weight_mg: 1_000 * to_grams, chance: 1.0 },
-  ]
-}
-
-fn in_grams(weights: [Int]) -> List<Milligrams> { weights.map(grams => Milligrams(grams * 1_000)) }
-
-// Returns so many shrimp of each weight, from pairs of a count and grams.
-fn tally(pairs: [(Size, Int)]) -> List<Milligrams> {
-  in_grams(pairs.flat_map(((count, grams)) => List.filled(count, grams)))
-}
-
-// These 97 are one group of 15 g.
-const even_sample: List<Milligrams> =
-  tally([(4, 12), (10, 13), (20, 14), (29, 15), (20, 16), (10, 17), (4, 18)])
 
 fn means(analysis: Analysis) -> List<F64> {
   analysis.groups.map(group => (group.mean_mg / 1_000.0).round())
@@ -118,7 +99,7 @@ fn is_only_flat(fit: Mixture, sample: Sample, reading: u32) -> Bool {
 
 // Returns how many shrimp the chosen fit marks, whether or not that's too many for an answer.
 fn strays_in_fit(weights: [Milligrams], record: Pond) -> Int {
-  sample = sample_of(weights, record)
+  sample = sample_of([Catch { weights_mg: weights, net: record.net }], record.facts())
   (fit, _) = supported_fit(sample)
   sample.shrimp.count(shrimp => fit.membership(shrimp, sample).is_stray)
 }
@@ -127,7 +108,10 @@ fn is_excused(problem: Problem, weights: [Milligrams], record: Pond) -> Bool {
   match problem {
     :one_reading => has_lone_majority(weights, record.scale_step_mg)
     :flat_group(reading) => has_lone_tie(weights, reading, record.scale_step_mg)
-      or meets_flat_rule(sample_of(weights, record), reading)
+      or meets_flat_rule(
+        sample_of([Catch { weights_mg: weights, net: record.net }], record.facts()),
+        reading,
+      )
     :too_many_strays(count) =>
       count > max(4, weights.size / 10) and count == strays_in_fit(weights, record)
     else => false
@@ -925,8 +909,6 @@ fn summaries(analysis: Analysis) -> List<Text> {
 fn warnings(analysis: Analysis) -> List<(Bool, Bool)> {
   analysis.groups.map(group => (group.is_hard_to_catch, group.is_too_narrow))
 }
-
-const few_runts: List<Milligrams> = tally([(1, 6), (6, 7), (2, 8), (1, 9)])
 
 test "an even pond gets no warning" {
   analysis = analyze(even_sample, gram_pond())

@@ -47,6 +47,29 @@ pub const example_pond: List<Cohort> = [
   Cohort { share: 0.65, mean: 17.0, spread: 2.4 },
 ]
 
+// Returns a net whose chance rises from `least` to 1 between two weights.
+pub fn ramp(from_grams: u32, least: F64, to_grams: u32) -> List<NetPoint> {
+  [
+    NetPoint { weight_mg: 1_000 * from_grams, chance: least },
+    NetPoint { weight_mg: 1_000 * to_grams, chance: 1.0 },
+  ]
+}
+
+pub fn in_grams(weights: [Int]) -> List<Milligrams> {
+  weights.map(grams => Milligrams(grams * 1_000))
+}
+
+// Returns so many shrimp of each weight, from pairs of a count and grams.
+pub fn tally(pairs: [(Size, Int)]) -> List<Milligrams> {
+  in_grams(pairs.flat_map(((count, grams)) => List.filled(count, grams)))
+}
+
+// These 97 are one group of 15 g.
+pub const even_sample: List<Milligrams> =
+  tally([(4, 12), (10, 13), (20, 14), (29, 15), (20, 16), (10, 17), (4, 18)])
+
+pub const few_runts: List<Milligrams> = tally([(1, 6), (6, 7), (2, 8), (1, 9)])
+
 // Works out a net's chance from its points, with none of the library's code.
 pub fn plain_chance(net: [NetPoint], weight: F64) -> F64 {
   after = net.find_where(point => F64(point.weight_mg) > weight) else net.size

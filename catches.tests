@@ -1,0 +1,228 @@
+// Worked cases of several catches, through the calls that a farm's program has.
+
+import ./shrimp_groups { JointAnalysis, Pond, PondFacts, analyze, analyze_catches }
+import ./src/mixture { Membership }
+import ./src/net { NetPoint }
+import ./src/ponds { Cohort, even_sample, fair_net, few_runts, in_grams, ramp, tally, typical_cast }
+import ./src/pool { Catch }
+import ./src/sample { Milligrams }
+
+const pond: PondFacts = PondFacts {
+  population: 100_000,
+  scale_step_mg: 1_000,
+  grade_limits_mg: [10_000, 20_000],
+}
+
+const wary_pond: PondFacts = PondFacts { ..pond, heaviest_believed_mg: 60_000 }
+
+const runts: List<Milligrams> = tally([(10, 4), (20, 5), (10, 6)])
+
+const growers: List<Milligrams> =
+  tally([(2, 12), (6, 13), (13, 14), (18, 15), (13, 16), (6, 17), (2, 18)])
+
+const few_growers: List<Milligrams> = tally([(1, 13), (2, 14), (4, 15), (2, 16), (1, 17)])
+
+const wide_mesh: List<NetPoint> = ramp(9, 0.0, 10)
+const coarse_catch: Catch = caught(even_sample, wide_mesh)
+const fair_catch: Catch = caught(runts + growers, fair_net)
+
+fn caught(weights_mg: [Milligrams], net: [NetPoint]) -> Catch { Catch { weights_mg, net } }
+
+// Returns a net whose chance falls from 1 to `least`, in the gram after a weight.
+fn tray(least: F64 = 0.25, grams: u32 = 8) -> List<NetPoint> {
+  [
+    NetPoint { weight_mg: 1_000 * grams, chance: 1.0 },
+    NetPoint { weight_mg: 1_000 * grams + 1_000, chance: least },
+  ]
+}
+
+// Returns each group with its warnings, and then the number of strays if there are any.
+fn summary(analysis: JointAnalysis) -> List<Text> {
+  var lines = analysis.groups.map(group => {
+    (mean, spread) = (group.mean_mg / 1_000.0, group.spread_mg / 1_000.0)
+    var line = "{mean.to_fixed(2)} ± {spread.to_fixed(2)} g, {(100.0 * group.share).to_fixed(1)}%"
+    if group.is_hard_to_catch { line += ", hard" }
+    if group.is_too_narrow { line += ", narrow" }
+    line
+  })
+
+  strays = analysis.shrimp.flatten().count(shrimp => shrimp.is_stray)
+  if strays > 0 { lines.push("strays: {strays}") }
+  lines
+}
+
+fn kilograms(analysis: JointAnalysis) -> F64 {
+  analysis.grades.sum(grade => grade.kilograms).round()
+}
+
+test "a net that misses the runts adds to what's known of the others, and not to their share" {
+  analysis = analyze_catches([coarse_catch, fair_catch], pond)
+  expect summary(analysis) == ["5.00 ± 0.64 g, 40.0%", "15.00 ± 1.36 g, 60.0%"]
+  for at, count in [40_007, 59_986, 7] { expect (analysis.grades[at].count - count).abs() <= 20 }
+
+  expect kilograms(analysis) == 1_100.0
+  expect analysis.evidence.penalty == 1.5 * F64(197).ln()
+  expect analysis.evidence.log_likelihoods[1] is some(two) and two.to_fixed(2) == "-1745.09"
+  expect analysis.shrimp.map(said => said.map(shrimp => Int(shrimp.group)))
+    == [List.filled(97, 1), List.filled(40, 0) + List.filled(60, 1)]
+}
+
+test "swapping catches, splitting one or adding an empty one changes nothing" {
+  analysis = analyze_catches([coarse_catch, fair_catch], pond)
+  [coarse, fair] = analysis.shrimp else panic("there are two catches")
+  expect analyze_catches([fair_catch, coarse_catch], pond)
+    == JointAnalysis { ..analysis, shrimp: [fair, coarse] }
+  expect analyze_catches([coarse_catch, caught(runts, fair_net), caught(growers, fair_net)], pond)
+    == JointAnalysis { ..analysis, shrimp: [coarse, fair[..40], fair[40..]] }
+  expect analyze_catches([coarse_catch, fair_catch, caught([], tray())], pond)
+    == JointAnalysis { ..analysis, shrimp: [coarse, fair, []] }
+}
+
+fn with_tray(least: F64) -> JointAnalysis {
+  analyze_catches([coarse_catch, caught(runts + few_growers, tray(least))], pond)
+}
+
+test "a tray is linked to a coarse net if it catches a tenth of the big shrimp" {
+  expect summary(with_tray(0.25)) == ["5.00 ± 0.64 g, 50.0%", "15.00 ± 1.35 g, 50.0%"]
+  expect kilograms(with_tray(0.25)) == 1_000.0
+  expect summary(with_tray(0.1)) == ["5.00 ± 0.64 g, 28.6%", "15.00 ± 1.35 g, 71.4%"]
+  expect with_tray(0.09) fails :unlinked
+}
+
+test "nets that don't overlap are refused, until a third has caught what links them" {
+  apart: List<Catch> = [coarse_catch, caught(runts, tray(0.0))]
+  expect analyze_catches(apart, pond) fails :unlinked
+  expect analyze_catches(apart + [caught([], fair_net)], pond) fails :unlinked
+
+  analysis = analyze_catches(apart + [fair_catch], pond)
+  expect summary(analysis) == ["5.00 ± 0.64 g, 40.0%", "15.00 ± 1.36 g, 60.0%"]
+  expect analysis.evidence.log_likelihoods[1] is some(two) and two.to_fixed(2) == "-2064.23"
+}
+
+test "a weight that's set aside is no link" {
+  net = tray(0.0) + ramp(100, 0.0, 101)
+  catches = [coarse_catch, caught(runts + in_grams([150]), net)]
+  expect analyze_catches(catches, wary_pond) fails :unlinked
+}
+
+test "catches that their net is poor at are linked by the same points, and not by the same shape" {
+  net = ramp(20, 0.0625, 21)
+  halved = net.map(point => NetPoint { ..point, chance: point.chance / 2.0 })
+  expect summary(analyze_catches([caught(even_sample, net), caught(growers, net)], pond))
+    == ["15.00 ± 1.35 g, 100.0%, hard"]
+  expect analyze_catches([caught(even_sample, net), caught(growers, halved)], pond) fails :unlinked
+}
+
+test "a better net only lifts a group's warning if it caught one of the group" {
+  first = caught(even_sample + few_runts, ramp(6, 0.0, 7))
+  alone = analyze_catches([first], pond)
+  single = analyze(first.weights_mg, Pond {
+    population: 100_000,
+    net: first.net,
+    scale_step_mg: 1_000,
+    grade_limits_mg: [10_000, 20_000],
+  })
+
+  expect (alone.groups, alone.grades, alone.evidence)
+    == (single.groups, single.grades, single.evidence)
+  expect alone.shrimp == [single.shrimp]
+  expect summary(alone)[0].ends_with("22.7%, hard")
+  expect summary(analyze_catches([first, fair_catch], pond))
+    == ["5.19 ± 1.01 g, 42.2%", "15.00 ± 1.36 g, 57.8%"]
+  expect summary(analyze_catches([first, caught([15_000], fair_net)], pond))
+    == ["6.34 ± 1.14 g, 18.4%, hard", "15.00 ± 1.37 g, 81.6%"]
+}
+
+test "a better net's stray doesn't lift a warning" {
+  catches = [caught(even_sample, ramp(13, 0.05, 14)), caught([40_000], fair_net)]
+  analysis = analyze_catches(catches, pond)
+  expect analysis.shrimp[1][0].is_stray
+    and analysis.groups[analysis.shrimp[1][0].group].is_hard_to_catch
+}
+
+test "nets that are poor at opposite ends of a group give no warning together" {
+  light = caught(tally([(4, 12), (10, 13), (20, 14), (29, 15), (18, 16), (2, 17)]), tray(0.05, 16))
+  heavy =
+    caught(tally([(2, 13), (18, 14), (29, 15), (20, 16), (10, 17), (4, 18)]), ramp(13, 0.05, 14))
+  for alone in [light, heavy] {
+    expect analyze_catches([alone], pond).groups.map(group => group.is_hard_to_catch) == [true]
+  }
+
+  expect summary(analyze_catches([light, heavy], pond)) == ["15.00 ± 1.36 g, 100.0%"]
+}
+
+test "a catch of one shrimp can complete a group" {
+  first = caught(even_sample + in_grams([4, 5]), fair_net)
+  analysis = analyze_catches([first, caught([6_000], tray())], pond)
+  expect summary(analysis) == ["5.00 ± 0.76 g, 2.9%", "15.00 ± 1.38 g, 97.1%"]
+  expect analysis.shrimp.flatten()[97..].all(shrimp => shrimp.group == 0)
+  expect summary(analyze_catches([first], pond)) == ["15.00 ± 1.38 g, 100.0%", "strays: 2"]
+}
+
+test "a catch that's all set aside only adds its strays" {
+  alone = analyze_catches([coarse_catch], pond)
+  strays = List.filled(10, Membership { group: 0, confidence: 0.0, is_stray: true })
+  expect analyze_catches([coarse_catch, caught(tally([(10, 150)]), fair_net)], wary_pond)
+    == JointAnalysis { ..alone, shrimp: alone.shrimp + [strays] }
+
+  catches = [coarse_catch, caught(tally([(11, 150)]), fair_net)]
+  expect analyze_catches(catches, wary_pond) fails :overall(:too_many_strays(11))
+}
+
+test "a refusal names the catch whose net is faulty, or can't have caught a weight" {
+  twice: List<Catch> = [fair_catch, caught(runts + growers, wide_mesh)]
+  expect analyze_catches(twice, pond) fails :in_catch(1, :uncatchable(4_000))
+
+  faulty = caught([], [NetPoint { weight_mg: 0, chance: 2.0 }])
+  expect analyze_catches(twice + [faulty], pond) fails :in_catch(2, :bad_chance(0))
+  expect analyze_catches([], pond) fails :overall(:too_few_shrimp)
+}
+
+// Each step mends the fault that was just named.
+test "refusals come in their order" {
+  var catches: List<Catch> = [
+    caught(tally([(5, 150)]), fair_net),
+    caught([], []),
+    caught([5_000], tray(2.0)),
+  ]
+  unsorted = PondFacts { ..wary_pond, grade_limits_mg: [9, 8] }
+  expect analyze_catches(catches, unsorted) fails :overall(:limits_out_of_order(1))
+  expect analyze_catches(catches, wary_pond) fails :in_catch(1, :net_catches_nothing)
+
+  catches[1].net = tray(0.0)
+  catches[2].net = wide_mesh
+  expect analyze_catches(catches, wary_pond) fails :overall(:too_many_strays(5))
+
+  catches[0].weights_mg = []
+  expect analyze_catches(catches, wary_pond) fails :overall(:too_few_shrimp)
+
+  catches[1].weights_mg = in_grams([15, 15])
+  expect analyze_catches(catches, wary_pond) fails :in_catch(2, :uncatchable(5_000))
+
+  catches[1].net = tray(0.05)
+  catches[2].weights_mg = [15_000]
+  expect analyze_catches(catches, wary_pond) fails :unlinked
+
+  catches[1].net = tray()
+  expect analyze_catches(catches, wary_pond) fails :overall(:one_reading)
+}
+
+test "only the ratios within each net matter" {
+  weak = tray().map(point => NetPoint { ..point, chance: point.chance / 64.0 })
+  expect analyze_catches([coarse_catch, caught(runts + few_growers, weak)], pond) == with_tray(0.25)
+}
+
+// The tray's one grower stands for four, whatever the coarse net caught.
+test "a catch's size says nothing about the shares, even if the nets hardly overlap" {
+  cohort = Cohort { share: 1.0, mean: 15.0, spread: 1.4 }
+  large = caught(typical_cast([cohort], wide_mesh, each(100, 3_000, 100_000), 1_000), wide_mesh)
+  analysis = analyze_catches([large, caught(runts + [15_000], tray())], pond)
+  expect analysis.groups[0].share.is_near(40.0 / 44.0, 0.001)
+}
+
+test "a net that can catch none of the groups may still bring a stray" {
+  fry = List.filled_by(90, at => Milligrams(900 + at % 3 * 100))
+  catches = [caught(fry, fair_net), caught([30_000], wide_mesh)]
+  expect summary(analyze_catches(catches, PondFacts { ..pond, scale_step_mg: 100 }))
+    == ["1.00 ± 0.08 g, 100.0%", "strays: 1"]
+}

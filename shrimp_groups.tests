@@ -17,27 +17,42 @@ fn means(analysis: Analysis) -> List<F64> {
   analysis.groups.map(group => (group.mean_mg / 1_000.0).round())
 }
 
-// The rules of NOTES.md that can be read off one answer.
 fn expect_rules(weights: [Milligrams], record: Pond, analysis: Analysis) {
+  Analysis { groups, shrimp, grades, evidence } = analysis
+  joint = JointAnalysis { groups, shrimp: [shrimp], grades, evidence }
+  expect_joint_rules([Catch { weights_mg: weights, net: record.net }], record.facts(), joint)
+}
+
+// The rules of NOTES.md that can be read off one answer.
+fn expect_joint_rules(catches: [Catch], record: PondFacts, analysis: JointAnalysis) {
+  (weights, said) = (catches.flat_map(haul => haul.weights_mg), analysis.shrimp.flatten())
+  expect model.are_all_linked(catches)
   expect analysis.grades.sum(grade => grade.count) == record.population
   expect analysis.grades.all(grade => grade.count >= 0 and grade.kilograms.is_finite())
   expect analysis.groups.sum(group => group.share).is_near(1.0, 1e-12)
   expect analysis.groups.map(group => group.mean_mg).is_sorted()
-  expect analysis.shrimp.size == weights.size
-  expect analysis.shrimp.all(shrimp => 0.0 <= shrimp.confidence <= 1.0)
-  expect analysis.shrimp.count(shrimp => shrimp.is_stray) <= max(4, weights.size / 10)
+  expect analysis.shrimp.map(each => each.size) == catches.map(haul => haul.weights_mg.size)
+  expect said.all(shrimp => 0.0 <= shrimp.confidence <= 1.0)
+  expect said.count(shrimp => shrimp.is_stray) <= max(4, weights.size / 10)
 
   fits = analysis.evidence.log_likelihoods
   chosen = fits[analysis.groups.size - 1] else panic("the chosen fit is in the evidence")
   for at, group in analysis.groups {
     var members = List<Milligrams>()
-    for position, shrimp in analysis.shrimp {
+    for position, shrimp in said {
       if shrimp.group == at and not shrimp.is_stray { members.push(weights[position]) }
+    }
+
+    var nets = List<List<NetPoint>>()
+    for position, haul in catches {
+      if analysis.shrimp[position].any(shrimp => shrimp.group == at and not shrimp.is_stray) {
+        nets.push(haul.net)
+      }
     }
 
     expect members.size >= 3 and Set.of(members).size >= 2
     expect group.spread_mg >= max(0.5 * F64(record.scale_step_mg), 0.03 * group.mean_mg)
-    expect group.is_hard_to_catch == model.is_hard_to_catch(group, record.net)
+    expect group.is_hard_to_catch == model.is_hard_to_catch(group, nets)
     expect group.is_too_narrow == (2.0 * group.spread_mg == F64(record.scale_step_mg))
     extra = analysis.groups.size - 1 - at
     if extra > 0 and fits[at] is some(simpler) {
@@ -98,22 +113,23 @@ fn is_only_flat(fit: Mixture, sample: Sample, reading: u32) -> Bool {
 }
 
 // Returns how many shrimp the chosen fit marks, whether or not that's too many for an answer.
-fn strays_in_fit(weights: [Milligrams], record: Pond) -> Int {
-  sample = sample_of([Catch { weights_mg: weights, net: record.net }], record.facts())
+fn strays_in_fit(sample: Sample) -> Int {
   (fit, _) = supported_fit(sample)
   sample.shrimp.count(shrimp => fit.membership(shrimp, sample).is_stray)
 }
 
 fn is_excused(problem: Problem, weights: [Milligrams], record: Pond) -> Bool {
+  is_jointly_excused(problem, [Catch { weights_mg: weights, net: record.net }], record.facts())
+}
+
+fn is_jointly_excused(problem: Problem, catches: [Catch], record: PondFacts) -> Bool {
+  weights = catches.flat_map(haul => haul.weights_mg)
   match problem {
     :one_reading => has_lone_majority(weights, record.scale_step_mg)
     :flat_group(reading) => has_lone_tie(weights, reading, record.scale_step_mg)
-      or meets_flat_rule(
-        sample_of([Catch { weights_mg: weights, net: record.net }], record.facts()),
-        reading,
-      )
+      or meets_flat_rule(sample_of(catches, record), reading)
     :too_many_strays(count) =>
-      count > max(4, weights.size / 10) and count == strays_in_fit(weights, record)
+      count > max(4, weights.size / 10) and count == strays_in_fit(sample_of(catches, record))
     else => false
   }
 }
@@ -531,8 +547,12 @@ fn expect_model_agrees(seed: u64) {
   odds = model.odds(analysis.groups, weights, record.net, F64(record.scale_step_mg))
 
   chosen = analysis.evidence.log_likelihoods[analysis.groups.size - 1]
+  expect_odds(odds, chosen, analysis.shrimp)
+}
+
+fn expect_odds(odds: [model.Odds], chosen: F64?, said: [Membership]) {
   expect chosen is some(reported) and reported.is_near(odds.sum(each => each.total().ln()), 1e-3)
-  for at, shrimp in analysis.shrimp {
+  for at, shrimp in said {
     expect odds[at].groups.all(density => density <= odds[at].groups[shrimp.group] * 1.00001)
     expect shrimp.confidence.is_near(odds[at].groups[shrimp.group] / odds[at].total(), 1e-5)
     expect shrimp.is_stray == (odds[at].stray > odds[at].groups.sum())
@@ -962,4 +982,164 @@ test "a group that's held at 3% of its mean gets no warning" {
   analysis = analyze(tally([(28, 30), (2, 31)]), gram_pond())
   expect analysis.groups[0].spread_mg == 0.03 * analysis.groups[0].mean_mg
   expect warnings(analysis) == [(false, false)]
+}
+
+// Returns a net that only catches well between two weights, in grams.
+fn sieve(from: u32, to: u32, outside: F64) -> List<NetPoint> {
+  ramp(from - 1, outside, from) + [
+    NetPoint { weight_mg: 1_000 * to, chance: 1.0 },
+    NetPoint { weight_mg: 1_000 * to + 1_003, chance: outside },
+  ]
+}
+
+// Returns a few catches from one pond. Some are empty, or share a net, or aren't linked.
+fn simulated_catches(seed: u64) -> (List<Catch>, PondFacts) {
+  var rng = random.new(seed), catches = List<Catch>()
+  cohorts = [even_pond, split_pond, three_way_pond][rng.below(3)]
+  step = [Milligrams(250), 1_000][rng.below(2)]
+  nets = [fair_net, example_net, slow_net, ramp(11, 0.0, 13), sieve(1, 10, 0.02), sieve(9, 15, 0.0)]
+  for size in [25, 15, [0, 1, 20][rng.below(3)], 2][..2 + rng.below(3)] {
+    net = nets[rng.below(6)]
+    catches.push(Catch { weights_mg: cast(cohorts, net, size, u64(rng.below(1 << 40)), step), net })
+  }
+
+  if rng.chance(0.2) { catches.push(Catch { weights_mg: [200_000], net: slow_net }) }
+  (catches, pond(fair_net, step).facts())
+}
+
+fn model_score(groups: [Group], catches: [Catch], record: PondFacts) -> F64 {
+  model.joint_odds(groups, catches, F64(record.scale_step_mg)).sum(each => each.total().ln())
+}
+
+test "linked catches get an answer that keeps the rules and that the model agrees with" (
+  seed: u64,
+) {
+  set_time_limit(120s)
+  (catches, record) = simulated_catches(seed)
+  if not model.are_all_linked(catches) {
+    expect analyze_catches(catches, record) fails :unlinked
+    return
+  }
+
+  analysis = analyze_catches(catches, record) catch refusal {
+    expect refusal is :overall(problem) and is_jointly_excused(problem, catches, record)
+    return
+  }
+
+  expect_joint_rules(catches, record, analysis)
+  odds = model.joint_odds(analysis.groups, catches, F64(record.scale_step_mg))
+  expect_odds(
+    odds,
+    analysis.evidence.log_likelihoods[analysis.groups.size - 1],
+    analysis.shrimp.flatten(),
+  )
+}
+
+test "catches that are shuffled and split get the same answer, to the last bit" (seed: u64) {
+  set_time_limit(120s)
+  (large, record) = simulated_catches(seed)
+  catches = large.map(haul => Catch { ..haul, weights_mg: haul.weights_mg.first_items(6) })
+
+  // Each piece has a catch's position, and the positions of some of its shrimp.
+  var rng = random.new(seed), pieces = List<(Int, List<Int>)>()
+  for from, haul in catches {
+    var order = List.filled_by(haul.weights_mg.size, at => at)
+    rng.shuffle(edit order)
+    cut = rng.below(order.size + 1)
+    pieces += [(from, copy order[..cut]), (from, copy order[cut..])]
+  }
+
+  rng.shuffle(edit pieces)
+  shuffled = pieces.map(((from, order)) => {
+    Catch { weights_mg: order.map(at => catches[from].weights_mg[at]), net: catches[from].net }
+  })
+
+  analysis = analyze_catches(catches, record) catch refusal {
+    expect analyze_catches(shuffled, record) fails again and again == refusal
+    return
+  }
+
+  shrimp = pieces.map(((from, order)) => order.map(at => analysis.shrimp[from][at]))
+  expect analyze_catches(shuffled, record) == JointAnalysis { ..analysis, shrimp }
+}
+
+test "a joint fit is at a peak of the model's likelihood" {
+  nets = each<List<List<NetPoint>>>(
+    [ramp(11, 0.0, 13), sieve(1, 10, 0.15)],
+    [coarse_net, slow_net],
+    [sieve(1, 10, 0.0), sieve(7, 15, 0.0), ramp(13, 0.0, 14)],
+  )
+
+  catches = nets.map(net => Catch { weights_mg: cast(split_pond, net, 100, 1, 500), net })
+  record = pond(fair_net, 500).facts()
+  groups = analyze_catches(catches, record).groups
+  expect groups.size == 2
+
+  peak = model_score(groups, catches, record)
+  for factor in [0.997, 1.003] {
+    for at in 0..2 {
+      var nudged = List.filled(3, groups)
+      nudged[0][at].mean_mg *= factor
+      nudged[1][at].spread_mg *= factor
+      nudged[2][at].share *= factor
+      expect nudged.all(other => model_score(other, catches, record) < peak)
+    }
+  }
+}
+
+test "nets that each miss a group tell of the whole pond together" {
+  catches = [(sieve(1, 16, 0.0), 500), (ramp(11, 0.0, 13), 5_000)].map(((net, size)) => {
+    Catch { weights_mg: typical_cast(three_way_pond, net, size, 500), net }
+  })
+
+  groups = analyze_catches(catches, pond(fair_net, 500).facts()).groups
+  expect groups.size == 3
+  for at, truth in three_way_pond {
+    expect groups[at].share.is_near(truth.share, 0.005)
+    expect groups[at].mean_mg.is_near(1_000.0 * truth.mean, 25.0)
+    expect groups[at].spread_mg.is_near(1_000.0 * truth.spread, 25.0)
+  }
+}
+
+// The nets have holes, cliffs and vanishing chances, and the catches are tiny and scattered.
+fn expect_odd_catches_are_answered(seed: u64) {
+  chances = [0.0, 1.0, 1.0, 0.5, 0.3, 0.013, 1e-12, 1e-150, 1e-308, 5e-324]
+  var rng = random.new(seed), catches = List<Catch>()
+  for _ in 0..3 {
+    var net = List<NetPoint>(), weights_mg = List<Milligrams>()
+    for at in 0..3 {
+      weight_mg = u32(15_000 * at + 200 * rng.below(75))
+      net.push(NetPoint { weight_mg, chance: chances[rng.below(10)] })
+    }
+
+    net[rng.below(3)].chance = 1.0
+    size = 1 + rng.below(5)
+    while weights_mg.size < size {
+      weight = Milligrams([500, 3_000, 14_000, 27_000, 50_000][rng.below(5)] + 100 * rng.below(4))
+      if plain_chance(net, F64(weight)) > 0.0 { weights_mg.push(weight) }
+    }
+
+    catches.push(Catch { weights_mg, net })
+  }
+
+  record = pond(fair_net).facts()
+  analysis = analyze_catches(catches, record) catch refusal {
+    expect match refusal {
+      :unlinked => not model.are_all_linked(catches)
+      :overall(:no_fit) => catches.any(haul => {
+        haul.weights_mg.any(weight => plain_chance(haul.net, F64(weight)) < 1e-3)
+      })
+      :overall(problem) => is_jointly_excused(problem, catches, record)
+      :in_catch(_, _) => false
+    }
+
+    return
+  }
+
+  expect_joint_rules(catches, record, analysis)
+}
+
+test "odd nets together get an answer that keeps the rules, or a reason" (seed: u64) {
+  set_time_limit(120s)
+  expect_odd_catches_are_answered(seed)
 }

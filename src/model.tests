@@ -5,6 +5,7 @@
 import ./mixture { Group }
 import ./net { NetPoint }
 import ./ponds { plain_chance }
+import ./pool { Catch }
 import ./sample { Milligrams }
 
 // No group of the tests' ponds reaches this weight.
@@ -35,8 +36,24 @@ pub data Odds { groups: List<F64>, stray: F64 }
 pub fn Odds.total(self) -> F64 { @groups.sum() + @stray }
 
 pub fn odds(groups: [Group], weights: [Milligrams], net: [NetPoint], step: F64) -> List<Odds> {
+  odds_among(weights, groups, weights, net, step)
+}
+
+// Each catch sees the same pond through its own net.
+pub fn joint_odds(groups: [Group], catches: [Catch], step: F64) -> List<Odds> {
+  all = catches.flat_map(haul => haul.weights_mg)
+  catches.flat_map(haul => odds_among(all, groups, haul.weights_mg, haul.net, step))
+}
+
+fn odds_among(
+  all: [Milligrams],
+  groups: [Group],
+  weights: [Milligrams],
+  net: [NetPoint],
+  step: F64,
+) -> List<Odds> {
   // NOTES.md has the rules for strays.
-  sorted = weights.sorted().map(weight => F64(weight))
+  sorted = all.sorted().map(weight => F64(weight))
   giant_limit = 3.0 * max(sorted[2], sorted[sorted.size - 3])
   others = sorted.filter(weight => weight <= giant_limit)
   giants = F64(sorted.size - others.size) / F64(3 * sorted.size)
@@ -78,12 +95,49 @@ pub fn odds(groups: [Group], weights: [Milligrams], net: [NetPoint], step: F64) 
   })
 }
 
-// The chance runs in straight lines, so it's least at one of the net's points or at an end.
-pub fn is_hard_to_catch(group: Group, net: [NetPoint]) -> Bool {
+// Returns how far the net's chance is above a tenth of its best, times 10.
+fn margin(net: [NetPoint], weight: F64) -> F64 {
+  best = net.map(point => point.chance).max() else panic("a net has a point")
+  10.0 * plain_chance(net, weight) - best
+}
+
+// The margins run in straight lines, so the greatest of them is least at an end, at one of the
+// nets' points, or where two of them cross.
+pub fn is_hard_to_catch(group: Group, nets: [List<NetPoint>]) -> Bool {
   low = max(group.mean_mg - 2.0 * group.spread_mg, 0.0)
   high = group.mean_mg + 2.0 * group.spread_mg
-  inside = net.map(point => F64(point.weight_mg)).filter(weight => low <= weight <= high)
-  (inside + [low, high]).any(weight => {
-    net.any(point => 10.0 * plain_chance(net, weight) < point.chance)
+  inside = nets.flatten().map(point => F64(point.weight_mg)).filter(weight => low <= weight <= high)
+  corners = (inside + [low, high]).sorted()
+
+  var tried = copy corners
+  for at in 1..corners.size {
+    (left, right) = (corners[at - 1], corners[at])
+    for a in nets {
+      for b in nets {
+        (before, after) = (margin(a, left) - margin(b, left), margin(a, right) - margin(b, right))
+        if before > 0.0 > after {
+          tried.push(left + (right - left) * before / (before - after))
+        }
+      }
+    }
+  }
+
+  tried.any(weight => nets.all(net => margin(net, weight) < 0.0))
+}
+
+// All of the weights are taken as believed.
+pub fn are_all_linked(catches: [Catch]) -> Bool {
+  var left = catches.filter(haul => not haul.weights_mg.is_empty())
+  var reached: List<Catch> = [left.pop() else return true]
+  while left.find_where(a => reached.any(b => are_linked(a, b))) is some(at) {
+    reached.push(left.remove(at))
+  }
+
+  left.is_empty()
+}
+
+fn are_linked(a: Catch, b: Catch) -> Bool {
+  a.net == b.net or (a.weights_mg + b.weights_mg).any(weight => {
+    margin(a.net, F64(weight)) >= 0.0 and margin(b.net, F64(weight)) >= 0.0
   })
 }

@@ -5,7 +5,7 @@ mod record;
 use std::error::Error;
 use std::io::{self, BufWriter, Write};
 use std::{env, fs, process::ExitCode};
-use stet_shrimp_groups::{analyze, Analysis};
+use stet_shrimp_groups::{analyze_catches, stet, JointAnalysis, Membership, Refusal};
 
 fn main() -> ExitCode {
     let args: Vec<_> = env::args_os().skip(1).collect();
@@ -25,17 +25,30 @@ fn main() -> ExitCode {
 
 fn report(path: &std::path::Path) -> Result<(), Box<dyn Error>> {
     let record = record::parse(&fs::read_to_string(path)?)?;
-    let analysis = analyze(&record.weights_mg, &record.pond)?;
+    let has_several = record.catches.len() > 1;
+    let analysis = match analyze_catches(&record.catches, &record.pond) {
+        Err(stet::Error::Failed(Refusal::InCatch(_, problem))) if !has_several => {
+            return Err(problem.to_string().into())
+        }
+        other => other?,
+    };
 
     let mut out = BufWriter::new(io::stdout().lock());
     write_groups(&mut out, &analysis)?;
     write_grades(&mut out, &analysis)?;
     write_evidence(&mut out, &analysis)?;
-    write_shrimp(&mut out, &analysis, &record.weights_mg)?;
+    for (number, (catch, shrimp)) in (1..).zip(record.catches.iter().zip(&analysis.shrimp)) {
+        if has_several {
+            writeln!(out, "\nSampled shrimp of catch {number}")?;
+        } else {
+            writeln!(out, "\nSampled shrimp")?;
+        }
+        write_shrimp(&mut out, shrimp, &catch.weights_mg)?;
+    }
     Ok(out.flush()?)
 }
 
-fn write_groups(out: &mut impl Write, analysis: &Analysis) -> io::Result<()> {
+fn write_groups(out: &mut impl Write, analysis: &JointAnalysis) -> io::Result<()> {
     writeln!(out, "Size groups")?;
     for (number, group) in (1..).zip(&analysis.groups) {
         let (mean, spread) = (grams(group.mean_mg), grams(group.spread_mg));
@@ -52,7 +65,7 @@ fn write_groups(out: &mut impl Write, analysis: &Analysis) -> io::Result<()> {
     Ok(())
 }
 
-fn write_grades(out: &mut impl Write, analysis: &Analysis) -> io::Result<()> {
+fn write_grades(out: &mut impl Write, analysis: &JointAnalysis) -> io::Result<()> {
     writeln!(out, "\nExpected harvest")?;
     for grade in &analysis.grades {
         let name = match grade.below_mg {
@@ -64,7 +77,7 @@ fn write_grades(out: &mut impl Write, analysis: &Analysis) -> io::Result<()> {
     Ok(())
 }
 
-fn write_evidence(out: &mut impl Write, analysis: &Analysis) -> io::Result<()> {
+fn write_evidence(out: &mut impl Write, analysis: &JointAnalysis) -> io::Result<()> {
     let evidence = &analysis.evidence;
     writeln!(out, "\nLog-likelihood (an extra group has to add over {:.1})", evidence.penalty)?;
     for (name, fit) in
@@ -78,9 +91,12 @@ fn write_evidence(out: &mut impl Write, analysis: &Analysis) -> io::Result<()> {
     Ok(())
 }
 
-fn write_shrimp(out: &mut impl Write, analysis: &Analysis, weights_mg: &[u32]) -> io::Result<()> {
-    writeln!(out, "\nSampled shrimp")?;
-    for (weight, shrimp) in weights_mg.iter().zip(&analysis.shrimp) {
+fn write_shrimp(
+    out: &mut impl Write,
+    sampled: &[Membership],
+    weights_mg: &[u32],
+) -> io::Result<()> {
+    for (weight, shrimp) in weights_mg.iter().zip(sampled) {
         let note = if shrimp.is_stray {
             "a stray, so check its weight".to_string()
         } else {

@@ -1,6 +1,8 @@
 //! Calls the built library, as a farm's program would.
 
-use stet_shrimp_groups::{analyze, stet, NetPoint, Pond, Problem};
+use stet_shrimp_groups::{
+    analyze, analyze_catches, stet, Catch, NetPoint, Pond, PondFacts, Problem, Refusal,
+};
 
 const WEIGHTS: [u32; 8] = [20_000, 5_000, 5_500, 21_000, 19_000, 4_500, 5_000, 20_500];
 
@@ -25,6 +27,29 @@ fn each_caught_runt_stands_for_four() {
     let counts: Vec<i64> = analysis.grades.iter().map(|grade| grade.count).collect();
     assert_eq!(groups, [1, 0, 0, 1, 1, 0, 0, 1]);
     assert_eq!(counts, [8_000, 2_000]);
+}
+
+#[test]
+fn a_net_that_takes_only_growers_leaves_the_counts_alone() {
+    let Pond { population, net, scale_step_mg, grade_limits_mg, heaviest_believed_mg } = pond();
+    let facts = PondFacts { population, scale_step_mg, grade_limits_mg, heaviest_believed_mg };
+    let mut catches = [
+        Catch { weights_mg: WEIGHTS.to_vec(), net: net.clone() },
+        Catch { weights_mg: vec![19_500, 20_000], net },
+    ];
+    catches[1].net[0].chance = 0.0;
+
+    let analysis = analyze_catches(&catches, &facts).unwrap();
+    assert_eq!(analysis.grades[0].count, 8_000);
+    assert_eq!(analysis.shrimp.iter().map(Vec::len).collect::<Vec<_>>(), [8, 2]);
+
+    catches[1].weights_mg[0] = 5_000;
+    let error = analyze_catches(&catches, &facts).unwrap_err();
+    assert!(matches!(error, stet::Error::Failed(Refusal::InCatch(1, Problem::Uncatchable(5_000)))));
+
+    catches[1].weights_mg[0] = 0;
+    let Err(stet::Error::Call(error)) = analyze_catches(&catches, &facts) else { panic!() };
+    assert_eq!(error.kind, stet::ErrorKind::InvalidArgument);
 }
 
 #[test]

@@ -20,12 +20,51 @@ fn run_on_even_sample(name: &str, lines: &str) -> Output {
 }
 
 #[test]
-fn the_example_gets_its_report() {
+fn each_example_gets_its_report() {
     let examples = Path::new(env!("CARGO_MANIFEST_DIR")).join("../../examples");
-    let output = run(&examples.join("pond.txt"));
-    assert!(output.status.success());
-    let expected = fs::read_to_string(examples.join("report.txt")).unwrap();
-    assert_eq!(String::from_utf8(output.stdout).unwrap(), expected);
+    for (record, report) in [("pond.txt", "report.txt"), ("two_nets.txt", "two_nets_report.txt")] {
+        let output = run(&examples.join(record));
+        assert!(output.status.success());
+        let expected = fs::read_to_string(examples.join(report)).unwrap();
+        assert_eq!(String::from_utf8(output.stdout).unwrap(), expected);
+    }
+}
+
+fn run_on_catches(name: &str, lines: &str) -> Output {
+    let path = Path::new(env!("CARGO_TARGET_TMPDIR")).join(name);
+    fs::write(&path, format!("population 9\nscale_step 1\n{lines}\n")).unwrap();
+    run(&path)
+}
+
+#[test]
+fn a_single_catch_is_not_numbered() {
+    for lines in ["net 0 1\nweights 5 6 7", "net 0 2", "net 9 0\nnet 10 1\nweights 5 6 7"] {
+        let plain = run_on_catches("single.txt", lines);
+        assert_eq!(run_on_catches("single.txt", &format!("catch\n{lines}")), plain);
+        assert!(!String::from_utf8(plain.stderr).unwrap().contains("catch 1"));
+    }
+}
+
+#[test]
+fn a_refusal_numbers_the_catches_from_one_or_says_to_link_them() {
+    let first = "catch\nnet 8 1\nnet 9 0\nweights 4 5 6\ncatch";
+    for (second, reason) in [
+        ("net 0 2", "catch 2: the chance at net point 1 isn't from 0 to 1"),
+        (
+            "net 9 0\nnet 10 1\nweights 4",
+            "catch 2: a shrimp of 4000 mg was caught, but the net's chance of that is 0",
+        ),
+        (
+            "net 9 0\nnet 10 1\nweights 15",
+            "the catches can't be compared, so add a catch from a net that overlaps them",
+        ),
+    ] {
+        let output = run_on_catches("several.txt", &format!("{first}\n{second}"));
+        assert_eq!(output.status.code(), Some(1));
+        assert!(output.stdout.is_empty());
+        let printed = String::from_utf8(output.stderr).unwrap();
+        assert!(printed.ends_with(&format!("several.txt: {reason}\n")), "{printed}");
+    }
 }
 
 #[test]

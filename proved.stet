@@ -1,26 +1,33 @@
 // Laws that compare two calls of the library.
 
-import ./shrimp_groups { PondFacts, analyze_catches, is_too_many, sample_of }
+import ./shrimp_groups { JointAnalysis, PondFacts, analyze_catches, is_too_many, sample_of }
 import ./src/net { is_sound }
 import ./src/pool { Catch, believed, weighed }
+import ./src/sample { order_is_forgotten }
 
 // If some catches get an answer, so do any with the same shrimp from the same nets, however they're
 // ordered or split. They get the same groups, grades and evidence, to the last bit.
 pub proof fn shuffling_changes_nothing(catches: [Catch], shuffled: [Catch], pond: PondFacts) {
   require is_permutation(weighed(catches), weighed(shuffled)), has_sound_nets(shuffled)
 
-  claim if analyze_catches(catches, pond) returns first {
-    identical(analyze_catches(shuffled, pond).groups, first.groups)
-      and identical(analyze_catches(shuffled, pond).grades, first.grades)
-      and identical(analyze_catches(shuffled, pond).evidence, first.evidence)
+  claim not (analyze_catches(catches, pond) succeeds and analyze_catches(shuffled, pond) fails)
+  claim if analyze_catches(catches, pond) returns first
+      and analyze_catches(shuffled, pond) returns second {
+    tell_of_the_same_pond(first, second)
   }
 
-  shuffling_keeps_the_sample(catches, shuffled, pond)
+  believed_shrimp_decide_the_answer(catches, pond, shuffled, pond)
 }
 
 // A catch with no shrimp is still refused for a faulty net.
 spec fn has_sound_nets(catches: [Catch]) -> Bool {
   every haul in catches { is_sound(haul.net) }
+}
+
+spec fn tell_of_the_same_pond(a: JointAnalysis, b: JointAnalysis) -> Bool {
+  identical(a.groups, b.groups)
+    and identical(a.grades, b.grades)
+    and identical(a.evidence, b.evidence)
 }
 
 // The same is said of a shrimp, wherever it comes in the catches.
@@ -35,18 +42,12 @@ pub proof fn shuffling_keeps_each_shrimps_group(
   require from < weighed(catches).size, to < weighed(shuffled).size
   require identical(weighed(catches)[from], weighed(shuffled)[to])
 
-  claim if analyze_catches(catches, pond) returns first {
-    identical(analyze_catches(shuffled, pond).shrimp.flatten()[to], first.shrimp.flatten()[from])
+  claim if analyze_catches(catches, pond) returns first
+      and analyze_catches(shuffled, pond) returns second {
+    identical(first.shrimp.flatten()[from], second.shrimp.flatten()[to])
   }
 
-  shuffling_keeps_the_sample(catches, shuffled, pond)
-  shuffling_changes_nothing(catches, shuffled, pond)
-}
-
-proof fn shuffling_keeps_the_sample(catches: [Catch], shuffled: [Catch], pond: PondFacts) {
-  require is_permutation(weighed(catches), weighed(shuffled)), has_sound_nets(shuffled)
-
-  claim if sample_of(catches, pond) returns sample { identical(sample_of(shuffled, pond), sample) }
+  believed_shrimp_decide_the_sample(catches, pond, shuffled, pond)
 }
 
 // An answer has the groups, grades and evidence that the believed weights would get with no limit,
@@ -56,22 +57,24 @@ pub proof fn setting_aside_changes_nothing(catches: [Catch], others: [Catch], po
   require has_sound_nets(catches), has_sound_nets(others)
 
   spec unlimited = PondFacts { ..pond, heaviest_believed_mg: none }
-  claim if analyze_catches(catches, pond) returns first {
-    identical(analyze_catches(others, unlimited).groups, first.groups)
-      and identical(analyze_catches(others, unlimited).grades, first.grades)
-      and identical(analyze_catches(others, unlimited).evidence, first.evidence)
+  claim not (analyze_catches(catches, pond) succeeds and analyze_catches(others, unlimited) fails)
+  claim if analyze_catches(catches, pond) returns first
+      and analyze_catches(others, unlimited) returns second {
+    tell_of_the_same_pond(first, second)
   }
 
   spec total = weighed(catches).size
   claim if analyze_catches(others, unlimited) returns plain
-      and not is_too_many(
-        plain.shrimp.flatten().count(each => each.is_stray) + total - weighed(others).size,
-        total,
-      ) {
-    analyze_catches(catches, pond) succeeds
+      and analyze_catches(catches, pond) fails {
+    is_too_many(
+      plain.shrimp.flatten().count(each => each.is_stray) + total - weighed(others).size,
+      total,
+    )
   }
 
-  setting_aside_keeps_the_sample(catches, others, pond)
+  prove identical(believed(others, none), weighed(others))
+  believed_shrimp_decide_the_answer(catches, pond, others, unlimited)
+  believed_shrimp_decide_the_answer(others, unlimited, catches, pond)
 }
 
 // The same is said of a believed shrimp, with the others or without them.
@@ -83,31 +86,73 @@ pub proof fn setting_aside_keeps_each_shrimps_group(
   to: Size,
 ) {
   require identical(weighed(others), believed(catches, pond.heaviest_believed_mg))
-  require has_sound_nets(catches), has_sound_nets(others)
-  require from < weighed(catches).size, to < weighed(others).size
+  require has_sound_nets(others), from < weighed(catches).size, to < weighed(others).size
   require identical(weighed(catches)[from], weighed(others)[to])
 
   spec unlimited = PondFacts { ..pond, heaviest_believed_mg: none }
-  claim if analyze_catches(catches, pond) returns first {
-    identical(analyze_catches(others, unlimited).shrimp.flatten()[to], first.shrimp.flatten()[from])
+  claim if analyze_catches(catches, pond) returns first
+      and analyze_catches(others, unlimited) returns second {
+    identical(first.shrimp.flatten()[from], second.shrimp.flatten()[to])
   }
 
-  setting_aside_keeps_the_sample(catches, others, pond)
-  setting_aside_changes_nothing(catches, others, pond)
+  prove identical(believed(others, none), weighed(others))
+  believed_shrimp_decide_the_sample(catches, pond, others, unlimited)
 }
 
-proof fn setting_aside_keeps_the_sample(catches: [Catch], others: [Catch], pond: PondFacts) {
-  require identical(weighed(others), believed(catches, pond.heaviest_believed_mg))
-  require has_sound_nets(catches), has_sound_nets(others)
+proof fn believed_shrimp_decide_the_answer(
+  a: [Catch],
+  pond_a: PondFacts,
+  b: [Catch],
+  pond_b: PondFacts,
+) {
+  require is_permutation(
+    believed(a, pond_a.heaviest_believed_mg),
+    believed(b, pond_b.heaviest_believed_mg),
+  )
+  require has_sound_nets(b)
+  require pond_b == PondFacts { ..pond_a, heaviest_believed_mg: pond_b.heaviest_believed_mg }
 
-  spec unlimited = PondFacts { ..pond, heaviest_believed_mg: none }
-  claim if sample_of(catches, pond) returns sample {
-    identical(sample_of(others, unlimited), sample)
+  claim if analyze_catches(a, pond_a) returns first and analyze_catches(b, pond_b) returns second {
+    tell_of_the_same_pond(first, second)
   }
 
-  spec total = weighed(catches).size
-  claim if sample_of(others, unlimited) returns sample
-      and not is_too_many(total - weighed(others).size, total) {
-    identical(sample_of(catches, pond), sample)
+  claim if analyze_catches(a, pond_a) returns first and analyze_catches(b, pond_b) fails {
+    strays = first.shrimp.flatten().count(each => each.is_stray)
+    is_too_many(strays + weighed(b).size - weighed(a).size, weighed(b).size)
+  }
+
+  believed_shrimp_decide_the_sample(a, pond_a, b, pond_b)
+}
+
+proof fn believed_shrimp_decide_the_sample(
+  a: [Catch],
+  pond_a: PondFacts,
+  b: [Catch],
+  pond_b: PondFacts,
+) {
+  require is_permutation(
+    believed(a, pond_a.heaviest_believed_mg),
+    believed(b, pond_b.heaviest_believed_mg),
+  )
+  require has_sound_nets(b), pond_a.scale_step_mg == pond_b.scale_step_mg
+
+  spec of_a = believed(a, pond_a.heaviest_believed_mg)
+  spec of_b = believed(b, pond_b.heaviest_believed_mg)
+  claim if sample_of(a, pond_a) returns sample and sample_of(b, pond_b) returns other {
+    identical(other, sample)
+  }
+
+  claim if sample_of(a, pond_a) succeeds and sample_of(b, pond_b) fails {
+    is_too_many(weighed(b).size - of_b.size, weighed(b).size)
+  }
+
+  if pool.nets_of(a, pond_a.heaviest_believed_mg) returns nets
+      and pool.nets_of(b, pond_b.heaviest_believed_mg) returns others {
+    pool.shrimp_decide_the_nets(nets, others, of_a, of_b)
+    prove is_permutation(of_a.map(each => each.among(nets)), of_b.map(each => each.among(nets)))
+    if pool.shrimp_of(a, nets, pond_a.heaviest_believed_mg) returns first
+        and pool.shrimp_of(b, nets, pond_b.heaviest_believed_mg) returns second {
+      order_is_forgotten(first, second, nets, pond_a.scale_step_mg)
+    }
   }
 }

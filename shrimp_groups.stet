@@ -1,10 +1,12 @@
 // Finds the size groups in a sample of shrimp weights, and estimates the harvest in each grade.
 
+part src/proofs/analysis
+
 import ./src/evidence { Evidence, group_penalty }
 import ./src/harvest { Grade, Population }
 import ./src/links
 import ./src/mixture { Group, Membership, Mixture, has_two_readings, member_count }
-import ./src/net { NetPoint, are_poor_between, can_catch, is_sound }
+import ./src/net { Net, NetPoint, are_poor_between, can_catch, is_sound }
 import ./src/pool { Catch, Weighed, believed, is_set_aside, weighed }
 import ./src/problem { Problem, Refusal }
 import ./src/sample { Milligrams, Sample, Shrimp, is_wide_enough }
@@ -128,6 +130,26 @@ export fn analyze_catches(catches: [Catch], pond: PondFacts) -> JointAnalysis fa
   // The fit is to the believed shrimp, each seen through its own catch's net.
   claim if succeeds { is_sample_of(sample_of(catches, pond), kept) }
 
+  // Nothing but that sample, the grade limits and the population goes into the answer.
+  claim if succeeds {
+    judged = sample_of(catches, pond)
+    identical(result.groups, supported_fit(judged).0.groups(judged))
+      and identical(result.evidence, supported_fit(judged).1)
+      and identical(
+        result.grades,
+        harvest.grades(result.groups, pond.grade_limits_mg, pond.population),
+      )
+  }
+
+  claim if succeeds {
+    judged = sample_of(catches, pond)
+    chosen = supported_fit(judged).0
+    identical(
+      result.shrimp.flatten(),
+      all.map(each => verdict(each, chosen, judged, pond.heaviest_believed_mg)),
+    )
+  }
+
   // Every shrimp has a group, and every group has at least three shrimp that aren't strays.
   claim if succeeds {
     result.shrimp.size == catches.size
@@ -191,6 +213,11 @@ export fn analyze_catches(catches: [Catch], pond: PondFacts) -> JointAnalysis fa
     every each in kept { can_catch(each.net, each.weight, pond.scale_step_mg) }
   }
 
+  // However the catches are put on two sides, a link joins them.
+  claim if succeeds {
+    every sides: List<Bool> { not is_gap(sides, catches, pond.heaviest_believed_mg) }
+  }
+
   // A refusal's reason is true of the record.
   claim if fails refusal { is_true_of(catches, pond, refusal) }
 
@@ -224,11 +251,18 @@ export fn analyze_catches(catches: [Catch], pond: PondFacts) -> JointAnalysis fa
 
   harvest.check_limits(pond.grade_limits_mg) catch problem { fail :overall(problem) }
   sample = sample_of(catches, pond)
+  proof the_sample_has_the_weights(sample, kept)
   (fit, evidence) = supported_fit(sample) catch problem { fail :overall(problem) }
   groups = fit.groups(sample)
-  shrimp = catches.map(haul => memberships(haul, fit, sample, pond.heaviest_believed_mg))
+  prove every at, group in groups {
+    fit.curves[at].suits(sample)
+      and is_wide_enough(group.mean_mg, group.spread_mg, pond.scale_step_mg)
+  }
+
+  shrimp = memberships(catches, fit, sample, pond.heaviest_believed_mg)
 
   together = shrimp.flatten()
+  proof counts_are_the_samples(fit, sample, all, pond.heaviest_believed_mg, 0)
   strays.check_count(together.count(each => each.is_stray), together.size) catch problem {
     fail :overall(problem)
   }
@@ -259,10 +293,47 @@ pub fn sample_of(catches: [Catch], pond: PondFacts) -> Sample fails Refusal {
       and result.scale_step == pond.scale_step_mg
   }
 
+  claim if succeeds {
+    every each in believed(catches, pond.heaviest_believed_mg) {
+      can_catch(each.net, each.weight, pond.scale_step_mg)
+    }
+  }
+
+  claim if succeeds {
+    every sides: List<Bool> { not is_gap(sides, catches, pond.heaviest_believed_mg) }
+  }
+
+  claim if fails refusal { is_true_of(catches, pond, refusal) }
+
+  spec are_sound = every haul in catches { is_sound(haul.net) }
+  spec set_aside = weighed(catches).size - believed(catches, pond.heaviest_believed_mg).size
+  claim if not are_sound {
+    fails refusal
+      and refusal is :in_catch(at, problem)
+      and at < catches.size
+      and net.is_fault_of(catches[at].net, problem)
+  } else if is_too_many(set_aside, weighed(catches).size) {
+    fails refusal and refusal is :overall(:too_many_strays(count)) and count == set_aside
+  } else {
+    never fails :overall(:too_many_strays(_))
+  }
+
+  // Nothing else goes into the sample, or into refusing it.
+  claim if are_sound and not is_too_many(set_aside, weighed(catches).size) {
+    used = pool.nets_of(catches, pond.heaviest_believed_mg)
+    pooled = pool.shrimp_of(catches, used, pond.heaviest_believed_mg)
+    if Sample(pooled, used, pond.scale_step_mg) returns made and links.are_all_linked(made) {
+      succeeds and identical(result, made)
+    } else {
+      fails
+    }
+  }
+
   // A fault in a net comes before any in the sample.
   nets = pool.nets_of(catches, pond.heaviest_believed_mg)
   kept = pool.shrimp_of(catches, nets, pond.heaviest_believed_mg)
   total = catches.sum(haul => haul.weights_mg.size)
+  prove total == weighed(catches).size
   strays.check_count(total - kept.size, total) catch problem { fail :overall(problem) }
 
   sample = Sample(kept, nets, pond.scale_step_mg) catch problem {
@@ -271,6 +342,20 @@ pub fn sample_of(catches: [Catch], pond: PondFacts) -> Sample fails Refusal {
   }
 
   if not links.are_all_linked(sample) { fail :unlinked }
+
+  prove every sides: List<Bool> { not is_gap(sides, catches, pond.heaviest_believed_mg) } by {
+    if is_gap(sides, catches, pond.heaviest_believed_mg) {
+      a_gap_in_the_catches_is_one_in_the_nets(sides, catches, pond.heaviest_believed_mg, sample)
+    }
+  }
+
+  prove every each in believed(catches, pond.heaviest_believed_mg) {
+    can_catch(each.net, each.weight, pond.scale_step_mg)
+  } by {
+    own = sample.nets[each.among(sample.nets).net]
+    net.a_chance_needs_a_point(own, each.net, each.weight, pond.scale_step_mg)
+  }
+
   sample
 }
 
@@ -279,7 +364,87 @@ spec fn is_sample_of(sample: Sample, kept: [Weighed]) -> Bool {
     and is_permutation(sample.shrimp, kept.map(each => each.among(sample.nets)))
 }
 
-fn memberships(haul: Catch, fit: Mixture, sample: Sample, limit: Milligrams?) -> List<Membership> {
+// Catches that play a part are on each side, and none is linked to one on the other side.
+spec fn is_gap(sides: [Bool], catches: [Catch], limit: Milligrams?) -> Bool {
+  sides.size == catches.size
+    and (any at in 0..sides.size { sides[at] and plays_a_part(catches[at], limit) })
+    and (any at in 0..sides.size { not sides[at] and plays_a_part(catches[at], limit) })
+    and every a, first in catches {
+      every b, second in catches {
+        if sides[a]
+            and not sides[b]
+            and plays_a_part(first, limit)
+            and plays_a_part(second, limit) {
+          not are_linked(first, second, limit)
+        }
+      }
+    }
+}
+
+spec fn plays_a_part(haul: Catch, limit: Milligrams?) -> Bool {
+  any weight in haul.weights_mg { not is_set_aside(weight, limit) }
+}
+
+spec fn are_linked(a: Catch, b: Catch, limit: Milligrams?) -> Bool {
+  a.net == b.net or has_weight_for(a, b.net, limit) or has_weight_for(b, a.net, limit)
+}
+
+// The catch has a believed weight at which its own net and the other are both good.
+spec fn has_weight_for(haul: Catch, other: [NetPoint], limit: Milligrams?) -> Bool {
+  any weight in haul.weights_mg {
+    not is_set_aside(weight, limit) and is_good_at(haul.net, weight) and is_good_at(other, weight)
+  }
+}
+
+spec fn is_good_at(points: [NetPoint], weight: Milligrams) -> Bool {
+  any joined: Net { joined.points == points and joined.is_good_at(weight) }
+}
+
+fn memberships(
+  catches: [Catch],
+  fit: Mixture,
+  sample: Sample,
+  limit: Milligrams?,
+) -> List<List<Membership>> {
+  proved require fit.suits(sample)
+  claim identical(result.flatten(), weighed(catches).map(each => verdict(each, fit, sample, limit)))
+  claim every each in result.flatten() { each.group < fit.curves.size }
+  claim result.size == catches.size
+    and every at, haul in catches { result[at].size == haul.weights_mg.size }
+
+  var found = List<List<Membership>>()
+  for done, haul in catches {
+    invariant identical(
+      found.flat_map(list => list),
+      weighed(catches[..done]).map(each => verdict(each, fit, sample, limit)),
+    )
+    invariant every each in found.flat_map(list => list) { each.group < fit.curves.size }
+    invariant found.size == done
+      and every at in 0..done { found[at].size == catches[at].weights_mg.size }
+
+    proof pool.one_more_catch(catches, done, limit)
+    found.push(memberships_in(haul, fit, sample, limit))
+  }
+
+  found
+}
+
+fn memberships_in(
+  haul: Catch,
+  fit: Mixture,
+  sample: Sample,
+  limit: Milligrams?,
+) -> List<Membership> {
+  proved require fit.suits(sample)
+  claim identical(
+    result,
+    haul.weights_mg
+      .map(weight => Weighed { weight, net: haul.net })
+      .map(each => verdict(each, fit, sample, limit)),
+  )
+
+  claim every each in result { each.group < fit.curves.size }
+
   position = haul.net_among(sample.nets)
   haul.weights_mg.map(weight => {
     if not pool.is_believed(weight, limit) {
@@ -328,6 +493,7 @@ spec fn is_true_of(catches: [Catch], pond: PondFacts, refusal: Refusal) -> Bool 
     :in_catch(at, problem) => at < catches.size
       and net.is_fault_of(catches[at].net, problem)
       and every earlier in 0..at { is_sound(catches[earlier].net) }
+    // That there's a gap between the nets is proved in links.stet.
     :unlinked => true
     :overall(:limits_out_of_order(at)) => 1 <= at < limits.size and limits[at] <= limits[at - 1]
     :overall(:too_few_shrimp) => weights.size < 3
@@ -423,53 +589,4 @@ fn supported_fit(sample: Sample) -> (Mixture, Evidence) fails Problem {
 spec fn verdict(each: Weighed, fit: Mixture, sample: Sample, limit: Milligrams?) -> Membership {
   if not is_set_aside(each.weight, limit) { return fit.membership(each.among(sample.nets), sample) }
   Membership { group: fit.curves.size - 1, confidence: 0.0, is_stray: true }
-}
-
-proof fn members_in_any_order(
-  fit: Mixture,
-  sample: Sample,
-  all: [Weighed],
-  limit: Milligrams?,
-  group: Int,
-) {
-  require is_sample_of(sample, all.filter(each => not is_set_aside(each.weight, limit)))
-  require 0 <= group < fit.curves.size, not fit.has_collapsed(sample)
-
-  claim member_count(all.map(each => verdict(each, fit, sample, limit)), group) >= 3
-
-  set_aside_are_strays(fit, sample, all, limit, group)
-}
-
-// Each weight that's set aside adds one stray, and adds no member to a group.
-proof fn set_aside_are_strays(
-  fit: Mixture,
-  sample: Sample,
-  all: [Weighed],
-  limit: Milligrams?,
-  group: Int,
-) {
-  spec said = all.map(each => verdict(each, fit, sample, limit))
-  spec kept =
-    all.filter(each => not is_set_aside(each.weight, limit)).map(each => each.among(sample.nets))
-  claim member_count(said, group)
-    == member_count(kept.map(each => fit.membership(each, sample)), group)
-  claim said.count(each => each.is_stray) == all.size - kept.size + strays_of(fit, sample, kept)
-
-  if all.size > 0 {
-    set_aside_are_strays(fit, sample, all[..all.size - 1], limit, group)
-  }
-}
-
-proof fn two_readings_in_any_order(
-  fit: Mixture,
-  sample: Sample,
-  all: [Weighed],
-  limit: Milligrams?,
-  group: Int,
-) {
-  require is_sample_of(sample, all.filter(each => not is_set_aside(each.weight, limit)))
-  require 0 <= group < fit.curves.size, not fit.has_collapsed(sample)
-
-  spec said = all.map(each => verdict(each, fit, sample, limit))
-  claim has_two_readings(said, all.map(each => each.weight), group)
 }

@@ -1,6 +1,5 @@
-import ./net { NetPoint }
+import ./net { Net, NetPoint }
 import ./ponds { caught_by }
-import ./sample { Shrimp }
 
 // This net is good from one weight to another, and poor at the rest.
 fn window(from: u32, to: u32) -> Net {

@@ -80,6 +80,7 @@ pub spec fn Curve.suits(self, sample: Sample) -> Bool {
 // The curves suit the sample, and the log-likelihood is that of the sample under these very curves.
 pub spec fn Mixture.suits(self, sample: Sample) -> Bool {
   (every curve in @curves { curve.suits(sample) })
+    and @yields.size == sample.nets.size
     and identical(@log_likelihood, log_likelihood_of(@curves, sample.readings, sample))
 }
 
@@ -111,6 +112,8 @@ spec fn yield_of(curves: [Curve], net: Size, sample: Sample) -> F64 {
 
 // `efforts` has each net's weight in the blend.
 pub fn Curve.new(bell: Bell, catch_share: F64, nets: [Net], efforts: [F64]) -> Curve {
+  require efforts.size == nets.size
+
   by_net = nets.map(net => net.caught(bell))
   Curve { bell, catch_share, caught: blend(by_net, efforts), by_net }
 }
@@ -126,7 +129,7 @@ fn blend(by_net: [Moments], efforts: [F64]) -> Moments {
 
 // This is the expectation step. It shares out each shrimp among the curves that may have made it.
 pub fn Mixture.new(take curves: List<Curve>, sample: Sample) -> Mixture {
-  claim identical(result.curves, old curves)
+  claim identical(result.curves, old curves) and result.yields.size == sample.nets.size
   claim identical(result.log_likelihood, log_likelihood_of(old curves, sample.readings, sample))
 
   scales = curves.map(curve => curve.scale(sample))
@@ -223,7 +226,7 @@ pub fn Mixture.groups(self, sample: Sample) -> List<Group> {
   List.filled_by(@curves.size, at => {
     bell = @curves[at].bell
     reach = spreads_to_catch * bell.spread
-    nets = nets_that_caught(at, shrimp, sample)
+    nets = @nets_that_caught(at, shrimp, sample)
     Group {
       mean_mg: bell.mean,
       spread_mg: bell.spread,
@@ -237,24 +240,35 @@ pub fn Mixture.groups(self, sample: Sample) -> List<Group> {
 // These are the nets that caught one of the group's shrimp, strays apart.
 pub spec fn Mixture.catchers(self, group: Int, sample: Sample) -> [Net] {
   range_list(0, sample.nets.size)
-    .filter(net => sample.shrimp.any(each => {
-      each.net == net
-        and @membership(each, sample).group == group
-        and not @membership(each, sample).is_stray
-    }))
+    .filter(net => @has_member_from(net, group, sample))
     .map(net => sample.nets[net])
 }
 
-fn nets_that_caught(group: Size, shrimp: [Membership], sample: Sample) -> List<Net> {
+spec fn Mixture.has_member_from(self, net: Int, group: Int, sample: Sample) -> Bool {
+  said = sample.shrimp.map(each => @membership(each, sample))
+  any at in 0..said.size {
+    sample.shrimp[at].net == net and said[at].group == group and not said[at].is_stray
+  }
+}
+
+fn Mixture.nets_that_caught(self, group: Size, shrimp: [Membership], sample: Sample) -> List<Net> {
+  proved require identical(shrimp, sample.shrimp.map(each => @membership(each, sample)))
+  claim identical(result, @catchers(group, sample))
+
   var has_caught = List.filled(sample.nets.size, false)
   for at, each in shrimp {
+    invariant every net in 0..sample.nets.size {
+      has_caught[net]
+        == any done in 0..at { sample.shrimp[done].net == net and shrimp[done].is_in(group) }
+    }
+
     if each.is_in(group) { has_caught[sample.shrimp[at].net] = true }
   }
 
-  List
-    .filled_by(sample.nets.size, net => net)
-    .filter(net => has_caught[net])
-    .map(net => sample.nets[net])
+  prove every net in 0..sample.nets.size { has_caught[net] == @has_member_from(net, group, sample) }
+  positions = List.filled_by(sample.nets.size, net => net)
+  prove positions == range_list(0, sample.nets.size)
+  positions.filter(net => has_caught[net]).map(net => sample.nets[net])
 }
 
 // Each group has its curve's mean and spread, and its share of the pond goes by `pond_sizes`.
@@ -332,10 +346,24 @@ pub fn Mixture.flat_reading(self, sample: Sample) -> Milligrams? {
   for group in 0..@curves.size {
     first = shrimp.find_where(each => each.is_in(group)) else panic("no group is small")
     last = shrimp.find_last_where(each => each.is_in(group)) else panic("no group is small")
-    if sample.weights[first] == sample.weights[last] { return sample.weights[first] }
+    if sample.weights[first] == sample.weights[last] {
+      proof members_span_three(shrimp, group, first, last)
+      prove sample.weights[first..first + 3].count_of(sample.weights[first]) == 3
+      return sample.weights[first]
+    }
   }
 
   none
+}
+
+proof fn members_span_three(shrimp: [Membership], group: Size, first: Size, last: Size) {
+  require first <= last < shrimp.size, member_count(shrimp, group) >= 3
+  require every at, each in shrimp { first <= at <= last or not each.is_in(group) }
+
+  claim last - first >= 2
+
+  prove member_count(shrimp[..first], group) == 0 and member_count(shrimp[last + 1..], group) == 0
+  prove member_count(shrimp, group) == member_count(shrimp[first..last + 1], group)
 }
 
 // The weights are sorted, so a group's first and last shrimp are its lightest and its heaviest.

@@ -12,6 +12,7 @@ pub data NetPoint { weight_mg: u32, chance: F64 }
 // sample, so the bands' factors are scaled to make the best one 1.
 pub type Net { pub readonly points: List<NetPoint>, bands: List<Band> }
   claim is_sound(@points)
+  claim every point in @points { identical(point.chance, point.chance.abs()) }
   claim @follows(@points)
 
 // A net's shape, and then its points.

@@ -1,7 +1,12 @@
 // Pools catches by their nets. How they were ordered or split is forgotten here, and so are the
 // weights that are set aside, so nothing that's fitted can depend on any of that.
 
-import ./net { Net, NetPoint, is_fault_of, is_sound }
+part proofs/pool
+
+import ./net {
+  Net, NetPoint, a_key_decides_the_points, is_fault_of, is_sound, keys_are_ordered,
+  points_decide_a_net,
+}
 import ./problem { Refusal }
 import ./sample { Milligrams, Shrimp }
 
@@ -39,6 +44,8 @@ pub spec fn are_nets_of(nets: [Net], shrimp: [Weighed]) -> Bool {
     and every net in nets { shrimp.any(each => net.points == each.net) }
 }
 
+pub spec fn is_in_order(nets: [Net]) -> Bool { nets.strictly_sorted((a, b) => a.key() < b.key()) }
+
 pub fn is_believed(weight: Milligrams, limit: Milligrams?) -> Bool {
   heaviest = limit else return true
   weight <= heaviest
@@ -48,6 +55,7 @@ pub fn is_believed(weight: Milligrams, limit: Milligrams?) -> Bool {
 pub fn nets_of(catches: [Catch], limit: Milligrams?) -> List<Net> fails Refusal {
   claim succeeds == every haul in catches { is_sound(haul.net) }
   claim if succeeds { are_nets_of(result, believed(catches, limit)) }
+  claim if succeeds { is_in_order(result) }
   claim if fails refusal {
     refusal is :in_catch(at, problem)
       and at < catches.size
@@ -57,22 +65,42 @@ pub fn nets_of(catches: [Catch], limit: Milligrams?) -> List<Net> fails Refusal 
 
   var nets = List<Net>()
   for at, haul in catches {
+    invariant every earlier in 0..at { is_sound(catches[earlier].net) }
+    invariant are_nets_of(nets, believed(catches[..at], limit))
+    invariant are_distinct(nets)
+
+    proof one_more_catch(catches, at, limit)
     net = Net(haul.net) catch problem { fail :in_catch(at, problem) }
     is_used = haul.weights_mg.any(weight => is_believed(weight, limit))
     if is_used and haul.net_among(nets) is none { nets.push(net) }
   }
 
-  nets.sorted_by(net => net.key())
+  in_order(nets)
+}
+
+fn in_order(nets: [Net]) -> List<Net> {
+  claim is_permutation(result, nets)
+  claim if are_distinct(nets) { is_in_order(result) }
+
+  proof keys_can_be_sorted(nets)
+  var sorted = copy nets
+  sorted.sort_with((a, b) => a.key() < b.key())
+  prove if are_distinct(nets) { is_in_order(sorted) } by { distinct_nets_never_tie(sorted) }
+  sorted
 }
 
 pub fn Catch.net_among(self, nets: [Net]) -> Size? { nets.find_where(net => net.points == @net) }
 
 // Returns the believed shrimp. `nets` has each net that caught one.
 pub fn shrimp_of(catches: [Catch], nets: [Net], limit: Milligrams?) -> List<Shrimp> {
+  proved require are_nets_of(nets, believed(catches, limit))
   claim result == believed(catches, limit).map(each => each.among(nets))
 
   var found = List<Shrimp>()
-  for haul in catches {
+  for at, haul in catches {
+    invariant found == believed(catches[..at], limit).map(each => each.among(nets))
+
+    proof one_more_catch(catches, at, limit)
     kept = haul.weights_mg.filter(weight => is_believed(weight, limit))
     if kept.is_empty() { continue }
 

@@ -45,6 +45,7 @@ pub type Sample {
   pub readonly strays: Strays,
 } where weights.size >= min_members
   claim @weights == @shrimp.map(each => each.weight)
+  claim @weights.is_sorted() and @net_shares.size == @nets.size
   claim every each in @shrimp { each.net < @nets.size }
   claim every reading in @readings { reading.net < @nets.size }
 
@@ -75,6 +76,16 @@ pub fn Sample.new(shrimp: [Shrimp], take nets: List<Net>, scale_step: Milligrams
   Sample { shrimp: sorted, weights, readings, nets, net_shares, scale_step, strays }
 }
 
+pub proof fn order_is_forgotten(a: [Shrimp], b: [Shrimp], nets: List<Net>, scale_step: Milligrams) {
+  require is_permutation(a, b), every each in a { each.net < nets.size }
+
+  claim if Sample(a, nets, scale_step) returns first {
+    identical(Sample(b, nets, scale_step), first)
+  }
+
+  prove a.sorted() == b.sorted()
+}
+
 fn readings_of(sorted: [Shrimp], nets: [Net], scale_step: Milligrams) -> List<Reading>
     fails Problem {
   require every each in sorted { each.net < nets.size }
@@ -102,7 +113,11 @@ fn readings_of(sorted: [Shrimp], nets: [Net], scale_step: Milligrams) -> List<Re
   }
 
   var readings = List<Reading>()
-  for run in sorted.chunks_by(each => each) {
+  for done, run in sorted.chunks_by(each => each) {
+    invariant every at in 0..done {
+      every each in runs[at] { nets[each.net].reaches(each.weight, scale_step) }
+    }
+
     Shrimp { weight, net } = run[0]
     bands = nets[net].around(weight, scale_step)
     if bands.is_empty() { fail :uncatchable(weight) }
@@ -110,6 +125,10 @@ fn readings_of(sorted: [Shrimp], nets: [Net], scale_step: Milligrams) -> List<Re
     // The rest of the run has the same weight and net.
     prove every each in run { nets[each.net].reaches(each.weight, scale_step) }
     readings.push(Reading { weight: F64(weight), net, count: F64(run.size), bands })
+  }
+
+  prove every each in sorted {
+    any run in runs { run.has(each) }
   }
 
   readings

@@ -2,13 +2,12 @@
 
 part of net
 
-pub proof fn a_chance_needs_a_point(net: Net, points: [NetPoint], weight_mg: u32, scale_step: u32) {
-  require net.follows(points), scale_step >= 1, points.any(point => point.chance > 0.0)
-  require every point in points { 0.0 <= point.chance <= 1.0 }
-  require every at in 1..points.size { points[at - 1].weight_mg < points[at].weight_mg }
+pub proof fn a_chance_needs_a_point(net: Net, given: [NetPoint], weight_mg: u32, scale_step: u32) {
+  require net.points == given, scale_step >= 1
 
-  claim if net.reaches(weight_mg, scale_step) { can_catch(points, weight_mg, scale_step) }
+  claim if net.reaches(weight_mg, scale_step) { can_catch(given, weight_mg, scale_step) }
 
+  points = net.points
   half_step = F64(scale_step) / 2.0
   best = points.map(point => point.chance).max() else 0.0
   prove best > 0.0
@@ -36,4 +35,23 @@ proof fn zero_scales_to_zero(chance: F64, best: F64) {
   require best > 0.0
 
   claim if chance == 0.0 { chance / best == 0.0 }
+}
+
+pub proof fn points_decide_a_net(a: Net, b: Net) {
+  claim if a.points == b.points { identical(a, b) }
+
+  if a.points == b.points {
+    prove identical(a.points, b.points)
+    prove every at in 0..a.bands.size { identical(a.bands[at], b.bands[at]) }
+  }
+}
+
+pub proof fn a_key_decides_the_points(a: Net, b: Net) {
+  claim if a.key() == b.key() { a.points == b.points }
+}
+
+pub proof fn keys_are_ordered(a: NetKey, b: NetKey, c: NetKey) {
+  claim a < b or b < a or a == b
+  claim not (a < b and b < a)
+  claim if a < c { a < b or b < c }
 }

@@ -72,7 +72,6 @@ pub proof fn setting_aside_changes_nothing(catches: [Catch], others: [Catch], po
     )
   }
 
-  prove identical(believed(others, none), weighed(others))
   believed_shrimp_decide_the_answer(catches, pond, others, unlimited)
   believed_shrimp_decide_the_answer(others, unlimited, catches, pond)
 }
@@ -149,7 +148,6 @@ proof fn believed_shrimp_decide_the_sample(
   if pool.nets_of(a, pond_a.heaviest_believed_mg) returns nets
       and pool.nets_of(b, pond_b.heaviest_believed_mg) returns others {
     pool.shrimp_decide_the_nets(nets, others, of_a, of_b)
-    prove is_permutation(of_a.map(each => each.among(nets)), of_b.map(each => each.among(nets)))
     if pool.shrimp_of(a, nets, pond_a.heaviest_believed_mg) returns first
         and pool.shrimp_of(b, nets, pond_b.heaviest_believed_mg) returns second {
       order_is_forgotten(first, second, nets, pond_a.scale_step_mg)

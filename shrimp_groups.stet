@@ -422,7 +422,6 @@ fn memberships(
     invariant found.size == done
       and every at in 0..done { found[at].size == catches[at].weights_mg.size }
 
-    proof pool.one_more_catch(catches, done, limit)
     found.push(memberships_in(haul, fit, sample, limit))
   }
 

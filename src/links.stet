@@ -42,7 +42,6 @@ pub fn are_all_linked(sample: Sample) -> Bool {
     }
 
     for to in 0..nets.size {
-      invariant is_reached[0] and is_reached[from] and is_on_one_side(is_reached, sample)
       invariant every net in waiting { net < nets.size and is_reached[net] }
       invariant has_spread(from, to, is_reached, sample)
       invariant every net in 0..nets.size {

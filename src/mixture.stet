@@ -265,7 +265,6 @@ fn Mixture.nets_that_caught(self, group: Size, shrimp: [Membership], sample: Sam
     if each.is_in(group) { has_caught[sample.shrimp[at].net] = true }
   }
 
-  prove every net in 0..sample.nets.size { has_caught[net] == @has_member_from(net, group, sample) }
   positions = List.filled_by(sample.nets.size, net => net)
   prove positions == range_list(0, sample.nets.size)
   positions.filter(net => has_caught[net]).map(net => sample.nets[net])
@@ -361,9 +360,6 @@ proof fn members_span_three(shrimp: [Membership], group: Size, first: Size, last
   require every at, each in shrimp { first <= at <= last or not each.is_in(group) }
 
   claim last - first >= 2
-
-  prove member_count(shrimp[..first], group) == 0 and member_count(shrimp[last + 1..], group) == 0
-  prove member_count(shrimp, group) == member_count(shrimp[first..last + 1], group)
 }
 
 // The weights are sorted, so a group's first and last shrimp are its lightest and its heaviest.

@@ -3,10 +3,7 @@
 
 part proofs/pool
 
-import ./net {
-  Net, NetPoint, a_key_decides_the_points, is_fault_of, is_sound, keys_are_ordered,
-  points_decide_a_net,
-}
+import ./net { Net, NetPoint, a_key_decides_the_points, is_fault_of, is_sound, keys_are_ordered }
 import ./problem { Refusal }
 import ./sample { Milligrams, Shrimp }
 

@@ -43,9 +43,6 @@ proof fn counts_are_the_samples(
     == all.size - sample.shrimp.size + strays_of(fit, sample, sample.shrimp)
 
   set_aside_are_strays(fit, sample, all, limit, group)
-  spec kept =
-    all.filter(each => not is_set_aside(each.weight, limit)).map(each => each.among(sample.nets))
-  prove is_permutation(sorted, kept.map(each => fit.membership(each, sample)))
 }
 
 // Each weight that's set aside adds one stray, and adds no member to a group.
@@ -159,13 +156,11 @@ proof fn a_shrimp_joins_the_sides(
     each.weight == shrimp.weight and own.points == each.net
   }
 
-  prove not is_set_aside(shrimp.weight, limit)
   spec from =
     catches.find_where(haul => haul.weights_mg.has(shrimp.weight) and own.points == haul.net)
   spec to = catches.find_where(haul => plays_a_part(haul, limit) and used.points == haul.net)
   prove from is not none and to is not none
   if from is some(a) and to is some(b) {
-    prove is_good_at(catches[a].net, shrimp.weight) and is_good_at(catches[b].net, shrimp.weight)
     prove plays_a_part(catches[a], limit) and has_weight_for(catches[a], catches[b].net, limit)
     prove sides[a] == sides[b]
   }

@@ -32,6 +32,4 @@ proof fn a_link_keeps_the_side(from: Size, to: Size, is_reached: [Bool], sample:
   require is_on_one_side(is_reached, sample), has_link(sample, from, to), is_reached[from]
 
   claim is_on_one_side(is_reached.with_item_at(to, true), sample)
-
-  prove has_link(sample, to, from)
 }

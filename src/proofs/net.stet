@@ -37,15 +37,6 @@ proof fn zero_scales_to_zero(chance: F64, best: F64) {
   claim if chance == 0.0 { chance / best == 0.0 }
 }
 
-pub proof fn points_decide_a_net(a: Net, b: Net) {
-  claim if a.points == b.points { identical(a, b) }
-
-  if a.points == b.points {
-    prove identical(a.points, b.points)
-    prove every at in 0..a.bands.size { identical(a.bands[at], b.bands[at]) }
-  }
-}
-
 pub proof fn a_key_decides_the_points(a: Net, b: Net) {
   claim if a.key() == b.key() { a.points == b.points }
 }

@@ -19,7 +19,6 @@ pub proof fn one_more_catch(catches: [Catch], at: Int, limit: Milligrams?) {
         .map(weight => Weighed { weight, net: haul.net }),
   )
 
-  prove identical(catches[..at + 1], catches[..at] + [haul])
   believing_goes_by_weight(haul.weights_mg, haul.net, limit)
 }
 
@@ -86,8 +85,6 @@ pub proof fn shrimp_decide_the_nets(a: [Net], b: [Net], of_a: [Weighed], of_b: [
     every other in b {
       if net.points == other.points { identical(net, other) }
     }
-  } by {
-    points_decide_a_net(net, other)
   }
 
   same_members_sorted(a, b, (first, second) => first.key() < second.key())
@@ -108,8 +105,5 @@ pub proof fn shrimp_come_from_catches(catches: [Catch], limit: Milligrams?) {
     }
   }
 
-  if catches.size > 0 {
-    shrimp_come_from_catches(catches[..catches.size - 1], limit)
-    one_more_catch(catches, catches.size - 1, limit)
-  }
+  if catches.size > 0 { shrimp_come_from_catches(catches[..catches.size - 1], limit) }
 }

@@ -1,10 +1,11 @@
 # Notes
 
 ## Open questions
-- Should a link take more than it does? One believed weight is enough, even a stray's, and even if
-  the other net caught nothing like it. So a tray with only runts, whose chance for big shrimp is a
-  quarter, is linked to a coarse net's big ones, and the likeliest pond then has almost none of
-  them. That's answered, with no warning.
+- Should a link take more than it does? One believed weight is enough, even if the other net caught
+  nothing like it. So a tray with only runts, whose chance for big shrimp is a quarter, is linked to
+  a coarse net's big ones, and the likeliest pond then has almost none of them. One mistyped weight
+  can be the only link too, though it's marked as a stray, and the shares then mean little. Both are
+  answered, with no warning.
 - "A group held at 3% of its mean still gets no warning" is taken as the rule, and not as a fault to
   mend, since one catch has to keep its answer. Was a warning wanted?
 

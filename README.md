@@ -2,7 +2,7 @@
 
 When a shrimp pond splits into fast growers and runts, its average weight misleads. This library,
 for programs in Rust, fits one, two and three bell curves to sampled weights by expectation
-maximization, corrects for the sizes that the net misses, and keeps as many groups as the evidence
+maximization, corrects for the sizes that each net misses, and keeps as many groups as the evidence
 supports. It returns each shrimp's likely group, and the pond's expected harvest in each grade.
 
 ## Try it
@@ -22,6 +22,10 @@ Build the crate, and run the small caller in hosts/rust on [a pond's record](exa
       10 to 15 g        17819 shrimp    241.1 kg
       15 to 20 g        57112 shrimp    988.9 kg
       20 g and up        7871 shrimp    166.1 kg
+
+[A record with two nets](examples/two_nets.txt) begins each catch with a line `catch`, and the `net`
+and `weights` lines after it are that catch's. [Its report](examples/two_nets_report.txt) lists the
+shrimp under each, and numbers the catches from 1, as a refusal does.
 
 `test/hosts.sh` builds the crate and runs the Rust tests.
 
@@ -90,11 +94,55 @@ wasn't there, and 1% of samples of 100 did. The groups are bell curves, so one l
 reported as two: a log-normal one with a spread of 25% was, in 23% of samples of 100 and 82% of
 samples of 300.
 
-A sample of 200 takes up to about 300 ms. A million weights take about 5 s in tenths of a gram, and
+A sample of 200 takes up to about 300 ms. A million weights take about 3 s in tenths of a gram, and
 10 to 60 s in milligrams.
 
+## Several nets
+If a group is hard to catch, add a catch from another net. `analyze_catches` fits one pond to any
+number of catches, each seen through its own net. `analyze` is the same call with one catch.
+
+```rust
+use stet_shrimp_groups::{analyze_catches, Catch, PondFacts};
+
+let catches = [
+    Catch { weights_mg: cast_weights, net: cast_net },
+    Catch { weights_mg: tray_weights, net: tray },
+];
+let pond = PondFacts {
+    population: 10_000,
+    scale_step_mg: 100,
+    grade_limits_mg: vec![11_000],
+    heaviest_believed_mg: Some(60_000),
+};
+
+let analysis = analyze_catches(&catches, &pond)?;
+let first_in_the_tray = &analysis.shrimp[1][0];
+```
+
+A catch's size says nothing about the pond, and only the ratios within each net matter, so you
+needn't know how hard each was fished. Rules that count shrimp go by all the catches together, so a
+catch may have just one. A group is hard to catch if there's a weight, within two spreads of its
+mean, at which every net that caught one of its shrimp has under a tenth of its own best chance.
+
+The call fails with a `Refusal`:
+- `InCatch(position, problem)` names the first catch with a faulty net, or the first in which the
+  lightest uncatchable weight is uncatchable. Positions count from 0.
+- `Unlinked` means that the catches can't be compared, so add one from a net that overlaps them. Two
+  are linked if their nets have the same points, or if either has a believed weight at which both
+  nets have at least a tenth of their best chance. All that have a believed weight must be linked,
+  directly or through others.
+- `Overall(problem)` is any other `Problem`.
+
+A thin overlap still gives rough shares, and gets no warning. Only a net that can catch two groups
+says how they compare. Take 97 growers from a net that holds no runts, and 40 runts from a tray that
+holds a quarter of the growers. With ten growers in the tray, the runts are 50% of the pond. With
+two they're 83%, with one 91%, and with none nearly 100%. So aim for one net with plenty of both.
+
+A million weights take about 3 s from two nets, even as a million catches, and 15 s from 100 nets.
+A thousand different nets with ten shrimp each take about 7 s.
+
 ## What's proved
-These hold whenever `analyze` gives an answer. They're numbered as the rules in NOTES.md are. Where
+These hold whenever either call answers. They're numbered as the rules in NOTES.md are. Where
 one gives a formula, the proof is that the number is that formula's, as floating point works it out.
 It doesn't bound the rounding.
 
@@ -113,14 +161,15 @@ It doesn't bound the rounding.
    read the same. That last is checked on every call: a fit that breaks it is thrown out, and if no
    fit with one group is left, the call fails. Which group a shrimp gets, and whether it's a stray,
    are only tested.
-4. **Order.** Any other order of the same weights gets the same groups, grades and evidence, to the
-   last bit, and the same is said of each shrimp.
-5. **The net.** Fits are scored through a net that joins the pond's own points. Each group's share
-   is in proportion to its share of the catch, divided by the fraction of it that this net catches.
-   Cutting the net down to one reading, and the integral between two of its points, are only tested.
+4. **Order.** The same shrimp from the same nets, however they're ordered or split into catches, get
+   the same groups, grades and evidence, to the last bit, and the same is said of each shrimp.
+5. **The nets.** Each shrimp is scored and judged through a net that joins its own catch's points,
+   and every net sees the same pond. Each group's share is in proportion to its size in that pond.
+   With one net, that's its share of the catch, divided by the fraction of it that the net catches.
+   Cutting a net down to one reading, and the integral between two of its points, are only tested.
    So is how near the answer comes to the real pond.
-6. **Bad records.** The grade limits and the net's weights were rising, and its chances were from 0
-   to 1. For every believed weight, the net had a chance of catching something that rounds to it.
+6. **Bad records.** The grade limits and each net's weights were rising, and its chances were from 0
+   to 1. For every believed weight, its own net could catch something that rounds to it.
 7. **Strays.** At most four shrimp, or at most a tenth of the sample, are marked as strays. This is
    checked on every call.
 8. **The farm's limit.** A weight above it is a stray in the last group, with a confidence of 0. The
@@ -128,21 +177,28 @@ It doesn't bound the rounding.
    and the same is said of each of those shrimp. If they get an answer, so does the whole sample,
    unless it has too many strays. That the last group is the heaviest is only tested.
 9. **Warnings.** A group is too narrow exactly when its spread is half a step. Whether it's hard to
-   catch is asked of the pond's own net, over two spreads on each side of its mean. Finding a chance
-   under a tenth in that range is only tested. The shares and counts follow the formulas of 1 and 5,
-   which don't read the warnings.
+   catch is asked of just the nets that caught one of its shrimp, strays apart, over two spreads on
+   each side of its mean. Finding a weight there at which they're all under a tenth is only tested.
+   The shares and counts follow the formulas of 1 and 5, which don't read the warnings.
+10. **Links.** However the catches with a believed weight are put on two sides, a link joins the
+    sides. This is checked on every call. Whether a net has a tenth of its best chance
+    at a weight is only tested.
+11. **One catch.** `analyze` gives the answer or the problem that `analyze_catches` does for one.
 
-When `analyze` refuses, the limit, net point or chance that it names really is wrong, and
-`NetCatchesNothing` is true. Of the believed weights, `TooFewShrimp` is true, `OneReading` is only
-given if over half read the same, `FlatGroup` names a reading that three or more have, and
-`Uncatchable` names one of them. `TooManyStrays` has a number that's over rule 7's limit. It's the
-number set aside if they alone are too many, and then only a fault in the net or the grade limits
-comes first. Otherwise it adds the strays of the chosen fit.
+When a call refuses, the limit, net point or chance that it names really is wrong,
+`NetCatchesNothing` is true, and a faulty net's catch is the first with one. Of the believed
+weights, `TooFewShrimp` is true, `OneReading` is only given if over half read the same, `FlatGroup`
+names a reading that three or more have, and `Uncatchable` names one of those in the catch that it
+names. `TooManyStrays` has a number that's over rule 7's limit. It's the number set aside if they
+alone are too many, and then only a fault in a net or the grade limits comes first. Otherwise it
+adds the strays of the chosen fit.
 
 ## What's only tested
 - That a sensible record gets an answer, with no panic. The proofs would allow `NoFit` or
   `Uncatchable` for a good record, and `FlatGroup` for any with three equal weights. This is tried on
   generated weights and nets.
+- That `Unlinked` is only given for catches that aren't linked, that the uncatchable weight is the
+  lightest and its catch the first, and the rest of the refusals' order.
 - That runts which all read the same are refused, and not left out of the harvest.
 - The likelihood, each shrimp's group, each grade's count and kilograms, and which groups are hard
   to catch, against a slow model that works them out from the returned groups, with none of the

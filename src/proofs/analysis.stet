@@ -53,6 +53,8 @@ proof fn set_aside_are_strays(
   limit: Milligrams?,
   group: Int,
 ) {
+  require fit.suits(sample)
+
   spec said = all.map(each => verdict(each, fit, sample, limit))
   spec kept =
     all.filter(each => not is_set_aside(each.weight, limit)).map(each => each.among(sample.nets))

@@ -1,13 +1,9 @@
 # Notes
 
 ## Open questions
-- Should a link take more than it does? One believed weight is enough, even if the other net caught
-  nothing like it. So a tray with only runts, whose chance for big shrimp is a quarter, is linked to
-  a coarse net's big ones, and the likeliest pond then has almost none of them. One mistyped weight
-  can be the only link too, though it's marked as a stray, and the shares then mean little. Both are
-  answered, with no warning.
-- "A group held at 3% of its mean still gets no warning" is taken as the rule, and not as a fault to
-  mend, since one catch has to keep its answer. Was a warning wanted?
+- What should happen when the lightest grade is short? It has no lighter grade to hand down to. To
+  show 0 would break rule 1, and to hand its shrimp up would break rule 14. So it keeps them, with
+  their kilograms and no warning, though the buyer may not take so few.
 
 ## Rules that must always hold
 1. The grade counts add up exactly to the population that I stated.
@@ -29,6 +25,10 @@
     linked if their nets have the same points, or if either has a believed weight at which both nets
     have at least a tenth of their own best chance.
 11. One catch gets the same answer from either call, and every rule above holds for several.
+12. With no smallest lot, or one of 1, no shrimp changes its grade, and no kilograms do.
+13. The smallest lot changes nothing in the groups, the warnings, the evidence or what's said of any
+    shrimp.
+14. No shrimp is moved to a heavier grade.
 
 ## Other rules that a user would notice
 - A fit's log-likelihood is the sum of each catch's, with the same pond seen through that catch's
@@ -42,6 +42,8 @@
   those of the fit. A faulty net is named by the first catch that has one.
 - A link goes by the chances at the weight as it's written, and not at others that round to it. Nets
   whose chances are only in proportion don't have the same points.
+- One believed weight is enough for a link, even if it's marked as a stray, or the other net caught
+  nothing like it.
 - The penalty is the Bayesian information criterion's: 1.5 ln n of log-likelihood for each extra
   group in a sample of n shrimp.
 - Three groups are accepted if they beat two by more than one penalty and one by more than two, even
@@ -58,7 +60,7 @@
   mostly misses is undercounted. It isn't refused.
 - A chance that's a tenth of the best but for rounding, such as 0.09 beside 0.9, isn't under it.
 - A group that's held at 3% of its mean, where that's over half a step, isn't too narrow for the
-  scale.
+  scale, and gets no warning for it.
 - One or two weights that are far below or above the groups are strays, and three or more that can
   be a group are real. So a few tiny runts or fast growers can go uncounted, but they're marked for
   the farmer to check.
@@ -87,4 +89,8 @@
   for its groups. If it's closer than that, those shrimp join another group or are strays.
 - Only the ratios between each net's own chances matter.
 - Grade counts are rounded by the largest remainder, and a tie goes to the lighter grade.
+- The smallest lot starts from those counts, and goes from the heaviest grade to the lightest. A
+  grade is short if it has fewer shrimp than the lot, counting any that were handed down to it. It
+  then shows 0 shrimp and 0 kg, and hands both to the next lighter grade, even an empty one. So if
+  the whole pond is under the lot, it's all in the lightest grade.
 - Any population from 0 up is accepted, even one that's smaller than the sample.

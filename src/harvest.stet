@@ -8,6 +8,9 @@ import ./sample { Milligrams }
 
 pub type Population = Int where it >= 0
 
+// The fewest shrimp that the buyer takes as a grade of their own.
+pub type SmallestLot = Int where it >= 1
+
 // What the pond is expected to hold of one sale grade.
 pub data Grade {
   // The grade has the weights from this one,
@@ -60,6 +63,19 @@ pub fn grades(groups: [Group], limits: [Milligrams], population: Population) -> 
 
   prove identical(shares, shares_of(found, groups))
   found
+}
+
+// From the heaviest down, each grade that's short of a lot hands its shrimp and their kilograms to
+// the next lighter one. The lightest has nowhere to hand them, so it keeps however few it has.
+pub fn in_lots(take grades: List<Grade>, smallest_lot: SmallestLot) -> List<Grade> {
+  for at in reverse 1..grades.size {
+    if 0 < grades[at].count < smallest_lot {
+      grades[at - 1].count += replace(edit grades[at].count, 0)
+      grades[at - 1].kilograms += replace(edit grades[at].kilograms, 0.0)
+    }
+  }
+
+  grades
 }
 
 // The grades run from 0 to the first limit, from each limit to the next, and from the last one up.

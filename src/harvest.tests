@@ -1,3 +1,5 @@
+import ./model
+
 const one_group: List<Group> = [Group { mean_mg: 20_000.0, spread_mg: 2_000.0, share: 1.0 }]
 
 fn counts(groups: [Group], limits: [Milligrams], population: Population) -> List<Int> {
@@ -62,4 +64,44 @@ test "limits have to rise" {
   check_limits([])
   check_limits([1, 2])
   expect check_limits([5, 9, each<Milligrams>(8, 9)]) fails :limits_out_of_order(2)
+}
+
+// Returns grades with these counts, whose shrimp weigh 1 kg in the lightest, 2 kg in the next, and
+// so on. Their limits only tell them apart.
+fn stocked(counts: [Int]) -> List<Grade> {
+  List.filled_by(counts.size, at => Grade {
+    from_mg: u32(at),
+    below_mg: if at + 1 < counts.size { u32(at + 1) } else { none },
+    count: counts[at],
+    kilograms: F64(counts[at]) * F64(at + 1),
+  })
+}
+
+fn lots(counts: [Int], smallest_lot: SmallestLot) -> List<(Int, F64)> {
+  in_lots(stocked(counts), smallest_lot).map(grade => (grade.count, grade.kilograms))
+}
+
+test "a short grade's shrimp go down, at their own weight, until they're part of a lot" {
+  expect lots([9, 5, 5], 5) == [(9, 9.0), (5, 10.0), (5, 15.0)]
+  expect lots([9, 1, 4], 5) == [(9, 9.0), (5, 14.0), (0, 0.0)]
+  expect lots([9, 0, 4], 5) == [(13, 21.0), (0, 0.0), (0, 0.0)]
+  expect lots([9, 4, 5], 5) == [(13, 17.0), (0, 0.0), (5, 15.0)]
+}
+
+test "the lightest grade keeps its shrimp, even if it's short" {
+  expect lots([2], 5) == [(2, 2.0)]
+  expect lots([2, 9], 5) == [(2, 2.0), (9, 18.0)]
+  expect lots([0, 1, 2], 5) == [(3, 8.0), (0, 0.0), (0, 0.0)]
+}
+
+test "the largest population and the largest lot are counted exactly" {
+  most = Int.max_value()
+  expect lots([0, 1, most - 1], most).map(((count, _)) => count) == [0, most, 0]
+  expect lots([1, 1, most - 2], most).map(((count, _)) => count) == [most, 0, 0]
+}
+
+// The numbers are small, so that empty grades and exact lots are common.
+test "lots are made up as the model says" (first: u8, rest: List<u8>, pick: u8) {
+  (by_weight, smallest_lot) = (stocked(([first] + rest).map(size => size % 8)), 1 + pick % 16)
+  model.expect_lots(in_lots(by_weight, smallest_lot), by_weight, smallest_lot)
 }

@@ -2,6 +2,7 @@
 // library's code. It starts from the pond and passes it through the net, where the library goes the
 // other way.
 
+import ./harvest { Grade }
 import ./mixture { Group }
 import ./net { NetPoint }
 import ./ponds { plain_chance }
@@ -140,4 +141,35 @@ fn are_linked(a: Catch, b: Catch) -> Bool {
   a.net == b.net or (a.weights_mg + b.weights_mg).any(weight => {
     margin(a.net, F64(weight)) >= 0.0 and margin(b.net, F64(weight)) >= 0.0
   })
+}
+
+// Returns the position of the grade that each grade's own shrimp are sold in. It's the first, going
+// down, at which those that aren't yet sold make up a lot, or else the lightest.
+fn sold_in(grades: [Grade], smallest_lot: Int) -> List<Int> {
+  var places = List.filled(grades.size, 0), unsold = grades.size
+  for at in reverse 0..grades.size {
+    if grades[at..unsold].sum(grade => grade.count) >= smallest_lot {
+      for from in at..unsold { places[from] = at }
+      unsold = at
+    }
+  }
+
+  places
+}
+
+pub fn expect_lots(sold: [Grade], by_weight: [Grade], smallest_lot: Int) {
+  expect sold.size == by_weight.size
+  places = sold_in(by_weight, smallest_lot)
+  for at, grade in sold {
+    var count = 0, kilograms = 0.0
+    for from, own in by_weight {
+      if places[from] == at {
+        count += own.count
+        kilograms += own.kilograms
+      }
+    }
+
+    expect grade == Grade { ..by_weight[at], count, kilograms: grade.kilograms }
+    expect grade.kilograms.is_near(kilograms, 1e-12 * kilograms)
+  }
 }

@@ -50,6 +50,8 @@ fn main() -> Result<(), Box<dyn std::error::Error>> {
         grade_limits_mg: vec![11_000],
         // Any weight above this is set aside as a mistake. With `None`, no weight is.
         heaviest_believed_mg: Some(60_000),
+        // A grade with fewer shrimp is sold with the next lighter one. With `None`, none is.
+        smallest_lot: Some(500),
     };
 
     let analysis = analyze(&[20_000, 5_000, 5_500, 21_000, 19_000, 4_500, 5_000, 20_500], &pond)?;
@@ -63,7 +65,7 @@ fn main() -> Result<(), Box<dyn std::error::Error>> {
 A record that makes no sense fails with a `Problem` that says why, and so does a sample with a
 group that would be just one reading of the scale. So does one in which more than four shrimp, and
 more than a tenth, would be strays: `TooManyStrays` has their number. A weight, limit or scale step
-of 0, or a negative population, is rejected as `InvalidArgument`.
+of 0, a smallest lot below 1, or a negative population, is rejected as `InvalidArgument`.
 
 A shrimp that's far from every group is marked `is_stray`, and hardly moves the curves. In 100
 simulated samples of 100 shrimp from a pond like the example's, a weight typed at ten times its size
@@ -113,6 +115,7 @@ let pond = PondFacts {
     scale_step_mg: 100,
     grade_limits_mg: vec![11_000],
     heaviest_believed_mg: Some(60_000),
+    smallest_lot: None,
 };
 
 let analysis = analyze_catches(&catches, &pond)?;

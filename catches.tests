@@ -1,6 +1,7 @@
-// Worked cases of several catches, through the calls that a farm's program has.
+// Worked cases of catches and lots, through the calls that a farm's program has.
 
-import ./shrimp_groups { JointAnalysis, Pond, PondFacts, analyze, analyze_catches }
+import ./shrimp_groups { Analysis, JointAnalysis, Pond, PondFacts, analyze, analyze_catches }
+import ./src/harvest { Grade, SmallestLot }
 import ./src/mixture { Membership }
 import ./src/net { NetPoint }
 import ./src/ponds { Cohort, even_sample, fair_net, few_runts, in_grams, ramp, tally, typical_cast }
@@ -225,4 +226,71 @@ test "a net that can catch none of the groups may still bring a stray" {
   catches = [caught(fry, fair_net), caught([30_000], wide_mesh)]
   expect summary(analyze_catches(catches, PondFacts { ..pond, scale_step_mg: 100 }))
     == ["1.00 ± 0.08 g, 100.0%", "strays: 1"]
+}
+
+// Returns the grades of the fair catch, of which nothing else may depend on the smallest lot.
+fn sold(smallest_lot: SmallestLot?, limits: [Int] = [10, 14, 17, 18, 19]) -> List<Grade> {
+  record = Pond {
+    population: 100_000,
+    net: fair_net,
+    scale_step_mg: 1_000,
+    grade_limits_mg: in_grams(limits),
+  }
+
+  analysis = analyze(runts + growers, Pond { ..record, smallest_lot })
+  expect analysis == Analysis { ..analyze(runts + growers, record), grades: analysis.grades }
+  expect analysis.grades.filter_map(grade => grade.below_mg) == in_grams(limits).map(mg => u32(mg))
+  analysis.grades
+}
+
+fn expect_harvest(grades: [Grade], counts: [Int], weights_kg: [F64]) {
+  expect grades.map(grade => grade.count) == counts
+  for at, grade in grades {
+    expect grade.kilograms.is_near(weights_kg[at], if grade.count == 0 { 0.0 } else { 0.1 })
+  }
+}
+
+test "a smallest lot that every grade meets changes nothing" {
+  expect_harvest(
+    sold(none),
+    [40_005, 13_484, 42_596, 3_215, 625, 75],
+    [200.0, 178.5, 652.6, 55.9, 11.5, 1.4],
+  )
+
+  expect sold(each<SmallestLot>(1, 75)) == sold(none)
+}
+
+test "shrimp that are handed down help to make up a lot" {
+  expect_harvest(
+    sold(each<SmallestLot>(76, 700)),
+    [40_005, 13_484, 42_596, 3_215, 700, 0],
+    [200.0, 178.5, 652.6, 55.9, 12.9, 0.0],
+  )
+}
+
+test "a grade that's still short hands them on" {
+  expect_harvest(
+    sold(701),
+    [40_005, 13_484, 42_596, 3_915, 0, 0],
+    [200.0, 178.5, 652.6, 68.8, 0.0, 0.0],
+  )
+}
+
+test "a short grade below a full one goes down too" {
+  expect_harvest(sold(15_000), [53_489, 0, 46_511, 0, 0, 0], [378.5, 0.0, 721.5, 0.0, 0.0, 0.0])
+  expect sold(none, [7, 12, 16]).map(grade => grade.count) == [39_964, 736, 45_812, 13_488]
+  expect_harvest(sold(1_000, [7, 12, 16]), [40_700, 0, 45_812, 13_488], [208.1, 0.0, 665.8, 226.1])
+}
+
+test "no shrimp is lost or moved up when the lightest grade is short" {
+  expect_harvest(sold(50_000, [10]), [40_005, 59_995], [200.0, 900.0])
+  expect_harvest(sold(100_001, [10]), [100_000, 0], [1_100.0, 0.0])
+}
+
+test "several catches take a smallest lot" {
+  plain = analyze_catches([fair_catch, coarse_catch], pond)
+  analysis = analyze_catches([fair_catch, coarse_catch], PondFacts { ..pond, smallest_lot: 500 })
+  expect plain.grades.map(grade => grade.count) == [40_007, 59_986, 7]
+  expect analysis.grades.map(grade => grade.count) == [40_007, 59_993, 0]
+  expect analysis == JointAnalysis { ..plain, grades: analysis.grades }
 }

@@ -3,7 +3,7 @@
 part src/proofs/analysis
 
 import ./src/evidence { Evidence, group_penalty }
-import ./src/harvest { Grade, Population }
+import ./src/harvest { Grade, Population, SmallestLot }
 import ./src/links
 import ./src/mixture { Group, Membership, Mixture, has_two_readings, member_count }
 import ./src/net { Net, NetPoint, are_poor_between, can_catch, is_sound }
@@ -26,6 +26,8 @@ pub data Pond {
   grade_limits_mg: List<Milligrams>,
   // Any weight above this is set aside: it's marked as a stray, and left out of everything else.
   heaviest_believed_mg: Milligrams? = none,
+  // A grade with fewer shrimp than this is sold with the next lighter one, if there is one.
+  smallest_lot: SmallestLot? = none,
 }
 
 pub data Analysis {
@@ -45,6 +47,7 @@ pub data PondFacts {
   scale_step_mg: Milligrams,
   grade_limits_mg: List<Milligrams>,
   heaviest_believed_mg: Milligrams? = none,
+  smallest_lot: SmallestLot? = none,
 }
 
 // One answer from several catches. Apart from `shrimp`, it's as an `Analysis` is.
@@ -89,6 +92,7 @@ fn Pond.facts(self) -> PondFacts {
     scale_step_mg: @scale_step_mg,
     grade_limits_mg: @grade_limits_mg,
     heaviest_believed_mg: @heaviest_believed_mg,
+    smallest_lot: @smallest_lot,
   }
 }
 
@@ -104,10 +108,13 @@ export fn analyze_catches(catches: [Catch], pond: PondFacts) -> JointAnalysis fa
     every grade in result.grades { grade.count >= 0 }
   }
 
-  // The grades are the buyer's, and each has its part of the groups that are returned.
+  // The grades are the buyer's. Each starts with its part of the groups that are returned, and only
+  // the smallest lot changes that.
   claim if succeeds { harvest.has_limits(result.grades, pond.grade_limits_mg) }
   claim if succeeds {
-    harvest.is_divided_fairly(result.grades, result.groups, pond.population)
+    by_weight = harvest.grades(result.groups, pond.grade_limits_mg, pond.population)
+    harvest.is_divided_fairly(by_weight, result.groups, pond.population)
+      and identical(result.grades, harvest.in_lots(by_weight, pond.smallest_lot else 1))
   }
 
   // There are as many groups as beat their penalties, and no more.
@@ -130,15 +137,11 @@ export fn analyze_catches(catches: [Catch], pond: PondFacts) -> JointAnalysis fa
   // The fit is to the believed shrimp, each seen through its own catch's net.
   claim if succeeds { is_sample_of(sample_of(catches, pond), kept) }
 
-  // Nothing but that sample, the grade limits and the population goes into the answer.
+  // Nothing but that sample goes into the groups, the evidence or what's said of a shrimp.
   claim if succeeds {
     judged = sample_of(catches, pond)
     identical(result.groups, supported_fit(judged).0.groups(judged))
       and identical(result.evidence, supported_fit(judged).1)
-      and identical(
-        result.grades,
-        harvest.grades(result.groups, pond.grade_limits_mg, pond.population),
-      )
   }
 
   claim if succeeds {
@@ -278,12 +281,9 @@ export fn analyze_catches(catches: [Catch], pond: PondFacts) -> JointAnalysis fa
     two_readings_in_any_order(fit, sample, all, pond.heaviest_believed_mg, group)
   }
 
-  JointAnalysis {
-    groups,
-    shrimp,
-    grades: harvest.grades(groups, pond.grade_limits_mg, pond.population),
-    evidence,
-  }
+  by_weight = harvest.grades(groups, pond.grade_limits_mg, pond.population)
+  grades = harvest.in_lots(by_weight, pond.smallest_lot else 1)
+  JointAnalysis { groups, shrimp, grades, evidence }
 }
 
 // Returns the sample without the weights that are set aside, so that nothing can depend on them.

@@ -1063,6 +1063,30 @@ test "catches that are shuffled and split get the same answer, to the last bit" 
   expect analyze_catches(shuffled, record) == JointAnalysis { ..analysis, shrimp }
 }
 
+test "a smallest lot moves shrimp down as the model says, and changes nothing else" (
+  seed: u64,
+  limits: [u8; 6],
+  picks: [u8; 2],
+) {
+  set_time_limit(120s)
+  (large, usual) = simulated_catches(seed)
+  catches = large.map(haul => Catch { ..haul, weights_mg: haul.weights_mg.first_items(6) })
+  rising = Set.of(limits).keys().sorted().map(limit => Milligrams(u32(limit) * 120 + 1))
+  record = PondFacts { ..usual, grade_limits_mg: rising, population: picks[0] }
+  smallest_lot = 1 + Int(picks[1]) / 4
+
+  plain = analyze_catches(catches, record) catch refusal {
+    expect analyze_catches(catches, PondFacts { ..record, smallest_lot }) fails again
+      and again == refusal
+    return
+  }
+
+  analysis = analyze_catches(catches, PondFacts { ..record, smallest_lot })
+  expect analysis == JointAnalysis { ..plain, grades: analysis.grades }
+  expect_joint_rules(catches, record, analysis)
+  model.expect_lots(analysis.grades, plain.grades, smallest_lot)
+}
+
 test "a joint fit is at a peak of the model's likelihood" {
   nets = each<List<List<NetPoint>>>(
     [ramp(11, 0.0, 13), sieve(1, 10, 0.15)],

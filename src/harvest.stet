@@ -17,8 +17,10 @@ pub data Grade {
   from_mg: u32,
   // up to but not including this one. The heaviest grade has no upper limit.
   below_mg: u32?,
+  // With a smallest lot, this includes any heavier shrimp that are sold with the grade, and is 0 if
+  // its own are sold with a lighter one.
   count: Int,
-  // What that many shrimp of this grade are expected to weigh together.
+  // What those shrimp are expected to weigh together.
   kilograms: F64,
 }
 

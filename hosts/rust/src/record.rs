@@ -49,7 +49,13 @@ pub fn parse(text: &str) -> Result<Record, String> {
 
     let population = population.ok_or("the population is missing")?;
     let scale_step_mg = scale_step_mg.ok_or("the scale_step is missing")?;
-    let pond = PondFacts { population, scale_step_mg, grade_limits_mg, heaviest_believed_mg };
+    let pond = PondFacts {
+        population,
+        scale_step_mg,
+        grade_limits_mg,
+        heaviest_believed_mg,
+        smallest_lot: None,
+    };
     Ok(Record { pond, catches })
 }
 
@@ -101,6 +107,7 @@ mod tests {
             scale_step_mg: 100,
             grade_limits_mg: vec![8_000],
             heaviest_believed_mg: None,
+            smallest_lot: None,
         };
         let catches = vec![Catch {
             weights_mg: vec![1_005, 2_000, 3_000],

@@ -17,6 +17,7 @@ fn pond() -> Pond {
         scale_step_mg: 100,
         grade_limits_mg: vec![11_000],
         heaviest_believed_mg: None,
+        smallest_lot: None,
     }
 }
 
@@ -31,8 +32,8 @@ fn each_caught_runt_stands_for_four() {
 
 #[test]
 fn a_net_that_takes_only_growers_leaves_the_counts_alone() {
-    let Pond { population, net, scale_step_mg, grade_limits_mg, heaviest_believed_mg } = pond();
-    let facts = PondFacts { population, scale_step_mg, grade_limits_mg, heaviest_believed_mg };
+    let Pond { population, net, scale_step_mg, grade_limits_mg, .. } = pond();
+    let facts = PondFacts::with_defaults(population, scale_step_mg, grade_limits_mg);
     let mut catches = [
         Catch { weights_mg: WEIGHTS.to_vec(), net: net.clone() },
         Catch { weights_mg: vec![19_500, 20_000], net },
@@ -48,6 +49,22 @@ fn a_net_that_takes_only_growers_leaves_the_counts_alone() {
     assert!(matches!(error, stet::Error::Failed(Refusal::InCatch(1, Problem::Uncatchable(5_000)))));
 
     catches[1].weights_mg[0] = 0;
+    let Err(stet::Error::Call(error)) = analyze_catches(&catches, &facts) else { panic!() };
+    assert_eq!(error.kind, stet::ErrorKind::InvalidArgument);
+}
+
+#[test]
+fn either_call_takes_a_smallest_lot_from_one_up() {
+    let pond = Pond { smallest_lot: Some(2_001), ..pond() };
+    let grades = analyze(&WEIGHTS, &pond).unwrap().grades;
+    assert_eq!(grades.iter().map(|grade| grade.count).collect::<Vec<_>>(), [10_000, 0]);
+
+    let catches = [Catch { weights_mg: WEIGHTS.to_vec(), net: pond.net }];
+    let mut facts = PondFacts::with_defaults(10_000, 100, pond.grade_limits_mg);
+    facts.smallest_lot = pond.smallest_lot;
+    assert_eq!(analyze_catches(&catches, &facts).unwrap().grades, grades);
+
+    facts.smallest_lot = Some(0);
     let Err(stet::Error::Call(error)) = analyze_catches(&catches, &facts) else { panic!() };
     assert_eq!(error.kind, stet::ErrorKind::InvalidArgument);
 }
@@ -90,6 +107,8 @@ fn a_number_outside_its_range_is_rejected() {
         analyze(&WEIGHTS, &Pond { scale_step_mg: 0, ..pond() }),
         analyze(&WEIGHTS, &Pond { grade_limits_mg: vec![0], ..pond() }),
         analyze(&WEIGHTS, &Pond { heaviest_believed_mg: Some(0), ..pond() }),
+        analyze(&WEIGHTS, &Pond { smallest_lot: Some(0), ..pond() }),
+        analyze(&WEIGHTS, &Pond { smallest_lot: Some(-1), ..pond() }),
     ] {
         let Err(stet::Error::Call(error)) = result else { panic!("{result:?}") };
         assert_eq!(error.kind, stet::ErrorKind::InvalidArgument);

@@ -10,6 +10,9 @@ net 16 0.9
 
 grade_limits 10 15 20
 
+# To sell a grade of too few shrimp with the next lighter one, add a line like this one:
+# smallest_lot 500
+
 # To set aside every weight above a limit, add a line like this one:
 # heaviest_believed 60
 

@@ -10,7 +10,7 @@ pub struct Record {
 
 pub fn parse(text: &str) -> Result<Record, String> {
     let (mut population, mut scale_step_mg, mut heaviest_believed_mg) = (None, None, None);
-    let (mut catches, mut grade_limits_mg) = (vec![], vec![]);
+    let (mut catches, mut grade_limits_mg, mut smallest_lot) = (vec![], vec![], None);
 
     // A record with no `catch` line is all one catch.
     if !text.lines().any(|line| words(line).eq(["catch"])) {
@@ -26,7 +26,8 @@ pub fn parse(text: &str) -> Result<Record, String> {
             ["heaviest_believed", limit] if heaviest_believed_mg.is_none() => {
                 heaviest_believed_mg = Some(weight(limit)?)
             }
-            ["population" | "scale_step" | "heaviest_believed", _] => {
+            ["smallest_lot", count] if smallest_lot.is_none() => smallest_lot = Some(lot(count)?),
+            ["population" | "scale_step" | "heaviest_believed" | "smallest_lot", _] => {
                 return Err(format!("{} is repeated", words[0]))
             }
             ["net", size, chance] => latest(&mut catches, "net")?.net.push(NetPoint {
@@ -54,7 +55,7 @@ pub fn parse(text: &str) -> Result<Record, String> {
         scale_step_mg,
         grade_limits_mg,
         heaviest_believed_mg,
-        smallest_lot: None,
+        smallest_lot,
     };
     Ok(Record { pond, catches })
 }
@@ -73,6 +74,10 @@ fn latest<'a>(catches: &'a mut [Catch], keyword: &str) -> Result<&'a mut Catch, 
 
 fn shrimp(word: &str) -> Result<i64, String> {
     word.parse().ok().filter(|count| *count >= 0).ok_or(format!("{word:?} isn't a count"))
+}
+
+fn lot(word: &str) -> Result<i64, String> {
+    word.parse().ok().filter(|count| *count >= 1).ok_or(format!("{word:?} isn't a count from 1 up"))
 }
 
 fn weights(words: &[&str]) -> Result<Vec<u32>, String> {
@@ -136,6 +141,12 @@ mod tests {
     }
 
     #[test]
+    fn the_smallest_lot_may_be_given_anywhere() {
+        let record = parse("population 9\ncatch\nsmallest_lot 1\nscale_step 1").unwrap();
+        assert_eq!(record.pond.smallest_lot, Some(1));
+    }
+
+    #[test]
     fn a_mistake_is_named_with_its_line() {
         for (text, why) in [
             ("\nweights 5 x", r#"line 2: "x" isn't a weight in grams"#),
@@ -149,6 +160,9 @@ mod tests {
             ("population 1\npopulation 2", "line 2: population is repeated"),
             ("heaviest_believed 0", r#"line 1: "0" is less than a milligram"#),
             ("heaviest_believed 5\nheaviest_believed 6", "line 2: heaviest_believed is repeated"),
+            ("smallest_lot -1", r#"line 1: "-1" isn't a count from 1 up"#),
+            ("smallest_lot", r#"line 1: can't read "smallest_lot""#),
+            ("smallest_lot 1 000", r#"line 1: can't read "smallest_lot 1 000""#),
             ("\nnet 0 1\nweights 5\ncatch", "line 2: net comes before the first catch"),
             ("weights\n catch # tray\nweights x", "line 1: weights comes before the first catch"),
             ("weights 5\n# catch\ncatch 2", r#"line 3: can't read "catch 2""#),

@@ -3,17 +3,23 @@
 use std::process::{Command, Output};
 use std::{fs, path::Path};
 
+const POND: &str = "population 100000\nscale_step 1\ngrade_limits 10 20";
+
+const EVEN_SAMPLE: [(usize, u32); 7] =
+    [(4, 12), (10, 13), (20, 14), (29, 15), (20, 16), (10, 17), (4, 18)];
+
+/// Writes so many shrimp of each weight, from pairs of a count and grams.
+fn tally(pairs: &[(usize, u32)]) -> String {
+    pairs.iter().map(|(count, grams)| format!(" {grams}").repeat(*count)).collect()
+}
+
 fn run(record: &Path) -> Output {
     Command::new(env!("CARGO_BIN_EXE_pond_report")).arg(record).output().unwrap()
 }
 
 /// Runs the caller on 97 shrimp of about 15 g, with more lines for their record.
 fn run_on_even_sample(name: &str, lines: &str) -> Output {
-    let mut record = "population 100000\nscale_step 1\ngrade_limits 10 20\nweights".to_string();
-    for (count, grams) in [(4, 12), (10, 13), (20, 14), (29, 15), (20, 16), (10, 17), (4, 18)] {
-        record += &format!(" {grams}").repeat(count);
-    }
-
+    let record = format!("{POND}\nweights{}", tally(&EVEN_SAMPLE));
     let path = Path::new(env!("CARGO_TARGET_TMPDIR")).join(name);
     fs::write(&path, format!("{record}\n{lines}\n")).unwrap();
     run(&path)
@@ -114,5 +120,45 @@ fn each_warning_is_beside_its_group_and_says_what_to_do() {
         let warnings: Vec<&str> =
             report.lines().filter_map(|line| Some(line.split_once("% of the pond")?.1)).collect();
         assert_eq!(warnings, [expected.as_str(), ""]);
+    }
+}
+
+/// Runs the caller on two catches that leave 7 shrimp in the top grade. `lines` begin at line 11.
+fn run_on_thin_top_grade(name: &str, lines: &str) -> Output {
+    let runts = tally(&[(10, 4), (20, 5), (10, 6)]);
+    let growers = tally(&[(2, 12), (6, 13), (13, 14), (18, 15), (13, 16), (6, 17), (2, 18)]);
+    let fair = format!("catch\nnet 0 1\nweights{runts}{growers}");
+    let coarse = format!("catch\nnet 9 0\nnet 10 1\nweights{}", tally(&EVEN_SAMPLE));
+
+    let path = Path::new(env!("CARGO_TARGET_TMPDIR")).join(name);
+    fs::write(&path, format!("{POND}\n{fair}\n{coarse}\n{lines}\n")).unwrap();
+    run(&path)
+}
+
+#[test]
+fn a_short_grade_keeps_its_line_and_only_the_harvest_changes() {
+    let report = |lines| String::from_utf8(run_on_thin_top_grade("lot.txt", lines).stdout).unwrap();
+    let by_weight = "  10 to 20 g        59986 shrimp    899.8 kg
+  20 g and up           7 shrimp      0.1 kg";
+    let in_lots = "  10 to 20 g        59993 shrimp    899.9 kg
+  20 g and up           0 shrimp      0.0 kg";
+
+    let plain = report("");
+    assert!(plain.contains(by_weight), "{plain}");
+    assert_eq!(report("smallest_lot 500"), plain.replace(by_weight, in_lots));
+}
+
+#[test]
+fn a_bad_smallest_lot_is_refused_with_its_line() {
+    for (lines, reason) in [
+        ("smallest_lot 0", r#"line 11: "0" isn't a count from 1 up"#),
+        ("smallest_lot 2.5", r#"line 11: "2.5" isn't a count from 1 up"#),
+        ("smallest_lot 500\nsmallest_lot 500", "line 12: smallest_lot is repeated"),
+    ] {
+        let output = run_on_thin_top_grade("bad_lot.txt", lines);
+        assert_eq!(output.status.code(), Some(1));
+        assert!(output.stdout.is_empty());
+        let printed = String::from_utf8(output.stderr).unwrap();
+        assert!(printed.ends_with(&format!("bad_lot.txt: {reason}\n")), "{printed}");
     }
 }

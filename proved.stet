@@ -1,6 +1,7 @@
 // Laws that compare two calls of the library.
 
 import ./shrimp_groups { JointAnalysis, PondFacts, analyze_catches, is_too_many, sample_of }
+import ./src/harvest { SmallestLot }
 import ./src/net { is_sound }
 import ./src/pool { Catch, believed, weighed }
 import ./src/sample { order_is_forgotten }
@@ -96,6 +97,22 @@ pub proof fn setting_aside_keeps_each_shrimps_group(
 
   prove identical(believed(others, none), weighed(others))
   believed_shrimp_decide_the_sample(catches, pond, others, unlimited)
+}
+
+// Whatever the smallest lot, the same records get an answer, and only its grades can differ.
+pub proof fn the_smallest_lot_only_changes_the_grades(
+  catches: [Catch],
+  pond: PondFacts,
+  smallest_lot: SmallestLot?,
+) {
+  spec other = PondFacts { ..pond, smallest_lot }
+  claim not (analyze_catches(catches, pond) succeeds and analyze_catches(catches, other) fails)
+  claim if analyze_catches(catches, pond) returns first
+      and analyze_catches(catches, other) returns second {
+    identical(first.groups, second.groups)
+      and identical(first.evidence, second.evidence)
+      and identical(first.shrimp.flatten(), second.shrimp.flatten())
+  }
 }
 
 proof fn believed_shrimp_decide_the_answer(

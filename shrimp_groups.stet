@@ -115,6 +115,25 @@ export fn analyze_catches(catches: [Catch], pond: PondFacts) -> JointAnalysis fa
     by_weight = harvest.grades(result.groups, pond.grade_limits_mg, pond.population)
     harvest.is_divided_fairly(by_weight, result.groups, pond.population)
       and identical(result.grades, harvest.in_lots(by_weight, pond.smallest_lot else 1))
+      and harvest.is_sold_in_lots(result.grades, by_weight, pond.smallest_lot else 1)
+  }
+
+  // With no smallest lot, or one of 1, no shrimp moves. With any other, none moves up.
+  claim if succeeds {
+    by_weight = harvest.grades(result.groups, pond.grade_limits_mg, pond.population)
+    harvest.moves_none_up(result.grades, by_weight)
+      and if pond.smallest_lot is none | some(1) { identical(result.grades, by_weight) }
+  }
+
+  // Only the lightest grade can be too small to sell, and an empty one weighs nothing.
+  claim if succeeds and pond.smallest_lot is some(lot) {
+    every grade in result.grades[1..] { grade.count == 0 or grade.count >= lot }
+  }
+
+  claim if succeeds {
+    every grade in result.grades {
+      if grade.count == 0 { grade.kilograms == 0.0 }
+    }
   }
 
   // There are as many groups as beat their penalties, and no more.

@@ -49,6 +49,9 @@ pub fn grades(groups: [Group], limits: [Milligrams], population: Population) -> 
   claim is_divided_fairly(result, groups, population)
   claim result.sum(grade => grade.count) == population
   claim every grade in result { grade.count >= 0 }
+  claim every grade in result {
+    if grade.count == 0 { grade.kilograms == 0.0 }
+  }
 
   portions = List.filled_by(limits.size + 1, at => {
     portion(groups, lower_limit(limits, at), limits.get(at))
@@ -70,7 +73,30 @@ pub fn grades(groups: [Group], limits: [Milligrams], population: Population) -> 
 // From the heaviest down, each grade that's short of a lot hands its shrimp and their kilograms to
 // the next lighter one. The lightest has nowhere to hand them, so it keeps however few it has.
 pub fn in_lots(take grades: List<Grade>, smallest_lot: SmallestLot) -> List<Grade> {
+  proved require every grade in grades { grade.count >= 0 }
+  claim is_sold_in_lots(result, old grades, smallest_lot)
+  claim result.sum(grade => grade.count) == (old grades).sum(grade => grade.count)
+  claim every grade in result { grade.count >= 0 }
+  claim moves_none_up(result, old grades)
+  claim if smallest_lot == 1 { identical(result, old grades) }
+
+  spec by_weight = grades
   for at in reverse 1..grades.size {
+    invariant grades.size == by_weight.size
+    invariant grades.sum(grade => grade.count) == by_weight.sum(grade => grade.count)
+    invariant every grade in grades { grade.count >= 0 }
+    invariant moves_none_up(grades, by_weight)
+    invariant if smallest_lot == 1 { identical(grades, by_weight) }
+    invariant every other in 0..grades.size {
+      if other >= at {
+        is_sold_at(other, grades, by_weight, smallest_lot)
+      } else if other == at - 1 {
+        has(grades[other], by_weight[other], on_offer(other, by_weight, smallest_lot))
+      } else {
+        identical(grades[other], by_weight[other])
+      }
+    }
+
     if 0 < grades[at].count < smallest_lot {
       grades[at - 1].count += replace(edit grades[at].count, 0)
       grades[at - 1].kilograms += replace(edit grades[at].kilograms, 0.0)
@@ -78,6 +104,44 @@ pub fn in_lots(take grades: List<Grade>, smallest_lot: SmallestLot) -> List<Grad
   }
 
   grades
+}
+
+pub spec fn is_sold_in_lots(sold: [Grade], by_weight: [Grade], lot: Int) -> Bool {
+  sold.size == by_weight.size and every at in 0..sold.size { is_sold_at(at, sold, by_weight, lot) }
+}
+
+// A short grade has nothing, unless it's the lightest. Any other has all that it's offered.
+spec fn is_sold_at(at: Int, sold: [Grade], by_weight: [Grade], lot: Int) -> Bool {
+  offer = on_offer(at, by_weight, lot)
+  0 <= at < min(sold.size, by_weight.size)
+    and has(sold[at], by_weight[at], if at > 0 and 0 < offer.0 < lot { (0, 0.0) } else { offer })
+}
+
+// A grade is offered its own shrimp and kilograms, and the next heavier one's if those are too few.
+spec fn on_offer(at: Int, by_weight: [Grade], lot: Int) -> (Int, F64) {
+  decreases by_weight.size - at
+
+  own = by_weight.get(at) else return (0, 0.0)
+  (count, kilograms) = on_offer(at + 1, by_weight, lot)
+  if 0 < count < lot {
+    (own.count + count, own.kilograms + kilograms)
+  } else {
+    (own.count, own.kilograms)
+  }
+}
+
+spec fn has(sold: Grade, own: Grade, amount: (Int, F64)) -> Bool {
+  sold.from_mg == own.from_mg
+    and sold.below_mg == own.below_mg
+    and sold.count == amount.0
+    and identical(sold.kilograms, amount.1)
+}
+
+// From any grade up, no more shrimp are sold than weigh that much.
+pub spec fn moves_none_up(sold: [Grade], by_weight: [Grade]) -> Bool {
+  sold.size == by_weight.size and every at in 0..sold.size {
+    sold[at..].sum(grade => grade.count) <= by_weight[at..].sum(grade => grade.count)
+  }
 }
 
 // The grades run from 0 to the first limit, from each limit to the next, and from the last one up.

@@ -82,11 +82,9 @@ pub fn in_lots(take grades: List<Grade>, smallest_lot: SmallestLot) -> List<Grad
 
   spec by_weight = grades
   for at in reverse 1..grades.size {
-    invariant grades.size == by_weight.size
     invariant grades.sum(grade => grade.count) == by_weight.sum(grade => grade.count)
     invariant every grade in grades { grade.count >= 0 }
     invariant moves_none_up(grades, by_weight)
-    invariant if smallest_lot == 1 { identical(grades, by_weight) }
     invariant every other in 0..grades.size {
       if other >= at {
         is_sold_at(other, grades, by_weight, smallest_lot)

@@ -99,6 +99,19 @@ samples of 300.
 A sample of 200 takes up to about 300 ms. A million weights take about 3 s in tenths of a gram, and
 10 to 60 s in milligrams.
 
+## The buyer's smallest lot
+If your buyer won't take a few shrimp as a grade of their own, give the fewest that they will as
+`smallest_lot`, to either call. In the small caller's record, it's an optional line such as
+`smallest_lot 500`.
+
+From the heaviest grade to the lightest, one with fewer shrimp than that is short, counting any that
+were handed down to it. It's still listed, with 0 shrimp and 0 kg, and its shrimp go to the next
+lighter grade at their own weight. So with a lot of 500, counts of 40,007, 59,986 and 7 become
+40,007, 59,993 and 0.
+
+The lightest grade has nowhere to hand its shrimp, so it keeps them, and can be under the lot. If
+the whole pond is under the lot, it's all in that grade.
+
 ## Several nets
 If a group is hard to catch, add a catch from another net. `analyze_catches` fits one pond to any
 number of catches, each seen through its own net. `analyze` is the same call with one catch.
@@ -150,9 +163,9 @@ one gives a formula, the proof is that the number is that formula's, as floating
 It doesn't bound the rounding.
 
 1. **Grades.** The counts add up exactly to the stated population, and none is negative. The grades
-   have the buyer's limits. Each count is less than one shrimp from its part of the population,
-   going by the returned groups' areas between its limits. A curve's area, and a grade's kilograms,
-   are only tested.
+   have the buyer's limits. Before any shrimp are handed down, each count is less than one shrimp
+   from its part of the population, going by the returned groups' areas between its limits. A
+   curve's area, and the kilograms of a grade's own shrimp, are only tested.
 2. **Penalties.** The penalty is 1.5 ln n, for n believed weights. The chosen fit beats each simpler
    one that was found by more than a penalty for each extra group, and no reported fit with more
    groups does that. Each log-likelihood is that of those weights, under a fit with that many
@@ -182,11 +195,19 @@ It doesn't bound the rounding.
 9. **Warnings.** A group is too narrow exactly when its spread is half a step. Whether it's hard to
    catch is asked of just the nets that caught one of its shrimp, strays apart, over two spreads on
    each side of its mean. Finding a weight there at which they're all under a tenth is only tested.
-   The shares and counts follow the formulas of 1 and 5, which don't read the warnings.
+   The shares and counts follow the formulas of 1, 5 and 12, which don't read the warnings.
 10. **Links.** However the catches with a believed weight are put on two sides, a link joins the
     sides. This is checked on every call. Whether a net has a tenth of its best chance
     at a weight is only tested.
 11. **One catch.** `analyze` gives the answer or the problem that `analyze_catches` does for one.
+    That it passes on each of the pond's facts, such as the smallest lot, is only tested.
+12. **Lots.** With no smallest lot, or one of 1, nothing is handed down. Otherwise short grades'
+    shrimp and kilograms are, just as described above. Every grade but the lightest has at least a
+    lot, or else 0 shrimp and 0 kg.
+13. **Only the grades.** Whatever the smallest lot, the same records get an answer, with the same
+    groups, warnings and evidence, and the same is said of each shrimp. That a refusal keeps its
+    reason is only tested.
+14. **Never up.** From any grade up, there are no more shrimp than before any were handed down.
 
 When a call refuses, the limit, net point or chance that it names really is wrong,
 `NetCatchesNothing` is true, and a faulty net's catch is the first with one. Of the believed

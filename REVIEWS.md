@@ -1,0 +1,90 @@
+# Reviews
+
+## 2027-01-08, at 1166eb6
+
+Two bugs, each seen through the small caller on a release build. None in the smallest lot.
+
+### What I tried
+- 6,000 simulated ponds through one to three nets, each against the likelihood of the true pond,
+  worked out by a separate model.
+- 600 smallest lots against the ticket's rule, in both calls, at the edge of each count and with
+  populations from 0 to the largest. All agreed.
+- 6,000 odd records, with ties, chances down to 5e-324 and weights from 1 mg to 4 tonnes. There was
+  no panic or NaN, and each grade's average weight was within its limits.
+- Times for a million weights, nets of 300 points and up to 1,000 nets.
+- Records with CRLF, a byte order mark, decimal commas, bad lots, and the same content twice. Each
+  was read rightly or refused with its line.
+
+### Bug 1: two plainly separate light groups are joined when most of the sample is heavier
+```
+population 100000
+scale_step 1
+grade_limits 6 8 15
+catch
+net 0 1
+weights 3 3 4 4 4 4 4 4 5 5 8 8 9 9 9 9 9 9 10 10
+weights G
+catch
+net 13 0
+net 14 1
+weights G
+weights G
+```
+Write out each `G` as these 50 shrimp: 1 of 16 g, 3 of 17 g, 6 of 18 g, 9 of 19 g, 12 of 20 g, 9 of
+21 g, 6 of 22 g, 3 of 23 g and 1 of 24 g.
+
+**The right answer** is three groups, at 4, 9 and 20 g, with counts of about 14,000, 540, 13,900 and
+71,500. The program gives just that for the first catch alone, and the second net can't catch the
+light groups. Curves of 4 g ± 0.56 g (1/7), 9 g ± 0.56 g (1/7) and 20 g ± 1.73 g (5/7) have a
+log-likelihood of −1545.5 on both catches. That beats two groups by 14.8, and the penalty is 7.7.
+SPEC.md says that the library decides how many groups the evidence supports.
+
+**The program gave** two groups, 6.4 g ± 2.6 g and 20.0 g ± 1.7 g, with no warning. The counts are
+12,149, **8,455**, 7,820 and 71,576, so the 6 to 8 g grade has 15 times too many, and the first
+group's mean is at a weight that no shrimp had. It reports −1560.3 for two groups and −1559.9 for
+three.
+
+One fair net is enough. The first catch with `G` twice gets three groups. With `G` three times it
+gets two, and 3,426 shrimp of 6 to 8 g where there are about 220. There it reports −1579.7 and
+−1579.4, and three groups can reach −1565.2.
+
+README.md said that the search "can miss the very best fit", but this is neither a near miss nor
+rare. I drew 679 ponds with two small light groups and a large heavy one, and sampled 100 to 1,000
+shrimp. In 77, the true pond beat the answer by more than 2 after penalties, and by as much as 52
+in those that I looked at. With the large group in the middle it was 3 of about 660, and with it
+lightest, none.
+
+### Bug 2: a thousand nets take minutes, where README.md says about 7 s
+```python
+import random
+r = random.Random(1)
+print("population 100000\nscale_step 0.1\ngrade_limits 10 20")
+for i in range(1000):
+    print(f"catch\nnet {2 + i / 1000:.3f} 0.2\nnet 8 1")
+    print("weights", *(f"{r.gauss(12, 2):.1f}" for _ in range(10)))
+```
+**It should take** seconds: "A thousand different nets with ten shrimp each take about 7 s."
+
+**It took** 101 s on an idle machine, for the right answer. The same shrimp take 1.2 s if every
+catch has the same net. On an ordinary build, another even pond took 157 s and a split one 37 s.
+With four runs at once, a million weights from 100 nets took 96 and 137 s, where README.md says
+15 s, and just 600 shrimp from 30 nets of 30 points took 37 s.
+
+### Known gaps that could hurt, for the owner to decide
+These follow NOTES.md or README.md, so they aren't counted as bugs. Sample A and the runts are as
+in catches.tests: 97 shrimp around 15 g, and 40 around 5 g. The population is 100,000.
+- **One mistyped weight can link catches.** A by a net that holds nothing under 9 g, and the runts
+  by one that holds nothing over 9 g, are refused as unlinked. Add a catch of one 150 g shrimp by a
+  fair net. It's marked as a stray, yet the pond is now 99.5% runts and 505 kg, with no warning,
+  though nothing compares the groups. Should a stray be a link?
+- **So can one real shrimp.** With one of 15 g in its place, the harvest is 1,492 kg. With one of
+  5 g, it's 500 kg. Neither has a warning. README.md calls this "rough shares".
+- **Two strays can stand for much of the pond.** Take 3 of 5 g, 15 of 6 g, 34 of 7 g, 28 of 8 g, 14
+  of 9 g, 4 of 10 g, and one each of 18 and 20 g, by a net whose chance is 1 at 9 g and 0.1 at 14 g.
+  The last two are marked as strays, and the harvest is 750 kg. With one more of 19 g, they're 23%
+  of the pond, and it's 1,018 kg. The report only says to check their weights.
+- **The lightest grade can be too small to sell,** with no warning. A, with limits of 10 and 20 g
+  and a lot of 500, lists 14 shrimp under 10 g. With 400 in the pond and limits of 2, 5 and 10 g,
+  all of these 15 g shrimp are listed under 2 g. This is the open question in NOTES.md.
+- **Three lost decimal points** still add 27% to A's harvest, unmarked, unless the heaviest believed
+  weight is given. The owner has settled this.

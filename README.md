@@ -158,64 +158,70 @@ A million weights take about 3 s from two nets, even as a million catches, and 1
 A thousand different nets with ten shrimp each take about 7 s.
 
 ## What's proved
-These hold whenever either call answers. They're numbered as the rules in NOTES.md are. Where
-one gives a formula, the proof is that the number is that formula's, as floating point works it out.
-It doesn't bound the rounding.
+These hold whenever either call answers, and are numbered as the rules in NOTES.md are. A believed
+weight is one that isn't above your heaviest believed. Three gaps apply to them all:
+- **Nothing proves that the groups are the pond's,** or the best that fit the sample. The search for
+  them is only tested, and it can join two groups that are plainly apart (see REVIEWS.md).
+- A number is proved to follow its formula in floating point, with no bound on the rounding. The
+  area under a curve, which the counts, shares and scores all use, is only tested.
+- The proofs are of `analyze_catches`. That `analyze` hands it your population, scale step, limits
+  and smallest lot unchanged is only tested.
 
-1. **Grades.** The counts add up exactly to the stated population, and none is negative. The grades
-   have the buyer's limits. Before any shrimp are handed down, each count is less than one shrimp
-   from its part of the population, going by the returned groups' areas between its limits. A
-   curve's area, and the kilograms of a grade's own shrimp, are only tested.
-2. **Penalties.** The penalty is 1.5 ln n, for n believed weights. The chosen fit beats each simpler
-   one that was found by more than a penalty for each extra group, and no reported fit with more
-   groups does that. Each log-likelihood is that of those weights, under a fit with that many
-   curves, and the chosen one's fit is the one whose groups are returned. A curve's height and the
-   allowance for strays are only tested, and so is the search: nothing proves that a simpler fit was
-   found, or was a good one, except that there's always one with a single group.
+1. **Grades.** The grades have the buyer's limits. Their counts add up exactly to the stated
+   population, and none is negative. Before any shrimp are handed down, each count is less than one
+   shrimp from what the returned groups put in that grade. The kilograms of a grade's own shrimp are
+   only tested.
+2. **Penalties.** The penalty is 1.5 ln n, for n believed weights. The returned fit beats each
+   simpler one that the search found, by more than a penalty for each extra group. No reported fit
+   with more groups does that, and there's always a fit with one group. Each reported score, or
+   log-likelihood, is that of the believed weights under a fit with that many groups, and the chosen
+   score is the returned groups'. The score's allowance for strays is only tested.
 3. **Collapse.** No curve is narrower than half a step of the scale, or than 3% of its mean. Every
    shrimp has a group. Every group has at least three shrimp that aren't strays, and they don't all
-   read the same. That last is checked on every call: a fit that breaks it is thrown out, and if no
-   fit with one group is left, the call fails. Which group a shrimp gets, and whether it's a stray,
-   are only tested.
+   read the same. That last rule is checked on every call, and a fit that breaks it is thrown out.
 4. **Order.** The same shrimp from the same nets, however they're ordered or split into catches, get
    the same groups, grades and evidence, to the last bit, and the same is said of each shrimp.
-5. **The nets.** Each shrimp is scored and judged through a net that joins its own catch's points,
-   and every net sees the same pond. Each group's share is in proportion to its size in that pond.
-   With one net, that's its share of the catch, divided by the fraction of it that the net catches.
-   Cutting a net down to one reading, and the integral between two of its points, are only tested.
-   So is how near the answer comes to the real pond.
-6. **Bad records.** The grade limits and each net's weights were rising, and its chances were from 0
-   to 1. For every believed weight, its own net could catch something that rounds to it.
+5. **The nets.** A fit's score takes each shrimp through its own catch's net, with the same fitted
+   pond behind every net. The groups' shares are of that pond, and not of the catch. With one net,
+   they're in proportion to each group's share of the catch, divided by the fraction of it that the
+   net catches. Finding the net's chances around a reading is only tested. So are each shrimp's
+   group, confidence and stray mark, and that they go by its own net.
+6. **Bad records.** A record only gets an answer if its grade limits and each net's weights are
+   rising, and the chances are from 0 to 1. For every believed weight, its own net must be able to
+   catch something that rounds to it.
 7. **Strays.** At most four shrimp, or at most a tenth of the sample, are marked as strays. This is
    checked on every call.
-8. **The farm's limit.** A weight above it is a stray in the last group, with a confidence of 0. The
-   believed weights alone, with no limit, get the same groups, grades and evidence, to the last bit,
-   and the same is said of each of those shrimp. If they get an answer, so does the whole sample,
-   unless it has too many strays. That the last group is the heaviest is only tested.
-9. **Warnings.** A group is too narrow exactly when its spread is half a step. Whether it's hard to
-   catch is asked of just the nets that caught one of its shrimp, strays apart, over two spreads on
-   each side of its mean. Finding a weight there at which they're all under a tenth is only tested.
-   The shares and counts follow the formulas of 1, 5 and 12, which don't read the warnings.
-10. **Links.** However the catches with a believed weight are put on two sides, a link joins the
-    sides. This is checked on every call. Whether a net has a tenth of its best chance
-    at a weight is only tested.
+8. **The heaviest believed weight.** A weight above it is a stray in the last group, with a
+   confidence of 0. The rest of the answer is exactly what you'd get without those weights. They can
+   only cause a refusal by making too many strays. That the last group is the heaviest is only
+   tested.
+9. **Warnings.** A group is too narrow exactly when its spread is half a step. "Hard to catch" looks
+   at just the nets that caught one of the group's shrimp, strays apart, within two spreads of its
+   mean. Whether they're all under a tenth of their best chance somewhere in that range is only
+   tested. The shares and counts follow 1, 5 and 12, whatever the warnings.
+10. **Links.** All the catches with a believed weight are linked, directly or through others. This
+    is checked on every call. Whether a net has a tenth of its best chance at a weight is only
+    tested.
 11. **One catch.** `analyze` gives the answer or the problem that `analyze_catches` does for one.
-    That it passes on each of the pond's facts, such as the smallest lot, is only tested.
-12. **Lots.** With no smallest lot, or one of 1, nothing is handed down. Otherwise short grades'
-    shrimp and kilograms are, just as described above. Every grade but the lightest has at least a
-    lot, or else 0 shrimp and 0 kg.
+12. **Lots.** With no smallest lot, or one of 1, nothing is handed down. Otherwise a short grade's
+    shrimp and kilograms are handed down as "The buyer's smallest lot" says. Every grade but the
+    lightest has at least a lot, or else 0 shrimp and 0 kg.
 13. **Only the grades.** Whatever the smallest lot, the same records get an answer, with the same
     groups, warnings and evidence, and the same is said of each shrimp. That a refusal keeps its
     reason is only tested.
-14. **Never up.** From any grade up, there are no more shrimp than before any were handed down.
+14. **Never up.** For any grade, the count in it and all heavier grades is no more than it was
+    before any shrimp were handed down.
 
-When a call refuses, the limit, net point or chance that it names really is wrong,
-`NetCatchesNothing` is true, and a faulty net's catch is the first with one. Of the believed
-weights, `TooFewShrimp` is true, `OneReading` is only given if over half read the same, `FlatGroup`
-names a reading that three or more have, and `Uncatchable` names one of those in the catch that it
-names. `TooManyStrays` has a number that's over rule 7's limit. It's the number set aside if they
-alone are too many, and then only a fault in a net or the grade limits comes first. Otherwise it
-adds the strays of the chosen fit.
+When a call refuses, this much is proved of its reason:
+- A grade limit, net point or chance that it names really is wrong, and a net that's said to catch
+  nothing does catch nothing. The catch that it names is the first with a faulty net.
+- `TooFewShrimp`: there are fewer than three believed weights.
+- `OneReading`: over half of the believed weights read the same.
+- `FlatGroup`: three or more believed weights have the reading that it names.
+- `Uncatchable`: the catch that it names has that weight, and it's believed.
+- `TooManyStrays`: its number is over rule 7's limit. If the weights set aside are too many by
+  themselves, it's their number, and only a fault in a net or the grade limits comes first.
+  Otherwise it's those plus the chosen fit's strays.
 
 ## What's only tested
 - That a sensible record gets an answer, with no panic. The proofs would allow `NoFit` or
@@ -228,7 +234,7 @@ adds the strays of the chosen fit.
   to catch, against a slow model that works them out from the returned groups, with none of the
   library's code.
 - The fitting and the correction for the net, against simulated ponds and counts worked out by hand.
-  The search uses a fixed set of starts, so it can miss the very best fit.
+  The search uses a fixed set of starts, so it can miss a much better fit.
 - That a second or third group is compared with a fit that's no worse than two groups joined.
 - How often a mistyped weight is marked, and that one or two giants add nothing to the harvest.
 - The Rust caller.

@@ -1,9 +1,7 @@
 # Notes
 
 ## Open questions
-- What should happen when the lightest grade is short? It has no lighter grade to hand down to. To
-  show 0 would break rule 1, and to hand its shrimp up would break rule 14. So it keeps them, with
-  their kilograms and no warning, though the buyer may not take so few.
+None.
 
 ## Rules that must always hold
 1. The grade counts add up exactly to the population that I stated.
@@ -93,4 +91,5 @@
   grade is short if it has fewer shrimp than the lot, counting any that were handed down to it. It
   then shows 0 shrimp and 0 kg, and hands both to the next lighter grade, even an empty one. So if
   the whole pond is under the lot, it's all in the lightest grade.
+- A short lightest grade keeps its shrimp and kilograms, with no warning.
 - Any population from 0 up is accepted, even one that's smaller than the sample.

@@ -1,4 +1,4 @@
-// Worked cases of catches and lots, through the calls that a farm's program has.
+// Worked cases, through the calls that a farm's program has.
 
 import ./shrimp_groups { Analysis, JointAnalysis, Pond, PondFacts, analyze, analyze_catches }
 import ./src/harvest { Grade, SmallestLot }
@@ -293,4 +293,70 @@ test "several catches take a smallest lot" {
   expect plain.grades.map(grade => grade.count) == [40_007, 59_986, 7]
   expect analysis.grades.map(grade => grade.count) == [40_007, 59_993, 0]
   expect analysis == JointAnalysis { ..plain, grades: analysis.grades }
+}
+
+const mesh: List<NetPoint> = ramp(8, 0.1, 12)
+
+// Each group is a mean and a spread, in grams.
+fn expect_groups(analysis: JointAnalysis, groups: [(F64, F64)]) {
+  expect analysis.groups.size == groups.size
+  for at, (mean, spread) in groups {
+    expect analysis.groups[at].mean_mg.is_near(1_000.0 * mean, 100.0)
+    expect analysis.groups[at].spread_mg.is_near(1_000.0 * spread, 100.0)
+  }
+}
+
+fn expect_counts(analysis: JointAnalysis, counts: [Int]) {
+  for at, grade in analysis.grades { expect (grade.count - counts[at]).abs() <= 150 }
+}
+
+// Returns the answer for one catch, in which just the first weights have to be strays.
+fn with_strays(
+  strays: [Milligrams],
+  others: [Milligrams],
+  net: [NetPoint],
+  record: PondFacts = pond,
+) -> JointAnalysis {
+  analysis = analyze_catches([caught(strays + others, net)], record)
+  expect analysis.shrimp[0].map(shrimp => shrimp.is_stray)
+    == List.filled(strays.size, true) + List.filled(others.size, false)
+  analysis
+}
+
+test "two far weights don't join the runts" {
+  far = in_grams(each([40, 45], [37, 37]))
+  analysis = with_strays(far, even_sample + in_grams([5, 7, 8, 9]), mesh)
+  expect_groups(analysis, [(6.8, 1.2), (15.0, 1.4)])
+  expect_counts(analysis, [24_780, 75_210, 10])
+  expect kilograms(analysis) == 1_296.0
+}
+
+test "two far weights don't join a small heavy group" {
+  weights = tally([(5, 5), (19, 6), (26, 7), (26, 8), (13, 9)])
+    + in_grams([10, 15, 15, 15, 16, 16, 18, 19, 19, 21, 22])
+  net = [NetPoint { weight_mg: 17_000, chance: 1.0 }, NetPoint { weight_mg: 25_000, chance: 0.2 }]
+  analysis = with_strays(in_grams([51, 59]), weights, net)
+  expect_counts(analysis, [87_490, 9_570, 2_940])
+  expect kilograms(analysis) == 858.0
+}
+
+test "two far light weights don't make a group with two runts" {
+  weights = in_grams([6, 8])
+    + tally([(4, 11), (11, 12), (12, 13), (22, 14), (19, 15), (15, 16), (9, 17), (6, 18)])
+  analysis = with_strays([1_300, 1_400], weights, mesh)
+  expect_groups(analysis, [(14.3, 2.1)])
+  expect_counts(analysis, [2_240, 97_400, 360])
+}
+
+test "two far weights don't make a group with one that isn't far" {
+  analysis = with_strays(in_grams([40, 110, 120]), even_sample, fair_net)
+  expect analysis.groups.size == 1 and kilograms(analysis) == 1_500.0
+}
+
+test "two far weights among eight are strays" {
+  weights: List<Milligrams> = [3_800, 4_200, 8_600, 9_100, 9_400, 9_600]
+  record = PondFacts { ..pond, scale_step_mg: 100 }
+  analysis = with_strays([19_900, 34_400], weights, fair_net, record)
+  expect_groups(analysis, [(7.4, 2.5)])
+  expect kilograms(analysis) == 745.0
 }

@@ -9,7 +9,7 @@ import ./src/mixture { Group, Membership, Mixture, has_two_readings, member_coun
 import ./src/net { Net, NetPoint, are_poor_between, can_catch, is_sound }
 import ./src/pool { Catch, Weighed, believed, is_set_aside, weighed }
 import ./src/problem { Problem, Refusal }
-import ./src/sample { Milligrams, Sample, Shrimp, is_wide_enough }
+import ./src/sample { Milligrams, Sample, Shrimp, is_far, is_wide_enough }
 import ./src/search { best_fits }
 import ./src/strays
 
@@ -212,6 +212,15 @@ export fn analyze_catches(catches: [Catch], pond: PondFacts) -> JointAnalysis fa
       if is_set_aside(each.weight, pond.heaviest_believed_mg) {
         said = result.shrimp.flatten()[at]
         said.is_stray and said.group == result.groups.size - 1 and said.confidence == 0.0
+      }
+    }
+  }
+
+  // A weight that's far from the believed ones is marked as a stray.
+  claim if succeeds {
+    every at, each in all {
+      if is_far(each.weight, kept.map(other => other.weight).sorted()) {
+        result.shrimp.flatten()[at].is_stray
       }
     }
   }

@@ -35,6 +35,9 @@ fn expect_joint_rules(catches: [Catch], record: PondFacts, analysis: JointAnalys
   expect said.all(shrimp => 0.0 <= shrimp.confidence <= 1.0)
   expect said.count(shrimp => shrimp.is_stray) <= max(4, weights.size / 10)
 
+  near = Set.of(model.near(weights))
+  for at, shrimp in said { expect shrimp.is_stray or near.has(weights[at]) }
+
   fits = analysis.evidence.log_likelihoods
   chosen = fits[analysis.groups.size - 1] else panic("the chosen fit is in the evidence")
   for at, group in analysis.groups {
@@ -247,6 +250,43 @@ test "how heavy a giant is changes nothing that's said of the others" (picks: [u
   expect near.shrimp[0].is_stray
   expect far.shrimp.map(shrimp => shrimp.is_stray) == near.shrimp.map(shrimp => shrimp.is_stray)
   expect far.grades.map(grade => grade.count) == near.grades.map(grade => grade.count)
+}
+
+// The sample has a small group at one end, which a wide curve could join to the far weights.
+test "far weights at either end are strays, and hardly move the curves" (seed: u64) {
+  set_time_limit(120s)
+  var rng = random.new(seed)
+  record = pond([fair_net, coarse_net, slow_net][rng.below(3)], 1_000)
+  few = Cohort { share: 1.0, mean: [7.0, 24.0][rng.below(2)], spread: 1.2 }
+  real = even_sample + cast([few], fair_net, 3 + rng.below(5), seed, 1_000)
+  sorted = real.sorted()
+
+  var far = List<Milligrams>()
+  for _ in 0..rng.below(3) {
+    far.push(2 * sorted[real.size - 1] + 1 + u32(rng.below(20_000)))
+  }
+
+  for _ in 0..rng.below(3) { far.push((sorted[0] - 1) / u32(3 + rng.below(3))) }
+
+  analysis = analyze(far + real, record) catch problem {
+    expect is_excused(problem, far + real, record)
+    return
+  }
+
+  expect analysis.shrimp[..far.size].all(shrimp => shrimp.is_stray)
+  expect_rules(far + real, record, analysis)
+
+  // Far weights add to the penalty, which can tip the number of groups.
+  without = analyze(real, record)
+  expect Evidence { ..without.evidence, penalty: analysis.evidence.penalty }.group_count()
+    == analysis.groups.size
+  if analysis.groups.size != without.groups.size { return }
+
+  for at, group in analysis.groups {
+    expect group.mean_mg.is_near(without.groups[at].mean_mg, 10.0)
+    expect group.spread_mg.is_near(without.groups[at].spread_mg, 10.0)
+    expect group.share.is_near(without.groups[at].share, 0.001)
+  }
 }
 
 test "three shrimp that read the same aren't a group, but are if one reads a step more" {

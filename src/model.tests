@@ -31,6 +31,17 @@ pub fn over_pond(groups: [Group], low: F64, high: F64, f: fn(F64) -> F64) -> F64
   groups.sum(group => scale(group) * integral(low, high, mg => height(group, mg) * f(mg)))
 }
 
+// Returns the weights that aren't far. With seven or more, that takes three which are at least half
+// as heavy, and three which are at most three times as heavy.
+pub fn near(weights: [Milligrams]) -> List<Milligrams> {
+  far = Set.of(weights).keys().filter(weight => {
+    weights.count(other => 2 * Int(other) >= weight) < 3
+      or weights.count(other => other <= 3 * Int(weight)) < 3
+  })
+
+  weights.filter(weight => weights.size < 7 or not far.has(weight))
+}
+
 // The density of one sampled weight as a shrimp of each group, and as a stray.
 pub data Odds { groups: List<F64>, stray: F64 }
 

@@ -183,6 +183,12 @@ pub fn Sample.allowed_bell(self, mean: F64, spread: F64) -> Bell {
   Bell { mean: allowed, spread: limited(spread, narrowest, widest) }
 }
 
+// Among seven or more, the weight is over twice the third heaviest, or under a third of the third
+// lightest.
+pub spec fn is_far(weight: Milligrams, sorted: [Milligrams]) -> Bool {
+  sorted.size >= 7 and (weight > 2 * sorted[sorted.size - 3] or 3 * weight < sorted[2])
+}
+
 // A curve's spread is at least half a step of the scale, and at least 3% of its mean.
 pub spec fn is_wide_enough(mean: F64, spread: F64, scale_step: Milligrams) -> Bool {
   spread >= 0.5 * F64(scale_step) and spread >= 0.03 * mean

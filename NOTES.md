@@ -27,6 +27,9 @@ None.
 13. The smallest lot changes nothing in the groups, the warnings, the evidence or what's said of any
     shrimp.
 14. No shrimp is moved to a heavier grade.
+15. A far weight is always marked as a stray. With seven or more believed weights, one is far if
+    it's over twice the third heaviest of them, or under a third of the third lightest. Equal
+    weights each count.
 
 ## Other rules that a user would notice
 - A fit's log-likelihood is the sum of each catch's, with the same pond seen through that catch's
@@ -59,9 +62,16 @@ None.
 - A chance that's a tenth of the best but for rounding, such as 0.09 beside 0.9, isn't under it.
 - A group that's held at 3% of its mean, where that's over half a step, isn't too narrow for the
   scale, and gets no warning for it.
-- One or two weights that are far below or above the groups are strays, and three or more that can
-  be a group are real. So a few tiny runts or fast growers can go uncounted, but they're marked for
-  the farmer to check.
+- A far weight has a confidence of 0, in the group that explains it best. It's scored only as a
+  stray, so it adds the same to every fit's log-likelihood. It still counts toward the penalty, and
+  can be a link or be uncatchable.
+- Far weights are left out of the sample's range, and of the rules below for giants, suspects and
+  what's within a step of a reading. Those go by the other weights alone.
+- A third of a stray is expected beyond the limit for each far weight: evenly below the light one,
+  and thinning out with the square of the weight above the heavy one.
+- One or two weights that no curve reaches are strays even if they aren't far, and three or more
+  that can be a group are real. So a few tiny runts or fast growers can go uncounted, but they're
+  marked for the farmer to check.
 - Curves are cut off at a weight of 0, so a very wide group's average is above its `mean_mg`.
 - A giant is a weight that's over three times the third heaviest, and isn't one of the three
   lightest. A third of a stray is expected above that limit for each giant, thinning out with the

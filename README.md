@@ -67,13 +67,19 @@ group that would be just one reading of the scale. So does one in which more tha
 more than a tenth, would be strays: `TooManyStrays` has their number. A weight, limit or scale step
 of 0, a smallest lot below 1, or a negative population, is rejected as `InvalidArgument`.
 
-A shrimp that's far from every group is marked `is_stray`, and hardly moves the curves. In 100
-simulated samples of 100 shrimp from a pond like the example's, a weight typed at ten times its size
-was marked in all, and one typed at a tenth in 97, where it typically moved the harvest's weight by
-0.3%. But a mistyped weight that lands near a group passes for one of its shrimp: with runts of 4 g
-or less, one typed at a tenth was seldom marked, and moved the harvest by about 4%. Three or more
-similar mistakes are usually taken for real shrimp: three lost decimal points in 100 weights added
-about 25% to the harvest, and were seldom marked.
+A far weight is always marked `is_stray`, and hardly moves the curves. With seven or more believed
+weights, in all the catches together, one is far if it's over twice the third heaviest of them, or
+under a third of the third lightest. Equal weights each count, and exactly twice, or a third, isn't
+far. A far weight is still believed, and counts toward too many strays. The rule has its limits: a
+nearer pair can still join a group, unmarked, and a real shrimp can be far, and go uncounted.
+
+Any other shrimp is a stray if no group explains it well. In 100 simulated samples of 100 shrimp
+from a pond like the example's, a weight typed at ten times its size was marked in all, and one
+typed at a tenth in 97, where it typically moved the harvest's weight by 0.3%. But a mistyped weight
+that lands near a group passes for one of its shrimp: with runts of 4 g or less, one typed at a
+tenth was seldom marked, and moved the harvest by about 4%. Three or more similar mistakes are
+usually taken for real shrimp: three lost decimal points in 100 weights added about 25% to the
+harvest, and were seldom marked.
 
 So give the heaviest weight that you believe. A weight above it is marked as a stray, in the
 heaviest group with a confidence of 0, and everything else goes by the other weights alone. Mistakes

@@ -360,3 +360,25 @@ test "two far weights among eight are strays" {
   expect_groups(analysis, [(7.4, 2.5)])
   expect kilograms(analysis) == 745.0
 }
+
+test "a far weight is still believed, and counts toward too many strays" {
+  weights = even_sample[..30] + in_grams([2, 3, 40, 45])
+  analysis = analyze_catches([caught(weights, fair_net)], wary_pond)
+  expect analysis.evidence.penalty == 1.5 * F64(34).ln()
+  expect analyze_catches([caught(weights, wide_mesh)], pond) fails :in_catch(0, :uncatchable(2_000))
+
+  more = [caught(weights + [150_000], fair_net)]
+  expect analyze_catches(more, wary_pond) fails :overall(:too_many_strays(5))
+}
+
+test "whether a weight is far goes by the believed weights of all the catches" {
+  first = caught(even_sample + in_grams([5, 7, 8, 9, 150]), mesh)
+  analysis = analyze_catches([first, caught(in_grams([40, 45]), fair_net)], wary_pond)
+  expect analysis.shrimp[1].all(shrimp => shrimp.is_stray and shrimp.confidence == 0.0)
+  expect_counts(analysis, [24_780, 75_210, 10])
+}
+
+test "a far weight is no second reading, even within a step of the others" {
+  catches = [caught(tally([(6, 1)]) + [100], fair_net)]
+  expect analyze_catches(catches, pond) fails :overall(:one_reading)
+}

@@ -64,20 +64,20 @@ fn expect_joint_rules(catches: [Catch], record: PondFacts, analysis: JointAnalys
   }
 }
 
-// This is the only excuse for `one_reading`: over half of the shrimp read the same, and none reads
-// within a step of them.
+// This is the only excuse for `one_reading`: over half of the shrimp read the same, and none but a
+// far one reads within a step of them.
 fn has_lone_majority(weights: [Milligrams], step: Milligrams) -> Bool {
   weights.any(common => {
     2 * weights.count(weight => weight == common) > weights.size
-      and not weights.any(weight => 0 < (Int(weight) - Int(common)).abs() <= step)
+      and not model.near(weights).any(weight => 0 < (Int(weight) - Int(common)).abs() <= step)
   })
 }
 
-// This is one excuse for `flat_group`: enough shrimp for a group read that, and none reads within a
-// step of them.
+// This is one excuse for `flat_group`: enough shrimp for a group read that, and none but a far one
+// reads within a step of them.
 fn has_lone_tie(weights: [Milligrams], reading: u32, step: Milligrams) -> Bool {
   weights.count(weight => weight == reading) >= 3
-    and not weights.any(weight => 0 < (Int(weight) - Int(reading)).abs() <= step)
+    and not model.near(weights).any(weight => 0 < (Int(weight) - Int(reading)).abs() <= step)
 }
 
 // The only other is the rule itself. A fit's only fault is a group that all reads this, and it
@@ -339,7 +339,7 @@ test "an answer counts the runts, however many there are and however they tie" (
 }
 
 test "a tie is refused when its only neighbor belongs with another tie" {
-  weights = tally([(11, 1), (1, 2), (7, 3), (1, 11), (1, 15), (1, 36)])
+  weights = tally([(22, 1), (1, 2), (18, 3)])
   expect analyze(weights, gram_pond()) fails :flat_group(3_000)
   expect is_excused(:flat_group(3_000), weights, gram_pond())
 }
@@ -364,7 +364,7 @@ test "a fair net isn't blamed when all but the strays read the same" {
 }
 
 test "shrimp that read the same but for one are one group" {
-  weight = each<Milligrams>(1, 12_000, u32.max_value() - 100)
+  weight = each<Milligrams>(100, 12_000, u32.max_value() - 100)
   weights = List.filled(each(2, 99), weight) + [weight + 100]
   analysis = analyze(weights, pond(coarse_net))
   expect_rules(weights, pond(coarse_net), analysis)
@@ -635,10 +635,17 @@ test "the log-likelihood that a split has to beat is that of the best single cur
 const runts_and_a_near_split: List<Milligrams> =
   in_grams([4, 6, 21, 21, 21, 21, 22, 22, 22, 23, 25, 25, 26, 26, 27, 28])
 
-// Only the start that joins the two groups finds this fit. The other starts reach -161.99.
 test "a second group has to beat the one curve that leaves two runts as strays" {
   analysis = analyze(runts_and_a_near_split, gram_pond(ramp(2, 0.0, 9)))
   expect analysis.evidence.log_likelihoods[0] is some(one) and one >= -160.91
+}
+
+// Only the start that joins the two groups finds this fit. The other starts reach -190.1.
+test "a second group has to beat the one curve that leaves a stray which isn't far" {
+  weights = tally([(1, 9), (1, 19), (3, 20), (5, 21), (2, 22), (2, 23), (6, 24)])
+  analysis = analyze(weights, gram_pond())
+  expect analysis.evidence.log_likelihoods[0] is some(one) and one >= -187.15
+  expect analysis.groups.size == 1
 }
 
 // Each shrimp may read a gram more or less. The net is level across the growers.

@@ -12,7 +12,8 @@
 import ./bell { Band, Bell, Moments }
 import ./effort { Stock, least_yield }
 import ./net { Net, are_poor_between }
-import ./sample { Milligrams, Reading, Sample, Shrimp, is_wide_enough, min_members }
+import ./sample { Milligrams, Reading, Sample, Shrimp, is_far, is_wide_enough, min_members }
+import ./strays { is_near }
 
 pub type Curve {
   pub readonly bell: Bell,
@@ -40,8 +41,8 @@ pub data Membership {
   group: Size,
   // The chance, from 0 to 1, that it really is in that group.
   confidence: F64,
-  // True if it was set aside, or is so far from every group that the fit all but ignored it. Check
-  // its weight.
+  // True if it was set aside, or is so far from the other weights or from every group that the fit
+  // all but ignored it. Check its weight.
   is_stray: Bool,
 }
 
@@ -289,6 +290,7 @@ spec fn pond_sizes(curves: [Curve]) -> [F64] {
 
 pub fn Mixture.membership(self, shrimp: Shrimp, sample: Sample) -> Membership {
   claim result.group < @curves.size
+  claim if is_far(shrimp.weight, sample.weights) { result.is_stray }
 
   Shrimp { weight, net } = shrimp
   bands = sample.nets[net].around(weight, sample.scale_step)
@@ -303,6 +305,10 @@ pub fn Mixture.membership(self, shrimp: Shrimp, sample: Sample) -> Membership {
   }
 
   group = likeliest else panic("a mixture has a curve")
+  if not is_near(weight, sample.weights) {
+    return Membership { group, confidence: 0.0, is_stray: true }
+  }
+
   Membership {
     group,
     confidence: densities[group] / (explained + unexplained),

@@ -65,29 +65,39 @@ fn odds_among(
   step: F64,
 ) -> List<Odds> {
   // NOTES.md has the rules for strays.
-  sorted = all.sorted().map(weight => F64(weight))
+  sorted = near(all).sorted().map(weight => F64(weight))
   giant_limit = 3.0 * max(sorted[2], sorted[sorted.size - 3])
   others = sorted.filter(weight => weight <= giant_limit)
-  giants = F64(sorted.size - others.size) / F64(3 * sorted.size)
+  giants = F64(sorted.size - others.size) / F64(3 * all.size)
 
   slip_limit = others[(others.size - 1) * 90 / 100] / 8.0 + step
   light = others.count(weight => weight < slip_limit)
-  slips = if light <= 2 and others.size - light >= 3 {
-    F64(light) / F64(3 * sorted.size)
-  } else {
-    0.0
-  }
+  slips = if light <= 2 and others.size - light >= 3 { F64(light) / F64(3 * all.size) } else { 0.0 }
 
   anywhere = 0.0001 / (others[others.size - 1] + step)
 
+  far_below = (F64(all.sorted()[2]) / 3.0).ceil()
+  far_above = 2.0 * F64(all.sorted()[all.size - 3])
+  far_light = F64(all.count(weight => F64(weight) < far_below)) / F64(3 * all.size)
+  far_heavy = F64(all.count(weight => F64(weight) > far_above)) / F64(3 * all.size)
+  real = 0.9999 - slips - giants - far_light - far_heavy
+
   caught = over_pond(groups, 0.0, top_mg, mg => plain_chance(net, mg))
-  scales = groups.map(group => (0.9999 - slips - giants) * scale(group) / caught)
+  scales = groups.map(group => real * scale(group) / caught)
   weights.map(reading => {
     weight = F64(reading)
     lightest = max(weight - step / 2.0, 0.0)
+    is_heavy = weight > far_above or (weight > giant_limit and giants > 0.0)
+    var stray = if is_heavy { 0.0 } else { anywhere }
+    if weight > giant_limit { stray += giants * giant_limit / weight / weight }
+    if weight > far_above { stray += far_heavy * far_above / weight / weight }
+    if weight < slip_limit { stray += slips / slip_limit }
+    if weight < far_below { stray += far_light / far_below }
+
     Odds {
       // The shrimp may really have had any weight that rounds to its reading.
       groups: List.filled_by(groups.size, at => {
+        if not sorted.has(weight) { return 0.0 }
         scales[at] / step
           * integral(
             lightest,
@@ -96,13 +106,7 @@ fn odds_among(
             slices: 400,
           )
       }),
-      stray: if weight > giant_limit {
-        giants * giant_limit / weight / weight
-      } else if weight < slip_limit {
-        anywhere + slips / slip_limit
-      } else {
-        anywhere
-      },
+      stray,
     }
   })
 }

@@ -3,7 +3,7 @@
 import ./bell { Band, Bell }
 import ./net { Net }
 import ./problem { Problem }
-import ./strays { Strays }
+import ./strays { Strays, is_near }
 
 pub type Milligrams = u32 where it >= 1
 
@@ -29,7 +29,8 @@ pub data Reading {
   weight: F64,
   net: Size,
   count: F64,
-  // The true weights that round to this one, with the net's chance of catching each.
+  // The true weights that round to this one, with the net's chance of catching each. A far weight
+  // has none, so no curve can explain it, or gain by reaching for it.
   bands: List<Band>,
 }
 
@@ -63,14 +64,14 @@ pub fn Sample.new(shrimp: [Shrimp], take nets: List<Net>, scale_step: Milligrams
 
   claim if succeeds { identical(result.nets, old nets) }
   claim if succeeds {
-    identical(result.readings, readings_of(shrimp.sorted(), old nets, scale_step))
+    identical(result.readings, readings_of(shrimp.sorted(), result.weights, old nets, scale_step))
   }
 
   sorted = shrimp.sorted()
   if sorted.size < min_members { fail :too_few_shrimp }
 
-  readings = readings_of(sorted, nets, scale_step)
   weights = sorted.map(each => each.weight)
+  readings = readings_of(sorted, weights, nets, scale_step)
   net_shares = net_counts(readings, nets.size).map(count => count / F64(sorted.size))
   strays = Strays(weights, scale_step)
   Sample { shrimp: sorted, weights, readings, nets, net_shares, scale_step, strays }
@@ -86,8 +87,12 @@ pub proof fn order_is_forgotten(a: [Shrimp], b: [Shrimp], nets: List<Net>, scale
   prove a.sorted() == b.sorted()
 }
 
-fn readings_of(sorted: [Shrimp], nets: [Net], scale_step: Milligrams) -> List<Reading>
-    fails Problem {
+fn readings_of(
+  sorted: [Shrimp],
+  weights: [Milligrams],
+  nets: [Net],
+  scale_step: Milligrams,
+) -> List<Reading> fails Problem {
   require every each in sorted { each.net < nets.size }
   claim if succeeds {
     every each in sorted { nets[each.net].reaches(each.weight, scale_step) }
@@ -101,7 +106,11 @@ fn readings_of(sorted: [Shrimp], nets: [Net], scale_step: Milligrams) -> List<Re
         weight: F64(run[0].weight),
         net: run[0].net,
         count: F64(run.size),
-        bands: nets[run[0].net].around(run[0].weight, scale_step),
+        bands: if is_far(run[0].weight, weights) {
+          []
+        } else {
+          nets[run[0].net].around(run[0].weight, scale_step)
+        },
       })
     }
   }
@@ -119,8 +128,9 @@ fn readings_of(sorted: [Shrimp], nets: [Net], scale_step: Milligrams) -> List<Re
     }
 
     Shrimp { weight, net } = run[0]
-    bands = nets[net].around(weight, scale_step)
+    var bands = nets[net].around(weight, scale_step)
     if bands.is_empty() { fail :uncatchable(weight) }
+    if not is_near(weight, weights) { bands = [] }
 
     // The rest of the run has the same weight and net.
     prove every each in run { nets[each.net].reaches(each.weight, scale_step) }
@@ -141,16 +151,17 @@ fn net_counts(readings: [Reading], net_count: Size) -> List<F64> {
   counts
 }
 
-pub fn Sample.without_giants(self) -> [Milligrams] {
-  @weights[..@weights.size - @strays.giant_count]
+// Returns the weights that are neither far nor giants.
+pub fn Sample.ordinary(self) -> [Milligrams] {
+  @weights[@strays.first_ordinary..][..@strays.ordinary_count]
 }
 
-pub fn Sample.lightest(self) -> F64 { F64(@weights[0]) }
+pub fn Sample.lightest(self) -> F64 { F64(@ordinary()[0]) }
 
-// Returns the heaviest weight that isn't a giant. A curve that could stretch to a giant would take
-// in a few odd shrimp on the way, and so pass for a group.
+// Returns the heaviest ordinary weight. A curve that could stretch to a giant would take in a few
+// odd shrimp on the way, and so pass for a group.
 pub fn Sample.heaviest(self) -> F64 {
-  F64(@without_giants().last() else panic("the three lightest are never giants"))
+  F64(@ordinary().last() else panic("at least three weights are ordinary"))
 }
 
 // Returns true if over half of the shrimp read the same, and no other reads within a step of them.
@@ -160,9 +171,11 @@ pub fn Sample.is_mostly_one_reading(self) -> Bool {
   2 * @weights.count(weight => weight == middle) > @weights.size and @stands_alone(middle)
 }
 
-// Returns true if no other reading is within a step of this one.
+// Returns true if no other reading is within a step of this one, far weights apart.
 pub fn Sample.stands_alone(self, reading: Milligrams) -> Bool {
-  @weights.all(weight => weight == reading or (Int(weight) - Int(reading)).abs() > @scale_step)
+  not @weights.any(weight => {
+    0 < (Int(weight) - Int(reading)).abs() <= @scale_step and is_near(weight, @weights)
+  })
 }
 
 // Returns the nearest mean that a curve may have. One beyond the sample could hide any number of

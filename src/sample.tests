@@ -65,3 +65,16 @@ test "a curve stays inside the sample, and can't be too narrow" {
   expect sample.allowed_bell(1e6, 0.0) == Bell { mean: 30_000.0, spread: 900.0 }
   expect sample.allowed_bell(9_000.0, 1e6) == Bell { mean: 9_000.0, spread: 25_000.0 }
 }
+
+test "a weight is only far beyond twice the third heaviest, or a third of the third lightest" {
+  usual: List<Milligrams> = [15_000, 15_000, 20_000]
+  expect by_ramp(usual + [4_999, 5_000, 40_000, 40_001], 100).ordinary()
+    == [5_000, 15_000, 15_000, 20_000, 40_000]
+}
+
+test "equal weights each count, and none is far among fewer than seven" {
+  usual: List<Milligrams> = [9_000, 10_000, 10_000, 10_000]
+  expect by_ramp(usual + [9_000, 25_000, 25_000], 100).heaviest() == 10_000.0
+  expect by_ramp(usual + [25_000, 25_000, 25_000], 100).heaviest() == 25_000.0
+  expect by_ramp(usual + [25_000, 25_000], 100).heaviest() == 25_000.0
+}

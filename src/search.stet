@@ -4,6 +4,7 @@
 import ./bell { Bell }
 import ./mixture { Curve, Mixture }
 import ./sample { Milligrams, Sample }
+import ./strays { is_near }
 
 // A start cuts the sorted sample into parts, and puts a curve on each. Each cut is at one of these
 // percentiles of what's left.
@@ -104,7 +105,7 @@ fn starts(sample: Sample, curve_count: Size, simpler: Mixture?) -> List<Mixture>
   }
 
   var found = List<Mixture>()
-  for parts in partitions(sample.without_giants(), curve_count) {
+  for parts in partitions(sample.ordinary(), curve_count) {
     found.push(start_on(parts, sample, bell_by_mean))
     found.push(start_on(parts, sample, bell_by_median))
   }
@@ -153,8 +154,10 @@ fn start_on_strays(simpler: Mixture, sample: Sample) -> Mixture? {
   claim if result is some(start) { start.curves.size == simpler.curves.size + 1 }
   claim if simpler.suits(sample) { suits(result, sample) }
 
-  strays =
-    sample.shrimp.filter(each => simpler.membership(each, sample).is_stray).map(each => each.weight)
+  strays = sample.shrimp
+    .filter(each => simpler.membership(each, sample).is_stray)
+    .map(each => each.weight)
+    .filter(weight => is_near(weight, sample.weights))
   if strays.is_empty() { return none }
 
   share = F64(strays.size) / F64(sample.weights.size)

@@ -2,19 +2,25 @@
 // would stretch a real one if the fit didn't allow for it.
 
 import ./problem { Problem }
-import ./sample { Milligrams, min_members }
+import ./sample { Milligrams, is_far, min_members }
 
-// This fraction of a sample may have any weight up to the heaviest that isn't a giant, such as a
-// survivor of the last crop.
+// This fraction of a sample may have any weight up to the heaviest ordinary one, such as a survivor
+// of the last crop.
 const anywhere_share = 1.0 / 10_000.0
 
-// A giant is over this many times the third heaviest weight, so there are too few for a group. A
-// lost decimal point makes one.
+// In a sample of at least this many, a weight is far if it's over `far_above` times the third
+// heaviest, or if the third lightest is over `far_below` times it.
+const fewest_for_far = 7
+const far_above = 2
+const far_below = 3
+
+// Among the weights that aren't far, a giant is over this many times the third heaviest, so there
+// are too few for a group. In a tiny sample, a lost decimal point makes one.
 const giant_ratio = 3.0
 
-// Giants are suspect, and so are slips, which were typed at a tenth of their size. A curve would
-// stretch to reach them unless they were expected far more often than other strays. This many are
-// expected for each suspect. More would take real runts for slips.
+// Far weights and giants are suspect, and so are slips, which were typed at a tenth of their size.
+// A curve would stretch to a giant or a slip unless they were expected much more often than other
+// strays. This many are expected for each suspect. More would take real runts for slips.
 const strays_per_suspect = 1.0 / 3.0
 
 // A sample may always have this many strays. A large one may have one in this many.
@@ -22,53 +28,88 @@ const always_allowed = 4
 const shrimp_per_stray = 10
 
 pub type Strays {
-  pub readonly giant_count: Size,
+  // Where the weights that are neither far nor giants are, among the sorted ones.
+  pub readonly first_ordinary: Size,
+  pub readonly ordinary_count: Size,
   anywhere_density: F64,
-  slip_share: F64,
-  slip_limit: F64,
-  giant_share: F64,
-  giant_limit: F64,
+  far_light: Suspects,
+  far_heavy: Suspects,
+  slips: Suspects,
+  giants: Suspects,
 }
+
+// The fraction of a sample that's expected to be strays beyond a limit.
+data Suspects { share: F64, limit: F64 }
 
 pub fn Strays.new(sorted: [Milligrams], scale_step: Milligrams) -> Strays {
   require sorted.size >= min_members
 
+  // Far weights have no say in which others are suspect, since that would move the curves.
+  (lightest, heaviest) = near_limits(sorted)
+  below = sorted.count(weight => weight < lightest)
+  above = sorted.count(weight => weight > heaviest)
+  near = sorted[below..sorted.size - above]
+
   // The three lightest are never giants, since a group needs them.
-  giant_limit = giant_ratio * F64(sorted[max(sorted.size - min_members, min_members - 1)])
-  giant_count = sorted.count(weight => F64(weight) > giant_limit)
-  others = sorted.size - giant_count
+  giant_limit = giant_ratio * F64(near[max(near.size - min_members, min_members - 1)])
+  giant_count = near.count(weight => F64(weight) > giant_limit)
+  others = near.size - giant_count
 
   // This is about a tenth of the heaviest real weight. It goes by the 90th percentile, since even
   // a weight that isn't a giant may be a stray.
-  slip_limit = F64(sorted[(others - 1) * 9 / 10]) / 8.0 + F64(scale_step)
+  slip_limit = F64(near[(others - 1) * 9 / 10]) / 8.0 + F64(scale_step)
 
   // Lighter weights are suspect, unless they're enough for a group, or the others aren't.
-  light = sorted.count(weight => F64(weight) < slip_limit)
+  light = near.count(weight => F64(weight) < slip_limit)
   slips = if light < min_members <= others - light { light } else { 0 }
 
   Strays {
-    giant_count,
-    anywhere_density: anywhere_share / (F64(sorted[others - 1]) + F64(scale_step)),
-    slip_share: strays_per_suspect * F64(slips) / F64(sorted.size),
-    slip_limit,
-    giant_share: strays_per_suspect * F64(giant_count) / F64(sorted.size),
-    giant_limit,
+    first_ordinary: below,
+    ordinary_count: others,
+    anywhere_density: anywhere_share / (F64(near[others - 1]) + F64(scale_step)),
+    far_light: suspects(below, sorted.size, F64(lightest)),
+    far_heavy: suspects(above, sorted.size, F64(heaviest)),
+    slips: suspects(slips, sorted.size, slip_limit),
+    giants: suspects(giant_count, sorted.size, giant_limit),
   }
 }
 
+fn suspects(count: Size, sample_size: Size, limit: F64) -> Suspects {
+  Suspects { share: strays_per_suspect * F64(count) / F64(sample_size), limit }
+}
+
+// Returns the least and the most that a shrimp can weigh and not be far.
+fn near_limits(sorted: [Milligrams]) -> (Int, Int) {
+  if sorted.size < fewest_for_far { return (0, Int.max_value()) }
+  (Int(sorted[2]).ceil_div(far_below), far_above * Int(sorted[sorted.size - 3]))
+}
+
+pub fn is_near(weight: Milligrams, sorted: [Milligrams]) -> Bool {
+  claim result == not is_far(weight, sorted)
+
+  (lightest, heaviest) = near_limits(sorted)
+  lightest <= weight <= heaviest
+}
+
 // Returns the fraction of the sample that's expected to be strays.
-pub fn Strays.share(self) -> F64 { anywhere_share + @slip_share + @giant_share }
+pub fn Strays.share(self) -> F64 {
+  anywhere_share + @slips.share + @giants.share + @far_light.share + @far_heavy.share
+}
 
 // Returns the strays' part of the sample's density at a weight.
 pub fn Strays.density(self, weight: F64) -> F64 {
-  if weight < @slip_limit { return @anywhere_density + @slip_share / @slip_limit }
+  heavy = @giants.density_above(weight) + @far_heavy.density_above(weight)
+  if heavy > 0.0 { return heavy }
+  @anywhere_density + @slips.density_below(weight) + @far_light.density_below(weight)
+}
 
-  // This has no upper end, so one giant's weight says nothing about another's.
-  if weight > @giant_limit and @giant_share > 0.0 {
-    return @giant_share * @giant_limit / weight.powi(2)
-  }
+fn Suspects.density_below(self, weight: F64) -> F64 {
+  if weight < @limit { @share / @limit } else { 0.0 }
+}
 
-  @anywhere_density
+// This has no upper end, so one heavy stray's weight says nothing about another's.
+fn Suspects.density_above(self, weight: F64) -> F64 {
+  if weight > @limit { @share * @limit / weight.powi(2) } else { 0.0 }
 }
 
 pub fn check_count(stray_count: Size, weighed: Size) fails Problem {

@@ -10,18 +10,20 @@ test "slips are only expected of one or two light weights, among enough others f
 }
 
 test "the strays' density adds up to their share" {
-  strays = strays_among(each(0, 1, 2), 100)
+  strays = strays_among(each(0, 1, 2), each(4, 100))
   total = List.filled_by(16_100, mg => strays.density(F64(mg) + 0.5)).sum()
   expect total.is_near(strays.share(), 1e-12)
 }
 
-test "the giants' density adds up to a third of a stray for each" {
+test "the density of giants, or of far heavy weights, adds up to a third of a stray for each" {
+  (size, limit) = each((6, 48_000.0), (100, 32_000.0))
   giants = each(1, 2)
-  sorted = List.filled(100 - giants, Milligrams(16_000)) + List.filled(giants, Milligrams(160_000))
+  share = F64(giants) / F64(3 * size)
+  sorted = List.filled(size - giants, Milligrams(16_000)) + List.filled(giants, Milligrams(160_000))
   strays = Strays(sorted, 100)
-  expect strays.share().is_near(0.0001 + F64(giants) / 300.0, 1e-15)
+  expect strays.share().is_near(0.0001 + share, 1e-15)
 
   // Each slice is a thousandth of its weight wide.
-  slices = List.filled_by(20_000, slice => 48_000.0 * ((F64(slice) + 0.5) / 1_000.0).exp())
-  expect slices.sum(mg => strays.density(mg) * mg / 1_000.0).is_near(F64(giants) / 300.0, 1e-9)
+  slices = List.filled_by(20_000, slice => limit * ((F64(slice) + 0.5) / 1_000.0).exp())
+  expect slices.sum(mg => strays.density(mg) * mg / 1_000.0).is_near(share, 1e-7 * share)
 }

@@ -382,3 +382,25 @@ test "a far weight is no second reading, even within a step of the others" {
   catches = [caught(tally([(6, 1)]) + [100], fair_net)]
   expect analyze_catches(catches, pond) fails :overall(:one_reading)
 }
+
+const big_shrimp: List<Milligrams> =
+  tally([(1, 16), (3, 17), (6, 18), (9, 19), (12, 20), (9, 21), (6, 22), (3, 23), (1, 24)])
+
+const three_sizes: List<Milligrams> =
+  tally([(2, 3), (6, 4), (2, 5), (2, 8), (6, 9), (2, 10)]) + big_shrimp
+
+fn expect_three_sizes(catches: [Catch], counts: [Int]) {
+  analysis = analyze_catches(catches, PondFacts { ..pond, grade_limits_mg: in_grams([6, 8, 15]) })
+  expect_groups(analysis, [(4.0, 0.6), (9.0, 0.6), (20.0, 1.7)])
+  expect_counts(analysis, counts)
+}
+
+test "two light groups aren't joined when a second net brings more big shrimp" {
+  catches = [caught(three_sizes, fair_net), caught(big_shrimp + big_shrimp, ramp(13, 0.0, 14))]
+  expect_three_sizes(catches, [14_185, 540, 13_895, 71_380])
+}
+
+test "two light groups aren't joined when most of one catch is heavier" {
+  catches = [caught(three_sizes + big_shrimp + big_shrimp, fair_net)]
+  expect_three_sizes(catches, [5_775, 220, 5_830, 88_175])
+}

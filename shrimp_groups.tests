@@ -717,6 +717,36 @@ test "a third group doesn't get in because the best fit with two was missed" {
   expect means(analyze(weights, pond(example_net))) == [8.0, 26.0]
 }
 
+// The reference has a curve on the shrimp of each true group, and owes nothing to the search.
+test "no fit of the true groups beats the answer, whichever of three is the large one" (seed: u64) {
+  set_time_limit(120s)
+  var rng = random.new(seed), parts = List<List<Milligrams>>(), mean = 4.0 + 2.0 * rng.float()
+  large = rng.below(3)
+  for at in 0..3 {
+    size = if at == large { 60 + rng.below(240) } else { 4 + rng.below(12) }
+    cohort = Cohort { share: 1.0, mean, spread: 0.3 + 0.04 * mean }
+    parts.push(cast([cohort], fair_net, size, seed +% u64(at), 500))
+    mean *= 1.8 + 0.6 * rng.float()
+  }
+
+  (weights, record) = (parts.flatten(), pond(fair_net, 500))
+  analysis = analyze(weights, record) catch problem {
+    expect is_excused(problem, weights, record)
+    return
+  }
+
+  // A true group that's all one reading can't be returned.
+  if parts.any(part => Set.of(part).size == 1) { return }
+
+  var truth = parts.map(part => plain_group(part, weights.size))
+  for edit group in truth { group.spread_mg = max(group.spread_mg, 250.0) }
+
+  score = model.odds(truth, weights, fair_net, 500.0).sum(each => each.total().ln())
+  owed = F64(3 - analysis.groups.size) * analysis.evidence.penalty
+  expect analysis.evidence.log_likelihoods[analysis.groups.size - 1] is some(chosen)
+    and chosen >= score - owed - 1e-3
+}
+
 // The net is level across each clump, so the pond's counts can be worked out by hand.
 test "each caught shrimp stands for as many as slipped through" (
   runts: u8,

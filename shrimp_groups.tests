@@ -718,8 +718,7 @@ test "a third group doesn't get in because the best fit with two was missed" {
 }
 
 // The reference has a curve on the shrimp of each true group, and owes nothing to the search.
-test "no fit of the true groups beats the answer, whichever of three is the large one" (seed: u64) {
-  set_time_limit(120s)
+fn expect_true_groups_do_no_better(seed: u64) {
   var rng = random.new(seed), parts = List<List<Milligrams>>(), mean = 4.0 + 2.0 * rng.float()
   large = rng.below(3)
   for at in 0..3 {
@@ -735,8 +734,8 @@ test "no fit of the true groups beats the answer, whichever of three is the larg
     return
   }
 
-  // A true group that's all one reading can't be returned.
-  if parts.any(part => Set.of(part).size == 1) { return }
+  // If all but one of a true group read the same, its best curve may be flat, and be thrown out.
+  if parts.any(part => part.any(common => part.count(weight => weight != common) <= 1)) { return }
 
   var truth = parts.map(part => plain_group(part, weights.size))
   for edit group in truth { group.spread_mg = max(group.spread_mg, 250.0) }
@@ -745,6 +744,15 @@ test "no fit of the true groups beats the answer, whichever of three is the larg
   owed = F64(3 - analysis.groups.size) * analysis.evidence.penalty
   expect analysis.evidence.log_likelihoods[analysis.groups.size - 1] is some(chosen)
     and chosen >= score - owed - 1e-3
+}
+
+test "no fit of the true groups beats the answer, whichever of three is the large one" (seed: u64) {
+  set_time_limit(120s)
+  expect_true_groups_do_no_better(seed)
+}
+
+test "a small middle group isn't smeared across a large light one" {
+  expect_true_groups_do_no_better(3_865_940_842_290_917_359)
 }
 
 // The net is level across each clump, so the pond's counts can be worked out by hand.

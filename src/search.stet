@@ -3,12 +3,16 @@
 
 import ./bell { Bell }
 import ./mixture { Curve, Mixture }
-import ./sample { Milligrams, Sample }
+import ./sample { Milligrams, Sample, min_members }
 import ./strays { is_near }
 
 // A start cuts the sorted sample into parts, and puts a curve on each. Each cut is at one of these
 // percentiles of what's left.
 const cut_percents = [10, 30, 50, 70, 90]
+
+// Other starts cut at one of this many gaps, or put a curve on this much of the sample at an end.
+const gap_count = 3
+const end_percent = 1
 
 // Every start gets a trial. The most promising are then run to the end, until there are enough
 // finalists that haven't collapsed.
@@ -42,6 +46,9 @@ pub fn best_fits(sample: Sample, curve_count: Size, simpler: Mixture?) -> Fits {
 
   var found = Fits { best: none, flat: none }
   found.try_starts(starts(sample, curve_count, simpler), sample)
+
+  // These have finalists of their own, so they can't crowd out a start that's slower to climb.
+  if simpler is some(fit) { found.try_starts(small_group_starts(fit, sample), sample) }
   found
 }
 
@@ -104,33 +111,68 @@ fn starts(sample: Sample, curve_count: Size, simpler: Mixture?) -> List<Mixture>
     every start in result { start.suits(sample) }
   }
 
-  var found = List<Mixture>()
-  for parts in partitions(sample.ordinary(), curve_count) {
-    found.push(start_on(parts, sample, bell_by_mean))
-    found.push(start_on(parts, sample, bell_by_median))
-  }
-
+  var found = starts_on_parts(sample, curve_count, percentile_cuts)
   if simpler is some(fit) and start_on_strays(fit, sample) is some(start) { found.push(start) }
   found
 }
 
+fn starts_on_parts(
+  sample: Sample,
+  curve_count: Size,
+  cuts_in: fn([Milligrams]) -> List<Int>,
+) -> List<Mixture> {
+  require curve_count >= 1
+  claim every start in result { start.curves.size == curve_count and start.suits(sample) }
+
+  var found = List<Mixture>()
+  for parts in partitions(sample.ordinary(), curve_count, cuts_in) {
+    found.push(start_on(parts, sample, bell_by_mean))
+    found.push(start_on(parts, sample, bell_by_median))
+  }
+
+  found
+}
+
 // Returns each way to cut the weights into that many parts, none of them empty.
-fn partitions(weights: [Milligrams], part_count: Size) -> List<List<[Milligrams]>> {
+fn partitions(
+  weights: [Milligrams],
+  part_count: Size,
+  cuts_in: fn([Milligrams]) -> List<Int>,
+) -> List<List<[Milligrams]>> {
   require part_count >= 1
   claim every parts in result { parts.size == part_count }
 
   if part_count == 1 { return [[weights]] }
 
-  var cuts = cut_percents.map(percent => weights.size * percent / 100)
-  cuts.dedup()
-
   var found = List<List<[Milligrams]>>()
-  for cut in cuts {
+  for cut in cuts_in(weights) {
     if cut == 0 { continue }
-    for rest in partitions(weights[cut..], part_count - 1) { found.push([weights[..cut]] + rest) }
+
+    // allow(may-not-terminate): each call has a part less, and there are at most three.
+    for rest in partitions(weights[cut..], part_count - 1, cuts_in) {
+      found.push([weights[..cut]] + rest)
+    }
   }
 
   found
+}
+
+fn percentile_cuts(weights: [Milligrams]) -> List<Int> {
+  var cuts = cut_percents.map(percent => weights.size * percent / 100)
+  cuts.dedup()
+  cuts
+}
+
+// Cuts sorted weights at their widest gaps, by ratio, that leave enough for a group on each side.
+fn gap_cuts(weights: [Milligrams], scale_step: Milligrams) -> List<Int> {
+  var gaps = List<(F64, Int)>()
+  for at in min_members..=weights.size - min_members {
+    ratio = F64(weights[at]) / (F64(weights[at - 1]) + F64(scale_step))
+    if ratio > 1.0 { gaps.push((ratio, at)) }
+  }
+
+  gaps.sort_by(((ratio, _)) => -ratio)
+  gaps.first_items(gap_count).map(((_, at)) => at)
 }
 
 fn start_on(
@@ -149,7 +191,7 @@ fn start_on(
   )
 }
 
-// A group that's too small for any cut to find shows up as the strays of a simpler fit.
+// A group that's too small for a percentile to find shows up as the strays of a simpler fit.
 fn start_on_strays(simpler: Mixture, sample: Sample) -> Mixture? {
   claim if result is some(start) { start.curves.size == simpler.curves.size + 1 }
   claim if simpler.suits(sample) { suits(result, sample) }
@@ -159,13 +201,45 @@ fn start_on_strays(simpler: Mixture, sample: Sample) -> Mixture? {
     .map(each => each.weight)
     .filter(weight => is_near(weight, sample.weights))
   if strays.is_empty() { return none }
+  with_curve_on(strays, simpler, sample, bell_by_median)
+}
 
-  share = F64(strays.size) / F64(sample.weights.size)
+// Such a group may also share a curve of the simpler fit. So these starts cut the sample at its
+// gaps, or add a curve on the few shrimp at either end.
+fn small_group_starts(simpler: Mixture, sample: Sample) -> List<Mixture> {
+  claim every start in result { start.curves.size == simpler.curves.size + 1 }
+  claim if simpler.suits(sample) {
+    every start in result { start.suits(sample) }
+  }
+
+  var found =
+    starts_on_parts(sample, simpler.curves.size + 1, part => gap_cuts(part, sample.scale_step))
+
+  weights = sample.ordinary()
+  few = max(min_members, weights.size * end_percent / 100)
+  for end in [weights.first_items(few), weights.last_items(few)] {
+    found.push(with_curve_on(end, simpler, sample, bell_by_mean))
+    found.push(with_curve_on(end, simpler, sample, bell_by_median))
+  }
+
+  found
+}
+
+fn with_curve_on(
+  part: [Milligrams],
+  simpler: Mixture,
+  sample: Sample,
+  bell_on: fn([Milligrams], Sample) -> Bell,
+) -> Mixture {
+  claim result.curves.size == simpler.curves.size + 1
+  claim if simpler.suits(sample) { result.suits(sample) }
+
+  share = F64(part.size) / F64(sample.weights.size)
   var curves = simpler.curves.map(curve => {
     Curve(curve.bell, curve.catch_share * (1.0 - share), sample.nets, sample.net_shares)
   })
 
-  curves.push(Curve(bell_by_median(strays, sample), share, sample.nets, sample.net_shares))
+  curves.push(Curve(bell_on(part, sample), share, sample.nets, sample.net_shares))
   Mixture(curves, sample)
 }
 

@@ -404,3 +404,18 @@ test "two light groups aren't joined when most of one catch is heavier" {
   catches = [caught(three_sizes + big_shrimp + big_shrimp, fair_net)]
   expect_three_sizes(catches, [5_775, 220, 5_830, 88_175])
 }
+
+test "a step in the wrong unit is refused, by either call" {
+  weights = even_sample + in_grams([150])[..each(0, 1)]
+  step = each<Milligrams>(100_000, 16_000)
+  record = Pond { population: 100_000, net: fair_net, scale_step_mg: step, grade_limits_mg: [] }
+  expect analyze(weights, record) fails :step_too_large(step)
+
+  facts = PondFacts { ..pond, scale_step_mg: step }
+  expect analyze_catches([caught(weights, fair_net)], facts) fails :overall(:step_too_large(step))
+}
+
+test "a step that just a third of the weights are under is answered" {
+  facts = PondFacts { ..pond, scale_step_mg: 15_000 }
+  expect analyze_catches([caught(even_sample, fair_net)], facts).groups.size == 1
+}

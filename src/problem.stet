@@ -9,6 +9,8 @@ pub type Problem =
   // The sample has fewer than three shrimp that aren't set aside, so that even one group would
   // collapse.
   | too_few_shrimp
+  // Over half of the believed weights are under the scale's step, which is this many milligrams.
+  | step_too_large(u32)
   // The sample has a shrimp of this many milligrams, which the net is said never to catch.
   | uncatchable(u32)
   // The grade limit at this position isn't heavier than the one before it.
@@ -34,6 +36,8 @@ Problem is Shown {
       :bad_chance(at) => "the chance at net point {at + 1} isn't from 0 to 1"
       :net_out_of_order(at) => "net point {at + 1} isn't heavier than the one before it"
       :too_few_shrimp => "a sample needs at least three shrimp"
+      :step_too_large(mg) =>
+        "over half of the weights are under the scale's step of {mg} mg, so check its unit"
       :uncatchable(mg) => "a shrimp of {mg} mg was caught, but the net's chance of that is 0"
       :limits_out_of_order(at) => "grade limit {at + 1} isn't heavier than the one before it"
       :no_fit => "no bell curve explains this sample with this net"

@@ -85,6 +85,22 @@ fn a_refused_record_gets_a_reason_and_no_report() {
 }
 
 #[test]
+fn a_step_in_the_wrong_unit_is_named_and_no_catch_is() {
+    let catch = format!("catch\nnet 0 1\nweights{}\n", tally(&EVEN_SAMPLE));
+    let path = Path::new(env!("CARGO_TARGET_TMPDIR")).join("wrong_unit.txt");
+    let reason =
+        "over half of the weights are under the scale's step of 100000 mg, so check its unit";
+    for catches in [catch.clone(), catch.repeat(2)] {
+        fs::write(&path, format!("population 100000\nscale_step 100\n{catches}")).unwrap();
+        let output = run(&path);
+        assert_eq!(output.status.code(), Some(1));
+        assert!(output.stdout.is_empty());
+        let expected = format!("{}: {reason}\n", path.display());
+        assert_eq!(String::from_utf8(output.stderr).unwrap(), expected);
+    }
+}
+
+#[test]
 fn weights_above_the_limit_only_add_their_own_lines() {
     let plain = run_on_even_sample("plain.txt", "net 0 1");
     let typos =

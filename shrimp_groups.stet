@@ -9,7 +9,7 @@ import ./src/mixture { Group, Membership, Mixture, has_two_readings, member_coun
 import ./src/net { Net, NetPoint, are_poor_between, can_catch, is_sound }
 import ./src/pool { Catch, Weighed, believed, is_set_aside, weighed }
 import ./src/problem { Problem, Refusal }
-import ./src/sample { Milligrams, Sample, Shrimp, is_far, is_wide_enough }
+import ./src/sample { Milligrams, Sample, Shrimp, is_far, is_mostly_under, is_wide_enough }
 import ./src/search { best_fits }
 import ./src/strays
 
@@ -242,6 +242,10 @@ export fn analyze_catches(catches: [Catch], pond: PondFacts) -> JointAnalysis fa
 
   claim if succeeds {
     every each in kept { can_catch(each.net, each.weight, pond.scale_step_mg) }
+  }
+
+  claim if succeeds {
+    not is_mostly_under(kept.map(each => each.weight), pond.scale_step_mg)
   }
 
   // However the catches are put on two sides, a link joins them.
@@ -524,6 +528,9 @@ spec fn is_true_of(catches: [Catch], pond: PondFacts, refusal: Refusal) -> Bool 
     :unlinked => true
     :overall(:limits_out_of_order(at)) => 1 <= at < limits.size and limits[at] <= limits[at - 1]
     :overall(:too_few_shrimp) => weights.size < 3
+    :overall(:step_too_large(named)) => named == pond.scale_step_mg
+      and weights.size >= 3
+      and is_mostly_under(weights, pond.scale_step_mg)
     :overall(:one_reading) => any common in weights { 2 * weights.count_of(common) > weights.size }
     // That they're a group of their own depends on the search, and is left to tests.
     :overall(:flat_group(named)) => any common in weights {

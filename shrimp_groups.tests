@@ -429,6 +429,24 @@ test "a record that makes no sense is refused" {
   }) fails :limits_out_of_order(1)
 }
 
+// The weights are just under the step, at it, above it or set aside, and two nets caught them.
+test "a step is refused exactly when over half of the believed weights are under it" {
+  (under, at_step, above, set_aside) = (each(0..5), each(0..3), each(0..3), each(0, 2))
+  catches = [
+    Catch { weights_mg: List.filled(under, Milligrams(7_999)), net: fair_net },
+    Catch { weights_mg: tally([(at_step, 8), (above, 16), (set_aside, 150)]), net: coarse_net },
+  ]
+
+  is_due = under > at_step + above and under + at_step + above >= 3
+  record = PondFacts { ..believing(60).facts(), scale_step_mg: 8_000 }
+  _ = analyze_catches(catches, record) catch refusal {
+    expect (refusal == :overall(:step_too_large(8_000))) == is_due
+    return
+  }
+
+  expect not is_due
+}
+
 // This tries every net of four points that are open or shut, against readings on and between them.
 test "a weight is refused exactly when the net catches nothing that rounds to it" {
   (open, step) = (each(1..16), each<Milligrams>(1_000, 2_000, 3_000))

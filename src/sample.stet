@@ -47,6 +47,7 @@ pub type Sample {
 } where weights.size >= min_members
   claim @weights == @shrimp.map(each => each.weight)
   claim @weights.is_sorted() and @net_shares.size == @nets.size
+  claim not is_mostly_under(@weights, @scale_step)
   claim every each in @shrimp { each.net < @nets.size }
   claim every reading in @readings { reading.net < @nets.size }
 
@@ -194,6 +195,10 @@ pub fn Sample.allowed_bell(self, mean: F64, spread: F64) -> Bell {
   narrowest = max(@finest_spread(), min_relative_spread * allowed)
   widest = max(narrowest, @heaviest() - @lightest())
   Bell { mean: allowed, spread: limited(spread, narrowest, widest) }
+}
+
+pub spec fn is_mostly_under(weights: [Milligrams], scale_step: Milligrams) -> Bool {
+  2 * weights.count(weight => weight < scale_step) > weights.size
 }
 
 // Among seven or more, the weight is over twice the third heaviest, or under a third of the third

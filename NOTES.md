@@ -30,6 +30,7 @@ None.
 15. A far weight is always marked as a stray. With seven or more believed weights, one is far if
     it's over twice the third heaviest of them, or under a third of the third lightest. Equal
     weights each count.
+16. I never get an answer when over half of my believed weights are under the scale's step.
 
 ## Other rules that a user would notice
 - A fit's log-likelihood is the sum of each catch's, with the same pond seen through that catch's
@@ -39,8 +40,8 @@ None.
 - A weight that's set aside counts as a stray and as weighed for rule 7, so a few of them can refuse
   a sample that already has strays. Every other rule below goes by the believed weights alone.
 - Refusals come in this order: grade limits, a faulty net, too many set aside (with just their
-  number), too few shrimp (also for no catches), an uncatchable weight, unlinked catches, and then
-  those of the fit. A faulty net is named by the first catch that has one.
+  number), too few shrimp (also for no catches), a step that's too large, an uncatchable weight,
+  unlinked catches, and then those of the fit. A faulty net is named by the first catch with one.
 - A link goes by the chances at the weight as it's written, and not at others that round to it. Nets
   whose chances are only in proportion don't have the same points.
 - One believed weight is enough for a link, even if it's marked as a stray, or the other net caught

@@ -67,6 +67,9 @@ group that would be just one reading of the scale. So does one in which more tha
 more than a tenth, would be strays: `TooManyStrays` has their number. A weight, limit or scale step
 of 0, a smallest lot below 1, or a negative population, is rejected as `InvalidArgument`.
 
+If over half of the believed weights are under the scale's step, the call fails with `StepTooLarge`,
+which has the step. Check its unit: the library takes milligrams, and the small caller takes grams.
+
 A far weight is always marked `is_stray`, and hardly moves the curves. With seven or more believed
 weights, in all the catches together, one is far if it's over twice the third heaviest of them, or
 under a third of the third lightest. Equal weights each count, and exactly twice, or a third, isn't

@@ -192,12 +192,15 @@ test "refusals come in their order" {
 
   catches[1].net = tray(0.0)
   catches[2].net = wide_mesh
-  expect analyze_catches(catches, wary_pond) fails :overall(:too_many_strays(5))
+  wrong_unit = PondFacts { ..wary_pond, scale_step_mg: 1_000_000 }
+  either = each(wary_pond, wrong_unit)
+  expect analyze_catches(catches, either) fails :overall(:too_many_strays(5))
 
   catches[0].weights_mg = []
-  expect analyze_catches(catches, wary_pond) fails :overall(:too_few_shrimp)
+  expect analyze_catches(catches, either) fails :overall(:too_few_shrimp)
 
   catches[1].weights_mg = in_grams([15, 15])
+  expect analyze_catches(catches, wrong_unit) fails :overall(:step_too_large(1_000_000))
   expect analyze_catches(catches, wary_pond) fails :in_catch(2, :uncatchable(5_000))
 
   catches[1].net = tray(0.05)

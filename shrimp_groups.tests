@@ -128,6 +128,8 @@ fn is_excused(problem: Problem, weights: [Milligrams], record: Pond) -> Bool {
 fn is_jointly_excused(problem: Problem, catches: [Catch], record: PondFacts) -> Bool {
   weights = catches.flat_map(haul => haul.weights_mg)
   match problem {
+    :step_too_large(step) =>
+      step == record.scale_step_mg and weights.sorted()[weights.size / 2] < step
     :one_reading => has_lone_majority(weights, record.scale_step_mg)
     :flat_group(reading) => has_lone_tie(weights, reading, record.scale_step_mg)
       or meets_flat_rule(sample_of(catches, record), reading)
@@ -350,7 +352,7 @@ test "the ties of an ordinary sample are no excuse for refusing it" {
 
 test "shrimp that all read the same are refused" {
   weights = List.filled(each(3, 100), each<Milligrams>(1, 12_000, u32.max_value()))
-  expect analyze(weights, pond(coarse_net)) fails :one_reading
+  expect analyze(weights, pond(coarse_net, min(weights[0], 100))) fails :one_reading
 }
 
 test "a stray doesn't count as a group's second reading" {
@@ -399,6 +401,12 @@ test "three or more weights get an answer that keeps the rules, unless they tie 
   }
 
   expect_answer(weights, record)
+
+  // A step that's refused says little about the rest, so the largest that's allowed is tried too.
+  largest = weights.sorted()[weights.size / 2]
+  if step > largest {
+    expect_answer(weights, Pond { ..record, scale_step_mg: largest })
+  }
 }
 
 // With so few readings to choose from, many of them tie.
@@ -461,7 +469,15 @@ test "a weight is refused exactly when the net catches nothing that rounds to it
 
     // A catchable sample gets as far as the fit, which finds it to be all one reading.
     _ = analyze([weight, weight, weight], pond(net, step)) catch problem {
-      expect problem == if is_catchable { Problem.one_reading } else { :uncatchable(weight) }
+      expect problem
+        == if weight < step {
+          Problem.step_too_large(step)
+        } else if is_catchable {
+          :one_reading
+        } else {
+          :uncatchable(weight)
+        }
+
       continue
     }
 
@@ -490,7 +506,7 @@ test "an odd net gets an answer that keeps the rules, or a reason" (
   weights = (first[..] + rest).map(weight => Milligrams(u32(weight) * 200 + 1))
   record = pond(net, u32(step) + 1)
   analysis = analyze(weights, record) catch problem {
-    if problem is :one_reading | :flat_group(_) {
+    if problem is :step_too_large(_) | :one_reading | :flat_group(_) {
       expect is_excused(problem, weights, record)
       return
     }
@@ -532,8 +548,8 @@ test "a net that could hardly have caught the sample gives no fit" {
 }
 
 test "the scale isn't blamed when it shows a spread, and it's the net that leaves no fit" {
-  net = [NetPoint { weight_mg: 200, chance: 1e-12 }, NetPoint { weight_mg: 60_000, chance: 1.0 }]
-  expect analyze([1, 1, 201], pond(net, 200)) fails :no_fit
+  net = [NetPoint { weight_mg: 399, chance: 1e-12 }, NetPoint { weight_mg: 60_000, chance: 1.0 }]
+  expect analyze([200, 200, 400], pond(net, 200)) fails :no_fit
 }
 
 test "only the ratios between a net's chances matter" {

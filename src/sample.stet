@@ -72,6 +72,10 @@ pub fn Sample.new(shrimp: [Shrimp], take nets: List<Net>, scale_step: Milligrams
   if sorted.size < min_members { fail :too_few_shrimp }
 
   weights = sorted.map(each => each.weight)
+  if 2 * weights.count(weight => weight < scale_step) > weights.size {
+    fail :step_too_large(scale_step)
+  }
+
   readings = readings_of(sorted, weights, nets, scale_step)
   net_shares = net_counts(readings, nets.size).map(count => count / F64(sorted.size))
   strays = Strays(weights, scale_step)

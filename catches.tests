@@ -422,3 +422,8 @@ test "a step that just a third of the weights are under is answered" {
   facts = PondFacts { ..pond, scale_step_mg: 15_000 }
   expect analyze_catches([caught(even_sample, fair_net)], facts).groups.size == 1
 }
+
+test "a third group isn't let in because the best fit with two has a group that reads the same" {
+  weights = tally([(14, 5), (each(1, 0), 7), (14, 9), (30, 10), (33, 11), (20, 12), (2, 13)])
+  expect analyze_catches([caught(weights, fair_net)], pond) fails :overall(:flat_group(5_000))
+}

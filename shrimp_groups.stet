@@ -10,7 +10,7 @@ import ./src/net { Net, NetPoint, are_poor_between, can_catch, is_sound }
 import ./src/pool { Catch, Weighed, believed, is_set_aside, weighed }
 import ./src/problem { Problem, Refusal }
 import ./src/sample { Milligrams, Sample, Shrimp, is_far, is_mostly_under, is_wide_enough }
-import ./src/search { best_fits }
+import ./src/search { Fits, all_fits }
 import ./src/strays
 
 // What the farm knows about a pond, apart from the sample.
@@ -144,6 +144,11 @@ export fn analyze_catches(catches: [Catch], pond: PondFacts) -> JointAnalysis fa
 
   claim if succeeds {
     identical(result.evidence.penalty, 1.5 * F64(kept.size).ln())
+  }
+
+  // They also beat any fewer that were thrown out because a group's shrimp all read the same.
+  claim if succeeds {
+    beats_flat_fits(result.evidence, result.groups.size, all_fits(sample_of(catches, pond)))
   }
 
   // The evidence is about the believed weights, and the fit that it chose is the one that's
@@ -512,6 +517,17 @@ spec fn is_scored_on(evidence: Evidence, sample: Sample) -> Bool {
   }
 }
 
+// The fit with this many groups beats each simpler flat one, by a penalty for each extra group.
+spec fn beats_flat_fits(evidence: Evidence, count: Int, found: [Fits; 3]) -> Bool {
+  1 <= count <= 3
+    and evidence.log_likelihoods[count - 1] is some(chosen)
+    and every fewer in 1..count {
+      if found[fewer - 1].flat is some(flat) {
+        chosen - flat.fit.log_likelihood > F64(count - fewer) * evidence.penalty
+      }
+    }
+}
+
 spec fn is_true_of(catches: [Catch], pond: PondFacts, refusal: Refusal) -> Bool {
   weights = believed(catches, pond.heaviest_believed_mg).map(each => each.weight)
   (total, limits) = (weighed(catches).size, pond.grade_limits_mg)
@@ -575,6 +591,10 @@ fn supported_fit(sample: Sample) -> (Mixture, Evidence) fails Problem {
     identical(result.1.penalty, 1.5 * F64(sample.weights.size).ln())
   }
 
+  claim if succeeds {
+    beats_flat_fits(result.1, result.0.curves.size, all_fits(sample))
+  }
+
   claim if succeeds { is_scored_on(result.1, sample) }
   claim if succeeds {
     identical(
@@ -583,12 +603,7 @@ fn supported_fit(sample: Sample) -> (Mixture, Evidence) fails Problem {
     )
   }
 
-  var one = best_fits(sample, 1, none)
-  var two = best_fits(sample, 2, one.best)
-  three = best_fits(sample, 3, two.best)
-  two.try_joining(three.best, sample)
-  one.try_joining(two.best, sample)
-
+  [one, two, three] = all_fits(sample)
   evidence = Evidence {
     log_likelihoods: [
       one.best?.log_likelihood,

@@ -83,16 +83,11 @@ fn has_lone_tie(weights: [Milligrams], reading: u32, step: Milligrams) -> Bool {
 // The only other is the rule itself. A fit's only fault is a group that all reads this, and it
 // beats the fit that would be returned by more than a penalty, once each has paid for its groups.
 fn meets_flat_rule(sample: Sample, reading: u32) -> Bool {
-  var one = best_fits(sample, 1, none)
-  var two = best_fits(sample, 2, one.best)
-  three = best_fits(sample, 3, two.best)
-  two.try_joining(three.best, sample)
-  one.try_joining(two.best, sample)
-
+  fits = all_fits(sample)
   penalty = 1.5 * F64(sample.weights.size).ln()
-  sound = [one, two, three].filter_map(found => found.best)
+  sound = fits.filter_map(found => found.best)
   returned = sound.map(fit => after_paying(fit, penalty)).max() else return false
-  [one, two, three].any(found => {
+  fits.any(found => {
     found.flat is some(flat)
       and is_only_flat(flat.fit, sample, reading)
       and after_paying(flat.fit, penalty) > returned + penalty
@@ -740,6 +735,32 @@ test "the log-likelihood that a third group has to beat is no worse than with tw
       .sum(each => each.total().ln())
     expect analysis.evidence.log_likelihoods[1] is some(two) and two >= plain - 1e-3
   }
+}
+
+// One shrimp is between the runts and the growers, so whether the runts are flat depends on the
+// fit.
+test "a third group has to beat two plain curves, even if the runts all read the same" (seed: u64) {
+  set_time_limit(120s)
+  var rng = random.new(seed)
+  grams = 3 + rng.below(4)
+  runts = tally([(8 + rng.below(20), grams), (1, grams + 2)])
+  cohort = Cohort { share: 1.0, mean: F64(grams) + 5.0 + rng.float(), spread: 1.0 }
+  growers = cast([cohort], fair_net, 40 + rng.below(80), seed, 1_000)
+  weights = runts + growers
+
+  analysis = analyze(weights, gram_pond()) catch problem {
+    expect is_excused(problem, weights, gram_pond())
+    return
+  }
+
+  expect analysis.groups.size >= 2
+  if analysis.groups.size == 2 { return }
+
+  var plain = [runts, growers].map(part => plain_group(part, weights.size))
+  plain[0].spread_mg = max(plain[0].spread_mg, 500.0)
+  two = model.odds(plain, weights, fair_net, 1_000.0).sum(each => each.total().ln())
+  expect analysis.evidence.log_likelihoods[2] is some(three)
+    and three - two > 1.5 * F64(weights.size).ln()
 }
 
 test "a third group doesn't get in because the best fit with two was missed" {

@@ -33,13 +33,25 @@ pub data Fits {
 pub data FlatFit { reading: Milligrams, fit: Mixture }
 
 // The best fit has that many curves and hasn't collapsed, and a flat one names a real tie.
-pub spec fn Fits.are_sound(self, sample: Sample, curve_count: Int) -> Bool {
+spec fn Fits.are_sound(self, sample: Sample, curve_count: Int) -> Bool {
   (@best is not some(fit) or (fit.curves.size == curve_count and not fit.has_collapsed(sample)))
     and (@flat is not some(tied) or sample.weights.count_of(tied.reading) >= 3)
 }
 
+// Returns what's found with one, two and three curves.
+pub fn all_fits(sample: Sample) -> [Fits; 3] {
+  claim every at, found in result { found.are_sound(sample, at + 1) and suits(found.best, sample) }
+
+  var one = best_fits(sample, 1, none)
+  var two = best_fits(sample, 2, one.best)
+  three = best_fits(sample, 3, two.best)
+  two.try_joining(three.best, sample)
+  one.try_joining(two.best, sample)
+  [one, two, three]
+}
+
 // `simpler` is the best fit with a curve less, if there is one.
-pub fn best_fits(sample: Sample, curve_count: Size, simpler: Mixture?) -> Fits {
+fn best_fits(sample: Sample, curve_count: Size, simpler: Mixture?) -> Fits {
   require curve_count >= 1, simpler is not some(fit) or fit.curves.size == curve_count - 1
   claim result.are_sound(sample, curve_count)
   claim if suits(simpler, sample) { suits(result.best, sample) }
@@ -54,7 +66,7 @@ pub fn best_fits(sample: Sample, curve_count: Size, simpler: Mixture?) -> Fits {
 
 // `richer` is the best fit with a curve more, if there is one. This starts from each way to join
 // two of its curves, so that it can't win just because a fit that's next to it was missed.
-pub fn Fits.try_joining(edit self, richer: Mixture?, sample: Sample) {
+fn Fits.try_joining(edit self, richer: Mixture?, sample: Sample) {
   claim every count in 1..3 {
     if (old self).are_sound(sample, count)
         and (richer is not some(fit) or fit.curves.size == count + 1) {

@@ -5,7 +5,8 @@ None.
 
 ## Rules that must always hold
 1. The grade counts add up exactly to the population that I stated.
-2. I'm only told of an extra group if it improves the fit by more than its penalty.
+2. I'm only told of an extra group if it improves the fit by more than its penalty. That holds even
+   against a simpler fit that can't be returned, because a group's shrimp all read the same.
 3. No group is just one shrimp, or just one reading of my scale.
 4. Reordering my catches or their shrimp, or splitting a catch into several with the same net,
    changes nothing in the groups, grades, evidence or what's said of any shrimp.
@@ -95,7 +96,8 @@ None.
   the rest are strays, and otherwise `NoFit`.
 - A sample is refused as `FlatGroup` if a fit was thrown out only because a group's shrimp all read
   the same, and it beats the fit that would be returned by more than a penalty, once each has paid
-  for its groups. If it's closer than that, those shrimp join another group or are strays.
+  for its groups. If it has fewer groups, it only has to tie. Otherwise those shrimp join another
+  group or are strays.
 - Only the ratios between each net's own chances matter.
 - Grade counts are rounded by the largest remainder, and a tie goes to the lighter grade.
 - The smallest lot starts from those counts, and goes from the heaviest grade to the lightest. A

@@ -80,17 +80,19 @@ fn has_lone_tie(weights: [Milligrams], reading: u32, step: Milligrams) -> Bool {
     and not model.near(weights).any(weight => 0 < (Int(weight) - Int(reading)).abs() <= step)
 }
 
-// The only other is the rule itself. A fit's only fault is a group that all reads this, and it
-// beats the fit that would be returned by more than a penalty, once each has paid for its groups.
+// The only other is the rule itself. A fit's only fault is a group that all reads this. Once each
+// has paid for its groups, it beats the fit that would be returned by more than a penalty, or it
+// has fewer groups and does no worse.
 fn meets_flat_rule(sample: Sample, reading: u32) -> Bool {
   fits = all_fits(sample)
   penalty = 1.5 * F64(sample.weights.size).ln()
   sound = fits.filter_map(found => found.best)
-  returned = sound.map(fit => after_paying(fit, penalty)).max() else return false
+  returned = sound.max_by(fit => after_paying(fit, penalty)) else return false
   fits.any(found => {
-    found.flat is some(flat)
-      and is_only_flat(flat.fit, sample, reading)
-      and after_paying(flat.fit, penalty) > returned + penalty
+    flat = found.flat else return false
+    lead = after_paying(flat.fit, penalty) - after_paying(returned, penalty)
+    is_only_flat(flat.fit, sample, reading)
+      and (lead > penalty or (lead >= 0.0 and flat.fit.curves.size < returned.curves.size))
   })
 }
 
@@ -745,7 +747,11 @@ test "a third group has to beat two plain curves, even if the runts all read the
   grams = 3 + rng.below(4)
   runts = tally([(8 + rng.below(20), grams), (1, grams + 2)])
   cohort = Cohort { share: 1.0, mean: F64(grams) + 5.0 + rng.float(), spread: 1.0 }
-  growers = cast([cohort], fair_net, 40 + rng.below(80), seed, 1_000)
+  var growers = cast([cohort], fair_net, 40 + rng.below(80), seed, 1_000)
+  if rng.chance(0.5) {
+    growers += tally([(rng.below(9), grams + 10), (rng.below(9), grams + 11)])
+  }
+
   weights = runts + growers
 
   analysis = analyze(weights, gram_pond()) catch problem {

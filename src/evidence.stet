@@ -35,12 +35,17 @@ pub fn Evidence.group_count(self) -> Size? {
   if is_better(two, one, @penalty) { 2 } else { 1 }
 }
 
-// Returns true if some other fit is plainly better than the one with `count` groups: once each has
-// paid for its groups, it still wins by more than a penalty.
+// Returns true if some other fit rules out the one with `count` groups. Once each has paid for its
+// groups, a simpler fit only has to tie. Any other has to win by more than a penalty.
 pub fn Evidence.is_outdone(self, count: Size, other_count: Size, other: F64) -> Bool {
   require 1 <= count <= 3
 
-  is_better(other, @log_likelihoods[count - 1], F64(other_count - count + 1) * @penalty)
+  chosen = @log_likelihoods[count - 1]
+  if other_count < count {
+    return not is_better(chosen, other, F64(count - other_count) * @penalty)
+  }
+
+  is_better(other, chosen, F64(other_count - count + 1) * @penalty)
 }
 
 fn is_better(fit: F64?, simpler: F64?, margin: F64) -> Bool {

@@ -31,7 +31,9 @@ fn is_outdone_by(other_count: Size, other: F64) -> Bool {
 }
 
 test is_outdone_by {
-  1, -50.0 => false
+  1, -61.0 => false
+  1, -60.0 => true
+  1, -50.0 => true
   1, -49.0 => true
   2, -40.0 => false
   2, -39.0 => true

@@ -40,7 +40,9 @@ spec fn Fits.are_sound(self, sample: Sample, curve_count: Int) -> Bool {
 
 // Returns what's found with one, two and three curves.
 pub fn all_fits(sample: Sample) -> [Fits; 3] {
-  claim every at, found in result { found.are_sound(sample, at + 1) and suits(found.best, sample) }
+  claim every at, found in result {
+    found.are_sound(sample, at + 1) and suits(found.best, sample)
+  }
 
   var one = best_fits(sample, 1, none)
   var two = best_fits(sample, 2, one.best)

@@ -408,6 +408,13 @@ test "two light groups aren't joined when most of one catch is heavier" {
   expect_three_sizes(catches, [5_775, 220, 5_830, 88_175])
 }
 
+test "a small middle group is found beside a large one, with no gap between them" {
+  weights = tally([(2, 3), (15, 4), (1, 7), (15, 8), (7, 9), (26, 10), (90, 11), (233, 12)])
+    + tally([(266, 13), (193, 14), (114, 15), (28, 16), (9, 17), (1, 18)])
+  analysis = analyze_catches([caught(weights, fair_net)], pond)
+  expect_groups(analysis, [(3.9, 0.5), (8.1, 0.5), (13.0, 1.4)])
+}
+
 test "a step in the wrong unit is refused, by either call" {
   weights = even_sample + in_grams([150])[..each(0, 1)]
   step = each<Milligrams>(100_000, 16_000)

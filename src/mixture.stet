@@ -317,7 +317,7 @@ pub fn Mixture.membership(self, shrimp: Shrimp, sample: Sample) -> Membership {
 }
 
 // Judges each of the sample's shrimp, and a run of equal ones only once.
-fn Mixture.memberships(self, sample: Sample) -> List<Membership> {
+pub fn Mixture.memberships(self, sample: Sample) -> List<Membership> {
   claim identical(result, sample.shrimp.map(each => @membership(each, sample)))
 
   var found = List<Membership>()

@@ -2,7 +2,7 @@
 // nearest peak, so it's run from several starts. None of them is random.
 
 import ./bell { Bell }
-import ./mixture { Curve, Mixture }
+import ./mixture { Curve, Membership, Mixture }
 import ./sample { Milligrams, Sample, min_members }
 import ./strays { is_near }
 
@@ -10,7 +10,7 @@ import ./strays { is_near }
 // percentiles of what's left.
 const cut_percents = [10, 30, 50, 70, 90]
 
-// Other starts cut at one of this many gaps, or put a curve on this much of the sample at an end.
+// Other starts cut at one of this many gaps, or put a curve on this much of a group at an end.
 const gap_count = 3
 const end_percent = 1
 
@@ -219,7 +219,7 @@ fn start_on_strays(simpler: Mixture, sample: Sample) -> Mixture? {
 }
 
 // Such a group may also share a curve of the simpler fit. So these starts cut the sample at its
-// gaps, or add a curve on the few shrimp at either end.
+// gaps, or add a curve on the few shrimp at either end of a group.
 fn small_group_starts(simpler: Mixture, sample: Sample) -> List<Mixture> {
   claim every start in result { start.curves.size == simpler.curves.size + 1 }
   claim if simpler.suits(sample) {
@@ -229,11 +229,26 @@ fn small_group_starts(simpler: Mixture, sample: Sample) -> List<Mixture> {
   var found =
     starts_on_parts(sample, simpler.curves.size + 1, part => gap_cuts(part, sample.scale_step))
 
-  weights = sample.ordinary()
-  few = max(min_members, weights.size * end_percent / 100)
-  for end in [weights.first_items(few), weights.last_items(few)] {
-    found.push(with_curve_on(end, simpler, sample, bell_by_mean))
-    found.push(with_curve_on(end, simpler, sample, bell_by_median))
+  said = simpler.memberships(sample)
+  for group in 0..simpler.curves.size {
+    members = ordinary_members(group, said, sample)
+    if members.is_empty() { continue }
+
+    few = max(min_members, members.size * end_percent / 100)
+    for end in [members.first_items(few), members.last_items(few)] {
+      found.push(with_curve_on(end, simpler, sample, bell_by_mean))
+      found.push(with_curve_on(end, simpler, sample, bell_by_median))
+    }
+  }
+
+  found
+}
+
+// Returns the ordinary weights that a group explains best, even as strays, lightest first.
+fn ordinary_members(group: Size, said: [Membership], sample: Sample) -> List<Milligrams> {
+  var found = List<Milligrams>()
+  for at, weight in sample.ordinary() {
+    if said[sample.strays.first_ordinary + at].group == group { found.push(weight) }
   }
 
   found

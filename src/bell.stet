@@ -11,6 +11,14 @@ pub data Moments { mass: F64 = 0.0, first: F64 = 0.0, second: F64 = 0.0 }
 // at the two ends. `high` may be infinite if the factor is the same at both.
 pub data Band { low: F64, high: F64, at_low: F64 = 1.0, at_high: F64 = 1.0 }
 
+// The curve at one end of a band. `beyond` is its area on the side that's away from the mean.
+data Edge { weight: F64, z: F64, height: F64, beyond: F64 }
+
+// Integrates one curve over many bands. Their edges take most of the work, and a band often has
+// those of the last one, or starts where that ended. So it keeps those two.
+pub type Integrator { pub readonly bell: Bell, low: Edge, high: Edge }
+  claim identical(@low, @bell.edge(@low.weight)) and identical(@high, @bell.edge(@high.weight))
+
 const peak = 1.0 / tau.sqrt()
 const root_two = F64(2).sqrt()
 
@@ -37,18 +45,19 @@ pub fn Bell.moments(self, band: Band) -> Moments {
     return sliver_moments(band, @score((band.low + band.high) / 2.0), width)
   }
 
+  @wide_moments(band, width, @edge(band.low), @edge(band.high))
+}
+
+fn Bell.wide_moments(self, band: Band, width: F64, a: Edge, b: Edge) -> Moments {
   // In standard scores, the factor is `level + slope * z`.
   slope = (band.at_high - band.at_low) / width
   level = band.at_low - slope * @score(band.low)
 
   // These are the integrals of z⁰ to z³ under the plain curve, from a to b.
-  a = @score(band.low).clamp(-vanishing_score, vanishing_score)
-  b = @score(band.high).clamp(-vanishing_score, vanishing_score)
-  (at_a, at_b) = (height(a), height(b))
-  m0 = if a > 0.0 { tail(a) - tail(b) } else { tail(-b) - tail(-a) }
-  m1 = at_a - at_b
-  m2 = m0 + a * at_a - b * at_b
-  m3 = 2.0 * m1 + a * a * at_a - b * b * at_b
+  m0 = if a.z > 0.0 { a.beyond - b.beyond } else { b.area_below() - a.beyond }
+  m1 = a.height - b.height
+  m2 = m0 + a.z * a.height - b.z * b.height
+  m3 = 2.0 * m1 + a.z * a.z * a.height - b.z * b.z * b.height
 
   Moments {
     // Where the curve fades out, rounding can take this just below 0.
@@ -58,15 +67,52 @@ pub fn Bell.moments(self, band: Band) -> Moments {
   }
 }
 
+fn Bell.edge(self, weight: F64) -> Edge {
+  z = @score(weight).clamp(-vanishing_score, vanishing_score)
+  Edge { weight, z, height: height(z), beyond: tail(z.abs()) }
+}
+
+fn Edge.area_below(self) -> F64 {
+  if @z > 0.0 { 1.0 - @beyond } else { @beyond }
+}
+
 // Integrates the curve over each of the bands, and adds up the results.
 pub fn Bell.moments_over(self, bands: [Band]) -> Moments {
   claim identical(result.mass, @mass_over(bands))
+
+  var integrator = Integrator(self)
+  integrator.moments_over(bands)
+}
+
+pub fn Integrator.new(bell: Bell) -> Integrator {
+  zero = bell.edge(0.0)
+  Integrator { bell, low: zero, high: zero }
+}
+
+pub fn Integrator.moments_over(edit self, bands: [Band]) -> Moments {
+  claim identical(@bell, old @bell) and identical(result.mass, @bell.mass_over(bands))
 
   var total = Moments {}
   for band in bands { total.add(@moments(band)) }
 
   total
 }
+
+fn Integrator.moments(edit self, band: Band) -> Moments {
+  claim identical(@bell, old @bell) and identical(result, @bell.moments(band))
+
+  width = (band.high - band.low) / @bell.spread
+  if width < sliver { return @bell.moments(band) }
+
+  if not @low.is_at(band.low) {
+    @low = if @high.is_at(band.low) { @high } else { @bell.edge(band.low) }
+  }
+
+  if not @high.is_at(band.high) { @high = @bell.edge(band.high) }
+  @bell.wide_moments(band, width, @low, @high)
+}
+
+fn Edge.is_at(self, weight: F64) -> Bool { @weight.bits() == weight.bits() }
 
 pub spec fn Bell.mass_over(self, bands: [Band]) -> F64 {
   last = bands.last() else return 0.0

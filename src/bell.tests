@@ -69,3 +69,14 @@ test "the log of the density goes on where the density is 0" {
   expect curve.log_density(13_000.0).is_near((height(1.5) / 2_000.0).ln(), 1e-12)
   expect height(curve.score(1e6)) == 0.0 and curve.log_density(1e6) > curve.log_density(2e6)
 }
+
+// With so few weights to choose from, many of the bands share an edge.
+test "an integrator gives each band's own moments, whatever came before" (picks: List<[u8; 3]>) {
+  var integrator = Integrator(curve)
+  for [start, width, factor] in picks {
+    low = 4_000.0 * F64(start % 5)
+    high = low + [1.0, 4_000.0, 8_000.0][width % 3]
+    band = Band { low, high, at_low: F64(factor) / 255.0 }
+    expect integrator.moments(band) == curve.moments(band)
+  }
+}

@@ -9,7 +9,7 @@
 // curve's size in the pond. Each reading goes by its own net's chance, and its density is divided
 // by that net's yield, which is what it catches of all the curves together.
 
-import ./bell { Band, Bell, Moments }
+import ./bell { Band, Bell, Integrator, Moments }
 import ./effort { Stock, least_yield }
 import ./net { Net, are_poor_between }
 import ./sample { Milligrams, Reading, Sample, Shrimp, is_far, is_wide_enough, min_members }
@@ -138,9 +138,10 @@ pub fn Mixture.new(take curves: List<Curve>, sample: Sample) -> Mixture {
   var credited = List.filled(curves.size, Moments {}), parts = List.filled(curves.size, Moments {})
   var densities = List.filled(curves.size, 0.0), log_likelihood = 0.0
   var explained_counts = List.filled(sample.nets.size, 0.0)
+  var integrators = curves.map(curve => Integrator(curve.bell))
   for reading in sample.readings {
-    for at, curve in curves {
-      parts[at] = curve.bell.moments_over(reading.bands).times(scales[at])
+    for at in 0..curves.size {
+      parts[at] = integrators[at].moments_over(reading.bands).times(scales[at])
       densities[at] = parts[at].mass
     }
 

@@ -2,7 +2,7 @@
 // nearest peak, so it's run from several starts. None of them is random.
 
 import ./bell { Bell }
-import ./mixture { Curve, Membership, Mixture }
+import ./mixture { Curve, Membership, Mixture, first_leap }
 import ./sample { Milligrams, Sample, min_members }
 import ./strays { is_near }
 
@@ -17,7 +17,7 @@ const end_percent = 1
 // Every start gets a trial. The most promising are then run to the end, until there are enough
 // finalists that haven't collapsed.
 const trial_rounds = 30
-const final_rounds = 2_000
+const final_leaps = 200
 const finalist_count = 3
 
 // A bell curve's spread is this many times its median distance from its middle.
@@ -99,7 +99,7 @@ fn Fits.try_starts(edit self, starts: [Mixture], sample: Sample) {
 
   var finalists = 0
   for trial in take trials {
-    fit = trial.improved(sample, final_rounds).lightest_first(sample)
+    fit = finished(trial, sample).lightest_first(sample)
     if not fit.log_likelihood.is_finite() { continue }
     if fit.has_collapsed(sample) {
       is_ahead = @flat is not some(leader) or fit.log_likelihood > leader.fit.log_likelihood
@@ -112,6 +112,20 @@ fn Fits.try_starts(edit self, starts: [Mixture], sample: Sample) {
     finalists += 1
     if finalists == finalist_count { break }
   }
+}
+
+// Leaps until the fit converges, or the leaps run out.
+fn finished(take fit: Mixture, sample: Sample) -> Mixture {
+  claim result.curves.size == (old fit).curves.size
+  claim if (old fit).suits(sample) { result.suits(sample) }
+
+  var longest = first_leap
+  for _ in 0..final_leaps {
+    has_converged = fit.leap(sample, edit longest)
+    if has_converged { break }
+  }
+
+  fit
 }
 
 spec fn suits(found: Mixture?, sample: Sample) -> Bool {

@@ -51,6 +51,8 @@ None.
   group in a sample of n shrimp.
 - Three groups are accepted if they beat two by more than one penalty and one by more than two, even
   when two didn't beat one. Otherwise three evenly spaced groups would be reported as one.
+- The search gives up on a fit that hasn't earned its penalty and has all but stopped improving. So
+  the log-likelihood that's reported for a number of groups that wasn't chosen can be a little low.
 - A group is the likely group of at least three sampled shrimp, with at least two readings among
   them. Strays don't count.
 - Rule 3 holds even when the shrimp really do all read the same, since their spread would be a

@@ -2,6 +2,7 @@
 // nearest peak, so it's run from several starts. None of them is random.
 
 import ./bell { Bell }
+import ./evidence { group_penalty }
 import ./mixture { Curve, Membership, Mixture, first_leap }
 import ./sample { Milligrams, Sample, min_members }
 import ./strays { is_near }
@@ -20,6 +21,12 @@ const trial_rounds = 30
 const final_leaps = 200
 const finalist_count = 3
 
+// A fit with more curves than the pond has groups creeps on for a long time, and is never chosen.
+// So one that hasn't earned its penalty stops when a few leaps add less than this for each reading.
+// It's the readings that make a round slow, so a small sample's fits still all but converge.
+const leaps_per_check = 5
+const stalled_gain = 5e-6
+
 // A bell curve's spread is this many times its median distance from its middle.
 const spreads_per_median_distance = 1.4826
 
@@ -28,6 +35,8 @@ pub data Fits {
   best: Mixture?,
   // The best one that was thrown out only because a group's shrimp all read the same.
   flat: FlatFit?,
+  // The log-likelihood that a fit has to pass, to earn the penalty for its last curve.
+  bar: F64,
 }
 
 pub data FlatFit { reading: Milligrams, fit: Mixture }
@@ -58,11 +67,21 @@ fn best_fits(sample: Sample, curve_count: Size, simpler: Mixture?) -> Fits {
   claim result.are_sound(sample, curve_count)
   claim if suits(simpler, sample) { suits(result.best, sample) }
 
-  var found = Fits { best: none, flat: none }
+  penalty = group_penalty(sample.weights.size)
+  bar = (simpler?.log_likelihood else -F64.infinity()) + penalty
+  var found = Fits { best: none, flat: none, bar }
   found.try_starts(starts(sample, curve_count, simpler), sample)
 
   // These have finalists of their own, so they can't crowd out a start that's slower to climb.
-  if simpler is some(fit) { found.try_starts(small_group_starts(fit, sample), sample) }
+  // A small group that stands apart is found quickly, so only those that have soon earned half of
+  // its penalty go on.
+  if simpler is some(fit) {
+    hopeful = small_group_starts(fit, sample)
+      .map(start => start.improved(sample, trial_rounds))
+      .filter(start => start.log_likelihood > bar - penalty / 2.0)
+    found.try_starts(hopeful, sample)
+  }
+
   found
 }
 
@@ -99,7 +118,7 @@ fn Fits.try_starts(edit self, starts: [Mixture], sample: Sample) {
 
   var finalists = 0
   for trial in take trials {
-    fit = finished(trial, sample).lightest_first(sample)
+    fit = finished(trial, sample, @bar).lightest_first(sample)
     if not fit.log_likelihood.is_finite() { continue }
     if fit.has_collapsed(sample) {
       is_ahead = @flat is not some(leader) or fit.log_likelihood > leader.fit.log_likelihood
@@ -114,15 +133,20 @@ fn Fits.try_starts(edit self, starts: [Mixture], sample: Sample) {
   }
 }
 
-// Leaps until the fit converges, or the leaps run out.
-fn finished(take fit: Mixture, sample: Sample) -> Mixture {
+// Leaps until the fit converges, or stalls below the bar, or the leaps run out.
+fn finished(take fit: Mixture, sample: Sample, bar: F64) -> Mixture {
   claim result.curves.size == (old fit).curves.size
   claim if (old fit).suits(sample) { result.suits(sample) }
 
-  var longest = first_leap
-  for _ in 0..final_leaps {
+  var longest = first_leap, checked = fit.log_likelihood
+  for done in 1..final_leaps + 1 {
     has_converged = fit.leap(sample, edit longest)
     if has_converged { break }
+
+    if done % leaps_per_check == 0 and fit.log_likelihood < bar {
+      if fit.log_likelihood - checked < stalled_gain * F64(sample.readings.size) { break }
+      checked = fit.log_likelihood
+    }
   }
 
   fit

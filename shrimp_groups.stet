@@ -223,11 +223,7 @@ export fn analyze_catches(catches: [Catch], pond: PondFacts) -> JointAnalysis fa
 
   // A weight that's far from the believed ones is marked as a stray.
   claim if succeeds {
-    every at, each in all {
-      if is_far(each.weight, kept.map(other => other.weight).sorted()) {
-        result.shrimp.flatten()[at].is_stray
-      }
-    }
+    marks_far(result.shrimp.flatten(), all, kept.map(each => each.weight).sorted())
   }
 
   // No answer leaves out much of the sample.
@@ -437,6 +433,13 @@ spec fn is_good_at(points: [NetPoint], weight: Milligrams) -> Bool {
   any joined: Net { joined.points == points and joined.is_good_at(weight) }
 }
 
+// Each shrimp that's far from the sorted weights is said to be a stray.
+spec fn marks_far(said: [Membership], shrimp: [Weighed], sorted: [Milligrams]) -> Bool {
+  said.size == shrimp.size and every at, each in shrimp {
+    if is_far(each.weight, sorted) { said[at].is_stray }
+  }
+}
+
 fn memberships(
   catches: [Catch],
   fit: Mixture,
@@ -446,6 +449,7 @@ fn memberships(
   proved require fit.suits(sample)
   claim identical(result.flatten(), weighed(catches).map(each => verdict(each, fit, sample, limit)))
   claim every each in result.flatten() { each.group < fit.curves.size }
+  claim marks_far(result.flatten(), weighed(catches), sample.weights)
   claim result.size == catches.size
     and every at, haul in catches { result[at].size == haul.weights_mg.size }
 
@@ -456,6 +460,7 @@ fn memberships(
       weighed(catches[..done]).map(each => verdict(each, fit, sample, limit)),
     )
     invariant every each in found.flat_map(list => list) { each.group < fit.curves.size }
+    invariant marks_far(found.flat_map(list => list), weighed(catches[..done]), sample.weights)
     invariant found.size == done
       and every at in 0..done { found[at].size == catches[at].weights_mg.size }
 
@@ -480,6 +485,9 @@ fn memberships_in(
   )
 
   claim every each in result { each.group < fit.curves.size }
+  claim every at, weight in haul.weights_mg {
+    if is_far(weight, sample.weights) { result[at].is_stray }
+  }
 
   position = haul.net_among(sample.nets)
   haul.weights_mg.map(weight => {

@@ -6,6 +6,7 @@ proof fn the_sample_has_the_weights(sample: Sample, kept: [Weighed]) {
   require is_sample_of(sample, kept)
 
   claim is_permutation(sample.weights, kept.map(each => each.weight))
+  claim sample.weights == kept.map(each => each.weight).sorted()
 
   spec unsorted = kept.map(each => each.among(sample.nets))
   prove unsorted.map(each => each.weight) == kept.map(each => each.weight)

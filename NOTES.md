@@ -71,8 +71,8 @@ None.
   can be a link or be uncatchable.
 - Far weights are left out of the sample's range, and of the rules below for giants, suspects and
   what's within a step of a reading. Those go by the other weights alone.
-- A third of a stray is expected beyond the limit for each far weight: evenly below the light one,
-  and thinning out with the square of the weight above the heavy one.
+- A third of a stray is expected under the limit for each far light weight. A far heavy one is
+  scored as a giant if it's one in the whole sample, and otherwise as a stray of any weight.
 - One or two weights that no curve reaches are strays even if they aren't far, and three or more
   that can be a group are real. So a few tiny runts or fast growers can go uncounted, but they're
   marked for the farmer to check.

@@ -76,21 +76,22 @@ fn odds_among(
 
   anywhere = 0.0001 / (others[others.size - 1] + step)
 
+  far = all.filter(weight => not sorted.has(F64(weight)))
   far_below = (F64(all.sorted()[2]) / 3.0).ceil()
-  far_above = 2.0 * F64(all.sorted()[all.size - 3])
-  far_light = F64(all.count(weight => F64(weight) < far_below)) / F64(3 * all.size)
-  far_heavy = F64(all.count(weight => F64(weight) > far_above)) / F64(3 * all.size)
-  real = 0.9999 - slips - giants - far_light - far_heavy
+  far_limit = 3.0 * F64(all.sorted()[all.size - 3])
+  far_light = F64(far.count(weight => F64(weight) < far_below)) / F64(3 * all.size)
+  far_giants = F64(far.count(weight => F64(weight) > far_limit)) / F64(3 * all.size)
+  real = 0.9999 - slips - giants - far_light - far_giants
 
   caught = over_pond(groups, 0.0, top_mg, mg => plain_chance(net, mg))
   scales = groups.map(group => real * scale(group) / caught)
   weights.map(reading => {
     weight = F64(reading)
     lightest = max(weight - step / 2.0, 0.0)
-    is_heavy = weight > far_above or (weight > giant_limit and giants > 0.0)
+    is_heavy = (weight > far_limit and far_giants > 0.0) or (weight > giant_limit and giants > 0.0)
     var stray = if is_heavy { 0.0 } else { anywhere }
     if weight > giant_limit { stray += giants * giant_limit / weight / weight }
-    if weight > far_above { stray += far_heavy * far_above / weight / weight }
+    if weight > far_limit { stray += far_giants * far_limit / weight / weight }
     if weight < slip_limit { stray += slips / slip_limit }
     if weight < far_below { stray += far_light / far_below }
 

@@ -14,13 +14,13 @@ const fewest_for_far = 7
 const far_above = 2
 const far_below = 3
 
-// Among the weights that aren't far, a giant is over this many times the third heaviest, so there
-// are too few for a group. In a tiny sample, a lost decimal point makes one.
+// A giant is over this many times the third heaviest weight, so there are too few for a group. A
+// lost decimal point makes one. For a weight that isn't far, the far ones don't count.
 const giant_ratio = 3.0
 
-// Far weights and giants are suspect, and so are slips, which were typed at a tenth of their size.
-// A curve would stretch to a giant or a slip unless they were expected much more often than other
-// strays. This many are expected for each suspect. More would take real runts for slips.
+// Giants and far light weights are suspect, and so are slips, which were typed at a tenth of their
+// size. A curve would stretch to those that aren't far, unless they were expected much more often
+// than other strays. This many are expected for each suspect. More would take real runts for slips.
 const strays_per_suspect = 1.0 / 3.0
 
 // A sample may always have this many strays. A large one may have one in this many.
@@ -33,7 +33,7 @@ pub type Strays {
   pub readonly ordinary_count: Size,
   anywhere_density: F64,
   far_light: Suspects,
-  far_heavy: Suspects,
+  far_giants: Suspects,
   slips: Suspects,
   giants: Suspects,
 }
@@ -49,6 +49,9 @@ pub fn Strays.new(sorted: [Milligrams], scale_step: Milligrams) -> Strays {
   below = sorted.count(weight => weight < lightest)
   above = sorted.count(weight => weight > heaviest)
   near = sorted[below..sorted.size - above]
+
+  far_giant_limit = giant_ratio * F64(sorted[sorted.size - min_members])
+  far_giants = sorted.last_items(above).count(weight => F64(weight) > far_giant_limit)
 
   // The three lightest are never giants, since a group needs them.
   giant_limit = giant_ratio * F64(near[max(near.size - min_members, min_members - 1)])
@@ -68,7 +71,7 @@ pub fn Strays.new(sorted: [Milligrams], scale_step: Milligrams) -> Strays {
     ordinary_count: others,
     anywhere_density: anywhere_share / (F64(near[others - 1]) + F64(scale_step)),
     far_light: suspects(below, sorted.size, F64(lightest)),
-    far_heavy: suspects(above, sorted.size, F64(heaviest)),
+    far_giants: suspects(far_giants, sorted.size, far_giant_limit),
     slips: suspects(slips, sorted.size, slip_limit),
     giants: suspects(giant_count, sorted.size, giant_limit),
   }
@@ -93,12 +96,12 @@ pub fn is_near(weight: Milligrams, sorted: [Milligrams]) -> Bool {
 
 // Returns the fraction of the sample that's expected to be strays.
 pub fn Strays.share(self) -> F64 {
-  anywhere_share + @slips.share + @giants.share + @far_light.share + @far_heavy.share
+  anywhere_share + @slips.share + @giants.share + @far_light.share + @far_giants.share
 }
 
 // Returns the strays' part of the sample's density at a weight.
 pub fn Strays.density(self, weight: F64) -> F64 {
-  heavy = @giants.density_above(weight) + @far_heavy.density_above(weight)
+  heavy = @giants.density_above(weight) + @far_giants.density_above(weight)
   if heavy > 0.0 { return heavy }
   @anywhere_density + @slips.density_below(weight) + @far_light.density_below(weight)
 }

@@ -15,8 +15,8 @@ test "the strays' density adds up to their share" {
   expect total.is_near(strays.share(), 1e-12)
 }
 
-test "the density of giants, or of far heavy weights, adds up to a third of a stray for each" {
-  (size, limit) = each((6, 48_000.0), (100, 32_000.0))
+test "the giants' density adds up to a third of a stray for each, whether or not they're far" {
+  size = each(6, 100)
   giants = each(1, 2)
   share = F64(giants) / F64(3 * size)
   sorted = List.filled(size - giants, Milligrams(16_000)) + List.filled(giants, Milligrams(160_000))
@@ -24,6 +24,6 @@ test "the density of giants, or of far heavy weights, adds up to a third of a st
   expect strays.share().is_near(0.0001 + share, 1e-15)
 
   // Each slice is a thousandth of its weight wide.
-  slices = List.filled_by(20_000, slice => limit * ((F64(slice) + 0.5) / 1_000.0).exp())
+  slices = List.filled_by(20_000, slice => 48_000.0 * ((F64(slice) + 0.5) / 1_000.0).exp())
   expect slices.sum(mg => strays.density(mg) * mg / 1_000.0).is_near(share, 1e-7 * share)
 }

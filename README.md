@@ -105,9 +105,6 @@ wasn't there, and 1% of samples of 100 did. The groups are bell curves, so one l
 reported as two: a log-normal one with a spread of 25% was, in 23% of samples of 100 and 82% of
 samples of 300.
 
-A sample of 200 takes up to about 300 ms. A million weights take about 3 s in tenths of a gram, and
-10 to 60 s in milligrams.
-
 ## The buyer's smallest lot
 If your buyer won't take a few shrimp as a grade of their own, give the fewest that they will as
 `smallest_lot`, to either call. In the small caller's record, it's an optional line such as
@@ -163,8 +160,17 @@ says how they compare. Take 97 growers from a net that holds no runts, and 40 ru
 holds a quarter of the growers. With ten growers in the tray, the runts are 50% of the pond. With
 two they're 83%, with one 91%, and with none nearly 100%. So aim for one net with plenty of both.
 
-A million weights take about 3 s from two nets, even as a million catches, and 15 s from 100 nets.
-A thousand different nets with ten shrimp each take about 7 s.
+## How long a call takes
+These times are for an optimized build, nets of two points, and an even pond or a split one. Weights
+are in tenths of a gram unless it says otherwise. `slow/times.sh` checks the last column.
+
+| Sample | Measured | At most |
+|-|-|-|
+| 200 shrimp | 0.1 to 0.4 s | 1 s |
+| A million from one or two nets, even as a million catches | about 3 s | 6 s |
+| A million from one net, in milligrams | 12 to 20 s | 60 s |
+| A million from 100 nets | 10 to 14 s | 30 s |
+| A thousand different nets, with ten shrimp each | 5 to 12 s | 20 s |
 
 ## What's proved
 These hold whenever either call answers, and are numbered as the rules in NOTES.md are. A believed

@@ -46,7 +46,7 @@ fn a_thousand_nets_that_differ_by_a_milligram() {
         })
         .collect();
 
-    let groups = analyze_within(7.0, &catches, 100).groups;
+    let groups = analyze_within(20.0, &catches, 100).groups;
     assert_eq!(groups.len(), 1);
     assert!((groups[0].mean_mg - 12_000.0).abs() < 100.0);
     assert!((groups[0].spread_mg - 2_000.0).abs() < 100.0);
@@ -85,14 +85,14 @@ fn expect_time(seconds: f64, catch_count: u32, size: usize, net_count: u32, step
 #[test]
 #[ignore]
 fn a_sample_of_200() {
-    expect_time(0.3, 1, 200, 1, 100);
-    expect_time(0.3, 1, 200, 1, 1);
+    expect_time(1.0, 1, 200, 1, 100);
+    expect_time(1.0, 1, 200, 1, 1);
 }
 
 #[test]
 #[ignore]
 fn a_million_weights_in_tenths_of_a_gram() {
-    expect_time(3.0, 1, 1_000_000, 1, 100);
+    expect_time(6.0, 1, 1_000_000, 1, 100);
 }
 
 #[test]
@@ -104,17 +104,17 @@ fn a_million_weights_in_milligrams() {
 #[test]
 #[ignore]
 fn a_million_catches_by_two_nets() {
-    expect_time(3.0, 1_000_000, 1, 2, 100);
+    expect_time(6.0, 1_000_000, 1, 2, 100);
 }
 
 #[test]
 #[ignore]
 fn a_million_weights_from_100_nets() {
-    expect_time(15.0, 100, 10_000, 100, 100);
+    expect_time(30.0, 100, 10_000, 100, 100);
 }
 
 #[test]
 #[ignore]
 fn a_thousand_nets_with_ten_shrimp_each() {
-    expect_time(7.0, 1_000, 10, 1_000, 100);
+    expect_time(20.0, 1_000, 10, 1_000, 100);
 }

@@ -82,7 +82,7 @@ typed at a tenth in 97, where it typically moved the harvest's weight by 0.3%. B
 that lands near a group passes for one of its shrimp: with runts of 4 g or less, one typed at a
 tenth was seldom marked, and moved the harvest by about 4%. Three or more similar mistakes are
 usually taken for real shrimp: three lost decimal points in 100 weights added about 25% to the
-harvest, and were seldom marked.
+harvest, and most went unmarked.
 
 So give the heaviest weight that you believe. A weight above it is marked as a stray, in the
 heaviest group with a confidence of 0, and everything else goes by the other weights alone. Mistakes
@@ -176,7 +176,7 @@ are in tenths of a gram unless it says otherwise. `slow/times.sh` checks the las
 These hold whenever either call answers, and are numbered as the rules in NOTES.md are. A believed
 weight is one that isn't above your heaviest believed. Three gaps apply to them all:
 - **Nothing proves that the groups are the pond's,** or the best that fit the sample. The search for
-  them is only tested, and it can join two groups that are plainly apart (see REVIEWS.md).
+  them is only tested, and it can miss a better fit.
 - A number is proved to follow its formula in floating point, with no bound on the rounding. The
   area under a curve, which the counts, shares and scores all use, is only tested.
 - The proofs are of `analyze_catches`. That `analyze` hands it your population, scale step, limits
@@ -187,10 +187,12 @@ weight is one that isn't above your heaviest believed. Three gaps apply to them 
    shrimp from what the returned groups put in that grade. The kilograms of a grade's own shrimp are
    only tested.
 2. **Penalties.** The penalty is 1.5 ln n, for n believed weights. The returned fit beats each
-   simpler one that the search found, by more than a penalty for each extra group. No reported fit
-   with more groups does that, and there's always a fit with one group. Each reported score, or
-   log-likelihood, is that of the believed weights under a fit with that many groups, and the chosen
-   score is the returned groups'. The score's allowance for strays is only tested.
+   simpler one that's reported, by more than a penalty for each extra group. No reported fit with
+   more groups does that, and there's always a fit with one group. By the same margin, it beats any
+   simpler fit that the search kept aside because a group's shrimp all read the same. That the
+   search keeps the best of each kind is only tested. Each reported score, or log-likelihood, is
+   that of the believed weights under a fit with that many groups, and the chosen score is the
+   returned groups'. The score's allowance for strays is only tested.
 3. **Collapse.** No curve is narrower than half a step of the scale, or than 3% of its mean. Every
    shrimp has a group. Every group has at least three shrimp that aren't strays, and they don't all
    read the same. That last rule is checked on every call, and a fit that breaks it is thrown out.
@@ -200,7 +202,7 @@ weight is one that isn't above your heaviest believed. Three gaps apply to them 
    pond behind every net. The groups' shares are of that pond, and not of the catch. With one net,
    they're in proportion to each group's share of the catch, divided by the fraction of it that the
    net catches. Finding the net's chances around a reading is only tested. So are each shrimp's
-   group, confidence and stray mark, and that they go by its own net.
+   group, confidence and stray mark, apart from 8 and 15, and that they go by its own net.
 6. **Bad records.** A record only gets an answer if its grade limits and each net's weights are
    rising, and the chances are from 0 to 1. For every believed weight, its own net must be able to
    catch something that rounds to it.
@@ -226,11 +228,15 @@ weight is one that isn't above your heaviest believed. Three gaps apply to them 
     reason is only tested.
 14. **Never up.** For any grade, the count in it and all heavier grades is no more than it was
     before any shrimp were handed down.
+15. **Far weights.** Every far weight is marked as a stray. That it hardly moves the curves is only
+    tested.
+16. **The scale's step.** At most half of the believed weights are under it.
 
 When a call refuses, this much is proved of its reason:
 - A grade limit, net point or chance that it names really is wrong, and a net that's said to catch
   nothing does catch nothing. The catch that it names is the first with a faulty net.
 - `TooFewShrimp`: there are fewer than three believed weights.
+- `StepTooLarge`: it names your step, and over half of three or more believed weights are under it.
 - `OneReading`: over half of the believed weights read the same.
 - `FlatGroup`: three or more believed weights have the reading that it names.
 - `Uncatchable`: the catch that it names has that weight, and it's believed.
@@ -249,7 +255,10 @@ When a call refuses, this much is proved of its reason:
   to catch, against a slow model that works them out from the returned groups, with none of the
   library's code.
 - The fitting and the correction for the net, against simulated ponds and counts worked out by hand.
-  The search uses a fixed set of starts, so it can miss a much better fit.
+  The search uses a fixed set of starts, so it can miss a better fit. In 2,550 simulated ponds, a
+  fit near the true pond beat the answer by over 2, after penalties, in one. The misses that we've
+  seen are groups of 2% of the sample or less.
+- That three plainly separate groups are found, whichever is the large one.
 - That a second or third group is compared with a fit that's no worse than two groups joined.
 - How often a mistyped weight is marked, and that one or two giants add nothing to the harvest.
 - The Rust caller.

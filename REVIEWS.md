@@ -1,5 +1,8 @@
 # Reviews
 
+Each review describes the commit that it names. Bugs 1 to 4 have since been fixed, and so have the
+gaps for a scale step in the wrong unit, and for two lost decimal points with one big survivor.
+
 ## 2027-01-08, at 1166eb6
 
 Two bugs, each seen through the small caller on a release build. None in the smallest lot.

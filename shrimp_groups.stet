@@ -369,6 +369,9 @@ pub fn sample_of(catches: [Catch], pond: PondFacts) -> Sample fails Refusal {
   prove total == weighed(catches).size
   strays.check_count(total - kept.size, total) catch problem { fail :overall(problem) }
 
+  // The step is judged by the believed weights.
+  prove kept.map(each => each.weight)
+    == believed(catches, pond.heaviest_believed_mg).map(each => each.weight)
   sample = Sample(kept, nets, pond.scale_step_mg) catch problem {
     :uncatchable(weight) = problem else fail :overall(problem)
     fail :in_catch(pool.first_to_miss(catches, weight, pond.scale_step_mg), problem)

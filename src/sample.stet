@@ -63,6 +63,10 @@ pub fn Sample.new(shrimp: [Shrimp], take nets: List<Net>, scale_step: Milligrams
     every each in shrimp { result.nets[each.net].reaches(each.weight, scale_step) }
   }
 
+  claim if fails :step_too_large(named) {
+    named == scale_step and is_mostly_under(shrimp.map(each => each.weight), scale_step)
+  }
+
   claim if succeeds { identical(result.nets, old nets) }
   claim if succeeds {
     identical(result.readings, readings_of(shrimp.sorted(), result.weights, old nets, scale_step))

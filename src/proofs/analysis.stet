@@ -114,6 +114,7 @@ proof fn a_gap_in_the_catches_is_one_in_the_nets(
     }
   }
 
+  // Each side has a catch that plays a part, and so has its net.
   prove every haul in catches {
     if plays_a_part(haul, limit) { sample.nets.any(used => used.points == haul.net) }
   }
@@ -129,6 +130,7 @@ proof fn a_gap_in_the_catches_is_one_in_the_nets(
     a_shrimp_joins_the_sides(shrimp, other, sides, catches, limit, sample)
   }
 
+  // So putting each net on its catches' side gives the gap.
   prove links.is_gap(net_sides, sample)
 }
 

@@ -166,11 +166,11 @@ are in tenths of a gram unless it says otherwise. `slow/times.sh` checks the las
 
 | Sample | Measured | At most |
 |-|-|-|
-| 200 shrimp | 0.1 to 0.4 s | 1 s |
-| A million from one or two nets, even as a million catches | about 3 s | 6 s |
-| A million from one net, in milligrams | 12 to 20 s | 60 s |
+| 200 shrimp | usually 0.1 s, and up to 1 s | 2 s |
+| A million from one or two nets, even as a million catches | 2 to 4 s | 6 s |
+| A million from one net, in milligrams | 12 to 21 s | 60 s |
 | A million from 100 nets | 10 to 14 s | 30 s |
-| A thousand different nets, with ten shrimp each | 5 to 12 s | 20 s |
+| A thousand different nets, with ten shrimp each | usually 8 s, and 5 to 13 s | 20 s |
 
 ## What's proved
 These hold whenever either call answers, and are numbered as the rules in NOTES.md are. A believed

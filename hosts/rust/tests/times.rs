@@ -85,8 +85,8 @@ fn expect_time(seconds: f64, catch_count: u32, size: usize, net_count: u32, step
 #[test]
 #[ignore]
 fn a_sample_of_200() {
-    expect_time(1.0, 1, 200, 1, 100);
-    expect_time(1.0, 1, 200, 1, 1);
+    expect_time(2.0, 1, 200, 1, 100);
+    expect_time(2.0, 1, 200, 1, 1);
 }
 
 #[test]

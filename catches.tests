@@ -4,7 +4,9 @@ import ./shrimp_groups { Analysis, JointAnalysis, Pond, PondFacts, analyze, anal
 import ./src/harvest { Grade, SmallestLot }
 import ./src/mixture { Membership }
 import ./src/net { NetPoint }
-import ./src/ponds { Cohort, even_sample, fair_net, few_runts, in_grams, ramp, tally, typical_cast }
+import ./src/ponds {
+  Cohort, even_sample, fair_net, few_runts, in_grams, ramp, scaled, tally, tray, typical_cast,
+}
 import ./src/pool { Catch }
 import ./src/sample { Milligrams }
 
@@ -28,14 +30,6 @@ const coarse_catch: Catch = caught(even_sample, wide_mesh)
 const fair_catch: Catch = caught(runts + growers, fair_net)
 
 fn caught(weights_mg: [Milligrams], net: [NetPoint]) -> Catch { Catch { weights_mg, net } }
-
-// Returns a net whose chance falls from 1 to `least`, in the gram after a weight.
-fn tray(least: F64 = 0.25, grams: u32 = 8) -> List<NetPoint> {
-  [
-    NetPoint { weight_mg: 1_000 * grams, chance: 1.0 },
-    NetPoint { weight_mg: 1_000 * grams + 1_000, chance: least },
-  ]
-}
 
 // Returns each group with its warnings, and then the number of strays if there are any.
 fn summary(analysis: JointAnalysis) -> List<Text> {
@@ -108,7 +102,7 @@ test "a weight that's set aside is no link" {
 
 test "catches that their net is poor at are linked by the same points, and not by the same shape" {
   net = ramp(20, 0.0625, 21)
-  halved = net.map(point => NetPoint { ..point, chance: point.chance / 2.0 })
+  halved = scaled(net, 0.5)
   expect summary(analyze_catches([caught(even_sample, net), caught(growers, net)], pond))
     == ["15.00 ± 1.35 g, 100.0%, hard"]
   expect analyze_catches([caught(even_sample, net), caught(growers, halved)], pond) fails :unlinked
@@ -212,7 +206,7 @@ test "refusals come in their order" {
 }
 
 test "only the ratios within each net matter" {
-  weak = tray().map(point => NetPoint { ..point, chance: point.chance / 64.0 })
+  weak = scaled(tray(), 1.0 / 64.0)
   expect analyze_catches([coarse_catch, caught(runts + few_growers, weak)], pond) == with_tray(0.25)
 }
 
@@ -298,7 +292,7 @@ test "several catches take a smallest lot" {
   expect analysis == JointAnalysis { ..plain, grades: analysis.grades }
 }
 
-const mesh: List<NetPoint> = ramp(8, 0.1, 12)
+const leaky_net: List<NetPoint> = ramp(8, 0.1, 12)
 
 // Each group is a mean and a spread, in grams.
 fn expect_groups(analysis: JointAnalysis, groups: [(F64, F64)]) {
@@ -328,7 +322,7 @@ fn with_strays(
 
 test "two far weights don't join the runts" {
   far = in_grams(each([40, 45], [37, 37]))
-  analysis = with_strays(far, even_sample + in_grams([5, 7, 8, 9]), mesh)
+  analysis = with_strays(far, even_sample + in_grams([5, 7, 8, 9]), leaky_net)
   expect_groups(analysis, [(6.8, 1.2), (15.0, 1.4)])
   expect_counts(analysis, [24_780, 75_210, 10])
   expect kilograms(analysis) == 1_296.0
@@ -346,7 +340,7 @@ test "two far weights don't join a small heavy group" {
 test "two far light weights don't make a group with two runts" {
   weights = in_grams([6, 8])
     + tally([(4, 11), (11, 12), (12, 13), (22, 14), (19, 15), (15, 16), (9, 17), (6, 18)])
-  analysis = with_strays([1_300, 1_400], weights, mesh)
+  analysis = with_strays([1_300, 1_400], weights, leaky_net)
   expect_groups(analysis, [(14.3, 2.1)])
   expect_counts(analysis, [2_240, 97_400, 360])
 }
@@ -375,7 +369,7 @@ test "a far weight is still believed, and counts toward too many strays" {
 }
 
 test "whether a weight is far goes by the believed weights of all the catches" {
-  first = caught(even_sample + in_grams([5, 7, 8, 9, 150]), mesh)
+  first = caught(even_sample + in_grams([5, 7, 8, 9, 150]), leaky_net)
   analysis = analyze_catches([first, caught(in_grams([40, 45]), fair_net)], wary_pond)
   expect analysis.shrimp[1].all(shrimp => shrimp.is_stray and shrimp.confidence == 0.0)
   expect_counts(analysis, [24_780, 75_210, 10])

@@ -2,7 +2,8 @@ import random
 import ./src/model
 import ./src/ponds {
   Cohort, cast, coarse_net, even_pond, even_sample, example_net, example_pond, fair_net, few_runts,
-  in_grams, plain_chance, ramp, slow_net, split_pond, tally, three_way_pond, typical_cast,
+  in_grams, plain_chance, ramp, scaled, sieve, slow_net, split_pond, tally, three_way_pond,
+  typical_cast,
 }
 
 fn pond(net: [NetPoint], scale_step_mg: Milligrams = 100) -> Pond {
@@ -169,8 +170,8 @@ test "a split pond has two groups, and its grades are the pond's and not the net
 }
 
 test "runts at the edge of the mesh aren't overcounted on a scale that shows whole grams" {
-  mesh = [NetPoint { weight_mg: 6_000, chance: 0.0 }, NetPoint { weight_mg: 8_000, chance: 1.0 }]
-  analysis = analyze(typical_cast(split_pond, mesh, 2_000, 1_000), pond(mesh, 1_000))
+  net = ramp(6, 0.0, 8)
+  analysis = analyze(typical_cast(split_pond, net, 2_000, 1_000), pond(net, 1_000))
   for at, truth in [20_010, 21_202, 28_788, 30_000] {
     expect (analysis.grades[at].count - truth).abs() < 500
   }
@@ -181,8 +182,8 @@ test "runts that differ by less than a step of the scale aren't overcounted" {
     Cohort { share: 0.4, mean: 4.0, spread: 0.5 },
     Cohort { share: 0.6, mean: 16.0, spread: 2.5 },
   ]
-  mesh = [NetPoint { weight_mg: 3_000, chance: 0.0 }, NetPoint { weight_mg: 8_000, chance: 1.0 }]
-  analysis = analyze(typical_cast(cohorts, mesh, 5_000, 1_000), pond(mesh, 1_000))
+  net = ramp(3, 0.0, 8)
+  analysis = analyze(typical_cast(cohorts, net, 5_000, 1_000), pond(net, 1_000))
   expect analysis.groups[0].share.is_near(0.4, 0.01)
 }
 
@@ -326,7 +327,7 @@ test "an answer counts the runts, however many there are and however they tie" (
   weights = runts + cast(growers, fair_net, 40 + Int(picks[3] % 100), seed, 1_000)
 
   chance = (F64(picks[4]) + 1.0) / 256.0
-  net = [NetPoint { weight_mg: 10_000, chance }, NetPoint { weight_mg: 12_000, chance: 1.0 }]
+  net = ramp(10, chance, 12)
   analysis = analyze(weights, pond(net, 1_000)) catch problem {
     expect heavier == 0 and problem == :flat_group(runts[0])
     return
@@ -551,7 +552,7 @@ test "the scale isn't blamed when it shows a spread, and it's the net that leave
 
 test "only the ratios between a net's chances matter" {
   weights = cast(split_pond, coarse_net, 100, 1)
-  smaller = coarse_net.map(point => NetPoint { ..point, chance: point.chance / 64.0 })
+  smaller = scaled(coarse_net, 1.0 / 64.0)
   expect analyze(weights, pond(smaller)) == analyze(weights, pond(coarse_net))
 }
 
@@ -863,12 +864,12 @@ test "a sample with no luck in it gives the true pond, whatever the mesh and the
   step = 500 + (1_400.0 * coarseness).to_int_clamped(0, 1_400)
   slips_mg = (1_000.0 * truth.mean - 1_000.0 - 3_000.0 * opening).to_int_clamped(0, 16_000)
   holds_mg = slips_mg + 1 + (3_000.0 * slope).to_int_clamped(0, 3_000)
-  mesh = [
+  net = [
     NetPoint { weight_mg: u32(slips_mg), chance: 0.0 },
     NetPoint { weight_mg: u32(holds_mg), chance: 1.0 },
   ]
 
-  [group] = analyze(typical_cast([truth], mesh, 2_000, step), pond(mesh, u32(step))).groups
+  [group] = analyze(typical_cast([truth], net, 2_000, step), pond(net, u32(step))).groups
     else panic("an even pond has one group")
   expect group.mean_mg.is_near(1_000.0 * truth.mean, 50.0)
   expect group.spread_mg.is_near(1_000.0 * truth.spread, 25.0)
@@ -1128,14 +1129,6 @@ test "a group that's held at 3% of its mean gets no warning" {
   analysis = analyze(tally([(28, 30), (2, 31)]), gram_pond())
   expect analysis.groups[0].spread_mg == 0.03 * analysis.groups[0].mean_mg
   expect warnings(analysis) == [(false, false)]
-}
-
-// Returns a net that only catches well between two weights, in grams.
-fn sieve(from: u32, to: u32, outside: F64) -> List<NetPoint> {
-  ramp(from - 1, outside, from) + [
-    NetPoint { weight_mg: 1_000 * to, chance: 1.0 },
-    NetPoint { weight_mg: 1_000 * to + 1_003, chance: outside },
-  ]
 }
 
 // Returns a few catches from one pond. Some are empty, or share a net, or aren't linked.

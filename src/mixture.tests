@@ -1,6 +1,6 @@
 import ./net { NetPoint }
 import ./ponds {
-  Cohort, cast, caught_by, coarse_net, even_pond, fair_net, plain_chance, sample_by, slow_net,
+  Cohort, cast, caught_by, coarse_net, even_pond, fair_net, plain_chance, ramp, sample_by, slow_net,
   split_pond,
 }
 
@@ -65,8 +65,7 @@ test "no round makes the fit worse" (seed: u64) {
 }
 
 test "no round makes the fit to several nets worse" (sizes: [u8; 3], seed: u64) {
-  mesh = [NetPoint { weight_mg: 11_000, chance: 0.0 }, NetPoint { weight_mg: 12_000, chance: 1.0 }]
-  nets: List<List<NetPoint>> = [coarse_net, slow_net, mesh]
+  nets: List<List<NetPoint>> = [coarse_net, slow_net, ramp(11, 0.0, 12)]
   var shrimp = List<Shrimp>()
   for at, net in nets {
     shrimp += caught_by(at, cast(split_pond, net, 1 + Int(sizes[at] % 40), seed +% u64(at)))

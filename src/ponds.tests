@@ -55,6 +55,27 @@ pub fn ramp(from_grams: u32, least: F64, to_grams: u32) -> List<NetPoint> {
   ]
 }
 
+// Returns a net whose chance falls from 1 to `least`, in the gram after a weight.
+pub fn tray(least: F64 = 0.25, grams: u32 = 8) -> List<NetPoint> {
+  [
+    NetPoint { weight_mg: 1_000 * grams, chance: 1.0 },
+    NetPoint { weight_mg: 1_000 * grams + 1_000, chance: least },
+  ]
+}
+
+// Returns a net that only catches well between two weights, in grams.
+pub fn sieve(from: u32, to: u32, outside: F64) -> List<NetPoint> {
+  ramp(from - 1, outside, from) + [
+    NetPoint { weight_mg: 1_000 * to, chance: 1.0 },
+    NetPoint { weight_mg: 1_000 * to + 1_003, chance: outside },
+  ]
+}
+
+// Returns the net with each chance multiplied by a factor.
+pub fn scaled(net: [NetPoint], factor: F64) -> List<NetPoint> {
+  net.map(point => NetPoint { ..point, chance: factor * point.chance })
+}
+
 pub fn in_grams(weights: [Int]) -> List<Milligrams> {
   weights.map(grams => Milligrams(grams * 1_000))
 }

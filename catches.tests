@@ -5,57 +5,22 @@ import ./src/harvest { Grade, SmallestLot }
 import ./src/mixture { Membership }
 import ./src/net { NetPoint }
 import ./src/ponds {
-  Cohort, even_sample, fair_net, few_runts, in_grams, ramp, scaled, tally, tray, typical_cast,
+  Cohort, even_sample, fair_net, few_runts, forty_runts, in_grams, ramp, scaled, sixty_growers,
+  split_sample, tally, ten_growers, tray, typical_cast,
 }
 import ./src/pool { Catch }
 import ./src/sample { Milligrams }
-
-const pond: PondFacts = PondFacts {
-  population: 100_000,
-  scale_step_mg: 1_000,
-  grade_limits_mg: [10_000, 20_000],
-}
-
-const wary_pond: PondFacts = PondFacts { ..pond, heaviest_believed_mg: 60_000 }
-
-const runts: List<Milligrams> = tally([(10, 4), (20, 5), (10, 6)])
-
-const growers: List<Milligrams> =
-  tally([(2, 12), (6, 13), (13, 14), (18, 15), (13, 16), (6, 17), (2, 18)])
-
-const few_growers: List<Milligrams> = tally([(1, 13), (2, 14), (4, 15), (2, 16), (1, 17)])
-
-const wide_mesh: List<NetPoint> = ramp(9, 0.0, 10)
-const coarse_catch: Catch = caught(even_sample, wide_mesh)
-const fair_catch: Catch = caught(runts + growers, fair_net)
-
-fn caught(weights_mg: [Milligrams], net: [NetPoint]) -> Catch { Catch { weights_mg, net } }
-
-// Returns each group with its warnings, and then the number of strays if there are any.
-fn summary(analysis: JointAnalysis) -> List<Text> {
-  var lines = analysis.groups.map(group => {
-    (mean, spread) = (group.mean_mg / 1_000.0, group.spread_mg / 1_000.0)
-    var line = "{mean.to_fixed(2)} ± {spread.to_fixed(2)} g, {(100.0 * group.share).to_fixed(1)}%"
-    if group.is_hard_to_catch { line += ", hard" }
-    if group.is_too_narrow { line += ", narrow" }
-    line
-  })
-
-  strays = analysis.shrimp.flatten().count(shrimp => shrimp.is_stray)
-  if strays > 0 { lines.push("strays: {strays}") }
-  lines
-}
-
-fn kilograms(analysis: JointAnalysis) -> F64 {
-  analysis.grades.sum(grade => grade.kilograms).round()
+import ./tests/helpers/answers { counts_of, expect_counts, expect_groups, kilograms, summary }
+import ./tests/helpers/records {
+  believing, caught, coarse_catch, fair_catch, gram_facts, gram_pond, wide_mesh,
 }
 
 test "a net that misses the runts adds to what's known of the others, and not to their share" {
-  analysis = analyze_catches([coarse_catch, fair_catch], pond)
+  analysis = analyze_catches([coarse_catch, fair_catch], gram_facts)
   expect summary(analysis) == ["5.00 ± 0.64 g, 40.0%", "15.00 ± 1.36 g, 60.0%"]
   for at, count in [40_007, 59_986, 7] { expect (analysis.grades[at].count - count).abs() <= 20 }
 
-  expect kilograms(analysis) == 1_100.0
+  expect kilograms(analysis.grades).round() == 1_100.0
   expect analysis.evidence.penalty == 1.5 * F64(197).ln()
   expect analysis.evidence.log_likelihoods[1] is some(two) and two.to_fixed(2) == "-1745.09"
   expect analysis.shrimp.map(said => said.map(shrimp => Int(shrimp.group)))
@@ -63,74 +28,74 @@ test "a net that misses the runts adds to what's known of the others, and not to
 }
 
 test "swapping catches, splitting one or adding an empty one changes nothing" {
-  analysis = analyze_catches([coarse_catch, fair_catch], pond)
+  analysis = analyze_catches([coarse_catch, fair_catch], gram_facts)
   [coarse, fair] = analysis.shrimp else panic("there are two catches")
-  expect analyze_catches([fair_catch, coarse_catch], pond)
+  expect analyze_catches([fair_catch, coarse_catch], gram_facts)
     == JointAnalysis { ..analysis, shrimp: [fair, coarse] }
-  expect analyze_catches([coarse_catch, caught(runts, fair_net), caught(growers, fair_net)], pond)
-    == JointAnalysis { ..analysis, shrimp: [coarse, fair[..40], fair[40..]] }
-  expect analyze_catches([coarse_catch, fair_catch, caught([], tray())], pond)
+  expect analyze_catches(
+    [coarse_catch, caught(forty_runts, fair_net), caught(sixty_growers, fair_net)],
+    gram_facts,
+  ) == JointAnalysis { ..analysis, shrimp: [coarse, fair[..40], fair[40..]] }
+  expect analyze_catches([coarse_catch, fair_catch, caught([], tray())], gram_facts)
     == JointAnalysis { ..analysis, shrimp: [coarse, fair, []] }
 }
 
 fn with_tray(least: F64) -> JointAnalysis {
-  analyze_catches([coarse_catch, caught(runts + few_growers, tray(least))], pond)
+  analyze_catches([coarse_catch, caught(forty_runts + ten_growers, tray(least))], gram_facts)
 }
 
 test "a tray is linked to a coarse net if it catches a tenth of the big shrimp" {
   expect summary(with_tray(0.25)) == ["5.00 ± 0.64 g, 50.0%", "15.00 ± 1.35 g, 50.0%"]
-  expect kilograms(with_tray(0.25)) == 1_000.0
+  expect kilograms(with_tray(0.25).grades).round() == 1_000.0
   expect summary(with_tray(0.1)) == ["5.00 ± 0.64 g, 28.6%", "15.00 ± 1.35 g, 71.4%"]
   expect with_tray(0.09) fails :unlinked
 }
 
 test "nets that don't overlap are refused, until a third has caught what links them" {
-  apart: List<Catch> = [coarse_catch, caught(runts, tray(0.0))]
-  expect analyze_catches(apart, pond) fails :unlinked
-  expect analyze_catches(apart + [caught([], fair_net)], pond) fails :unlinked
+  apart: List<Catch> = [coarse_catch, caught(forty_runts, tray(0.0))]
+  expect analyze_catches(apart, gram_facts) fails :unlinked
+  expect analyze_catches(apart + [caught([], fair_net)], gram_facts) fails :unlinked
 
-  analysis = analyze_catches(apart + [fair_catch], pond)
+  analysis = analyze_catches(apart + [fair_catch], gram_facts)
   expect summary(analysis) == ["5.00 ± 0.64 g, 40.0%", "15.00 ± 1.36 g, 60.0%"]
   expect analysis.evidence.log_likelihoods[1] is some(two) and two.to_fixed(2) == "-2064.23"
 }
 
 test "a weight that's set aside is no link" {
   net = tray(0.0) + ramp(100, 0.0, 101)
-  catches = [coarse_catch, caught(runts + in_grams([150]), net)]
-  expect analyze_catches(catches, wary_pond) fails :unlinked
+  catches = [coarse_catch, caught(forty_runts + in_grams([150]), net)]
+  expect analyze_catches(catches, believing(60).facts()) fails :unlinked
 }
 
 test "catches that their net is poor at are linked by the same points, and not by the same shape" {
   net = ramp(20, 0.0625, 21)
   halved = scaled(net, 0.5)
-  expect summary(analyze_catches([caught(even_sample, net), caught(growers, net)], pond))
-    == ["15.00 ± 1.35 g, 100.0%, hard"]
-  expect analyze_catches([caught(even_sample, net), caught(growers, halved)], pond) fails :unlinked
+  expect summary(
+    analyze_catches([caught(even_sample, net), caught(sixty_growers, net)], gram_facts)
+  ) == ["15.00 ± 1.35 g, 100.0%, hard"]
+  expect analyze_catches(
+    [caught(even_sample, net), caught(sixty_growers, halved)],
+    gram_facts,
+  ) fails :unlinked
 }
 
 test "a better net only lifts a group's warning if it caught one of the group" {
   first = caught(even_sample + few_runts, ramp(6, 0.0, 7))
-  alone = analyze_catches([first], pond)
-  single = analyze(first.weights_mg, Pond {
-    population: 100_000,
-    net: first.net,
-    scale_step_mg: 1_000,
-    grade_limits_mg: [10_000, 20_000],
-  })
-
+  alone = analyze_catches([first], gram_facts)
+  single = analyze(first.weights_mg, gram_pond(first.net))
   expect (alone.groups, alone.grades, alone.evidence)
     == (single.groups, single.grades, single.evidence)
   expect alone.shrimp == [single.shrimp]
   expect summary(alone)[0].ends_with("22.7%, hard")
-  expect summary(analyze_catches([first, fair_catch], pond))
+  expect summary(analyze_catches([first, fair_catch], gram_facts))
     == ["5.19 ± 1.01 g, 42.2%", "15.00 ± 1.36 g, 57.8%"]
-  expect summary(analyze_catches([first, caught([15_000], fair_net)], pond))
+  expect summary(analyze_catches([first, caught([15_000], fair_net)], gram_facts))
     == ["6.34 ± 1.14 g, 18.4%, hard", "15.00 ± 1.37 g, 81.6%"]
 }
 
 test "a better net's stray doesn't lift a warning" {
   catches = [caught(even_sample, ramp(13, 0.05, 14)), caught([40_000], fair_net)]
-  analysis = analyze_catches(catches, pond)
+  analysis = analyze_catches(catches, gram_facts)
   expect analysis.shrimp[1][0].is_stray
     and analysis.groups[analysis.shrimp[1][0].group].is_hard_to_catch
 }
@@ -140,37 +105,40 @@ test "nets that are poor at opposite ends of a group give no warning together" {
   heavy =
     caught(tally([(2, 13), (18, 14), (29, 15), (20, 16), (10, 17), (4, 18)]), ramp(13, 0.05, 14))
   for alone in [light, heavy] {
-    expect analyze_catches([alone], pond).groups.map(group => group.is_hard_to_catch) == [true]
+    expect analyze_catches([alone], gram_facts).groups.map(group => group.is_hard_to_catch)
+      == [true]
   }
 
-  expect summary(analyze_catches([light, heavy], pond)) == ["15.00 ± 1.36 g, 100.0%"]
+  expect summary(analyze_catches([light, heavy], gram_facts)) == ["15.00 ± 1.36 g, 100.0%"]
 }
 
 test "a catch of one shrimp can complete a group" {
   first = caught(even_sample + in_grams([4, 5]), fair_net)
-  analysis = analyze_catches([first, caught([6_000], tray())], pond)
+  analysis = analyze_catches([first, caught([6_000], tray())], gram_facts)
   expect summary(analysis) == ["5.00 ± 0.76 g, 2.9%", "15.00 ± 1.38 g, 97.1%"]
   expect analysis.shrimp.flatten()[97..].all(shrimp => shrimp.group == 0)
-  expect summary(analyze_catches([first], pond)) == ["15.00 ± 1.38 g, 100.0%", "strays: 2"]
+  expect summary(analyze_catches([first], gram_facts)) == ["15.00 ± 1.38 g, 100.0%", "strays: 2"]
 }
 
 test "a catch that's all set aside only adds its strays" {
-  alone = analyze_catches([coarse_catch], pond)
+  alone = analyze_catches([coarse_catch], gram_facts)
   strays = List.filled(10, Membership { group: 0, confidence: 0.0, is_stray: true })
-  expect analyze_catches([coarse_catch, caught(tally([(10, 150)]), fair_net)], wary_pond)
-    == JointAnalysis { ..alone, shrimp: alone.shrimp + [strays] }
+  expect analyze_catches(
+    [coarse_catch, caught(tally([(10, 150)]), fair_net)],
+    believing(60).facts(),
+  ) == JointAnalysis { ..alone, shrimp: alone.shrimp + [strays] }
 
   catches = [coarse_catch, caught(tally([(11, 150)]), fair_net)]
-  expect analyze_catches(catches, wary_pond) fails :overall(:too_many_strays(11))
+  expect analyze_catches(catches, believing(60).facts()) fails :overall(:too_many_strays(11))
 }
 
 test "a refusal names the catch whose net is faulty, or can't have caught a weight" {
-  twice: List<Catch> = [fair_catch, caught(runts + growers, wide_mesh)]
-  expect analyze_catches(twice, pond) fails :in_catch(1, :uncatchable(4_000))
+  twice: List<Catch> = [fair_catch, caught(split_sample, wide_mesh)]
+  expect analyze_catches(twice, gram_facts) fails :in_catch(1, :uncatchable(4_000))
 
   faulty = caught([], [NetPoint { weight_mg: 0, chance: 2.0 }])
-  expect analyze_catches(twice + [faulty], pond) fails :in_catch(2, :bad_chance(0))
-  expect analyze_catches([], pond) fails :overall(:too_few_shrimp)
+  expect analyze_catches(twice + [faulty], gram_facts) fails :in_catch(2, :bad_chance(0))
+  expect analyze_catches([], gram_facts) fails :overall(:too_few_shrimp)
 }
 
 // Each step mends the fault that was just named.
@@ -180,14 +148,15 @@ test "refusals come in their order" {
     caught([], []),
     caught([5_000], tray(2.0)),
   ]
-  unsorted = PondFacts { ..wary_pond, grade_limits_mg: [9, 8] }
+  record = believing(60).facts()
+  unsorted = PondFacts { ..record, grade_limits_mg: [9, 8] }
   expect analyze_catches(catches, unsorted) fails :overall(:limits_out_of_order(1))
-  expect analyze_catches(catches, wary_pond) fails :in_catch(1, :net_catches_nothing)
+  expect analyze_catches(catches, record) fails :in_catch(1, :net_catches_nothing)
 
   catches[1].net = tray(0.0)
   catches[2].net = wide_mesh
-  wrong_unit = PondFacts { ..wary_pond, scale_step_mg: 1_000_000 }
-  either = each(wary_pond, wrong_unit)
+  wrong_unit = PondFacts { ..record, scale_step_mg: 1_000_000 }
+  either = each(record, wrong_unit)
   expect analyze_catches(catches, either) fails :overall(:too_many_strays(5))
 
   catches[0].weights_mg = []
@@ -195,53 +164,48 @@ test "refusals come in their order" {
 
   catches[1].weights_mg = in_grams([15, 15])
   expect analyze_catches(catches, wrong_unit) fails :overall(:step_too_large(1_000_000))
-  expect analyze_catches(catches, wary_pond) fails :in_catch(2, :uncatchable(5_000))
+  expect analyze_catches(catches, record) fails :in_catch(2, :uncatchable(5_000))
 
   catches[1].net = tray(0.05)
   catches[2].weights_mg = [15_000]
-  expect analyze_catches(catches, wary_pond) fails :unlinked
+  expect analyze_catches(catches, record) fails :unlinked
 
   catches[1].net = tray()
-  expect analyze_catches(catches, wary_pond) fails :overall(:one_reading)
+  expect analyze_catches(catches, record) fails :overall(:one_reading)
 }
 
 test "only the ratios within each net matter" {
   weak = scaled(tray(), 1.0 / 64.0)
-  expect analyze_catches([coarse_catch, caught(runts + few_growers, weak)], pond) == with_tray(0.25)
+  expect analyze_catches([coarse_catch, caught(forty_runts + ten_growers, weak)], gram_facts)
+    == with_tray(0.25)
 }
 
 // The tray's one grower stands for four, whatever the coarse net caught.
 test "a catch's size says nothing about the shares, even if the nets hardly overlap" {
   cohort = Cohort { share: 1.0, mean: 15.0, spread: 1.4 }
   large = caught(typical_cast([cohort], wide_mesh, each(100, 3_000, 100_000), 1_000), wide_mesh)
-  analysis = analyze_catches([large, caught(runts + [15_000], tray())], pond)
+  analysis = analyze_catches([large, caught(forty_runts + [15_000], tray())], gram_facts)
   expect analysis.groups[0].share.is_near(40.0 / 44.0, 0.001)
 }
 
 test "a net that can catch none of the groups may still bring a stray" {
   fry = List.filled_by(90, at => Milligrams(900 + at % 3 * 100))
   catches = [caught(fry, fair_net), caught([30_000], wide_mesh)]
-  expect summary(analyze_catches(catches, PondFacts { ..pond, scale_step_mg: 100 }))
+  expect summary(analyze_catches(catches, PondFacts { ..gram_facts, scale_step_mg: 100 }))
     == ["1.00 ± 0.08 g, 100.0%", "strays: 1"]
 }
 
 // Returns the grades of the fair catch, of which nothing else may depend on the smallest lot.
 fn sold(smallest_lot: SmallestLot?, limits: [Int] = [10, 14, 17, 18, 19]) -> List<Grade> {
-  record = Pond {
-    population: 100_000,
-    net: fair_net,
-    scale_step_mg: 1_000,
-    grade_limits_mg: in_grams(limits),
-  }
-
-  analysis = analyze(runts + growers, Pond { ..record, smallest_lot })
-  expect analysis == Analysis { ..analyze(runts + growers, record), grades: analysis.grades }
+  record = Pond { ..gram_pond(), grade_limits_mg: in_grams(limits) }
+  analysis = analyze(split_sample, Pond { ..record, smallest_lot })
+  expect analysis == Analysis { ..analyze(split_sample, record), grades: analysis.grades }
   expect analysis.grades.filter_map(grade => grade.below_mg) == in_grams(limits).map(mg => u32(mg))
   analysis.grades
 }
 
 fn expect_harvest(grades: [Grade], counts: [Int], weights_kg: [F64]) {
-  expect grades.map(grade => grade.count) == counts
+  expect counts_of(grades) == counts
   for at, grade in grades {
     expect grade.kilograms.is_near(weights_kg[at], if grade.count == 0 { 0.0 } else { 0.1 })
   }
@@ -275,7 +239,7 @@ test "a grade that's still short hands them on" {
 
 test "a short grade below a full one goes down too" {
   expect_harvest(sold(15_000), [53_489, 0, 46_511, 0, 0, 0], [378.5, 0.0, 721.5, 0.0, 0.0, 0.0])
-  expect sold(none, [7, 12, 16]).map(grade => grade.count) == [39_964, 736, 45_812, 13_488]
+  expect counts_of(sold(none, [7, 12, 16])) == [39_964, 736, 45_812, 13_488]
   expect_harvest(sold(1_000, [7, 12, 16]), [40_700, 0, 45_812, 13_488], [208.1, 0.0, 665.8, 226.1])
 }
 
@@ -285,34 +249,22 @@ test "no shrimp is lost or moved up when the lightest grade is short" {
 }
 
 test "several catches take a smallest lot" {
-  plain = analyze_catches([fair_catch, coarse_catch], pond)
-  analysis = analyze_catches([fair_catch, coarse_catch], PondFacts { ..pond, smallest_lot: 500 })
-  expect plain.grades.map(grade => grade.count) == [40_007, 59_986, 7]
-  expect analysis.grades.map(grade => grade.count) == [40_007, 59_993, 0]
+  plain = analyze_catches([fair_catch, coarse_catch], gram_facts)
+  analysis =
+    analyze_catches([fair_catch, coarse_catch], PondFacts { ..gram_facts, smallest_lot: 500 })
+  expect counts_of(plain.grades) == [40_007, 59_986, 7]
+  expect counts_of(analysis.grades) == [40_007, 59_993, 0]
   expect analysis == JointAnalysis { ..plain, grades: analysis.grades }
 }
 
 const leaky_net: List<NetPoint> = ramp(8, 0.1, 12)
-
-// Each group is a mean and a spread, in grams.
-fn expect_groups(analysis: JointAnalysis, groups: [(F64, F64)]) {
-  expect analysis.groups.size == groups.size
-  for at, (mean, spread) in groups {
-    expect analysis.groups[at].mean_mg.is_near(1_000.0 * mean, 100.0)
-    expect analysis.groups[at].spread_mg.is_near(1_000.0 * spread, 100.0)
-  }
-}
-
-fn expect_counts(analysis: JointAnalysis, counts: [Int]) {
-  for at, grade in analysis.grades { expect (grade.count - counts[at]).abs() <= 150 }
-}
 
 // Returns the answer for one catch, in which just the first weights have to be strays.
 fn with_strays(
   strays: [Milligrams],
   others: [Milligrams],
   net: [NetPoint],
-  record: PondFacts = pond,
+  record: PondFacts = gram_facts,
 ) -> JointAnalysis {
   analysis = analyze_catches([caught(strays + others, net)], record)
   expect analysis.shrimp[0].map(shrimp => shrimp.is_stray)
@@ -325,7 +277,7 @@ test "two far weights don't join the runts" {
   analysis = with_strays(far, even_sample + in_grams([5, 7, 8, 9]), leaky_net)
   expect_groups(analysis, [(6.8, 1.2), (15.0, 1.4)])
   expect_counts(analysis, [24_780, 75_210, 10])
-  expect kilograms(analysis) == 1_296.0
+  expect kilograms(analysis.grades).round() == 1_296.0
 }
 
 test "two far weights don't join a small heavy group" {
@@ -334,7 +286,7 @@ test "two far weights don't join a small heavy group" {
   net = [NetPoint { weight_mg: 17_000, chance: 1.0 }, NetPoint { weight_mg: 25_000, chance: 0.2 }]
   analysis = with_strays(in_grams([51, 59]), weights, net)
   expect_counts(analysis, [87_490, 9_570, 2_940])
-  expect kilograms(analysis) == 858.0
+  expect kilograms(analysis.grades).round() == 858.0
 }
 
 test "two far light weights don't make a group with two runts" {
@@ -347,37 +299,40 @@ test "two far light weights don't make a group with two runts" {
 
 test "two far weights don't make a group with one that isn't far" {
   analysis = with_strays(in_grams([40, 110, 120]), even_sample, fair_net)
-  expect analysis.groups.size == 1 and kilograms(analysis) == 1_500.0
+  expect analysis.groups.size == 1 and kilograms(analysis.grades).round() == 1_500.0
 }
 
 test "two far weights among eight are strays" {
   weights: List<Milligrams> = [3_800, 4_200, 8_600, 9_100, 9_400, 9_600]
-  record = PondFacts { ..pond, scale_step_mg: 100 }
+  record = PondFacts { ..gram_facts, scale_step_mg: 100 }
   analysis = with_strays([19_900, 34_400], weights, fair_net, record)
   expect_groups(analysis, [(7.4, 2.5)])
-  expect kilograms(analysis) == 745.0
+  expect kilograms(analysis.grades).round() == 745.0
 }
 
 test "a far weight is still believed, and counts toward too many strays" {
   weights = even_sample[..30] + in_grams([2, 3, 40, 45])
-  analysis = analyze_catches([caught(weights, fair_net)], wary_pond)
+  analysis = analyze_catches([caught(weights, fair_net)], believing(60).facts())
   expect analysis.evidence.penalty == 1.5 * F64(34).ln()
-  expect analyze_catches([caught(weights, wide_mesh)], pond) fails :in_catch(0, :uncatchable(2_000))
+  expect analyze_catches([caught(weights, wide_mesh)], gram_facts) fails :in_catch(
+    0,
+    :uncatchable(2_000),
+  )
 
   more = [caught(weights + [150_000], fair_net)]
-  expect analyze_catches(more, wary_pond) fails :overall(:too_many_strays(5))
+  expect analyze_catches(more, believing(60).facts()) fails :overall(:too_many_strays(5))
 }
 
 test "whether a weight is far goes by the believed weights of all the catches" {
   first = caught(even_sample + in_grams([5, 7, 8, 9, 150]), leaky_net)
-  analysis = analyze_catches([first, caught(in_grams([40, 45]), fair_net)], wary_pond)
+  analysis = analyze_catches([first, caught(in_grams([40, 45]), fair_net)], believing(60).facts())
   expect analysis.shrimp[1].all(shrimp => shrimp.is_stray and shrimp.confidence == 0.0)
   expect_counts(analysis, [24_780, 75_210, 10])
 }
 
 test "a far weight is no second reading, even within a step of the others" {
   catches = [caught(tally([(6, 1)]) + [100], fair_net)]
-  expect analyze_catches(catches, pond) fails :overall(:one_reading)
+  expect analyze_catches(catches, gram_facts) fails :overall(:one_reading)
 }
 
 const big_shrimp: List<Milligrams> =
@@ -387,7 +342,8 @@ const three_sizes: List<Milligrams> =
   tally([(2, 3), (6, 4), (2, 5), (2, 8), (6, 9), (2, 10)]) + big_shrimp
 
 fn expect_three_sizes(catches: [Catch], counts: [Int]) {
-  analysis = analyze_catches(catches, PondFacts { ..pond, grade_limits_mg: in_grams([6, 8, 15]) })
+  analysis =
+    analyze_catches(catches, PondFacts { ..gram_facts, grade_limits_mg: in_grams([6, 8, 15]) })
   expect_groups(analysis, [(4.0, 0.6), (9.0, 0.6), (20.0, 1.7)])
   expect_counts(analysis, counts)
 }
@@ -405,7 +361,7 @@ test "two light groups aren't joined when most of one catch is heavier" {
 test "a small middle group is found beside a large one, with no gap between them" {
   weights = tally([(2, 3), (15, 4), (1, 7), (15, 8), (7, 9), (26, 10), (90, 11), (233, 12)])
     + tally([(266, 13), (193, 14), (114, 15), (28, 16), (9, 17), (1, 18)])
-  analysis = analyze_catches([caught(weights, fair_net)], pond)
+  analysis = analyze_catches([caught(weights, fair_net)], gram_facts)
   expect_groups(analysis, [(3.9, 0.5), (8.1, 0.5), (13.0, 1.4)])
 }
 
@@ -415,16 +371,16 @@ test "a step in the wrong unit is refused, by either call" {
   record = Pond { population: 100_000, net: fair_net, scale_step_mg: step, grade_limits_mg: [] }
   expect analyze(weights, record) fails :step_too_large(step)
 
-  facts = PondFacts { ..pond, scale_step_mg: step }
+  facts = PondFacts { ..gram_facts, scale_step_mg: step }
   expect analyze_catches([caught(weights, fair_net)], facts) fails :overall(:step_too_large(step))
 }
 
 test "a step that just a third of the weights are under is answered" {
-  facts = PondFacts { ..pond, scale_step_mg: 15_000 }
+  facts = PondFacts { ..gram_facts, scale_step_mg: 15_000 }
   expect analyze_catches([caught(even_sample, fair_net)], facts).groups.size == 1
 }
 
 test "a third group isn't let in because the best fit with two has a group that reads the same" {
   weights = tally([(14, 5), (each(1, 0), 7), (14, 9), (30, 10), (33, 11), (20, 12), (2, 13)])
-  expect analyze_catches([caught(weights, fair_net)], pond) fails :overall(:flat_group(5_000))
+  expect analyze_catches([caught(weights, fair_net)], gram_facts) fails :overall(:flat_group(5_000))
 }

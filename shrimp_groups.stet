@@ -86,7 +86,7 @@ export fn analyze(weights_mg: [Milligrams], pond: Pond) -> Analysis fails Proble
   Analysis { groups, shrimp: shrimp[0], grades, evidence }
 }
 
-fn Pond.facts(self) -> PondFacts {
+pub fn Pond.facts(self) -> PondFacts {
   PondFacts {
     population: @population,
     scale_step_mg: @scale_step_mg,

@@ -5,23 +5,15 @@ import ./src/ponds {
   in_grams, plain_chance, ramp, scaled, sieve, slow_net, split_pond, tally, three_way_pond,
   typical_cast,
 }
-
-fn pond(net: [NetPoint], scale_step_mg: Milligrams = 100) -> Pond {
-  Pond { population: 100_000, net, scale_step_mg, grade_limits_mg: [7_000, 11_000, 16_000] }
-}
-
-fn gram_pond(net: [NetPoint] = fair_net) -> Pond {
-  Pond { ..pond(net, 1_000), grade_limits_mg: [10_000, 20_000] }
-}
+import ./tests/helpers/answers { as_joint, counts_of, kilograms, summary }
+import ./tests/helpers/records { believing, caught, gram_pond, pond, simulated, simulated_catches }
 
 fn means(analysis: Analysis) -> List<F64> {
   analysis.groups.map(group => (group.mean_mg / 1_000.0).round())
 }
 
 fn expect_rules(weights: [Milligrams], record: Pond, analysis: Analysis) {
-  Analysis { groups, shrimp, grades, evidence } = analysis
-  joint = JointAnalysis { groups, shrimp: [shrimp], grades, evidence }
-  expect_joint_rules([Catch { weights_mg: weights, net: record.net }], record.facts(), joint)
+  expect_joint_rules([caught(weights, record.net)], record.facts(), as_joint(analysis))
 }
 
 // The rules of NOTES.md that can be read off one answer.
@@ -213,7 +205,7 @@ test "one or two giants are strays, and three are a group" {
 test "a weight that was typed in milligrams doesn't make a group with two runts" {
   growers = cast([Cohort { share: 1.0, mean: 15.0, spread: 0.8 }], example_net, 97, 1)
   analysis = analyze([Milligrams(14_600_000), 2_600, 3_300] + growers, pond(example_net))
-  expect kilograms(analysis) < 1_600.0
+  expect kilograms(analysis.grades) < 1_600.0
   expect analysis.shrimp[0].is_stray
 }
 
@@ -236,7 +228,7 @@ test "one or two weights that have lost their decimal point are strays, and add 
   expect analysis.shrimp[..giants.size].all(shrimp => shrimp.is_stray)
 
   // On average, the pond's 100,000 shrimp are no heavier than the heaviest that was really caught.
-  expect kilograms(analysis) * 1e6 / 1e5 <= F64(heaviest)
+  expect kilograms(analysis.grades) * 1e6 / 1e5 <= F64(heaviest)
 }
 
 // The sample may be tiny, and may have a stray of its own that a giant mustn't hide.
@@ -249,7 +241,7 @@ test "how heavy a giant is changes nothing that's said of the others" (picks: [u
 
   expect near.shrimp[0].is_stray
   expect far.shrimp.map(shrimp => shrimp.is_stray) == near.shrimp.map(shrimp => shrimp.is_stray)
-  expect far.grades.map(grade => grade.count) == near.grades.map(grade => grade.count)
+  expect counts_of(far.grades) == counts_of(near.grades)
 }
 
 // The sample has a small group at one end, which a wide curve could join to the far weights.
@@ -556,8 +548,6 @@ test "only the ratios between a net's chances matter" {
   expect analyze(weights, pond(smaller)) == analyze(weights, pond(coarse_net))
 }
 
-fn kilograms(analysis: Analysis) -> F64 { analysis.grades.sum(grade => grade.kilograms) }
-
 test "a weight typed at a tenth of its size is nearly always a stray, and hardly moves the harvest" {
   set_time_limit(120s)
   has_giant = each(false, true)
@@ -572,7 +562,7 @@ test "a weight typed at a tenth of its size is nearly always a stray, and hardly
     weights[0] /= 10
     after = analyze(weights, pond(example_net))
     if after.shrimp[0].is_stray { marked += 1 }
-    moves.push((kilograms(after) / kilograms(before) - 1.0).abs())
+    moves.push((kilograms(after.grades) / kilograms(before.grades) - 1.0).abs())
   }
 
   expect marked >= 37
@@ -600,19 +590,6 @@ test "a light weight isn't set aside if that would leave too few for a group" {
   expect_rules(weights, pond(coarse_net, 1), analyze(weights, pond(coarse_net, 1)))
 }
 
-// Returns a sample and its record, from one of several ponds, nets and scales. Some have a slip
-// or a giant.
-fn simulated(seed: u64) -> (List<Milligrams>, Pond) {
-  var rng = random.new(seed)
-  cohorts = [even_pond, split_pond, three_way_pond][rng.below(3)]
-  net = [fair_net, coarse_net, example_net, slow_net][rng.below(4)]
-  step = [Milligrams(100), 1_000][rng.below(2)]
-  var weights = cast(cohorts, net, 50, seed, step)
-  if rng.chance(0.3) { weights[0] /= 10 }
-  if rng.chance(0.3) { weights[1] *= 100 }
-  (weights, pond(net, step))
-}
-
 fn expect_model_agrees(seed: u64) {
   (weights, record) = simulated(seed)
   analysis = analyze(weights, record)
@@ -623,7 +600,7 @@ fn expect_model_agrees(seed: u64) {
 }
 
 fn expect_odds(odds: [model.Odds], chosen: F64?, said: [Membership]) {
-  expect chosen is some(reported) and reported.is_near(odds.sum(each => each.total().ln()), 1e-3)
+  expect chosen is some(reported) and reported.is_near(model.log_likelihood(odds), 1e-3)
   for at, shrimp in said {
     expect odds[at].groups.all(density => density <= odds[at].groups[shrimp.group] * 1.00001)
     expect shrimp.confidence.is_near(odds[at].groups[shrimp.group] / odds[at].total(), 1e-5)
@@ -655,8 +632,7 @@ fn plain_group(part: [Milligrams], sample_size: Size) -> Group {
 // If the fit with one group were understated, a second would get in too easily.
 test "the log-likelihood that a split has to beat is that of the best single curve" {
   weights = cast(split_pond, fair_net, 100, each<u64>(1, 2, 3))
-  plain =
-    model.odds([plain_group(weights, 100)], weights, fair_net, 100.0).sum(each => each.total().ln())
+  plain = model.log_likelihood(model.odds([plain_group(weights, 100)], weights, fair_net, 100.0))
 
   // The best curve does a little better than that one, by allowing for its cut at a weight of 0.
   analysis = analyze(weights, pond(fair_net))
@@ -701,8 +677,9 @@ test "the log-likelihood that a second group has to beat is no worse than with t
     if not shrimp.is_stray { members.push(weights[at]) }
   }
 
-  plain = model.odds([plain_group(members, members.size)], weights, record.net, 1_000.0)
-    .sum(each => each.total().ln())
+  plain = model.log_likelihood(
+    model.odds([plain_group(members, members.size)], weights, record.net, 1_000.0)
+  )
   expect analysis.evidence.log_likelihoods[0] is some(one) and one >= plain - 1e-3
 }
 
@@ -734,8 +711,9 @@ test "the log-likelihood that a third group has to beat is no worse than with tw
     var parts = [List<Milligrams>(), List<Milligrams>()]
     for at, shrimp in analysis.shrimp { parts[Int(shrimp.group == alone)].push(weights[at]) }
 
-    plain = model.odds(parts.map(part => plain_group(part, weights.size)), weights, fair_net, 100.0)
-      .sum(each => each.total().ln())
+    plain = model.log_likelihood(
+      model.odds(parts.map(part => plain_group(part, weights.size)), weights, fair_net, 100.0)
+    )
     expect analysis.evidence.log_likelihoods[1] is some(two) and two >= plain - 1e-3
   }
 }
@@ -765,7 +743,7 @@ test "a third group has to beat two plain curves, even if the runts all read the
 
   var plain = [runts, growers].map(part => plain_group(part, weights.size))
   plain[0].spread_mg = max(plain[0].spread_mg, 500.0)
-  two = model.odds(plain, weights, fair_net, 1_000.0).sum(each => each.total().ln())
+  two = model.log_likelihood(model.odds(plain, weights, fair_net, 1_000.0))
   expect analysis.evidence.log_likelihoods[2] is some(three)
     and three - two > 1.5 * F64(weights.size).ln()
 }
@@ -802,7 +780,7 @@ fn expect_true_groups_do_no_better(seed: u64) {
   var truth = parts.map(part => plain_group(part, weights.size))
   for edit group in truth { group.spread_mg = max(group.spread_mg, 250.0) }
 
-  score = model.odds(truth, weights, fair_net, 500.0).sum(each => each.total().ln())
+  score = model.log_likelihood(model.odds(truth, weights, fair_net, 500.0))
   owed = F64(3 - analysis.groups.size) * analysis.evidence.penalty
   expect analysis.evidence.log_likelihoods[analysis.groups.size - 1] is some(chosen)
     and chosen >= score - owed - 1e-3
@@ -949,10 +927,6 @@ test "five scattered shrimp in a small sample are too many strays, even through 
   expect analyze(weights, gram_pond()) fails :too_many_strays(5)
 }
 
-fn believing(grams: Int) -> Pond {
-  Pond { ..gram_pond(), heaviest_believed_mg: Milligrams(grams * 1_000) }
-}
-
 // Returns the answer with so many more shrimp after its own, which were set aside.
 fn with_set_aside(analysis: Analysis, count: Size) -> Analysis {
   stray = Membership { group: analysis.groups.size - 1, confidence: 0.0, is_stray: true }
@@ -962,12 +936,12 @@ fn with_set_aside(analysis: Analysis, count: Size) -> Analysis {
 test "three lost decimal points add nothing to the harvest, if the farm doesn't believe them" {
   weights = even_sample + in_grams([140, 150, 160])
   analysis = analyze(weights, believing(60))
-  expect kilograms(analysis).round() == 1_500.0
-  expect analysis.grades.map(grade => grade.count) == [14, 99_972, 14]
+  expect kilograms(analysis.grades).round() == 1_500.0
+  expect counts_of(analysis.grades) == [14, 99_972, 14]
   expect analysis.evidence.penalty == 1.5 * F64(97).ln()
   expect analysis == with_set_aside(analyze(even_sample, gram_pond()), 3)
 
-  expect kilograms(analyze(weights, gram_pond())).round() == 1_905.0
+  expect kilograms(analyze(weights, gram_pond()).grades).round() == 1_905.0
 }
 
 // The limit is at or just above the heaviest real weight. The others come anywhere in the sample,
@@ -1064,14 +1038,6 @@ test "too many set aside comes after faults in the net and the limits, and befor
   expect analyze(weights, Pond { ..record, grade_limits_mg: [9, 8] }) fails :limits_out_of_order(1)
 }
 
-// Returns each group as the small caller rounds it.
-fn summaries(analysis: Analysis) -> List<Text> {
-  analysis.groups.map(group => {
-    (mean, spread) = (group.mean_mg / 1_000.0, group.spread_mg / 1_000.0)
-    "{mean.to_fixed(1)} ± {spread.to_fixed(1)} g, {(100.0 * group.share).to_fixed(1)}%"
-  })
-}
-
 // Returns whether each group is hard to catch, and whether it's too narrow.
 fn warnings(analysis: Analysis) -> List<(Bool, Bool)> {
   analysis.groups.map(group => (group.is_hard_to_catch, group.is_too_narrow))
@@ -1079,14 +1045,12 @@ fn warnings(analysis: Analysis) -> List<(Bool, Bool)> {
 
 test "an even pond gets no warning" {
   analysis = analyze(even_sample, gram_pond())
-  expect summaries(analysis) == ["15.0 ± 1.4 g, 100.0%"]
-  expect warnings(analysis) == [(false, false)]
+  expect summary(as_joint(analysis)) == ["15.00 ± 1.38 g, 100.0%"]
 }
 
 test "runts that the net mostly misses are hard to catch" {
   analysis = analyze(even_sample + few_runts, gram_pond(ramp(6, 0.0, 7)))
-  expect summaries(analysis) == ["6.0 ± 1.3 g, 22.7%", "15.0 ± 1.4 g, 77.3%"]
-  expect warnings(analysis) == [(true, false), (false, false)]
+  expect summary(as_joint(analysis)) == ["6.00 ± 1.26 g, 22.7%, hard", "15.00 ± 1.38 g, 77.3%"]
 }
 
 test "a chance of a tenth gets no warning, and one under it does" {
@@ -1097,8 +1061,7 @@ test "a chance of a tenth gets no warning, and one under it does" {
 
 test "runts that nearly all read the same are too narrow for the scale" {
   analysis = analyze(even_sample + tally([(28, 3), (2, 4)]), gram_pond())
-  expect summaries(analysis) == ["3.1 ± 0.5 g, 23.6%", "15.0 ± 1.4 g, 76.4%"]
-  expect warnings(analysis) == [(false, true), (false, false)]
+  expect summary(as_joint(analysis)) == ["3.07 ± 0.50 g, 23.6%, narrow", "15.00 ± 1.38 g, 76.4%"]
 }
 
 // The net may rise, fall or dip anywhere across the groups, and the runts may span a step or
@@ -1131,23 +1094,8 @@ test "a group that's held at 3% of its mean gets no warning" {
   expect warnings(analysis) == [(false, false)]
 }
 
-// Returns a few catches from one pond. Some are empty, or share a net, or aren't linked.
-fn simulated_catches(seed: u64) -> (List<Catch>, PondFacts) {
-  var rng = random.new(seed), catches = List<Catch>()
-  cohorts = [even_pond, split_pond, three_way_pond][rng.below(3)]
-  step = [Milligrams(250), 1_000][rng.below(2)]
-  nets = [fair_net, example_net, slow_net, ramp(11, 0.0, 13), sieve(1, 10, 0.02), sieve(9, 15, 0.0)]
-  for size in [25, 15, [0, 1, 20][rng.below(3)], 2][..2 + rng.below(3)] {
-    net = nets[rng.below(6)]
-    catches.push(Catch { weights_mg: cast(cohorts, net, size, u64(rng.below(1 << 40)), step), net })
-  }
-
-  if rng.chance(0.2) { catches.push(Catch { weights_mg: [200_000], net: slow_net }) }
-  (catches, pond(fair_net, step).facts())
-}
-
 fn model_score(groups: [Group], catches: [Catch], record: PondFacts) -> F64 {
-  model.joint_odds(groups, catches, F64(record.scale_step_mg)).sum(each => each.total().ln())
+  model.log_likelihood(model.joint_odds(groups, catches, F64(record.scale_step_mg)))
 }
 
 test "linked catches get an answer that keeps the rules and that the model agrees with" (

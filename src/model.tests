@@ -47,6 +47,8 @@ pub data Odds { groups: List<F64>, stray: F64 }
 
 pub fn Odds.total(self) -> F64 { @groups.sum() + @stray }
 
+pub fn log_likelihood(shrimp: [Odds]) -> F64 { shrimp.sum(each => each.total().ln()) }
+
 pub fn odds(groups: [Group], weights: [Milligrams], net: [NetPoint], step: F64) -> List<Odds> {
   odds_among(weights, groups, weights, net, step)
 }

@@ -91,6 +91,15 @@ pub const even_sample: List<Milligrams> =
 
 pub const few_runts: List<Milligrams> = tally([(1, 6), (6, 7), (2, 8), (1, 9)])
 
+pub const forty_runts: List<Milligrams> = tally([(10, 4), (20, 5), (10, 6)])
+pub const ten_growers: List<Milligrams> = tally([(1, 13), (2, 14), (4, 15), (2, 16), (1, 17)])
+
+pub const sixty_growers: List<Milligrams> =
+  tally([(2, 12), (6, 13), (13, 14), (18, 15), (13, 16), (6, 17), (2, 18)])
+
+// These 100 are two groups, of 5 g and 15 g.
+pub const split_sample: List<Milligrams> = forty_runts + sixty_growers
+
 // Works out a net's chance from its points, with none of the library's code.
 pub fn plain_chance(net: [NetPoint], weight: F64) -> F64 {
   after = net.find_where(point => F64(point.weight_mg) > weight) else net.size

@@ -580,7 +580,7 @@ pub spec fn is_too_many(stray_count: Int, weighed: Int) -> Bool {
   stray_count > 4 and 10 * stray_count > weighed
 }
 
-fn supported_fit(sample: Sample) -> (Mixture, Evidence) fails Problem {
+pub fn supported_fit(sample: Sample) -> (Mixture, Evidence) fails Problem {
   claim if fails problem {
     problem is :no_fit
       or (problem is :one_reading and sample.is_mostly_one_reading())

@@ -6,136 +6,16 @@ import ./src/ponds {
   typical_cast,
 }
 import ./tests/helpers/answers { as_joint, counts_of, kilograms, summary }
-import ./tests/helpers/records { believing, caught, gram_pond, pond, simulated, simulated_catches }
+import ./tests/helpers/excuses {
+  answer_unless_excused, is_excused, is_jointly_excused, joint_answer_unless_excused,
+}
+import ./tests/helpers/records {
+  believing, gram_pond, pond, rising_limits, seed_of_tied_runts, simulated, simulated_catches,
+}
+import ./tests/helpers/rules { expect_answer, expect_joint_rules, expect_rules }
 
 fn means(analysis: Analysis) -> List<F64> {
   analysis.groups.map(group => (group.mean_mg / 1_000.0).round())
-}
-
-fn expect_rules(weights: [Milligrams], record: Pond, analysis: Analysis) {
-  expect_joint_rules([caught(weights, record.net)], record.facts(), as_joint(analysis))
-}
-
-// The rules of NOTES.md that can be read off one answer.
-fn expect_joint_rules(catches: [Catch], record: PondFacts, analysis: JointAnalysis) {
-  (weights, said) = (catches.flat_map(haul => haul.weights_mg), analysis.shrimp.flatten())
-  expect model.are_all_linked(catches)
-  expect analysis.grades.sum(grade => grade.count) == record.population
-  expect analysis.grades.all(grade => grade.count >= 0 and grade.kilograms.is_finite())
-  expect analysis.groups.sum(group => group.share).is_near(1.0, 1e-12)
-  expect analysis.groups.map(group => group.mean_mg).is_sorted()
-  expect analysis.shrimp.map(each => each.size) == catches.map(haul => haul.weights_mg.size)
-  expect said.all(shrimp => 0.0 <= shrimp.confidence <= 1.0)
-  expect said.count(shrimp => shrimp.is_stray) <= max(4, weights.size / 10)
-
-  near = Set.of(model.near(weights))
-  for at, shrimp in said { expect shrimp.is_stray or near.has(weights[at]) }
-
-  fits = analysis.evidence.log_likelihoods
-  chosen = fits[analysis.groups.size - 1] else panic("the chosen fit is in the evidence")
-  for at, group in analysis.groups {
-    var members = List<Milligrams>()
-    for position, shrimp in said {
-      if shrimp.group == at and not shrimp.is_stray { members.push(weights[position]) }
-    }
-
-    var nets = List<List<NetPoint>>()
-    for position, haul in catches {
-      if analysis.shrimp[position].any(shrimp => shrimp.group == at and not shrimp.is_stray) {
-        nets.push(haul.net)
-      }
-    }
-
-    expect members.size >= 3 and Set.of(members).size >= 2
-    expect group.spread_mg >= max(0.5 * F64(record.scale_step_mg), 0.03 * group.mean_mg)
-    expect group.is_hard_to_catch == model.is_hard_to_catch(group, nets)
-    expect group.is_too_narrow == (2.0 * group.spread_mg == F64(record.scale_step_mg))
-    extra = analysis.groups.size - 1 - at
-    if extra > 0 and fits[at] is some(simpler) {
-      expect chosen - simpler > F64(extra) * 1.5 * F64(weights.size).ln()
-    }
-  }
-}
-
-// This is the only excuse for `one_reading`: over half of the shrimp read the same, and none but a
-// far one reads within a step of them.
-fn has_lone_majority(weights: [Milligrams], step: Milligrams) -> Bool {
-  weights.any(common => {
-    2 * weights.count(weight => weight == common) > weights.size
-      and not model.near(weights).any(weight => 0 < (Int(weight) - Int(common)).abs() <= step)
-  })
-}
-
-// This is one excuse for `flat_group`: enough shrimp for a group read that, and none but a far one
-// reads within a step of them.
-fn has_lone_tie(weights: [Milligrams], reading: u32, step: Milligrams) -> Bool {
-  weights.count(weight => weight == reading) >= 3
-    and not model.near(weights).any(weight => 0 < (Int(weight) - Int(reading)).abs() <= step)
-}
-
-// The only other is the rule itself. A fit's only fault is a group that all reads this. Once each
-// has paid for its groups, it beats the fit that would be returned by more than a penalty, or it
-// has fewer groups and does no worse.
-fn meets_flat_rule(sample: Sample, reading: u32) -> Bool {
-  fits = all_fits(sample)
-  penalty = 1.5 * F64(sample.weights.size).ln()
-  sound = fits.filter_map(found => found.best)
-  returned = sound.max_by(fit => after_paying(fit, penalty)) else return false
-  fits.any(found => {
-    flat = found.flat else return false
-    lead = after_paying(flat.fit, penalty) - after_paying(returned, penalty)
-    is_only_flat(flat.fit, sample, reading)
-      and (lead > penalty or (lead >= 0.0 and flat.fit.curves.size < returned.curves.size))
-  })
-}
-
-fn after_paying(fit: Mixture, penalty: F64) -> F64 {
-  fit.log_likelihood - F64(fit.curves.size) * penalty
-}
-
-// Every group has enough shrimp, and one has no reading but this.
-fn is_only_flat(fit: Mixture, sample: Sample, reading: u32) -> Bool {
-  var members = List.filled(fit.curves.size, List<Milligrams>())
-  for shrimp in sample.shrimp {
-    said = fit.membership(shrimp, sample)
-    if not said.is_stray { members[said.group].push(shrimp.weight) }
-  }
-
-  members.all(group => group.size >= 3)
-    and members.any(group => group.all(weight => weight == reading))
-}
-
-// Returns how many shrimp the chosen fit marks, whether or not that's too many for an answer.
-fn strays_in_fit(sample: Sample) -> Int {
-  (fit, _) = supported_fit(sample)
-  sample.shrimp.count(shrimp => fit.membership(shrimp, sample).is_stray)
-}
-
-fn is_excused(problem: Problem, weights: [Milligrams], record: Pond) -> Bool {
-  is_jointly_excused(problem, [Catch { weights_mg: weights, net: record.net }], record.facts())
-}
-
-fn is_jointly_excused(problem: Problem, catches: [Catch], record: PondFacts) -> Bool {
-  weights = catches.flat_map(haul => haul.weights_mg)
-  match problem {
-    :step_too_large(step) =>
-      step == record.scale_step_mg and weights.sorted()[weights.size / 2] < step
-    :one_reading => has_lone_majority(weights, record.scale_step_mg)
-    :flat_group(reading) => has_lone_tie(weights, reading, record.scale_step_mg)
-      or meets_flat_rule(sample_of(catches, record), reading)
-    :too_many_strays(count) =>
-      count > max(4, weights.size / 10) and count == strays_in_fit(sample_of(catches, record))
-    else => false
-  }
-}
-
-fn expect_answer(weights: [Milligrams], record: Pond) {
-  analysis = analyze(weights, record) catch problem {
-    expect is_excused(problem, weights, record)
-    return
-  }
-
-  expect_rules(weights, record, analysis)
 }
 
 test "an even pond has one group, through any net and on any scale" {
@@ -260,11 +140,7 @@ test "far weights at either end are strays, and hardly move the curves" (seed: u
 
   for _ in 0..rng.below(3) { far.push((sorted[0] - 1) / u32(3 + rng.below(3))) }
 
-  analysis = analyze(far + real, record) catch problem {
-    expect is_excused(problem, far + real, record)
-    return
-  }
-
+  analysis = answer_unless_excused(far + real, record) else return
   expect analysis.shrimp[..far.size].all(shrimp => shrimp.is_stray)
   expect_rules(far + real, record, analysis)
 
@@ -592,7 +468,7 @@ test "a light weight isn't set aside if that would leave too few for a group" {
 
 fn expect_model_agrees(seed: u64) {
   (weights, record) = simulated(seed)
-  analysis = analyze(weights, record)
+  analysis = answer_unless_excused(weights, record) else return
   odds = model.odds(analysis.groups, weights, record.net, F64(record.scale_step_mg))
 
   chosen = analysis.evidence.log_likelihoods[analysis.groups.size - 1]
@@ -618,7 +494,12 @@ test "the log-likelihood and each shrimp's group follow from the groups that are
 test "the model agrees about a slip that's lighter than half a step" {
   (weights, record) = simulated(59_401)
   expect (weights[0], record.scale_step_mg) == (400, 1_000)
+  expect analyze(weights, record) succeeds
   expect_model_agrees(59_401)
+}
+
+test "the model isn't asked about a simulated sample that's rightly refused" {
+  expect_model_agrees(seed_of_tied_runts)
 }
 
 // Returns the group that has the mean and standard deviation of part of a fair sample.
@@ -665,11 +546,7 @@ test "the log-likelihood that a second group has to beat is no worse than with t
   for weight in runts_and_a_near_split { weights.push(weight + 1_000 * u32(rng.below(3)) - 1_000) }
 
   record = gram_pond(ramp(2, 0.0, 9))
-  analysis = analyze(weights, record) catch problem {
-    expect is_excused(problem, weights, record)
-    return
-  }
-
+  analysis = answer_unless_excused(weights, record) else return
   if analysis.groups.size != 2 { return }
 
   var members = List<Milligrams>()
@@ -701,11 +578,7 @@ test "the log-likelihood that a third group has to beat is no worse than with tw
     weights += cast([Cohort { share: 1.0, mean, spread }], fair_net, size, seed +% u64(at))
   }
 
-  analysis = analyze(weights, pond(fair_net)) catch problem {
-    expect is_excused(problem, weights, pond(fair_net))
-    return
-  }
-
+  analysis = answer_unless_excused(weights, pond(fair_net)) else return
   if analysis.groups.size < 3 { return }
   for alone in [0, 2] {
     var parts = [List<Milligrams>(), List<Milligrams>()]
@@ -733,11 +606,7 @@ test "a third group has to beat two plain curves, even if the runts all read the
 
   weights = runts + growers
 
-  analysis = analyze(weights, gram_pond()) catch problem {
-    expect is_excused(problem, weights, gram_pond())
-    return
-  }
-
+  analysis = answer_unless_excused(weights, gram_pond()) else return
   expect analysis.groups.size >= 2
   if analysis.groups.size == 2 { return }
 
@@ -769,10 +638,7 @@ fn expect_true_groups_do_no_better(seed: u64) {
   }
 
   (weights, record) = (parts.flatten(), pond(fair_net, 500))
-  analysis = analyze(weights, record) catch problem {
-    expect is_excused(problem, weights, record)
-    return
-  }
+  analysis = answer_unless_excused(weights, record) else return
 
   // If all but one of a true group read the same, its best curve may be flat, and be thrown out.
   if parts.any(part => part.any(common => part.count(weight => weight != common) <= 1)) { return }
@@ -871,14 +737,10 @@ test "a group that spans only a few readings is the true one, whichever way the 
   expect group.spread_mg.is_near(1_000.0 * truth.spread, 25.0)
 }
 
-test "each grade's count and weight follow from the groups that are returned" (
-  seed: u64,
-  limits: [u8; 3],
-) {
-  set_time_limit(120s)
+fn expect_grades_follow(seed: u64, limits: [u8]) {
   (weights, usual) = simulated(seed)
-  rising = Set.of(limits).keys().sorted().map(limit => Milligrams(u32(limit) * 120 + 1))
-  analysis = analyze(weights, Pond { ..usual, grade_limits_mg: rising })
+  rising = rising_limits(limits)
+  analysis = answer_unless_excused(weights, Pond { ..usual, grade_limits_mg: rising }) else return
 
   edges = [0.0] + rising.map(limit => F64(limit)) + [model.top_mg]
   for at, grade in analysis.grades {
@@ -889,6 +751,18 @@ test "each grade's count and weight follow from the groups that are returned" (
     expected = if grade.count == 0 { 0.0 } else { F64(grade.count) * weight / share }
     expect grade.kilograms.is_near(expected, 1e-4 * expected)
   }
+}
+
+test "each grade's count and weight follow from the groups that are returned" (
+  seed: u64,
+  limits: [u8; 3],
+) {
+  set_time_limit(120s)
+  expect_grades_follow(seed, limits)
+}
+
+test "a simulated sample that's rightly refused has no grades to check" {
+  expect_grades_follow(seed_of_tied_runts, [50, 100, 150])
 }
 
 // Only a start on the simpler fit's strays finds these.
@@ -991,10 +865,9 @@ test "weights above the farm's limit change nothing, unless there are too many s
 }
 
 test "weights above the farm's limit don't change a refusal for runts that tie" {
-  seed: u64 = 6_018_422_980_550_535_596
-  (weights, record) = simulated(seed)
+  (weights, record) = simulated(seed_of_tied_runts)
   expect analyze(weights, record) fails :flat_group(6_000)
-  expect_set_aside_changes_nothing(each(0, 3), 0, seed)
+  expect_set_aside_changes_nothing(each(0, 3), 0, seed_of_tied_runts)
 }
 
 test "a weight at the farm's limit is believed, and one above it isn't" {
@@ -1108,11 +981,7 @@ test "linked catches get an answer that keeps the rules and that the model agree
     return
   }
 
-  analysis = analyze_catches(catches, record) catch refusal {
-    expect refusal is :overall(problem) and is_jointly_excused(problem, catches, record)
-    return
-  }
-
+  analysis = joint_answer_unless_excused(catches, record) else return
   expect_joint_rules(catches, record, analysis)
   odds = model.joint_odds(analysis.groups, catches, F64(record.scale_step_mg))
   expect_odds(
@@ -1158,7 +1027,7 @@ test "a smallest lot moves shrimp down as the model says, and changes nothing el
   set_time_limit(120s)
   (large, usual) = simulated_catches(seed)
   catches = large.map(haul => Catch { ..haul, weights_mg: haul.weights_mg.first_items(6) })
-  rising = Set.of(limits).keys().sorted().map(limit => Milligrams(u32(limit) * 120 + 1))
+  rising = rising_limits(limits)
   record = PondFacts { ..usual, grade_limits_mg: rising, population: picks[0] }
   smallest_lot = 1 + Int(picks[1]) / 4
 

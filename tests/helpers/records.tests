@@ -34,7 +34,7 @@ pub const coarse_catch: Catch = caught(even_sample, wide_mesh)
 pub const fair_catch: Catch = caught(split_sample, fair_net)
 
 // Returns a sample and its record, from one of several ponds, nets and scales. Some have a slip
-// or a giant.
+// or a giant, and a very few are refused.
 pub fn simulated(seed: u64) -> (List<Milligrams>, Pond) {
   var rng = random.new(seed)
   cohorts = [even_pond, split_pond, three_way_pond][rng.below(3)]
@@ -45,6 +45,9 @@ pub fn simulated(seed: u64) -> (List<Milligrams>, Pond) {
   if rng.chance(0.3) { weights[1] *= 100 }
   (weights, pond(net, step))
 }
+
+// This seed's sample is refused, since its runts all read the same.
+pub const seed_of_tied_runts: u64 = 6_018_422_980_550_535_596
 
 // Returns a few catches from one pond. Some are empty, or share a net, or aren't linked.
 pub fn simulated_catches(seed: u64) -> (List<Catch>, PondFacts) {
@@ -59,4 +62,9 @@ pub fn simulated_catches(seed: u64) -> (List<Catch>, PondFacts) {
 
   if rng.chance(0.2) { catches.push(Catch { weights_mg: [200_000], net: slow_net }) }
   (catches, pond(fair_net, step).facts())
+}
+
+// Turns generated numbers into grade limits that span the simulated ponds.
+pub fn rising_limits(picks: [u8]) -> List<Milligrams> {
+  Set.of(picks).keys().sorted().map(pick => Milligrams(u32(pick) * 120 + 1))
 }

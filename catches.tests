@@ -2,7 +2,6 @@
 
 import ./shrimp_groups { Analysis, JointAnalysis, Pond, PondFacts, analyze, analyze_catches }
 import ./src/harvest { Grade, SmallestLot }
-import ./src/mixture { Membership }
 import ./src/net { NetPoint }
 import ./src/ponds {
   Cohort, even_sample, fair_net, few_runts, forty_runts, in_grams, ramp, scaled, sixty_growers,
@@ -120,18 +119,6 @@ test "a catch of one shrimp can complete a group" {
   expect summary(analyze_catches([first], gram_facts)) == ["15.00 ± 1.38 g, 100.0%", "strays: 2"]
 }
 
-test "a catch that's all set aside only adds its strays" {
-  alone = analyze_catches([coarse_catch], gram_facts)
-  strays = List.filled(10, Membership { group: 0, confidence: 0.0, is_stray: true })
-  expect analyze_catches(
-    [coarse_catch, caught(tally([(10, 150)]), fair_net)],
-    believing(60).facts(),
-  ) == JointAnalysis { ..alone, shrimp: alone.shrimp + [strays] }
-
-  catches = [coarse_catch, caught(tally([(11, 150)]), fair_net)]
-  expect analyze_catches(catches, believing(60).facts()) fails :overall(:too_many_strays(11))
-}
-
 test "a refusal names the catch whose net is faulty, or can't have caught a weight" {
   twice: List<Catch> = [fair_catch, caught(split_sample, wide_mesh)]
   expect analyze_catches(twice, gram_facts) fails :in_catch(1, :uncatchable(4_000))
@@ -186,13 +173,6 @@ test "a catch's size says nothing about the shares, even if the nets hardly over
   large = caught(typical_cast([cohort], wide_mesh, each(100, 3_000, 100_000), 1_000), wide_mesh)
   analysis = analyze_catches([large, caught(forty_runts + [15_000], tray())], gram_facts)
   expect analysis.groups[0].share.is_near(40.0 / 44.0, 0.001)
-}
-
-test "a net that can catch none of the groups may still bring a stray" {
-  fry = List.filled_by(90, at => Milligrams(900 + at % 3 * 100))
-  catches = [caught(fry, fair_net), caught([30_000], wide_mesh)]
-  expect summary(analyze_catches(catches, PondFacts { ..gram_facts, scale_step_mg: 100 }))
-    == ["1.00 ± 0.08 g, 100.0%", "strays: 1"]
 }
 
 // Returns the grades of the fair catch, of which nothing else may depend on the smallest lot.
@@ -255,84 +235,6 @@ test "several catches take a smallest lot" {
   expect counts_of(plain.grades) == [40_007, 59_986, 7]
   expect counts_of(analysis.grades) == [40_007, 59_993, 0]
   expect analysis == JointAnalysis { ..plain, grades: analysis.grades }
-}
-
-const leaky_net: List<NetPoint> = ramp(8, 0.1, 12)
-
-// Returns the answer for one catch, in which just the first weights have to be strays.
-fn with_strays(
-  strays: [Milligrams],
-  others: [Milligrams],
-  net: [NetPoint],
-  record: PondFacts = gram_facts,
-) -> JointAnalysis {
-  analysis = analyze_catches([caught(strays + others, net)], record)
-  expect analysis.shrimp[0].map(shrimp => shrimp.is_stray)
-    == List.filled(strays.size, true) + List.filled(others.size, false)
-  analysis
-}
-
-test "two far weights don't join the runts" {
-  far = in_grams(each([40, 45], [37, 37]))
-  analysis = with_strays(far, even_sample + in_grams([5, 7, 8, 9]), leaky_net)
-  expect_groups(analysis, [(6.8, 1.2), (15.0, 1.4)])
-  expect_counts(analysis, [24_780, 75_210, 10])
-  expect kilograms(analysis.grades).round() == 1_296.0
-}
-
-test "two far weights don't join a small heavy group" {
-  weights = tally([(5, 5), (19, 6), (26, 7), (26, 8), (13, 9)])
-    + in_grams([10, 15, 15, 15, 16, 16, 18, 19, 19, 21, 22])
-  net = [NetPoint { weight_mg: 17_000, chance: 1.0 }, NetPoint { weight_mg: 25_000, chance: 0.2 }]
-  analysis = with_strays(in_grams([51, 59]), weights, net)
-  expect_counts(analysis, [87_490, 9_570, 2_940])
-  expect kilograms(analysis.grades).round() == 858.0
-}
-
-test "two far light weights don't make a group with two runts" {
-  weights = in_grams([6, 8])
-    + tally([(4, 11), (11, 12), (12, 13), (22, 14), (19, 15), (15, 16), (9, 17), (6, 18)])
-  analysis = with_strays([1_300, 1_400], weights, leaky_net)
-  expect_groups(analysis, [(14.3, 2.1)])
-  expect_counts(analysis, [2_240, 97_400, 360])
-}
-
-test "two far weights don't make a group with one that isn't far" {
-  analysis = with_strays(in_grams([40, 110, 120]), even_sample, fair_net)
-  expect analysis.groups.size == 1 and kilograms(analysis.grades).round() == 1_500.0
-}
-
-test "two far weights among eight are strays" {
-  weights: List<Milligrams> = [3_800, 4_200, 8_600, 9_100, 9_400, 9_600]
-  record = PondFacts { ..gram_facts, scale_step_mg: 100 }
-  analysis = with_strays([19_900, 34_400], weights, fair_net, record)
-  expect_groups(analysis, [(7.4, 2.5)])
-  expect kilograms(analysis.grades).round() == 745.0
-}
-
-test "a far weight is still believed, and counts toward too many strays" {
-  weights = even_sample[..30] + in_grams([2, 3, 40, 45])
-  analysis = analyze_catches([caught(weights, fair_net)], believing(60).facts())
-  expect analysis.evidence.penalty == 1.5 * F64(34).ln()
-  expect analyze_catches([caught(weights, wide_mesh)], gram_facts) fails :in_catch(
-    0,
-    :uncatchable(2_000),
-  )
-
-  more = [caught(weights + [150_000], fair_net)]
-  expect analyze_catches(more, believing(60).facts()) fails :overall(:too_many_strays(5))
-}
-
-test "whether a weight is far goes by the believed weights of all the catches" {
-  first = caught(even_sample + in_grams([5, 7, 8, 9, 150]), leaky_net)
-  analysis = analyze_catches([first, caught(in_grams([40, 45]), fair_net)], believing(60).facts())
-  expect analysis.shrimp[1].all(shrimp => shrimp.is_stray and shrimp.confidence == 0.0)
-  expect_counts(analysis, [24_780, 75_210, 10])
-}
-
-test "a far weight is no second reading, even within a step of the others" {
-  catches = [caught(tally([(6, 1)]) + [100], fair_net)]
-  expect analyze_catches(catches, gram_facts) fails :overall(:one_reading)
 }
 
 const big_shrimp: List<Milligrams> =

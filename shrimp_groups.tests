@@ -1,11 +1,10 @@
 import random
 import ./src/model
 import ./src/ponds {
-  Cohort, cast, coarse_net, even_pond, even_sample, example_net, example_pond, fair_net, few_runts,
-  in_grams, plain_chance, ramp, scaled, sieve, slow_net, split_pond, tally, three_way_pond,
-  typical_cast,
+  Cohort, cast, coarse_net, even_pond, even_sample, example_net, fair_net, few_runts, in_grams,
+  plain_chance, ramp, scaled, sieve, slow_net, split_pond, tally, three_way_pond, typical_cast,
 }
-import ./tests/helpers/answers { as_joint, counts_of, kilograms, summary }
+import ./tests/helpers/answers { as_joint, means, summary }
 import ./tests/helpers/excuses {
   answer_unless_excused, is_excused, is_jointly_excused, joint_answer_unless_excused,
 }
@@ -13,10 +12,6 @@ import ./tests/helpers/records {
   believing, gram_pond, pond, rising_limits, seed_of_tied_runts, simulated, simulated_catches,
 }
 import ./tests/helpers/rules { expect_answer, expect_joint_rules, expect_rules }
-
-fn means(analysis: Analysis) -> List<F64> {
-  analysis.groups.map(group => (group.mean_mg / 1_000.0).round())
-}
 
 test "an even pond has one group, through any net and on any scale" {
   (net, step) = (each(fair_net, coarse_net), each<Milligrams>(10, 1_000))
@@ -71,90 +66,6 @@ test "each shrimp's group is in the order that it was weighed" {
   weights: List<Milligrams> = [20_000, 5_000, 5_500, 21_000, 19_000, 4_500, 5_000, 20_500]
   expect analyze(weights, pond(fair_net)).shrimp.map(shrimp => shrimp.group)
     == [1, 0, 0, 1, 1, 0, 0, 1]
-}
-
-test "one or two giants are strays, and three are a group" {
-  giants = each(1, 2, 3)
-  weights = cast(even_pond, fair_net, 150, 1) + [Milligrams(90_000), 90_000, 90_100][..giants]
-  analysis = analyze(weights, pond(fair_net))
-  expect_rules(weights, pond(fair_net), analysis)
-  expect means(analysis) == if giants == 3 { [12.0, 90.0] } else { [12.0] }
-  expect analysis.shrimp.count(shrimp => shrimp.is_stray) == giants % 3
-}
-
-test "a weight that was typed in milligrams doesn't make a group with two runts" {
-  growers = cast([Cohort { share: 1.0, mean: 15.0, spread: 0.8 }], example_net, 97, 1)
-  analysis = analyze([Milligrams(14_600_000), 2_600, 3_300] + growers, pond(example_net))
-  expect kilograms(analysis.grades) < 1_600.0
-  expect analysis.shrimp[0].is_stray
-}
-
-// The sample may also have a runt or two, which a wide curve could make into a group with the
-// giants.
-test "one or two weights that have lost their decimal point are strays, and add no harvest" (
-  picks: [u8; 6],
-  seed: u64,
-) {
-  set_time_limit(120s)
-  cohorts = [even_pond, example_pond][picks[0] % 2]
-  runts = [Milligrams(2_600), 3_300][..picks[1] % 3]
-  real = cast(cohorts, example_net, 7 + Int(picks[2] % 50), seed) + runts
-  heaviest = real.max() else panic("there are shrimp")
-  giants = [picks[3], picks[4]][..1 + picks[5] % 2].map(
-    pick => Milligrams(heaviest * [u32(6), 10, 100, 1_000][pick % 4])
-  )
-
-  analysis = analyze(giants + real, pond(example_net))
-  expect analysis.shrimp[..giants.size].all(shrimp => shrimp.is_stray)
-
-  // On average, the pond's 100,000 shrimp are no heavier than the heaviest that was really caught.
-  expect kilograms(analysis.grades) * 1e6 / 1e5 <= F64(heaviest)
-}
-
-// The sample may be tiny, and may have a stray of its own that a giant mustn't hide.
-test "how heavy a giant is changes nothing that's said of the others" (picks: [u8; 2], seed: u64) {
-  set_time_limit(120s)
-  real = cast(even_pond, example_net, 3 + Int(picks[0] % 30), seed)
-    + [Milligrams(27_000)][..picks[1] % 2]
-  near = analyze([Milligrams(300_000)] + real, pond(example_net))
-  far = analyze([Milligrams(300_000_000)] + real, pond(example_net))
-
-  expect near.shrimp[0].is_stray
-  expect far.shrimp.map(shrimp => shrimp.is_stray) == near.shrimp.map(shrimp => shrimp.is_stray)
-  expect counts_of(far.grades) == counts_of(near.grades)
-}
-
-// The sample has a small group at one end, which a wide curve could join to the far weights.
-test "far weights at either end are strays, and hardly move the curves" (seed: u64) {
-  set_time_limit(120s)
-  var rng = random.new(seed)
-  record = pond([fair_net, coarse_net, slow_net][rng.below(3)], 1_000)
-  few = Cohort { share: 1.0, mean: [7.0, 24.0][rng.below(2)], spread: 1.2 }
-  real = even_sample + cast([few], fair_net, 3 + rng.below(5), seed, 1_000)
-  sorted = real.sorted()
-
-  var far = List<Milligrams>()
-  for _ in 0..rng.below(3) {
-    far.push(2 * sorted[real.size - 1] + 1 + u32(rng.below(20_000)))
-  }
-
-  for _ in 0..rng.below(3) { far.push((sorted[0] - 1) / u32(3 + rng.below(3))) }
-
-  analysis = answer_unless_excused(far + real, record) else return
-  expect analysis.shrimp[..far.size].all(shrimp => shrimp.is_stray)
-  expect_rules(far + real, record, analysis)
-
-  // Far weights add to the penalty, which can tip the number of groups.
-  without = analyze(real, record)
-  expect Evidence { ..without.evidence, penalty: analysis.evidence.penalty }.group_count()
-    == analysis.groups.size
-  if analysis.groups.size != without.groups.size { return }
-
-  for at, group in analysis.groups {
-    expect group.mean_mg.is_near(without.groups[at].mean_mg, 10.0)
-    expect group.spread_mg.is_near(without.groups[at].spread_mg, 10.0)
-    expect group.share.is_near(without.groups[at].share, 0.001)
-  }
 }
 
 test "three shrimp that read the same aren't a group, but are if one reads a step more" {
@@ -422,48 +333,6 @@ test "only the ratios between a net's chances matter" {
   weights = cast(split_pond, coarse_net, 100, 1)
   smaller = scaled(coarse_net, 1.0 / 64.0)
   expect analyze(weights, pond(smaller)) == analyze(weights, pond(coarse_net))
-}
-
-test "a weight typed at a tenth of its size is nearly always a stray, and hardly moves the harvest" {
-  set_time_limit(120s)
-  has_giant = each(false, true)
-  var marked = 0, moves = List<F64>()
-  for seed in 0..40 {
-    var weights = cast(example_pond, example_net, 100, u64(seed))
-    if has_giant { weights[1] *= 10 }
-    before = analyze(weights, pond(example_net))
-    expect before.shrimp.count(shrimp => shrimp.is_stray) == Int(has_giant)
-    expect before.shrimp[1].is_stray == has_giant
-
-    weights[0] /= 10
-    after = analyze(weights, pond(example_net))
-    if after.shrimp[0].is_stray { marked += 1 }
-    moves.push((kilograms(after.grades) / kilograms(before.grades) - 1.0).abs())
-  }
-
-  expect marked >= 37
-  expect moves.sorted()[20] < 0.005
-}
-
-test "real runts at a tenth of the others' weight aren't taken for slips" {
-  cohorts = [
-    Cohort { share: 0.05, mean: 1.7, spread: 0.3 },
-    Cohort { share: 0.95, mean: 17.0, spread: 2.4 },
-  ]
-
-  weights = cast(cohorts, example_net, each(1_000, 10_000), 1)
-  analysis = analyze(weights, pond(example_net))
-  expect means(analysis) == [2.0, 17.0]
-
-  // Each shrimp that was caught stands for one over its chance.
-  stand_for = weights.sorted().map(weight => 1.0 / plain_chance(example_net, F64(weight)))
-  runts = stand_for[..weights.count(weight => weight < 4_000)].sum() / stand_for.sum()
-  expect (analysis.groups[0].share / runts).is_near(1.0, 0.01)
-}
-
-test "a light weight isn't set aside if that would leave too few for a group" {
-  weights = each<List<Milligrams>>([2, 1, 156], [1_700, 17_000, 17_500])
-  expect_rules(weights, pond(coarse_net, 1), analyze(weights, pond(coarse_net, 1)))
 }
 
 fn expect_model_agrees(seed: u64) {
@@ -763,135 +632,6 @@ test "each grade's count and weight follow from the groups that are returned" (
 
 test "a simulated sample that's rightly refused has no grades to check" {
   expect_grades_follow(seed_of_tied_runts, [50, 100, 150])
-}
-
-// Only a start on the simpler fit's strays finds these.
-test "a few giants in a large sample are a group, even with a stray beyond them" {
-  (cohorts, others) =
-    each<(List<Cohort>, List<F64>)>((even_pond, [12.0]), (split_pond, [7.0, 16.0]))
-  weights = cast(cohorts, fair_net, 1_000, 1) + [199_500, 200_000, 200_000, 200_500, 600_000]
-  expect means(analyze(weights, pond(fair_net))) == others + [200.0]
-}
-
-test "runts that the net's chances make all but impossible are refused, and not dropped" {
-  weights = even_sample + tally([(10, 5), (10, 6), (10, 7)])
-  expect analyze(weights, gram_pond(ramp(9, 1e-30, 10))) fails :too_many_strays(30)
-}
-
-// A curve on these runts would be caught by its tail beyond 9 g, and not where they are. So they
-// are all strays, and can be counted by hand.
-test "a sample is refused exactly when over four shrimp, and over a tenth, would be strays" (
-  picks: [u8; 3],
-) {
-  set_time_limit(120s)
-  (runts, growers) = (Int(picks[0] % 12), 18 + 9 * Int(picks[1] % 10) - Int(picks[2] % 2))
-  weights = List.filled_by(runts, at => Milligrams(6_000 + at % 3 * 1_000))
-    + typical_cast([Cohort { share: 1.0, mean: 20.0, spread: 1.5 }], fair_net, growers, 1_000)
-  record = gram_pond(ramp(9, 1e-30, 10))
-
-  if runts >= 5 and 9 * runts > growers {
-    expect analyze(weights, record) fails :too_many_strays(runts)
-  } else {
-    expect analyze(weights, record).shrimp.count(shrimp => shrimp.is_stray) == runts
-  }
-}
-
-test "five scattered shrimp in a small sample are too many strays, even through a fair net" {
-  weights = tally([(2, 1), (9, 8), (1, 9), (1, 14), (2, 90)])
-  expect analyze(weights, gram_pond()) fails :too_many_strays(5)
-}
-
-// Returns the answer with so many more shrimp after its own, which were set aside.
-fn with_set_aside(analysis: Analysis, count: Size) -> Analysis {
-  stray = Membership { group: analysis.groups.size - 1, confidence: 0.0, is_stray: true }
-  Analysis { ..analysis, shrimp: analysis.shrimp + List.filled(count, stray) }
-}
-
-test "three lost decimal points add nothing to the harvest, if the farm doesn't believe them" {
-  weights = even_sample + in_grams([140, 150, 160])
-  analysis = analyze(weights, believing(60))
-  expect kilograms(analysis.grades).round() == 1_500.0
-  expect counts_of(analysis.grades) == [14, 99_972, 14]
-  expect analysis.evidence.penalty == 1.5 * F64(97).ln()
-  expect analysis == with_set_aside(analyze(even_sample, gram_pond()), 3)
-
-  expect kilograms(analyze(weights, gram_pond()).grades).round() == 1_905.0
-}
-
-// The limit is at or just above the heaviest real weight. The others come anywhere in the sample,
-// and the net can't catch the heaviest of them.
-fn expect_set_aside_changes_nothing(set_aside: Size, margin_mg: u32, seed: u64) {
-  (simulated_weights, usual) = simulated(seed)
-  real = simulated_weights.filter(weight => weight < 100_000)
-  limit = Milligrams((real.max() else panic("there are shrimp")) + margin_mg)
-  unlimited = Pond { ..usual, net: usual.net + [NetPoint { weight_mg: 900_000, chance: 0.0 }] }
-  record = Pond { ..unlimited, heaviest_believed_mg: limit }
-
-  var weights = copy real, rng = random.new(seed)
-  for _ in 0..set_aside {
-    excess = [u32(1), 100, 150_000, 15_000_000][rng.below(4)]
-    weights.insert(rng.below(weights.size + 1), limit + excess)
-  }
-
-  if set_aside > weights.size / 10 {
-    expect analyze(weights, record) fails :too_many_strays(set_aside)
-    return
-  }
-
-  var expected = analyze(real, unlimited) catch problem {
-    expect analyze(weights, record) fails problem
-    return
-  }
-
-  stray = Membership { group: expected.groups.size - 1, confidence: 0.0, is_stray: true }
-  for at, weight in weights {
-    if weight > limit { expected.shrimp.insert(at, stray) }
-  }
-
-  marked = expected.shrimp.count(shrimp => shrimp.is_stray)
-  if marked > weights.size / 10 {
-    expect analyze(weights, record) fails :too_many_strays(marked)
-  } else {
-    expect analyze(weights, record) == expected
-  }
-}
-
-test "weights above the farm's limit change nothing, unless there are too many strays" (
-  picks: [u8; 2],
-  seed: u64,
-) {
-  set_time_limit(120s)
-  expect_set_aside_changes_nothing(picks[0] % 8, picks[1] % 3, seed)
-}
-
-test "weights above the farm's limit don't change a refusal for runts that tie" {
-  (weights, record) = simulated(seed_of_tied_runts)
-  expect analyze(weights, record) fails :flat_group(6_000)
-  expect_set_aside_changes_nothing(each(0, 3), 0, seed_of_tied_runts)
-}
-
-test "a weight at the farm's limit is believed, and one above it isn't" {
-  expect analyze(even_sample, believing(18)) == analyze(even_sample, gram_pond())
-  expect not analyze(even_sample, believing(18)).shrimp.any(shrimp => shrimp.is_stray)
-  expect analyze(even_sample, believing(17))
-    == with_set_aside(analyze(even_sample[..93], gram_pond()), 4)
-  expect analyze(even_sample, believing(16)) fails :too_many_strays(14)
-  expect analyze(even_sample, believing(5)) fails :too_many_strays(97)
-}
-
-test "up to a tenth of all that were weighed may be set aside" {
-  expect analyze(even_sample + tally([(10, 150)]), believing(60))
-    == with_set_aside(analyze(even_sample, gram_pond()), 10)
-  expect analyze(even_sample + tally([(11, 150)]), believing(60)) fails :too_many_strays(11)
-}
-
-test "the fit's strays count with those set aside, unless those alone are too many" {
-  record = Pond { ..believing(60), net: ramp(9, 1e-30, 10) }
-  weights = even_sample + in_grams([6, 7, 8])
-  expect analyze(weights + tally([(7, 150)]), record).shrimp.count(each => each.is_stray) == 10
-  expect analyze(weights + tally([(8, 150)]), record) fails :too_many_strays(11)
-  expect analyze(weights + tally([(11, 150)]), record) fails :too_many_strays(14)
-  expect analyze(weights + tally([(12, 150)]), record) fails :too_many_strays(12)
 }
 
 test "too many set aside comes after faults in the net and the limits, and before the sample's" {

@@ -24,6 +24,11 @@ pub fn summary(analysis: JointAnalysis) -> List<Text> {
   lines
 }
 
+// Returns each group's mean, to the nearest gram.
+pub fn means(analysis: Analysis) -> List<F64> {
+  analysis.groups.map(group => (group.mean_mg / 1_000.0).round())
+}
+
 pub fn counts_of(grades: [Grade]) -> List<Int> { grades.map(grade => grade.count) }
 
 pub fn kilograms(grades: [Grade]) -> F64 { grades.sum(grade => grade.kilograms) }

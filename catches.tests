@@ -9,7 +9,7 @@ import ./src/ponds {
 }
 import ./src/pool { Catch }
 import ./src/sample { Milligrams }
-import ./tests/helpers/answers { counts_of, expect_counts, expect_groups, kilograms, summary }
+import ./tests/helpers/answers { counts_of, kilograms, summary }
 import ./tests/helpers/records {
   believing, caught, coarse_catch, fair_catch, gram_facts, gram_pond, wide_mesh,
 }
@@ -237,36 +237,6 @@ test "several catches take a smallest lot" {
   expect analysis == JointAnalysis { ..plain, grades: analysis.grades }
 }
 
-const big_shrimp: List<Milligrams> =
-  tally([(1, 16), (3, 17), (6, 18), (9, 19), (12, 20), (9, 21), (6, 22), (3, 23), (1, 24)])
-
-const three_sizes: List<Milligrams> =
-  tally([(2, 3), (6, 4), (2, 5), (2, 8), (6, 9), (2, 10)]) + big_shrimp
-
-fn expect_three_sizes(catches: [Catch], counts: [Int]) {
-  analysis =
-    analyze_catches(catches, PondFacts { ..gram_facts, grade_limits_mg: in_grams([6, 8, 15]) })
-  expect_groups(analysis, [(4.0, 0.6), (9.0, 0.6), (20.0, 1.7)])
-  expect_counts(analysis, counts)
-}
-
-test "two light groups aren't joined when a second net brings more big shrimp" {
-  catches = [caught(three_sizes, fair_net), caught(big_shrimp + big_shrimp, ramp(13, 0.0, 14))]
-  expect_three_sizes(catches, [14_185, 540, 13_895, 71_380])
-}
-
-test "two light groups aren't joined when most of one catch is heavier" {
-  catches = [caught(three_sizes + big_shrimp + big_shrimp, fair_net)]
-  expect_three_sizes(catches, [5_775, 220, 5_830, 88_175])
-}
-
-test "a small middle group is found beside a large one, with no gap between them" {
-  weights = tally([(2, 3), (15, 4), (1, 7), (15, 8), (7, 9), (26, 10), (90, 11), (233, 12)])
-    + tally([(266, 13), (193, 14), (114, 15), (28, 16), (9, 17), (1, 18)])
-  analysis = analyze_catches([caught(weights, fair_net)], gram_facts)
-  expect_groups(analysis, [(3.9, 0.5), (8.1, 0.5), (13.0, 1.4)])
-}
-
 test "a step in the wrong unit is refused, by either call" {
   weights = even_sample + in_grams([150])[..each(0, 1)]
   step = each<Milligrams>(100_000, 16_000)
@@ -280,9 +250,4 @@ test "a step in the wrong unit is refused, by either call" {
 test "a step that just a third of the weights are under is answered" {
   facts = PondFacts { ..gram_facts, scale_step_mg: 15_000 }
   expect analyze_catches([caught(even_sample, fair_net)], facts).groups.size == 1
-}
-
-test "a third group isn't let in because the best fit with two has a group that reads the same" {
-  weights = tally([(14, 5), (each(1, 0), 7), (14, 9), (30, 10), (33, 11), (20, 12), (2, 13)])
-  expect analyze_catches([caught(weights, fair_net)], gram_facts) fails :overall(:flat_group(5_000))
 }

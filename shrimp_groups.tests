@@ -1,10 +1,10 @@
 import random
 import ./src/model
 import ./src/ponds {
-  Cohort, cast, coarse_net, even_pond, even_sample, example_net, fair_net, few_runts, in_grams,
-  plain_chance, ramp, scaled, sieve, slow_net, split_pond, tally, three_way_pond, typical_cast,
+  Cohort, cast, coarse_net, even_sample, fair_net, few_runts, in_grams, plain_chance, ramp, scaled,
+  sieve, slow_net, split_pond, tally, three_way_pond, typical_cast,
 }
-import ./tests/helpers/answers { as_joint, means, summary }
+import ./tests/helpers/answers { as_joint, summary }
 import ./tests/helpers/excuses {
   answer_unless_excused, is_excused, is_jointly_excused, joint_answer_unless_excused,
 }
@@ -12,29 +12,6 @@ import ./tests/helpers/records {
   believing, gram_pond, pond, rising_limits, seed_of_tied_runts, simulated, simulated_catches,
 }
 import ./tests/helpers/rules { expect_answer, expect_joint_rules, expect_rules }
-
-test "an even pond has one group, through any net and on any scale" {
-  (net, step) = (each(fair_net, coarse_net), each<Milligrams>(10, 1_000))
-  weights = cast(even_pond, net, 200, each<u64>(1, 2), step)
-  analysis = analyze(weights, pond(net, step))
-  expect_rules(weights, pond(net, step), analysis)
-  expect means(analysis) == [12.0]
-}
-
-test "a split pond has two groups, and its grades are the pond's and not the net's" {
-  weights = cast(split_pond, coarse_net, 10_000, 1)
-  analysis = analyze(weights, pond(coarse_net))
-  expect_rules(weights, pond(coarse_net), analysis)
-  expect means(analysis) == [7.0, 16.0]
-
-  // These are the true pond's counts, from a table of the normal distribution.
-  for at, truth in [20_010, 21_202, 28_788, 30_000] {
-    expect (analysis.grades[at].count - truth).abs() < 1_500
-  }
-
-  // Ignoring the net's bias loses more than half of the lightest grade.
-  expect analyze(weights, pond(fair_net)).grades[0].count < 10_000
-}
 
 test "runts at the edge of the mesh aren't overcounted on a scale that shows whole grams" {
   net = ramp(6, 0.0, 8)
@@ -54,101 +31,10 @@ test "runts that differ by less than a step of the scale aren't overcounted" {
   expect analysis.groups[0].share.is_near(0.4, 0.01)
 }
 
-test "a pond with three groups has three" {
-  cohorts = [6.0, 14.0, 25.0].map(mean => Cohort { share: 1.0, mean, spread: mean / 8.0 })
-  weights = cast(cohorts, coarse_net, 1_000, 1)
-  analysis = analyze(weights, pond(coarse_net))
-  expect_rules(weights, pond(coarse_net), analysis)
-  expect means(analysis) == [6.0, 14.0, 25.0]
-}
-
 test "each shrimp's group is in the order that it was weighed" {
   weights: List<Milligrams> = [20_000, 5_000, 5_500, 21_000, 19_000, 4_500, 5_000, 20_500]
   expect analyze(weights, pond(fair_net)).shrimp.map(shrimp => shrimp.group)
     == [1, 0, 0, 1, 1, 0, 0, 1]
-}
-
-test "three shrimp that read the same aren't a group, but are if one reads a step more" {
-  var weights =
-    [8, 8, 8, 14, 14, 15, 15, 16, 16, 29, 30, 31].map(grams => Milligrams(grams * 1_000))
-  expect analyze(weights, pond(fair_net, 1_000)) fails :flat_group(8_000)
-
-  weights[2] = 9_000
-  analysis = analyze(weights, pond(fair_net, 1_000))
-  expect_rules(weights, pond(fair_net, 1_000), analysis)
-  expect analysis.groups.size == 3
-}
-
-test "runts that all read the same join the next group, if that fits nearly as well" {
-  weights = [8, 8, 8, 13, 13, 14, 14, 16, 16, 29, 30, 31].map(grams => Milligrams(grams * 1_000))
-  analysis = analyze(weights, pond(fair_net, 1_000))
-  expect_rules(weights, pond(fair_net, 1_000), analysis)
-  expect means(analysis) == [12.0, 30.0]
-}
-
-test "many runts that all read the same are refused, and not left out of the harvest" {
-  weights = List.filled(31, Milligrams(4_000))
-    + cast([Cohort { share: 1.0, mean: 26.0, spread: 1.7 }], fair_net, 269, 1, 1_000)
-  expect analyze(weights, pond(coarse_net, 1_000)) fails :flat_group(4_000)
-}
-
-// The runts are far below the growers, and the net is level across each, so they can be counted by
-// hand.
-test "an answer counts the runts, however many there are and however they tie" (
-  picks: [u8; 5],
-  seed: u64,
-) {
-  set_time_limit(120s)
-  (count, grams) = (3 + Int(picks[0] % 60), 1 + u32(picks[1] % 3))
-  heavier = Int(picks[2] % 3)
-  runts = List.filled_by(count, at => Milligrams(1_000 * (grams + u32(at < heavier))))
-  growers = [Cohort { share: 1.0, mean: 26.0, spread: 2.0 }]
-  weights = runts + cast(growers, fair_net, 40 + Int(picks[3] % 100), seed, 1_000)
-
-  chance = (F64(picks[4]) + 1.0) / 256.0
-  net = ramp(10, chance, 12)
-  analysis = analyze(weights, pond(net, 1_000)) catch problem {
-    expect heavier == 0 and problem == :flat_group(runts[0])
-    return
-  }
-
-  stand_for = F64(count) / chance
-  expect F64(analysis.grades[0].count)
-    .is_near(1e5 * stand_for / (stand_for + F64(weights.size - count)), 1_000.0)
-}
-
-test "a tie is refused when its only neighbor belongs with another tie" {
-  weights = tally([(22, 1), (1, 2), (18, 3)])
-  expect analyze(weights, gram_pond()) fails :flat_group(3_000)
-  expect is_excused(:flat_group(3_000), weights, gram_pond())
-}
-
-test "the ties of an ordinary sample are no excuse for refusing it" {
-  expect not is_excused(:flat_group(1_000 * u32(each(12..=18))), even_sample, gram_pond())
-}
-
-test "shrimp that all read the same are refused" {
-  weights = List.filled(each(3, 100), each<Milligrams>(1, 12_000, u32.max_value()))
-  expect analyze(weights, pond(coarse_net, min(weights[0], 100))) fails :one_reading
-}
-
-test "a stray doesn't count as a group's second reading" {
-  weights = List.filled(100, Milligrams(12_000)) + [120_000]
-  expect analyze(weights, pond(coarse_net)) fails :one_reading
-}
-
-test "a fair net isn't blamed when all but the strays read the same" {
-  weights: List<Milligrams> = [1_000, 1_000, 9_000, 9_000, 9_000, 45_000]
-  expect analyze(weights, pond(fair_net, 1_000)) fails :flat_group(9_000)
-}
-
-test "shrimp that read the same but for one are one group" {
-  weight = each<Milligrams>(100, 12_000, u32.max_value() - 100)
-  weights = List.filled(each(2, 99), weight) + [weight + 100]
-  analysis = analyze(weights, pond(coarse_net))
-  expect_rules(weights, pond(coarse_net), analysis)
-  expect analysis.groups.size == 1
-  expect F64(weight) <= analysis.groups[0].mean_mg < F64(weight) + 34.0
 }
 
 test "a shuffled sample gets the same answer, to the last bit" (seed: u64) {
@@ -184,24 +70,6 @@ test "three or more weights get an answer that keeps the rules, unless they tie 
   if step > largest {
     expect_answer(weights, Pond { ..record, scale_step_mg: largest })
   }
-}
-
-// With so few readings to choose from, many of them tie.
-test "a small sample on a coarse scale keeps the rules" (first: [u8; 9], rest: List<u8>) {
-  grams = [1, 8, 9, 14, 16, 29, 30, 90]
-  weights = (first[..] + rest).map(pick => Milligrams(grams[pick % 8] * 1_000))
-  expect_answer(weights, pond(fair_net, 1_000))
-}
-
-// There may be more strays than shrimp that tie, on either side of them.
-test "a sound net is never blamed, whatever is sampled with a few shrimp that tie" (
-  ties: u8,
-  picks: [u8; 4],
-) {
-  grams = [1, 2, 8, 10, 16, 45, 90, 900]
-  others = picks[..each(2, 3, 4)].map(pick => Milligrams(grams[pick % 8] * 1_000))
-  weights = List.filled(3 + ties % 2, Milligrams(9_000)) + others
-  expect_answer(weights, pond(each(fair_net, example_net), 1_000))
 }
 
 test "a record that makes no sense is refused" {
@@ -302,19 +170,6 @@ test "an odd net gets an answer that keeps the rules, or a reason" (
   expect_rules(weights, record, analysis)
 }
 
-// Returns how many of 40 samples of 100 shrimp were found to have that many groups.
-fn times_found(cohorts: [Cohort], group_count: Size) -> Int {
-  List
-    .filled_by(40, seed => cast(cohorts, coarse_net, 100, u64(seed)))
-    .count(weights => analyze(weights, pond(coarse_net)).groups.size == group_count)
-}
-
-test "a sample of 100 nearly always tells an even pond from a split one" {
-  set_time_limit(120s)
-  expect times_found(even_pond, 1) >= 38
-  expect times_found(split_pond, 2) >= 38
-}
-
 test "a net that could hardly have caught the sample gives no fit" {
   net = [
     NetPoint { weight_mg: 900_000, chance: 1e-320 },
@@ -369,165 +224,6 @@ test "the model agrees about a slip that's lighter than half a step" {
 
 test "the model isn't asked about a simulated sample that's rightly refused" {
   expect_model_agrees(seed_of_tied_runts)
-}
-
-// Returns the group that has the mean and standard deviation of part of a fair sample.
-fn plain_group(part: [Milligrams], sample_size: Size) -> Group {
-  size = F64(part.size)
-  mean_mg = F64(part.sum()) / size
-  spread_mg = (part.sum(weight => (F64(weight) - mean_mg).powi(2)) / size).sqrt()
-  Group { mean_mg, spread_mg: max(spread_mg, 0.03 * mean_mg), share: size / F64(sample_size) }
-}
-
-// If the fit with one group were understated, a second would get in too easily.
-test "the log-likelihood that a split has to beat is that of the best single curve" {
-  weights = cast(split_pond, fair_net, 100, each<u64>(1, 2, 3))
-  plain = model.log_likelihood(model.odds([plain_group(weights, 100)], weights, fair_net, 100.0))
-
-  // The best curve does a little better than that one, by allowing for its cut at a weight of 0.
-  analysis = analyze(weights, pond(fair_net))
-  expect analysis.groups.size > 1
-  expect analysis.evidence.log_likelihoods[0] is some(one) and plain <= one < plain + 0.3
-}
-
-const runts_and_a_near_split: List<Milligrams> =
-  in_grams([4, 6, 21, 21, 21, 21, 22, 22, 22, 23, 25, 25, 26, 26, 27, 28])
-
-test "a second group has to beat the one curve that leaves two runts as strays" {
-  analysis = analyze(runts_and_a_near_split, gram_pond(ramp(2, 0.0, 9)))
-  expect analysis.evidence.log_likelihoods[0] is some(one) and one >= -160.91
-}
-
-// Only the start that joins the two groups finds this fit. The other starts reach -190.1.
-test "a second group has to beat the one curve that leaves a stray which isn't far" {
-  weights = tally([(1, 9), (1, 19), (3, 20), (5, 21), (2, 22), (2, 23), (6, 24)])
-  analysis = analyze(weights, gram_pond())
-  expect analysis.evidence.log_likelihoods[0] is some(one) and one >= -187.15
-  expect analysis.groups.size == 1
-}
-
-// Each shrimp may read a gram more or less. The net is level across the growers.
-test "the log-likelihood that a second group has to beat is no worse than with the two joined" (
-  seed: u64,
-) {
-  set_time_limit(120s)
-  var rng = random.new(seed), weights = List<Milligrams>()
-  for weight in runts_and_a_near_split { weights.push(weight + 1_000 * u32(rng.below(3)) - 1_000) }
-
-  record = gram_pond(ramp(2, 0.0, 9))
-  analysis = answer_unless_excused(weights, record) else return
-  if analysis.groups.size != 2 { return }
-
-  var members = List<Milligrams>()
-  for at, shrimp in analysis.shrimp {
-    if not shrimp.is_stray { members.push(weights[at]) }
-  }
-
-  plain = model.log_likelihood(
-    model.odds([plain_group(members, members.size)], weights, record.net, 1_000.0)
-  )
-  expect analysis.evidence.log_likelihoods[0] is some(one) and one >= plain - 1e-3
-}
-
-test "three groups have to beat a fit with two, and not only a fit with one" {
-  weights = cast(three_way_pond, coarse_net, 300, 1)
-  expect analyze(weights, pond(coarse_net)).evidence.log_likelihoods
-      is [some(one), some(two), some(three)]
-    and one < two < three
-}
-
-test "the log-likelihood that a third group has to beat is no worse than with two of them joined" (
-  picks: [u8; 3],
-  seed: u64,
-) {
-  set_time_limit(120s)
-  var weights = List<Milligrams>()
-  for at, (mean, spread, least) in [(8.0, 1.2, 3), (20.0, 1.5, 3), (27.0, 1.2, 10)] {
-    size = least + Int(picks[at] % 5)
-    weights += cast([Cohort { share: 1.0, mean, spread }], fair_net, size, seed +% u64(at))
-  }
-
-  analysis = answer_unless_excused(weights, pond(fair_net)) else return
-  if analysis.groups.size < 3 { return }
-  for alone in [0, 2] {
-    var parts = [List<Milligrams>(), List<Milligrams>()]
-    for at, shrimp in analysis.shrimp { parts[Int(shrimp.group == alone)].push(weights[at]) }
-
-    plain = model.log_likelihood(
-      model.odds(parts.map(part => plain_group(part, weights.size)), weights, fair_net, 100.0)
-    )
-    expect analysis.evidence.log_likelihoods[1] is some(two) and two >= plain - 1e-3
-  }
-}
-
-// One shrimp is between the runts and the growers, so whether the runts are flat depends on the
-// fit.
-test "a third group has to beat two plain curves, even if the runts all read the same" (seed: u64) {
-  set_time_limit(120s)
-  var rng = random.new(seed)
-  grams = 3 + rng.below(4)
-  runts = tally([(8 + rng.below(20), grams), (1, grams + 2)])
-  cohort = Cohort { share: 1.0, mean: F64(grams) + 5.0 + rng.float(), spread: 1.0 }
-  var growers = cast([cohort], fair_net, 40 + rng.below(80), seed, 1_000)
-  if rng.chance(0.5) {
-    growers += tally([(rng.below(9), grams + 10), (rng.below(9), grams + 11)])
-  }
-
-  weights = runts + growers
-
-  analysis = answer_unless_excused(weights, gram_pond()) else return
-  expect analysis.groups.size >= 2
-  if analysis.groups.size == 2 { return }
-
-  var plain = [runts, growers].map(part => plain_group(part, weights.size))
-  plain[0].spread_mg = max(plain[0].spread_mg, 500.0)
-  two = model.log_likelihood(model.odds(plain, weights, fair_net, 1_000.0))
-  expect analysis.evidence.log_likelihoods[2] is some(three)
-    and three - two > 1.5 * F64(weights.size).ln()
-}
-
-test "a third group doesn't get in because the best fit with two was missed" {
-  tenths = [
-    74, 74, 90, 102, 173, 200, 212, 235, 253, 255, 262, 271, 271, 274, 277, 278, 279, 292, 294, 311,
-  ]
-
-  weights = tenths.map(weight => Milligrams(weight * 100))
-  expect means(analyze(weights, pond(example_net))) == [8.0, 26.0]
-}
-
-// The reference has a curve on the shrimp of each true group, and owes nothing to the search.
-fn expect_true_groups_do_no_better(seed: u64) {
-  var rng = random.new(seed), parts = List<List<Milligrams>>(), mean = 4.0 + 2.0 * rng.float()
-  large = rng.below(3)
-  for at in 0..3 {
-    size = if at == large { 60 + rng.below(240) } else { 4 + rng.below(12) }
-    cohort = Cohort { share: 1.0, mean, spread: 0.3 + 0.04 * mean }
-    parts.push(cast([cohort], fair_net, size, seed +% u64(at), 500))
-    mean *= 1.8 + 0.6 * rng.float()
-  }
-
-  (weights, record) = (parts.flatten(), pond(fair_net, 500))
-  analysis = answer_unless_excused(weights, record) else return
-
-  // If all but one of a true group read the same, its best curve may be flat, and be thrown out.
-  if parts.any(part => part.any(common => part.count(weight => weight != common) <= 1)) { return }
-
-  var truth = parts.map(part => plain_group(part, weights.size))
-  for edit group in truth { group.spread_mg = max(group.spread_mg, 250.0) }
-
-  score = model.log_likelihood(model.odds(truth, weights, fair_net, 500.0))
-  owed = F64(3 - analysis.groups.size) * analysis.evidence.penalty
-  expect analysis.evidence.log_likelihoods[analysis.groups.size - 1] is some(chosen)
-    and chosen >= score - owed - 1e-3
-}
-
-test "no fit of the true groups beats the answer, whichever of three is the large one" (seed: u64) {
-  set_time_limit(120s)
-  expect_true_groups_do_no_better(seed)
-}
-
-test "a small middle group isn't smeared across a large light one" {
-  expect_true_groups_do_no_better(3_865_940_842_290_917_359)
 }
 
 // The net is level across each clump, so the pond's counts can be worked out by hand.

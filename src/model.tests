@@ -31,6 +31,14 @@ pub fn over_pond(groups: [Group], low: F64, high: F64, f: fn(F64) -> F64) -> F64
   groups.sum(group => scale(group) * integral(low, high, mg => height(group, mg) * f(mg)))
 }
 
+// Returns the group that has the mean and standard deviation of part of a fair sample.
+pub fn plain_group(part: [Milligrams], sample_size: Size) -> Group {
+  size = F64(part.size)
+  mean_mg = F64(part.sum()) / size
+  spread_mg = (part.sum(weight => (F64(weight) - mean_mg).powi(2)) / size).sqrt()
+  Group { mean_mg, spread_mg: max(spread_mg, 0.03 * mean_mg), share: size / F64(sample_size) }
+}
+
 // Returns the weights that aren't far. With seven or more, that takes three which are at least half
 // as heavy, and three which are at most three times as heavy.
 pub fn near(weights: [Milligrams]) -> List<Milligrams> {

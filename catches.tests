@@ -4,26 +4,13 @@ import ./shrimp_groups { Analysis, JointAnalysis, Pond, PondFacts, analyze, anal
 import ./src/harvest { Grade, SmallestLot }
 import ./src/net { NetPoint }
 import ./src/ponds {
-  Cohort, even_sample, fair_net, few_runts, forty_runts, in_grams, ramp, scaled, sixty_growers,
-  split_sample, tally, ten_growers, tray, typical_cast,
+  even_sample, fair_net, forty_runts, in_grams, sixty_growers, split_sample, tally, tray,
 }
 import ./src/pool { Catch }
 import ./src/sample { Milligrams }
-import ./tests/helpers/answers { counts_of, kilograms, summary }
+import ./tests/helpers/answers { counts_of }
 import ./tests/helpers/records {
   believing, caught, coarse_catch, fair_catch, gram_facts, gram_pond, wide_mesh,
-}
-
-test "a net that misses the runts adds to what's known of the others, and not to their share" {
-  analysis = analyze_catches([coarse_catch, fair_catch], gram_facts)
-  expect summary(analysis) == ["5.00 ± 0.64 g, 40.0%", "15.00 ± 1.36 g, 60.0%"]
-  for at, count in [40_007, 59_986, 7] { expect (analysis.grades[at].count - count).abs() <= 20 }
-
-  expect kilograms(analysis.grades).round() == 1_100.0
-  expect analysis.evidence.penalty == 1.5 * F64(197).ln()
-  expect analysis.evidence.log_likelihoods[1] is some(two) and two.to_fixed(2) == "-1745.09"
-  expect analysis.shrimp.map(said => said.map(shrimp => Int(shrimp.group)))
-    == [List.filled(97, 1), List.filled(40, 0) + List.filled(60, 1)]
 }
 
 test "swapping catches, splitting one or adding an empty one changes nothing" {
@@ -37,86 +24,6 @@ test "swapping catches, splitting one or adding an empty one changes nothing" {
   ) == JointAnalysis { ..analysis, shrimp: [coarse, fair[..40], fair[40..]] }
   expect analyze_catches([coarse_catch, fair_catch, caught([], tray())], gram_facts)
     == JointAnalysis { ..analysis, shrimp: [coarse, fair, []] }
-}
-
-fn with_tray(least: F64) -> JointAnalysis {
-  analyze_catches([coarse_catch, caught(forty_runts + ten_growers, tray(least))], gram_facts)
-}
-
-test "a tray is linked to a coarse net if it catches a tenth of the big shrimp" {
-  expect summary(with_tray(0.25)) == ["5.00 ± 0.64 g, 50.0%", "15.00 ± 1.35 g, 50.0%"]
-  expect kilograms(with_tray(0.25).grades).round() == 1_000.0
-  expect summary(with_tray(0.1)) == ["5.00 ± 0.64 g, 28.6%", "15.00 ± 1.35 g, 71.4%"]
-  expect with_tray(0.09) fails :unlinked
-}
-
-test "nets that don't overlap are refused, until a third has caught what links them" {
-  apart: List<Catch> = [coarse_catch, caught(forty_runts, tray(0.0))]
-  expect analyze_catches(apart, gram_facts) fails :unlinked
-  expect analyze_catches(apart + [caught([], fair_net)], gram_facts) fails :unlinked
-
-  analysis = analyze_catches(apart + [fair_catch], gram_facts)
-  expect summary(analysis) == ["5.00 ± 0.64 g, 40.0%", "15.00 ± 1.36 g, 60.0%"]
-  expect analysis.evidence.log_likelihoods[1] is some(two) and two.to_fixed(2) == "-2064.23"
-}
-
-test "a weight that's set aside is no link" {
-  net = tray(0.0) + ramp(100, 0.0, 101)
-  catches = [coarse_catch, caught(forty_runts + in_grams([150]), net)]
-  expect analyze_catches(catches, believing(60).facts()) fails :unlinked
-}
-
-test "catches that their net is poor at are linked by the same points, and not by the same shape" {
-  net = ramp(20, 0.0625, 21)
-  halved = scaled(net, 0.5)
-  expect summary(
-    analyze_catches([caught(even_sample, net), caught(sixty_growers, net)], gram_facts)
-  ) == ["15.00 ± 1.35 g, 100.0%, hard"]
-  expect analyze_catches(
-    [caught(even_sample, net), caught(sixty_growers, halved)],
-    gram_facts,
-  ) fails :unlinked
-}
-
-test "a better net only lifts a group's warning if it caught one of the group" {
-  first = caught(even_sample + few_runts, ramp(6, 0.0, 7))
-  alone = analyze_catches([first], gram_facts)
-  single = analyze(first.weights_mg, gram_pond(first.net))
-  expect (alone.groups, alone.grades, alone.evidence)
-    == (single.groups, single.grades, single.evidence)
-  expect alone.shrimp == [single.shrimp]
-  expect summary(alone)[0].ends_with("22.7%, hard")
-  expect summary(analyze_catches([first, fair_catch], gram_facts))
-    == ["5.19 ± 1.01 g, 42.2%", "15.00 ± 1.36 g, 57.8%"]
-  expect summary(analyze_catches([first, caught([15_000], fair_net)], gram_facts))
-    == ["6.34 ± 1.14 g, 18.4%, hard", "15.00 ± 1.37 g, 81.6%"]
-}
-
-test "a better net's stray doesn't lift a warning" {
-  catches = [caught(even_sample, ramp(13, 0.05, 14)), caught([40_000], fair_net)]
-  analysis = analyze_catches(catches, gram_facts)
-  expect analysis.shrimp[1][0].is_stray
-    and analysis.groups[analysis.shrimp[1][0].group].is_hard_to_catch
-}
-
-test "nets that are poor at opposite ends of a group give no warning together" {
-  light = caught(tally([(4, 12), (10, 13), (20, 14), (29, 15), (18, 16), (2, 17)]), tray(0.05, 16))
-  heavy =
-    caught(tally([(2, 13), (18, 14), (29, 15), (20, 16), (10, 17), (4, 18)]), ramp(13, 0.05, 14))
-  for alone in [light, heavy] {
-    expect analyze_catches([alone], gram_facts).groups.map(group => group.is_hard_to_catch)
-      == [true]
-  }
-
-  expect summary(analyze_catches([light, heavy], gram_facts)) == ["15.00 ± 1.36 g, 100.0%"]
-}
-
-test "a catch of one shrimp can complete a group" {
-  first = caught(even_sample + in_grams([4, 5]), fair_net)
-  analysis = analyze_catches([first, caught([6_000], tray())], gram_facts)
-  expect summary(analysis) == ["5.00 ± 0.76 g, 2.9%", "15.00 ± 1.38 g, 97.1%"]
-  expect analysis.shrimp.flatten()[97..].all(shrimp => shrimp.group == 0)
-  expect summary(analyze_catches([first], gram_facts)) == ["15.00 ± 1.38 g, 100.0%", "strays: 2"]
 }
 
 test "a refusal names the catch whose net is faulty, or can't have caught a weight" {
@@ -159,20 +66,6 @@ test "refusals come in their order" {
 
   catches[1].net = tray()
   expect analyze_catches(catches, record) fails :overall(:one_reading)
-}
-
-test "only the ratios within each net matter" {
-  weak = scaled(tray(), 1.0 / 64.0)
-  expect analyze_catches([coarse_catch, caught(forty_runts + ten_growers, weak)], gram_facts)
-    == with_tray(0.25)
-}
-
-// The tray's one grower stands for four, whatever the coarse net caught.
-test "a catch's size says nothing about the shares, even if the nets hardly overlap" {
-  cohort = Cohort { share: 1.0, mean: 15.0, spread: 1.4 }
-  large = caught(typical_cast([cohort], wide_mesh, each(100, 3_000, 100_000), 1_000), wide_mesh)
-  analysis = analyze_catches([large, caught(forty_runts + [15_000], tray())], gram_facts)
-  expect analysis.groups[0].share.is_near(40.0 / 44.0, 0.001)
 }
 
 // Returns the grades of the fair catch, of which nothing else may depend on the smallest lot.

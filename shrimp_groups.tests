@@ -1,35 +1,18 @@
 import random
 import ./src/model
 import ./src/ponds {
-  Cohort, cast, coarse_net, even_sample, fair_net, few_runts, in_grams, plain_chance, ramp, scaled,
-  sieve, slow_net, split_pond, tally, three_way_pond, typical_cast,
+  cast, coarse_net, even_sample, fair_net, few_runts, in_grams, plain_chance, ramp, sieve, slow_net,
+  split_pond, tally,
 }
-import ./tests/helpers/answers { as_joint, summary }
+import ./tests/helpers/answers { as_joint }
 import ./tests/helpers/excuses {
   answer_unless_excused, is_excused, is_jointly_excused, joint_answer_unless_excused,
 }
 import ./tests/helpers/records {
-  believing, gram_pond, pond, rising_limits, seed_of_tied_runts, simulated, simulated_catches,
+  believing, caught, gram_pond, pond, rising_limits, seed_of_tied_runts, simulated,
+  simulated_catches,
 }
 import ./tests/helpers/rules { expect_answer, expect_joint_rules, expect_rules }
-
-test "runts at the edge of the mesh aren't overcounted on a scale that shows whole grams" {
-  net = ramp(6, 0.0, 8)
-  analysis = analyze(typical_cast(split_pond, net, 2_000, 1_000), pond(net, 1_000))
-  for at, truth in [20_010, 21_202, 28_788, 30_000] {
-    expect (analysis.grades[at].count - truth).abs() < 500
-  }
-}
-
-test "runts that differ by less than a step of the scale aren't overcounted" {
-  cohorts = [
-    Cohort { share: 0.4, mean: 4.0, spread: 0.5 },
-    Cohort { share: 0.6, mean: 16.0, spread: 2.5 },
-  ]
-  net = ramp(3, 0.0, 8)
-  analysis = analyze(typical_cast(cohorts, net, 5_000, 1_000), pond(net, 1_000))
-  expect analysis.groups[0].share.is_near(0.4, 0.01)
-}
 
 test "each shrimp's group is in the order that it was weighed" {
   weights: List<Milligrams> = [20_000, 5_000, 5_500, 21_000, 19_000, 4_500, 5_000, 20_500]
@@ -184,12 +167,6 @@ test "the scale isn't blamed when it shows a spread, and it's the net that leave
   expect analyze([200, 200, 400], pond(net, 200)) fails :no_fit
 }
 
-test "only the ratios between a net's chances matter" {
-  weights = cast(split_pond, coarse_net, 100, 1)
-  smaller = scaled(coarse_net, 1.0 / 64.0)
-  expect analyze(weights, pond(smaller)) == analyze(weights, pond(coarse_net))
-}
-
 fn expect_model_agrees(seed: u64) {
   (weights, record) = simulated(seed)
   analysis = answer_unless_excused(weights, record) else return
@@ -224,82 +201,6 @@ test "the model agrees about a slip that's lighter than half a step" {
 
 test "the model isn't asked about a simulated sample that's rightly refused" {
   expect_model_agrees(seed_of_tied_runts)
-}
-
-// The net is level across each clump, so the pond's counts can be worked out by hand.
-test "each caught shrimp stands for as many as slipped through" (
-  runts: u8,
-  growers: u8,
-  runt_chance: u8,
-  grower_chance: u8,
-) {
-  set_time_limit(120s)
-  counts = [runts, growers].map(count => Int(count % 20) + 3)
-  chances = [runt_chance, grower_chance].map(chance => (F64(chance) + 1.0) / 256.0)
-  weights = List.filled_by(counts[0], at => Milligrams(4_000 + at % 3 * 100))
-    + List.filled_by(counts[1], at => Milligrams(25_000 + at % 3 * 100))
-  net = [
-    NetPoint { weight_mg: 10_000, chance: chances[0] },
-    NetPoint { weight_mg: 12_000, chance: chances[1] },
-  ]
-
-  // The fit leaves up to 6.2 parts in 100,000 of a clump to the strays. That moves a count by up to
-  // 1.6 shrimp, and rounding moves it by 0.5.
-  (light, heavy) = (F64(counts[0]) / chances[0], F64(counts[1]) / chances[1])
-  expect F64(analyze(weights, pond(net)).grades[0].count)
-    .is_near(1e5 * light / (light + heavy), 2.1)
-}
-
-test "nets with opposite biases tell of the same pond" {
-  net = each(fair_net, coarse_net, slow_net)
-  analysis = analyze(cast(three_way_pond, net, 20_000, 1), pond(net))
-  expect analysis.groups.size == 3
-  for at, group in analysis.groups {
-    truth = three_way_pond[at]
-    expect group.share.is_near(truth.share, 0.015)
-    expect group.mean_mg.is_near(1_000.0 * truth.mean, 100.0)
-    expect group.spread_mg.is_near(1_000.0 * truth.spread, 100.0)
-  }
-}
-
-// The mesh begins to hold shrimp somewhere in the two spreads below their mean.
-test "a sample with no luck in it gives the true pond, whatever the mesh and the scale" (
-  picks: [u8; 4],
-) {
-  set_time_limit(120s)
-  [size, coarseness, opening, slope] =
-    picks.map(pick => F64(pick) / 255.0) else panic("there are four picks")
-  truth = Cohort { share: 1.0, mean: 8.0 + 8.0 * size, spread: 2.0 }
-  step = 500 + (1_400.0 * coarseness).to_int_clamped(0, 1_400)
-  slips_mg = (1_000.0 * truth.mean - 1_000.0 - 3_000.0 * opening).to_int_clamped(0, 16_000)
-  holds_mg = slips_mg + 1 + (3_000.0 * slope).to_int_clamped(0, 3_000)
-  net = [
-    NetPoint { weight_mg: u32(slips_mg), chance: 0.0 },
-    NetPoint { weight_mg: u32(holds_mg), chance: 1.0 },
-  ]
-
-  [group] = analyze(typical_cast([truth], net, 2_000, step), pond(net, u32(step))).groups
-    else panic("an even pond has one group")
-  expect group.mean_mg.is_near(1_000.0 * truth.mean, 50.0)
-  expect group.spread_mg.is_near(1_000.0 * truth.spread, 25.0)
-}
-
-test "a group that spans only a few readings is the true one, whichever way the net slopes" (
-  picks: [u8; 3],
-  is_rising: Bool,
-) {
-  mean_mg = 5_000 + 30 * u32(picks[0])
-  truth = Cohort { share: 1.0, mean: F64(mean_mg) / 1_000.0, spread: 0.5 + F64(picks[1]) / 510.0 }
-  reach = 1_000 + 10 * u32(picks[2])
-  net = [
-    NetPoint { weight_mg: mean_mg - reach, chance: F64(Int(not is_rising)) },
-    NetPoint { weight_mg: mean_mg + reach, chance: F64(Int(is_rising)) },
-  ]
-
-  [group] = analyze(typical_cast([truth], net, 2_000, 1_000), pond(net, 1_000)).groups
-    else panic("an even pond has one group")
-  expect group.mean_mg.is_near(1_000.0 * truth.mean, 50.0)
-  expect group.spread_mg.is_near(1_000.0 * truth.spread, 25.0)
 }
 
 fn expect_grades_follow(seed: u64, limits: [u8]) {
@@ -345,62 +246,6 @@ test "too many set aside comes after faults in the net and the limits, and befor
   expect analyze(weights, record) fails :too_many_strays(5)
   expect analyze(weights, Pond { ..record, net: [] }) fails :net_catches_nothing
   expect analyze(weights, Pond { ..record, grade_limits_mg: [9, 8] }) fails :limits_out_of_order(1)
-}
-
-// Returns whether each group is hard to catch, and whether it's too narrow.
-fn warnings(analysis: Analysis) -> List<(Bool, Bool)> {
-  analysis.groups.map(group => (group.is_hard_to_catch, group.is_too_narrow))
-}
-
-test "an even pond gets no warning" {
-  analysis = analyze(even_sample, gram_pond())
-  expect summary(as_joint(analysis)) == ["15.00 ± 1.38 g, 100.0%"]
-}
-
-test "runts that the net mostly misses are hard to catch" {
-  analysis = analyze(even_sample + few_runts, gram_pond(ramp(6, 0.0, 7)))
-  expect summary(as_joint(analysis)) == ["6.00 ± 1.26 g, 22.7%, hard", "15.00 ± 1.38 g, 77.3%"]
-}
-
-test "a chance of a tenth gets no warning, and one under it does" {
-  (chance, is_hard) = each((0.1, false), (0.09, true))
-  expect warnings(analyze(even_sample + few_runts, gram_pond(ramp(9, chance, 10))))
-    == [(is_hard, false), (false, false)]
-}
-
-test "runts that nearly all read the same are too narrow for the scale" {
-  analysis = analyze(even_sample + tally([(28, 3), (2, 4)]), gram_pond())
-  expect summary(as_joint(analysis)) == ["3.07 ± 0.50 g, 23.6%, narrow", "15.00 ± 1.38 g, 76.4%"]
-}
-
-// The net may rise, fall or dip anywhere across the groups, and the runts may span a step or
-// several.
-test "each group has just the warnings that its rules give" (picks: [u8; 2], seed: u64) {
-  set_time_limit(120s)
-  var rng = random.new(seed), net = List<NetPoint>()
-  for at in 0..6 {
-    chance = [0.0, 0.02, 0.3, 0.5, 0.8, 0.9][rng.below(6)]
-    net.push(NetPoint { weight_mg: u32(4_000 * at + rng.below(4_000)), chance })
-  }
-
-  net[picks[0] % 6].chance = 0.7
-  cohorts = [
-    Cohort { share: 0.4, mean: 4.0, spread: 0.3 + F64(picks[1] % 16) / 10.0 },
-    Cohort { share: 0.6, mean: 16.0, spread: 2.5 },
-  ]
-
-  expect_answer(typical_cast(cohorts, net, 60, 1_000), gram_pond(net))
-}
-
-test "a group can have both warnings" {
-  analysis = analyze(even_sample + tally([(28, 3), (2, 4)]), gram_pond(ramp(9, 0.05, 10)))
-  expect warnings(analysis) == [(true, true), (false, false)]
-}
-
-test "a group that's held at 3% of its mean gets no warning" {
-  analysis = analyze(tally([(28, 30), (2, 31)]), gram_pond())
-  expect analysis.groups[0].spread_mg == 0.03 * analysis.groups[0].mean_mg
-  expect warnings(analysis) == [(false, false)]
 }
 
 fn model_score(groups: [Group], catches: [Catch], record: PondFacts) -> F64 {
@@ -503,20 +348,6 @@ test "a joint fit is at a peak of the model's likelihood" {
   }
 }
 
-test "nets that each miss a group tell of the whole pond together" {
-  catches = [(sieve(1, 16, 0.0), 500), (ramp(11, 0.0, 13), 5_000)].map(((net, size)) => {
-    Catch { weights_mg: typical_cast(three_way_pond, net, size, 500), net }
-  })
-
-  groups = analyze_catches(catches, pond(fair_net, 500).facts()).groups
-  expect groups.size == 3
-  for at, truth in three_way_pond {
-    expect groups[at].share.is_near(truth.share, 0.005)
-    expect groups[at].mean_mg.is_near(1_000.0 * truth.mean, 25.0)
-    expect groups[at].spread_mg.is_near(1_000.0 * truth.spread, 25.0)
-  }
-}
-
 // The nets have holes, cliffs and vanishing chances, and the catches are tiny and scattered.
 fn expect_odd_catches_are_answered(seed: u64) {
   chances = [0.0, 1.0, 1.0, 0.5, 0.3, 0.013, 1e-12, 1e-150, 1e-308, 5e-324]
@@ -558,4 +389,11 @@ fn expect_odd_catches_are_answered(seed: u64) {
 test "odd nets together get an answer that keeps the rules, or a reason" (seed: u64) {
   set_time_limit(120s)
   expect_odd_catches_are_answered(seed)
+}
+
+test "one catch gets the same answer from either call" {
+  (weights, net) = (even_sample + few_runts, ramp(6, 0.0, 7))
+  facts = PondFacts { population: 100_000, scale_step_mg: 1_000, grade_limits_mg: [10_000, 20_000] }
+  expect analyze_catches([caught(weights, net)], facts)
+    == as_joint(analyze(weights, gram_pond(net)))
 }

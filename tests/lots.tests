@@ -1,10 +1,15 @@
-// Worked cases, through the calls that a farm's program has.
+// The smallest lot moves shrimp to lighter grades, and changes nothing else (rules 12 to 14).
 
-import ./shrimp_groups { Analysis, JointAnalysis, Pond, PondFacts, analyze, analyze_catches }
-import ./src/harvest { Grade, SmallestLot }
-import ./src/ponds { in_grams, split_sample }
-import ./tests/helpers/answers { counts_of }
-import ./tests/helpers/records { coarse_catch, fair_catch, gram_facts, gram_pond }
+import /shrimp_groups { Analysis, JointAnalysis, Pond, PondFacts, analyze, analyze_catches }
+import /src/harvest { Grade, SmallestLot }
+import /src/model
+import /src/ponds { in_grams, split_sample }
+import /src/pool { Catch }
+import ./helpers/answers { counts_of }
+import ./helpers/records {
+  coarse_catch, fair_catch, gram_facts, gram_pond, rising_limits, simulated_catches,
+}
+import ./helpers/rules { expect_joint_rules }
 
 // Returns the grades of the fair catch, of which nothing else may depend on the smallest lot.
 fn sold(smallest_lot: SmallestLot?, limits: [Int] = [10, 14, 17, 18, 19]) -> List<Grade> {
@@ -66,4 +71,28 @@ test "several catches take a smallest lot" {
   expect counts_of(plain.grades) == [40_007, 59_986, 7]
   expect counts_of(analysis.grades) == [40_007, 59_993, 0]
   expect analysis == JointAnalysis { ..plain, grades: analysis.grades }
+}
+
+test "a smallest lot moves shrimp down as the model says, and changes nothing else" (
+  seed: u64,
+  limits: [u8; 6],
+  picks: [u8; 2],
+) {
+  set_time_limit(120s)
+  (large, usual) = simulated_catches(seed)
+  catches = large.map(haul => Catch { ..haul, weights_mg: haul.weights_mg.first_items(6) })
+  rising = rising_limits(limits)
+  record = PondFacts { ..usual, grade_limits_mg: rising, population: picks[0] }
+  smallest_lot = 1 + Int(picks[1]) / 4
+
+  plain = analyze_catches(catches, record) catch refusal {
+    expect analyze_catches(catches, PondFacts { ..record, smallest_lot }) fails again
+      and again == refusal
+    return
+  }
+
+  analysis = analyze_catches(catches, PondFacts { ..record, smallest_lot })
+  expect analysis == JointAnalysis { ..plain, grades: analysis.grades }
+  expect_joint_rules(catches, record, analysis)
+  model.expect_lots(analysis.grades, plain.grades, smallest_lot)
 }

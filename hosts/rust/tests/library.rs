@@ -1,5 +1,8 @@
 //! Calls the built library, as a farm's program would.
 
+mod random;
+
+use random::Random;
 use stet_shrimp_groups::{
     analyze, analyze_catches, stet, Catch, NetPoint, Pond, PondFacts, Problem, Refusal,
 };
@@ -118,17 +121,11 @@ fn a_number_outside_its_range_is_rejected() {
 /// Weights to the milligram seldom repeat, which makes this the slowest kind of sample.
 #[test]
 fn a_large_sample_on_a_fine_scale_is_fitted() {
-    let mut state = 1_u64;
-    let mut uniform = || {
-        state = state.wrapping_mul(6_364_136_223_846_793_005).wrapping_add(1);
-        (state >> 11) as f64 / (1_u64 << 53) as f64
-    };
+    let mut random = Random(1);
     let weights: Vec<u32> = (0..100_000)
         .map(|index| {
-            let radius = (-2.0 * (1.0 - uniform()).ln()).sqrt();
-            let normal = radius * (std::f64::consts::TAU * uniform()).cos();
             let mean = if index % 2 == 0 { 5_000.0 } else { 20_000.0 };
-            (mean * (1.0 + normal / 8.0)).round() as u32
+            random.normal(mean, mean / 8.0).round() as u32
         })
         .collect();
 

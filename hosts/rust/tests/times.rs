@@ -1,23 +1,13 @@
 //! Checks the times that README.md gives. slow/times.sh runs these, on an optimized build.
 
+mod random;
+
+use random::Random;
 use std::time::Instant;
 use stet_shrimp_groups::{analyze_catches, Catch, JointAnalysis, NetPoint, PondFacts};
 
-struct Random(u64);
-
-impl Random {
-    fn uniform(&mut self) -> f64 {
-        self.0 = self.0.wrapping_mul(6_364_136_223_846_793_005).wrapping_add(1);
-        (self.0 >> 11) as f64 / (1_u64 << 53) as f64
-    }
-
-    fn normal(&mut self, mean: f64, spread: f64) -> f64 {
-        let radius = (-2.0 * (1.0 - self.uniform()).ln()).sqrt();
-        mean + spread * radius * (std::f64::consts::TAU * self.uniform()).cos()
-    }
-}
-
-fn ramp(from_mg: u32, to_mg: u32) -> Vec<NetPoint> {
+/// The chance rises from a fifth to 1 between two weights.
+fn sloping_net(from_mg: u32, to_mg: u32) -> Vec<NetPoint> {
     vec![NetPoint { weight_mg: from_mg, chance: 0.2 }, NetPoint { weight_mg: to_mg, chance: 1.0 }]
 }
 
@@ -42,7 +32,7 @@ fn a_thousand_nets_that_differ_by_a_milligram() {
     let catches: Vec<Catch> = (0..1_000)
         .map(|at| Catch {
             weights_mg: (0..10).map(|_| reading(random.normal(12_000.0, 2_000.0), 100)).collect(),
-            net: ramp(2_000 + at, 8_000),
+            net: sloping_net(2_000 + at, 8_000),
         })
         .collect();
 
@@ -68,7 +58,7 @@ fn cast(pond: &[(f64, f64)], net: u32, size: usize, step_mg: u32, random: &mut R
             weights_mg.push(reading(weight, step_mg));
         }
     }
-    Catch { weights_mg, net: ramp(from_mg, to_mg) }
+    Catch { weights_mg, net: sloping_net(from_mg, to_mg) }
 }
 
 /// Times three samples from each pond, and checks that its groups are found.

@@ -3,14 +3,15 @@
 import random
 import /shrimp_groups { JointAnalysis, PondFacts, analyze, analyze_catches }
 import /src/evidence { Evidence }
+import /src/model
 import /src/net { NetPoint }
 import /src/ponds {
-  Cohort, cast, coarse_net, even_sample, fair_net, in_grams, ramp, slow_net, tally,
+  Cohort, cast, coarse_net, even_sample, fair_net, in_grams, ramp, slow_net, split_sample, tally,
 }
 import /src/sample { Milligrams }
-import ./helpers/answers { expect_counts, expect_groups, kilograms }
+import ./helpers/answers { counts_of, expect_counts, expect_groups, kilograms, summary }
 import ./helpers/excuses { answer_unless_excused }
-import ./helpers/records { believing, caught, gram_facts, pond, wide_mesh }
+import ./helpers/records { believing, caught, gram_facts, gram_pond, pond, wide_mesh }
 import ./helpers/rules { expect_rules }
 
 const leaky_net: List<NetPoint> = ramp(8, 0.1, 12)
@@ -56,6 +57,30 @@ test "two far light weights don't make a group with two runts" {
 test "two far weights don't make a group with one that isn't far" {
   analysis = with_strays(in_grams([40, 110, 120]), even_sample, fair_net)
   expect analysis.groups.size == 1 and kilograms(analysis.grades).round() == 1_500.0
+}
+
+test "two giants that aren't far are strays, behind two that are" {
+  giants = in_grams([60, 61, 150, 160])
+  expect model.near(giants + even_sample) == giants[..2] + even_sample
+
+  analysis = with_strays(giants, even_sample, fair_net)
+  expect summary(analysis) == ["15.00 ± 1.38 g, 100.0%", "strays: 4"]
+  expect counts_of(analysis.grades) == [14, 99_972, 14]
+  expect kilograms(analysis.grades).round() == 1_500.0
+}
+
+test "a far weight is put in the group at its end, and lowers every fit's score alike" {
+  analysis = with_strays([500, 40_000], split_sample, fair_net)
+  expect analysis.shrimp[0][..2].map(each => (each.group, each.confidence)) == [(0, 0.0), (1, 0.0)]
+
+  without = analyze(split_sample, gram_pond())
+  expect counts_of(analysis.grades) == [40_005, 59_990, 5]
+  expect counts_of(without.grades) == [40_005, 59_990, 5]
+  for at in 0..3 {
+    expect without.evidence.log_likelihoods[at] is some(before)
+      and analysis.evidence.log_likelihoods[at] is some(after)
+      and (before - after).is_near(32.31, 0.01)
+  }
 }
 
 test "two far weights among eight are strays" {

@@ -1,9 +1,21 @@
 // The grades divide the whole population by the groups that are returned (rule 1).
 
-import /shrimp_groups { Pond }
+import /shrimp_groups { Pond, PondFacts, analyze_catches }
 import /src/model
+import ./helpers/answers { counts_of, summary }
 import ./helpers/excuses { answer_unless_excused }
-import ./helpers/records { rising_limits, seed_of_tied_runts, simulated }
+import ./helpers/records { fair_catch, gram_facts, rising_limits, seed_of_tied_runts, simulated }
+
+test "a population that's smaller than the sample, or even 0, only changes the grades" {
+  [usual, seven, empty] = [100_000, 7, 0].map(population => {
+    analyze_catches([fair_catch], PondFacts { ..gram_facts, population })
+  }) else panic("there are three populations")
+
+  expect summary(usual) == ["5.00 ± 0.64 g, 40.0%", "15.00 ± 1.32 g, 60.0%"]
+  expect seven.groups == usual.groups and empty.groups == usual.groups
+  expect counts_of(seven.grades) == [3, 4, 0]
+  expect counts_of(empty.grades) == [0, 0, 0] and empty.grades.all(grade => grade.kilograms == 0.0)
+}
 
 fn expect_grades_follow(seed: u64, limits: [u8]) {
   (weights, usual) = simulated(seed)

@@ -5,7 +5,7 @@ import /src/ponds {
   even_sample, fair_net, forty_runts, in_grams, ramp, scaled, sixty_growers, ten_growers, tray,
 }
 import /src/pool { Catch }
-import ./helpers/answers { kilograms, summary }
+import ./helpers/answers { counts_of, kilograms, summary }
 import ./helpers/records { believing, caught, coarse_catch, fair_catch, gram_facts }
 
 fn with_tray(least: F64) -> JointAnalysis {
@@ -45,4 +45,12 @@ test "a weight that's set aside is no link" {
   net = tray(0.0) + ramp(100, 0.0, 101)
   catches = [coarse_catch, caught(forty_runts + in_grams([150]), net)]
   expect analyze_catches(catches, believing(60).facts()) fails :unlinked
+}
+
+test "a far weight can be the only link" {
+  far = caught([150_000], ramp(100, 0.0, 101))
+  analysis = analyze_catches([caught(even_sample, fair_net), far], gram_facts)
+  expect analysis.shrimp[1][0].is_stray
+  expect counts_of(analysis.grades) == [14, 99_972, 14]
+  expect analyze_catches([caught(even_sample, tray(0.0, 50)), far], gram_facts) fails :unlinked
 }

@@ -3,7 +3,7 @@
 import /shrimp_groups { analyze }
 import /src/ponds { Cohort, cast, coarse_net, even_sample, example_net, fair_net, ramp, tally }
 import /src/sample { Milligrams }
-import ./helpers/answers { means }
+import ./helpers/answers { as_joint, means, summary }
 import ./helpers/excuses { is_excused }
 import ./helpers/records { gram_pond, pond }
 import ./helpers/rules { expect_answer, expect_rules }
@@ -20,6 +20,12 @@ test "shrimp that read the same but for one are one group" {
   expect_rules(weights, pond(coarse_net), analysis)
   expect analysis.groups.size == 1
   expect F64(weight) <= analysis.groups[0].mean_mg < F64(weight) + 34.0
+}
+
+test "weights aren't rounded to the step, so a milligram makes a second reading" {
+  analysis = analyze([12_000, 12_000, 12_001], gram_pond())
+  expect summary(as_joint(analysis)) == ["12.00 ± 0.50 g, 100.0%, narrow"]
+  expect analyze([12_000, 12_000, 12_000], gram_pond()) fails :one_reading
 }
 
 test "a stray doesn't count as a group's second reading" {

@@ -63,6 +63,44 @@ fn each_example_gets_its_report() {
 }
 
 #[test]
+fn lines_may_end_in_a_carriage_return_and_limits_may_take_two() {
+    let record = example("pond.txt");
+    for other in [
+        record.replace('\n', "\r\n"),
+        record.replace("grade_limits 10 15 20", "grade_limits 10\ngrade_limits 15 20"),
+    ] {
+        assert_ne!(other, record);
+        assert_eq!(report(&other), Ok(example("report.txt")));
+    }
+}
+
+#[test]
+fn anything_but_one_argument_gets_the_usage() {
+    for count in [0, 2] {
+        let output = run(&vec![Path::new("pond.txt"); count]);
+        assert_eq!(complaint(output, 2), "usage: pond_report RECORD\n");
+    }
+}
+
+#[test]
+fn a_missing_file_is_named() {
+    let path = scratch_file("missing.txt");
+    let printed = complaint(run(&[&path]), 1);
+    assert!(printed.starts_with(&format!("{}: ", path.display())), "{printed}");
+}
+
+#[test]
+fn a_number_of_groups_with_no_fit_is_shown_as_collapsed() {
+    let printed = report(&format!("{POND}\nnet 0 1\nweights 12 12 12.001")).unwrap();
+    let evidence = "
+  one group         -21.9
+  two groups    collapsed
+  three groups  collapsed
+";
+    assert!(printed.contains(evidence), "{printed}");
+}
+
+#[test]
 fn a_single_catch_is_not_numbered() {
     let pond = "population 9\nscale_step 1";
     for lines in ["net 0 1\nweights 5 6 7", "net 0 2", "net 9 0\nnet 10 1\nweights 5 6 7"] {

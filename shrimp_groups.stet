@@ -3,13 +3,14 @@
 part src/proofs/analysis
 
 import ./src/evidence { Evidence, group_penalty }
+import ./src/far { is_far }
 import ./src/harvest { Grade, Population, SmallestLot }
 import ./src/links
 import ./src/mixture { Group, Membership, Mixture, has_two_readings, member_count }
 import ./src/net { Net, NetPoint, are_poor_between, can_catch, is_sound }
 import ./src/pool { Catch, Weighed, believed, is_set_aside, weighed }
 import ./src/problem { Problem, Refusal }
-import ./src/sample { Milligrams, Sample, Shrimp, is_far, is_mostly_under, is_wide_enough }
+import ./src/sample { Milligrams, Sample, Shrimp, is_mostly_under, is_wide_enough }
 import ./src/search { Fits, all_fits }
 import ./src/strays
 

@@ -12,9 +12,9 @@
 import ./bell { Band, Bell, Integrator, Moments }
 import ./course { Course }
 import ./effort { Stock, least_yield }
+import ./far { counts_as_far, is_far }
 import ./net { Net, are_poor_between }
-import ./sample { Milligrams, Reading, Sample, Shrimp, is_far, is_wide_enough, min_members }
-import ./strays { is_near }
+import ./sample { Milligrams, Reading, Sample, Shrimp, is_wide_enough, min_members }
 
 pub type Curve {
   pub readonly bell: Bell,
@@ -372,7 +372,7 @@ pub fn Mixture.membership(self, shrimp: Shrimp, sample: Sample) -> Membership {
   }
 
   group = likeliest else panic("a mixture has a curve")
-  if not is_near(weight, sample.weights) {
+  if counts_as_far(weight, sample.weights) {
     return Membership { group, confidence: 0.0, is_stray: true }
   }
 

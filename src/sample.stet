@@ -1,9 +1,10 @@
 // A sample, with what's known of the nets that caught it and the scale that weighed it.
 
 import ./bell { Band, Bell }
+import ./far { counts_as_far, is_far }
 import ./net { Net }
 import ./problem { Problem }
-import ./strays { Strays, is_near }
+import ./strays { Strays }
 
 pub type Milligrams = u32 where it >= 1
 
@@ -139,7 +140,7 @@ fn readings_of(
     Shrimp { weight, net } = run[0]
     var bands = nets[net].around(weight, scale_step)
     if bands.is_empty() { fail :uncatchable(weight) }
-    if not is_near(weight, weights) { bands = [] }
+    if counts_as_far(weight, weights) { bands = [] }
 
     // The rest of the run has the same weight and net.
     prove every each in run { nets[each.net].reaches(each.weight, scale_step) }
@@ -183,7 +184,7 @@ pub fn Sample.is_mostly_one_reading(self) -> Bool {
 // Returns true if no other reading is within a step of this one, far weights apart.
 pub fn Sample.stands_alone(self, reading: Milligrams) -> Bool {
   not @weights.any(weight => {
-    0 < (Int(weight) - Int(reading)).abs() <= @scale_step and is_near(weight, @weights)
+    0 < (Int(weight) - Int(reading)).abs() <= @scale_step and not counts_as_far(weight, @weights)
   })
 }
 
@@ -207,12 +208,6 @@ pub fn Sample.allowed_bell(self, mean: F64, spread: F64) -> Bell {
 
 pub spec fn is_mostly_under(weights: [Milligrams], scale_step: Milligrams) -> Bool {
   2 * weights.count(weight => weight < scale_step) > weights.size
-}
-
-// Among seven or more, the weight is over twice the third heaviest, or under a third of the third
-// lightest.
-pub spec fn is_far(weight: Milligrams, sorted: [Milligrams]) -> Bool {
-  sorted.size >= 7 and (weight > 2 * sorted[sorted.size - 3] or 3 * weight < sorted[2])
 }
 
 // A curve's spread is at least half a step of the scale, and at least 3% of its mean.

@@ -3,9 +3,9 @@
 
 import ./bell { Bell }
 import ./evidence { group_penalty }
+import ./far { counts_as_far }
 import ./mixture { Curve, Membership, Mixture, first_leap }
 import ./sample { Milligrams, Sample, min_members }
-import ./strays { is_near }
 
 // A start cuts the sorted sample into parts, and puts a curve on each. Each cut is at one of these
 // percentiles of what's left.
@@ -251,7 +251,7 @@ fn start_on_strays(simpler: Mixture, sample: Sample) -> Mixture? {
   strays = sample.shrimp
     .filter(each => simpler.membership(each, sample).is_stray)
     .map(each => each.weight)
-    .filter(weight => is_near(weight, sample.weights))
+    .filter(weight => not counts_as_far(weight, sample.weights))
   if strays.is_empty() { return none }
   with_curve_on(strays, simpler, sample, bell_by_median)
 }

@@ -1,18 +1,13 @@
 // How often a sampled weight belongs to no group. Such a weight can't have a group of its own, and
 // would stretch a real one if the fit didn't allow for it.
 
+import ./far { FarLimits }
 import ./problem { Problem }
-import ./sample { Milligrams, is_far, min_members }
+import ./sample { Milligrams, min_members }
 
 // This fraction of a sample may have any weight up to the heaviest ordinary one, such as a survivor
 // of the last crop.
 const anywhere_share = 1.0 / 10_000.0
-
-// In a sample of at least this many, a weight is far if it's over `far_above` times the third
-// heaviest, or if the third lightest is over `far_below` times it.
-const fewest_for_far = 7
-const far_above = 2
-const far_below = 3
 
 // A giant is over this many times the third heaviest weight, so there are too few for a group. A
 // lost decimal point makes one. For a weight that isn't far, the far ones don't count.
@@ -45,7 +40,7 @@ pub fn Strays.new(sorted: [Milligrams], scale_step: Milligrams) -> Strays {
   require sorted.size >= min_members
 
   // Far weights have no say in which others are suspect, since that would move the curves.
-  (lightest, heaviest) = near_limits(sorted)
+  FarLimits { low: lightest, high: heaviest } = FarLimits(sorted)
   below = sorted.count(weight => weight < lightest)
   above = sorted.count(weight => weight > heaviest)
   near = sorted[below..sorted.size - above]
@@ -79,19 +74,6 @@ pub fn Strays.new(sorted: [Milligrams], scale_step: Milligrams) -> Strays {
 
 fn suspects(count: Size, sample_size: Size, limit: F64) -> Suspects {
   Suspects { share: strays_per_suspect * F64(count) / F64(sample_size), limit }
-}
-
-// Returns the least and the most that a shrimp can weigh and not be far.
-fn near_limits(sorted: [Milligrams]) -> (Int, Int) {
-  if sorted.size < fewest_for_far { return (0, Int.max_value()) }
-  (Int(sorted[2]).ceil_div(far_below), far_above * Int(sorted[sorted.size - 3]))
-}
-
-pub fn is_near(weight: Milligrams, sorted: [Milligrams]) -> Bool {
-  claim result == not is_far(weight, sorted)
-
-  (lightest, heaviest) = near_limits(sorted)
-  lightest <= weight <= heaviest
 }
 
 // Returns the fraction of the sample that's expected to be strays.

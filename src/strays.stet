@@ -10,7 +10,7 @@ import ./sample { Milligrams, min_members }
 const anywhere_share = 1.0 / 10_000.0
 
 // A giant is over this many times the third heaviest weight, so there are too few for a group. A
-// lost decimal point makes one. For a weight that isn't far, the far ones don't count.
+// lost decimal point makes one.
 const giant_ratio = 3.0
 
 // Giants and far light weights are suspect, and so are slips, which were typed at a tenth of their
@@ -27,53 +27,65 @@ pub type Strays {
   pub readonly first_ordinary: Size,
   pub readonly ordinary_count: Size,
   anywhere_density: F64,
-  far_light: Suspects,
-  far_giants: Suspects,
+  // These go by the weights that aren't far. If far ones had a say, they would move the curves, and
+  // two of them could hide two lesser giants.
   slips: Suspects,
   giants: Suspects,
+  // These go by the whole sample, as being far does. A far weight is a stray anyway, so they're
+  // there to give it a score. Giants are counted here as well, so that a lost decimal point scores
+  // as a giant whether or not it's far.
+  far_light: Suspects,
+  far_giants: Suspects,
 }
 
-// The fraction of a sample that's expected to be strays beyond a limit.
-data Suspects { share: F64, limit: F64 }
+// So many weights are beyond a limit, and so this share of the sample is expected to be strays
+// there.
+data Suspects { count: Size, limit: F64, share: F64 }
 
 pub fn Strays.new(sorted: [Milligrams], scale_step: Milligrams) -> Strays {
   require sorted.size >= min_members
 
-  // Far weights have no say in which others are suspect, since that would move the curves.
-  FarLimits { low: lightest, high: heaviest } = FarLimits(sorted)
-  below = sorted.count(weight => weight < lightest)
-  above = sorted.count(weight => weight > heaviest)
-  near = sorted[below..sorted.size - above]
+  far_limits = FarLimits(sorted)
+  far_light = sorted.first_items(sorted.count(weight => weight < far_limits.low))
+  far_heavy = sorted.last_items(sorted.count(weight => weight > far_limits.high))
+  not_far = sorted[far_light.size..sorted.size - far_heavy.size]
 
-  far_giant_limit = giant_ratio * F64(sorted[sorted.size - min_members])
-  far_giants = sorted.last_items(above).count(weight => F64(weight) > far_giant_limit)
-
-  // The three lightest are never giants, since a group needs them.
-  giant_limit = giant_ratio * F64(near[max(near.size - min_members, min_members - 1)])
-  giant_count = near.count(weight => F64(weight) > giant_limit)
-  others = near.size - giant_count
-
-  // This is about a tenth of the heaviest real weight. It goes by the 90th percentile, since even
-  // a weight that isn't a giant may be a stray.
-  slip_limit = F64(near[(others - 1) * 9 / 10]) / 8.0 + F64(scale_step)
-
-  // Lighter weights are suspect, unless they're enough for a group, or the others aren't.
-  light = near.count(weight => F64(weight) < slip_limit)
-  slips = if light < min_members <= others - light { light } else { 0 }
+  giants = giants_among(not_far, giant_limit(not_far), sorted.size)
+  ordinary = not_far[..not_far.size - giants.count]
 
   Strays {
-    first_ordinary: below,
-    ordinary_count: others,
-    anywhere_density: anywhere_share / (F64(near[others - 1]) + F64(scale_step)),
-    far_light: suspects(below, sorted.size, F64(lightest)),
-    far_giants: suspects(far_giants, sorted.size, far_giant_limit),
-    slips: suspects(slips, sorted.size, slip_limit),
-    giants: suspects(giant_count, sorted.size, giant_limit),
+    first_ordinary: far_light.size,
+    ordinary_count: ordinary.size,
+    anywhere_density: anywhere_share / (F64(ordinary[ordinary.size - 1]) + F64(scale_step)),
+    slips: slips_among(ordinary, scale_step, sorted.size),
+    giants,
+    far_light: Suspects(far_light.size, F64(far_limits.low), sorted.size),
+    far_giants: giants_among(far_heavy, giant_limit(sorted), sorted.size),
   }
 }
 
-fn suspects(count: Size, sample_size: Size, limit: F64) -> Suspects {
-  Suspects { share: strays_per_suspect * F64(count) / F64(sample_size), limit }
+// The three lightest are never giants, since a group needs them.
+fn giant_limit(sorted: [Milligrams]) -> F64 {
+  giant_ratio * F64(sorted[max(sorted.size - min_members, min_members - 1)])
+}
+
+fn giants_among(weights: [Milligrams], limit: F64, sample_size: Size) -> Suspects {
+  Suspects(weights.count(weight => F64(weight) > limit), limit, sample_size)
+}
+
+fn slips_among(ordinary: [Milligrams], scale_step: Milligrams, sample_size: Size) -> Suspects {
+  // This is about a tenth of the heaviest real weight. It goes by the 90th percentile, since even
+  // an ordinary weight may be a stray.
+  limit = F64(ordinary[(ordinary.size - 1) * 9 / 10]) / 8.0 + F64(scale_step)
+
+  // Lighter weights are suspect, unless they're enough for a group, or the others aren't.
+  lighter_count = ordinary.count(weight => F64(weight) < limit)
+  are_suspect = lighter_count < min_members <= ordinary.size - lighter_count
+  Suspects(if are_suspect { lighter_count } else { 0 }, limit, sample_size)
+}
+
+fn Suspects.new(count: Size, limit: F64, sample_size: Size) -> Suspects {
+  Suspects { count, limit, share: strays_per_suspect * F64(count) / F64(sample_size) }
 }
 
 // Returns the fraction of the sample that's expected to be strays.

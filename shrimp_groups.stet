@@ -2,7 +2,8 @@
 
 part src/proofs/analysis
 
-import ./src/evidence { Evidence, group_penalty }
+import ./src/choice { beats_flat_fits, is_scored_on, supported_fit }
+import ./src/evidence { Evidence }
 import ./src/far { is_far }
 import ./src/harvest { Grade, Population, SmallestLot }
 import ./src/links
@@ -11,7 +12,7 @@ import ./src/net { Net, NetPoint, are_poor_between, can_catch, is_sound }
 import ./src/pool { Catch, Weighed, believed, is_set_aside, weighed }
 import ./src/problem { Problem, Refusal }
 import ./src/sample { Milligrams, Sample, Shrimp, is_mostly_under, is_wide_enough }
-import ./src/search { Fits, all_fits }
+import ./src/search { all_fits }
 import ./src/strays
 
 // What the farm knows about a pond, apart from the sample.
@@ -518,28 +519,6 @@ spec fn JointAnalysis.reports(self, fit: Mixture, sample: Sample) -> Bool {
     }
 }
 
-// One group always has a log-likelihood, and each is that of a fit with so many curves.
-spec fn is_scored_on(evidence: Evidence, sample: Sample) -> Bool {
-  evidence.log_likelihoods[0] is not none and every at in 0..3 {
-    if evidence.log_likelihoods[at] is some(score) {
-      any fit: Mixture {
-        fit.curves.size == at + 1 and fit.suits(sample) and identical(fit.log_likelihood, score)
-      }
-    }
-  }
-}
-
-// The fit with this many groups beats each simpler flat one, by a penalty for each extra group.
-spec fn beats_flat_fits(evidence: Evidence, count: Int, found: [Fits; 3]) -> Bool {
-  1 <= count <= 3
-    and evidence.log_likelihoods[count - 1] is some(chosen)
-    and every fewer in 1..count {
-      if found[fewer - 1].flat is some(flat) {
-        chosen - flat.fit.log_likelihood > F64(count - fewer) * evidence.penalty
-      }
-    }
-}
-
 spec fn is_true_of(catches: [Catch], pond: PondFacts, refusal: Refusal) -> Bool {
   weights = believed(catches, pond.heaviest_believed_mg).map(each => each.weight)
   (total, limits) = (weighed(catches).size, pond.grade_limits_mg)
@@ -579,71 +558,6 @@ spec fn strays_of(fit: Mixture, sample: Sample, shrimp: [Shrimp]) -> Int {
 // There are more than four strays, and they're more than a tenth of all that were weighed.
 pub spec fn is_too_many(stray_count: Int, weighed: Int) -> Bool {
   stray_count > 4 and 10 * stray_count > weighed
-}
-
-pub fn supported_fit(sample: Sample) -> (Mixture, Evidence) fails Problem {
-  claim if fails problem {
-    problem is :no_fit
-      or (problem is :one_reading and sample.is_mostly_one_reading())
-      or (problem is :flat_group(named) and any common in sample.weights {
-        common == named and sample.weights.count_of(common) >= 3
-      })
-  }
-
-  claim if succeeds { result.0.suits(sample) }
-  claim if succeeds {
-    result.1.supports(result.0.curves.size) and not result.0.has_collapsed(sample)
-  }
-
-  claim if succeeds {
-    every more in result.0.curves.size + 1..4 { not result.1.supports(more) }
-  }
-
-  claim if succeeds {
-    identical(result.1.penalty, 1.5 * F64(sample.weights.size).ln())
-  }
-
-  claim if succeeds {
-    beats_flat_fits(result.1, result.0.curves.size, all_fits(sample))
-  }
-
-  claim if succeeds { is_scored_on(result.1, sample) }
-  claim if succeeds {
-    identical(
-      result.1.log_likelihoods.get(result.0.curves.size - 1),
-      some(some(result.0.log_likelihood)),
-    )
-  }
-
-  [one, two, three] = all_fits(sample)
-  evidence = Evidence {
-    log_likelihoods: [
-      one.best?.log_likelihood,
-      two.best?.log_likelihood,
-      three.best?.log_likelihood,
-    ],
-    penalty: group_penalty(sample.weights.size),
-  }
-
-  count = evidence.group_count() else {
-    if sample.is_mostly_one_reading() { fail :one_reading }
-    if one.flat is some(flat) and sample.stands_alone(flat.reading) {
-      fail :flat_group(flat.reading)
-    }
-
-    fail :no_fit
-  }
-
-  // A group can't be one reading, but the next best fit may lose those shrimp or smear them.
-  for at, found in [one.flat, two.flat, three.flat] {
-    if found is some(flat) and evidence.is_outdone(count, at + 1, flat.fit.log_likelihood) {
-      fail :flat_group(flat.reading)
-    }
-  }
-
-  fit = [one.best, two.best, three.best][count - 1]
-    else panic("the evidence only supports a fit that was found")
-  (fit, evidence)
 }
 
 // This is what's said of one shrimp.

@@ -2,8 +2,9 @@
 // refusal's reason is true. They take all of the weights as believed.
 
 import /shrimp_groups {
-  Analysis, JointAnalysis, Pond, PondFacts, analyze, analyze_catches, sample_of, supported_fit,
+  Analysis, JointAnalysis, Pond, PondFacts, analyze, analyze_catches, sample_of,
 }
+import /src/choice { supported_fit }
 import /src/mixture { Mixture }
 import /src/model
 import /src/pool { Catch }

@@ -1,10 +1,12 @@
 // Laws that compare two calls of the library.
 
-import ./shrimp_groups { JointAnalysis, PondFacts, analyze_catches, is_too_many, sample_of }
+import ./shrimp_groups { JointAnalysis, analyze_catches, sample_of }
+import ./src/facts { PondFacts }
 import ./src/harvest { SmallestLot }
 import ./src/net { is_sound }
 import ./src/pool { Catch, believed, weighed }
 import ./src/sample { order_is_forgotten }
+import ./src/strays { is_too_many }
 
 // If some catches get an answer, so do any with the same shrimp from the same nets, however they're
 // ordered or split. They get the same groups, grades and evidence, to the last bit.

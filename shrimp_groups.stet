@@ -4,33 +4,18 @@ part src/proofs/analysis
 
 import ./src/choice { beats_flat_fits, is_scored_on, supported_fit }
 import ./src/evidence { Evidence }
+import ./src/facts { Pond, PondFacts }
 import ./src/far { is_far }
-import ./src/harvest { Grade, Population, SmallestLot }
+import ./src/harvest { Grade }
 import ./src/links
 import ./src/mixture { Group, Membership, Mixture, has_two_readings, member_count }
 import ./src/net { Net, NetPoint, are_poor_between, can_catch, is_sound }
 import ./src/pool { Catch, Weighed, believed, is_set_aside, weighed }
 import ./src/problem { Problem, Refusal }
+import ./src/reasons { is_true_of }
 import ./src/sample { Milligrams, Sample, Shrimp, is_mostly_under, is_wide_enough }
 import ./src/search { all_fits }
-import ./src/strays
-
-// What the farm knows about a pond, apart from the sample.
-pub data Pond {
-  // How many shrimp are in the pond.
-  population: Population,
-  // The net's chance of catching each size, lightest first. It runs in a straight line from each
-  // point to the next, and is level beyond the ends. So one point means a net with no bias.
-  net: List<NetPoint>,
-  // What the weights were rounded to, such as 100 for a scale that shows tenths of a gram.
-  scale_step_mg: Milligrams,
-  // The weights at which one sale grade ends and the next begins, lightest first.
-  grade_limits_mg: List<Milligrams>,
-  // Any weight above this is set aside: it's marked as a stray, and left out of everything else.
-  heaviest_believed_mg: Milligrams? = none,
-  // A grade with fewer shrimp than this is sold with the next lighter one, if there is one.
-  smallest_lot: SmallestLot? = none,
-}
+import ./src/strays { is_too_many }
 
 pub data Analysis {
   // One, two or three size groups, lightest first.
@@ -41,15 +26,6 @@ pub data Analysis {
   grades: List<Grade>,
   // Why there are this many groups.
   evidence: Evidence,
-}
-
-// What all the catches from a pond share. These are as in a `Pond`.
-pub data PondFacts {
-  population: Population,
-  scale_step_mg: Milligrams,
-  grade_limits_mg: List<Milligrams>,
-  heaviest_believed_mg: Milligrams? = none,
-  smallest_lot: SmallestLot? = none,
 }
 
 // One answer from several catches. Apart from `shrimp`, it's as an `Analysis` is.
@@ -86,16 +62,6 @@ export fn analyze(weights_mg: [Milligrams], pond: Pond) -> Analysis fails Proble
 
   JointAnalysis { groups, shrimp, grades, evidence } = take found
   Analysis { groups, shrimp: shrimp[0], grades, evidence }
-}
-
-pub fn Pond.facts(self) -> PondFacts {
-  PondFacts {
-    population: @population,
-    scale_step_mg: @scale_step_mg,
-    grade_limits_mg: @grade_limits_mg,
-    heaviest_believed_mg: @heaviest_believed_mg,
-    smallest_lot: @smallest_lot,
-  }
 }
 
 // Fits one, two and three bell curves to all the catches, each corrected for its own net's bias,
@@ -519,45 +485,8 @@ spec fn JointAnalysis.reports(self, fit: Mixture, sample: Sample) -> Bool {
     }
 }
 
-spec fn is_true_of(catches: [Catch], pond: PondFacts, refusal: Refusal) -> Bool {
-  weights = believed(catches, pond.heaviest_believed_mg).map(each => each.weight)
-  (total, limits) = (weighed(catches).size, pond.grade_limits_mg)
-  match refusal {
-    // That the net really can't catch it is left to tests.
-    :in_catch(at, :uncatchable(named)) => at < catches.size
-      and catches[at].weights_mg.any(weight => {
-        weight == named and not is_set_aside(weight, pond.heaviest_believed_mg)
-      })
-    :in_catch(at, problem) => at < catches.size
-      and net.is_fault_of(catches[at].net, problem)
-      and every earlier in 0..at { is_sound(catches[earlier].net) }
-    // That there's a gap between the nets is proved in links.stet.
-    :unlinked => true
-    :overall(:limits_out_of_order(at)) => 1 <= at < limits.size and limits[at] <= limits[at - 1]
-    :overall(:too_few_shrimp) => weights.size < 3
-    :overall(:step_too_large(named)) => named == pond.scale_step_mg
-      and weights.size >= 3
-      and is_mostly_under(weights, pond.scale_step_mg)
-    :overall(:one_reading) => any common in weights { 2 * weights.count_of(common) > weights.size }
-    // That they're a group of their own depends on the search, and is left to tests.
-    :overall(:flat_group(named)) => any common in weights {
-      common == named and weights.count_of(common) >= 3
-    }
-    // This depends on the search, and is left to tests too.
-    :overall(:no_fit) => true
-    :overall(:too_many_strays(count)) =>
-      is_too_many(count, total) and total - weights.size <= count <= total
-    :overall(_) => false
-  }
-}
-
 spec fn strays_of(fit: Mixture, sample: Sample, shrimp: [Shrimp]) -> Int {
   shrimp.map(each => fit.membership(each, sample)).count(each => each.is_stray)
-}
-
-// There are more than four strays, and they're more than a tenth of all that were weighed.
-pub spec fn is_too_many(stray_count: Int, weighed: Int) -> Bool {
-  stray_count > 4 and 10 * stray_count > weighed
 }
 
 // This is what's said of one shrimp.

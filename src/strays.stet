@@ -114,3 +114,8 @@ pub fn check_count(stray_count: Size, weighed: Size) fails Problem {
     fail :too_many_strays(stray_count)
   }
 }
+
+// There are more than four strays, and they're more than a tenth of all that were weighed.
+pub spec fn is_too_many(stray_count: Int, weighed: Int) -> Bool {
+  stray_count > 4 and 10 * stray_count > weighed
+}

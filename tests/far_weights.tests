@@ -1,8 +1,9 @@
 // A far weight is always a stray, and hardly moves the curves (rule 15).
 
 import random
-import /shrimp_groups { JointAnalysis, PondFacts, analyze, analyze_catches }
+import /shrimp_groups { JointAnalysis, analyze, analyze_catches }
 import /src/evidence { Evidence }
+import /src/facts { PondFacts }
 import /src/model
 import /src/net { NetPoint }
 import /src/ponds {

@@ -1,6 +1,7 @@
 // The grades divide the whole population by the groups that are returned (rule 1).
 
-import /shrimp_groups { Pond, PondFacts, analyze_catches }
+import /shrimp_groups { analyze_catches }
+import /src/facts { Pond, PondFacts }
 import /src/model
 import ./helpers/answers { counts_of, summary }
 import ./helpers/excuses { answer_unless_excused }

@@ -1,7 +1,8 @@
 // A pond's groups are found, even small ones beside a large one.
 
 import random
-import /shrimp_groups { PondFacts, analyze, analyze_catches }
+import /shrimp_groups { analyze, analyze_catches }
+import /src/facts { PondFacts }
 import /src/model { plain_group }
 import /src/ponds {
   Cohort, cast, coarse_net, even_pond, fair_net, in_grams, ramp, split_pond, tally,

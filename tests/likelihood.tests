@@ -1,6 +1,7 @@
 // The evidence, and what's said of each shrimp, agree with the slow model in src/model.tests.
 
-import /shrimp_groups { PondFacts, analyze, analyze_catches }
+import /shrimp_groups { analyze, analyze_catches }
+import /src/facts { PondFacts }
 import /src/mixture { Group, Membership }
 import /src/model
 import /src/net { NetPoint }

@@ -1,6 +1,7 @@
 // The smallest lot moves shrimp to lighter grades, and changes nothing else (rules 12 to 14).
 
-import /shrimp_groups { Analysis, JointAnalysis, Pond, PondFacts, analyze, analyze_catches }
+import /shrimp_groups { Analysis, JointAnalysis, analyze, analyze_catches }
+import /src/facts { Pond, PondFacts }
 import /src/harvest { Grade, SmallestLot }
 import /src/model
 import /src/ponds { in_grams, split_sample }

@@ -1,7 +1,8 @@
 // A record that makes no sense is refused with a reason (rule 6), and any other is answered.
 
 import random
-import /shrimp_groups { Pond, PondFacts, analyze, analyze_catches }
+import /shrimp_groups { analyze, analyze_catches }
+import /src/facts { Pond, PondFacts }
 import /src/harvest { Population }
 import /src/model
 import /src/net { NetPoint }

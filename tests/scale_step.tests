@@ -1,6 +1,7 @@
 // A sample that's mostly under the scale's step is refused (rule 16).
 
-import /shrimp_groups { Pond, PondFacts, analyze, analyze_catches }
+import /shrimp_groups { analyze, analyze_catches }
+import /src/facts { Pond, PondFacts }
 import /src/ponds { coarse_net, even_sample, fair_net, in_grams, tally }
 import /src/pool { Catch }
 import /src/sample { Milligrams }

@@ -1,7 +1,8 @@
 // Weights above the heaviest believed change nothing, unless there are too many (rule 8).
 
 import random
-import /shrimp_groups { Analysis, JointAnalysis, Pond, analyze, analyze_catches }
+import /shrimp_groups { Analysis, JointAnalysis, analyze, analyze_catches }
+import /src/facts { Pond }
 import /src/mixture { Membership }
 import /src/net { NetPoint }
 import /src/ponds { even_sample, fair_net, in_grams, ramp, tally }

@@ -1,6 +1,7 @@
 // Weights that belong to no group, such as giants and slips, and how many are too many (rule 7).
 
-import /shrimp_groups { PondFacts, analyze, analyze_catches }
+import /shrimp_groups { analyze, analyze_catches }
+import /src/facts { PondFacts }
 import /src/ponds {
   Cohort, cast, coarse_net, even_pond, even_sample, example_net, example_pond, fair_net,
   plain_chance, ramp, split_pond, tally, typical_cast,

@@ -1,7 +1,7 @@
 // The records and catches that the tests pass to the two calls.
 
 import random
-import /shrimp_groups { Pond, PondFacts }
+import /src/facts { Pond, PondFacts }
 import /src/net { NetPoint }
 import /src/ponds {
   cast, coarse_net, even_pond, even_sample, example_net, fair_net, ramp, sieve, slow_net,

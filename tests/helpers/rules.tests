@@ -1,6 +1,7 @@
 // What every answer has to meet, whatever else its test is about.
 
-import /shrimp_groups { Analysis, JointAnalysis, Pond, PondFacts }
+import /shrimp_groups { Analysis, JointAnalysis }
+import /src/facts { Pond, PondFacts }
 import /src/model
 import /src/net { NetPoint }
 import /src/pool { Catch }

@@ -1,8 +1,9 @@
 // Laws that compare two calls of the library.
 
-import ./shrimp_groups { JointAnalysis, analyze_catches, sample_of }
+import ./shrimp_groups { JointAnalysis, analyze_catches }
 import ./src/facts { PondFacts }
 import ./src/harvest { SmallestLot }
+import ./src/intake { sample_of }
 import ./src/net { is_sound }
 import ./src/pool { Catch, believed, weighed }
 import ./src/sample { order_is_forgotten }

@@ -1,9 +1,10 @@
 // A generated sample may tie or scatter so much that it's refused. These check that such a
 // refusal's reason is true. They take all of the weights as believed.
 
-import /shrimp_groups { Analysis, JointAnalysis, analyze, analyze_catches, sample_of }
+import /shrimp_groups { Analysis, JointAnalysis, analyze, analyze_catches }
 import /src/choice { supported_fit }
 import /src/facts { Pond, PondFacts }
+import /src/intake { sample_of }
 import /src/mixture { Mixture }
 import /src/model
 import /src/pool { Catch }

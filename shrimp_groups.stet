@@ -1,21 +1,22 @@
 // Finds the size groups in a sample of shrimp weights, and estimates the harvest in each grade.
 
-part src/proofs/analysis
-
 import ./src/choice { beats_flat_fits, is_scored_on, supported_fit }
 import ./src/evidence { Evidence }
 import ./src/facts { Pond, PondFacts }
-import ./src/far { is_far }
 import ./src/harvest { Grade }
 import ./src/intake { is_gap, is_sample_of, sample_of, the_sample_has_the_weights }
 import ./src/mixture { Group, Membership, Mixture, has_two_readings, member_count }
 import ./src/net { are_poor_between, can_catch, is_sound }
-import ./src/pool { Catch, Weighed, believed, is_set_aside, weighed }
+import ./src/pool { Catch, believed, is_set_aside, weighed }
 import ./src/problem { Problem, Refusal }
 import ./src/reasons { is_true_of }
-import ./src/sample { Milligrams, Sample, Shrimp, is_mostly_under, is_wide_enough }
+import ./src/sample { Milligrams, Sample, is_mostly_under, is_wide_enough }
 import ./src/search { all_fits }
 import ./src/strays { is_too_many }
+import ./src/verdicts {
+  counts_are_the_samples, marks_far, members_in_any_order, memberships, strays_of,
+  two_readings_in_any_order, verdict,
+}
 
 pub data Analysis {
   // One, two or three size groups, lightest first.
@@ -287,73 +288,6 @@ export fn analyze_catches(catches: [Catch], pond: PondFacts) -> JointAnalysis fa
   JointAnalysis { groups, shrimp, grades, evidence }
 }
 
-// Each shrimp that's far from the sorted weights is said to be a stray.
-spec fn marks_far(said: [Membership], shrimp: [Weighed], sorted: [Milligrams]) -> Bool {
-  said.size == shrimp.size and every at, each in shrimp {
-    if is_far(each.weight, sorted) { said[at].is_stray }
-  }
-}
-
-fn memberships(
-  catches: [Catch],
-  fit: Mixture,
-  sample: Sample,
-  limit: Milligrams?,
-) -> List<List<Membership>> {
-  proved require fit.suits(sample)
-  claim identical(result.flatten(), weighed(catches).map(each => verdict(each, fit, sample, limit)))
-  claim every each in result.flatten() { each.group < fit.curves.size }
-  claim marks_far(result.flatten(), weighed(catches), sample.weights)
-  claim result.size == catches.size
-    and every at, haul in catches { result[at].size == haul.weights_mg.size }
-
-  var found = List<List<Membership>>()
-  for done, haul in catches {
-    invariant identical(
-      found.flat_map(list => list),
-      weighed(catches[..done]).map(each => verdict(each, fit, sample, limit)),
-    )
-    invariant every each in found.flat_map(list => list) { each.group < fit.curves.size }
-    invariant marks_far(found.flat_map(list => list), weighed(catches[..done]), sample.weights)
-    invariant found.size == done
-      and every at in 0..done { found[at].size == catches[at].weights_mg.size }
-
-    found.push(memberships_in(haul, fit, sample, limit))
-  }
-
-  found
-}
-
-fn memberships_in(
-  haul: Catch,
-  fit: Mixture,
-  sample: Sample,
-  limit: Milligrams?,
-) -> List<Membership> {
-  proved require fit.suits(sample)
-  claim identical(
-    result,
-    haul.weights_mg
-      .map(weight => Weighed { weight, net: haul.net })
-      .map(each => verdict(each, fit, sample, limit)),
-  )
-
-  claim every each in result { each.group < fit.curves.size }
-  claim every at, weight in haul.weights_mg {
-    if is_far(weight, sample.weights) { result[at].is_stray }
-  }
-
-  position = haul.net_among(sample.nets)
-  haul.weights_mg.map(weight => {
-    if not pool.is_believed(weight, limit) {
-      return Membership { group: fit.curves.size - 1, confidence: 0.0, is_stray: true }
-    }
-
-    net = position else panic("the sample has each net that caught a believed weight")
-    fit.membership(Shrimp { weight, net }, sample)
-  })
-}
-
 // The chosen log-likelihood is this fit's, and the groups are its curves with the nets' bias
 // undone. Whether one is hard to catch is asked of the nets that caught it.
 spec fn JointAnalysis.reports(self, fit: Mixture, sample: Sample) -> Bool {
@@ -366,14 +300,4 @@ spec fn JointAnalysis.reports(self, fit: Mixture, sample: Sample) -> Bool {
       group.is_hard_to_catch
         == are_poor_between(fit.catchers(at, sample), mean - reach, mean + reach)
     }
-}
-
-spec fn strays_of(fit: Mixture, sample: Sample, shrimp: [Shrimp]) -> Int {
-  shrimp.map(each => fit.membership(each, sample)).count(each => each.is_stray)
-}
-
-// This is what's said of one shrimp.
-spec fn verdict(each: Weighed, fit: Mixture, sample: Sample, limit: Milligrams?) -> Membership {
-  if not is_set_aside(each.weight, limit) { return fit.membership(each.among(sample.nets), sample) }
-  Membership { group: fit.curves.size - 1, confidence: 0.0, is_stray: true }
 }

@@ -1,8 +1,8 @@
-// Lemmas that lead from the sorted sample back to the catches that it was made from.
+// Lemmas that what a fit says of the sorted sample, it also says of the catches in their own order.
 
-part of shrimp_groups
+part of verdicts
 
-proof fn members_in_any_order(
+pub proof fn members_in_any_order(
   fit: Mixture,
   sample: Sample,
   all: [Weighed],
@@ -17,7 +17,7 @@ proof fn members_in_any_order(
   counts_are_the_samples(fit, sample, all, limit, group)
 }
 
-proof fn counts_are_the_samples(
+pub proof fn counts_are_the_samples(
   fit: Mixture,
   sample: Sample,
   all: [Weighed],
@@ -58,7 +58,7 @@ proof fn set_aside_are_strays(
   }
 }
 
-proof fn two_readings_in_any_order(
+pub proof fn two_readings_in_any_order(
   fit: Mixture,
   sample: Sample,
   all: [Weighed],

@@ -180,7 +180,7 @@ export fn analyze_catches(catches: [Catch], pond: PondFacts) -> JointAnalysis fa
     }
   }
 
-  // A weight above the farm's limit is marked as a stray, in the heaviest group.
+  // A weight above the heaviest believed is marked as a stray, in the heaviest group.
   claim if succeeds {
     every at, each in all {
       if is_set_aside(each.weight, pond.heaviest_believed_mg) {

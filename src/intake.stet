@@ -93,34 +93,40 @@ pub spec fn is_sample_of(sample: Sample, kept: [Weighed]) -> Bool {
 }
 
 // Catches that play a part are on each side, and none is linked to one on the other side.
-pub spec fn is_gap(sides: [Bool], catches: [Catch], limit: Milligrams?) -> Bool {
+pub spec fn is_gap(sides: [Bool], catches: [Catch], heaviest_believed: Milligrams?) -> Bool {
   sides.size == catches.size
-    and (any at in 0..sides.size { sides[at] and plays_a_part(catches[at], limit) })
-    and (any at in 0..sides.size { not sides[at] and plays_a_part(catches[at], limit) })
+    and (any at in 0..sides.size { sides[at] and plays_a_part(catches[at], heaviest_believed) })
+    and (any at in 0..sides.size {
+      not sides[at] and plays_a_part(catches[at], heaviest_believed)
+    })
     and every a, first in catches {
       every b, second in catches {
         if sides[a]
             and not sides[b]
-            and plays_a_part(first, limit)
-            and plays_a_part(second, limit) {
-          not are_linked(first, second, limit)
+            and plays_a_part(first, heaviest_believed)
+            and plays_a_part(second, heaviest_believed) {
+          not are_linked(first, second, heaviest_believed)
         }
       }
     }
 }
 
-spec fn plays_a_part(haul: Catch, limit: Milligrams?) -> Bool {
-  any weight in haul.weights_mg { not is_set_aside(weight, limit) }
+spec fn plays_a_part(haul: Catch, heaviest_believed: Milligrams?) -> Bool {
+  any weight in haul.weights_mg { not is_set_aside(weight, heaviest_believed) }
 }
 
-spec fn are_linked(a: Catch, b: Catch, limit: Milligrams?) -> Bool {
-  a.net == b.net or has_weight_for(a, b.net, limit) or has_weight_for(b, a.net, limit)
+spec fn are_linked(a: Catch, b: Catch, heaviest_believed: Milligrams?) -> Bool {
+  a.net == b.net
+    or has_weight_for(a, b.net, heaviest_believed)
+    or has_weight_for(b, a.net, heaviest_believed)
 }
 
 // The catch has a believed weight at which its own net and the other are both good.
-spec fn has_weight_for(haul: Catch, other: [NetPoint], limit: Milligrams?) -> Bool {
+spec fn has_weight_for(haul: Catch, other: [NetPoint], heaviest_believed: Milligrams?) -> Bool {
   any weight in haul.weights_mg {
-    not is_set_aside(weight, limit) and is_good_at(haul.net, weight) and is_good_at(other, weight)
+    not is_set_aside(weight, heaviest_believed)
+      and is_good_at(haul.net, weight)
+      and is_good_at(other, weight)
   }
 }
 

@@ -21,13 +21,13 @@ pub spec fn weighed(catches: [Catch]) -> [Weighed] {
   catches.flat_map(haul => haul.weights_mg.map(weight => Weighed { weight, net: haul.net }))
 }
 
-// The weight is above the farm's limit, if there is one.
-pub spec fn is_set_aside(weight: Milligrams, limit: Milligrams?) -> Bool {
-  limit is some(heaviest) and weight > heaviest
+// The weight is above the heaviest believed, if there is one.
+pub spec fn is_set_aside(weight: Milligrams, heaviest_believed: Milligrams?) -> Bool {
+  heaviest_believed is some(heaviest) and weight > heaviest
 }
 
-pub spec fn believed(catches: [Catch], limit: Milligrams?) -> [Weighed] {
-  weighed(catches).filter(each => not is_set_aside(each.weight, limit))
+pub spec fn believed(catches: [Catch], heaviest_believed: Milligrams?) -> [Weighed] {
+  weighed(catches).filter(each => not is_set_aside(each.weight, heaviest_believed))
 }
 
 // This is the shrimp as a sample with these nets has it, if one of them is its own.
@@ -43,15 +43,15 @@ pub spec fn are_nets_of(nets: [Net], shrimp: [Weighed]) -> Bool {
 
 pub spec fn is_in_order(nets: [Net]) -> Bool { nets.strictly_sorted((a, b) => a.key() < b.key()) }
 
-pub fn is_believed(weight: Milligrams, limit: Milligrams?) -> Bool {
-  heaviest = limit else return true
+pub fn is_believed(weight: Milligrams, heaviest_believed: Milligrams?) -> Bool {
+  heaviest = heaviest_believed else return true
   weight <= heaviest
 }
 
 // Checks every net, and returns one of each that caught a believed weight, in a fixed order.
-pub fn nets_of(catches: [Catch], limit: Milligrams?) -> List<Net> fails Refusal {
+pub fn nets_of(catches: [Catch], heaviest_believed: Milligrams?) -> List<Net> fails Refusal {
   claim succeeds == every haul in catches { is_sound(haul.net) }
-  claim if succeeds { are_nets_of(result, believed(catches, limit)) }
+  claim if succeeds { are_nets_of(result, believed(catches, heaviest_believed)) }
   claim if succeeds { is_in_order(result) }
   claim if fails refusal {
     refusal is :in_catch(at, problem)
@@ -63,12 +63,12 @@ pub fn nets_of(catches: [Catch], limit: Milligrams?) -> List<Net> fails Refusal 
   var nets = List<Net>()
   for at, haul in catches {
     invariant every earlier in 0..at { is_sound(catches[earlier].net) }
-    invariant are_nets_of(nets, believed(catches[..at], limit))
+    invariant are_nets_of(nets, believed(catches[..at], heaviest_believed))
     invariant are_distinct(nets)
 
-    proof one_more_catch(catches, at, limit)
+    proof one_more_catch(catches, at, heaviest_believed)
     net = Net(haul.net) catch problem { fail :in_catch(at, problem) }
-    is_used = haul.weights_mg.any(weight => is_believed(weight, limit))
+    is_used = haul.weights_mg.any(weight => is_believed(weight, heaviest_believed))
     if is_used and haul.net_among(nets) is none { nets.push(net) }
   }
 
@@ -89,16 +89,16 @@ fn in_order(nets: [Net]) -> List<Net> {
 pub fn Catch.net_among(self, nets: [Net]) -> Size? { nets.find_where(net => net.points == @net) }
 
 // Returns the believed shrimp. `nets` has each net that caught one.
-pub fn shrimp_of(catches: [Catch], nets: [Net], limit: Milligrams?) -> List<Shrimp> {
-  proved require are_nets_of(nets, believed(catches, limit))
-  claim result == believed(catches, limit).map(each => each.among(nets))
+pub fn shrimp_of(catches: [Catch], nets: [Net], heaviest_believed: Milligrams?) -> List<Shrimp> {
+  proved require are_nets_of(nets, believed(catches, heaviest_believed))
+  claim result == believed(catches, heaviest_believed).map(each => each.among(nets))
 
   var found = List<Shrimp>()
   for at, haul in catches {
-    invariant found == believed(catches[..at], limit).map(each => each.among(nets))
+    invariant found == believed(catches[..at], heaviest_believed).map(each => each.among(nets))
 
-    proof one_more_catch(catches, at, limit)
-    kept = haul.weights_mg.filter(weight => is_believed(weight, limit))
+    proof one_more_catch(catches, at, heaviest_believed)
+    kept = haul.weights_mg.filter(weight => is_believed(weight, heaviest_believed))
     if kept.is_empty() { continue }
 
     net = haul.net_among(nets) else panic("a believed weight's net is among the nets")

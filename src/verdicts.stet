@@ -13,10 +13,13 @@ pub fn memberships(
   catches: [Catch],
   fit: Mixture,
   sample: Sample,
-  limit: Milligrams?,
+  heaviest_believed: Milligrams?,
 ) -> List<List<Membership>> {
   proved require fit.suits(sample)
-  claim identical(result.flatten(), weighed(catches).map(each => verdict(each, fit, sample, limit)))
+  claim identical(
+    result.flatten(),
+    weighed(catches).map(each => verdict(each, fit, sample, heaviest_believed)),
+  )
   claim every each in result.flatten() { each.group < fit.curves.size }
   claim marks_far(result.flatten(), weighed(catches), sample.weights)
   claim result.size == catches.size
@@ -26,14 +29,14 @@ pub fn memberships(
   for done, haul in catches {
     invariant identical(
       found.flat_map(list => list),
-      weighed(catches[..done]).map(each => verdict(each, fit, sample, limit)),
+      weighed(catches[..done]).map(each => verdict(each, fit, sample, heaviest_believed)),
     )
     invariant every each in found.flat_map(list => list) { each.group < fit.curves.size }
     invariant marks_far(found.flat_map(list => list), weighed(catches[..done]), sample.weights)
     invariant found.size == done
       and every at in 0..done { found[at].size == catches[at].weights_mg.size }
 
-    found.push(memberships_in(haul, fit, sample, limit))
+    found.push(memberships_in(haul, fit, sample, heaviest_believed))
   }
 
   found
@@ -43,14 +46,14 @@ fn memberships_in(
   haul: Catch,
   fit: Mixture,
   sample: Sample,
-  limit: Milligrams?,
+  heaviest_believed: Milligrams?,
 ) -> List<Membership> {
   proved require fit.suits(sample)
   claim identical(
     result,
     haul.weights_mg
       .map(weight => Weighed { weight, net: haul.net })
-      .map(each => verdict(each, fit, sample, limit)),
+      .map(each => verdict(each, fit, sample, heaviest_believed)),
   )
 
   claim every each in result { each.group < fit.curves.size }
@@ -60,7 +63,7 @@ fn memberships_in(
 
   position = haul.net_among(sample.nets)
   haul.weights_mg.map(weight => {
-    if not pool.is_believed(weight, limit) {
+    if not pool.is_believed(weight, heaviest_believed) {
       return Membership { group: fit.curves.size - 1, confidence: 0.0, is_stray: true }
     }
 
@@ -70,8 +73,16 @@ fn memberships_in(
 }
 
 // This is what's said of one shrimp.
-pub spec fn verdict(each: Weighed, fit: Mixture, sample: Sample, limit: Milligrams?) -> Membership {
-  if not is_set_aside(each.weight, limit) { return fit.membership(each.among(sample.nets), sample) }
+pub spec fn verdict(
+  each: Weighed,
+  fit: Mixture,
+  sample: Sample,
+  heaviest_believed: Milligrams?,
+) -> Membership {
+  if not is_set_aside(each.weight, heaviest_believed) {
+    return fit.membership(each.among(sample.nets), sample)
+  }
+
   Membership { group: fit.curves.size - 1, confidence: 0.0, is_stray: true }
 }
 

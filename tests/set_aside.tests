@@ -29,7 +29,7 @@ test "three lost decimal points add nothing to the harvest, if the farm doesn't 
   expect kilograms(analyze(weights, gram_pond()).grades).round() == 1_905.0
 }
 
-test "a weight at the farm's limit is believed, and one above it isn't" {
+test "a weight at the heaviest believed is believed, and one above it isn't" {
   expect analyze(even_sample, believing(18)) == analyze(even_sample, gram_pond())
   expect not analyze(even_sample, believing(18)).shrimp.any(shrimp => shrimp.is_stray)
   expect analyze(even_sample, believing(17))
@@ -65,19 +65,19 @@ test "the fit's strays count with those set aside, unless those alone are too ma
   expect analyze(weights + tally([(12, 150)]), record) fails :too_many_strays(12)
 }
 
-// The limit is at or just above the heaviest real weight. The others come anywhere in the sample,
-// and the net can't catch the heaviest of them.
+// The heaviest believed is at or just above the heaviest real weight. The others come anywhere in
+// the sample, and the net can't catch the heaviest of them.
 fn expect_set_aside_changes_nothing(set_aside: Size, margin_mg: u32, seed: u64) {
   (simulated_weights, usual) = simulated(seed)
   real = simulated_weights.filter(weight => weight < 100_000)
-  limit = Milligrams((real.max() else panic("there are shrimp")) + margin_mg)
+  heaviest_believed = Milligrams((real.max() else panic("there are shrimp")) + margin_mg)
   unlimited = Pond { ..usual, net: usual.net + [NetPoint { weight_mg: 900_000, chance: 0.0 }] }
-  record = Pond { ..unlimited, heaviest_believed_mg: limit }
+  record = Pond { ..unlimited, heaviest_believed_mg: heaviest_believed }
 
   var weights = copy real, rng = random.new(seed)
   for _ in 0..set_aside {
     excess = [u32(1), 100, 150_000, 15_000_000][rng.below(4)]
-    weights.insert(rng.below(weights.size + 1), limit + excess)
+    weights.insert(rng.below(weights.size + 1), heaviest_believed + excess)
   }
 
   if set_aside > weights.size / 10 {
@@ -92,7 +92,7 @@ fn expect_set_aside_changes_nothing(set_aside: Size, margin_mg: u32, seed: u64) 
 
   stray = Membership { group: expected.groups.size - 1, confidence: 0.0, is_stray: true }
   for at, weight in weights {
-    if weight > limit { expected.shrimp.insert(at, stray) }
+    if weight > heaviest_believed { expected.shrimp.insert(at, stray) }
   }
 
   marked = expected.shrimp.count(shrimp => shrimp.is_stray)
@@ -103,7 +103,7 @@ fn expect_set_aside_changes_nothing(set_aside: Size, margin_mg: u32, seed: u64) 
   }
 }
 
-test "weights above the farm's limit change nothing, unless there are too many strays" (
+test "weights above the heaviest believed change nothing, unless there are too many strays" (
   picks: [u8; 2],
   seed: u64,
 ) {
@@ -111,7 +111,7 @@ test "weights above the farm's limit change nothing, unless there are too many s
   expect_set_aside_changes_nothing(picks[0] % 8, picks[1] % 3, seed)
 }
 
-test "weights above the farm's limit don't change a refusal for runts that tie" {
+test "weights above the heaviest believed don't change a refusal for runts that tie" {
   (weights, record) = simulated(seed_of_tied_runts)
   expect analyze(weights, record) fails :flat_group(6_000)
   expect_set_aside_changes_nothing(each(0, 3), 0, seed_of_tied_runts)

@@ -13,33 +13,44 @@ pub proof fn the_sample_has_the_weights(sample: Sample, kept: [Weighed]) {
 }
 
 // A catch on the true side plays a part with this net.
-spec fn is_used_on(sides: [Bool], catches: [Catch], limit: Milligrams?, used: Net) -> Bool {
+spec fn is_used_on(
+  sides: [Bool],
+  catches: [Catch],
+  heaviest_believed: Milligrams?,
+  used: Net,
+) -> Bool {
   any at, haul in catches {
-    at < sides.size and sides[at] and plays_a_part(haul, limit) and used.points == haul.net
+    at < sides.size
+      and sides[at]
+      and plays_a_part(haul, heaviest_believed)
+      and used.points == haul.net
   }
 }
 
 proof fn a_gap_in_the_catches_is_one_in_the_nets(
   sides: [Bool],
   catches: [Catch],
-  limit: Milligrams?,
+  heaviest_believed: Milligrams?,
   sample: Sample,
 ) {
-  require is_sample_of(sample, believed(catches, limit)), is_gap(sides, catches, limit)
+  require is_sample_of(sample, believed(catches, heaviest_believed)),
+    is_gap(sides, catches, heaviest_believed)
 
   claim any net_sides: List<Bool> { links.is_gap(net_sides, sample) }
 
-  pool.shrimp_come_from_catches(catches, limit)
-  spec net_sides = sample.nets.map(used => is_used_on(sides, catches, limit, used))
+  pool.shrimp_come_from_catches(catches, heaviest_believed)
+  spec net_sides = sample.nets.map(used => is_used_on(sides, catches, heaviest_believed, used))
   prove every at, haul in catches {
     every position, used in sample.nets {
-      if plays_a_part(haul, limit) and used.points == haul.net { net_sides[position] == sides[at] }
+      if plays_a_part(haul, heaviest_believed) and used.points == haul.net {
+        net_sides[position] == sides[at]
+      }
     }
   }
 
   // Each side has a catch that plays a part, and so has its net.
   prove every haul in catches {
-    if plays_a_part(haul, limit) { sample.nets.any(used => used.points == haul.net) }
+    if plays_a_part(haul, heaviest_believed) { sample.nets.any(used => used.points == haul.net) }
   }
 
   prove net_sides.has(true) and net_sides.has(false)
@@ -50,7 +61,7 @@ proof fn a_gap_in_the_catches_is_one_in_the_nets(
       }
     }
   } by {
-    a_shrimp_joins_the_sides(shrimp, other, sides, catches, limit, sample)
+    a_shrimp_joins_the_sides(shrimp, other, sides, catches, heaviest_believed, sample)
   }
 
   // So putting each net on its catches' side gives the gap.
@@ -63,10 +74,11 @@ proof fn a_shrimp_joins_the_sides(
   other: Int,
   sides: [Bool],
   catches: [Catch],
-  limit: Milligrams?,
+  heaviest_believed: Milligrams?,
   sample: Sample,
 ) {
-  require is_sample_of(sample, believed(catches, limit)), is_gap(sides, catches, limit)
+  require is_sample_of(sample, believed(catches, heaviest_believed)),
+    is_gap(sides, catches, heaviest_believed)
   require sample.shrimp.has(shrimp), 0 <= other < sample.nets.size
   require sample.nets[shrimp.net].is_good_at(shrimp.weight),
     sample.nets[other].is_good_at(shrimp.weight)
@@ -74,22 +86,28 @@ proof fn a_shrimp_joins_the_sides(
   spec own = sample.nets[shrimp.net]
   spec used = sample.nets[other]
   claim any a, first in catches {
-    plays_a_part(first, limit) and own.points == first.net and any b, second in catches {
-      plays_a_part(second, limit) and used.points == second.net and sides[a] == sides[b]
-    }
+    plays_a_part(first, heaviest_believed)
+      and own.points == first.net
+      and any b, second in catches {
+        plays_a_part(second, heaviest_believed)
+          and used.points == second.net
+          and sides[a] == sides[b]
+      }
   }
 
-  pool.shrimp_come_from_catches(catches, limit)
-  prove any each in believed(catches, limit) {
+  pool.shrimp_come_from_catches(catches, heaviest_believed)
+  prove any each in believed(catches, heaviest_believed) {
     each.weight == shrimp.weight and own.points == each.net
   }
 
   spec from =
     catches.find_where(haul => haul.weights_mg.has(shrimp.weight) and own.points == haul.net)
-  spec to = catches.find_where(haul => plays_a_part(haul, limit) and used.points == haul.net)
+  spec to =
+    catches.find_where(haul => plays_a_part(haul, heaviest_believed) and used.points == haul.net)
   prove from is not none and to is not none
   if from is some(a) and to is some(b) {
-    prove plays_a_part(catches[a], limit) and has_weight_for(catches[a], catches[b].net, limit)
+    prove plays_a_part(catches[a], heaviest_believed)
+      and has_weight_for(catches[a], catches[b].net, heaviest_believed)
     prove sides[a] == sides[b]
   }
 }

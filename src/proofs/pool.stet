@@ -2,7 +2,7 @@
 
 part of pool
 
-pub proof fn one_more_catch(catches: [Catch], at: Int, limit: Milligrams?) {
+pub proof fn one_more_catch(catches: [Catch], at: Int, heaviest_believed: Milligrams?) {
   require 0 <= at < catches.size
 
   spec haul = catches[at]
@@ -12,22 +12,28 @@ pub proof fn one_more_catch(catches: [Catch], at: Int, limit: Milligrams?) {
   )
 
   claim identical(
-    believed(catches[..at + 1], limit),
-    believed(catches[..at], limit)
+    believed(catches[..at + 1], heaviest_believed),
+    believed(catches[..at], heaviest_believed)
       + haul.weights_mg
-        .filter(weight => is_believed(weight, limit))
+        .filter(weight => is_believed(weight, heaviest_believed))
         .map(weight => Weighed { weight, net: haul.net }),
   )
 
-  believing_goes_by_weight(haul.weights_mg, haul.net, limit)
+  believing_goes_by_weight(haul.weights_mg, haul.net, heaviest_believed)
 }
 
-proof fn believing_goes_by_weight(weights: [Milligrams], net: [NetPoint], limit: Milligrams?) {
+proof fn believing_goes_by_weight(
+  weights: [Milligrams],
+  net: [NetPoint],
+  heaviest_believed: Milligrams?,
+) {
   claim identical(
     weights
       .map(weight => Weighed { weight, net })
-      .filter(each => not is_set_aside(each.weight, limit)),
-    weights.filter(weight => is_believed(weight, limit)).map(weight => Weighed { weight, net }),
+      .filter(each => not is_set_aside(each.weight, heaviest_believed)),
+    weights
+      .filter(weight => is_believed(weight, heaviest_believed))
+      .map(weight => Weighed { weight, net }),
   )
 }
 
@@ -90,20 +96,22 @@ pub proof fn shrimp_decide_the_nets(a: [Net], b: [Net], of_a: [Weighed], of_b: [
   same_members_sorted(a, b, (first, second) => first.key() < second.key())
 }
 
-pub proof fn shrimp_come_from_catches(catches: [Catch], limit: Milligrams?) {
-  claim every each in believed(catches, limit) {
-    not is_set_aside(each.weight, limit) and any haul in catches {
+pub proof fn shrimp_come_from_catches(catches: [Catch], heaviest_believed: Milligrams?) {
+  claim every each in believed(catches, heaviest_believed) {
+    not is_set_aside(each.weight, heaviest_believed) and any haul in catches {
       identical(haul.net, each.net) and haul.weights_mg.has(each.weight)
     }
   }
 
   claim every haul in catches {
     every weight in haul.weights_mg {
-      is_set_aside(weight, limit) or any each in believed(catches, limit) {
+      is_set_aside(weight, heaviest_believed) or any each in believed(catches, heaviest_believed) {
         identical(haul.net, each.net) and each.weight == weight
       }
     }
   }
 
-  if catches.size > 0 { shrimp_come_from_catches(catches[..catches.size - 1], limit) }
+  if catches.size > 0 {
+    shrimp_come_from_catches(catches[..catches.size - 1], heaviest_believed)
+  }
 }

@@ -10,7 +10,6 @@
 // by that net's yield, which is what it catches of all the curves together.
 
 import ./bell { Band, Bell, Integrator, Moments }
-import ./course { Course }
 import ./effort { Stock, least_yield }
 import ./far { counts_as_far, is_far }
 import ./net { Net, are_poor_between }
@@ -66,11 +65,6 @@ pub data Group {
 const tolerance = 1e-9
 
 const max_halvings = 12
-
-// The limit on a leap's length starts at this. It grows by a factor each time that it's reached,
-// and shrinks when a leap fails.
-pub const first_leap = 4.0
-const leap_growth = 4.0
 
 // The net should catch a group well for this many spreads on each side of its mean.
 const spreads_to_catch = 2.0
@@ -205,7 +199,7 @@ pub fn Mixture.improved(take self, sample: Sample, rounds: Size) -> Mixture {
 }
 
 // Takes one round, and returns true if the fit has converged.
-fn Mixture.climb(edit self, sample: Sample) -> Bool {
+pub fn Mixture.climb(edit self, sample: Sample) -> Bool {
   claim @curves.size == (old self).curves.size
   claim if (old self).suits(sample) { @suits(sample) }
 
@@ -213,58 +207,6 @@ fn Mixture.climb(edit self, sample: Sample) -> Bool {
   gain = next.log_likelihood - @log_likelihood
   if gain > 0.0 { self = next }
   not gain > tolerance * F64(sample.weights.size)
-}
-
-// Takes two rounds, and then leaps along the course that they began, if that's better. Where curves
-// overlap, one leap can save hundreds of rounds. `longest` limits its length, and is adjusted for
-// the next. Returns true if the fit has converged.
-pub fn Mixture.leap(edit self, sample: Sample, edit longest: F64) -> Bool {
-  claim @curves.size == (old self).curves.size
-  claim if (old self).suits(sample) { @suits(sample) }
-
-  var positions: List<List<F64>> = [@position()]
-  for _ in 0..2 {
-    if @climb(sample) { return true }
-    positions.push(@position())
-  }
-
-  ahead = Course(positions[0], positions[1], positions[2])
-  length = min(ahead.length(), longest)
-
-  // A leap lands a little off the ridge, so it's judged after one more round.
-  landed = @moved_to(ahead.after(length), sample).improved(sample, 1)
-  if landed.log_likelihood.is_finite() and landed.log_likelihood > @log_likelihood {
-    self = landed
-    if length == longest { longest *= leap_growth }
-  } else {
-    longest = (length / leap_growth).max_ignoring_nan(first_leap)
-  }
-
-  false
-}
-
-// Returns the logarithms of each curve's mean, spread and catch share.
-fn Mixture.position(self) -> List<F64> {
-  var numbers = List<F64>()
-  for curve in @curves {
-    numbers += [curve.bell.mean, curve.bell.spread, curve.catch_share]
-  }
-
-  numbers.map(number => number.ln())
-}
-
-fn Mixture.moved_to(self, position: [F64], sample: Sample) -> Mixture {
-  claim result.curves.size == @curves.size and result.suits(sample)
-
-  numbers = position.map(logarithm => logarithm.exp())
-  shares = List.filled_by(@curves.size, at => numbers[3 * at + 2])
-  efforts = @efforts()
-  curves = List.filled_by(@curves.size, at => {
-    bell = sample.allowed_bell(numbers[3 * at], numbers[3 * at + 1])
-    Curve(bell, shares[at] / shares.sum(), sample.nets, efforts)
-  })
-
-  Mixture(curves, sample)
 }
 
 pub fn Mixture.lightest_first(self, sample: Sample) -> Mixture {

@@ -1,11 +1,11 @@
 import ./net { NetPoint }
 import ./ponds {
-  Cohort, cast, caught_by, coarse_net, even_pond, fair_net, plain_chance, ramp, sample_by, slow_net,
+  cast, caught_by, coarse_net, even_pond, fair_net, plain_chance, ramp, sample_by, slow_net,
   split_pond,
 }
 
 // Starts with equal, wide curves at these means.
-fn start(sample: Sample, means: [F64]) -> Mixture {
+pub fn start(sample: Sample, means: [F64]) -> Mixture {
   share = 1.0 / F64(means.size)
   Mixture(
     means.map(mean => Curve(Bell { mean, spread: 4_000.0 }, share, sample.nets, sample.net_shares)),
@@ -78,20 +78,6 @@ test "no round makes the fit to several nets worse" (sizes: [u8; 3], seed: u64) 
     expect next.log_likelihood >= mixture.log_likelihood - 1e-9
     mixture = next
   }
-}
-
-test "no leap makes the fit worse, and sixty do more than five hundred rounds" {
-  pond = [10.0, 13.0].map(mean => Cohort { share: mean, mean, spread: 1.8 })
-  sample = sample_by(cast(pond, coarse_net, 2_000, each<u64>(1, 2, 3)), coarse_net)
-  var mixture = start(sample, [9_000.0, 14_000.0]), longest = first_leap
-  plain = mixture.improved(sample, 500)
-  for _ in 0..60 {
-    before = mixture.log_likelihood
-    _ = mixture.leap(sample, edit longest)
-    expect mixture.log_likelihood >= before
-  }
-
-  expect mixture.log_likelihood > plain.log_likelihood
 }
 
 test "a converged fit is at a peak of the plain likelihood" {

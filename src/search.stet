@@ -4,7 +4,8 @@
 import ./bell { Bell }
 import ./evidence { group_penalty }
 import ./far { counts_as_far }
-import ./mixture { Curve, Membership, Mixture, first_leap }
+import ./leap { Leaper }
+import ./mixture { Curve, Membership, Mixture }
 import ./sample { Milligrams, Sample, min_members }
 
 // A start cuts the sorted sample into parts, and puts a curve on each. Each cut is at one of these
@@ -138,9 +139,9 @@ fn finished(take fit: Mixture, sample: Sample, bar: F64) -> Mixture {
   claim result.curves.size == (old fit).curves.size
   claim if (old fit).suits(sample) { result.suits(sample) }
 
-  var longest = first_leap, checked = fit.log_likelihood
+  var leaper = Leaper(), checked = fit.log_likelihood
   for done in 1..final_leaps + 1 {
-    has_converged = fit.leap(sample, edit longest)
+    has_converged = leaper.leap(edit fit, sample)
     if has_converged { break }
 
     if done % leaps_per_check == 0 and fit.log_likelihood < bar {

@@ -9,6 +9,8 @@
 // curve's size in the pond. Each reading goes by its own net's chance, and its density is divided
 // by that net's yield, which is what it catches of all the curves together.
 
+part mixture/collapse, mixture/groups, mixture/membership
+
 import ./bell { Band, Bell, Integrator, Moments }
 import ./effort { Stock, least_yield }
 import ./far { counts_as_far, is_far }
@@ -34,40 +36,10 @@ pub type Mixture {
   explained_counts: List<F64>,
 } where curves.size >= 1, credited.size == curves.size
 
-// Where one sampled shrimp most likely belongs.
-pub data Membership {
-  // The position of its likely group. A stray gets the one that explains it best, and a weight
-  // that was set aside gets the heaviest.
-  group: Size,
-  // The chance, from 0 to 1, that it really is in that group.
-  confidence: F64,
-  // True if it was set aside, or is so far from the other weights or from every group that the fit
-  // all but ignored it. Check its weight.
-  is_stray: Bool,
-}
-
-// A size group as it is in the pond. Its bell curve is cut off at a weight of 0.
-pub data Group {
-  mean_mg: F64,
-  // The standard deviation.
-  spread_mg: F64,
-  // The fraction of the pond's shrimp that are in this group.
-  share: F64,
-  // Somewhere within two spreads of the mean, each net that caught one of its shrimp has under a
-  // tenth of its best chance. The group may be miscounted, so use another net.
-  is_hard_to_catch: Bool = false,
-  // The spread is half a step of the scale, which is the least allowed. The group may really be
-  // narrower, and overcounted, so use a finer scale.
-  is_too_narrow: Bool = false,
-}
-
 // A fit has converged when a round adds less log-likelihood than this for each shrimp.
 const tolerance = 1e-9
 
 const max_halvings = 12
-
-// The net should catch a group well for this many spreads on each side of its mean.
-const spreads_to_catch = 2.0
 
 // The curve is wide enough for the sample's scale, and `by_net` is what its nets catch of the
 // curve. A blend of one net is that net.
@@ -216,206 +188,6 @@ pub fn Mixture.lightest_first(self, sample: Sample) -> Mixture {
   Mixture(@curves.sorted_by(curve => curve.bell.mean), sample)
 }
 
-// Undoes the net's bias: the less of a curve that's caught, the more each catch stands for.
-pub fn Mixture.groups(self, sample: Sample) -> List<Group> {
-  claim @stands_for(result)
-  claim every at, group in result {
-    (mean, reach) = (group.mean_mg, 2.0 * group.spread_mg)
-    group.is_hard_to_catch == are_poor_between(@catchers(at, sample), mean - reach, mean + reach)
-      and group.is_too_narrow == (group.spread_mg == 0.5 * F64(sample.scale_step))
-  }
-
-  // Working relative to this keeps the sum from overflowing, however small the chances are.
-  least_caught = @curves.map(curve => curve.caught.mass).min() else panic("a mixture has a curve")
-  sizes = @curves.map(curve => {
-    curve.catch_share * curve.bell.positive_mass() * (least_caught / curve.caught.mass)
-  })
-
-  shrimp = @memberships(sample)
-  prove identical(sizes.sum(), pond_sizes(@curves).sum())
-  List.filled_by(@curves.size, at => {
-    bell = @curves[at].bell
-    reach = spreads_to_catch * bell.spread
-    nets = @nets_that_caught(at, shrimp, sample)
-    Group {
-      mean_mg: bell.mean,
-      spread_mg: bell.spread,
-      share: sizes[at] / sizes.sum(),
-      is_hard_to_catch: are_poor_between(nets, bell.mean - reach, bell.mean + reach),
-      is_too_narrow: bell.spread == sample.finest_spread(),
-    }
-  })
-}
-
-// These are the nets that caught one of the group's shrimp, strays apart.
-pub spec fn Mixture.catchers(self, group: Int, sample: Sample) -> [Net] {
-  range_list(0, sample.nets.size)
-    .filter(net => @has_member_from(net, group, sample))
-    .map(net => sample.nets[net])
-}
-
-spec fn Mixture.has_member_from(self, net: Int, group: Int, sample: Sample) -> Bool {
-  said = sample.shrimp.map(each => @membership(each, sample))
-  any at in 0..said.size {
-    sample.shrimp[at].net == net and said[at].group == group and not said[at].is_stray
-  }
-}
-
-fn Mixture.nets_that_caught(self, group: Size, shrimp: [Membership], sample: Sample) -> List<Net> {
-  proved require identical(shrimp, sample.shrimp.map(each => @membership(each, sample)))
-  claim identical(result, @catchers(group, sample))
-
-  var has_caught = List.filled(sample.nets.size, false)
-  for at, each in shrimp {
-    invariant every net in 0..sample.nets.size {
-      has_caught[net]
-        == any done in 0..at { sample.shrimp[done].net == net and shrimp[done].is_in(group) }
-    }
-
-    if each.is_in(group) { has_caught[sample.shrimp[at].net] = true }
-  }
-
-  positions = List.filled_by(sample.nets.size, net => net)
-  prove positions == range_list(0, sample.nets.size)
-  positions.filter(net => has_caught[net]).map(net => sample.nets[net])
-}
-
-// Each group has its curve's mean and spread, and its share of the pond goes by `pond_sizes`.
-pub spec fn Mixture.stands_for(self, groups: [Group]) -> Bool {
-  sizes = pond_sizes(@curves)
-  groups.size == @curves.size and every at, group in groups {
-    identical(group.mean_mg, @curves[at].bell.mean)
-      and identical(group.spread_mg, @curves[at].bell.spread)
-      and identical(group.share, sizes[at] / sizes.sum())
-  }
-}
-
-// Each is a curve's share of the catch, divided by the fraction of its shrimp that the net catches,
-// which is `caught.mass / positive_mass`. The unit is the same for all, so it cancels in a share.
-spec fn pond_sizes(curves: [Curve]) -> [F64] {
-  unit = curves.map(curve => curve.caught.mass).min() else 1.0
-  curves.map(curve => curve.catch_share * curve.bell.positive_mass() * (unit / curve.caught.mass))
-}
-
-pub fn Mixture.membership(self, shrimp: Shrimp, sample: Sample) -> Membership {
-  claim result.group < @curves.size
-  claim if is_far(shrimp.weight, sample.weights) { result.is_stray }
-
-  Shrimp { weight, net } = shrimp
-  bands = sample.nets[net].around(weight, sample.scale_step)
-  densities =
-    @curves.map(curve => curve.scale(sample) * curve.bell.moments_over(bands).mass / @yields[net])
-  (explained, unexplained) = (densities.sum(), sample.strays.density(F64(weight)))
-
-  likeliest = if explained > 0.0 {
-    densities.find_max_by(density => density)
-  } else {
-    @curves.find_max_by(curve => curve.log_odds(F64(weight)))
-  }
-
-  group = likeliest else panic("a mixture has a curve")
-  if counts_as_far(weight, sample.weights) {
-    return Membership { group, confidence: 0.0, is_stray: true }
-  }
-
-  Membership {
-    group,
-    confidence: densities[group] / (explained + unexplained),
-    is_stray: explained < unexplained,
-  }
-}
-
-// Judges each of the sample's shrimp, and a run of equal ones only once.
-pub fn Mixture.memberships(self, sample: Sample) -> List<Membership> {
-  claim identical(result, sample.shrimp.map(each => @membership(each, sample)))
-
-  var found = List<Membership>()
-  for at, each in sample.shrimp {
-    is_repeat = at > 0 and each == sample.shrimp[at - 1]
-    found.push(if is_repeat { found[at - 1] } else { @membership(each, sample) })
-  }
-
-  found
-}
-
-// Returns true if some curve is the likely group of too few shrimp to be a group, or of shrimp that
-// all read the same.
-pub fn Mixture.has_collapsed(self, sample: Sample) -> Bool {
-  claim result or every group in 0..@curves.size {
-    member_count(sample.shrimp.map(each => @membership(each, sample)), group) >= 3
-  }
-
-  shrimp = @memberships(sample)
-  has_small_group(shrimp, @curves.size) or has_flat_group(shrimp, sample.weights, @curves.size)
-}
-
-// Returns the reading of the first group whose shrimp all read the same, unless a group is too
-// small.
-pub fn Mixture.flat_reading(self, sample: Sample) -> Milligrams? {
-  claim if result is some(reading) { sample.weights.count_of(reading) >= 3 }
-
-  shrimp = @memberships(sample)
-  if has_small_group(shrimp, @curves.size) { return none }
-
-  for group in 0..@curves.size {
-    first = shrimp.find_where(each => each.is_in(group)) else panic("no group is small")
-    last = shrimp.find_last_where(each => each.is_in(group)) else panic("no group is small")
-    if sample.weights[first] == sample.weights[last] {
-      proof members_span_three(shrimp, group, first, last)
-      prove sample.weights[first..first + 3].count_of(sample.weights[first]) == 3
-      return sample.weights[first]
-    }
-  }
-
-  none
-}
-
-proof fn members_span_three(shrimp: [Membership], group: Size, first: Size, last: Size) {
-  require first <= last < shrimp.size, member_count(shrimp, group) >= 3
-  require every at, each in shrimp { first <= at <= last or not each.is_in(group) }
-
-  claim last - first >= 2
-}
-
-// The weights are sorted, so a group's first and last shrimp are its lightest and its heaviest.
-fn has_flat_group(shrimp: [Membership], weights: [Milligrams], group_count: Size) -> Bool {
-  require shrimp.size == weights.size
-  claim result or every group in 0..group_count { has_two_readings(shrimp, weights, group) }
-
-  for group in 0..group_count {
-    first = shrimp.find_where(each => each.is_in(group)) else return true
-    last = shrimp.find_last_where(each => each.is_in(group)) else return true
-    if weights[first] == weights[last] { return true }
-  }
-
-  false
-}
-
-fn has_small_group(shrimp: [Membership], group_count: Size) -> Bool {
-  claim result == any group in 0..group_count { member_count(shrimp, group) < 3 }
-
-  for group in 0..group_count {
-    if shrimp.count(each => each.is_in(group)) < min_members { return true }
-  }
-
-  false
-}
-
-fn Membership.is_in(self, group: Size) -> Bool { @group == group and not @is_stray }
-
-pub spec fn member_count(shrimp: [Membership], group: Int) -> Int {
-  shrimp.count(each => each.group == group and not each.is_stray)
-}
-
-// Two of the group's shrimp, neither of them a stray, have different weights.
-pub spec fn has_two_readings(shrimp: [Membership], weights: [Milligrams], group: Int) -> Bool {
-  shrimp.size == weights.size and any a in 0..shrimp.size {
-    shrimp[a].group == group and not shrimp[a].is_stray and any b in 0..shrimp.size {
-      shrimp[b].group == group and not shrimp[b].is_stray and weights[a] != weights[b]
-    }
-  }
-}
-
 // This is the maximization step. It fits each curve to the shrimp that were credited to it.
 fn Mixture.maximized(self, sample: Sample) -> List<Curve> {
   claim result.size == @curves.size
@@ -478,9 +250,4 @@ fn fit_to(bell: Bell, caught: F64, shrimp: Moments, unit: Bell) -> F64 {
 // Returns what turns the curve's mass over a reading into its part of the sample's density there.
 fn Curve.scale(self, sample: Sample) -> F64 {
   (1.0 - sample.strays.share()) * @catch_share / @caught.mass / F64(sample.scale_step)
-}
-
-// Ranks curves at a weight where all of their densities round to 0.
-fn Curve.log_odds(self, weight: F64) -> F64 {
-  (@catch_share / @caught.mass).ln() + @bell.log_density(weight)
 }

@@ -41,48 +41,6 @@ const tolerance = 1e-9
 
 const max_halvings = 12
 
-// The curve is wide enough for the sample's scale, and `by_net` is what its nets catch of the
-// curve. A blend of one net is that net.
-pub spec fn Curve.suits(self, sample: Sample) -> Bool {
-  is_wide_enough(@bell.mean, @bell.spread, sample.scale_step)
-    and @by_net.size == sample.nets.size
-    and (every at, net in sample.nets { identical(@by_net[at].mass, net.caught_mass(@bell)) })
-    and (@by_net.size != 1 or identical(@caught, @by_net[0]))
-}
-
-// The curves suit the sample, and the log-likelihood is that of the sample under these very curves.
-pub spec fn Mixture.suits(self, sample: Sample) -> Bool {
-  (every curve in @curves { curve.suits(sample) })
-    and @yields.size == sample.nets.size
-    and identical(@log_likelihood, log_likelihood_of(@curves, sample.readings, sample))
-}
-
-spec fn log_likelihood_of(curves: [Curve], readings: [Reading], sample: Sample) -> F64 {
-  last = readings.last() else return 0.0
-  log_likelihood_of(curves, readings[..readings.size - 1], sample) + term_of(curves, last, sample)
-}
-
-spec fn term_of(curves: [Curve], reading: Reading, sample: Sample) -> F64 {
-  explained = curves.map(curve => density_of(curve, reading.bands, sample)).sum()
-    / yield_of(curves, reading.net, sample)
-  reading.count * (explained + sample.strays.density(reading.weight)).ln()
-}
-
-// A curve is seen through the net and the scale, as the top of this file says.
-spec fn density_of(curve: Curve, reading: [Band], sample: Sample) -> F64 {
-  (1.0 - sample.strays.share()) * curve.catch_share / curve.caught.mass / F64(sample.scale_step)
-    * curve.bell.mass_over(reading)
-}
-
-spec fn yield_of(curves: [Curve], net: Size, sample: Sample) -> F64 {
-  if sample.nets.size == 1 { return 1.0 }
-  parts = curves.map(curve => {
-    curve.catch_share / curve.caught.mass * (curve.by_net.get(net)?.mass else 0.0)
-  })
-
-  max(parts.sum(), least_yield)
-}
-
 // `efforts` has each net's weight in the blend.
 pub fn Curve.new(bell: Bell, catch_share: F64, nets: [Net], efforts: [F64]) -> Curve {
   require efforts.size == nets.size
@@ -98,6 +56,13 @@ fn blend(by_net: [Moments], efforts: [F64]) -> Moments {
   for net, moments in by_net { total.add(moments.times(efforts[net])) }
 
   total
+}
+
+fn Curve.size(self) -> F64 { @catch_share / @caught.mass }
+
+// Returns what turns the curve's mass over a reading into its part of the sample's density there.
+fn Curve.scale(self, sample: Sample) -> F64 {
+  (1.0 - sample.strays.share()) * @catch_share / @caught.mass / F64(sample.scale_step)
 }
 
 // This is the expectation step. It shares out each shrimp among the curves that may have made it.
@@ -140,52 +105,6 @@ fn net_yield(curves: [Curve], net: Size, sample: Sample) -> F64 {
   // One net's yield is the sum of the catch shares, which only rounding keeps from being 1.
   if sample.nets.size == 1 { return 1.0 }
   max(curves.map(curve => curve.size() * curve.by_net[net].mass).sum(), least_yield)
-}
-
-fn Curve.size(self) -> F64 { @catch_share / @caught.mass }
-
-// Returns each net's weight in the blend that this fit's curves should be refitted through.
-pub fn Mixture.efforts(self) -> List<F64> {
-  if @yields.size == 1 { return [1.0] }
-
-  stocks = List.filled_by(@curves.size, at => Stock {
-    size: @curves[at].size(),
-    caught: @curves[at].by_net.map(moments => moments.mass),
-    credited: @credited[at].mass,
-  })
-
-  effort.efforts(stocks, @explained_counts)
-}
-
-// Maximizes and takes expectations in turn, until the fit converges or the rounds run out.
-pub fn Mixture.improved(take self, sample: Sample, rounds: Size) -> Mixture {
-  claim result.curves.size == (old self).curves.size
-  claim if (old self).suits(sample) { result.suits(sample) }
-
-  var best = self
-  for _ in 0..rounds {
-    if best.climb(sample) { break }
-  }
-
-  best
-}
-
-// Takes one round, and returns true if the fit has converged.
-pub fn Mixture.climb(edit self, sample: Sample) -> Bool {
-  claim @curves.size == (old self).curves.size
-  claim if (old self).suits(sample) { @suits(sample) }
-
-  next = Mixture(@maximized(sample), sample)
-  gain = next.log_likelihood - @log_likelihood
-  if gain > 0.0 { self = next }
-  not gain > tolerance * F64(sample.weights.size)
-}
-
-pub fn Mixture.lightest_first(self, sample: Sample) -> Mixture {
-  claim result.curves.size == @curves.size
-  claim if @suits(sample) { result.suits(sample) }
-
-  Mixture(@curves.sorted_by(curve => curve.bell.mean), sample)
 }
 
 // This is the maximization step. It fits each curve to the shrimp that were credited to it.
@@ -247,7 +166,88 @@ fn fit_to(bell: Bell, caught: F64, shrimp: Moments, unit: Bell) -> F64 {
   -(bell.spread * caught).ln() - squared_distance * (unit.spread / bell.spread).powi(2) / 2.0
 }
 
-// Returns what turns the curve's mass over a reading into its part of the sample's density there.
-fn Curve.scale(self, sample: Sample) -> F64 {
-  (1.0 - sample.strays.share()) * @catch_share / @caught.mass / F64(sample.scale_step)
+// Returns each net's weight in the blend that this fit's curves should be refitted through.
+pub fn Mixture.efforts(self) -> List<F64> {
+  if @yields.size == 1 { return [1.0] }
+
+  stocks = List.filled_by(@curves.size, at => Stock {
+    size: @curves[at].size(),
+    caught: @curves[at].by_net.map(moments => moments.mass),
+    credited: @credited[at].mass,
+  })
+
+  effort.efforts(stocks, @explained_counts)
+}
+
+// Maximizes and takes expectations in turn, until the fit converges or the rounds run out.
+pub fn Mixture.improved(take self, sample: Sample, rounds: Size) -> Mixture {
+  claim result.curves.size == (old self).curves.size
+  claim if (old self).suits(sample) { result.suits(sample) }
+
+  var best = self
+  for _ in 0..rounds {
+    if best.climb(sample) { break }
+  }
+
+  best
+}
+
+// Takes one round, and returns true if the fit has converged.
+pub fn Mixture.climb(edit self, sample: Sample) -> Bool {
+  claim @curves.size == (old self).curves.size
+  claim if (old self).suits(sample) { @suits(sample) }
+
+  next = Mixture(@maximized(sample), sample)
+  gain = next.log_likelihood - @log_likelihood
+  if gain > 0.0 { self = next }
+  not gain > tolerance * F64(sample.weights.size)
+}
+
+pub fn Mixture.lightest_first(self, sample: Sample) -> Mixture {
+  claim result.curves.size == @curves.size
+  claim if @suits(sample) { result.suits(sample) }
+
+  Mixture(@curves.sorted_by(curve => curve.bell.mean), sample)
+}
+
+// The curve is wide enough for the sample's scale, and `by_net` is what its nets catch of the
+// curve. A blend of one net is that net.
+pub spec fn Curve.suits(self, sample: Sample) -> Bool {
+  is_wide_enough(@bell.mean, @bell.spread, sample.scale_step)
+    and @by_net.size == sample.nets.size
+    and (every at, net in sample.nets { identical(@by_net[at].mass, net.caught_mass(@bell)) })
+    and (@by_net.size != 1 or identical(@caught, @by_net[0]))
+}
+
+// The curves suit the sample, and the log-likelihood is that of the sample under these very curves.
+pub spec fn Mixture.suits(self, sample: Sample) -> Bool {
+  (every curve in @curves { curve.suits(sample) })
+    and @yields.size == sample.nets.size
+    and identical(@log_likelihood, log_likelihood_of(@curves, sample.readings, sample))
+}
+
+spec fn log_likelihood_of(curves: [Curve], readings: [Reading], sample: Sample) -> F64 {
+  last = readings.last() else return 0.0
+  log_likelihood_of(curves, readings[..readings.size - 1], sample) + term_of(curves, last, sample)
+}
+
+spec fn term_of(curves: [Curve], reading: Reading, sample: Sample) -> F64 {
+  explained = curves.map(curve => density_of(curve, reading.bands, sample)).sum()
+    / yield_of(curves, reading.net, sample)
+  reading.count * (explained + sample.strays.density(reading.weight)).ln()
+}
+
+// A curve is seen through the net and the scale, as the top of this file says.
+spec fn density_of(curve: Curve, reading: [Band], sample: Sample) -> F64 {
+  (1.0 - sample.strays.share()) * curve.catch_share / curve.caught.mass / F64(sample.scale_step)
+    * curve.bell.mass_over(reading)
+}
+
+spec fn yield_of(curves: [Curve], net: Size, sample: Sample) -> F64 {
+  if sample.nets.size == 1 { return 1.0 }
+  parts = curves.map(curve => {
+    curve.catch_share / curve.caught.mass * (curve.by_net.get(net)?.mass else 0.0)
+  })
+
+  max(parts.sum(), least_yield)
 }

@@ -11,7 +11,8 @@ pub fn Mixture.has_collapsed(self, sample: Sample) -> Bool {
   }
 
   shrimp = @memberships(sample)
-  has_small_group(shrimp, @curves.size) or has_flat_group(shrimp, sample.weights, @curves.size)
+  has_small_group(shrimp, @curves.size)
+    or first_flat_reading(shrimp, sample, @curves.size) is not none
 }
 
 // Returns the reading of the first group whose shrimp all read the same, unless a group is too
@@ -21,18 +22,7 @@ pub fn Mixture.flat_reading(self, sample: Sample) -> Milligrams? {
 
   shrimp = @memberships(sample)
   if has_small_group(shrimp, @curves.size) { return none }
-
-  for group in 0..@curves.size {
-    first = shrimp.find_where(each => each.is_in(group)) else panic("no group is small")
-    last = shrimp.find_last_where(each => each.is_in(group)) else panic("no group is small")
-    if sample.weights[first] == sample.weights[last] {
-      proof members_span_three(shrimp, group, first, last)
-      prove sample.weights[first..first + 3].count_of(sample.weights[first]) == 3
-      return sample.weights[first]
-    }
-  }
-
-  none
+  first_flat_reading(shrimp, sample, @curves.size)
 }
 
 fn has_small_group(shrimp: [Membership], group_count: Size) -> Bool {
@@ -45,18 +35,28 @@ fn has_small_group(shrimp: [Membership], group_count: Size) -> Bool {
   false
 }
 
-// The weights are sorted, so a group's first and last shrimp are its lightest and its heaviest.
-fn has_flat_group(shrimp: [Membership], weights: [Milligrams], group_count: Size) -> Bool {
-  require shrimp.size == weights.size
-  claim result or every group in 0..group_count { has_two_readings(shrimp, weights, group) }
-
-  for group in 0..group_count {
-    first = shrimp.find_where(each => each.is_in(group)) else return true
-    last = shrimp.find_last_where(each => each.is_in(group)) else return true
-    if weights[first] == weights[last] { return true }
+// `shrimp` is what's said of each of the sample's, and none of its groups may be small.
+fn first_flat_reading(shrimp: [Membership], sample: Sample, group_count: Size) -> Milligrams? {
+  require shrimp.size == sample.weights.size
+  proved require every group in 0..group_count { member_count(shrimp, group) >= 3 }
+  claim if result is none {
+    every group in 0..group_count { has_two_readings(shrimp, sample.weights, group) }
   }
 
-  false
+  claim if result is some(reading) { sample.weights.count_of(reading) >= 3 }
+
+  // The weights are sorted, so a group's first and last shrimp are its lightest and its heaviest.
+  for group in 0..group_count {
+    first = shrimp.find_where(each => each.is_in(group)) else panic("no group is small")
+    last = shrimp.find_last_where(each => each.is_in(group)) else panic("no group is small")
+    if sample.weights[first] == sample.weights[last] {
+      proof members_span_three(shrimp, group, first, last)
+      prove sample.weights[first..first + 3].count_of(sample.weights[first]) == 3
+      return sample.weights[first]
+    }
+  }
+
+  none
 }
 
 pub spec fn member_count(shrimp: [Membership], group: Int) -> Int {

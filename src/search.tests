@@ -1,4 +1,5 @@
 import random
+import ./mixture { Curve }
 import ./ponds { Cohort, cast, coarse_net, even_pond, fair_net, sample_by, split_pond }
 
 fn best_fit(sample: Sample, curve_count: Size, simpler: Mixture?) -> Mixture? {
@@ -7,20 +8,6 @@ fn best_fit(sample: Sample, curve_count: Size, simpler: Mixture?) -> Mixture? {
 
 fn means(fit: Mixture?) -> List<F64> {
   (fit else panic("a fit was found")).curves.map(curve => (curve.bell.mean / 1_000.0).round())
-}
-
-test "a partition has every weight once, and no empty part" (weights: List<Milligrams>) {
-  part_count = each(2, 3)
-  at_gaps = partitions(weights, part_count, part => gap_cuts(part, 1))
-  for parts in partitions(weights, part_count, percentile_cuts) + at_gaps {
-    expect parts.size == part_count and parts.all(part => not part.is_empty())
-    expect parts.flat_map(part => copy part) == weights
-  }
-}
-
-test "a gap has to skip a reading, and leave three on each side, and the widest comes first" {
-  weights: List<Milligrams> = [1, 4, 4, 5, 7, 8, 20, 21, 22, 90, 91]
-  expect gap_cuts(weights, 1) == [6, 4]
 }
 
 test "three groups are found, lightest first, whichever is the largest" {

@@ -7,7 +7,10 @@ import ./mixture { Mixture }
 import ./sample { Milligrams, Sample }
 import ./starts { joined_starts, main_starts, small_group_starts, suits }
 
-// Every start gets a trial. The most promising are then run to the end, until there are enough
+// A start for a small group has this long to show that it's worth a trial.
+const screening_rounds = 30
+
+// A trial ranks the starts. The most promising are then run to the end, until there are enough
 // finalists that haven't collapsed.
 const trial_rounds = 30
 const final_leaps = 200
@@ -24,8 +27,6 @@ pub data Fits {
   best: Mixture?,
   // The best one that was thrown out only because a group's shrimp all read the same.
   flat: FlatFit?,
-  // The log-likelihood that a fit has to pass, to earn the penalty for its last curve.
-  bar: F64,
 }
 
 pub data FlatFit { reading: Milligrams, fit: Mixture }
@@ -45,8 +46,8 @@ pub fn all_fits(sample: Sample) -> [Fits; 3] {
   var one = best_fits(sample, 1, none)
   var two = best_fits(sample, 2, one.best)
   three = best_fits(sample, 3, two.best)
-  two.try_joining(three.best, sample)
-  one.try_joining(two.best, sample)
+  two.try_joining(three.best, sample, bar_above(one.best, sample))
+  one.try_joining(two.best, sample, bar_above(none, sample))
   [one, two, three]
 }
 
@@ -56,27 +57,37 @@ fn best_fits(sample: Sample, curve_count: Size, simpler: Mixture?) -> Fits {
   claim result.are_sound(sample, curve_count)
   claim if suits(simpler, sample) { suits(result.best, sample) }
 
-  penalty = group_penalty(sample.weights.size)
-  bar = (simpler?.log_likelihood else -F64.infinity()) + penalty
-  var found = Fits { best: none, flat: none, bar }
-  found.try_starts(main_starts(sample, curve_count, simpler), sample)
+  bar = bar_above(simpler, sample)
+  var found = Fits { best: none, flat: none }
+  found.try_starts(main_starts(sample, curve_count, simpler), sample, bar)
 
   // These have finalists of their own, so they can't crowd out a start that's slower to climb.
-  // A small group that stands apart is found quickly, so only those that have soon earned half of
-  // its penalty go on.
   if simpler is some(fit) {
-    hopeful = small_group_starts(fit, sample)
-      .map(start => start.improved(sample, trial_rounds))
-      .filter(start => start.log_likelihood > bar - penalty / 2.0)
-    found.try_starts(hopeful, sample)
+    found.try_starts(screened(small_group_starts(fit, sample), sample, bar), sample, bar)
   }
 
   found
 }
 
+// Returns the log-likelihood that a fit has to pass, to earn the penalty for having a curve more
+// than `simpler`. With no simpler fit, any will do.
+fn bar_above(simpler: Mixture?, sample: Sample) -> F64 {
+  (simpler?.log_likelihood else -F64.infinity()) + group_penalty(sample.weights.size)
+}
+
+// A small group that stands apart is found quickly, so this keeps just the starts that soon earn
+// half of its penalty. That spares a pond with no such group the cost of finishing them. These
+// rounds only decide which starts go on, and those are then ranked by a trial, like any others.
+fn screened(starts: [Mixture], sample: Sample, bar: F64) -> List<Mixture> {
+  halfway = bar - group_penalty(sample.weights.size) / 2.0
+  starts
+    .map(start => start.improved(sample, screening_rounds))
+    .filter(start => start.log_likelihood > halfway)
+}
+
 // `richer` is the best fit with a curve more, if there is one. This starts from each way to join
 // two of its curves, so that it can't win just because a fit that's next to it was missed.
-fn Fits.try_joining(edit self, richer: Mixture?, sample: Sample) {
+fn Fits.try_joining(edit self, richer: Mixture?, sample: Sample, bar: F64) {
   claim every count in 1..3 {
     if (old self).are_sound(sample, count)
         and (richer is not some(fit) or fit.curves.size == count + 1) {
@@ -86,11 +97,12 @@ fn Fits.try_joining(edit self, richer: Mixture?, sample: Sample) {
 
   claim if suits(old @best, sample) and suits(richer, sample) { suits(@best, sample) }
 
-  if richer is some(fit) { @try_starts(joined_starts(fit, sample), sample) }
+  if richer is some(fit) { @try_starts(joined_starts(fit, sample), sample, bar) }
 }
 
-// Climbs from each start, and keeps any fit that's better than those found so far.
-fn Fits.try_starts(edit self, starts: [Mixture], sample: Sample) {
+// Climbs from each start, and keeps any fit that's better than those found so far. It gives up
+// on one that stalls below the bar.
+fn Fits.try_starts(edit self, starts: [Mixture], sample: Sample, bar: F64) {
   claim every count: Int {
     if (old self).are_sound(sample, count)
         and every start in starts { start.curves.size == count } {
@@ -107,7 +119,7 @@ fn Fits.try_starts(edit self, starts: [Mixture], sample: Sample) {
 
   var finalists = 0
   for trial in take trials {
-    fit = finished(trial, sample, @bar).lightest_first(sample)
+    fit = finished(trial, sample, bar).lightest_first(sample)
     if not fit.log_likelihood.is_finite() { continue }
     if fit.has_collapsed(sample) {
       is_ahead = @flat is not some(leader) or fit.log_likelihood > leader.fit.log_likelihood

@@ -1,8 +1,9 @@
 // Decides how many groups a sample supports, by the Bayesian information criterion.
 
 pub data Evidence {
-  // The log-likelihood of the best fit with one, two and three groups, in that order. It's missing
-  // where every fit collapsed.
+  // The log-likelihood of the best fit that was found with one, two and three groups, in that
+  // order. It's missing where every fit collapsed. The search gives up on a fit that stalls short
+  // of its penalty, so one that wasn't chosen can be a little low.
   log_likelihoods: [F64?; 3],
   // How much log-likelihood each extra group has to add.
   penalty: F64,

@@ -95,6 +95,8 @@ pub fn in_lots(take grades: List<Grade>, smallest_lot: SmallestLot) -> List<Grad
       }
     }
 
+    // An empty grade has nothing to hand down. Skipping it means that a lot of 1 touches no grade,
+    // so the claim that it changes nothing holds to the last bit, whatever the kilograms are.
     if 0 < grades[at].count < smallest_lot {
       grades[at - 1].count += replace(edit grades[at].count, 0)
       grades[at - 1].kilograms += replace(edit grades[at].kilograms, 0.0)
@@ -108,7 +110,8 @@ pub spec fn is_sold_in_lots(sold: [Grade], by_weight: [Grade], lot: Int) -> Bool
   sold.size == by_weight.size and every at in 0..sold.size { is_sold_at(at, sold, by_weight, lot) }
 }
 
-// A short grade has nothing, unless it's the lightest. Any other has all that it's offered.
+// A short grade has nothing, unless it's the lightest. Any other has all that it's offered. An
+// empty one isn't short, since it has nothing to hand down.
 spec fn is_sold_at(at: Int, sold: [Grade], by_weight: [Grade], lot: Int) -> Bool {
   offer = on_offer(at, by_weight, lot)
   0 <= at < min(sold.size, by_weight.size)
@@ -116,6 +119,7 @@ spec fn is_sold_at(at: Int, sold: [Grade], by_weight: [Grade], lot: Int) -> Bool
 }
 
 // A grade is offered its own shrimp and kilograms, and the next heavier one's if those are too few.
+// If that one has no shrimp, nothing is added, not even its 0 kg.
 spec fn on_offer(at: Int, by_weight: [Grade], lot: Int) -> (Int, F64) {
   decreases by_weight.size - at
 

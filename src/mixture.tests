@@ -15,7 +15,7 @@ pub fn start(sample: Sample, means: [F64]) -> Mixture {
 
 // The likelihood as it's defined, one shrimp at a time, and with its integrals in thin slices.
 fn plain_log_likelihood(bells: [Bell], shares: [F64], sample: Sample, net: [NetPoint]) -> F64 {
-  var densities = List.filled(sample.weights.size, 0.0001 / (sample.heaviest() + 100.0))
+  var densities = List.filled(sample.weights.size, 0.0001 / (sample.heaviest_ordinary() + 100.0))
   for at, bell in bells {
     slices = List.filled_by(6_000, slice => F64(slice) * 10.0 + 5.0)
     caught = slices.sum(weight => 10.0 * plain_chance(net, weight) * height(bell, weight))
@@ -56,7 +56,7 @@ test "a stray doesn't stretch the curve" {
 
 test "no round makes the fit worse" (seed: u64) {
   sample = sample_by(cast(split_pond, coarse_net, 60, seed), coarse_net)
-  var mixture = start(sample, [sample.lightest(), 14_000.0, sample.heaviest()])
+  var mixture = start(sample, [sample.lightest_ordinary(), 14_000.0, sample.heaviest_ordinary()])
   for _ in 0..30 {
     next = Mixture(mixture.maximized(sample), sample)
     expect next.log_likelihood >= mixture.log_likelihood - 1e-9
@@ -72,7 +72,7 @@ test "no round makes the fit to several nets worse" (sizes: [u8; 3], seed: u64) 
   }
 
   sample = Sample(shrimp, nets.map(net => Net(net)), 100)
-  var mixture = start(sample, [sample.lightest(), sample.heaviest()])
+  var mixture = start(sample, [sample.lightest_ordinary(), sample.heaviest_ordinary()])
   for _ in 0..30 {
     next = Mixture(mixture.maximized(sample), sample)
     expect next.log_likelihood >= mixture.log_likelihood - 1e-9

@@ -166,11 +166,12 @@ pub fn Sample.ordinary(self) -> [Milligrams] {
   @weights[@strays.first_ordinary..][..@strays.ordinary_count]
 }
 
-pub fn Sample.lightest(self) -> F64 { F64(@ordinary()[0]) }
+// A far weight may be lighter than this, but no curve may reach for it.
+pub fn Sample.lightest_ordinary(self) -> F64 { F64(@ordinary()[0]) }
 
-// Returns the heaviest ordinary weight. A curve that could stretch to a giant would take in a few
-// odd shrimp on the way, and so pass for a group.
-pub fn Sample.heaviest(self) -> F64 {
+// A far weight or a giant may be heavier than this. A curve that could stretch to one would take in
+// a few odd shrimp on the way, and so pass for a group.
+pub fn Sample.heaviest_ordinary(self) -> F64 {
   F64(@ordinary().last() else panic("at least three weights are ordinary"))
 }
 
@@ -190,7 +191,9 @@ pub fn Sample.stands_alone(self, reading: Milligrams) -> Bool {
 
 // Returns the nearest mean that a curve may have. One beyond the sample could hide any number of
 // shrimp where the net seldom catches them.
-pub fn Sample.allowed_mean(self, mean: F64) -> F64 { limited(mean, @lightest(), @heaviest()) }
+pub fn Sample.allowed_mean(self, mean: F64) -> F64 {
+  limited(mean, @lightest_ordinary(), @heaviest_ordinary())
+}
 
 // Returns the least spread that the scale can show.
 pub fn Sample.finest_spread(self) -> F64 { min_spread_in_steps * F64(@scale_step) }
@@ -202,7 +205,7 @@ pub fn Sample.allowed_bell(self, mean: F64, spread: F64) -> Bell {
 
   allowed = @allowed_mean(mean)
   narrowest = max(@finest_spread(), min_relative_spread * allowed)
-  widest = max(narrowest, @heaviest() - @lightest())
+  widest = max(narrowest, @heaviest_ordinary() - @lightest_ordinary())
   Bell { mean: allowed, spread: limited(spread, narrowest, widest) }
 }
 

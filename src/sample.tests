@@ -49,11 +49,11 @@ test "a shrimp isn't refused because the scale rounded it down to where the chan
 
 test "one or two giants don't widen the sample's range, unless a group needs them" {
   usual: List<Milligrams> = [5_000, 6_000, 10_000]
-  expect sampled(usual + [30_000, 30_001], 100).heaviest() == 30_000.0
-  expect sampled(usual + [30_001, 900_000], 100).heaviest() == 10_000.0
-  expect sampled(usual + [90_000], 100).heaviest() == 10_000.0
-  expect sampled(usual + [90_000, 90_000, 99_000], 100).heaviest() == 99_000.0
-  expect sampled(usual[..2] + [90_000], 100).heaviest() == 90_000.0
+  expect sampled(usual + [30_000, 30_001], 100).heaviest_ordinary() == 30_000.0
+  expect sampled(usual + [30_001, 900_000], 100).heaviest_ordinary() == 10_000.0
+  expect sampled(usual + [90_000], 100).heaviest_ordinary() == 10_000.0
+  expect sampled(usual + [90_000, 90_000, 99_000], 100).heaviest_ordinary() == 99_000.0
+  expect sampled(usual[..2] + [90_000], 100).heaviest_ordinary() == 90_000.0
 }
 
 test "a curve stays inside the sample, and can't be too narrow" {
@@ -72,7 +72,7 @@ test "a weight is only far beyond twice the third heaviest, or a third of the th
 
 test "equal weights each count, and none is far among fewer than seven" {
   usual: List<Milligrams> = [9_000, 10_000, 10_000, 10_000]
-  expect sampled(usual + [9_000, 25_000, 25_000], 100).heaviest() == 10_000.0
-  expect sampled(usual + [25_000, 25_000, 25_000], 100).heaviest() == 25_000.0
-  expect sampled(usual + [25_000, 25_000], 100).heaviest() == 25_000.0
+  expect sampled(usual + [9_000, 25_000, 25_000], 100).heaviest_ordinary() == 10_000.0
+  expect sampled(usual + [25_000, 25_000, 25_000], 100).heaviest_ordinary() == 25_000.0
+  expect sampled(usual + [25_000, 25_000], 100).heaviest_ordinary() == 25_000.0
 }

@@ -68,6 +68,8 @@ fn why_no_fit(flat: FlatFit?, sample: Sample) -> Problem {
 // Refuses the fit with `count` groups if a flat one outdoes it. A group can't be one reading, but
 // the next best fit may lose those shrimp or smear them.
 fn check_flat_fits(found: [Fits; 3], evidence: Evidence, count: Size) fails Problem {
+  claim if succeeds and evidence.supports(count) { beats_flat_fits(evidence, count, found) }
+
   for at, fits in found {
     if fits.flat is some(flat) and evidence.is_outdone(count, at + 1, flat.fit.log_likelihood) {
       fail :flat_group(flat.reading)

@@ -35,23 +35,28 @@ fn has_small_group(shrimp: [Membership], group_count: Size) -> Bool {
   false
 }
 
-// `shrimp` is what's said of each of the sample's, and none of its groups may be small.
+// `shrimp` is what's said of each of the sample's. A group with none of them has no reading.
 fn first_flat_reading(shrimp: [Membership], sample: Sample, group_count: Size) -> Milligrams? {
   require shrimp.size == sample.weights.size
-  proved require every group in 0..group_count { member_count(shrimp, group) >= 3 }
-  claim if result is none {
+
+  spec none_is_small = every group in 0..group_count { member_count(shrimp, group) >= 3 }
+  claim if none_is_small and result is none {
     every group in 0..group_count { has_two_readings(shrimp, sample.weights, group) }
   }
 
-  claim if result is some(reading) { sample.weights.count_of(reading) >= 3 }
+  claim if none_is_small and result is some(reading) { sample.weights.count_of(reading) >= 3 }
 
   // The weights are sorted, so a group's first and last shrimp are its lightest and its heaviest.
   for group in 0..group_count {
-    first = shrimp.find_where(each => each.is_in(group)) else panic("no group is small")
-    last = shrimp.find_last_where(each => each.is_in(group)) else panic("no group is small")
+    first = shrimp.find_where(each => each.is_in(group)) else continue
+    last = shrimp.find_last_where(each => each.is_in(group)) else continue
     if sample.weights[first] == sample.weights[last] {
-      proof members_span_three(shrimp, group, first, last)
-      prove sample.weights[first..first + 3].count_of(sample.weights[first]) == 3
+      prove if none_is_small {
+        last - first >= 2 and sample.weights[first..first + 3].count_of(sample.weights[first]) == 3
+      } by {
+        members_span_three(shrimp, group, first, last)
+      }
+
       return sample.weights[first]
     }
   }

@@ -39,8 +39,8 @@ These are the ones that neither SPEC.md nor README.md gives.
 
 ### The sample
 - A reading stands for every weight that rounds to it, each at the net's own chance, so a spread is
-  the pond's, without what the rounding adds. Weights aren't rounded to the step, and two shrimp read
-  the same only if their weights are equal.
+  the pond's, without what the rounding adds. Weights aren't rounded to the step, and two shrimp
+  read the same only if their weights are equal.
 - A catch with no believed weight has its net checked and its strays counted, and plays no other
   part.
 - A link goes by the chances at the weight as it's written, and not at others that round to it. Nets

@@ -23,13 +23,27 @@ Build the crate, and run the small caller in hosts/rust on [a pond's record](exa
       15 to 20 g        57112 shrimp    988.9 kg
       20 g and up        7871 shrimp    166.1 kg
 
-[A record with two nets](examples/two_nets.txt) begins each catch with a line `catch`, and the `net`
-and `weights` lines after it are that catch's. [Its report](examples/two_nets_report.txt) lists the
-shrimp under each, and numbers the catches from 1, as a refusal does.
+### A record's lines
+The small caller reads a text file with these lines. Its weights are in grams, and `#` begins a
+comment.
 
-`test/hosts.sh` builds the crate and runs the Rust tests.
+| Line | What it gives | How often |
+|-|-|-|
+| `population 120000` | The number of shrimp in the pond | Once |
+| `scale_step 0.1` | What the weights were rounded to | Once |
+| `net 4 0.15` | A weight, and the net's chance of catching it | Once or more, lightest first |
+| `weights 8.6 8.3 18.2` | Sampled weights | As often as you like |
+| `grade_limits 10 15 20` | The weights that begin each heavier grade | Optional, and may repeat |
+| `heaviest_believed 60` | The weight above which any is a mistake | At most once |
+| `smallest_lot 500` | The fewest shrimp that make a grade | At most once |
+| `catch` | The start of a catch | Before each, if there are several |
 
-## Call it
+The `net` and `weights` lines after a `catch` are that catch's, as in
+[a record with two nets](examples/two_nets.txt). [Its report](examples/two_nets_report.txt) lists
+the shrimp under each catch, and numbers the catches from 1, as a refusal does. A record that's
+refused gets its reason on standard error, and an exit code of 1.
+
+## Call it from Rust
 Add `stet_shrimp_groups = { path = "dist/rust" }` to your dependencies. Weights are whole
 milligrams.
 
@@ -44,7 +58,7 @@ fn main() -> Result<(), Box<dyn std::error::Error>> {
             NetPoint { weight_mg: 10_000, chance: 0.25 },
             NetPoint { weight_mg: 12_000, chance: 1.0 },
         ],
-        // What the weights were really rounded to. If it's too fine, a reading can pass for a group.
+        // What the weights were rounded to. If it's too fine, a reading can pass for a group.
         scale_step_mg: 100,
         // Each limit begins a heavier grade.
         grade_limits_mg: vec![11_000],
@@ -62,63 +76,7 @@ fn main() -> Result<(), Box<dyn std::error::Error>> {
 }
 ```
 
-A record that makes no sense fails with a `Problem` that says why, and so does a sample with a
-group that would be just one reading of the scale. So does one in which more than four shrimp, and
-more than a tenth, would be strays: `TooManyStrays` has their number. A weight, limit or scale step
-of 0, a smallest lot below 1, or a negative population, is rejected as `InvalidArgument`.
-
-If over half of the believed weights are under the scale's step, the call fails with `StepTooLarge`,
-which has the step. Check its unit: the library takes milligrams, and the small caller takes grams.
-
-A far weight is always marked `is_stray`, and hardly moves the curves. With seven or more believed
-weights, in all the catches together, one is far if it's over twice the third heaviest of them, or
-under a third of the third lightest. Equal weights each count, and exactly twice, or a third, isn't
-far. A far weight is still believed, and counts toward too many strays. The rule has its limits: a
-nearer pair can still join a group, unmarked, and a real shrimp can be far, and go uncounted.
-
-Any other shrimp is a stray if no group explains it well. In 100 simulated samples of 100 shrimp
-from a pond like the example's, a weight typed at ten times its size was marked in all, and one
-typed at a tenth in 97, where it typically moved the harvest's weight by 0.3%. But a mistyped weight
-that lands near a group passes for one of its shrimp: with runts of 4 g or less, one typed at a
-tenth was seldom marked, and moved the harvest by about 4%. Three or more similar mistakes are
-usually taken for real shrimp: three lost decimal points in 100 weights added about 25% to the
-harvest, and most went unmarked.
-
-So give the heaviest weight that you believe. A weight above it is marked as a stray, in the
-heaviest group with a confidence of 0, and everything else goes by the other weights alone. Mistakes
-under that limit can still pass for shrimp. In the small caller's record, the limit is an optional
-line such as `heaviest_believed 60`.
-
-Use a scale that's fine enough to tell the runts apart, since shrimp that all read the same can't be
-a group, and the sample is then refused as `FlatGroup`. A group whose spread is half a step is
-marked `is_too_narrow`. It may really be narrower, and overcounted: runts of 4 g ± 0.3 g, on a gram
-scale and at the edge of the mesh, came out as 47% of a pond that had 40%.
-
-Use a net that can catch the average runt. Runts of 5 g ± 1.5 g, through a mesh that lets 6 g slip,
-came out as 24% of a pond that had 40%. A group is marked `is_hard_to_catch` if, anywhere within two
-spreads of its mean, the net's chance is under a tenth of its best. Neither warning changes a
-number, and a group that the net misses altogether gets no warning. The small caller prints each
-warning beside its group.
-
-Weigh 100 shrimp or more. In a simulated even pond, 13% of samples of 10 shrimp showed a split that
-wasn't there, and 1% of samples of 100 did. The groups are bell curves, so one lopsided group can be
-reported as two: a log-normal one with a spread of 25% was, in 23% of samples of 100 and 82% of
-samples of 300.
-
-## The buyer's smallest lot
-If your buyer won't take a few shrimp as a grade of their own, give the fewest that they will as
-`smallest_lot`, to either call. In the small caller's record, it's an optional line such as
-`smallest_lot 500`.
-
-From the heaviest grade to the lightest, one with fewer shrimp than that is short, counting any that
-were handed down to it. It's still listed, with 0 shrimp and 0 kg, and its shrimp go to the next
-lighter grade at their own weight. So with a lot of 500, counts of 40,007, 59,986 and 7 become
-40,007, 59,993 and 0.
-
-The lightest grade has nowhere to hand its shrimp, so it keeps them, and can be under the lot. If
-the whole pond is under the lot, it's all in that grade.
-
-## Several nets
+### Several nets
 If a group is hard to catch, add a catch from another net. `analyze_catches` fits one pond to any
 number of catches, each seen through its own net. `analyze` is the same call with one catch.
 
@@ -142,23 +100,107 @@ let first_in_the_tray = &analysis.shrimp[1][0];
 ```
 
 A catch's size says nothing about the pond, and only the ratios within each net matter, so you
-needn't know how hard each was fished. Rules that count shrimp go by all the catches together, so a
-catch may have just one. A group is hard to catch if there's a weight, within two spreads of its
-mean, at which every net that caught one of its shrimp has under a tenth of its own best chance.
+needn't know how hard each was fished. Rules that count or rank shrimp go by all the catches
+together, so a catch may have just one.
 
-The call fails with a `Refusal`:
+The catches have to be linked, so that they can be compared. Two are linked if their nets have the
+same points, or if either has a believed weight at which both nets have at least a tenth of their
+best chance. All that have a believed weight must be linked, directly or through others.
+
+### The buyer's smallest lot
+If your buyer won't take a few shrimp as a grade of their own, give the fewest that they will as
+`smallest_lot`, to either call.
+
+From the heaviest grade to the lightest, one with fewer shrimp than that is short, counting any that
+were handed down to it. It's still listed, with 0 shrimp and 0 kg, and its shrimp go to the next
+lighter grade at their own weight. So with a lot of 500, counts of 40,007, 59,986 and 7 become
+40,007, 59,993 and 0.
+
+The lightest grade has nowhere to hand its shrimp, so it keeps them, and can be under the lot. If
+the whole pond is under the lot, it's all in that grade.
+
+## Strays
+A stray is a weight that belongs to no group, often because it was mistyped. It's marked `is_stray`
+for you to check, and adds nothing to the harvest. A shrimp can be one for three reasons.
+
+- **It's above the heaviest weight that you believe,** if you gave one. It's then set aside, in the
+  heaviest group with a confidence of 0. The rest of the answer goes by the other weights alone,
+  which are called believed.
+- **It's far from the rest.** With seven or more believed weights, one is far if it's over twice the
+  third heaviest of them, or under a third of the third lightest. Equal weights each count, and
+  exactly twice, or a third, isn't far. A far weight hardly moves the curves, but is still believed.
+- **No group explains it well.**
+
+## Warnings
+A group can have two warnings, which the small caller prints beside it. Neither changes a number.
+
+- `is_hard_to_catch` means that you should add another net. There's a weight, within two spreads of
+  the group's mean, at which every net that caught one of its shrimp has under a tenth of its own
+  best chance.
+- `is_too_narrow` means that you should use a finer scale. The group's spread is half a step, which
+  is the least allowed, so it may really be narrower.
+
+## Refusals
+A weight, limit or scale step of 0, a smallest lot below 1, or a negative population, is rejected as
+`InvalidArgument`. For any other record that it can't answer, `analyze` fails with a `Problem`.
+
+| `Problem` | What it means |
+|-|-|
+| `LimitsOutOfOrder` | A grade limit isn't heavier than the one before it. |
+| `NetOutOfOrder` | A net's point isn't heavier than the one before it. |
+| `BadChance` | A net's chance isn't from 0 to 1. |
+| `NetCatchesNothing` | A net has no chance above 0. |
+| `TooFewShrimp` | Fewer than three weights are believed. |
+| `StepTooLarge` | Over half of the believed weights are under the scale's step. Check its unit. |
+| `Uncatchable` | A believed weight's net can't catch anything that rounds to it. |
+| `OneReading` | So many shrimp read the same that even one group would be just that reading. |
+| `FlatGroup` | A whole group's shrimp read the same. Weigh more, or use a finer scale. |
+| `NoFit` | No bell curve explains the sample through its nets. |
+| `TooManyStrays` | More than four shrimp, and more than a tenth, would be strays of any kind. |
+
+`analyze_catches` fails with a `Refusal`:
 - `InCatch(position, problem)` names the first catch with a faulty net, or the first in which the
   lightest uncatchable weight is uncatchable. Positions count from 0.
-- `Unlinked` means that the catches can't be compared, so add one from a net that overlaps them. Two
-  are linked if their nets have the same points, or if either has a believed weight at which both
-  nets have at least a tenth of their best chance. All that have a believed weight must be linked,
-  directly or through others.
+- `Unlinked` means that the catches can't be compared, so add one from a net that overlaps them.
 - `Overall(problem)` is any other `Problem`.
 
-A thin overlap still gives rough shares, and gets no warning. Only a net that can catch two groups
-says how they compare. Take 97 growers from a net that holds no runts, and 40 runts from a tray that
-holds a quarter of the growers. With ten growers in the tray, the runts are 50% of the pond. With
-two they're 83%, with one 91%, and with none nearly 100%. So aim for one net with plenty of both.
+## Where an answer can mislead
+### The sample
+- Weigh 100 shrimp or more. In a simulated even pond, 13% of samples of 10 shrimp showed a split
+  that wasn't there, and 1% of samples of 100 did.
+- The groups are bell curves, so one lopsided group can be reported as two. A log-normal one with a
+  spread of 25% was, in 23% of samples of 100 and 82% of samples of 300.
+
+### The scale
+- Use a scale that's fine enough to tell the runts apart. A group that's too narrow can be
+  overcounted: runts of 4 g ± 0.3 g, on a gram scale and at the edge of the mesh, came out as 47% of
+  a pond that had 40%.
+- If catches were weighed on different scales, give the coarser step. The finer one can show a split
+  that isn't there.
+
+### The nets
+- Use a net that can catch the average runt. Runts of 5 g ± 1.5 g, through a mesh that lets 6 g
+  slip, came out as 24% of a pond that had 40%. A group that the net misses altogether gets no
+  warning.
+- One shrimp from another net can clear "hard to catch", while the count stays as poor.
+- Only a net that can catch two groups says how they compare, so aim for one with plenty of both. A
+  thin overlap gives rough shares, and gets no warning. Take 97 growers from a net that holds no
+  runts, and 40 runts from a tray that holds a quarter of the growers. With ten growers in the tray,
+  the runts are 50% of the pond. With two they're 83%, with one 91%, and with none nearly 100%.
+- One shrimp, even a stray, can link catches, and the shares are then a guess.
+
+### Mistyped weights and strays
+- One mistyped weight is usually found. In 100 simulated samples of 100 shrimp from a pond like the
+  example's, a weight typed at ten times its size was marked in all. One typed at a tenth was marked
+  in 97, and typically moved the harvest's weight by 0.3%.
+- A mistyped weight that lands near a group passes for one of its shrimp. With runts of 4 g or less,
+  one typed at a tenth was seldom marked, and moved the harvest by about 4%. A pair that isn't quite
+  far can also join a group, unmarked.
+- Three or more similar mistakes are usually taken for real shrimp. Three lost decimal points in 100
+  weights added about 25% to the harvest, and most went unmarked. So give the heaviest weight that
+  you believe, though mistakes under it can still pass for shrimp.
+- A real shrimp can be a stray, and go uncounted. Two strays, of a size that the net seldom catches,
+  can stand for much of the pond.
 
 ## How long a call takes
 These times are for an optimized build, nets of two points, and an even pond or a split one. Weights
@@ -245,20 +287,31 @@ When a call refuses, this much is proved of its reason:
   Otherwise it's those plus the chosen fit's strays.
 
 ## What's only tested
-- That a sensible record gets an answer, with no panic. The proofs would allow `NoFit` or
-  `Uncatchable` for a good record, and `FlatGroup` for any with three equal weights. This is tried on
-  generated weights and nets.
-- That `Unlinked` is only given for catches that aren't linked, that the uncatchable weight is the
-  lightest and its catch the first, and the rest of the refusals' order.
-- That runts which all read the same are refused, and not left out of the harvest.
-- The likelihood, each shrimp's group, each grade's count and kilograms, and which groups are hard
-  to catch, against a slow model that works them out from the returned groups, with none of the
-  library's code.
-- The fitting and the correction for the net, against simulated ponds and counts worked out by hand.
-  The search uses a fixed set of starts, so it can miss a better fit. In 2,550 simulated ponds, a
-  fit near the true pond beat the answer by over 2, after penalties, in one. The misses that we've
-  seen are groups of 2% of the sample or less.
-- That three plainly separate groups are found, whichever is the large one.
-- That a second or third group is compared with a fit that's no worse than two groups joined.
-- How often a mistyped weight is marked, and that one or two giants add nothing to the harvest.
-- The Rust caller.
+- A sensible record gets an answer, with no panic. The proofs would allow `NoFit` or `Uncatchable`
+  for a good record, and `FlatGroup` for any with three equal weights. This is tried on generated
+  weights and nets.
+- `Unlinked` is only given for catches that aren't linked. An uncatchable weight that's named is the
+  lightest, its catch is the first, and the refusals come in the order that NOTES.md gives.
+- Runts that all read the same are refused, and not left out of the harvest.
+- The likelihood, each shrimp's group, each grade's count and kilograms, and "hard to catch" agree
+  with a slow model. It works them out from the returned groups, with none of the library's code.
+- The fitting and the correction for the net agree with simulated ponds, and with counts worked out
+  by hand. The search uses a fixed set of starts, so it can miss a better fit. In 2,550 simulated
+  ponds, a fit near the true pond beat the answer by over 2, after penalties, in one. The misses
+  that we've seen are groups of 2% of the sample or less.
+- Three plainly separate groups are found, whichever is the large one.
+- A second or third group is compared with a fit that's no worse than two groups joined.
+- A mistyped weight is nearly always marked, and one or two giants add nothing to the harvest.
+- The small caller reads a record and prints its report as shown above.
+
+## Working on it
+    stet prove --thorough            # Proves the claims.
+    stet test --thorough --scripts   # Runs the tests, and the Rust ones by test/hosts.sh.
+
+The two calls and their claims are in shrimp_groups.stet, and proved.stet has the laws that compare
+two calls. A call goes through these modules of src/, each of which says at its top what it's for:
+`intake` builds the sample, `search` fits a `mixture` from each of its `starts`, `choice` picks one,
+`verdicts` judges each shrimp, and `harvest` fills the grades.
+
+tests/ has a file for each rule or subject, and a module's own tests are beside it. The slow model
+is src/model.tests, and the made-up ponds and nets are in src/ponds.tests.

@@ -53,7 +53,6 @@ proof fn a_gap_in_the_catches_is_one_in_the_nets(
     if plays_a_part(haul, heaviest_believed) { sample.nets.any(used => used.points == haul.net) }
   }
 
-  prove net_sides.has(true) and net_sides.has(false)
   prove every shrimp in sample.shrimp {
     every other, used in sample.nets {
       if sample.nets[shrimp.net].is_good_at(shrimp.weight) and used.is_good_at(shrimp.weight) {

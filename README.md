@@ -81,22 +81,28 @@ If a group is hard to catch, add a catch from another net. `analyze_catches` fit
 number of catches, each seen through its own net. `analyze` is the same call with one catch.
 
 ```rust
-use stet_shrimp_groups::{analyze_catches, Catch, PondFacts};
+use stet_shrimp_groups::{analyze_catches, Catch, NetPoint, PondFacts};
 
-let catches = [
-    Catch { weights_mg: cast_weights, net: cast_net },
-    Catch { weights_mg: tray_weights, net: tray },
-];
-let pond = PondFacts {
-    population: 10_000,
-    scale_step_mg: 100,
-    grade_limits_mg: vec![11_000],
-    heaviest_believed_mg: Some(60_000),
-    smallest_lot: None,
-};
+fn main() -> Result<(), Box<dyn std::error::Error>> {
+    let point = |weight_mg, chance| NetPoint { weight_mg, chance };
+    let cast_net = Catch {
+        weights_mg: vec![20_000, 21_000, 19_000],
+        net: vec![point(10_000, 0.0), point(12_000, 1.0)],
+    };
+    let tray = Catch { weights_mg: vec![5_000, 5_500, 4_500, 20_500], net: vec![point(0, 1.0)] };
+    let pond = PondFacts {
+        population: 10_000,
+        scale_step_mg: 100,
+        grade_limits_mg: vec![11_000],
+        heaviest_believed_mg: Some(60_000),
+        smallest_lot: None,
+    };
 
-let analysis = analyze_catches(&catches, &pond)?;
-let first_in_the_tray = &analysis.shrimp[1][0];
+    let analysis = analyze_catches(&[cast_net, tray], &pond)?;
+    assert_eq!(analysis.shrimp[1][0].group, 0); // This is the first shrimp in the tray.
+    assert_eq!(analysis.grades[0].count, 7_500); // Only the tray shows how the groups compare.
+    Ok(())
+}
 ```
 
 A catch's size says nothing about the pond, and only the ratios within each net matter, so you
@@ -301,7 +307,8 @@ When a call refuses, this much is proved of its reason:
   that we've seen are groups of 2% of the sample or less.
 - Three plainly separate groups are found, whichever is the large one.
 - A second or third group is compared with a fit that's no worse than two groups joined.
-- A mistyped weight is nearly always marked, and one or two giants add nothing to the harvest.
+- In a pond like the example's, one mistyped weight is nearly always marked, and one or two giants
+  add nothing to the harvest.
 - The small caller reads a record and prints its report as shown above.
 
 ## Working on it
